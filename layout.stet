@@ -1,0 +1,152 @@
+// Describes an installation: a row of carriages on one track, between two walls.
+//
+// Carriages and aisles are numbered from 0, from the left. Aisle i is on the left of carriage i, so
+// there's one more aisle than there are carriages, and the first and last run along the walls. A
+// carriage's position is the distance from the left wall to its left face.
+//
+// A layout is written in millimeters. Positions and readings are in nanometers, since a gentle ramp
+// begins with only a few of those in a tick.
+
+pub const ticks_per_second = 100
+
+// In nanometers.
+pub const millimeter = 1_000_000
+
+// These ranges keep all the arithmetic within 64 bits, and a tick's pulses within a 16-bit counter.
+pub type Millimeters = Int where 0 <= it <= 1_000_000_000
+pub type Speed = Int where 1 <= it <= 2_000
+pub type Acceleration = Int where 1 <= it <= 100_000
+pub type Jerk = Int where 4 <= it <= 100_000
+pub type PulseLength = Int where 1_000 <= it <= 1_000_000_000
+
+// What a collection can bear, in mm/s, mm/s² and mm/s³.
+pub data Limits { speed: Speed, acceleration: Acceleration, jerk: Jerk }
+
+pub data Carriage {
+  width: Millimeters,
+  limits: Limits,
+
+  // How far it stays from a wall or a neighbor. Two neighbors keep the larger of their gaps.
+  min_gap: Millimeters = 20,
+}
+
+// What depends on the motors and the sensors.
+pub data Tuning {
+  // How far a wheel rolls for each pulse, in nanometers. At most half the tolerance.
+  pulse_length: PulseLength = 100_000,
+
+  // How far a gap sensor may be out, and so how near its place a carriage has to come.
+  tolerance: Millimeters = 1,
+
+  // The time between one motor's start and the next.
+  stagger_ticks: u16 = 30,
+
+  // How far a gap sensor may disagree with the wheels in one move.
+  max_slip: Millimeters = 150,
+
+  // How far a wheel may stray from what its motor was told in one move.
+  max_wheel_error: Millimeters = 20,
+}
+
+pub data Layout {
+  carriages: List<Carriage>,
+  track_length: Millimeters,
+
+  // The width of an open aisle.
+  opening: Millimeters,
+  tuning: Tuning = Tuning {},
+}
+
+pub type SetupError =
+  | no_carriages
+  | pulses_too_coarse
+  | track_too_short(Int)
+  | wrong_position_count
+  | off_track(Int)
+  | under_min_gap(Int)
+
+pub SetupError is Shown {
+  fn text(self) -> Text {
+    match self {
+      :no_carriages => "there are no carriages"
+      :pulses_too_coarse => "a wheel pulse is longer than half the tolerance"
+      :track_too_short(needed) => "the track has to be {needed} mm long for an aisle to open"
+      :wrong_position_count => "there has to be one position for each carriage"
+      :off_track(carriage) => "carriage {carriage} is off the track"
+      :under_min_gap(aisle) => "aisle {aisle} is narrower than its minimum gap"
+    }
+  }
+}
+
+// A layout whose track is just long enough for that many aisles to be open at once.
+pub fn Layout.fitted(
+  take carriages: List<Carriage>,
+  opening: Millimeters,
+  open_aisles: Size = 1,
+  tuning: Tuning = Tuning {},
+) -> Layout {
+  var layout = Layout { carriages, track_length: 0, opening, tuning }
+  layout.track_length = layout.length_needed(open_aisles)
+  layout
+}
+
+// The length that lets any `open_aisles` of the aisles be open together.
+fn Layout.length_needed(self, open_aisles: Size) -> Int {
+  gaps = List.filled_by(@aisle_count(), aisle => @min_gap(aisle)).sorted()
+  closed = @carriages.sum(carriage => Int(carriage.width)) + gaps.sum(gap => gap + @margin())
+  closed + gaps.first_items(open_aisles).sum(gap => max(@opening - gap, 0))
+}
+
+pub fn Layout.aisle_count(self) -> Int { @carriages.size + 1 }
+
+// In millimeters.
+pub fn Layout.min_gap(self, aisle: Int) -> Int {
+  left = if aisle > 0 { @carriages[aisle - 1].min_gap } else { 0 }
+  right = if aisle < @carriages.size { @carriages[aisle].min_gap } else { 0 }
+  max(left, right)
+}
+
+// The millimeters by which every aisle is planned wider than it has to be. That's a tolerance for
+// each of its two carriages, and one for its sensor.
+pub fn Layout.margin(self) -> Int { 3 * @tuning.tolerance }
+
+// An aisle's width in nanometers, with the carriages at these positions.
+pub fn Layout.gap(self, positions: [Int], aisle: Int) -> Int {
+  left = if aisle > 0 {
+    positions[aisle - 1] + @carriages[aisle - 1].width * millimeter
+  } else {
+    0
+  }
+
+  right = if aisle < @carriages.size { positions[aisle] } else { @track_length * millimeter }
+  right - left
+}
+
+// The positions with every carriage closed up to the left, so that the last aisle is open.
+pub fn Layout.closed_up(self) -> List<Int> {
+  var positions = List<Int>(), edge = 0
+  for index, carriage in @carriages {
+    edge += @min_gap(index) + @margin()
+    positions.push(edge * millimeter)
+    edge += carriage.width
+  }
+
+  positions
+}
+
+// Fails unless every aisle can open, and the carriages can stand at these positions.
+pub fn Layout.validate(self, positions: [Int]) fails SetupError {
+  if @carriages.is_empty() { fail :no_carriages }
+  if 2 * @tuning.pulse_length > @tuning.tolerance * millimeter { fail :pulses_too_coarse }
+  needed = @length_needed(1)
+  if @track_length < needed { fail :track_too_short(needed) }
+  if positions.size != @carriages.size { fail :wrong_position_count }
+
+  for carriage, position in positions {
+    if not 0 <= position <= @track_length * millimeter { fail :off_track(carriage) }
+  }
+
+  for aisle in 0..@aisle_count() {
+    if @gap(positions, aisle) < @min_gap(aisle) * millimeter { fail :under_min_gap(aisle) }
+  }
+}
