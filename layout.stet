@@ -7,6 +7,8 @@
 // A layout is written in millimeters. Positions and readings are in nanometers, since a gentle ramp
 // begins with only a few of those in a tick.
 
+pub module
+
 pub const ticks_per_second = 100
 
 // In nanometers.
@@ -37,6 +39,9 @@ pub data Tuning {
 
   // How far a gap sensor may be out, and so how near its place a carriage has to come.
   tolerance: Millimeters = 1,
+
+  // The widest aisle that a gap sensor can measure.
+  gap_range: Millimeters = 300,
 
   // The time between one motor's start and the next.
   stagger_ticks: u16 = 30,
