@@ -1,0 +1,140 @@
+// Works out where the carriages really are, from their wheel pulses and the gap sensors.
+//
+// Pulses say how far each wheel has rolled, which is further than its carriage has gone if it
+// slips. A gap sensor is right, but only once its aisle has closed to within its range. So the
+// tracker follows the pulses, and then draws each measured aisle toward its measurement.
+
+import ./layout { Layout, millimeter }
+import ./signals { GapReading, Readings }
+
+// A tick takes in this fraction of a gap sensor's disagreement, which averages its noise out.
+const smoothing = 8
+
+data Wheel {
+  count: u16? = none,
+
+  // Its travel in this move.
+  rolled: Int = 0,
+}
+
+data Gauge {
+  // How much this tick widens the aisle, or none if it isn't measured.
+  nudge: Int? = none,
+
+  // The sum of the nudges in this move.
+  slip: Int = 0,
+  is_in_doubt: Bool = false,
+}
+
+pub type Tracker {
+  pub readonly positions: List<Int>,
+
+  // Whether any wheel pulsed in the last tick.
+  pub readonly is_rolling: Bool = false,
+  wheels: List<Wheel>,
+  gauges: List<Gauge>,
+}
+
+pub fn Tracker.new(take positions: List<Int>) -> Tracker {
+  wheels = List.filled(positions.size, Wheel {})
+  gauges = List.filled(positions.size + 1, Gauge {})
+  Tracker { positions, wheels, gauges }
+}
+
+// How far a carriage's wheel has rolled since `begin_move`.
+pub fn Tracker.rolled(self, carriage: Int) -> Int { @wheels[carriage].rolled }
+
+// Whether an aisle's gap sensor has disagreed with the wheels by more than slip can explain. Either
+// could be wrong, so the sensor is ignored until `trust` says that someone has looked.
+pub fn Tracker.is_in_doubt(self, aisle: Int) -> Bool { @gauges[aisle].is_in_doubt }
+
+pub fn Tracker.trust(edit self, aisle: Int) {
+  if @gauges[aisle].is_in_doubt { @gauges[aisle] = Gauge {} }
+}
+
+pub fn Tracker.begin_move(edit self) {
+  for edit wheel in @wheels { wheel.rolled = 0 }
+  for edit gauge in @gauges { gauge.slip = 0 }
+}
+
+pub fn Tracker.update(edit self, layout: Layout, readings: Readings) {
+  @count_pulses(layout.tuning.pulse_length, readings.wheels)
+  @compare_gaps(layout, readings)
+
+  // Measured aisles join the carriages into groups, which are corrected separately.
+  var first = 0
+  for last in 0..@positions.size {
+    if last + 1 == @positions.size or @gauges[last + 1].nudge is none {
+      @correct_group(first, last + 1)
+      first = last + 1
+    }
+  }
+}
+
+fn Tracker.count_pulses(edit self, pulse_length: Int, counts: [u16?]) {
+  @is_rolling = false
+  for carriage, reading in counts {
+    count = reading else continue
+    edit wheel = @wheels[carriage]
+    if wheel.count is some(previous) and count != previous {
+      travel = Int(i16.wrap(count -% previous)) * pulse_length
+      wheel.rolled += travel
+      @positions[carriage] += travel
+      @is_rolling = true
+    }
+
+    wheel.count = count
+  }
+}
+
+fn Tracker.compare_gaps(edit self, layout: Layout, readings: Readings) {
+  var widest = 0, widest_gap = 0, are_all_measured = true
+  for aisle, reading in readings.aisles {
+    gap = layout.gap(@positions, aisle)
+    @gauges[aisle].compare(layout, reading.gap, gap)
+    if @gauges[aisle].nudge is none { are_all_measured = false }
+    if gap > widest_gap { (widest, widest_gap) = (aisle, gap) }
+  }
+
+  // The track's length is fixed, so one aisle has to be whatever the others leave.
+  if are_all_measured { @gauges[widest] = Gauge {} }
+}
+
+fn Gauge.compare(edit self, layout: Layout, reading: GapReading, tracked: Int) {
+  @nudge = none
+  if @is_in_doubt { return }
+
+  max_slip = layout.tuning.max_slip * millimeter
+  match reading {
+    :silent => {}
+    :far => @is_in_doubt = layout.tuning.gap_range * millimeter - tracked > max_slip
+    :near(measured) if (@slip + measured - tracked).abs() > max_slip => @is_in_doubt = true
+    :near(measured) => {
+      nudge = (measured - tracked) / smoothing
+      @nudge = nudge
+      @slip += nudge
+    }
+  }
+}
+
+// Applies the nudges between the carriages first..end. Those only place them relative to each
+// other, so the group is then held to a wall that it can see, or else to a carriage that hasn't
+// rolled. If it has neither, it keeps the mean position that its wheels give.
+fn Tracker.correct_group(edit self, first: Int, end: Int) {
+  var shift = 0, total = 0, standing: Int? = none
+  for carriage in first..end {
+    if @gauges[carriage].nudge is some(nudge) { shift += nudge }
+    @positions[carriage] += shift
+    total += shift
+    if standing is none and @wheels[carriage].rolled == 0 { standing = shift }
+  }
+
+  if @gauges[first].nudge is not none { return }
+  excess = if @gauges[end].nudge is some(nudge) {
+    shift + nudge
+  } else {
+    standing else (total / (end - first))
+  }
+
+  for carriage in first..end { @positions[carriage] -= excess }
+}

@@ -1,0 +1,92 @@
+import ./fixtures { row_of }
+import ./signals { Commands }
+import ./simulator { Simulator }
+
+type Rig { layout: Layout, room: Simulator, tracker: Tracker }
+
+fn Rig.new(layout: Layout) -> Rig {
+  positions = layout.closed_up()
+  var rig = Rig { layout, room: Simulator(layout, positions), tracker: Tracker(positions) }
+  rig.tracker.update(layout, rig.room.sense())
+  rig
+}
+
+// Rolls each wheel by that many millimeters a tick, and then waits for the tracker to settle.
+fn Rig.roll(edit self, speeds: [Int], ticks: Int) {
+  @tracker.begin_move()
+  for tick in 0..ticks + 150 {
+    steps = speeds.map(speed => if tick < ticks { speed * millimeter } else { 0 })
+    @room.obey(Commands { positions: [], steps, is_braking: false })
+    @tracker.update(@layout, @room.sense())
+  }
+}
+
+// How far right of the truth each carriage is thought to be, in whole micrometers.
+fn Rig.errors(self) -> List<Int> {
+  List.filled_by(@room.positions.size, at => (@tracker.positions[at] - @room.positions[at]) / 1000)
+}
+
+test "pulses are followed both ways across the counter's wrap" {
+  var layout = row_of(1)
+  layout.tuning.pulse_length = 1_000
+  var rig = Rig(layout)
+  rig.roll([20], 25)
+  expect rig.errors() == [0]
+  rig.roll([-20], 8)
+  expect rig.errors() == [0]
+}
+
+test "slip goes unseen in the open, and is corrected as the carriage nears a wall" {
+  var rig = Rig(row_of(1))
+  rig.roll([1], 300)
+  rig.room.carriages[0].slip = 10
+  rig.roll([1], 200)
+  expect rig.errors() == [20_000]
+  rig.roll([each(-1, 1)], 300)
+  expect rig.errors() == [0]
+}
+
+test "a carriage that rolls up to a standing one takes all of the correction" {
+  var rig = Rig(row_of(2, open_aisles: 2))
+  rig.roll([0, 1], 880)
+  rig.room.carriages[0].slip = 10
+  rig.roll([1, 0], 900)
+  expect rig.errors() == [0, 0]
+}
+
+test "two carriages in the open keep the gap between them right, and share the error" {
+  var rig = Rig(row_of(2))
+  rig.roll([1, 1], 300)
+  rig.room.carriages[0].slip = 10
+  rig.roll([1, 1], 200)
+  expect rig.errors().all(error => 9_999 <= error <= 10_000)
+}
+
+test "sensors that can all see across their aisles agree on the positions" {
+  var layout = row_of(2)
+  layout.tuning.gap_range = 2_000
+  var rig = Rig(layout)
+  rig.room.carriages[1].slip = 10
+  rig.roll([0, 1], 800)
+  expect rig.errors() == [0, 0]
+}
+
+test "a wild reading moves nothing, and leaves its aisle in doubt until it's trusted again" {
+  var rig = Rig(row_of(1))
+  (aisle, reading) = each((0, GapReading.far), (1, GapReading.near(100 * millimeter)))
+  rig.room.aisles[aisle].stuck_gap = reading
+  rig.roll([0], 1)
+  rig.room.aisles[aisle].stuck_gap = none
+  rig.roll([0], 1)
+  expect rig.errors() == [0] and rig.tracker.is_in_doubt(aisle)
+  rig.tracker.trust(aisle)
+  rig.roll([0], 1)
+  expect not rig.tracker.is_in_doubt(aisle)
+}
+
+test "a wheel that spins in place puts the measured aisle in doubt" {
+  var rig = Rig(row_of(1))
+  rig.room.carriages[0].slip = 100
+  rig.roll([1], 151)
+  expect rig.tracker.is_in_doubt(0)
+}
