@@ -127,6 +127,21 @@ pub fn Layout.gap(self, positions: [Int], aisle: Int) -> Int {
   right - left
 }
 
+// How many nanometers wider than its minimum gap an aisle is.
+pub fn Layout.slack(self, positions: [Int], aisle: Int) -> Int {
+  @gap(positions, aisle) - @min_gap(aisle) * millimeter
+}
+
+// Whether each carriage is at least its own minimum gap from the wall or the neighbor on each side.
+pub spec fn Layout.keeps_min_gaps(self, positions: [Int]) -> Bool {
+  positions.size == @carriages.size and every i in 0..positions.size {
+    before = if i == 0 { 0 } else { positions[i - 1] + @carriages[i - 1].width * millimeter }
+    after = if i + 1 == positions.size { @track_length * millimeter } else { positions[i + 1] }
+    positions[i] - before >= @carriages[i].min_gap * millimeter
+      and after - positions[i] >= (@carriages[i].width + @carriages[i].min_gap) * millimeter
+  }
+}
+
 // The positions with every carriage closed up to the left, so that the last aisle is open.
 pub fn Layout.closed_up(self) -> List<Int> {
   var positions = List<Int>(), edge = 0
@@ -141,6 +156,8 @@ pub fn Layout.closed_up(self) -> List<Int> {
 
 // Fails unless every aisle can open, and the carriages can stand at these positions.
 pub fn Layout.validate(self, positions: [Int]) fails SetupError {
+  claim if succeeds { @keeps_min_gaps(positions) }
+
   if @carriages.is_empty() { fail :no_carriages }
   if 2 * @tuning.pulse_length > @tuning.tolerance * millimeter { fail :pulses_too_coarse }
   needed = @length_needed(1)
@@ -152,6 +169,6 @@ pub fn Layout.validate(self, positions: [Int]) fails SetupError {
   }
 
   for aisle in 0..@aisle_count() {
-    if @gap(positions, aisle) < @min_gap(aisle) * millimeter { fail :under_min_gap(aisle) }
+    if @slack(positions, aisle) < 0 { fail :under_min_gap(aisle) }
   }
 }

@@ -1,0 +1,119 @@
+// All of the motors, and the interlock that every command passes through.
+//
+// Callers say where they'd like each carriage to go. The fleet steers toward that, keeping each far
+// enough from its neighbors to stop gently. It then checks the result, and brakes everything if
+// that would break a rule. So the rules hold whatever is wished for, and whatever the sensors say.
+
+import ./layout { Layout, SetupError, millimeter }
+import ./motor { Motor, Room }
+import ./signals { Commands }
+
+// The signed distances that a motor's two ramps are to cover. Zero asks for a gentle stop.
+pub data Wish { travel: Int = 0, trim: Int = 0 }
+
+pub type Fleet {
+  pub readonly layout: Layout,
+  pub readonly commands: Commands,
+  pub readonly motors: List<Motor>,
+}
+  claim @motors.size == @commands.positions.size == @commands.steps.size == @layout.carriages.size
+  claim every i in 0..@motors.size { @motors[i].limits == @layout.carriages[i].limits }
+  claim every i in 0..@motors.size { @commands.steps[i] == @motors[i].speed() }
+  claim @layout.keeps_min_gaps(@commands.positions)
+
+pub fn Fleet.new(take layout: Layout, take positions: List<Int>) -> Fleet fails SetupError {
+  layout.validate(positions)
+  motors = layout.carriages.map(carriage => Motor(carriage.limits))
+  steps = List.filled(motors.size, 0)
+  Fleet { layout, commands: Commands { positions, steps, is_braking: false }, motors }
+}
+
+pub fn Fleet.is_at_rest(self) -> Bool { @motors.all(motor => motor.is_at_rest()) }
+
+// Works out one tick's commands, given where the carriages are tracked to be. If they aren't safe,
+// it brakes instead, and returns the aisle that they would have narrowed.
+pub fn Fleet.advance(edit self, wishes: [Wish], tracked: [Int], is_protected: [Bool]) -> Int? {
+  require wishes.size == tracked.size == @motors.size and is_protected.size == @motors.size + 1
+
+  steer(edit @motors, @layout, wishes, @commands.positions, tracked, is_protected)
+  for aisle in 0..@layout.aisle_count() {
+    if not is_safe(aisle, @motors, @layout, @commands.positions, tracked, is_protected[aisle]) {
+      halt(edit @motors, edit @commands)
+      return aisle
+    }
+  }
+
+  for index, motor in @motors {
+    @commands.positions[index] += motor.travel.speed
+    @commands.steps[index] = motor.speed()
+  }
+
+  @commands.is_braking = false
+  none
+}
+
+// An emergency stop: every commanded position stays where it is.
+pub fn Fleet.brake(edit self) { halt(edit @motors, edit @commands) }
+
+fn halt(edit motors: List<Motor>, edit commands: Commands) {
+  for edit motor in motors { motor.halt() }
+  commands.steps.fill(0)
+  commands.is_braking = true
+}
+
+fn steer(
+  edit motors: List<Motor>,
+  layout: Layout,
+  wishes: [Wish],
+  commanded: [Int],
+  tracked: [Int],
+  is_protected: [Bool],
+) {
+  tolerance = layout.tuning.tolerance * millimeter
+  for index, wish in wishes {
+    if wish == Wish {} and motors[index].is_at_rest() { continue }
+
+    // A neighbor that's leaving could be stopped where it is, so only one that's coming counts.
+    var room = slack_around(layout, tracked, index)
+    room.left -= tolerance + if index > 0 { motors[index - 1].reach().right } else { 0 }
+    room.right -= tolerance
+      + if index + 1 < motors.size { motors[index + 1].reach().left } else { 0 }
+    if is_protected[index] { room.left = 0 }
+    if is_protected[index + 1] { room.right = 0 }
+
+    travel = slack_around(layout, commanded, index).limit(wish.travel)
+    motors[index].steer(travel, wish.trim, room)
+  }
+}
+
+fn slack_around(layout: Layout, positions: [Int], carriage: Int) -> Room {
+  Room { left: layout.slack(positions, carriage), right: layout.slack(positions, carriage + 1) }
+}
+
+// Whether the motors' speeds are safe for one aisle.
+fn is_safe(
+  aisle: Int,
+  motors: [Motor],
+  layout: Layout,
+  commanded: [Int],
+  tracked: [Int],
+  is_protected: Bool,
+) -> Bool {
+  // How far each side comes into the aisle, by its commanded position and by its wheel.
+  var left_travel = 0, left_step = 0, right_travel = 0, right_step = 0
+  if aisle > 0 {
+    (left_travel, left_step) = (motors[aisle - 1].travel.speed, motors[aisle - 1].speed())
+  }
+
+  if aisle < motors.size {
+    (right_travel, right_step) = (-motors[aisle].travel.speed, -motors[aisle].speed())
+  }
+
+  if max(max(left_travel, left_step), max(right_travel, right_step)) <= 0 { return true }
+
+  // It isn't enough that the other side is leaving just as fast, since its wheel may be slipping.
+  if is_protected { return false }
+
+  left_travel + right_travel <= layout.slack(commanded, aisle)
+    and left_step + right_step <= max(layout.slack(tracked, aisle), 0)
+}
