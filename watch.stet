@@ -1,0 +1,62 @@
+// Decides when an aisle is protected, which means that no carriage may move toward it.
+
+import ./signals { AisleReading, BeamReading, Readings }
+
+// Why an aisle is protected. Each case holds the aisle's number, but a wheel's is its carriage's.
+pub type Protection =
+  | occupied(Int)
+  | locked_open(Int)
+  | silent_beam(Int)
+  | silent_gap_sensor(Int)
+  | silent_wheel(Int)
+  | gap_in_doubt(Int)
+
+pub Protection is Shown {
+  fn text(self) -> Text {
+    match self {
+      :occupied(aisle) => "aisle {aisle} is occupied"
+      :locked_open(aisle) => "aisle {aisle} is locked open"
+      :silent_beam(aisle) => "the entry beam of aisle {aisle} is silent"
+      :silent_gap_sensor(aisle) => "the gap sensor of aisle {aisle} is silent"
+      :silent_wheel(carriage) => "the wheel sensor of carriage {carriage} is silent"
+      :gap_in_doubt(aisle) => "the gap sensor of aisle {aisle} disagrees with the wheels"
+    }
+  }
+}
+
+// What's known of one aisle. Its sensors count as silent until they've been read.
+pub data Watch {
+  // This stays set after the beam clears, since a beam can't tell who has left.
+  is_occupied: Bool,
+  is_locked: Bool = false,
+  reading: AisleReading = AisleReading { gap: :silent, beam: :silent },
+
+  // A carriage beside the aisle whose wheel is silent.
+  silent_wheel: Int? = none,
+}
+
+pub fn Watch.observe(edit self, aisle: Int, readings: Readings) {
+  @reading = readings.aisles[aisle]
+
+  // Anyone could walk past a silent beam.
+  if @reading.beam != :clear { @is_occupied = true }
+
+  @silent_wheel = if aisle > 0 and readings.wheels[aisle - 1] is none {
+    aisle - 1
+  } else if aisle < readings.wheels.size and readings.wheels[aisle] is none {
+    aisle
+  } else {
+    none
+  }
+}
+
+// If there are several reasons, those that may mean a person come first.
+pub fn Watch.protection(self, aisle: Int, is_gap_in_doubt: Bool) -> Protection? {
+  if @reading.beam == :silent { return :silent_beam(aisle) }
+  if @is_occupied { return :occupied(aisle) }
+  if @reading.gap is :silent { return :silent_gap_sensor(aisle) }
+  if @silent_wheel is some(carriage) { return :silent_wheel(carriage) }
+  if is_gap_in_doubt { return :gap_in_doubt(aisle) }
+  if @is_locked { return :locked_open(aisle) }
+  none
+}
