@@ -1,0 +1,94 @@
+// Turns a request into a trip for each carriage, with a goal and a time to start.
+
+import ./fleet { Wish }
+import ./layout { Layout, millimeter }
+import ./motor { Motor }
+import ./planner
+
+pub data Trip {
+  // False for a carriage that isn't needed, or that has arrived.
+  is_active: Bool = false,
+  goal: Int = 0,
+  ticks_to_start: Int = 0,
+}
+
+pub data Blocked { aisle: Int }
+
+// Plans the trips that open `target`.
+pub fn schedule(
+  layout: Layout,
+  target: Int,
+  commanded: [Int],
+  tracked: [Int],
+  is_protected: [Bool],
+) -> List<Trip> fails Blocked {
+  var trips = List.filled(commanded.size, Trip {})
+  if layout.gap(tracked, target) >= layout.opening * millimeter { return trips }
+
+  // A ramp stops a hair short of its goal. Planning in whole millimeters keeps those hairs from
+  // drawing one more carriage into a move.
+  starts = commanded.map(position => (position + millimeter / 2) / millimeter * millimeter)
+  shifts = plan_shifts(layout, target, starts, is_protected)
+
+  // A stop can leave a carriage off its commanded position. One that's in the way joins the move.
+  tolerance = layout.tuning.tolerance * millimeter
+  var next_start = 0
+  for side in [-1, 1] {
+    var movers = List<Int>(), carriage = if side < 0 { target - 1 } else { target }
+    while 0 <= carriage < trips.size {
+      aisle_ahead = if side < 0 { carriage } else { carriage + 1 }
+      is_in_the_way = (commanded[carriage] - tracked[carriage]) * side > tolerance
+      if is_protected[aisle_ahead] or (shifts[carriage] == 0 and not is_in_the_way) { break }
+      movers.push(carriage)
+      carriage += side
+    }
+
+    // The outermost goes first, to make room for the rest.
+    for mover in reverse movers {
+      goal = if shifts[mover] == 0 {
+        commanded[mover]
+      } else {
+        starts[mover] + shifts[mover] * millimeter
+      }
+
+      trips[mover] = Trip { is_active: true, goal, ticks_to_start: next_start }
+      next_start += layout.tuning.stagger_ticks
+    }
+  }
+
+  trips
+}
+
+fn plan_shifts(layout: Layout, target: Int, starts: [Int], is_protected: [Bool]) -> List<Int> {
+  aisles = List.filled_by(layout.aisle_count(), aisle => planner.Aisle {
+    spare: layout.slack(starts, aisle) / millimeter - layout.margin(),
+    is_protected: is_protected[aisle],
+  })
+
+  need = max(layout.opening + layout.margin() - layout.gap(starts, target) / millimeter, 0)
+  match planner.widen(aisles, target, need) {
+    :shifts(shifts) => shifts
+    :blocked_by(aisle) => fail Blocked { aisle }
+  }
+}
+
+// Lets a tick pass, and returns what the carriage should do in it.
+pub fn Trip.next_wish(
+  edit self,
+  motor: Motor,
+  commanded: Int,
+  tracked: Int,
+  tolerance: Int,
+) -> Wish {
+  if not @is_active { return Wish {} }
+  if @ticks_to_start > 0 {
+    @ticks_to_start -= 1
+    return Wish {}
+  }
+
+  // The trim doesn't start for an error that could be just noise, or it would never come to rest.
+  lag = commanded - tracked
+  is_in_place = motor.trim.is_at_rest() and lag.abs() <= tolerance
+  if is_in_place and motor.travel.has_arrived(@goal - commanded) { @is_active = false }
+  Wish { travel: @goal - commanded, trim: if is_in_place { 0 } else { lag } }
+}

@@ -1,0 +1,52 @@
+import ./fixtures { fossils, row_of }
+
+const unprotected = [false; 5]
+
+fn start_ticks(trips: [Trip]) -> List<Int?> {
+  trips.map(trip => if trip.is_active { some(trip.ticks_to_start) } else { none })
+}
+
+test "the outermost carriage starts first" {
+  layout = row_of(4)
+  positions = layout.closed_up()
+  trips = schedule(layout, 1, positions, positions, unprotected)
+  expect start_ticks(trips) == [none, 60, 30, 0]
+  expect trips[1].goal == positions[1] + 880 * millimeter
+}
+
+test "the two sides don't start together" {
+  layout = row_of(4)
+  positions = layout.closed_up().map(position => position + 440 * millimeter)
+  expect start_ticks(schedule(layout, 2, positions, positions, unprotected)) == [0, 30, 90, 60]
+}
+
+test "an aisle that's wide enough needs no trips, even without its margin" {
+  layout = row_of(4)
+  positions = layout.closed_up().map(position => position + 3 * millimeter)
+  expect schedule(layout, 4, positions, positions, unprotected).all(trip => not trip.is_active)
+}
+
+test "a carriage that fell behind its commanded position is brought up to it" {
+  layout = row_of(4)
+  commanded = layout.closed_up()
+  var tracked = layout.closed_up()
+  tracked[3] += 15 * millimeter
+  trips = schedule(layout, 4, commanded, tracked, unprotected)
+  expect start_ticks(trips) == [none, none, none, 0] and trips[3].goal == commanded[3]
+}
+
+test "a protected aisle that holds the spare room blocks the trips" {
+  layout = row_of(4)
+  positions = layout.closed_up()
+  is_protected = [false, false, false, false, true]
+  expect schedule(layout, 1, positions, positions, is_protected) fails Blocked { aisle: 4 }
+}
+
+test "a trip waits for its turn, and ends once its carriage is within the tolerance" {
+  var trip = Trip { is_active: true, goal: 9_000, ticks_to_start: 1 }
+  motor = Motor(fossils)
+  expect trip.next_wish(motor, 0, 0, 100) == Wish {}
+  expect trip.next_wish(motor, 0, 0, 100) == Wish { travel: 9_000 }
+  expect trip.next_wish(motor, 9_000, 8_899, 100) == Wish { trim: 101 } and trip.is_active
+  expect trip.next_wish(motor, 9_000, 8_900, 100) == Wish {} and not trip.is_active
+}
