@@ -7,3 +7,15 @@ pub const fossils = Limits { speed: 120, acceleration: 80, jerk: 160 }
 pub fn row_of(count: Size, open_aisles: Size = 1) -> Layout {
   Layout.fitted(List.filled(count, Carriage { width: 600, limits: fossils }), 900, open_aisles)
 }
+
+// Four carriages of different collections, the second of which needs more room around it.
+pub fn mixed_row(open_aisles: Size = 1) -> Layout {
+  carriages: List<Carriage> = [
+    Carriage { width: 800, limits: fossils },
+    Carriage { width: 600, limits: jars, min_gap: 50 },
+    Carriage { width: 900, limits: fossils },
+    Carriage { width: 500, limits: jars },
+  ]
+
+  Layout.fitted(carriages, 900, open_aisles)
+}

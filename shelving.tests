@@ -1,0 +1,127 @@
+import ./fixtures { mixed_row, row_of }
+import ./rig { Rig }
+
+test "any aisle opens from any other, with no emergency stop" {
+  var rig = Rig(mixed_row())
+  for aisle in [0, 1, 2, 3, 4, 1, 3, 0, 2, 4, 3, 2, 1, 0, 4, 2, 0, 3, 1, 4] {
+    expect rig.open(aisle) == :opened and rig.width(aisle) == 903
+  }
+
+  expect not rig.has_braked and rig.least_slack >= 0
+}
+
+test "carriages start one after another, and those that aren't needed never do" {
+  var rig = Rig(row_of(4)), started: List<Int?> = [none, none, none, none]
+  rig.driver.open(1)
+  for tick in 0..1_500 {
+    rig.run(1)
+    for carriage, step in rig.driver.commands().steps {
+      if step != 0 and started[carriage] is none { started[carriage] = tick }
+    }
+  }
+
+  expect started == [none, 60, 30, 0] and rig.driver.status == :opened
+}
+
+test "an aisle that's already open needs no move" {
+  var rig = Rig(row_of(2))
+  expect rig.open(2) == :opened and rig.room.positions == rig.layout.closed_up()
+}
+
+test "slipping wheels still close the shelves up and open the aisle" {
+  var rig = Rig(mixed_row())
+  for carriage, slip in each([8, 8, 8, 8], [0, 3, 9, 15], [15, 9, 3, 0]) {
+    rig.room.carriages[carriage].slip = slip
+  }
+
+  for aisle in [0, 4, 2] {
+    expect rig.open(aisle) == :opened and 902 <= rig.width(aisle) <= 904
+  }
+
+  expect not rig.has_braked and rig.least_slack >= 0
+}
+
+test "a new driver moves nothing until its sensors are read and its open aisle is confirmed clear" {
+  var rig = Rig(row_of(2))
+  rig.driver = Driver(rig.layout, rig.room.positions)
+  expect rig.driver.open(1) fails :protected(:silent_beam(2))
+  rig.run(1)
+  expect rig.driver.open(1) fails :protected(:occupied(2))
+  rig.confirm_clear(2)
+  expect rig.open(0) == :opened
+}
+
+test "a refusal names the aisle or the sensor that's responsible" {
+  var rig = Rig(row_of(3))
+  expect rig.driver.open(each(-1, 4)) fails :no_such_aisle(_)
+  rig.set_lock(3, true)
+  expect rig.driver.open(0) fails :protected(:locked_open(3))
+  rig.walk_into(3)
+  expect rig.driver.open(0) fails :protected(:occupied(3))
+  rig.room.aisles[2].stuck_gap = :silent
+  rig.run(1)
+  expect rig.driver.open(0) fails :protected(:silent_gap_sensor(2))
+  rig.room.carriages[0].is_wheel_silent = true
+  rig.run(1)
+  expect rig.driver.open(0) fails :protected(:silent_wheel(0))
+  expect rig.driver.status == :idle
+}
+
+test "a second request waits for the first to end" {
+  var rig = Rig(row_of(3))
+  rig.driver.open(1)
+  expect rig.driver.open(2) fails :busy(1)
+  expect rig.finish() == :opened and rig.width(1) == 903
+}
+
+test "an aisle can't be confirmed clear while its beam is broken or silent" {
+  var rig = Rig(row_of(1))
+  rig.walk_into(1)
+  expect rig.driver.confirm_clear(1) fails :protected(:occupied(1))
+  rig.room.aisles[1].beam = :silent
+  rig.run(1)
+  expect rig.driver.confirm_clear(1) fails :protected(:silent_beam(1))
+}
+
+test "a second aisle opens without disturbing one that's locked open" {
+  var rig = Rig(row_of(4, open_aisles: 2))
+  expect rig.open(0) == :opened
+  rig.set_lock(0, true)
+  expect rig.open(1) == :opened and rig.width(0) == 903 and rig.width(1) == 903
+}
+
+test "someone who walks into a closing aisle stops it within the braking distance" {
+  var rig = Rig(row_of(3))
+  rig.driver.open(0)
+  rig.run(400)
+  width = rig.room.gap(3)
+  rig.walk_into(3)
+  expect rig.driver.status == :braking(:protected(:occupied(3)))
+  expect rig.finish() == :stopped(:protected(:occupied(3)))
+  expect width - rig.room.gap(3) <= 3_600_000
+
+  // The move can't be repeated, but they can have their own aisle opened again.
+  expect rig.driver.open(0) fails :protected(:occupied(3))
+  expect rig.open(3) == :opened and rig.width(3) == 903
+}
+
+test "locking a closing aisle brakes, and the move can be finished once it's unlocked" {
+  var rig = Rig(mixed_row())
+  rig.driver.open(0)
+  rig.run(600)
+  rig.set_lock(4, true)
+  expect rig.finish() == :stopped(:protected(:locked_open(4))) and rig.has_braked
+  rig.set_lock(4, false)
+  expect rig.open(0) == :opened and rig.width(0) == 903
+}
+
+test "a wheel that falls silent is braked, and its slide is counted when it's heard again" {
+  var rig = Rig(row_of(1))
+  rig.driver.open(0)
+  rig.run(500)
+  rig.room.carriages[0].is_wheel_silent = true
+  expect rig.finish() == :stopped(:protected(:silent_wheel(0)))
+  rig.room.carriages[0].is_wheel_silent = false
+  rig.run(1)
+  expect (rig.driver.tracked_positions()[0] - rig.room.positions[0]).abs() <= 100_000
+}

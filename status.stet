@@ -1,0 +1,53 @@
+// What a driver reports: how its move is going, why it stopped, and why it refused a call.
+
+import ./watch { Protection }
+
+pub type Status =
+  // Nothing has been asked for yet.
+  | idle
+  | opening
+  | opened
+  // An emergency stop is under way.
+  | braking(StopCause)
+  // The move was given up, and everything is at rest.
+  | stopped(StopCause)
+
+pub fn Status.is_moving(self) -> Bool { self is :opening | :braking(_) }
+
+pub Status is Shown {
+  fn text(self) -> Text {
+    match self {
+      :idle => "idle"
+      :opening => "opening"
+      :opened => "opened"
+      :braking(cause) => "braking, because {cause}"
+      :stopped(cause) => "stopped, because {cause}"
+    }
+  }
+}
+
+// Each number is an aisle's.
+pub type StopCause = protected(Protection) | too_close(Int) | fell_short(Int)
+
+pub StopCause is Shown {
+  fn text(self) -> Text {
+    match self {
+      :protected(protection) => "{protection}"
+      :too_close(aisle) => "aisle {aisle} was about to close past its minimum gap"
+      :fell_short(aisle) => "aisle {aisle} couldn't be opened fully"
+    }
+  }
+}
+
+// Each number is an aisle's. For `busy`, it's the one that the carriages are still moving for.
+pub type Refusal = no_such_aisle(Int) | busy(Int) | protected(Protection)
+
+pub Refusal is Shown {
+  fn text(self) -> Text {
+    match self {
+      :no_such_aisle(aisle) => "there is no aisle {aisle}"
+      :busy(aisle) => "the move for aisle {aisle} hasn't ended"
+      :protected(protection) => "{protection}"
+    }
+  }
+}
