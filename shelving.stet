@@ -28,8 +28,9 @@ const settling_ticks = 25
 pub type Driver {
   pub readonly status: Status = :idle,
 
-  // The aisle that was last asked for.
+  // The aisle that was last asked for, and how it was protected at the time.
   target: Int = 0,
+  target_protection: Protection? = none,
   still_ticks: Int = 0,
   fleet: Fleet,
   tracker: Tracker,
@@ -92,8 +93,19 @@ pub fn Driver.open(edit self, aisle: Int) fails Refusal {
 
   @tracker.begin_move()
   @target = aisle
+  @target_protection = @protection(aisle)
   @status = :opening
   @still_ticks = 0
+}
+
+// Gives up the move, and ramps every carriage down within its limits.
+pub fn Driver.stop(edit self) {
+  if @status is :opening { @end_trips(:slowing(:requested)) }
+}
+
+// Gives up the move, and applies the brakes on the next tick.
+pub fn Driver.emergency_stop(edit self) {
+  if @status is :opening | :slowing(_) { @end_trips(:braking(:requested)) }
 }
 
 // Keeps an aisle from being narrowed, from the next tick on.
@@ -130,6 +142,10 @@ pub fn Driver.tick(edit self, readings: Readings) {
   require readings.wheels.size == @trips.size and readings.aisles.size == @watches.size
 
   @sense(readings)
+  if @status is :opening and @newly_protected() is some(why) {
+    @end_trips(:slowing(:protected(why)))
+  }
+
   if @status is :braking(_) { @fleet.brake() } else { @drive() }
   if @status.is_moving() { @settle() }
 }
@@ -140,6 +156,21 @@ fn Driver.sense(edit self, readings: Readings) {
     @watches[aisle].observe(aisle, readings)
     @is_protected[aisle] = @protection(aisle) is not none
   }
+}
+
+// Finds an aisle that has become protected beside a carriage that the move still needs. That calls
+// for a gentle stop, which the interlock makes an emergency stop if the aisle was closing.
+fn Driver.newly_protected(self) -> Protection? {
+  for carriage, trip in @trips {
+    if not trip.is_active { continue }
+    for aisle in carriage..carriage + 2 {
+      why = @protection(aisle) else continue
+      is_expected = aisle == @target and (why is :locked_open(_) or why == @target_protection)
+      if not is_expected { return why }
+    }
+  }
+
+  none
 }
 
 fn Driver.drive(edit self) {
@@ -170,7 +201,7 @@ fn Driver.settle(edit self) {
 
   is_open = @layout().gap(@tracker.positions, @target) >= @layout().opening * millimeter
   @end_trips(match @status {
-    :braking(cause) => :stopped(cause)
+    :slowing(cause) | :braking(cause) => :stopped(cause)
     else => if is_open { :opened } else { :stopped(:fell_short(@target)) }
   })
 }

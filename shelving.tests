@@ -125,3 +125,47 @@ test "a wheel that falls silent is braked, and its slide is counted when it's he
   rig.run(1)
   expect (rig.driver.tracked_positions()[0] - rig.room.positions[0]).abs() <= 100_000
 }
+
+test "someone who walks into the opening aisle stops the move gently" {
+  var rig = Rig(mixed_row())
+  rig.driver.open(1)
+  rig.run(each(10, 200, 900))
+  rig.walk_into(1)
+  expect rig.driver.status == :slowing(:protected(:occupied(1)))
+  expect rig.finish() == :stopped(:protected(:occupied(1))) and rig.width(1) < 900
+  expect rig.open(1) == :opened and not rig.has_braked
+}
+
+test "a move carries on past a reader in a distant aisle, and a lock on its own" {
+  var rig = Rig(row_of(4, open_aisles: 2))
+  expect rig.open(0) == :opened
+  rig.driver.open(2)
+  rig.run(200)
+  rig.walk_into(0)
+  rig.set_lock(2, true)
+  expect rig.finish() == :opened
+}
+
+test "a requested stop is gentle at any point in a move" {
+  var rig = Rig(mixed_row())
+  rig.room.carriages[3].slip = 10
+  rig.driver.open(0)
+  rig.run(each(0, 1, 50, 333, 1_000, 1_700))
+  rig.driver.stop()
+  expect rig.finish() == :stopped(:requested) and not rig.has_braked
+}
+
+test "an emergency stop overrides a gentle one, and lasts until the wheels are still" {
+  var rig = Rig(row_of(1))
+  rig.room.carriages[0].braking = 100
+  rig.driver.open(0)
+  rig.run(300)
+  rig.driver.stop()
+  rig.driver.emergency_stop()
+  rig.run(1)
+  expect rig.driver.commands().is_braking
+  rig.run(80)
+  expect rig.driver.open(0) fails :busy(0)
+  expect rig.finish() == :stopped(:requested)
+  expect rig.open(0) == :opened and rig.width(0) == 903
+}

@@ -7,12 +7,14 @@ pub type Status =
   | idle
   | opening
   | opened
+  // The carriages are ramping down, within their limits.
+  | slowing(StopCause)
   // An emergency stop is under way.
   | braking(StopCause)
   // The move was given up, and everything is at rest.
   | stopped(StopCause)
 
-pub fn Status.is_moving(self) -> Bool { self is :opening | :braking(_) }
+pub fn Status.is_moving(self) -> Bool { self is :opening | :slowing(_) | :braking(_) }
 
 pub Status is Shown {
   fn text(self) -> Text {
@@ -20,6 +22,7 @@ pub Status is Shown {
       :idle => "idle"
       :opening => "opening"
       :opened => "opened"
+      :slowing(cause) => "slowing, because {cause}"
       :braking(cause) => "braking, because {cause}"
       :stopped(cause) => "stopped, because {cause}"
     }
@@ -27,11 +30,12 @@ pub Status is Shown {
 }
 
 // Each number is an aisle's.
-pub type StopCause = protected(Protection) | too_close(Int) | fell_short(Int)
+pub type StopCause = requested | protected(Protection) | too_close(Int) | fell_short(Int)
 
 pub StopCause is Shown {
   fn text(self) -> Text {
     match self {
+      :requested => "a stop was requested"
       :protected(protection) => "{protection}"
       :too_close(aisle) => "aisle {aisle} was about to close past its minimum gap"
       :fell_short(aisle) => "aisle {aisle} couldn't be opened fully"
