@@ -142,6 +142,7 @@ pub fn Driver.tick(edit self, readings: Readings) {
   require readings.wheels.size == @trips.size and readings.aisles.size == @watches.size
 
   @sense(readings)
+  if @status is :opening | :slowing(_) and @jam() is some(cause) { @end_trips(:braking(cause)) }
   if @status is :opening and @newly_protected() is some(why) {
     @end_trips(:slowing(:protected(why)))
   }
@@ -151,11 +152,27 @@ pub fn Driver.tick(edit self, readings: Readings) {
 }
 
 fn Driver.sense(edit self, readings: Readings) {
-  @tracker.update(@fleet.layout, readings)
+  @tracker.update(@fleet.layout, @fleet.commands.steps, readings)
   for aisle in 0..@watches.size {
     @watches[aisle].observe(aisle, readings)
     @is_protected[aisle] = @protection(aisle) is not none
   }
+}
+
+// Finds a sign that a carriage isn't going where it's sent. It may be pushing against something, or
+// not be where it seems, so a gentle stop won't do.
+fn Driver.jam(self) -> StopCause? {
+  limit = @layout().tuning.max_wheel_error * millimeter
+  if @tracker.find_straying_wheel(limit) is some(carriage) { return :wheel_error(carriage) }
+
+  for carriage, motor in @fleet.motors {
+    if motor.is_at_rest() { continue }
+    for aisle in carriage..carriage + 2 {
+      if @tracker.is_in_doubt(aisle) { return :protected(:gap_in_doubt(aisle)) }
+    }
+  }
+
+  none
 }
 
 // Finds an aisle that has become protected beside a carriage that the move still needs. That calls

@@ -169,3 +169,38 @@ test "an emergency stop overrides a gentle one, and lasts until the wheels are s
   expect rig.finish() == :stopped(:requested)
   expect rig.open(0) == :opened and rig.width(0) == 903
 }
+
+test "a stalled carriage is named, isn't run into, and catches up once it's freed" {
+  var rig = Rig(mixed_row())
+  rig.driver.open(0)
+  rig.run(each(0, 700))
+  rig.room.carriages[2].is_stalled = true
+  expect rig.finish() == :stopped(:wheel_error(2))
+  rig.room.carriages[2].is_stalled = false
+  expect rig.open(0) == :opened and rig.least_slack >= 0
+
+  // A slide under the brakes isn't trimmed away if it's within the tolerance.
+  expect (rig.room.gap(0) - 903 * millimeter).abs() <= millimeter
+}
+
+test "a wheel that spins against an obstruction stops the move until someone has looked" {
+  var rig = Rig(row_of(1))
+  rig.driver.open(0)
+  rig.room.carriages[0].slip = 100
+  expect rig.finish() == :stopped(:protected(:gap_in_doubt(0))) and rig.has_braked
+  expect rig.driver.protection(0) == :gap_in_doubt(0)
+}
+
+test "a trolley that a gap sensor sees keeps its aisle from closing" {
+  var rig = Rig(row_of(2))
+  rig.room.aisles[2].stuck_gap = :near(200 * millimeter)
+  rig.run(1)
+  expect rig.driver.open(0) fails :protected(:gap_in_doubt(2))
+
+  // Confirming doesn't help while it's still there.
+  rig.confirm_clear(2)
+  expect rig.open(0) == :stopped(:protected(:gap_in_doubt(2))) and rig.width(2) == 903
+  rig.room.aisles[2].stuck_gap = none
+  rig.confirm_clear(2)
+  expect rig.open(0) == :opened
+}

@@ -29,14 +29,20 @@ pub Status is Shown {
   }
 }
 
-// Each number is an aisle's.
-pub type StopCause = requested | protected(Protection) | too_close(Int) | fell_short(Int)
+// Each number is an aisle's, but a wheel's is its carriage's.
+pub type StopCause =
+  | requested
+  | protected(Protection)
+  | wheel_error(Int)
+  | too_close(Int)
+  | fell_short(Int)
 
 pub StopCause is Shown {
   fn text(self) -> Text {
     match self {
       :requested => "a stop was requested"
       :protected(protection) => "{protection}"
+      :wheel_error(carriage) => "the wheel sensor of carriage {carriage} doesn't follow its motor"
       :too_close(aisle) => "aisle {aisle} was about to close past its minimum gap"
       :fell_short(aisle) => "aisle {aisle} couldn't be opened fully"
     }

@@ -13,8 +13,9 @@ const smoothing = 8
 data Wheel {
   count: u16? = none,
 
-  // Its travel in this move.
+  // How far it has rolled in this move, and how far it was told to.
   rolled: Int = 0,
+  driven: Int = 0,
 }
 
 data Gauge {
@@ -41,8 +42,10 @@ pub fn Tracker.new(take positions: List<Int>) -> Tracker {
   Tracker { positions, wheels, gauges }
 }
 
-// How far a carriage's wheel has rolled since `begin_move`.
-pub fn Tracker.rolled(self, carriage: Int) -> Int { @wheels[carriage].rolled }
+// Finds a carriage whose wheel has strayed from its commands by more than `limit` in this move.
+pub fn Tracker.find_straying_wheel(self, limit: Int) -> Int? {
+  @wheels.find_where(wheel => (wheel.driven - wheel.rolled).abs() > limit)
+}
 
 // Whether an aisle's gap sensor has disagreed with the wheels by more than slip can explain. Either
 // could be wrong, so the sensor is ignored until `trust` says that someone has looked.
@@ -53,11 +56,13 @@ pub fn Tracker.trust(edit self, aisle: Int) {
 }
 
 pub fn Tracker.begin_move(edit self) {
-  for edit wheel in @wheels { wheel.rolled = 0 }
+  for edit wheel in @wheels { wheel = Wheel { count: wheel.count } }
   for edit gauge in @gauges { gauge.slip = 0 }
 }
 
-pub fn Tracker.update(edit self, layout: Layout, readings: Readings) {
+// `steps` is what the motors were told to do in the tick that these readings end.
+pub fn Tracker.update(edit self, layout: Layout, steps: [Int], readings: Readings) {
+  for carriage, step in steps { @wheels[carriage].driven += step }
   @count_pulses(layout.tuning.pulse_length, readings.wheels)
   @compare_gaps(layout, readings)
 

@@ -7,7 +7,7 @@ type Rig { layout: Layout, room: Simulator, tracker: Tracker }
 fn Rig.new(layout: Layout) -> Rig {
   positions = layout.closed_up()
   var rig = Rig { layout, room: Simulator(layout, positions), tracker: Tracker(positions) }
-  rig.tracker.update(layout, rig.room.sense())
+  rig.tracker.update(layout, List.filled(positions.size, 0), rig.room.sense())
   rig
 }
 
@@ -17,7 +17,7 @@ fn Rig.roll(edit self, speeds: [Int], ticks: Int) {
   for tick in 0..ticks + 150 {
     steps = speeds.map(speed => if tick < ticks { speed * millimeter } else { 0 })
     @room.obey(Commands { positions: [], steps, is_braking: false })
-    @tracker.update(@layout, @room.sense())
+    @tracker.update(@layout, steps, @room.sense())
   }
 }
 
