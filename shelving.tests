@@ -189,6 +189,9 @@ test "a wheel that spins against an obstruction stops the move until someone has
   rig.room.carriages[0].slip = 100
   expect rig.finish() == :stopped(:protected(:gap_in_doubt(0))) and rig.has_braked
   expect rig.driver.protection(0) == :gap_in_doubt(0)
+  rig.room.carriages[0].slip = 0
+  rig.confirm_clear(0)
+  expect rig.open(0) == :opened and rig.width(0) == 903
 }
 
 test "a trolley that a gap sensor sees keeps its aisle from closing" {
@@ -203,4 +206,13 @@ test "a trolley that a gap sensor sees keeps its aisle from closing" {
   rig.room.aisles[2].stuck_gap = none
   rig.confirm_clear(2)
   expect rig.open(0) == :opened
+}
+
+test "a gap sensor that freezes as its aisle closes doesn't let the carriage hit the wall" {
+  var rig = Rig(row_of(1))
+  rig.driver.open(0)
+  frozen_at = each(280, 100, 40, 26)
+  while rig.width(1) > frozen_at { rig.run(1) }
+  rig.room.aisles[1].stuck_gap = :near(rig.room.gap(1))
+  expect rig.finish() == :stopped(:protected(:gap_in_doubt(1))) and rig.width(1) >= frozen_at - 15
 }

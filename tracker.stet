@@ -10,12 +10,21 @@ import ./signals { GapReading, Readings }
 // A tick takes in this fraction of a gap sensor's disagreement, which averages its noise out.
 const smoothing = 8
 
+// A gap reading is frozen if it stays put while a wheel rolls this many tolerances.
+const frozen_tolerances = 10
+
 data Wheel {
   count: u16? = none,
 
   // How far it has rolled in this move, and how far it was told to.
   rolled: Int = 0,
   driven: Int = 0,
+
+  // How far it rolled in this tick.
+  travel: Int = 0,
+
+  // What `rolled` was when it last changed by more than a pulse.
+  last_seen_rolling: Int = 0,
 }
 
 data Gauge {
@@ -25,12 +34,17 @@ data Gauge {
   // The sum of the nudges in this move.
   slip: Int = 0,
   is_in_doubt: Bool = false,
+  plateau: Plateau? = none,
 }
+
+// A gap reading that has stayed the same but for noise, and how far the wheel on each side has
+// rolled meanwhile.
+data Plateau { reading: Int, left_travel: Int = 0, right_travel: Int = 0 }
 
 pub type Tracker {
   pub readonly positions: List<Int>,
 
-  // Whether any wheel pulsed in the last tick.
+  // Whether any wheel turned in the last tick. A counter that flickers by one pulse doesn't count.
   pub readonly is_rolling: Bool = false,
   wheels: List<Wheel>,
   gauges: List<Gauge>,
@@ -79,22 +93,31 @@ pub fn Tracker.update(edit self, layout: Layout, steps: [Int], readings: Reading
 fn Tracker.count_pulses(edit self, pulse_length: Int, counts: [u16?]) {
   @is_rolling = false
   for carriage, reading in counts {
-    count = reading else continue
     edit wheel = @wheels[carriage]
-    if wheel.count is some(previous) and count != previous {
-      travel = Int(i16.wrap(count -% previous)) * pulse_length
-      wheel.rolled += travel
-      @positions[carriage] += travel
-      @is_rolling = true
+    wheel.travel = 0
+    count = reading else continue
+    if wheel.count is some(previous) {
+      wheel.travel = Int(i16.wrap(count -% previous)) * pulse_length
     }
 
     wheel.count = count
+    wheel.rolled += wheel.travel
+    @positions[carriage] += wheel.travel
+
+    if (wheel.rolled - wheel.last_seen_rolling).abs() > pulse_length {
+      wheel.last_seen_rolling = wheel.rolled
+      @is_rolling = true
+    }
   }
 }
 
 fn Tracker.compare_gaps(edit self, layout: Layout, readings: Readings) {
   var widest = 0, widest_gap = 0, are_all_measured = true
   for aisle, reading in readings.aisles {
+    left_travel = if aisle > 0 { @wheels[aisle - 1].travel } else { 0 }
+    right_travel = if aisle < @wheels.size { @wheels[aisle].travel } else { 0 }
+    @gauges[aisle].check_frozen(layout, reading.gap, left_travel, right_travel)
+
     gap = layout.gap(@positions, aisle)
     @gauges[aisle].compare(layout, reading.gap, gap)
     if @gauges[aisle].nudge is none { are_all_measured = false }
@@ -103,6 +126,28 @@ fn Tracker.compare_gaps(edit self, layout: Layout, readings: Readings) {
 
   // The track's length is fixed, so one aisle has to be whatever the others leave.
   if are_all_measured { @gauges[widest] = Gauge {} }
+}
+
+// A frozen reading is a stuck sensor or a wheel that's spinning in place. Taking it for slip would
+// drive a carriage into its neighbor long before `max_slip` was reached.
+fn Gauge.check_frozen(edit self, layout: Layout, reading: GapReading, left: Int, right: Int) {
+  :near(measured) = reading else {
+    @plateau = none
+    return
+  }
+
+  tolerance = layout.tuning.tolerance * millimeter
+  if edit @plateau is some(plateau) and (measured - plateau.reading).abs() <= 2 * tolerance {
+    plateau.left_travel += left
+    plateau.right_travel += right
+
+    // Two carriages that keep pace can differ by slip, which is at most half of a wheel's travel.
+    slip = min(plateau.left_travel.abs(), plateau.right_travel.abs())
+    unexplained = (plateau.right_travel - plateau.left_travel).abs() - slip
+    if unexplained > frozen_tolerances * tolerance { @is_in_doubt = true }
+  } else {
+    @plateau = Plateau { reading: measured }
+  }
 }
 
 fn Gauge.compare(edit self, layout: Layout, reading: GapReading, tracked: Int) {

@@ -87,6 +87,24 @@ test "a wild reading moves nothing, and leaves its aisle in doubt until it's tru
 test "a wheel that spins in place puts the measured aisle in doubt" {
   var rig = Rig(row_of(1))
   rig.room.carriages[0].slip = 100
-  rig.roll([1], 151)
+  rig.roll([1], 11)
   expect rig.tracker.is_in_doubt(0)
+}
+
+test "a counter that flickers on the edge of a pulse isn't rolling" {
+  var rig = Rig(row_of(1))
+  var readings = rig.room.sense()
+  for count in [u16(1), 0, 1, 0, 2] {
+    readings.wheels[0] = count
+    rig.tracker.update(rig.layout, [0], readings)
+    expect rig.tracker.is_rolling == (count == 2)
+  }
+}
+
+test "steady slip puts an aisle in doubt once it passes the limit" {
+  var rig = Rig(row_of(1))
+  rig.room.carriages[0].slip = 50
+  ticks = each(298, 302)
+  rig.roll([1], ticks)
+  expect rig.tracker.is_in_doubt(0) == (ticks > 300)
 }
