@@ -20,8 +20,8 @@ data Wheel {
   rolled: Int = 0,
   driven: Int = 0,
 
-  // How far it rolled in this tick.
-  travel: Int = 0,
+  // How far it rolled in this tick, or none if it's silent.
+  travel: Int? = none,
 
   // What `rolled` was when it last changed by more than a pulse.
   last_seen_rolling: Int = 0,
@@ -94,15 +94,13 @@ fn Tracker.count_pulses(edit self, pulse_length: Int, counts: [u16?]) {
   @is_rolling = false
   for carriage, reading in counts {
     edit wheel = @wheels[carriage]
-    wheel.travel = 0
+    wheel.travel = none
     count = reading else continue
-    if wheel.count is some(previous) {
-      wheel.travel = Int(i16.wrap(count -% previous)) * pulse_length
-    }
-
+    travel = Int(i16.wrap(count -% (wheel.count else count))) * pulse_length
     wheel.count = count
-    wheel.rolled += wheel.travel
-    @positions[carriage] += wheel.travel
+    wheel.travel = travel
+    wheel.rolled += travel
+    @positions[carriage] += travel
 
     if (wheel.rolled - wheel.last_seen_rolling).abs() > pulse_length {
       wheel.last_seen_rolling = wheel.rolled
@@ -130,8 +128,15 @@ fn Tracker.compare_gaps(edit self, layout: Layout, readings: Readings) {
 
 // A frozen reading is a stuck sensor or a wheel that's spinning in place. Taking it for slip would
 // drive a carriage into its neighbor long before `max_slip` was reached.
-fn Gauge.check_frozen(edit self, layout: Layout, reading: GapReading, left: Int, right: Int) {
-  :near(measured) = reading else {
+fn Gauge.check_frozen(
+  edit self,
+  layout: Layout,
+  reading: GapReading,
+  left_travel: Int?,
+  right_travel: Int?,
+) {
+  // A wheel that was silent reports all that it missed in one tick, so a plateau can't span that.
+  (:near(measured), some(left), some(right)) = (reading, left_travel, right_travel) else {
     @plateau = none
     return
   }

@@ -108,3 +108,12 @@ test "steady slip puts an aisle in doubt once it passes the limit" {
   rig.roll([1], ticks)
   expect rig.tracker.is_in_doubt(0) == (ticks > 300)
 }
+
+test "pulses that arrive late don't make a gap sensor seem frozen" {
+  var rig = Rig(row_of(1))
+  rig.room.carriages[0].is_wheel_silent = true
+  rig.roll([1], 20)
+  rig.room.carriages[0].is_wheel_silent = false
+  rig.roll([0], 1)
+  expect rig.errors() == [0] and not rig.tracker.is_in_doubt(0)
+}
