@@ -173,23 +173,18 @@ fn Gauge.compare(edit self, layout: Layout, reading: GapReading, tracked: Int) {
 }
 
 // Applies the nudges between the carriages first..end. Those only place them relative to each
-// other, so the group is then held to a wall that it can see, or else to a carriage that hasn't
-// rolled. If it has neither, it keeps the mean position that its wheels give.
+// other, so the group is then held to a wall that it can see. Failing that, it's held to the
+// carriage that has rolled least in this move, and so has had the least chance to slip.
 fn Tracker.correct_group(edit self, first: Int, end: Int) {
-  var shift = 0, total = 0, standing: Int? = none
+  var shift = 0, anchor_shift = 0, least_rolled = Int.max_value()
   for carriage in first..end {
     if @gauges[carriage].nudge is some(nudge) { shift += nudge }
     @positions[carriage] += shift
-    total += shift
-    if standing is none and @wheels[carriage].rolled == 0 { standing = shift }
+    rolled = @wheels[carriage].rolled.abs()
+    if rolled < least_rolled { (least_rolled, anchor_shift) = (rolled, shift) }
   }
 
   if @gauges[first].nudge is not none { return }
-  excess = if @gauges[end].nudge is some(nudge) {
-    shift + nudge
-  } else {
-    standing else (total / (end - first))
-  }
-
+  excess = if @gauges[end].nudge is some(nudge) { shift + nudge } else { anchor_shift }
   for carriage in first..end { @positions[carriage] -= excess }
 }

@@ -54,12 +54,13 @@ test "a carriage that rolls up to a standing one takes all of the correction" {
   expect rig.errors() == [0, 0]
 }
 
-test "two carriages in the open keep the gap between them right, and share the error" {
+test "two carriages in the open are held to the one that has rolled least" {
   var rig = Rig(row_of(2))
   rig.roll([1, 1], 300)
   rig.room.carriages[0].slip = 10
-  rig.roll([1, 1], 200)
-  expect rig.errors().all(error => 9_999 <= error <= 10_000)
+  rig.roll([0, 1], 150)
+  rig.roll([2, 1], 100)
+  expect rig.errors() == [0, 0]
 }
 
 test "sensors that can all see across their aisles agree on the positions" {
