@@ -78,6 +78,11 @@ fn steer(
     room.left -= tolerance + if index > 0 { motors[index - 1].reach().right } else { 0 }
     room.right -= tolerance
       + if index + 1 < motors.size { motors[index + 1].reach().left } else { 0 }
+
+    // A lagging motor has yet to deliver the last few steps that it was sent.
+    owed = motors[index].speed() * layout.tuning.motor_lag_ticks
+    if owed < 0 { room.left += owed } else { room.right -= owed }
+
     if is_protected[index] { room.left = 0 }
     if is_protected[index + 1] { room.right = 0 }
 

@@ -46,6 +46,9 @@ pub data Tuning {
   // The time between one motor's start and the next.
   stagger_ticks: u16 = 30,
 
+  // The most that a motor runs behind its commands.
+  motor_lag_ticks: u8 = 5,
+
   // How far a gap sensor may disagree with the wheels in one move.
   max_slip: Millimeters = 150,
 

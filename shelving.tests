@@ -1,4 +1,5 @@
 import ./fixtures { mixed_row, row_of }
+import ./layout { Carriage, Limits, Tuning }
 import ./rig { Rig }
 
 test "any aisle opens from any other, with no emergency stop" {
@@ -215,4 +216,18 @@ test "a gap sensor that freezes as its aisle closes doesn't let the carriage hit
   while rig.width(1) > frozen_at { rig.run(1) }
   rig.room.aisles[1].stuck_gap = :near(rig.room.gap(1))
   expect rig.finish() == :stopped(:protected(:gap_in_doubt(1))) and rig.width(1) >= frozen_at - 15
+}
+
+test "a lagging motor isn't trimmed past its minimum gap" {
+  follower = Carriage {
+    width: 600,
+    limits: Limits { speed: 98, acceleration: 89, jerk: 221 },
+    min_gap: 10,
+  }
+
+  leader = Carriage { ..follower, limits: Limits { speed: 108, acceleration: 66, jerk: 200 } }
+  var rig = Rig(Layout.fitted([follower, leader], 900, tuning: Tuning { stagger_ticks: 0 }))
+  rig.room.carriages[0].slip = 14
+  rig.room.carriages[1].lag_ticks = each(3, 5)
+  expect rig.open(0) == :opened and rig.least_slack >= 0
 }
