@@ -20,6 +20,9 @@ data Wheel {
   rolled: Int = 0,
   driven: Int = 0,
 
+  // How far it has rolled in this move, either way, since it was last measured from a wall.
+  unchecked: Int = 0,
+
   // How far it rolled in this tick, or none if it's silent.
   travel: Int? = none,
 
@@ -52,7 +55,7 @@ pub type Tracker {
 
 pub fn Tracker.new(take positions: List<Int>) -> Tracker {
   wheels = List.filled(positions.size, Wheel {})
-  gauges = List.filled(positions.size + 1, Gauge {})
+  gauges = List.filled(positions.size + 1, Gauge { nudge: 0 })  // The positions count as measured.
   Tracker { positions, wheels, gauges }
 }
 
@@ -100,6 +103,7 @@ fn Tracker.count_pulses(edit self, pulse_length: Int, counts: [u16?]) {
     wheel.count = count
     wheel.travel = travel
     wheel.rolled += travel
+    wheel.unchecked += travel.abs()
     @positions[carriage] += travel
 
     if (wheel.rolled - wheel.last_seen_rolling).abs() > pulse_length {
@@ -156,7 +160,7 @@ fn Gauge.check_frozen(
 }
 
 fn Gauge.compare(edit self, layout: Layout, reading: GapReading, tracked: Int) {
-  @nudge = none
+  was_measured = @nudge.take() is not none
   if @is_in_doubt { return }
 
   max_slip = layout.tuning.max_slip * millimeter
@@ -165,7 +169,8 @@ fn Gauge.compare(edit self, layout: Layout, reading: GapReading, tracked: Int) {
     :far => @is_in_doubt = layout.tuning.gap_range * millimeter - tracked > max_slip
     :near(measured) if (@slip + measured - tracked).abs() > max_slip => @is_in_doubt = true
     :near(measured) => {
-      nudge = (measured - tracked) / smoothing
+      // A first reading is taken whole, so that no move is planned on a half-corrected position.
+      nudge = if was_measured { (measured - tracked) / smoothing } else { measured - tracked }
       @nudge = nudge
       @slip += nudge
     }
@@ -174,14 +179,19 @@ fn Gauge.compare(edit self, layout: Layout, reading: GapReading, tracked: Int) {
 
 // Applies the nudges between the carriages first..end. Those only place them relative to each
 // other, so the group is then held to a wall that it can see. Failing that, it's held to the
-// carriage that has rolled least in this move, and so has had the least chance to slip.
+// carriage that has had the least chance to slip.
 fn Tracker.correct_group(edit self, first: Int, end: Int) {
-  var shift = 0, anchor_shift = 0, least_rolled = Int.max_value()
+  sees_wall = @gauges[first].nudge is not none or @gauges[end].nudge is not none
+  var shift = 0, anchor_shift = 0, least_unchecked = Int.max_value()
   for carriage in first..end {
     if @gauges[carriage].nudge is some(nudge) { shift += nudge }
     @positions[carriage] += shift
-    rolled = @wheels[carriage].rolled.abs()
-    if rolled < least_rolled { (least_rolled, anchor_shift) = (rolled, shift) }
+
+    edit wheel = @wheels[carriage]
+    if sees_wall { wheel.unchecked = 0 }
+    if wheel.unchecked < least_unchecked {
+      (least_unchecked, anchor_shift) = (wheel.unchecked, shift)
+    }
   }
 
   if @gauges[first].nudge is not none { return }

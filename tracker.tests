@@ -11,14 +11,18 @@ fn Rig.new(layout: Layout) -> Rig {
   rig
 }
 
-// Rolls each wheel by that many millimeters a tick, and then waits for the tracker to settle.
+// Rolls each wheel by that many millimeters, in one tick.
+fn Rig.step(edit self, speeds: [Int]) {
+  steps = speeds.map(speed => speed * millimeter)
+  @room.obey(Commands { positions: [], steps, is_braking: false })
+  @tracker.update(@layout, steps, @room.sense())
+}
+
+// Makes a move at steady speeds, and then waits for the tracker to settle.
 fn Rig.roll(edit self, speeds: [Int], ticks: Int) {
   @tracker.begin_move()
-  for tick in 0..ticks + 150 {
-    steps = speeds.map(speed => if tick < ticks { speed * millimeter } else { 0 })
-    @room.obey(Commands { positions: [], steps, is_braking: false })
-    @tracker.update(@layout, steps, @room.sense())
-  }
+  for _ in 0..ticks { @step(speeds) }
+  for _ in 0..150 { @step(List.filled(speeds.size, 0)) }
 }
 
 // How far right of the truth each carriage is thought to be, in whole micrometers.
@@ -117,4 +121,25 @@ test "pulses that arrive late don't make a gap sensor seem frozen" {
   rig.room.carriages[0].is_wheel_silent = false
   rig.roll([0], 1)
   expect rig.errors() == [0] and not rig.tracker.is_in_doubt(0)
+}
+
+test "a carriage that was measured from a wall stays put when that sensor falls silent" {
+  var rig = Rig(row_of(2))
+  rig.room.carriages[0].slip = 10
+  for tick in 0..1_900 {
+    if tick == 890 { rig.room.aisles[2].stuck_gap = :silent }
+    rig.step(if tick < 880 { [0, 1] } else if tick < 1_750 { [1, 0] } else { [0, 0] })
+  }
+
+  expect rig.errors() == [0, 0]
+}
+
+test "slip is corrected on the first tick that a gap sensor is back" {
+  var rig = Rig(row_of(1))
+  rig.room.carriages[0].slip = 10
+  rig.room.aisles[0].stuck_gap = :silent
+  rig.roll([1], 100)
+  rig.room.aisles[0].stuck_gap = none
+  rig.step([0])
+  expect rig.errors() == [0]
 }
