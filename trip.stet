@@ -23,7 +23,10 @@ pub fn schedule(
   is_protected: [Bool],
 ) -> List<Trip> fails Blocked {
   var trips = List.filled(commanded.size, Trip {})
-  if layout.gap(tracked, target) >= layout.opening * millimeter { return trips }
+
+  // An aisle that only just seems wide enough may be too narrow by its sensors' error.
+  tolerance = layout.tuning.tolerance * millimeter
+  if layout.gap(tracked, target) > layout.opening * millimeter + tolerance { return trips }
 
   // A ramp stops a hair short of its goal. Planning in whole millimeters keeps those hairs from
   // drawing one more carriage into a move.
@@ -31,7 +34,6 @@ pub fn schedule(
   shifts = plan_shifts(layout, target, starts, is_protected)
 
   // A stop can leave a carriage off its commanded position. One that's in the way joins the move.
-  tolerance = layout.tuning.tolerance * millimeter
   var next_start = 0
   for side in [-1, 1] {
     var movers = List<Int>(), carriage = if side < 0 { target - 1 } else { target }
