@@ -30,7 +30,8 @@ test "an aisle that's already open needs no move" {
 }
 
 test "slipping wheels still close the shelves up and open the aisle" {
-  var rig = Rig(mixed_row())
+  // A wheel that slips 15% loses 155 mm in a move.
+  var rig = Rig(Layout { ..mixed_row(), tuning: Tuning { max_slip: 160 } })
   for carriage, slip in each([8, 8, 8, 8], [0, 3, 9, 15], [15, 9, 3, 0]) {
     rig.room.carriages[carriage].slip = slip
   }

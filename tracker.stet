@@ -34,8 +34,9 @@ data Gauge {
   // How much this tick widens the aisle, or none if it isn't measured.
   nudge: Int? = none,
 
-  // The sum of the nudges in this move.
-  slip: Int = 0,
+  // The width that the aisle would have if no wheel had slipped in this move. If it's none, it
+  // starts again from the tracked width.
+  width_by_wheels: Int? = none,
   is_in_doubt: Bool = false,
   plateau: Plateau? = none,
 }
@@ -74,7 +75,7 @@ pub fn Tracker.trust(edit self, aisle: Int) {
 
 pub fn Tracker.begin_move(edit self) {
   for edit wheel in @wheels { wheel = Wheel { count: wheel.count } }
-  for edit gauge in @gauges { gauge.slip = 0 }
+  for edit gauge in @gauges { gauge.width_by_wheels = none }
 }
 
 // `steps` is what the motors were told to do in the tick that these readings end.
@@ -121,13 +122,14 @@ fn Tracker.compare_gaps(edit self, layout: Layout, readings: Readings) {
     @gauges[aisle].check_frozen(layout, reading.gap, left_travel, right_travel)
 
     gap = layout.gap(@positions, aisle)
-    @gauges[aisle].compare(layout, reading.gap, gap)
+    widening = (right_travel else 0) - (left_travel else 0)
+    @gauges[aisle].compare(layout, reading.gap, gap, widening)
     if @gauges[aisle].nudge is none { are_all_measured = false }
     if gap > widest_gap { (widest, widest_gap) = (aisle, gap) }
   }
 
   // The track's length is fixed, so one aisle has to be whatever the others leave.
-  if are_all_measured { @gauges[widest] = Gauge {} }
+  if are_all_measured { @gauges[widest].nudge = none }
 }
 
 // A frozen reading is a stuck sensor or a wheel that's spinning in place. Taking it for slip would
@@ -159,21 +161,21 @@ fn Gauge.check_frozen(
   }
 }
 
-fn Gauge.compare(edit self, layout: Layout, reading: GapReading, tracked: Int) {
+fn Gauge.compare(edit self, layout: Layout, reading: GapReading, tracked: Int, widening: Int) {
+  by_wheels = if @width_by_wheels is some(width) { width + widening } else { tracked }
+  @width_by_wheels = by_wheels
   was_measured = @nudge.take() is not none
   if @is_in_doubt { return }
 
   max_slip = layout.tuning.max_slip * millimeter
   match reading {
     :silent => {}
-    :far => @is_in_doubt = layout.tuning.gap_range * millimeter - tracked > max_slip
-    :near(measured) if (@slip + measured - tracked).abs() > max_slip => @is_in_doubt = true
-    :near(measured) => {
-      // A first reading is taken whole, so that no move is planned on a half-corrected position.
-      nudge = if was_measured { (measured - tracked) / smoothing } else { measured - tracked }
-      @nudge = nudge
-      @slip += nudge
-    }
+    :far => @is_in_doubt = layout.tuning.gap_range * millimeter - by_wheels > max_slip
+    :near(measured) if (measured - by_wheels).abs() > max_slip => @is_in_doubt = true
+    :near(measured) if was_measured => @nudge = (measured - tracked) / smoothing
+
+    // A first reading is taken whole, so that no move is planned on a half-corrected position.
+    :near(measured) => @nudge = measured - tracked
   }
 }
 

@@ -143,3 +143,13 @@ test "slip is corrected on the first tick that a gap sensor is back" {
   rig.step([0])
   expect rig.errors() == [0]
 }
+
+test "slip that was first put down to a neighbor isn't counted twice" {
+  var rig = Rig(row_of(2, open_aisles: 2))
+  rig.room.carriages[0].slip = 8
+  for _ in 0..100 { rig.step([0, 1]) }
+  for _ in 0..800 { rig.step([1, 1]) }
+  for _ in 0..760 { rig.step([0, 1]) }
+  for _ in 0..900 { rig.step([1, 0]) }
+  expect not rig.tracker.is_in_doubt(1)
+}
