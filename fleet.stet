@@ -69,15 +69,17 @@ fn steer(
   tracked: [Int],
   is_protected: [Bool],
 ) {
-  tolerance = layout.tuning.tolerance * millimeter
   for index, wish in wishes {
     if wish == Wish {} and motors[index].is_at_rest() { continue }
 
     // A neighbor that's leaving could be stopped where it is, so only one that's coming counts.
-    var room = slack_around(layout, tracked, index)
-    room.left -= tolerance + if index > 0 { motors[index - 1].reach().right } else { 0 }
-    room.right -= tolerance
-      + if index + 1 < motors.size { motors[index + 1].reach().left } else { 0 }
+    var room = Room {
+      left: sure_slack(layout, tracked, index),
+      right: sure_slack(layout, tracked, index + 1),
+    }
+
+    if index > 0 { room.left -= motors[index - 1].reach().right }
+    if index + 1 < motors.size { room.right -= motors[index + 1].reach().left }
 
     // A lagging motor has yet to deliver the last few steps that it was sent.
     owed = motors[index].speed() * layout.tuning.motor_lag_ticks
@@ -86,13 +88,18 @@ fn steer(
     if is_protected[index] { room.left = 0 }
     if is_protected[index + 1] { room.right = 0 }
 
-    travel = slack_around(layout, commanded, index).limit(wish.travel)
-    motors[index].steer(travel, wish.trim, room)
+    slack = Room { left: layout.slack(commanded, index), right: layout.slack(commanded, index + 1) }
+    motors[index].steer(slack.limit(wish.travel), wish.trim, room)
   }
 }
 
-fn slack_around(layout: Layout, positions: [Int], carriage: Int) -> Room {
-  Room { left: layout.slack(positions, carriage), right: layout.slack(positions, carriage + 1) }
+// The slack that an aisle has even if the tracking is out. One that's too wide to measure could be
+// narrower than it seems by slip, but no narrower than its sensor's range.
+fn sure_slack(layout: Layout, tracked: [Int], aisle: Int) -> Int {
+  tuning = layout.tuning
+  gap = layout.gap(tracked, aisle)
+  unseen = (gap - tuning.gap_range * millimeter).clamp(0, tuning.max_slip * millimeter)
+  gap - unseen - (layout.min_gap(aisle) + tuning.tolerance) * millimeter
 }
 
 // Whether the motors' speeds are safe for one aisle.

@@ -68,6 +68,7 @@ pub data Layout {
 pub type SetupError =
   | no_carriages
   | pulses_too_coarse
+  | gap_range_too_short(Int)
   | track_too_short(Int)
   | wrong_position_count
   | off_track(Int)
@@ -78,6 +79,8 @@ pub SetupError is Shown {
     match self {
       :no_carriages => "there are no carriages"
       :pulses_too_coarse => "a wheel pulse is longer than half the tolerance"
+      :gap_range_too_short(aisle) =>
+        "a gap sensor can't see across aisle {aisle} even when it's closed"
       :track_too_short(needed) => "the track has to be {needed} mm long for an aisle to open"
       :wrong_position_count => "there has to be one position for each carriage"
       :off_track(carriage) => "carriage {carriage} is off the track"
@@ -172,6 +175,7 @@ pub fn Layout.validate(self, positions: [Int]) fails SetupError {
   }
 
   for aisle in 0..@aisle_count() {
+    if @tuning.gap_range <= @min_gap(aisle) + @margin() { fail :gap_range_too_short(aisle) }
     if @slack(positions, aisle) < 0 { fail :under_min_gap(aisle) }
   }
 }

@@ -28,6 +28,9 @@ test "a layout that couldn't work is rejected" {
   layout = two_carriages()
   positions = layout.closed_up()
   expect Layout.fitted([], 900).validate([]) fails :no_carriages
+  expect Layout { ..layout, tuning: Tuning { gap_range: 53 } }.validate(
+    positions
+  ) fails :gap_range_too_short(1)
   expect Layout { ..layout, track_length: 2408 }.validate(positions) fails :track_too_short(2409)
   expect Layout { ..layout, tuning: Tuning { tolerance: 0 } }.validate(
     positions

@@ -232,3 +232,17 @@ test "a lagging motor isn't trimmed past its minimum gap" {
   rig.room.carriages[1].lag_ticks = each(3, 5)
   expect rig.open(0) == :opened and rig.least_slack >= 0
 }
+
+test "a carriage that's nearer a wall than its wheel says still stops gently" {
+  limits = Limits { speed: 200, acceleration: 20, jerk: 20 }
+  var rig = Rig(Layout.fitted([Carriage { width: 600, limits }], 1_500))
+  rig.room.carriages[0].slip = 10
+  rig.driver.open(0)
+  rig.run(700)
+  rig.driver.stop()
+  expect rig.finish() == :stopped(:requested)
+  expect rig.driver.tracked_positions()[0] - rig.room.positions[0] > 50 * millimeter
+
+  rig.room.carriages[0].slip = 0
+  expect rig.open(1) == :opened and rig.width(0) == 23 and not rig.has_braked
+}
