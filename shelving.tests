@@ -234,8 +234,8 @@ test "a lagging motor isn't trimmed past its minimum gap" {
 }
 
 test "a carriage that's nearer a wall than its wheel says still stops gently" {
-  limits = Limits { speed: 200, acceleration: 20, jerk: 20 }
-  var rig = Rig(Layout.fitted([Carriage { width: 600, limits }], 1_500))
+  limits = Limits { speed: 200, acceleration: 20, jerk: 7 }
+  var rig = Rig(Layout.fitted([Carriage { width: 600, limits, min_gap: 200 }], 1_500))
   rig.room.carriages[0].slip = 10
   rig.driver.open(0)
   rig.run(700)
@@ -244,5 +244,16 @@ test "a carriage that's nearer a wall than its wheel says still stops gently" {
   expect rig.driver.tracked_positions()[0] - rig.room.positions[0] > 50 * millimeter
 
   rig.room.carriages[0].slip = 0
-  expect rig.open(1) == :opened and rig.width(0) == 23 and not rig.has_braked
+  expect rig.open(1) == :opened and rig.width(0) == 203 and not rig.has_braked
+}
+
+test "a long row opens at either end, with slip and noisy sensors" {
+  var rig = Rig(row_of(24))
+  for index in 0..24 { rig.room.carriages[index].slip = index % 7 }
+  for edit aisle in rig.room.aisles { aisle.gap_noise = 500_000 }
+  for aisle in [0, 24] {
+    expect rig.open(aisle) == :opened and rig.width(aisle) >= 900
+  }
+
+  expect not rig.has_braked and rig.least_slack >= 0
 }

@@ -22,19 +22,14 @@ pub fn schedule(
   tracked: [Int],
   is_protected: [Bool],
 ) -> List<Trip> fails Blocked {
-  var trips = List.filled(commanded.size, Trip {})
-
-  // An aisle that only just seems wide enough may be too narrow by its sensors' error.
-  tolerance = layout.tuning.tolerance * millimeter
-  if layout.gap(tracked, target) > layout.opening * millimeter + tolerance { return trips }
-
   // A ramp stops a hair short of its goal. Planning in whole millimeters keeps those hairs from
   // drawing one more carriage into a move.
   starts = commanded.map(position => (position + millimeter / 2) / millimeter * millimeter)
   shifts = plan_shifts(layout, target, starts, is_protected)
 
   // A stop can leave a carriage off its commanded position. One that's in the way joins the move.
-  var next_start = 0
+  tolerance = layout.tuning.tolerance * millimeter
+  var trips = List.filled(commanded.size, Trip {}), next_start = 0
   for side in [-1, 1] {
     var movers = List<Int>(), carriage = if side < 0 { target - 1 } else { target }
     while 0 <= carriage < trips.size {

@@ -20,12 +20,12 @@ test "the two sides don't start together" {
   expect start_ticks(schedule(layout, 2, positions, positions, unprotected)) == [0, 30, 90, 60]
 }
 
-test "an aisle needs no trips if it's wide enough by more than the tolerance" {
+test "an aisle is widened unless it has its whole margin" {
   layout = row_of(4)
   width = each(900, 901, 902, 903)
   positions = layout.closed_up().map(position => position + (903 - width) * millimeter)
   trips = schedule(layout, 4, positions, positions, unprotected)
-  expect trips.any(trip => trip.is_active) == (width <= 901)
+  expect trips.any(trip => trip.is_active) == (width < 903)
 }
 
 test "a carriage that fell behind its commanded position is brought up to it" {
