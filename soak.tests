@@ -1,0 +1,136 @@
+// Runs generated installations through generated days. The rig checks the rules on every tick.
+
+import ./layout { Carriage, Layout, Limits, Tuning, millimeter }
+import ./rig { Rig }
+import ./simulator { AisleConditions, CarriageConditions }
+
+// These are bounded so that a move takes under a minute. motor.tests tries every limit.
+data Drawn {
+  speed: Speed,
+  acceleration: Acceleration,
+  jerk: Jerk,
+  min_gap: Gap,
+  slip: Slip,
+  lag_ticks: Lag,
+}
+
+type Speed = Int where 50 <= it <= 250
+type Acceleration = Int where 10 <= it <= 400
+type Jerk = Int where 4 <= it <= 2_000
+type Gap = Int where 10 <= it <= 80
+type Slip = Int where 0 <= it <= 15
+type Lag = u8 where it <= 3
+type Noise = u32 where it <= 1_000_000
+type Row = List<Drawn> where 1 <= it.size <= 5
+type OpenAisles = Int where 1 <= it <= 2
+type Requests = List<u8> where it.size <= 4
+
+fn rig_for(row: Row, noise: Noise, stagger_ticks: u8, open_aisles: OpenAisles) -> Rig {
+  carriages = row.map(drawn => Carriage {
+    width: 600,
+    limits: Limits { speed: drawn.speed, acceleration: drawn.acceleration, jerk: drawn.jerk },
+    min_gap: drawn.min_gap,
+  })
+
+  // A wheel that slips 15% loses 157 mm in the longest move. With two aisles open, slip can only be
+  // corrected by sensors that see across one.
+  tuning = Tuning {
+    stagger_ticks,
+    max_slip: 170,
+    gap_range: if open_aisles == 1 { 300 } else { 2_000 },
+  }
+
+  var rig = Rig(Layout.fitted(carriages, 900, open_aisles, tuning))
+  rig.room.carriages =
+    row.map(drawn => CarriageConditions { slip: drawn.slip, lag_ticks: drawn.lag_ticks })
+  for edit aisle in rig.room.aisles { aisle.gap_noise = noise }
+  rig
+}
+
+test "with slip, lag and noise, every request opens its aisle and nothing is braked" (
+  row: Row,
+  noise: Noise,
+  stagger_ticks: u8,
+  open_aisles: OpenAisles,
+  requests: Requests,
+) {
+  set_time_limit(120s)
+  var rig = rig_for(row, noise, stagger_ticks, open_aisles)
+  for request in requests {
+    aisle = request % (row.size + 1)
+    expect rig.open(aisle) == :opened and rig.width(aisle) >= 900
+  }
+
+  expect not rig.has_braked and rig.least_slack >= 0
+}
+
+type Action =
+  | open
+  | enter
+  | lock
+  | silence_beam
+  | silence_gap
+  | silence_wheel
+  | stall
+  | stop
+  | emergency_stop
+  | put_right
+
+type Day = List<(Action, u8, u8)> where it.size <= 16
+
+fn act(edit rig: Rig, action: Action, place: Int) {
+  aisle = place % rig.room.aisles.size
+  carriage = place % rig.room.carriages.size
+  match action {
+    :open => rig.driver.open(aisle) catch refusal {
+      expect (refusal is :busy(_)) == rig.driver.status.is_moving()
+    }
+    :enter => rig.walk_into(aisle)
+    :lock => rig.set_lock(aisle, true)
+    :silence_beam => rig.room.aisles[aisle].beam = :silent
+    :silence_gap => rig.room.aisles[aisle].stuck_gap = :silent
+    :silence_wheel => rig.room.carriages[carriage].is_wheel_silent = true
+    :stall => rig.room.carriages[carriage].is_stalled = true
+    :stop => rig.driver.stop()
+    :emergency_stop => rig.driver.emergency_stop()
+    :put_right => put_right(edit rig)
+  }
+}
+
+// Mends every fault, and empties and unlocks every aisle.
+fn put_right(edit rig: Rig) {
+  for edit aisle in rig.room.aisles { aisle = AisleConditions { gap_noise: aisle.gap_noise } }
+  for edit carriage in rig.room.carriages {
+    carriage.is_stalled = false
+    carriage.is_wheel_silent = false
+  }
+
+  rig.run(1)
+  for aisle in 0..rig.room.aisles.size {
+    rig.confirm_clear(aisle)
+    rig.set_lock(aisle, false)
+  }
+}
+
+test "the rules hold through any mishaps, and the shelves work again afterward" (
+  row: Row,
+  noise: Noise,
+  stagger_ticks: u8,
+  open_aisles: OpenAisles,
+  day: Day,
+  first: u8,
+  last: u8,
+) {
+  set_time_limit(120s)
+  var rig = rig_for(row, noise, stagger_ticks, open_aisles)
+  act(edit rig, :open, first)
+  for (action, place, pause) in day {
+    rig.run(5 * Int(pause))
+    act(edit rig, action, place)
+  }
+
+  _ = rig.finish()
+  put_right(edit rig)
+  aisle = last % (row.size + 1)
+  expect rig.open(aisle) == :opened and rig.width(aisle) >= 900
+}
