@@ -257,3 +257,18 @@ test "a long row opens at either end, with slip and noisy sensors" {
 
   expect not rig.has_braked and rig.least_slack >= 0
 }
+
+test "a carriage that was cranked by hand is put back, unless someone is behind it" {
+  var rig = Rig(row_of(2))
+  for _ in 0..500 {
+    rig.room.obey(Commands { positions: [], steps: [0, millimeter], is_braking: false })
+    rig.run(1)
+  }
+
+  rig.walk_into(1)
+  expect rig.driver.open(2) fails :protected(:occupied(1))
+  rig.run(1)
+  rig.confirm_clear(1)
+  aisle = each(0, 1, 2)
+  expect rig.open(aisle) == :opened and rig.width(aisle) == 903 and not rig.has_braked
+}

@@ -27,28 +27,40 @@ pub fn schedule(
   starts = commanded.map(position => (position + millimeter / 2) / millimeter * millimeter)
   shifts = plan_shifts(layout, target, starts, is_protected)
 
-  // A stop can leave a carriage off its commanded position. One that's in the way joins the move.
+  var ends = List.filled_by(shifts.size, carriage => {
+    if shifts[carriage] == 0 {
+      tracked[carriage]
+    } else {
+      starts[carriage] + shifts[carriage] * millimeter
+    }
+  })
+
   tolerance = layout.tuning.tolerance * millimeter
   var trips = List.filled(commanded.size, Trip {}), next_start = 0
   for side in [-1, 1] {
-    var movers = List<Int>(), carriage = if side < 0 { target - 1 } else { target }
+    var movers = List<Int>(), aisle = target, carriage = if side < 0 { target - 1 } else { target }
     while 0 <= carriage < trips.size {
-      aisle_ahead = if side < 0 { carriage } else { carriage + 1 }
-      is_in_the_way = (commanded[carriage] - tracked[carriage]) * side > tolerance
-      if is_protected[aisle_ahead] or (shifts[carriage] == 0 and not is_in_the_way) { break }
+      // A stop or a hand crank can leave a carriage off its commanded position. If that puts it in
+      // the way, it joins the move to go back there.
+      if shifts[carriage] == 0 {
+        needed = if aisle == target { layout.opening } else { layout.min_gap(aisle) }
+        is_displaced = (commanded[carriage] - tracked[carriage]) * side > tolerance
+        if not is_displaced or layout.gap(ends, aisle) >= needed * millimeter + 2 * tolerance {
+          break
+        }
+
+        if is_protected[aisle + side] { fail Blocked { aisle: aisle + side } }
+        ends[carriage] = commanded[carriage]
+      }
+
       movers.push(carriage)
+      aisle += side
       carriage += side
     }
 
     // The outermost goes first, to make room for the rest.
     for mover in reverse movers {
-      goal = if shifts[mover] == 0 {
-        commanded[mover]
-      } else {
-        starts[mover] + shifts[mover] * millimeter
-      }
-
-      trips[mover] = Trip { is_active: true, goal, ticks_to_start: next_start }
+      trips[mover] = Trip { is_active: true, goal: ends[mover], ticks_to_start: next_start }
       next_start += layout.tuning.stagger_ticks
     }
   }
