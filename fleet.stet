@@ -30,30 +30,64 @@ pub fn Fleet.new(take layout: Layout, take positions: List<Int>) -> Fleet fails 
 
 pub fn Fleet.is_at_rest(self) -> Bool { @motors.all(motor => motor.is_at_rest()) }
 
+// Whether neither carriage beside an aisle has been sent toward it since `earlier`, by its position
+// or by its wheel.
+pub spec fn Fleet.spares(self, aisle: Int, earlier: Fleet) -> Bool {
+  now = @commands
+  before = earlier.commands.positions
+  (aisle == 0 or (now.positions[aisle - 1] <= before[aisle - 1] and now.steps[aisle - 1] <= 0))
+    and (aisle == before.size or (now.positions[aisle] >= before[aisle] and now.steps[aisle] >= 0))
+}
+
+// Whether each carriage has either been braked where it was, or gone on smoothly from `earlier`.
+pub spec fn Fleet.follows(self, earlier: Fleet) -> Bool {
+  @layout == earlier.layout and every i in 0..@motors.size {
+    @commands.positions[i] == earlier.commands.positions[i] + @motors[i].travel.speed
+      and if @commands.is_braking {
+        @motors[i].is_at_rest()
+      } else {
+        @motors[i].follows(earlier.motors[i])
+      }
+  }
+}
+
 // Works out one tick's commands, given where the carriages are tracked to be. If they aren't safe,
 // it brakes instead, and returns the aisle that they would have narrowed.
 pub fn Fleet.advance(edit self, wishes: [Wish], tracked: [Int], is_protected: [Bool]) -> Int? {
   require wishes.size == tracked.size == @motors.size and is_protected.size == @motors.size + 1
+  claim @follows(old self) and @commands.is_braking == (result is not none)
+  claim every aisle in 0..is_protected.size {
+    if is_protected[aisle] { @spares(aisle, old self) }
+  }
 
   steer(edit @motors, @layout, wishes, @commands.positions, tracked, is_protected)
-  for aisle in 0..@layout.aisle_count() {
-    if not is_safe(aisle, @motors, @layout, @commands.positions, tracked, is_protected[aisle]) {
-      halt(edit @motors, edit @commands)
-      return aisle
-    }
-  }
-
-  for index, motor in @motors {
-    @commands.positions[index] += motor.travel.speed
-    @commands.steps[index] = motor.speed()
-  }
-
-  @commands.is_braking = false
-  none
+  breach = find_breach(@motors, @layout, @commands.positions, tracked, is_protected)
+  if breach is none { issue(@motors, edit @commands) } else { halt(edit @motors, edit @commands) }
+  breach
 }
 
 // An emergency stop: every commanded position stays where it is.
-pub fn Fleet.brake(edit self) { halt(edit @motors, edit @commands) }
+pub fn Fleet.brake(edit self) {
+  claim @follows(old self) and @commands.is_braking
+
+  halt(edit @motors, edit @commands)
+}
+
+fn issue(motors: [Motor], edit commands: Commands) {
+  require commands.positions.size == commands.steps.size == motors.size
+  claim commands.positions.size == commands.steps.size == motors.size and not commands.is_braking
+  claim every i in 0..motors.size {
+    commands.positions[i] == (old commands).positions[i] + motors[i].travel.speed
+      and commands.steps[i] == motors[i].speed()
+  }
+
+  for index, motor in motors {
+    commands.positions[index] += motor.travel.speed
+    commands.steps[index] = motor.speed()
+  }
+
+  commands.is_braking = false
+}
 
 fn halt(edit motors: List<Motor>, edit commands: Commands) {
   for edit motor in motors { motor.halt() }
@@ -69,7 +103,15 @@ fn steer(
   tracked: [Int],
   is_protected: [Bool],
 ) {
+  claim motors.size == old motors.size
+  claim if wishes.size == motors.size {
+    every i in 0..motors.size { motors[i].follows((old motors)[i]) }
+  }
+
   for index, wish in wishes {
+    invariant every i in 0..min(index, motors.size) { motors[i].follows((old motors)[i]) }
+    invariant every i in index..motors.size { identical(motors[i], (old motors)[i]) }
+
     if wish == Wish {} and motors[index].is_at_rest() { continue }
 
     // A neighbor that's leaving could be stopped where it is, so only one that's coming counts.
@@ -102,7 +144,27 @@ fn sure_slack(layout: Layout, tracked: [Int], aisle: Int) -> Int {
   gap - unseen - (layout.min_gap(aisle) + tuning.tolerance) * millimeter
 }
 
-// Whether the motors' speeds are safe for one aisle.
+// The interlock. It finds an aisle for which the motors' speeds aren't safe.
+fn find_breach(
+  motors: [Motor],
+  layout: Layout,
+  commanded: [Int],
+  tracked: [Int],
+  is_protected: [Bool],
+) -> Int? {
+  claim if result is none {
+    every aisle in 0..is_protected.size {
+      is_safe(aisle, motors, layout, commanded, tracked, is_protected[aisle])
+    }
+  }
+
+  for aisle in 0..is_protected.size {
+    if not is_safe(aisle, motors, layout, commanded, tracked, is_protected[aisle]) { return aisle }
+  }
+
+  none
+}
+
 fn is_safe(
   aisle: Int,
   motors: [Motor],

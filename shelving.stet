@@ -32,7 +32,7 @@ pub type Driver {
   target: Int = 0,
   target_protection: Protection? = none,
   still_ticks: Int = 0,
-  fleet: Fleet,
+  internal readonly fleet: Fleet,
   tracker: Tracker,
   watches: List<Watch>,
   trips: List<Trip>,
@@ -41,6 +41,18 @@ pub type Driver {
   wishes: List<Wish>,
   is_protected: List<Bool>,
 }
+  claim @watches.size == @is_protected.size == @fleet.motors.size + 1
+  claim every pub method except [tick] { identical(@fleet, old @fleet) }
+  claim every pub method except [confirm_clear] {
+    every aisle: Int {
+      if (old self).is_occupied(aisle) { @is_occupied(aisle) }
+    }
+  }
+  claim every pub method except [unlock] {
+    every aisle: Int {
+      if (old self).is_locked_open(aisle) { @is_locked_open(aisle) }
+    }
+  }
 
 // `positions` says where the carriages stand, in nanometers. Someone may already be inside, so each
 // aisle that's wide enough for them starts as occupied.
@@ -67,6 +79,15 @@ pub fn Driver.commands(self) -> read Commands { @fleet.commands }
 
 // Where the sensors place the carriages, in nanometers. Save these to start from after a restart.
 pub fn Driver.tracked_positions(self) -> [Int] { @tracker.positions }
+
+// Whether anyone may be inside an aisle.
+pub fn Driver.is_occupied(self, aisle: Int) -> Bool {
+  @watches.get(aisle) is some(found) and found.is_occupied
+}
+
+pub fn Driver.is_locked_open(self, aisle: Int) -> Bool {
+  @watches.get(aisle) is some(found) and found.is_locked
+}
 
 // Why an aisle may not be narrowed, or none if it may.
 pub fn Driver.protection(self, aisle: Int) -> Protection? {
@@ -110,11 +131,17 @@ pub fn Driver.emergency_stop(edit self) {
 
 // Keeps an aisle from being narrowed, from the next tick on.
 pub fn Driver.lock_open(edit self, aisle: Int) fails Refusal {
+  claim succeeds == (0 <= aisle < @watches.size) and succeeds == @is_locked_open(aisle)
+
   @check_exists(aisle)
   @watches[aisle].is_locked = true
 }
 
 pub fn Driver.unlock(edit self, aisle: Int) fails Refusal {
+  claim every other: Int {
+    @is_locked_open(other) == (other != aisle and (old self).is_locked_open(other))
+  }
+
   @check_exists(aisle)
   @watches[aisle].is_locked = false
 }
@@ -122,6 +149,10 @@ pub fn Driver.unlock(edit self, aisle: Int) fails Refusal {
 // Says that someone has looked down an aisle, and found nobody and nothing in it. It's then no
 // longer occupied or in doubt. This is refused unless the aisle's beam was clear on the last tick.
 pub fn Driver.confirm_clear(edit self, aisle: Int) fails Refusal {
+  claim every other: Int {
+    @is_occupied(other) == ((fails or other != aisle) and (old self).is_occupied(other))
+  }
+
   @check_exists(aisle)
   match @watches[aisle].reading.beam {
     :silent => fail :protected(:silent_beam(aisle))
@@ -140,6 +171,16 @@ fn Driver.check_exists(self, aisle: Int) fails Refusal {
 // Takes in a reading for every wheel and aisle, and works out the next `commands`.
 pub fn Driver.tick(edit self, readings: Readings) {
   require readings.wheels.size == @trips.size and readings.aisles.size == @watches.size
+  claim @fleet.follows(old @fleet)
+  claim every aisle, reading in readings.aisles {
+    if reading.beam != :clear { @is_occupied(aisle) }
+  }
+
+  claim every aisle in 0..@watches.size {
+    if @is_occupied(aisle) or @is_locked_open(aisle) or readings.has_silent_sensor(aisle) {
+      @fleet.spares(aisle, old @fleet)
+    }
+  }
 
   @sense(readings)
   if @status is :opening | :slowing(_) and @jam() is some(cause) { @end_trips(:braking(cause)) }
@@ -152,6 +193,19 @@ pub fn Driver.tick(edit self, readings: Readings) {
 }
 
 fn Driver.sense(edit self, readings: Readings) {
+  claim identical(@fleet, old @fleet)
+  claim every aisle in 0..min(@watches.size, readings.aisles.size) {
+    @watches[aisle].is_locked == (old @watches)[aisle].is_locked
+      and @watches[aisle].is_occupied
+        == ((old @watches)[aisle].is_occupied or readings.aisles[aisle].beam != :clear)
+  }
+
+  claim every aisle in 0..@watches.size {
+    if @is_occupied(aisle) or @is_locked_open(aisle) or readings.has_silent_sensor(aisle) {
+      @is_protected[aisle]
+    }
+  }
+
   @tracker.update(@fleet.layout, @fleet.commands.steps, readings)
   for aisle in 0..@watches.size {
     @watches[aisle].observe(aisle, readings)

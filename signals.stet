@@ -17,6 +17,13 @@ pub data Readings {
   aisles: List<AisleReading>,
 }
 
+// Whether an aisle's beam, its gap sensor or a wheel beside it is silent.
+pub spec fn Readings.has_silent_sensor(self, aisle: Int) -> Bool {
+  (@aisles.get(aisle) is some(reading) and (reading.beam == :silent or reading.gap is :silent))
+    or (0 < aisle <= @wheels.size and @wheels[aisle - 1] is none)
+    or (0 <= aisle < @wheels.size and @wheels[aisle] is none)
+}
+
 pub data Commands {
   // Where each carriage is to be at the end of this tick.
   positions: List<Int>,

@@ -1,0 +1,86 @@
+// The three rules of SPEC.md, stated by what a caller can see. Each is proved for any driver, in
+// any state, with any readings.
+
+import ./layout { Limits }
+import ./shelving { Driver }
+import ./signals { Readings }
+
+pub fn a_protected_aisle_is_never_narrowed(edit driver: Driver, readings: Readings, aisle: Int) {
+  require 0 <= aisle < driver.layout().aisle_count()
+
+  spec before = (old driver).commands()
+  spec is_protected = (old driver).is_occupied(aisle)
+    or readings.aisles[aisle].beam == :broken
+    or (old driver).is_locked_open(aisle)
+    or readings.has_silent_sensor(aisle)
+
+  claim if is_protected {
+    driver.layout().gap(driver.commands().positions, aisle)
+      >= driver.layout().gap(before.positions, aisle)
+  }
+
+  // No wheel is driven toward whoever is inside, not even to make up for slip.
+  claim if is_protected and aisle > 0 { driver.commands().steps[aisle - 1] <= 0 }
+  claim if is_protected and aisle < driver.commands().steps.size {
+    driver.commands().steps[aisle] >= 0
+  }
+
+  driver.tick(readings)
+}
+
+pub proof fn commanded_positions_keep_their_minimum_gaps(driver: Driver) {
+  claim driver.layout().keeps_min_gaps(driver.commands().positions)
+}
+
+// How far a carriage's wheel and its commanded position move in one tick, in nanometers.
+pub data Movement { wheel: Int, position: Int, is_braking: Bool }
+
+// In a tick of 10 ms, 1 mm/s is 10,000 nm, 1 mm/s² is 100 nm and 1 mm/s³ is 1 nm.
+pub fn only_an_emergency_stop_jolts_a_carriage(
+  edit driver: Driver,
+  readings: [Readings; 3],
+  carriage: Int,
+) -> [Movement; 3] {
+  require 0 <= carriage < driver.layout().carriages.size
+
+  spec limits = (old driver).layout().carriages[carriage].limits
+
+  claim result[0].wheel.abs() <= limits.speed * 10_000
+    and result[0].position.abs() <= limits.speed * 10_000
+
+  claim if not result[1].is_braking {
+    (result[1].wheel - result[0].wheel).abs() <= limits.acceleration * 100
+      and (result[1].position - result[0].position).abs() <= limits.acceleration * 100
+  }
+
+  claim if not result[1].is_braking and not result[2].is_braking {
+    (result[2].wheel - 2 * result[1].wheel + result[0].wheel).abs() <= limits.jerk
+      and (result[2].position - 2 * result[1].position + result[0].position).abs() <= limits.jerk
+  }
+
+  first = tick_and_measure(edit driver, readings[0], carriage)
+  second = tick_and_measure(edit driver, readings[1], carriage)
+  third = tick_and_measure(edit driver, readings[2], carriage)
+  [first, second, third]
+}
+
+fn tick_and_measure(edit driver: Driver, readings: Readings, carriage: Int) -> Movement {
+  require 0 <= carriage < driver.layout().carriages.size
+
+  spec before = (old driver).fleet.motors[carriage]
+
+  claim driver.layout() == (old driver).layout()
+  claim driver.fleet.motors.get(carriage) is some(motor)
+    and result.wheel == motor.speed()
+    and result.position == motor.travel.speed
+    and if result.is_braking { motor.is_at_rest() } else { motor.follows(before) }
+
+  start = driver.commands().positions[carriage]
+  driver.tick(readings)
+  commands = driver.commands()
+  Movement {
+    wheel: commands.steps[carriage],
+    position: commands.positions[carriage] - start,
+    is_braking: commands.is_braking,
+  }
+}
