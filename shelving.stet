@@ -6,6 +6,7 @@
 
 pub module
 
+import cost
 import ./fleet { Fleet, Wish }
 import ./layout { Layout, SetupError, millimeter }
 import ./signals { Commands, Readings }
@@ -42,6 +43,7 @@ pub type Driver {
   is_protected: List<Bool>,
 }
   claim @watches.size == @is_protected.size == @fleet.motors.size + 1
+  claim @trips.size == @wishes.size == @tracker.positions.size == @fleet.motors.size
   claim every pub method except [tick] { identical(@fleet, old @fleet) }
   claim every pub method except [confirm_clear] {
     every aisle: Int {
@@ -171,6 +173,10 @@ fn Driver.check_exists(self, aisle: Int) fails Refusal {
 // Takes in a reading for every wheel and aisle, and works out the next `commands`.
 pub fn Driver.tick(edit self, readings: Readings) {
   require readings.wheels.size == @trips.size and readings.aisles.size == @watches.size
+  claim never allocates
+  claim never frees
+  claim cost.steps() <= 40 * readings.aisles.size
+
   claim @fleet.follows(old @fleet)
   claim every aisle, reading in readings.aisles {
     if reading.beam != :clear { @is_occupied(aisle) }
