@@ -1,4 +1,4 @@
-import ./fixtures { mixed_row, row_of }
+import ./fixtures { fossils, mixed_row, row_of }
 import ./layout { Carriage, Limits, Tuning }
 import ./rig { Rig }
 
@@ -271,4 +271,21 @@ test "a carriage that was cranked by hand is put back, unless someone is behind 
   rig.confirm_clear(1)
   aisle = each(0, 1, 2)
   expect rig.open(aisle) == :opened and rig.width(aisle) == 903 and not rig.has_braked
+}
+
+test "the most extreme limits work beside ordinary ones" {
+  limits = Limits { speed: each(1, 2_000), acceleration: each(1, 100_000), jerk: each(4, 100_000) }
+  carriages: List<Carriage> = [
+    Carriage { width: 0, limits, min_gap: 0 },
+    Carriage { width: 999_000_000, limits: fossils },
+  ]
+  var rig = Rig(Layout.fitted(carriages, 60))
+  for aisle in [0, 2] { expect rig.open(aisle) == :opened and rig.width(aisle) == 63 }
+  expect not rig.has_braked and rig.least_slack >= 0
+}
+
+test "a refusal or a stop reads as a sentence" {
+  expect "{Refusal.protected(:silent_beam(2))}" == "the entry beam of aisle 2 is silent"
+  expect "{Refusal.busy(1)}" == "the move for aisle 1 hasn't ended"
+  expect "{Status.stopped(:protected(:occupied(4)))}" == "stopped, because aisle 4 is occupied"
 }
