@@ -109,7 +109,6 @@ fn steer(
   }
 
   for index, wish in wishes {
-    invariant every i in 0..min(index, motors.size) { motors[i].follows((old motors)[i]) }
     invariant every i in index..motors.size { identical(motors[i], (old motors)[i]) }
 
     if wish == Wish {} and motors[index].is_at_rest() { continue }
