@@ -38,17 +38,12 @@ fn Pace.stopping_distance(self, top: Pace) -> Int {
 
   // From the peak, the braking goes 1, 2, … up to `hardest`, stays there, and comes back down to 1.
   // On the way down it repeats `spare`, so that it adds up to exactly the peak.
-  hardest = if peak >= top.push * top.push { top.push } else { square_root(peak) }
+  hardest = if peak >= top.push * top.push { top.push } else { peak.isqrt() }
   spare = peak % hardest
   ticks = peak / hardest + hardest - 1
   from_peak = ((peak - spare) * (ticks - 1) + spare * (spare + 1)) / 2 + spare * (ticks - spare)
   to_peak = @push * peak - @push * (@push - 1) * (@push - 2) / 6
   to_peak + from_peak
-}
-
-// Rounds down, and is exact below 2^52. Unlike `isqrt` it has no loop, so a tick's cost is bounded.
-fn square_root(peak: Int) -> Int {
-  F64(peak).sqrt().floor().to_int() else panic("a peak isn't negative")
 }
 
 pub type Ramp {

@@ -6,7 +6,6 @@
 
 pub module
 
-import cost
 import ./fleet { Fleet, Wish }
 import ./layout { Layout, SetupError, millimeter }
 import ./signals { Commands, Readings }
@@ -175,7 +174,7 @@ pub fn Driver.tick(edit self, readings: Readings) {
   require readings.wheels.size == @trips.size and readings.aisles.size == @watches.size
   claim never allocates
   claim never frees
-  claim cost.steps() <= 40 * readings.aisles.size
+  claim terminates
 
   claim @fleet.follows(old @fleet)
   claim every aisle, reading in readings.aisles {

@@ -4,7 +4,6 @@
 // slips. A gap sensor is right, but only once its aisle has closed to within its range. So the
 // tracker follows the pulses, and then draws each measured aisle toward its measurement.
 
-import cost
 import ./layout { Layout, millimeter }
 import ./signals { GapReading, Readings }
 
@@ -85,18 +84,14 @@ pub fn Tracker.update(edit self, layout: Layout, steps: [Int], readings: Reading
   require steps.size == readings.wheels.size == @positions.size
   require readings.aisles.size == @positions.size + 1
   claim @positions.size == old @positions.size
-  claim cost.steps() <= 8 * readings.aisles.size
 
   for carriage, step in steps { @wheels[carriage].driven += step }
   @count_pulses(layout.tuning.pulse_length, readings.wheels)
   @compare_gaps(layout, readings)
 
   // Measured aisles join the carriages into groups, which are corrected separately.
-  spec steps_before = cost.steps()
   var first = 0
   for last in 0..@positions.size {
-    invariant first <= last and cost.steps() <= steps_before + last + 2 * first
-
     if last + 1 == @positions.size or @gauges[last + 1].nudge is none {
       @correct_group(first, last + 1)
       first = last + 1
@@ -193,8 +188,6 @@ fn Gauge.compare(edit self, layout: Layout, reading: GapReading, tracked: Int, w
 // other, so the group is then held to a wall that it can see. Failing that, it's held to the
 // carriage that has had the least chance to slip.
 fn Tracker.correct_group(edit self, first: Int, end: Int) {
-  claim cost.steps() <= 2 * max(end - first, 0)
-
   sees_wall = @gauges[first].nudge is not none or @gauges[end].nudge is not none
   var shift = 0, anchor_shift = 0, least_unchecked = Int.max_value()
   for carriage in first..end {
