@@ -289,3 +289,16 @@ test "a refusal or a stop reads as a sentence" {
   expect "{Refusal.busy(1)}" == "the move for aisle 1 hasn't ended"
   expect "{Status.stopped(:protected(:occupied(4)))}" == "stopped, because aisle 4 is occupied"
 }
+
+test "an aisle that ends up too narrow isn't reported as open" {
+  var rig = Rig(row_of(1))
+  rig.driver.open(0)
+  rig.run(1)
+  while rig.driver.commands().steps[0] != 0 { rig.run(1) }
+
+  // The carriage is shoved back just after it arrives.
+  rig.run(5)
+  rig.room.obey(Commands { positions: [], steps: [-5 * millimeter], is_braking: false })
+  expect rig.finish() == :stopped(:fell_short(0))
+  expect rig.open(0) == :opened and rig.width(0) == 903
+}
