@@ -1,9 +1,10 @@
 # Notes
 
 ## Open questions
-- **Does "never narrowed" allow for braking distance?** No rolling carriage stops in no time. The rule is taken to be about commands: in the tick that an aisle becomes protected, the driver stops commanding it narrower, and applies the brakes if it was closing. How far a carriage then slides is up to its brakes.
+- **Does "never narrowed" allow for braking distance?** No rolling carriage stops in no time. The rule is taken to be about commands: in the tick that an aisle becomes protected, the driver stops commanding it narrower, and applies the brakes if it was closing. How far a carriage then slides is up to its brakes: 3.6 mm from 90 mm/s, with the simulator's.
 - **When is an aisle empty again?** A beam can't tell one person from two, or in from out. So an aisle stays occupied until someone confirms that it's clear.
 - **Does "stops for anyone inside" mean anywhere on the track?** It's taken to mean beside a carriage that the move still needs. Someone who reads in a distant aisle doesn't stop a move, and someone who is caught in a narrow one can have it opened.
+- **How far can a gap sensor see?** It's taken to be 300 mm unless the layout says otherwise, so slip is corrected as shelves close up. On a track with room for several open aisles, a carriage can stop with nothing in range. Its aisle is then reported open, though it's narrower by that carriage's slip.
 
 ## Rules that must always hold
 1. An aisle that is occupied, locked open or has a silent sensor is never narrowed.
@@ -12,3 +13,17 @@
 4. Specimens aren't jolted by an emergency stop when nothing is wrong.
 5. A request opens its aisle by moving as few carriages as it can, even if wheels slip. Otherwise the driver names the aisle or the sensor that's responsible.
 6. A tick does a small, fixed amount of work for each carriage, and never allocates.
+
+## Other rules
+- Every aisle is planned three tolerances (3 mm by default) wider than its opening or its minimum gap, and the track has to be long enough for that.
+- If two plans move equally few carriages, the one that moves fewer to the left wins. If both sides move, they share the distance as evenly as they can.
+- The left side starts before the right, and the outermost carriage first on each.
+- A protected aisle may be opened wider, but it's never carried along between two moving carriages.
+- A move stops gently if an aisle beside one of its carriages becomes protected, unless that's a lock on the aisle being opened. If a carriage was moving toward that aisle, every carriage is braked.
+- A move never resumes by itself, and requests aren't queued. One is refused until the last has ended, which is when nothing has rolled for a quarter of a second.
+- One missing reading makes a sensor silent. A host that wants to ride out a dropped reading has to do so itself.
+- A new driver takes every aisle of 150 mm or more as occupied. It rejects starting positions that are inside a minimum gap.
+- A quarter of each limit is kept for correcting slip, so a carriage cruises at three quarters of its speed limit.
+- A wheel that strays from its commands by more than `max_wheel_error` in a move brakes everything.
+- A gap sensor is in doubt if it disagrees with the wheels by more than `max_slip` in a move, or stays put while a wheel beside it rolls ten tolerances. That protects its aisle until it's confirmed clear, and brakes everything if a carriage beside it is moving.
+- A carriage that has slid, or been cranked by hand, keeps its commanded position. It's brought back, at a quarter of its speed limit, when a move needs it.
