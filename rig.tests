@@ -2,7 +2,7 @@
 // arithmetic and bookkeeping of the rig's own.
 
 import ./layout { Layout }
-import ./shelving { Driver, Status }
+import ./shelving { Driver, Protection, Status, StopCause }
 import ./signals { Commands, Readings }
 import ./simulator { Simulator }
 
@@ -12,11 +12,30 @@ pub data Rig {
   room: Simulator,
   is_occupied: List<Bool>,
   is_locked: List<Bool>,
-  accelerations: List<Int>,
+  histories: List<History>,
   has_braked: Bool = false,
+  is_emergency_stop_asked: Bool = false,
+
+  // For each protected aisle, the real width that its carriages' momentum could bring it down to.
+  floors: List<Int?>,
 
   // The least by which any aisle has really been wider than its minimum gap.
   least_slack: Int = Int.max_value(),
+}
+
+// What the rig has seen of one carriage.
+pub data History {
+  // In the last tick: how far its commanded position went, how much further its motor was sent,
+  // and how that motor's step changed.
+  travel: Int = 0,
+  trim: Int = 0,
+  acceleration: Int = 0,
+
+  // How far it really went in the last tick.
+  real_speed: Int = 0,
+
+  // How far it was told to roll in this move while it was stalled.
+  missed: Int = 0,
 }
 
 // Starts with the carriages closed up to the left, and every aisle confirmed clear.
@@ -28,7 +47,8 @@ pub fn Rig.new(layout: Layout) -> Rig {
     room: Simulator(layout, positions),
     is_occupied: List.filled(positions.size + 1, false),
     is_locked: List.filled(positions.size + 1, false),
-    accelerations: List.filled(positions.size, 0),
+    histories: List.filled(positions.size, History {}),
+    floors: List.filled(positions.size + 1, none),
   }
 
   rig.run(1)
@@ -44,6 +64,11 @@ pub fn Rig.confirm_clear(edit self, aisle: Int) {
 pub fn Rig.set_lock(edit self, aisle: Int, is_locked: Bool) {
   if is_locked { @driver.lock_open(aisle) } else { @driver.unlock(aisle) }
   @is_locked[aisle] = is_locked
+}
+
+pub fn Rig.emergency_stop(edit self) {
+  @is_emergency_stop_asked = @driver.status.is_moving()
+  @driver.emergency_stop()
 }
 
 pub fn Rig.walk_into(edit self, aisle: Int) {
@@ -73,13 +98,28 @@ pub fn Rig.width(self, aisle: Int) -> Int { (@gap(@room.positions, aisle) + 500_
 pub fn Rig.run(edit self, ticks: Int) {
   for _ in 0..ticks {
     before = copy @driver.commands()
+    was_braking = @driver.status is :braking(_)
     readings = @room.sense()
     @driver.tick(readings)
     after = copy @driver.commands()
-    @room.obey(after)
-    if after.is_braking { @has_braked = true }
     @check_aisles(readings, before, after)
+    @check_brakes(readings, was_braking and before.is_braking, after)
     @check_carriages(before, after)
+    @obey(after)
+  }
+}
+
+fn Rig.obey(edit self, commands: Commands) {
+  starts = copy @room.positions
+  @room.obey(commands)
+  for index, start in starts {
+    @histories[index].real_speed = @room.positions[index] - start
+  }
+
+  for aisle, floor in @floors {
+    gap = @gap(@room.positions, aisle)
+    if floor is some(least) { expect gap >= least }
+    @least_slack = min(@least_slack, gap - @min_gap(aisle))
   }
 }
 
@@ -87,34 +127,95 @@ fn Rig.check_aisles(edit self, readings: Readings, before: Commands, after: Comm
   for aisle, reading in readings.aisles {
     if reading.beam != :clear { @is_occupied[aisle] = true }
     var is_protected = @is_occupied[aisle] or @is_locked[aisle] or reading.gap is :silent
-    var min_gap = 0, closing = 0
+    var closing = 0, slides = 0
     for carriage in max(aisle - 1, 0)..min(aisle + 1, after.steps.size) {
       if readings.wheels[carriage] is none { is_protected = true }
-      min_gap = max(min_gap, @layout.carriages[carriage].min_gap * 1_000_000)
-      closing += if carriage < aisle { after.steps[carriage] } else { -after.steps[carriage] }
+      inward = if carriage < aisle { 1 } else { -1 }
+      closing += inward * after.steps[carriage]
+      slides += @slide(carriage, inward)
     }
 
     gap = @gap(after.positions, aisle)
-    expect gap >= min_gap
+    expect gap >= @min_gap(aisle)
     expect not is_protected or (gap >= @gap(before.positions, aisle) and closing <= 0)
-    @least_slack = min(@least_slack, @gap(@room.positions, aisle) - min_gap)
+    floor = @floors[aisle] else (@gap(@room.positions, aisle) - slides)
+    @floors[aisle] = if is_protected { floor } else { none }
   }
+}
+
+// How far a carriage may still go in a direction, under its brakes or as its motor catches up.
+fn Rig.slide(self, carriage: Int, direction: Int) -> Int {
+  conditions = @room.carriages[carriage]
+  speed = @histories[carriage].real_speed * direction
+  if speed <= 0 { return 0 }
+  loss_per_tick = conditions.braking * (100 - conditions.slip)
+  max(speed * speed / (2 * loss_per_tick), speed * conditions.lag_ticks)
+}
+
+// The brakes only come on for a cause that the driver names, and that's really so.
+fn Rig.check_brakes(edit self, readings: Readings, were_on: Bool, after: Commands) {
+  if after.is_braking and not were_on {
+    @has_braked = true
+    :braking(cause) = @driver.status else panic("braked while {@driver.status}")
+    if not @calls_for_brakes(cause, readings) { panic("braked needlessly, because {cause}") }
+  }
+
+  if not @driver.status.is_moving() {
+    @is_emergency_stop_asked = false
+    for edit history in @histories { history.missed = 0 }
+  }
+}
+
+fn Rig.calls_for_brakes(self, cause: StopCause, readings: Readings) -> Bool {
+  match cause {
+    :requested => @is_emergency_stop_asked
+    :protected(why) => @is_in_danger(why, readings)
+    :wheel_error(carriage) => @histories[carriage].missed != 0
+
+    // The steering has to leave room for a gentle stop, so that the interlock is never needed.
+    :too_close(_) | :fell_short(_) => false
+  }
+}
+
+fn Rig.is_in_danger(self, why: Protection, readings: Readings) -> Bool {
+  match why {
+    :occupied(aisle) => @is_occupied[aisle] and @was_closing(aisle)
+    :locked_open(aisle) => @is_locked[aisle] and @was_closing(aisle)
+    :silent_beam(aisle) => readings.aisles[aisle].beam == :silent and @was_closing(aisle)
+    :silent_gap_sensor(aisle) => readings.aisles[aisle].gap is :silent and @was_closing(aisle)
+    :silent_wheel(carriage) =>
+      readings.wheels[carriage] is none and (@was_closing(carriage) or @was_closing(carriage + 1))
+    :gap_in_doubt(aisle) => {
+      beside = @room.carriages[max(aisle - 1, 0)..min(aisle + 1, @histories.size)]
+      @room.aisles[aisle].stuck_gap is some(:near(_) | :far) or beside.any(one => one.slip > 25)
+    }
+  }
+}
+
+// Whether the last tick sent a carriage toward an aisle, by its position or to make up for slip.
+fn Rig.was_closing(self, aisle: Int) -> Bool {
+  (@histories.get(aisle - 1) is some(left) and max(left.travel, left.trim) > 0)
+    or (@histories.get(aisle) is some(right) and min(right.travel, right.trim) < 0)
 }
 
 fn Rig.check_carriages(edit self, before: Commands, after: Commands) {
   for index, carriage in @layout.carriages {
+    edit history = @histories[index]
     step = after.steps[index]
+    history.travel = after.positions[index] - before.positions[index]
+    history.trim = step - history.travel
+    if @room.carriages[index].is_stalled { history.missed += step }
     if after.is_braking {
-      expect step == 0 and after.positions[index] == before.positions[index]
-      @accelerations[index] = 0
+      expect step == 0 and history.travel == 0
+      history.acceleration = 0
       continue
     }
 
     acceleration = step - before.steps[index]
     expect step.abs() <= carriage.limits.speed * 10_000
     expect acceleration.abs() <= carriage.limits.acceleration * 100
-    expect (acceleration - @accelerations[index]).abs() <= carriage.limits.jerk
-    @accelerations[index] = acceleration
+    expect (acceleration - history.acceleration).abs() <= carriage.limits.jerk
+    history.acceleration = acceleration
   }
 }
 
@@ -122,4 +223,10 @@ fn Rig.gap(self, positions: [Int], aisle: Int) -> Int {
   right = positions.get(aisle) else (@layout.track_length * 1_000_000)
   if aisle == 0 { return right }
   right - positions[aisle - 1] - @layout.carriages[aisle - 1].width * 1_000_000
+}
+
+fn Rig.min_gap(self, aisle: Int) -> Int {
+  left = @layout.carriages.get(aisle - 1)?.min_gap else 0
+  right = @layout.carriages.get(aisle)?.min_gap else 0
+  max(left, right) * 1_000_000
 }

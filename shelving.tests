@@ -163,7 +163,7 @@ test "an emergency stop overrides a gentle one, and lasts until the wheels are s
   rig.driver.open(0)
   rig.run(300)
   rig.driver.stop()
-  rig.driver.emergency_stop()
+  rig.emergency_stop()
   rig.run(1)
   expect rig.driver.commands().is_braking
   rig.run(80)

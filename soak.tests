@@ -92,7 +92,7 @@ fn act(edit rig: Rig, action: Action, place: Int) {
     :silence_wheel => rig.room.carriages[carriage].is_wheel_silent = true
     :stall => rig.room.carriages[carriage].is_stalled = true
     :stop => rig.driver.stop()
-    :emergency_stop => rig.driver.emergency_stop()
+    :emergency_stop => rig.emergency_stop()
     :put_right => put_right(edit rig)
   }
 }
@@ -133,4 +133,5 @@ test "the rules hold through any mishaps, and the shelves work again afterward" 
   put_right(edit rig)
   aisle = last % (row.size + 1)
   expect rig.open(aisle) == :opened and rig.width(aisle) >= 900
+  expect rig.least_slack >= 0
 }
