@@ -21,11 +21,16 @@ type Gap = Int where 10 <= it <= 80
 type Slip = Int where 0 <= it <= 15
 type Lag = u8 where it <= 3
 type Noise = u32 where it <= 1_000_000
-type Row = List<Drawn> where 1 <= it.size <= 5
+type Kinds = List<Drawn> where 1 <= it.size <= 5
+type Count = Int where 1 <= it <= 20
 type OpenAisles = Int where 1 <= it <= 2
 type Requests = List<u8> where it.size <= 4
 
-fn rig_for(row: Row, noise: Noise, stagger_ticks: u8, open_aisles: OpenAisles) -> Rig {
+// Generated lists tend to be short, so the row is made by repeating the kinds of carriage.
+data Site { kinds: Kinds, count: Count, noise: Noise, stagger_ticks: u8, open_aisles: OpenAisles }
+
+fn Site.rig(self) -> Rig {
+  row = List.filled_by(@count, index => @kinds[index % @kinds.size])
   carriages = row.map(drawn => Carriage {
     width: 600,
     limits: Limits { speed: drawn.speed, acceleration: drawn.acceleration, jerk: drawn.jerk },
@@ -35,29 +40,26 @@ fn rig_for(row: Row, noise: Noise, stagger_ticks: u8, open_aisles: OpenAisles) -
   // A wheel that slips 15% loses 157 mm in the longest move. With two aisles open, slip can only be
   // corrected by sensors that see across one.
   tuning = Tuning {
-    stagger_ticks,
+    stagger_ticks: @stagger_ticks,
     max_slip: 170,
-    gap_range: if open_aisles == 1 { 300 } else { 2_000 },
+    gap_range: if @open_aisles == 1 { 300 } else { 2_000 },
   }
 
-  var rig = Rig(Layout.fitted(carriages, 900, open_aisles, tuning))
+  var rig = Rig(Layout.fitted(carriages, 900, @open_aisles, tuning))
   rig.room.carriages =
     row.map(drawn => CarriageConditions { slip: drawn.slip, lag_ticks: drawn.lag_ticks })
-  for edit aisle in rig.room.aisles { aisle.gap_noise = noise }
+  for edit aisle in rig.room.aisles { aisle.gap_noise = @noise }
   rig
 }
 
 test "with slip, lag and noise, every request opens its aisle and nothing is braked" (
-  row: Row,
-  noise: Noise,
-  stagger_ticks: u8,
-  open_aisles: OpenAisles,
+  site: Site,
   requests: Requests,
 ) {
   set_time_limit(120s)
-  var rig = rig_for(row, noise, stagger_ticks, open_aisles)
+  var rig = site.rig()
   for request in requests {
-    aisle = request % (row.size + 1)
+    aisle = request % (site.count + 1)
     expect rig.open(aisle) == :opened and rig.width(aisle) >= 900
   }
 
@@ -113,16 +115,13 @@ fn put_right(edit rig: Rig) {
 }
 
 test "the rules hold through any mishaps, and the shelves work again afterward" (
-  row: Row,
-  noise: Noise,
-  stagger_ticks: u8,
-  open_aisles: OpenAisles,
+  site: Site,
   day: Day,
   first: u8,
   last: u8,
 ) {
   set_time_limit(120s)
-  var rig = rig_for(row, noise, stagger_ticks, open_aisles)
+  var rig = site.rig()
   act(edit rig, :open, first)
   for (action, place, pause) in day {
     rig.run(5 * Int(pause))
@@ -131,7 +130,7 @@ test "the rules hold through any mishaps, and the shelves work again afterward" 
 
   _ = rig.finish()
   put_right(edit rig)
-  aisle = last % (row.size + 1)
+  aisle = last % (site.count + 1)
   expect rig.open(aisle) == :opened and rig.width(aisle) >= 900
   expect rig.least_slack >= 0
 }
