@@ -39,8 +39,9 @@ pub data History {
 }
 
 // Starts with the carriages closed up to the left, and every aisle confirmed clear.
-pub fn Rig.new(layout: Layout) -> Rig {
-  positions = layout.closed_up()
+pub fn Rig.new(layout: Layout) -> Rig { Rig.at(layout, layout.closed_up()) }
+
+pub fn Rig.at(layout: Layout, positions: [Int]) -> Rig {
   var rig = Rig {
     layout,
     driver: Driver(layout, positions),
@@ -219,13 +220,13 @@ fn Rig.check_carriages(edit self, before: Commands, after: Commands) {
   }
 }
 
-fn Rig.gap(self, positions: [Int], aisle: Int) -> Int {
+pub fn Rig.gap(self, positions: [Int], aisle: Int) -> Int {
   right = positions.get(aisle) else (@layout.track_length * 1_000_000)
   if aisle == 0 { return right }
   right - positions[aisle - 1] - @layout.carriages[aisle - 1].width * 1_000_000
 }
 
-fn Rig.min_gap(self, aisle: Int) -> Int {
+pub fn Rig.min_gap(self, aisle: Int) -> Int {
   left = @layout.carriages.get(aisle - 1)?.min_gap else 0
   right = @layout.carriages.get(aisle)?.min_gap else 0
   max(left, right) * 1_000_000

@@ -1,0 +1,141 @@
+// Compares the carriages that really move for a request with a search of every set of carriages.
+
+import ./fixtures { fossils }
+import ./layout { Carriage, Layout, millimeter }
+import ./rig { Rig }
+
+// Whether `target` can be opened by moving just the carriages whose bits are set. It works from the
+// aisles' widths in millimeters, and shares nothing with the planner.
+fn can_open(rig: Rig, widths: [Int], target: Int, movers: Int) -> Bool {
+  for aisle, is_locked in rig.is_locked {
+    is_disturbed = moves(movers, aisle - 1) or moves(movers, aisle)
+    if is_locked and aisle != target and is_disturbed { return false }
+  }
+
+  // The target can have whatever is spare between the nearest carriages that stand still.
+  var first = target, last = target, width = widths[target]
+  while moves(movers, first - 1) { first -= 1 }
+  while moves(movers, last) { last += 1 }
+  for aisle in first..=last {
+    if aisle != target {
+      width += widths[aisle] - (rig.min_gap(aisle) / millimeter + 3)
+    }
+  }
+
+  width >= 903
+}
+
+fn moves(movers: Int, carriage: Int) -> Bool { carriage >= 0 and ((movers >> carriage) & 1) == 1 }
+
+fn fewest_by_search(rig: Rig, widths: [Int], target: Int) -> Int? {
+  var counts = List<Int>()
+  for movers in 0..(1 << rig.layout.carriages.size) {
+    if can_open(rig, widths, target, movers) { counts.push(u64(movers).count_ones()) }
+  }
+
+  counts.min()
+}
+
+// Slip leaves a carriage up to a tolerance from its place, which the margins are there to absorb.
+// So the search starts from the places, to the nearest millimeter.
+fn check_request(edit rig: Rig, target: Int) {
+  places = rig.driver.commands().positions.map(at => (at + 500_000) / millimeter * millimeter)
+  widths = List.filled_by(places.size + 1, aisle => rig.gap(places, aisle) / millimeter)
+  fewest = fewest_by_search(rig, widths, target)
+  rig.driver.open(target) catch refusal {
+    expect fewest is none
+    expect refusal is :protected(:locked_open(aisle)) and aisle != target and rig.is_locked[aisle]
+    return
+  }
+
+  expect fewest == turned_wheels(edit rig)
+  expect rig.driver.status == :opened and rig.width(target) >= 900
+}
+
+// Finishes the move. A wheel counts even if it ends up where it began.
+fn turned_wheels(edit rig: Rig) -> Int {
+  var turned = Set<Int>()
+  while rig.driver.status.is_moving() {
+    rig.run(1)
+    for carriage, step in rig.driver.commands().steps {
+      if step != 0 { turned.add(carriage) }
+    }
+  }
+
+  turned.size
+}
+
+// A row whose aisles start with these millimeters to spare.
+fn row_with(spares: [Int], slip: Int) -> Rig {
+  carriages = List.filled_by(spares.size - 1, index => Carriage {
+    width: 500 + 50 * index,
+    limits: fossils,
+    min_gap: if index % 3 == 1 { 50 } else { 20 },
+  })
+
+  var layout = Layout.fitted(carriages, 900, open_aisles: 0)
+  layout.track_length += spares.sum()
+  var positions = layout.closed_up()
+  for index in 0..positions.size { positions[index] += spares[..index + 1].sum() * millimeter }
+
+  var rig = Rig.at(layout, positions)
+  for index in 0..positions.size { rig.room.carriages[index].slip = slip * (index % 3) }
+  for edit aisle in rig.room.aisles {
+    aisle.gap_noise = if slip == 0 { 0 } else { 500_000 }
+  }
+
+  rig
+}
+
+test "the fewest wheels turn, wherever the spare room and a lock are in a row of three" {
+  var spares: List<Int> = [0, 0, 0, 0]
+  spares[each(0..4)] += 440
+  spares[each(0..4)] += each(440, 880)
+  var rig = row_with(spares, slip: 0)
+  locked = each(0..=4)
+  if locked < 4 { rig.set_lock(locked, true) }
+  check_request(edit rig, each(0..4))
+}
+
+test "one millimeter decides whether a second carriage is needed" {
+  (nearest, fewest) = each((880, 1), (879, 2))
+  var rig = row_with([0, nearest, 1], slip: 0)
+  rig.driver.open(0)
+  expect turned_wheels(edit rig) == fewest
+}
+
+type Count = Int where 1 <= it <= 8
+type Step = request | interrupt | lock | unlock
+type Steps = List<(Step, u8, u8)> where it.size <= 8
+
+test "the fewest wheels turn after any requests, gentle stops and locks" (
+  count: Count,
+  extra_room: u8,
+  steps: Steps,
+) {
+  set_time_limit(120s)
+  var rig = row_with(List.filled(count, 0) + [880 + 7 * Int(extra_room)], slip: 0)
+  for (step, place, pause) in steps {
+    aisle = place % (count + 1)
+    match step {
+      :request => {}
+      :lock | :unlock => rig.set_lock(pause % (count + 1), step == :lock)
+      :interrupt => {
+        rig.driver.open(pause % (count + 1)) catch :protected(_) {}
+        rig.run(4 * Int(pause))
+        rig.driver.stop()
+        _ = rig.finish()
+      }
+    }
+
+    check_request(edit rig, aisle)
+  }
+}
+
+type Requests = List<u8> where it.size <= 6
+
+test "slip and noise draw no extra carriage into a move" (count: Count, requests: Requests) {
+  set_time_limit(120s)
+  var rig = row_with(List.filled(count, 0) + [880], slip: 6)
+  for request in requests { check_request(edit rig, request % (count + 1)) }
+}
