@@ -302,3 +302,11 @@ test "an aisle that ends up too narrow isn't reported as open" {
   expect rig.finish() == :stopped(:fell_short(0))
   expect rig.open(0) == :opened and rig.width(0) == 903
 }
+
+test "a move ends even if biased sensors disagree over which of two open aisles is wider" {
+  var rig = Rig(Layout { ..row_of(2, open_aisles: 2), tuning: Tuning { gap_range: 2_000 } })
+  for edit aisle in rig.room.aisles { aisle.gap_bias = -1_000_000 }
+  for aisle in [0, 1, 0] {
+    expect not rig.open(aisle).is_moving() and rig.width(aisle) >= 900
+  }
+}

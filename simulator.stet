@@ -1,5 +1,5 @@
 // Simulated shelving, which obeys a driver's commands and produces its readings. Its wheels can
-// slip and stall, its sensors can be noisy, stuck or silent, and people can walk in.
+// slip and stall, its sensors can be noisy, biased, stuck or silent, and people can walk in.
 //
 // Nothing here stops one carriage from rolling through another, so that a test can see it happen.
 
@@ -33,8 +33,9 @@ pub data AisleConditions {
   // What the gap sensor says, in place of what it measures.
   stuck_gap: GapReading? = none,
 
-  // The most that a measured gap is out, in nanometers.
+  // A measured gap is too wide by the bias, give or take the noise. Both are in nanometers.
   gap_noise: u32 = 0,
+  gap_bias: i32 = 0,
 }
 
 data Wheel { speed: Int = 0, rolled: Int = 0 }
@@ -82,7 +83,7 @@ fn Simulator.measure(edit self, aisle: Int) -> GapReading {
   gap = @gap(aisle)
   if gap > @layout.tuning.gap_range * millimeter { return :far }
   most = Int(@aisles[aisle].gap_noise)
-  :near(max(gap + @noise.below(2 * most + 1) - most, 0))
+  :near(max(gap + @aisles[aisle].gap_bias + @noise.below(2 * most + 1) - most, 0))
 }
 
 // Lets one tick pass under these commands.

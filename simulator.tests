@@ -51,3 +51,9 @@ test "sensors fail as they're told to" {
   expect readings.wheels[0] is none
   expect readings.aisles[0] == AisleReading { gap: :silent, beam: :broken }
 }
+
+test "a biased gap sensor is always out the same way" {
+  var room = one_carriage()
+  room.aisles[0].gap_bias = -400_000
+  expect room.sense().aisles[0].gap == :near(22_600_000)
+}

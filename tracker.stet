@@ -52,8 +52,13 @@ pub type Tracker {
   pub readonly is_rolling: Bool = false,
   wheels: List<Wheel>,
   gauges: List<Gauge>,
+
+  // The track's length is fixed, so one aisle has to be whatever the others leave, along with the
+  // sum of their sensors' errors. This is the one, if they're all measured.
+  free_aisle: Size = 0,
 }
   claim @wheels.size == @positions.size and @gauges.size == @positions.size + 1
+  claim @free_aisle < @gauges.size
 
 pub fn Tracker.new(take positions: List<Int>) -> Tracker {
   wheels = List.filled(positions.size, Wheel {})
@@ -120,7 +125,7 @@ fn Tracker.count_pulses(edit self, pulse_length: Int, counts: [u16?]) {
 }
 
 fn Tracker.compare_gaps(edit self, layout: Layout, readings: Readings) {
-  var widest = 0, widest_gap = 0, are_all_measured = true
+  var roomiest = 0, most_slack = 0, are_all_measured = true
   for aisle, reading in readings.aisles {
     left_travel = if aisle > 0 { @wheels[aisle - 1].travel } else { 0 }
     right_travel = if aisle < @wheels.size { @wheels[aisle].travel } else { 0 }
@@ -130,11 +135,14 @@ fn Tracker.compare_gaps(edit self, layout: Layout, readings: Readings) {
     widening = (right_travel else 0) - (left_travel else 0)
     @gauges[aisle].compare(layout, reading.gap, gap, widening)
     if @gauges[aisle].nudge is none { are_all_measured = false }
-    if gap > widest_gap { (widest, widest_gap) = (aisle, gap) }
+    slack = gap - layout.min_gap(aisle) * millimeter
+    if slack > most_slack { (roomiest, most_slack) = (aisle, slack) }
   }
 
-  // The track's length is fixed, so one aisle has to be whatever the others leave.
-  if are_all_measured { @gauges[widest].nudge = none }
+  // Changing the free aisle shifts the carriages in between. If two aisles of about the same width
+  // took turns, those carriages would be trimmed back and forth for ever.
+  if most_slack > 2 * layout.slack(@positions, @free_aisle) { @free_aisle = roomiest }
+  if are_all_measured { @gauges[@free_aisle].nudge = none }
 }
 
 // A frozen reading is a stuck sensor or a wheel that's spinning in place. Taking it for slip would
