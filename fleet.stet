@@ -51,17 +51,17 @@ pub spec fn Fleet.follows(self, earlier: Fleet) -> Bool {
   }
 }
 
-// Works out one tick's commands, given where the carriages are tracked to be. If they aren't safe,
-// it brakes instead, and returns the aisle that they would have narrowed.
-pub fn Fleet.advance(edit self, wishes: [Wish], tracked: [Int], is_protected: [Bool]) -> Int? {
-  require wishes.size == tracked.size == @motors.size and is_protected.size == @motors.size + 1
+// Works out one tick's commands, given the width that each aisle is sure to have. If they aren't
+// safe, it brakes instead, and returns the aisle that they would have narrowed.
+pub fn Fleet.advance(edit self, wishes: [Wish], sure_gaps: [Int], is_protected: [Bool]) -> Int? {
+  require wishes.size == @motors.size and sure_gaps.size == is_protected.size == @motors.size + 1
   claim @follows(old self) and @commands.is_braking == (result is not none)
   claim every aisle in 0..is_protected.size {
     if is_protected[aisle] { @spares(aisle, old self) }
   }
 
-  steer(edit @motors, @layout, wishes, @commands.positions, tracked, is_protected)
-  breach = find_breach(@motors, @layout, @commands.positions, tracked, is_protected)
+  steer(edit @motors, @layout, wishes, @commands.positions, sure_gaps, is_protected)
+  breach = find_breach(@motors, @layout, @commands.positions, sure_gaps, is_protected)
   if breach is none { issue(@motors, edit @commands) } else { halt(edit @motors, edit @commands) }
   breach
 }
@@ -100,7 +100,7 @@ fn steer(
   layout: Layout,
   wishes: [Wish],
   commanded: [Int],
-  tracked: [Int],
+  sure_gaps: [Int],
   is_protected: [Bool],
 ) {
   claim motors.size == old motors.size
@@ -115,8 +115,8 @@ fn steer(
 
     // A neighbor that's leaving could be stopped where it is, so only one that's coming counts.
     var room = Room {
-      left: sure_slack(layout, tracked, index),
-      right: sure_slack(layout, tracked, index + 1),
+      left: room_in(layout, sure_gaps, index),
+      right: room_in(layout, sure_gaps, index + 1),
     }
 
     if index > 0 { room.left -= motors[index - 1].reach().right }
@@ -134,13 +134,9 @@ fn steer(
   }
 }
 
-// The slack that an aisle has even if the tracking is out. One that's too wide to measure could be
-// narrower than it seems by slip, but no narrower than its sensor's range.
-fn sure_slack(layout: Layout, tracked: [Int], aisle: Int) -> Int {
-  tuning = layout.tuning
-  gap = layout.gap(tracked, aisle)
-  unseen = (gap - tuning.gap_range * millimeter).clamp(0, tuning.max_slip * millimeter)
-  gap - unseen - (layout.min_gap(aisle) + tuning.tolerance) * millimeter
+// How far an aisle can close, even if its sensor flatters it.
+fn room_in(layout: Layout, sure_gaps: [Int], aisle: Int) -> Int {
+  sure_gaps[aisle] - (layout.min_gap(aisle) + layout.tuning.tolerance) * millimeter
 }
 
 // The interlock. It finds an aisle for which the motors' speeds aren't safe.
@@ -148,17 +144,19 @@ fn find_breach(
   motors: [Motor],
   layout: Layout,
   commanded: [Int],
-  tracked: [Int],
+  sure_gaps: [Int],
   is_protected: [Bool],
 ) -> Int? {
   claim if result is none {
     every aisle in 0..is_protected.size {
-      is_safe(aisle, motors, layout, commanded, tracked, is_protected[aisle])
+      is_safe(aisle, motors, layout, commanded, sure_gaps, is_protected[aisle])
     }
   }
 
   for aisle in 0..is_protected.size {
-    if not is_safe(aisle, motors, layout, commanded, tracked, is_protected[aisle]) { return aisle }
+    if not is_safe(aisle, motors, layout, commanded, sure_gaps, is_protected[aisle]) {
+      return aisle
+    }
   }
 
   none
@@ -169,7 +167,7 @@ fn is_safe(
   motors: [Motor],
   layout: Layout,
   commanded: [Int],
-  tracked: [Int],
+  sure_gaps: [Int],
   is_protected: Bool,
 ) -> Bool {
   // How far each side comes into the aisle, by its commanded position and by its wheel.
@@ -188,5 +186,5 @@ fn is_safe(
   if is_protected { return false }
 
   left_travel + right_travel <= layout.slack(commanded, aisle)
-    and left_step + right_step <= max(layout.slack(tracked, aisle), 0)
+    and left_step + right_step <= max(sure_gaps[aisle] - layout.min_gap(aisle) * millimeter, 0)
 }

@@ -8,7 +8,8 @@ fn closed_up(layout: Layout) -> Fleet { Fleet(layout, layout.closed_up()) }
 // Advances with perfect tracking until the fleet brakes, and returns the aisle that made it.
 fn Fleet.run(edit self, wishes: [Wish], is_protected: [Bool], ticks: Int) -> Int? {
   for _ in 0..ticks {
-    if @advance(wishes, @commands.positions, is_protected) is some(aisle) { return aisle }
+    gaps = List.filled_by(is_protected.size, aisle => @layout.gap(@commands.positions, aisle))
+    if @advance(wishes, gaps, is_protected) is some(aisle) { return aisle }
   }
 
   none
@@ -42,5 +43,5 @@ test "protecting the aisle ahead brakes at once, and protecting the one behind d
 test "a carriage that turns out to be at its minimum gap is braked" {
   var fleet = closed_up(row_of(1))
   expect fleet.run([rightward], [false, false], 200) is none
-  expect fleet.advance([rightward], [906 * millimeter], [false, false]) == 1
+  expect fleet.advance([rightward], [906 * millimeter, 20 * millimeter], [false, false]) == 1
 }

@@ -256,7 +256,7 @@ fn Driver.drive(edit self) {
     @wishes[index] = @trips[index].next_wish(motor, commanded, @tracker.positions[index], tolerance)
   }
 
-  aisle = @fleet.advance(@wishes, @tracker.positions, @is_protected) else return
+  aisle = @fleet.advance(@wishes, @tracker.sure_gaps, @is_protected) else return
   @end_trips(
     :braking(if @protection(aisle) is some(why) { :protected(why) } else { :too_close(aisle) })
   )
@@ -275,7 +275,7 @@ fn Driver.settle(edit self) {
   @still_ticks = if is_still { @still_ticks + 1 } else { 0 }
   if @still_ticks < settling_ticks { return }
 
-  is_open = @layout().gap(@tracker.positions, @target) >= @layout().opening * millimeter
+  is_open = @tracker.gap(@layout(), @target) >= @layout().opening * millimeter
   @end_trips(match @status {
     :slowing(cause) | :braking(cause) => :stopped(cause)
     else => if is_open { :opened } else { :stopped(:fell_short(@target)) }

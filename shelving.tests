@@ -310,3 +310,17 @@ test "a move ends even if biased sensors disagree over which of two open aisles 
     expect not rig.open(aisle).is_moving() and rig.width(aisle) >= 900
   }
 }
+
+test "the errors of a long row's sensors don't add up to an emergency stop" {
+  limits = Limits { speed: 120, acceleration: 20, jerk: 7 }
+  var rig = Rig(Layout.fitted(List.filled(20, Carriage { width: 600, limits }), 900))
+  for edit aisle in rig.room.aisles { aisle.gap_bias = -1_000_000 }
+  for aisle in [0, 20] { expect rig.open(aisle) == :opened }
+  expect not rig.has_braked and rig.least_slack >= 0
+}
+
+test "an aisle isn't reported as open if its own sensor says that it's too narrow" {
+  var rig = Rig(Layout { ..row_of(12), tuning: Tuning { gap_range: 2_000 } })
+  for edit aisle in rig.room.aisles { aisle.gap_bias = -1_000_000 }
+  expect rig.open(0) == :stopped(:fell_short(0)) and rig.width(0) < 900
+}

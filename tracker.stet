@@ -5,7 +5,7 @@
 // tracker follows the pulses, and then draws each measured aisle toward its measurement.
 
 import ./layout { Layout, millimeter }
-import ./signals { GapReading, Readings }
+import ./signals { Distance, GapReading, Readings }
 
 // A tick takes in this fraction of a gap sensor's disagreement, which averages its noise out.
 const smoothing = 8
@@ -48,22 +48,42 @@ data Plateau { reading: Int, left_travel: Int = 0, right_travel: Int = 0 }
 pub type Tracker {
   pub readonly positions: List<Int>,
 
+  // The width that each aisle has, to within a tolerance, even if the positions are out.
+  pub readonly sure_gaps: List<Int>,
+
   // Whether any wheel turned in the last tick. A counter that flickers by one pulse doesn't count.
   pub readonly is_rolling: Bool = false,
   wheels: List<Wheel>,
   gauges: List<Gauge>,
 
   // The track's length is fixed, so one aisle has to be whatever the others leave, along with the
-  // sum of their sensors' errors. This is the one, if they're all measured.
+  // sum of their sensors' errors. If they're all measured, these are that aisle and its own
+  // reading.
   free_aisle: Size = 0,
+  free_gap: Distance? = none,
 }
-  claim @wheels.size == @positions.size and @gauges.size == @positions.size + 1
+  claim @wheels.size == @positions.size and @gauges.size == @sure_gaps.size == @positions.size + 1
   claim @free_aisle < @gauges.size
 
 pub fn Tracker.new(take positions: List<Int>) -> Tracker {
   wheels = List.filled(positions.size, Wheel {})
   gauges = List.filled(positions.size + 1, Gauge { nudge: 0 })  // The positions count as measured.
-  Tracker { positions, wheels, gauges }
+  Tracker { positions, sure_gaps: List.filled(gauges.size, 0), wheels, gauges }
+}
+
+// The best estimate of an aisle's width.
+pub fn Tracker.gap(self, layout: Layout, aisle: Int) -> Int {
+  if aisle == @free_aisle and @free_gap is some(measured) { return measured }
+  layout.gap(@positions, aisle)
+}
+
+// An aisle that's too wide to measure could be narrower than it seems by slip, but no narrower than
+// its sensor's range.
+fn Tracker.sure_gap(self, layout: Layout, aisle: Int) -> Int {
+  gap = @gap(layout, aisle)
+  if @free_gap is not none or @gauges[aisle].nudge is not none { return gap }
+  beyond_range = gap - layout.tuning.gap_range * millimeter
+  gap - beyond_range.clamp(0, layout.tuning.max_slip * millimeter)
 }
 
 // Finds a carriage whose wheel has strayed from its commands by more than `limit` in this move.
@@ -102,6 +122,8 @@ pub fn Tracker.update(edit self, layout: Layout, steps: [Int], readings: Reading
       first = last + 1
     }
   }
+
+  for aisle in 0..@gauges.size { @sure_gaps[aisle] = @sure_gap(layout, aisle) }
 }
 
 fn Tracker.count_pulses(edit self, pulse_length: Int, counts: [u16?]) {
@@ -142,7 +164,11 @@ fn Tracker.compare_gaps(edit self, layout: Layout, readings: Readings) {
   // Changing the free aisle shifts the carriages in between. If two aisles of about the same width
   // took turns, those carriages would be trimmed back and forth for ever.
   if most_slack > 2 * layout.slack(@positions, @free_aisle) { @free_aisle = roomiest }
-  if are_all_measured { @gauges[@free_aisle].nudge = none }
+  @free_gap = none
+  if are_all_measured and readings.aisles[@free_aisle].gap is :near(measured) {
+    @gauges[@free_aisle].nudge = none
+    @free_gap = measured
+  }
 }
 
 // A frozen reading is a stuck sensor or a wheel that's spinning in place. Taking it for slip would
