@@ -134,9 +134,10 @@ fn steer(
   }
 }
 
-// How far an aisle can close, even if its sensor flatters it.
+// How far an aisle can close, even if its sensor flatters it and a wheel is between two pulses.
 fn room_in(layout: Layout, sure_gaps: [Int], aisle: Int) -> Int {
-  sure_gaps[aisle] - (layout.min_gap(aisle) + layout.tuning.tolerance) * millimeter
+  error = layout.tuning.tolerance * millimeter + layout.tuning.pulse_length
+  sure_gaps[aisle] - layout.min_gap(aisle) * millimeter - error
 }
 
 // The interlock. It finds an aisle for which the motors' speeds aren't safe.

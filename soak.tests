@@ -21,15 +21,24 @@ type Gap = Int where 10 <= it <= 80
 type Slip = Int where 0 <= it <= 15
 type Lag = u8 where it <= 3
 type Noise = u32 where it <= 1_000_000
+type Bias = i32 where -1_000_000 <= it <= 1_000_000
+type Biases = List<Bias> where 1 <= it.size <= 3
 type Kinds = List<Drawn> where 1 <= it.size <= 5
 type Count = Int where 1 <= it <= 20
 type OpenAisles = Int where 1 <= it <= 2
 type Requests = List<u8> where it.size <= 4
 
 // Generated lists tend to be short, so the row is made by repeating the kinds of carriage.
-data Site { kinds: Kinds, count: Count, noise: Noise, stagger_ticks: u8, open_aisles: OpenAisles }
+data Site {
+  kinds: Kinds,
+  count: Count,
+  noise: Noise,
+  has_coarse_pulses: Bool,
+  stagger_ticks: u8,
+  open_aisles: OpenAisles,
+}
 
-fn Site.rig(self) -> Rig {
+fn Site.rig(self, biases: [Bias] = [0]) -> Rig {
   row = List.filled_by(@count, index => @kinds[index % @kinds.size])
   carriages = row.map(drawn => Carriage {
     width: 600,
@@ -37,18 +46,27 @@ fn Site.rig(self) -> Rig {
     min_gap: drawn.min_gap,
   })
 
-  // A wheel that slips 15% loses 157 mm in the longest move. With two aisles open, slip can only be
-  // corrected by sensors that see across one.
+  // A wheel that slips 15% loses 157 mm in the longest move, and a sensor's bias looks like slip.
+  // With two aisles open, slip can only be corrected by sensors that see across one.
+  most_bias = biases.map(bias => Int(bias).abs()).max() else 0
   tuning = Tuning {
+    pulse_length: if @has_coarse_pulses { 500_000 } else { 100_000 },
     stagger_ticks: @stagger_ticks,
-    max_slip: 170,
+    max_slip: 170 + (@count + 1) * most_bias.ceil_div(millimeter),
     gap_range: if @open_aisles == 1 { 300 } else { 2_000 },
   }
 
   var rig = Rig(Layout.fitted(carriages, 900, @open_aisles, tuning))
   rig.room.carriages =
     row.map(drawn => CarriageConditions { slip: drawn.slip, lag_ticks: drawn.lag_ticks })
-  for edit aisle in rig.room.aisles { aisle.gap_noise = @noise }
+
+  // A sensor's bias and noise together stay within the tolerance.
+  for aisle in 0..=@count {
+    gap_bias = biases[aisle % biases.size]
+    gap_noise = min(@noise, 1_000_000 - gap_bias.abs())
+    rig.room.aisles[aisle] = AisleConditions { gap_bias, gap_noise }
+  }
+
   rig
 }
 
@@ -63,6 +81,40 @@ test "with slip, lag and noise, every request opens its aisle and nothing is bra
     expect rig.open(aisle) == :opened and rig.width(aisle) >= 900
   }
 
+  expect not rig.has_braked and rig.least_slack >= 0
+}
+
+// Opens an aisle that the sensors may not place exactly. A carriage that had arrived can turn out
+// to be short, but then the driver says so, and a second request finishes the job.
+fn open_roughly(edit rig: Rig, aisle: Int) {
+  if rig.open(aisle) == :stopped(:fell_short(aisle)) { _ = rig.open(aisle) }
+
+  // Each closed aisle that reads too narrow is left that much wider, at the open one's expense.
+  own_bias = rig.room.aisles[aisle].gap_bias
+  lost = rig.room.aisles.sum(other => Int(other.gap_bias).abs())
+  expect rig.room.gap(aisle) >= 900 * millimeter - lost
+
+  // A sensor that sees across the aisle notices that.
+  if rig.layout.tuning.gap_range == 2_000 {
+    error = Int(own_bias).abs() + rig.room.aisles[aisle].gap_noise
+    match rig.driver.status {
+      :opened => expect rig.room.gap(aisle) >= 900 * millimeter - error
+      else => expect rig.driver.status == :stopped(:fell_short(aisle))
+        and rig.room.gap(aisle) < 900 * millimeter + error
+    }
+  } else {
+    expect rig.driver.status == :opened
+  }
+}
+
+test "with biased sensors, an aisle is short by no more than their sum and nothing is braked" (
+  site: Site,
+  biases: Biases,
+  requests: Requests,
+) {
+  set_time_limit(120s)
+  var rig = site.rig(biases)
+  for request in requests { open_roughly(edit rig, request % (site.count + 1)) }
   expect not rig.has_braked and rig.least_slack >= 0
 }
 
@@ -101,7 +153,11 @@ fn act(edit rig: Rig, action: Action, place: Int) {
 
 // Mends every fault, and empties and unlocks every aisle.
 fn put_right(edit rig: Rig) {
-  for edit aisle in rig.room.aisles { aisle = AisleConditions { gap_noise: aisle.gap_noise } }
+  for edit aisle in rig.room.aisles {
+    aisle.beam = :clear
+    aisle.stuck_gap = none
+  }
+
   for edit carriage in rig.room.carriages {
     carriage.is_stalled = false
     carriage.is_wheel_silent = false
@@ -114,14 +170,7 @@ fn put_right(edit rig: Rig) {
   }
 }
 
-test "the rules hold through any mishaps, and the shelves work again afterward" (
-  site: Site,
-  day: Day,
-  first: u8,
-  last: u8,
-) {
-  set_time_limit(120s)
-  var rig = site.rig()
+fn live_through(edit rig: Rig, first: Int, day: Day) {
   act(edit rig, :open, first)
   for (action, place, pause) in day {
     rig.run(5 * Int(pause))
@@ -130,7 +179,57 @@ test "the rules hold through any mishaps, and the shelves work again afterward" 
 
   _ = rig.finish()
   put_right(edit rig)
+}
+
+test "the rules hold through any mishaps, and the shelves work again afterward" (
+  site: Site,
+  day: Day,
+  first: u8,
+  last: u8,
+) {
+  set_time_limit(120s)
+  var rig = site.rig()
+  live_through(edit rig, first, day)
   aisle = last % (site.count + 1)
   expect rig.open(aisle) == :opened and rig.width(aisle) >= 900
+  expect rig.least_slack >= 0
+}
+
+test "the rules hold through any mishaps with biased sensors too" (
+  site: Site,
+  biases: Biases,
+  day: Day,
+  first: u8,
+  last: u8,
+) {
+  set_time_limit(120s)
+  var rig = site.rig(biases)
+  live_through(edit rig, first, day)
+  open_roughly(edit rig, last % (site.count + 1))
+  expect rig.least_slack >= 0
+}
+
+test "a sensor that flatters a gap and a pulse that's yet to come don't add up to closing it too far" {
+  slow = Drawn { speed: 50, acceleration: 10, jerk: 5, min_gap: 10, slip: 0, lag_ticks: 2 }
+  site = Site {
+    kinds: [slow],
+    count: 3,
+    noise: 0,
+    has_coarse_pulses: false,
+    stagger_ticks: 0,
+    open_aisles: 1,
+  }
+
+  day: Day = [
+    (:open, 0, 2),
+    (:stall, 2, 3),
+    (:open, 0, 39),
+    (:emergency_stop, 0, 0),
+    (:stall, 0, 1),
+    (:open, 0, 4),
+  ]
+  var rig = site.rig([989_756])
+  live_through(edit rig, 0, day)
+  open_roughly(edit rig, 0)
   expect rig.least_slack >= 0
 }
