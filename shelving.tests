@@ -324,3 +324,21 @@ test "an aisle isn't reported as open if its own sensor says that it's too narro
   for edit aisle in rig.room.aisles { aisle.gap_bias = -1_000_000 }
   expect rig.open(0) == :stopped(:fell_short(0)) and rig.width(0) < 900
 }
+
+test "pulses that a silent wheel owes from an earlier move don't brake the next" {
+  var rig = Rig(row_of(4, open_aisles: 3))
+  rig.room.carriages[3].braking = 100
+  expect rig.open(1) == :opened
+  rig.set_lock(1, true)
+  rig.driver.open(3)
+  rig.run(400)
+  rig.room.carriages[3].is_wheel_silent = true
+  expect rig.finish() == :stopped(:protected(:silent_wheel(3)))
+
+  // It's heard from again while a carriage at the other end is moving.
+  rig.set_lock(1, false)
+  rig.driver.open(0)
+  rig.run(400)
+  rig.room.carriages[3].is_wheel_silent = false
+  expect rig.finish() == :opened
+}

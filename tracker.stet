@@ -16,6 +16,9 @@ const frozen_tolerances = 10
 data Wheel {
   count: u16? = none,
 
+  // Whether it has been silent since before this move, so that what it missed isn't part of it.
+  owes_pulses: Bool = false,
+
   // How far it has rolled in this move, and how far it was told to.
   rolled: Int = 0,
   driven: Int = 0,
@@ -100,7 +103,10 @@ pub fn Tracker.trust(edit self, aisle: Int) {
 }
 
 pub fn Tracker.begin_move(edit self) {
-  for edit wheel in @wheels { wheel = Wheel { count: wheel.count } }
+  for edit wheel in @wheels {
+    wheel = Wheel { count: wheel.count, owes_pulses: wheel.travel is none }
+  }
+
   for edit gauge in @gauges { gauge.width_by_wheels = none }
 }
 
@@ -135,7 +141,8 @@ fn Tracker.count_pulses(edit self, pulse_length: Int, counts: [u16?]) {
     travel = Int(i16.wrap(count -% (wheel.count else count))) * pulse_length
     wheel.count = count
     wheel.travel = travel
-    wheel.rolled += travel
+    if not wheel.owes_pulses { wheel.rolled += travel }
+    wheel.owes_pulses = false
     wheel.unchecked += travel.abs()
     @positions[carriage] += travel
 
