@@ -342,3 +342,27 @@ test "pulses that a silent wheel owes from an earlier move don't brake the next"
   rig.room.carriages[3].is_wheel_silent = false
   expect rig.finish() == :opened
 }
+
+test "slip that went unseen in one move doesn't put a gap sensor in doubt in the next" {
+  var rig = Rig(row_of(2, open_aisles: 2))
+  for edit carriage in rig.room.carriages { carriage.slip = 12 }
+  expect rig.open(0) == :opened
+  rig.set_lock(0, true)
+  expect rig.open(1) == :opened and rig.width(2) == 23 and not rig.has_braked
+}
+
+test "a carriage whose slip went unseen in several moves still stops gently at the wall" {
+  limits = Limits { speed: 250, acceleration: 20, jerk: 20 }
+  var rig = Rig(Layout.fitted([Carriage { width: 600, limits, min_gap: 200 }], 3_000))
+  rig.room.carriages[0].slip = 12
+  for _ in 0..3 {
+    rig.driver.open(0)
+    rig.run(650)
+    rig.driver.stop()
+    expect rig.finish() == :stopped(:requested)
+  }
+
+  expect rig.driver.tracked_positions()[0] - rig.room.positions[0] > 200 * millimeter
+  rig.room.carriages[0].slip = 0
+  expect rig.open(1) == :opened and rig.width(0) == 203 and not rig.has_braked
+}

@@ -26,12 +26,17 @@ data Wheel {
   // How far it has rolled in this move, either way, since it was last measured from a wall.
   unchecked: Int = 0,
 
+  // Whether no run of measured aisles joins its carriage to a wall.
+  is_adrift: Bool = false,
+
   // How far it rolled in this tick, or none if it's silent.
   travel: Int? = none,
 
   // What `rolled` was when it last changed by more than a pulse.
   last_seen_rolling: Int = 0,
 }
+
+type Sides = Int where 0 <= it <= 2
 
 data Gauge {
   // How much this tick widens the aisle, or none if it isn't measured.
@@ -40,6 +45,10 @@ data Gauge {
   // The width that the aisle would have if no wheel had slipped in this move. If it's none, it
   // starts again from the tracked width.
   width_by_wheels: Int? = none,
+
+  // How many of its carriages were adrift as this move began, if it wasn't measured then. Each may
+  // carry slip from earlier moves that nothing has seen yet.
+  adrift_sides: Sides = 0,
   is_in_doubt: Bool = false,
   plateau: Plateau? = none,
 }
@@ -84,9 +93,18 @@ pub fn Tracker.gap(self, layout: Layout, aisle: Int) -> Int {
 // its sensor's range.
 fn Tracker.sure_gap(self, layout: Layout, aisle: Int) -> Int {
   gap = @gap(layout, aisle)
-  if @free_gap is not none or @gauges[aisle].nudge is not none { return gap }
+  if @is_measured(aisle) { return gap }
   beyond_range = gap - layout.tuning.gap_range * millimeter
-  gap - beyond_range.clamp(0, layout.tuning.max_slip * millimeter)
+  gap - beyond_range.clamp(0, @gauges[aisle].max_slip(layout))
+}
+
+fn Tracker.is_measured(self, aisle: Int) -> Bool {
+  @free_gap is not none or @gauges[aisle].nudge is not none
+}
+
+// How far the aisle may be from what the wheels say.
+fn Gauge.max_slip(self, layout: Layout) -> Int {
+  (1 + @adrift_sides) * layout.tuning.max_slip * millimeter
 }
 
 // Finds a carriage whose wheel has strayed from its commands by more than `limit` in this move.
@@ -99,15 +117,22 @@ pub fn Tracker.find_straying_wheel(self, limit: Int) -> Int? {
 pub fn Tracker.is_in_doubt(self, aisle: Int) -> Bool { @gauges[aisle].is_in_doubt }
 
 pub fn Tracker.trust(edit self, aisle: Int) {
-  if @gauges[aisle].is_in_doubt { @gauges[aisle] = Gauge {} }
+  edit gauge = @gauges[aisle]
+  if gauge.is_in_doubt { gauge = Gauge { adrift_sides: gauge.adrift_sides } }
 }
 
 pub fn Tracker.begin_move(edit self) {
+  for aisle in 0..@gauges.size {
+    is_measured = @is_measured(aisle)
+    beside = @wheels[max(aisle - 1, 0)..min(aisle + 1, @wheels.size)]
+    edit gauge = @gauges[aisle]
+    gauge.adrift_sides = if is_measured { 0 } else { beside.count(wheel => wheel.is_adrift) }
+    gauge.width_by_wheels = none
+  }
+
   for edit wheel in @wheels {
     wheel = Wheel { count: wheel.count, owes_pulses: wheel.travel is none }
   }
-
-  for edit gauge in @gauges { gauge.width_by_wheels = none }
 }
 
 // `steps` is what the motors were told to do in the tick that these readings end.
@@ -213,7 +238,7 @@ fn Gauge.compare(edit self, layout: Layout, reading: GapReading, tracked: Int, w
   was_measured = @nudge.take() is not none
   if @is_in_doubt { return }
 
-  max_slip = layout.tuning.max_slip * millimeter
+  max_slip = @max_slip(layout)
   match reading {
     :silent => {}
     :far => @is_in_doubt = layout.tuning.gap_range * millimeter - by_wheels > max_slip
@@ -236,6 +261,7 @@ fn Tracker.correct_group(edit self, first: Int, end: Int) {
     @positions[carriage] += shift
 
     edit wheel = @wheels[carriage]
+    wheel.is_adrift = not sees_wall
     if sees_wall { wheel.unchecked = 0 }
     if wheel.unchecked < least_unchecked {
       (least_unchecked, anchor_shift) = (wheel.unchecked, shift)

@@ -153,3 +153,12 @@ test "slip that was first put down to a neighbor isn't counted twice" {
   for _ in 0..900 { rig.step([1, 0]) }
   expect not rig.tracker.is_in_doubt(1)
 }
+
+test "a carriage that's out of sight of the walls is allowed one more move's slip, and no more" {
+  var rig = Rig(row_of(1))
+  rig.roll([1], 440)
+  disagreement = each(300, 301)
+  rig.room.aisles[0].stuck_gap = :near((463 - disagreement) * millimeter)
+  rig.roll([0], 1)
+  expect rig.tracker.is_in_doubt(0) == (disagreement > 300)
+}
