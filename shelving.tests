@@ -366,3 +366,12 @@ test "a carriage whose slip went unseen in several moves still stops gently at t
   rig.room.carriages[0].slip = 0
   expect rig.open(1) == :opened and rig.width(0) == 203 and not rig.has_braked
 }
+
+test "two carriages that keep pace out of sight of the walls don't drift" {
+  limits = Limits { speed: 50, acceleration: 20, jerk: 10 }
+  carriages = List.filled(2, Carriage { width: 600, limits, min_gap: 10 })
+  var rig = Rig(Layout.fitted(carriages, 900, 2, Tuning { stagger_ticks: 0 }))
+  for aisle in [0, 1] {
+    expect rig.open(aisle) == :opened and rig.width(aisle) == 903
+  }
+}

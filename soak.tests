@@ -38,7 +38,10 @@ data Site {
   open_aisles: OpenAisles,
 }
 
-fn Site.rig(self, biases: [Bias] = [0]) -> Rig {
+// What keeps the gap sensors from placing the carriages exactly.
+data Flaws { biases: Biases = [0], has_short_range: Bool = false }
+
+fn Site.rig(self, flaws: Flaws = Flaws {}) -> Rig {
   row = List.filled_by(@count, index => @kinds[index % @kinds.size])
   carriages = row.map(drawn => Carriage {
     width: 600,
@@ -48,12 +51,12 @@ fn Site.rig(self, biases: [Bias] = [0]) -> Rig {
 
   // A wheel that slips 15% loses 157 mm in the longest move, and a sensor's bias looks like slip.
   // With two aisles open, slip can only be corrected by sensors that see across one.
-  most_bias = biases.map(bias => Int(bias).abs()).max() else 0
+  most_bias = flaws.biases.map(bias => Int(bias).abs()).max() else 0
   tuning = Tuning {
     pulse_length: if @has_coarse_pulses { 500_000 } else { 100_000 },
     stagger_ticks: @stagger_ticks,
     max_slip: 170 + (@count + 1) * most_bias.ceil_div(millimeter),
-    gap_range: if @open_aisles == 1 { 300 } else { 2_000 },
+    gap_range: if @open_aisles == 1 or flaws.has_short_range { 300 } else { 2_000 },
   }
 
   var rig = Rig(Layout.fitted(carriages, 900, @open_aisles, tuning))
@@ -62,7 +65,7 @@ fn Site.rig(self, biases: [Bias] = [0]) -> Rig {
 
   // A sensor's bias and noise together stay within the tolerance.
   for aisle in 0..=@count {
-    gap_bias = biases[aisle % biases.size]
+    gap_bias = flaws.biases[aisle % flaws.biases.size]
     gap_noise = min(@noise, 1_000_000 - gap_bias.abs())
     rig.room.aisles[aisle] = AisleConditions { gap_bias, gap_noise }
   }
@@ -91,7 +94,16 @@ fn open_roughly(edit rig: Rig, aisle: Int) {
 
   // Each closed aisle that reads too narrow is left that much wider, at the open one's expense.
   own_bias = rig.room.aisles[aisle].gap_bias
-  lost = rig.room.aisles.sum(other => Int(other.gap_bias).abs())
+  var lost = rig.room.aisles.sum(other => Int(other.gap_bias).abs())
+
+  // Between two aisles that are both out of range, nothing can see a carriage's slip.
+  gaps = List.filled_by(rig.room.aisles.size, index => rig.room.gap(index))
+  unseen = gaps.filter(gap => gap > rig.layout.tuning.gap_range * millimeter)
+  if unseen.size > 1 {
+    slip = rig.room.carriages.map(carriage => carriage.slip).max() else 0
+    lost += (unseen.sum() - 600 * millimeter) * slip / (100 - slip)
+  }
+
   expect rig.room.gap(aisle) >= 900 * millimeter - lost
 
   // A sensor that sees across the aisle notices that.
@@ -107,13 +119,13 @@ fn open_roughly(edit rig: Rig, aisle: Int) {
   }
 }
 
-test "with biased sensors, an aisle is short by no more than their sum and nothing is braked" (
+test "with flawed sensors, an aisle is only short by what they can't see, and nothing is braked" (
   site: Site,
-  biases: Biases,
+  flaws: Flaws,
   requests: Requests,
 ) {
   set_time_limit(120s)
-  var rig = site.rig(biases)
+  var rig = site.rig(flaws)
   for request in requests { open_roughly(edit rig, request % (site.count + 1)) }
   expect not rig.has_braked and rig.least_slack >= 0
 }
@@ -195,15 +207,15 @@ test "the rules hold through any mishaps, and the shelves work again afterward" 
   expect rig.least_slack >= 0
 }
 
-test "the rules hold through any mishaps with biased sensors too" (
+test "the rules hold through any mishaps with flawed sensors too" (
   site: Site,
-  biases: Biases,
+  flaws: Flaws,
   day: Day,
   first: u8,
   last: u8,
 ) {
   set_time_limit(120s)
-  var rig = site.rig(biases)
+  var rig = site.rig(flaws)
   live_through(edit rig, first, day)
   open_roughly(edit rig, last % (site.count + 1))
   expect rig.least_slack >= 0
@@ -228,7 +240,7 @@ test "a sensor that flatters a gap and a pulse that's yet to come don't add up t
     (:stall, 0, 1),
     (:open, 0, 4),
   ]
-  var rig = site.rig([989_756])
+  var rig = site.rig(Flaws { biases: [989_756] })
   live_through(edit rig, 0, day)
   open_roughly(edit rig, 0)
   expect rig.least_slack >= 0

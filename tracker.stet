@@ -29,6 +29,9 @@ data Wheel {
   // Whether no run of measured aisles joins its carriage to a wall.
   is_adrift: Bool = false,
 
+  // Whether its group was last held to it.
+  is_anchor: Bool = false,
+
   // How far it rolled in this tick, or none if it's silent.
   travel: Int? = none,
 
@@ -149,7 +152,7 @@ pub fn Tracker.update(edit self, layout: Layout, steps: [Int], readings: Reading
   var first = 0
   for last in 0..@positions.size {
     if last + 1 == @positions.size or @gauges[last + 1].nudge is none {
-      @correct_group(first, last + 1)
+      @correct_group(first, last + 1, layout.tuning.pulse_length)
       first = last + 1
     }
   }
@@ -253,9 +256,9 @@ fn Gauge.compare(edit self, layout: Layout, reading: GapReading, tracked: Int, w
 // Applies the nudges between the carriages first..end. Those only place them relative to each
 // other, so the group is then held to a wall that it can see. Failing that, it's held to the
 // carriage that has had the least chance to slip.
-fn Tracker.correct_group(edit self, first: Int, end: Int) {
+fn Tracker.correct_group(edit self, first: Int, end: Int, pulse_length: Int) {
   sees_wall = @gauges[first].nudge is not none or @gauges[end].nudge is not none
-  var shift = 0, anchor_shift = 0, least_unchecked = Int.max_value()
+  var shift = 0, anchor = first, anchor_shift = 0, least_unchecked = Int.max_value()
   for carriage in first..end {
     if @gauges[carriage].nudge is some(nudge) { shift += nudge }
     @positions[carriage] += shift
@@ -263,11 +266,16 @@ fn Tracker.correct_group(edit self, first: Int, end: Int) {
     edit wheel = @wheels[carriage]
     wheel.is_adrift = not sees_wall
     if sees_wall { wheel.unchecked = 0 }
-    if wheel.unchecked < least_unchecked {
-      (least_unchecked, anchor_shift) = (wheel.unchecked, shift)
+
+    // Carriages that keep pace mustn't take turns by which is a pulse behind, or the group drifts.
+    unchecked = if wheel.is_anchor { wheel.unchecked - 2 * pulse_length } else { wheel.unchecked }
+    wheel.is_anchor = false
+    if unchecked < least_unchecked {
+      (least_unchecked, anchor, anchor_shift) = (unchecked, carriage, shift)
     }
   }
 
+  @wheels[anchor].is_anchor = not sees_wall
   if @gauges[first].nudge is not none { return }
   excess = if @gauges[end].nudge is some(nudge) { shift + nudge } else { anchor_shift }
   for carriage in first..end { @positions[carriage] -= excess }
