@@ -4,7 +4,7 @@
 // enough from its neighbors to stop gently. It then checks the result, and brakes everything if
 // that would break a rule. So the rules hold whatever is wished for, and whatever the sensors say.
 
-import ./layout { Layout, SetupError, millimeter }
+import ./layout { Layout, SetupError, Width, longest_track, millimeter }
 import ./motor { Motor, Room }
 import ./signals { Commands }
 
@@ -20,9 +20,11 @@ pub type Fleet {
   claim every i in 0..@motors.size { @motors[i].limits == @layout.carriages[i].limits }
   claim every i in 0..@motors.size { @commands.steps[i] == @motors[i].speed() }
   claim @layout.keeps_min_gaps(@commands.positions)
+  claim every position in @commands.positions { 0 <= position <= longest_track }
 
 pub fn Fleet.new(take layout: Layout, take positions: List<Int>) -> Fleet fails SetupError {
   layout.validate(positions)
+  proof layout.stays_on_track(positions)
   motors = layout.carriages.map(carriage => Motor(carriage.limits))
   steps = List.filled(motors.size, 0)
   Fleet { layout, commands: Commands { positions, steps, is_braking: false }, motors }
@@ -53,8 +55,10 @@ pub spec fn Fleet.follows(self, earlier: Fleet) -> Bool {
 
 // Works out one tick's commands, given the width that each aisle is sure to have. If they aren't
 // safe, it brakes instead, and returns the aisle that they would have narrowed.
-pub fn Fleet.advance(edit self, wishes: [Wish], sure_gaps: [Int], is_protected: [Bool]) -> Int? {
+pub fn Fleet.advance(edit self, wishes: [Wish], sure_gaps: [Width], is_protected: [Bool]) -> Int? {
   require wishes.size == @motors.size and sure_gaps.size == is_protected.size == @motors.size + 1
+  claim never panics
+  claim if result is some(aisle) { 0 <= aisle < is_protected.size }
   claim @follows(old self) and @commands.is_braking == (result is not none)
   claim every aisle in 0..is_protected.size {
     if is_protected[aisle] { @spares(aisle, old self) }
@@ -63,6 +67,7 @@ pub fn Fleet.advance(edit self, wishes: [Wish], sure_gaps: [Int], is_protected: 
   steer(edit @motors, @layout, wishes, @commands.positions, sure_gaps, is_protected)
   breach = find_breach(@motors, @layout, @commands.positions, sure_gaps, is_protected)
   if breach is none { issue(@motors, edit @commands) } else { halt(edit @motors, edit @commands) }
+  proof @layout.stays_on_track(@commands.positions)
   breach
 }
 
@@ -100,13 +105,15 @@ fn steer(
   layout: Layout,
   wishes: [Wish],
   commanded: [Int],
-  sure_gaps: [Int],
+  sure_gaps: [Width],
   is_protected: [Bool],
 ) {
+  require wishes.size == commanded.size == motors.size == layout.carriages.size
+  require sure_gaps.size == is_protected.size == motors.size + 1
+  proved require every position in commanded { 0 <= position <= longest_track }
+  claim never panics
   claim motors.size == old motors.size
-  claim if wishes.size == motors.size {
-    every i in 0..motors.size { motors[i].follows((old motors)[i]) }
-  }
+  claim every i in 0..motors.size { motors[i].follows((old motors)[i]) }
 
   for index, wish in wishes {
     invariant every i in index..motors.size { identical(motors[i], (old motors)[i]) }
@@ -135,7 +142,7 @@ fn steer(
 }
 
 // How far an aisle can close, even if its sensor flatters it and a wheel is between two pulses.
-fn room_in(layout: Layout, sure_gaps: [Int], aisle: Int) -> Int {
+fn room_in(layout: Layout, sure_gaps: [Width], aisle: Int) -> Int {
   error = layout.tuning.tolerance * millimeter + layout.tuning.pulse_length
   sure_gaps[aisle] - layout.min_gap(aisle) * millimeter - error
 }
@@ -145,9 +152,14 @@ fn find_breach(
   motors: [Motor],
   layout: Layout,
   commanded: [Int],
-  sure_gaps: [Int],
+  sure_gaps: [Width],
   is_protected: [Bool],
 ) -> Int? {
+  require commanded.size == motors.size == layout.carriages.size
+  require sure_gaps.size == is_protected.size == motors.size + 1
+  proved require every position in commanded { 0 <= position <= longest_track }
+  claim never panics
+  claim if result is some(aisle) { 0 <= aisle < is_protected.size }
   claim if result is none {
     every aisle in 0..is_protected.size {
       is_safe(aisle, motors, layout, commanded, sure_gaps, is_protected[aisle])
@@ -168,7 +180,7 @@ fn is_safe(
   motors: [Motor],
   layout: Layout,
   commanded: [Int],
-  sure_gaps: [Int],
+  sure_gaps: [Width],
   is_protected: Bool,
 ) -> Bool {
   // How far each side comes into the aisle, by its commanded position and by its wheel.

@@ -8,7 +8,8 @@ fn closed_up(layout: Layout) -> Fleet { Fleet(layout, layout.closed_up()) }
 // Advances with perfect tracking until the fleet brakes, and returns the aisle that made it.
 fn Fleet.run(edit self, wishes: [Wish], is_protected: [Bool], ticks: Int) -> Int? {
   for _ in 0..ticks {
-    gaps = List.filled_by(is_protected.size, aisle => @layout.gap(@commands.positions, aisle))
+    gaps =
+      List.filled_by(is_protected.size, aisle => Width(@layout.gap(@commands.positions, aisle)))
     if @advance(wishes, gaps, is_protected) is some(aisle) { return aisle }
   }
 

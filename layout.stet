@@ -21,6 +21,15 @@ pub type Acceleration = Int where 1 <= it <= 100_000
 pub type Jerk = Int where 4 <= it <= 100_000
 pub type PulseLength = Int where 1_000 <= it <= 1_000_000_000
 
+// In nanometers.
+pub const longest_track = 1_000_000_000 * millimeter
+
+// Faulty sensors can place a carriage beyond either end of its track, but no further than this.
+pub type Position = Int where -2 * longest_track <= it <= 2 * longest_track
+
+// An aisle's width as it's worked out from such positions, or a change in it.
+pub type Width = Int where -10 * longest_track <= it <= 10 * longest_track
+
 // What a collection can bear, in mm/s, mm/s² and mm/s³.
 pub data Limits { speed: Speed, acceleration: Acceleration, jerk: Jerk }
 
@@ -111,7 +120,9 @@ fn Layout.length_needed(self, open_aisles: Size) -> Int {
 pub fn Layout.aisle_count(self) -> Int { @carriages.size + 1 }
 
 // In millimeters.
-pub fn Layout.min_gap(self, aisle: Int) -> Int {
+pub fn Layout.min_gap(self, aisle: Int) -> Millimeters {
+  require 0 <= aisle <= @carriages.size
+
   left = if aisle > 0 { @carriages[aisle - 1].min_gap } else { 0 }
   right = if aisle < @carriages.size { @carriages[aisle].min_gap } else { 0 }
   max(left, right)
@@ -146,6 +157,31 @@ pub spec fn Layout.keeps_min_gaps(self, positions: [Int]) -> Bool {
     positions[i] - before >= @carriages[i].min_gap * millimeter
       and after - positions[i] >= (@carriages[i].width + @carriages[i].min_gap) * millimeter
   }
+}
+
+pub proof fn Layout.stays_on_track(self, positions: [Int]) {
+  require @keeps_min_gaps(positions)
+  claim every position in positions { 0 <= position <= @track_length * millimeter }
+
+  prove every i in 0..positions.size { positions[i] >= 0 } by { @clears_left_wall(positions, i) }
+  prove every i in 0..positions.size { positions[i] <= @track_length * millimeter } by {
+    @clears_right_wall(positions, i)
+  }
+}
+
+proof fn Layout.clears_left_wall(self, positions: [Int], carriage: Int) {
+  require @keeps_min_gaps(positions) and 0 <= carriage < positions.size
+  claim positions[carriage] >= 0
+
+  if carriage > 0 { @clears_left_wall(positions, carriage - 1) }
+}
+
+proof fn Layout.clears_right_wall(self, positions: [Int], carriage: Int) {
+  require @keeps_min_gaps(positions) and 0 <= carriage < positions.size
+  claim positions[carriage] <= @track_length * millimeter
+  decreases positions.size - carriage
+
+  if carriage + 1 < positions.size { @clears_right_wall(positions, carriage + 1) }
 }
 
 // The positions with every carriage closed up to the left, so that the last aisle is open.

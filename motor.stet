@@ -4,7 +4,7 @@
 // The two divide the collection's limits between them. So their sum is within those limits whatever
 // each does, and no sensor reading can jolt the carriage.
 
-import ./layout { Limits, millimeter, ticks_per_second }
+import ./layout { Limits, longest_track, millimeter, ticks_per_second }
 import ./ramp { Ramp }
 
 // These convert mm/s, mm/s² and mm/s³ to nanometers and ticks.
@@ -50,6 +50,8 @@ pub fn Room.limit(self, distance: Int) -> Int { distance.clamp(-max(@left, 0), m
 
 // What's left once a ramp has the room that it needs to stop.
 fn Room.without(self, ramp: Ramp) -> Room {
+  proved require min(@left, @right) >= -100 * longest_track
+
   Room { left: @left - max(-ramp.reach, 0), right: @right - max(ramp.reach, 0) }
 }
 
@@ -64,6 +66,7 @@ pub fn Motor.reach(self) -> Room {
 // Sets this tick's speed. Each ramp heads for its own signed distance, as far as the two together
 // can still stop within `room`.
 pub fn Motor.steer(edit self, travel: Int, trim: Int, room: Room) {
+  proved require min(room.left, room.right) >= -100 * longest_track
   claim @follows(old self)
 
   @trim.approach(room.without(@travel).limit(trim))

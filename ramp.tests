@@ -2,7 +2,7 @@ type SmallRate = Int where 1 <= it <= 400
 type Distance = Int where -20_000 <= it <= 20_000
 
 // The plain version of `stopping_distance`, which goes through the stop tick by tick.
-fn distance_by_ticks(start: Pace, top: Pace) -> Int {
+fn distance_by_ticks(start: Pace, top: TopPace) -> Int {
   var pace = start, distance = 0
   while pace.speed != 0 or pace.push != 0 {
     pace = pace.slowed(top)
@@ -13,7 +13,7 @@ fn distance_by_ticks(start: Pace, top: Pace) -> Int {
 }
 
 test "the stopping distance is exact for every small pace" {
-  top = Pace { speed: 300, push: each(1, 2, 3, 7, 20) }
+  top = TopPace { speed: 300, push: each(1, 2, 3, 7, 20) }
   for speed in 0..=top.speed {
     for push in -top.push..=top.push {
       pace = Pace { speed, push }
@@ -25,7 +25,7 @@ test "the stopping distance is exact for every small pace" {
 }
 
 test "the stopping distance is exact at the highest speed" {
-  top = Pace { speed: 20_000_000, push: each(25, 4_000, 20_000_000) }
+  top = TopPace { speed: 20_000_000, push: each(25, 4_000, 20_000_000) }
   pace = Pace { speed: top.speed, push: 0 }
   expect pace.stopping_distance(top) == distance_by_ticks(pace, top)
 }

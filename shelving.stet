@@ -43,6 +43,7 @@ pub type Driver {
 }
   claim @watches.size == @is_protected.size == @fleet.motors.size + 1
   claim @trips.size == @wishes.size == @tracker.positions.size == @fleet.motors.size
+  claim 0 <= @target < @watches.size and 0 <= @still_ticks < settling_ticks
   claim every pub method except [tick] { identical(@fleet, old @fleet) }
   claim every pub method except [confirm_clear] {
     every aisle: Int {
@@ -174,6 +175,7 @@ pub fn Driver.tick(edit self, readings: Readings) {
   require readings.wheels.size == @trips.size and readings.aisles.size == @watches.size
   claim never allocates
   claim never frees
+  claim never panics
   claim terminates
 
   claim @fleet.follows(old @fleet)
@@ -198,6 +200,8 @@ pub fn Driver.tick(edit self, readings: Readings) {
 }
 
 fn Driver.sense(edit self, readings: Readings) {
+  require readings.wheels.size == @trips.size and readings.aisles.size == @watches.size
+  claim never panics
   claim identical(@fleet, old @fleet)
   claim every aisle in 0..min(@watches.size, readings.aisles.size) {
     @watches[aisle].is_locked == (old @watches)[aisle].is_locked
@@ -221,6 +225,8 @@ fn Driver.sense(edit self, readings: Readings) {
 // Finds a sign that a carriage isn't going where it's sent. It may be pushing against something, or
 // not be where it seems, so a gentle stop won't do.
 fn Driver.jam(self) -> StopCause? {
+  claim never panics
+
   limit = @layout().tuning.max_wheel_error * millimeter
   if @tracker.find_straying_wheel(limit) is some(carriage) { return :wheel_error(carriage) }
 
@@ -237,6 +243,8 @@ fn Driver.jam(self) -> StopCause? {
 // Finds an aisle that has become protected beside a carriage that the move still needs. That calls
 // for a gentle stop, which the interlock makes an emergency stop if the aisle was closing.
 fn Driver.newly_protected(self) -> Protection? {
+  claim never panics
+
   for carriage, trip in @trips {
     if not trip.is_active { continue }
     for aisle in carriage..carriage + 2 {
@@ -250,6 +258,8 @@ fn Driver.newly_protected(self) -> Protection? {
 }
 
 fn Driver.drive(edit self) {
+  claim never panics
+
   tolerance = @fleet.layout.tuning.tolerance * millimeter
   for index, motor in @fleet.motors {
     commanded = @fleet.commands.positions[index]
@@ -270,10 +280,15 @@ fn Driver.end_trips(edit self, next: Status) {
 
 // Ends the move once every carriage has had its turn, and they've all been still for a while.
 fn Driver.settle(edit self) {
+  claim never panics
+
   is_waiting = @trips.any(trip => trip.is_active and trip.ticks_to_start > 0)
   is_still = @fleet.is_at_rest() and not @tracker.is_rolling and not is_waiting
-  @still_ticks = if is_still { @still_ticks + 1 } else { 0 }
-  if @still_ticks < settling_ticks { return }
+  still_ticks = if is_still { @still_ticks + 1 } else { 0 }
+  if still_ticks < settling_ticks {
+    @still_ticks = still_ticks
+    return
+  }
 
   is_open = @tracker.gap(@layout(), @target) >= @layout().opening * millimeter
   @end_trips(match @status {

@@ -1,6 +1,7 @@
 import ./fixtures { fossils, mixed_row, row_of }
 import ./layout { Carriage, Limits, Tuning }
 import ./rig { Rig }
+import ./signals { AisleReading }
 
 test "any aisle opens from any other, with no emergency stop" {
   var rig = Rig(mixed_row())
@@ -374,4 +375,21 @@ test "two carriages that keep pace out of sight of the walls don't drift" {
   for aisle in [0, 1] {
     expect rig.open(aisle) == :opened and rig.width(aisle) == 903
   }
+}
+
+test "a counter that runs on for an hour doesn't overflow anything" {
+  tuning = Tuning { pulse_length: 1_000 * millimeter, tolerance: 2_000, gap_range: 9_000 }
+  layout = Layout.fitted([Carriage { width: 600, limits: fossils }], 900, tuning: tuning)
+  var driver = Driver(layout, layout.closed_up())
+  var readings = Readings {
+    wheels: [0],
+    aisles: List.filled(2, AisleReading { gap: :silent, beam: :clear }),
+  }
+
+  for tick in 0..360_000 {
+    readings.wheels[0] = u16.wrap(32_767 * tick)
+    driver.tick(readings)
+  }
+
+  expect driver.commands().positions == layout.closed_up()
 }

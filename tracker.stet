@@ -4,7 +4,7 @@
 // slips. A gap sensor is right, but only once its aisle has closed to within its range. So the
 // tracker follows the pulses, and then draws each measured aisle toward its measurement.
 
-import ./layout { Layout, millimeter }
+import ./layout { Layout, Position, PulseLength, Width, longest_track, millimeter }
 import ./signals { Distance, GapReading, Readings }
 
 // A tick takes in this fraction of a gap sensor's disagreement, which averages its noise out.
@@ -13,6 +13,13 @@ const smoothing = 8
 // A gap reading is frozen if it stays put while a wheel rolls this many tolerances.
 const frozen_tolerances = 10
 
+// A tick's pulses fit in 16 bits.
+type Travel = Int where -32_768_000_000_000 <= it <= 32_768_000_000_000
+
+// A broken counter can run on for ever, so running totals stop at twice the longest track. By then
+// its wheel has long been found to stray.
+fn capped(total: Int) -> Position { total.clamp(-2 * longest_track, 2 * longest_track) }
+
 data Wheel {
   count: u16? = none,
 
@@ -20,11 +27,11 @@ data Wheel {
   owes_pulses: Bool = false,
 
   // How far it has rolled in this move, and how far it was told to.
-  rolled: Int = 0,
-  driven: Int = 0,
+  rolled: Position = 0,
+  driven: Position = 0,
 
   // How far it has rolled in this move, either way, since it was last measured from a wall.
-  unchecked: Int = 0,
+  unchecked: Position = 0,
 
   // Whether no run of measured aisles joins its carriage to a wall.
   is_adrift: Bool = false,
@@ -33,21 +40,21 @@ data Wheel {
   is_anchor: Bool = false,
 
   // How far it rolled in this tick, or none if it's silent.
-  travel: Int? = none,
+  travel: Travel? = none,
 
   // What `rolled` was when it last changed by more than a pulse.
-  last_seen_rolling: Int = 0,
+  last_seen_rolling: Position = 0,
 }
 
 type Sides = Int where 0 <= it <= 2
 
 data Gauge {
   // How much this tick widens the aisle, or none if it isn't measured.
-  nudge: Int? = none,
+  nudge: Width? = none,
 
   // The width that the aisle would have if no wheel had slipped in this move. If it's none, it
   // starts again from the tracked width.
-  width_by_wheels: Int? = none,
+  width_by_wheels: Position? = none,
 
   // How many of its carriages were adrift as this move began, if it wasn't measured then. Each may
   // carry slip from earlier moves that nothing has seen yet.
@@ -58,13 +65,13 @@ data Gauge {
 
 // A gap reading that has stayed the same but for noise, and how far the wheel on each side has
 // rolled meanwhile.
-data Plateau { reading: Int, left_travel: Int = 0, right_travel: Int = 0 }
+data Plateau { reading: Distance, left_travel: Position = 0, right_travel: Position = 0 }
 
 pub type Tracker {
-  pub readonly positions: List<Int>,
+  pub readonly positions: List<Position>,
 
   // The width that each aisle has, to within a tolerance, even if the positions are out.
-  pub readonly sure_gaps: List<Int>,
+  pub readonly sure_gaps: List<Width>,
 
   // Whether any wheel turned in the last tick. A counter that flickers by one pulse doesn't count.
   pub readonly is_rolling: Bool = false,
@@ -80,10 +87,11 @@ pub type Tracker {
   claim @wheels.size == @positions.size and @gauges.size == @sure_gaps.size == @positions.size + 1
   claim @free_aisle < @gauges.size
 
-pub fn Tracker.new(take positions: List<Int>) -> Tracker {
+pub fn Tracker.new(starts: [Int]) -> Tracker {
+  positions = starts.map(start => capped(start))
   wheels = List.filled(positions.size, Wheel {})
   gauges = List.filled(positions.size + 1, Gauge { nudge: 0 })  // The positions count as measured.
-  Tracker { positions, sure_gaps: List.filled(gauges.size, 0), wheels, gauges }
+  Tracker { positions, sure_gaps: List.filled(gauges.size, Width(0)), wheels, gauges }
 }
 
 // The best estimate of an aisle's width.
@@ -94,7 +102,10 @@ pub fn Tracker.gap(self, layout: Layout, aisle: Int) -> Int {
 
 // An aisle that's too wide to measure could be narrower than it seems by slip, but no narrower than
 // its sensor's range.
-fn Tracker.sure_gap(self, layout: Layout, aisle: Int) -> Int {
+fn Tracker.sure_gap(self, layout: Layout, aisle: Int) -> Width {
+  require 0 <= aisle <= @positions.size and layout.carriages.size == @positions.size
+  claim never panics
+
   gap = @gap(layout, aisle)
   if @is_measured(aisle) { return gap }
   beyond_range = gap - layout.tuning.gap_range * millimeter
@@ -140,11 +151,16 @@ pub fn Tracker.begin_move(edit self) {
 
 // `steps` is what the motors were told to do in the tick that these readings end.
 pub fn Tracker.update(edit self, layout: Layout, steps: [Int], readings: Readings) {
-  require steps.size == readings.wheels.size == @positions.size
+  require layout.carriages.size == steps.size == readings.wheels.size == @positions.size
   require readings.aisles.size == @positions.size + 1
+  proved require every step in steps { step.abs() <= longest_track }
+  claim never panics
   claim @positions.size == old @positions.size
 
-  for carriage, step in steps { @wheels[carriage].driven += step }
+  for carriage, step in steps {
+    @wheels[carriage].driven = capped(@wheels[carriage].driven + step)
+  }
+
   @count_pulses(layout.tuning.pulse_length, readings.wheels)
   @compare_gaps(layout, readings)
 
@@ -160,7 +176,11 @@ pub fn Tracker.update(edit self, layout: Layout, steps: [Int], readings: Reading
   for aisle in 0..@gauges.size { @sure_gaps[aisle] = @sure_gap(layout, aisle) }
 }
 
-fn Tracker.count_pulses(edit self, pulse_length: Int, counts: [u16?]) {
+fn Tracker.count_pulses(edit self, pulse_length: PulseLength, counts: [u16?]) {
+  require counts.size == @positions.size
+  claim never panics
+  claim @positions.size == old @positions.size
+
   @is_rolling = false
   for carriage, reading in counts {
     edit wheel = @wheels[carriage]
@@ -169,10 +189,10 @@ fn Tracker.count_pulses(edit self, pulse_length: Int, counts: [u16?]) {
     travel = Int(i16.wrap(count -% (wheel.count else count))) * pulse_length
     wheel.count = count
     wheel.travel = travel
-    if not wheel.owes_pulses { wheel.rolled += travel }
+    if not wheel.owes_pulses { wheel.rolled = capped(wheel.rolled + travel) }
     wheel.owes_pulses = false
-    wheel.unchecked += travel.abs()
-    @positions[carriage] += travel
+    wheel.unchecked = capped(wheel.unchecked + travel.abs())
+    @positions[carriage] = capped(@positions[carriage] + travel)
 
     if (wheel.rolled - wheel.last_seen_rolling).abs() > pulse_length {
       wheel.last_seen_rolling = wheel.rolled
@@ -182,6 +202,9 @@ fn Tracker.count_pulses(edit self, pulse_length: Int, counts: [u16?]) {
 }
 
 fn Tracker.compare_gaps(edit self, layout: Layout, readings: Readings) {
+  require layout.carriages.size == @positions.size and readings.aisles.size == @gauges.size
+  claim never panics
+
   var roomiest = 0, most_slack = 0, are_all_measured = true
   for aisle, reading in readings.aisles {
     left_travel = if aisle > 0 { @wheels[aisle - 1].travel } else { 0 }
@@ -212,9 +235,11 @@ fn Gauge.check_frozen(
   edit self,
   layout: Layout,
   reading: GapReading,
-  left_travel: Int?,
-  right_travel: Int?,
+  left_travel: Travel?,
+  right_travel: Travel?,
 ) {
+  claim never panics
+
   // A wheel that was silent reports all that it missed in one tick, so a plateau can't span that.
   (:near(measured), some(left), some(right)) = (reading, left_travel, right_travel) else {
     @plateau = none
@@ -223,8 +248,8 @@ fn Gauge.check_frozen(
 
   tolerance = layout.tuning.tolerance * millimeter
   if edit @plateau is some(plateau) and (measured - plateau.reading).abs() <= 2 * tolerance {
-    plateau.left_travel += left
-    plateau.right_travel += right
+    plateau.left_travel = capped(plateau.left_travel + left)
+    plateau.right_travel = capped(plateau.right_travel + right)
 
     // Two carriages that keep pace can differ by slip, which is at most half of a wheel's travel.
     slip = min(plateau.left_travel.abs(), plateau.right_travel.abs())
@@ -235,8 +260,11 @@ fn Gauge.check_frozen(
   }
 }
 
-fn Gauge.compare(edit self, layout: Layout, reading: GapReading, tracked: Int, widening: Int) {
-  by_wheels = if @width_by_wheels is some(width) { width + widening } else { tracked }
+fn Gauge.compare(edit self, layout: Layout, reading: GapReading, tracked: Int, widening: Position) {
+  proved require tracked.abs() <= 5 * longest_track
+  claim never panics
+
+  by_wheels = capped(if @width_by_wheels is some(width) { width + widening } else { tracked })
   @width_by_wheels = by_wheels
   was_measured = @nudge.take() is not none
   if @is_in_doubt { return }
@@ -256,12 +284,17 @@ fn Gauge.compare(edit self, layout: Layout, reading: GapReading, tracked: Int, w
 // Applies the nudges between the carriages first..end. Those only place them relative to each
 // other, so the group is then held to a wall that it can see. Failing that, it's held to the
 // carriage that has had the least chance to slip.
-fn Tracker.correct_group(edit self, first: Int, end: Int, pulse_length: Int) {
+fn Tracker.correct_group(edit self, first: Int, end: Int, pulse_length: PulseLength) {
+  require 0 <= first < end <= @positions.size
+  claim never panics
+  claim @positions.size == old @positions.size
+
   sees_wall = @gauges[first].nudge is not none or @gauges[end].nudge is not none
-  var shift = 0, anchor = first, anchor_shift = 0, least_unchecked = Int.max_value()
+  var shift: Position = 0, anchor = first, anchor_shift: Position = 0
+  var least_unchecked = Int.max_value()
   for carriage in first..end {
-    if @gauges[carriage].nudge is some(nudge) { shift += nudge }
-    @positions[carriage] += shift
+    if @gauges[carriage].nudge is some(nudge) { shift = capped(shift + nudge) }
+    @positions[carriage] = capped(@positions[carriage] + shift)
 
     edit wheel = @wheels[carriage]
     wheel.is_adrift = not sees_wall
@@ -278,5 +311,5 @@ fn Tracker.correct_group(edit self, first: Int, end: Int, pulse_length: Int) {
   @wheels[anchor].is_anchor = not sees_wall
   if @gauges[first].nudge is not none { return }
   excess = if @gauges[end].nudge is some(nudge) { shift + nudge } else { anchor_shift }
-  for carriage in first..end { @positions[carriage] -= excess }
+  for carriage in first..end { @positions[carriage] = capped(@positions[carriage] - excess) }
 }

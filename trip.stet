@@ -1,14 +1,14 @@
 // Turns a request into a trip for each carriage, with a goal and a time to start.
 
 import ./fleet { Wish }
-import ./layout { Layout, millimeter }
+import ./layout { Layout, Width, millimeter }
 import ./motor { Motor }
 import ./planner
 
 pub data Trip {
   // False for a carriage that isn't needed, or that has arrived.
   is_active: Bool = false,
-  goal: Int = 0,
+  goal: Width = 0,
   ticks_to_start: Int = 0,
 }
 
