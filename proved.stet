@@ -13,16 +13,18 @@ pub fn a_protected_aisle_is_never_narrowed(edit driver: Driver, readings: Readin
     or readings.aisles[aisle].beam == :broken
     or (old driver).is_locked_open(aisle)
     or readings.has_silent_sensor(aisle)
+    or (old driver).is_gap_in_doubt(aisle)
 
-  claim if is_protected {
+  // A doubt counts from the very tick that raises it.
+  claim if is_protected or driver.is_gap_in_doubt(aisle) {
     driver.layout().gap(driver.commands().positions, aisle)
       >= driver.layout().gap(before.positions, aisle)
   }
 
   // No wheel is driven toward whoever is inside, not even to make up for slip.
-  claim if is_protected and aisle > 0 { driver.commands().steps[aisle - 1] <= 0 }
-  claim if is_protected and aisle < driver.commands().steps.size {
-    driver.commands().steps[aisle] >= 0
+  claim if is_protected or driver.is_gap_in_doubt(aisle) {
+    steps = driver.commands().steps
+    (aisle == 0 or steps[aisle - 1] <= 0) and (aisle == steps.size or steps[aisle] >= 0)
   }
 
   driver.tick(readings)

@@ -128,6 +128,7 @@ fn Rig.check_aisles(edit self, readings: Readings, before: Commands, after: Comm
   for aisle, reading in readings.aisles {
     if reading.beam != :clear { @is_occupied[aisle] = true }
     var is_protected = @is_occupied[aisle] or @is_locked[aisle] or reading.gap is :silent
+    if @driver.is_gap_in_doubt(aisle) { is_protected = true }
     var closing = 0, slides = 0
     for carriage in max(aisle - 1, 0)..min(aisle + 1, after.steps.size) {
       if readings.wheels[carriage] is none { is_protected = true }

@@ -50,6 +50,11 @@ pub type Driver {
       if (old self).is_occupied(aisle) { @is_occupied(aisle) }
     }
   }
+  claim every pub method except [confirm_clear] {
+    every aisle: Int {
+      if (old self).is_gap_in_doubt(aisle) { @is_gap_in_doubt(aisle) }
+    }
+  }
   claim every pub method except [unlock] {
     every aisle: Int {
       if (old self).is_locked_open(aisle) { @is_locked_open(aisle) }
@@ -89,6 +94,11 @@ pub fn Driver.is_occupied(self, aisle: Int) -> Bool {
 
 pub fn Driver.is_locked_open(self, aisle: Int) -> Bool {
   @watches.get(aisle) is some(found) and found.is_locked
+}
+
+// Whether an aisle's gap sensor has disagreed with the wheels since it was last confirmed clear.
+pub fn Driver.is_gap_in_doubt(self, aisle: Int) -> Bool {
+  0 <= aisle < @watches.size and @tracker.is_in_doubt(aisle)
 }
 
 // Why an aisle may not be narrowed, or none if it may.
@@ -155,6 +165,12 @@ pub fn Driver.confirm_clear(edit self, aisle: Int) fails Refusal {
     @is_occupied(other) == ((fails or other != aisle) and (old self).is_occupied(other))
   }
 
+  claim every other: Int {
+    @is_gap_in_doubt(other) == ((fails or other != aisle) and (old self).is_gap_in_doubt(other))
+  }
+
+  claim succeeds == (@watches.get(aisle) is some(found) and found.reading.beam == :clear)
+
   @check_exists(aisle)
   match @watches[aisle].reading.beam {
     :silent => fail :protected(:silent_beam(aisle))
@@ -168,6 +184,13 @@ pub fn Driver.confirm_clear(edit self, aisle: Int) fails Refusal {
 
 fn Driver.check_exists(self, aisle: Int) fails Refusal {
   if not 0 <= aisle < @watches.size { fail :no_such_aisle(aisle) }
+}
+
+spec fn Driver.must_spare(self, aisle: Int, readings: Readings) -> Bool {
+  @is_occupied(aisle)
+    or @is_locked_open(aisle)
+    or @is_gap_in_doubt(aisle)
+    or readings.has_silent_sensor(aisle)
 }
 
 // Takes in a reading for every wheel and aisle, and works out the next `commands`.
@@ -184,9 +207,7 @@ pub fn Driver.tick(edit self, readings: Readings) {
   }
 
   claim every aisle in 0..@watches.size {
-    if @is_occupied(aisle) or @is_locked_open(aisle) or readings.has_silent_sensor(aisle) {
-      @fleet.spares(aisle, old @fleet)
-    }
+    if @must_spare(aisle, readings) { @fleet.spares(aisle, old @fleet) }
   }
 
   @sense(readings)
@@ -202,7 +223,7 @@ pub fn Driver.tick(edit self, readings: Readings) {
 fn Driver.sense(edit self, readings: Readings) {
   require readings.wheels.size == @trips.size and readings.aisles.size == @watches.size
   claim never panics
-  claim identical(@fleet, old @fleet)
+  claim identical(@fleet, old @fleet) and @tracker.keeps_doubts(old @tracker)
   claim every aisle in 0..min(@watches.size, readings.aisles.size) {
     @watches[aisle].is_locked == (old @watches)[aisle].is_locked
       and @watches[aisle].is_occupied
@@ -210,9 +231,7 @@ fn Driver.sense(edit self, readings: Readings) {
   }
 
   claim every aisle in 0..@watches.size {
-    if @is_occupied(aisle) or @is_locked_open(aisle) or readings.has_silent_sensor(aisle) {
-      @is_protected[aisle]
-    }
+    if @must_spare(aisle, readings) { @is_protected[aisle] }
   }
 
   @tracker.update(@fleet.layout, @fleet.commands.steps, readings)

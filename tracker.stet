@@ -130,12 +130,20 @@ pub fn Tracker.find_straying_wheel(self, limit: Int) -> Int? {
 // could be wrong, so the sensor is ignored until `trust` says that someone has looked.
 pub fn Tracker.is_in_doubt(self, aisle: Int) -> Bool { @gauges[aisle].is_in_doubt }
 
+pub spec fn Tracker.keeps_doubts(self, earlier: Tracker) -> Bool {
+  @gauges.size == earlier.gauges.size and every aisle in 0..@gauges.size {
+    if earlier.gauges[aisle].is_in_doubt { @gauges[aisle].is_in_doubt }
+  }
+}
+
 pub fn Tracker.trust(edit self, aisle: Int) {
   edit gauge = @gauges[aisle]
   if gauge.is_in_doubt { gauge = Gauge { adrift_sides: gauge.adrift_sides } }
 }
 
 pub fn Tracker.begin_move(edit self) {
+  claim @keeps_doubts(old self)
+
   for aisle in 0..@gauges.size {
     is_measured = @is_measured(aisle)
     beside = @wheels[max(aisle - 1, 0)..min(aisle + 1, @wheels.size)]
@@ -155,7 +163,7 @@ pub fn Tracker.update(edit self, layout: Layout, steps: [Int], readings: Reading
   require readings.aisles.size == @positions.size + 1
   proved require every step in steps { step.abs() <= longest_track }
   claim never panics
-  claim @positions.size == old @positions.size
+  claim @keeps_doubts(old self)
 
   for carriage, step in steps {
     @wheels[carriage].driven = capped(@wheels[carriage].driven + step)
@@ -204,6 +212,7 @@ fn Tracker.count_pulses(edit self, pulse_length: PulseLength, counts: [u16?]) {
 fn Tracker.compare_gaps(edit self, layout: Layout, readings: Readings) {
   require layout.carriages.size == @positions.size and readings.aisles.size == @gauges.size
   claim never panics
+  claim @keeps_doubts(old self)
 
   var roomiest = 0, most_slack = 0, are_all_measured = true
   for aisle, reading in readings.aisles {
