@@ -5,7 +5,7 @@
 // that would break a rule. So the rules hold whatever is wished for, and whatever the sensors say.
 
 import ./layout { Layout, SetupError, Width, longest_track, millimeter }
-import ./motor { Motor, Room }
+import ./motor { Motor, Room, speed_scale }
 import ./signals { Commands }
 
 // The signed distances that a motor's two ramps are to cover. Zero asks for a gentle stop.
@@ -53,6 +53,27 @@ pub spec fn Fleet.follows(self, earlier: Fleet) -> Bool {
   }
 }
 
+// Whether a carriage is heading into an aisle, by its commanded position or to make up for slip.
+pub spec fn Fleet.is_closing(self, aisle: Int) -> Bool {
+  (@motors.get(aisle - 1) is some(left) and left.heads_right())
+    or (@motors.get(aisle) is some(right) and right.heads_left())
+}
+
+pub spec fn Fleet.is_moving_beside(self, aisle: Int) -> Bool {
+  (@motors.get(aisle - 1) is some(left) and not left.is_at_rest())
+    or (@motors.get(aisle) is some(right) and not right.is_at_rest())
+}
+
+// Whether one tick at top speed would close an aisle past its minimum gap, as it's commanded or as
+// it's sensed.
+pub spec fn Fleet.is_nearly_shut(self, aisle: Int, sensed_gaps: [Width]) -> Bool {
+  if not 0 <= aisle <= @motors.size or aisle >= sensed_gaps.size { return false }
+  left_speed = if aisle > 0 { @layout.carriages[aisle - 1].limits.speed } else { 0 }
+  right_speed = if aisle < @motors.size { @layout.carriages[aisle].limits.speed } else { 0 }
+  gap = min(@layout.gap(@commands.positions, aisle), sensed_gaps[aisle])
+  gap - (left_speed + right_speed) * speed_scale < @layout.min_gap(aisle) * millimeter
+}
+
 // Works out one tick's commands, given the width that each aisle is sure to have. If they aren't
 // safe, it brakes instead, and returns the aisle that they would have narrowed.
 pub fn Fleet.advance(edit self, wishes: [Wish], sure_gaps: [Width], is_protected: [Bool]) -> Int? {
@@ -62,6 +83,18 @@ pub fn Fleet.advance(edit self, wishes: [Wish], sure_gaps: [Width], is_protected
   claim @follows(old self) and @commands.is_braking == (result is not none)
   claim every aisle in 0..is_protected.size {
     if is_protected[aisle] { @spares(aisle, old self) }
+  }
+
+  claim if result is some(aisle) {
+    if is_protected[aisle] {
+      (old self).is_closing(aisle)
+    } else {
+      (old self).is_nearly_shut(aisle, sure_gaps)
+    }
+  }
+
+  claim if (old self).is_at_rest() and wishes.all(wish => wish == Wish {}) {
+    @is_at_rest() and result is none
   }
 
   steer(edit @motors, @layout, wishes, @commands.positions, sure_gaps, is_protected)
@@ -115,6 +148,13 @@ fn steer(
   claim motors.size == old motors.size
   claim every i in 0..motors.size { motors[i].follows((old motors)[i]) }
 
+  // No motor sets off without a wish, or toward a protected aisle.
+  claim every i, was in old motors {
+    (if was.is_at_rest() and wishes[i] == Wish {} { motors[i].is_at_rest() })
+      and (if is_protected[i] and motors[i].heads_left() { was.heads_left() })
+      and (if is_protected[i + 1] and motors[i].heads_right() { was.heads_right() })
+  }
+
   for index, wish in wishes {
     invariant every i in index..motors.size { identical(motors[i], (old motors)[i]) }
 
@@ -159,7 +199,11 @@ fn find_breach(
   require sure_gaps.size == is_protected.size == motors.size + 1
   proved require every position in commanded { 0 <= position <= longest_track }
   claim never panics
-  claim if result is some(aisle) { 0 <= aisle < is_protected.size }
+  claim if result is some(aisle) {
+    0 <= aisle < is_protected.size
+      and not is_safe(aisle, motors, layout, commanded, sure_gaps, is_protected[aisle])
+  }
+
   claim if result is none {
     every aisle in 0..is_protected.size {
       is_safe(aisle, motors, layout, commanded, sure_gaps, is_protected[aisle])

@@ -37,6 +37,9 @@ pub fn Motor.speed(self) -> Int { @travel.speed + @trim.speed }
 pub fn Motor.is_at_rest(self) -> Bool { @travel.is_at_rest() and @trim.is_at_rest() }
 pub spec fn Motor.acceleration(self) -> Int { @travel.acceleration + @trim.acceleration }
 
+pub spec fn Motor.heads_left(self) -> Bool { @travel.speed < 0 or @trim.speed < 0 }
+pub spec fn Motor.heads_right(self) -> Bool { @travel.speed > 0 or @trim.speed > 0 }
+
 // Whether this motor can come one tick after `earlier` without a jolt.
 pub spec fn Motor.follows(self, earlier: Motor) -> Bool {
   @limits == earlier.limits and @travel.follows(earlier.travel) and @trim.follows(earlier.trim)
@@ -68,6 +71,8 @@ pub fn Motor.reach(self) -> Room {
 pub fn Motor.steer(edit self, travel: Int, trim: Int, room: Room) {
   proved require min(room.left, room.right) >= -100 * longest_track
   claim @follows(old self)
+  claim if @heads_left() { (old self).heads_left() or room.left > 0 }
+  claim if @heads_right() { (old self).heads_right() or room.right > 0 }
 
   @trim.approach(room.without(@travel).limit(trim))
   @travel.approach(room.without(@trim).limit(travel))

@@ -127,6 +127,10 @@ pub fn Ramp.approach(edit self, distance: Int) {
   require distance > Int.min_value()
   claim @follows(old self)
 
+  // It only sets off the way that it's sent.
+  claim if @speed > 0 { old @speed > 0 or distance > 0 }
+  claim if @speed < 0 { old @speed < 0 or distance < 0 }
+
   if @has_arrived(distance) { return }
   unit = if @is_at_rest() { distance.sign() * @unit.abs() } else { @unit }
   (pace, reach) = @pace.toward(distance / unit, @top)

@@ -44,6 +44,12 @@ pub type Driver {
   claim @watches.size == @is_protected.size == @fleet.motors.size + 1
   claim @trips.size == @wishes.size == @tracker.positions.size == @fleet.motors.size
   claim 0 <= @target < @watches.size and 0 <= @still_ticks < settling_ticks
+  // Nothing moves between one move and the next, and only these two calls can apply the brakes.
+  claim @status.is_moving() or (@fleet.is_at_rest() and @trips.all(trip => not trip.is_active))
+  claim every pub method except [tick, emergency_stop] {
+    (@status is :braking(_)) == (old @status is :braking(_))
+  }
+  claim every pub method except [open] { (old @status).is_moving() or not @status.is_moving() }
   claim every pub method except [tick] { identical(@fleet, old @fleet) }
   claim every pub method except [confirm_clear] {
     every aisle: Int {
@@ -126,8 +132,8 @@ pub fn Driver.open(edit self, aisle: Int) fails Refusal {
 
   @tracker.begin_move()
   @target = aisle
-  @target_protection = @protection(aisle)
   @status = :opening
+  @target_protection = @protection(aisle)
   @still_ticks = 0
 }
 
@@ -138,6 +144,8 @@ pub fn Driver.stop(edit self) {
 
 // Gives up the move, and applies the brakes on the next tick.
 pub fn Driver.emergency_stop(edit self) {
+  claim (@status is :braking(_)) == (old @status).is_moving()
+
   if @status is :opening | :slowing(_) { @end_trips(:braking(:requested)) }
 }
 
@@ -193,6 +201,42 @@ spec fn Driver.must_spare(self, aisle: Int, readings: Readings) -> Bool {
     or readings.has_silent_sensor(aisle)
 }
 
+// Whether the reason that's given for protecting an aisle is true, and is about that aisle.
+spec fn Driver.is_true_of(self, why: Protection, aisle: Int, readings: Readings) -> Bool {
+  reading = readings.aisles.get(aisle) else return false
+  match why {
+    :occupied(named) => named == aisle and @is_occupied(aisle)
+    :locked_open(named) => named == aisle and @is_locked_open(aisle)
+    :gap_in_doubt(named) => named == aisle and @is_gap_in_doubt(aisle)
+    :silent_beam(named) => named == aisle and reading.beam == :silent
+    :silent_gap_sensor(named) => named == aisle and reading.gap is :silent
+    :silent_wheel(carriage) => aisle - 1 <= carriage <= aisle
+      and 0 <= carriage < readings.wheels.size
+      and readings.wheels[carriage] is none
+  }
+}
+
+// Whether `cause` is true after a tick from `earlier`, and is a reason for an emergency stop.
+pub spec fn Driver.calls_for_brakes(
+  self,
+  cause: StopCause,
+  earlier: Driver,
+  readings: Readings,
+) -> Bool {
+  match cause {
+    :protected(:silent_wheel(carriage)) => @is_true_of(:silent_wheel(carriage), carriage, readings)
+      and (earlier.fleet.is_closing(carriage) or earlier.fleet.is_closing(carriage + 1))
+    :protected(:gap_in_doubt(aisle)) =>
+      @is_gap_in_doubt(aisle) and earlier.fleet.is_moving_beside(aisle)
+    :protected(why) =>
+      @is_true_of(why, why.number(), readings) and earlier.fleet.is_closing(why.number())
+    :wheel_error(carriage) =>
+      @tracker.has_strayed(carriage, @fleet.layout.tuning.max_wheel_error * millimeter)
+    :too_close(aisle) => earlier.fleet.is_nearly_shut(aisle, @tracker.sure_gaps)
+    :requested | :fell_short(_) => false
+  }
+}
+
 // Takes in a reading for every wheel and aisle, and works out the next `commands`.
 pub fn Driver.tick(edit self, readings: Readings) {
   require readings.wheels.size == @trips.size and readings.aisles.size == @watches.size
@@ -208,6 +252,18 @@ pub fn Driver.tick(edit self, readings: Readings) {
 
   claim every aisle in 0..@watches.size {
     if @must_spare(aisle, readings) { @fleet.spares(aisle, old @fleet) }
+  }
+
+  // The brakes stay on until an emergency stop ends. Otherwise they only come on during a move, and
+  // the status then names a cause that's true.
+  claim if old @status is :braking(_) {
+    @fleet.commands.is_braking
+  } else if @fleet.commands.is_braking {
+    (old @status).is_moving()
+      and @status is :braking(cause)
+      and @calls_for_brakes(cause, old self, readings)
+  } else {
+    @status is not :braking(_)
   }
 
   @sense(readings)
@@ -234,6 +290,12 @@ fn Driver.sense(edit self, readings: Readings) {
     if @must_spare(aisle, readings) { @is_protected[aisle] }
   }
 
+  claim @status == old @status
+  claim every aisle in 0..@watches.size {
+    @is_protected[aisle] == (@protection(aisle) is not none)
+      and if @protection(aisle) is some(why) { @is_true_of(why, aisle, readings) }
+  }
+
   @tracker.update(@fleet.layout, @fleet.commands.steps, readings)
   for aisle in 0..@watches.size {
     @watches[aisle].observe(aisle, readings)
@@ -245,6 +307,14 @@ fn Driver.sense(edit self, readings: Readings) {
 // not be where it seems, so a gentle stop won't do.
 fn Driver.jam(self) -> StopCause? {
   claim never panics
+  claim match result {
+    none => true
+    some(:wheel_error(carriage)) =>
+      @tracker.has_strayed(carriage, @fleet.layout.tuning.max_wheel_error * millimeter)
+    some(:protected(:gap_in_doubt(aisle))) =>
+      @is_gap_in_doubt(aisle) and @fleet.is_moving_beside(aisle)
+    else => false
+  }
 
   limit = @layout().tuning.max_wheel_error * millimeter
   if @tracker.find_straying_wheel(limit) is some(carriage) { return :wheel_error(carriage) }
@@ -281,6 +351,9 @@ fn Driver.drive(edit self) {
 
   tolerance = @fleet.layout.tuning.tolerance * millimeter
   for index, motor in @fleet.motors {
+    invariant @status.is_moving() or @trips.all(trip => not trip.is_active)
+    invariant @status.is_moving() or every i in 0..index { @wishes[i] == Wish {} }
+
     commanded = @fleet.commands.positions[index]
     @wishes[index] = @trips[index].next_wish(motor, commanded, @tracker.positions[index], tolerance)
   }
@@ -292,6 +365,8 @@ fn Driver.drive(edit self) {
 }
 
 fn Driver.end_trips(edit self, next: Status) {
+  proved require next.is_moving() or @fleet.is_at_rest()
+
   for edit trip in @trips { trip.is_active = false }
   @status = next
   @still_ticks = 0

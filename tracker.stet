@@ -121,8 +121,14 @@ fn Gauge.max_slip(self, layout: Layout) -> Int {
   (1 + @adrift_sides) * layout.tuning.max_slip * millimeter
 }
 
+pub spec fn Tracker.has_strayed(self, carriage: Int, limit: Int) -> Bool {
+  @wheels.get(carriage) is some(wheel) and not -limit <= wheel.driven - wheel.rolled <= limit
+}
+
 // Finds a carriage whose wheel has strayed from its commands by more than `limit` in this move.
 pub fn Tracker.find_straying_wheel(self, limit: Int) -> Int? {
+  claim if result is some(carriage) { @has_strayed(carriage, limit) }
+
   @wheels.find_where(wheel => (wheel.driven - wheel.rolled).abs() > limit)
 }
 

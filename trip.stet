@@ -22,6 +22,8 @@ pub fn schedule(
   tracked: [Int],
   is_protected: [Bool],
 ) -> List<Trip> fails Blocked {
+  claim if succeeds { result.size == commanded.size }
+
   // A ramp stops a hair short of its goal. Planning in whole millimeters keeps those hairs from
   // drawing one more carriage into a move.
   starts = commanded.map(position => (position + millimeter / 2) / millimeter * millimeter)

@@ -24,6 +24,14 @@ pub Protection is Shown {
   }
 }
 
+pub spec fn Protection.number(self) -> Int {
+  match self {
+    :occupied(aisle) | :locked_open(aisle) | :gap_in_doubt(aisle) => aisle
+    :silent_beam(aisle) | :silent_gap_sensor(aisle) => aisle
+    :silent_wheel(carriage) => carriage
+  }
+}
+
 // What's known of one aisle. Its sensors count as silent until they've been read.
 pub data Watch {
   // This stays set after the beam clears, since a beam can't tell who has left.
