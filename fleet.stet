@@ -23,6 +23,10 @@ pub type Fleet {
   claim every position in @commands.positions { 0 <= position <= longest_track }
 
 pub fn Fleet.new(take layout: Layout, take positions: List<Int>) -> Fleet fails SetupError {
+  claim if succeeds {
+    result.commands.positions == old positions and result.is_at_rest()
+  }
+
   layout.validate(positions)
   proof layout.stays_on_track(positions)
   motors = layout.carriages.map(carriage => Motor(carriage.limits))

@@ -65,8 +65,13 @@ pub data Tuning {
   max_wheel_error: Millimeters = 20,
 }
 
+// No more fit on the longest track, since each aisle takes at least 3 mm.
+pub const most_carriages = 333_333_333
+
+pub type Carriages = List<Carriage> where it.size <= most_carriages
+
 pub data Layout {
-  carriages: List<Carriage>,
+  carriages: Carriages,
   track_length: Millimeters,
 
   // The width of an open aisle.
@@ -100,14 +105,18 @@ pub SetupError is Shown {
 
 // A layout whose track is just long enough for that many aisles to be open at once.
 pub fn Layout.fitted(
-  take carriages: List<Carriage>,
+  take carriages: Carriages,
   opening: Millimeters,
   open_aisles: Size = 1,
   tuning: Tuning = Tuning {},
 ) -> Layout {
   var layout = Layout { carriages, track_length: 0, opening, tuning }
-  layout.track_length = layout.length_needed(open_aisles)
+  layout.track_length = along_track(layout.length_needed(open_aisles))
   layout
+}
+
+fn along_track(length: Int) -> Millimeters {
+  Millimeters.of(length) else panic("the row doesn't fit on the longest track")
 }
 
 // The length that lets any `open_aisles` of the aisles be open together.
@@ -132,8 +141,18 @@ pub fn Layout.min_gap(self, aisle: Int) -> Millimeters {
 // each of its two carriages, and one for its sensor.
 pub fn Layout.margin(self) -> Int { 3 * @tuning.tolerance }
 
+// Whether there's a position for each carriage, and those beside this aisle are in range.
+pub inline fn Layout.can_measure(self, positions: [Int], aisle: Int) -> Bool {
+  positions.size == @carriages.size
+    and 0 <= aisle <= positions.size
+    and (aisle == 0 or Position.of(positions[aisle - 1]) is not none)
+    and (aisle == positions.size or Position.of(positions[aisle]) is not none)
+}
+
 // An aisle's width in nanometers, with the carriages at these positions.
 pub fn Layout.gap(self, positions: [Int], aisle: Int) -> Int {
+  require @can_measure(positions, aisle)
+
   left = if aisle > 0 {
     positions[aisle - 1] + @carriages[aisle - 1].width * millimeter
   } else {
@@ -146,6 +165,8 @@ pub fn Layout.gap(self, positions: [Int], aisle: Int) -> Int {
 
 // How many nanometers wider than its minimum gap an aisle is.
 pub fn Layout.slack(self, positions: [Int], aisle: Int) -> Int {
+  require @can_measure(positions, aisle)
+
   @gap(positions, aisle) - @min_gap(aisle) * millimeter
 }
 
@@ -188,7 +209,7 @@ proof fn Layout.clears_right_wall(self, positions: [Int], carriage: Int) {
 pub fn Layout.closed_up(self) -> List<Int> {
   var positions = List<Int>(), edge = 0
   for index, carriage in @carriages {
-    edge += @min_gap(index) + @margin()
+    edge = along_track(edge + @min_gap(index) + @margin())
     positions.push(edge * millimeter)
     edge += carriage.width
   }
@@ -207,6 +228,8 @@ pub fn Layout.validate(self, positions: [Int]) fails SetupError {
   if positions.size != @carriages.size { fail :wrong_position_count }
 
   for carriage, position in positions {
+    invariant every i in 0..carriage { 0 <= positions[i] <= longest_track }
+
     if not 0 <= position <= @track_length * millimeter { fail :off_track(carriage) }
   }
 

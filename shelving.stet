@@ -6,8 +6,11 @@
 
 pub module
 
+must only panic explicitly
+
 import ./fleet { Fleet, Wish }
 import ./layout { Layout, SetupError, millimeter }
+import ./planner
 import ./signals { Commands, Readings }
 import ./status
 import ./tracker { Tracker }
@@ -70,6 +73,15 @@ pub type Driver {
 // `positions` says where the carriages stand, in nanometers. Someone may already be inside, so each
 // aisle that's wide enough for them starts as occupied.
 pub fn Driver.new(take layout: Layout, positions: [Int]) -> Driver fails SetupError {
+  claim never panics
+  claim if succeeds {
+    result.commands().positions == positions
+      and not result.status.is_moving()
+      and every aisle in 0..=positions.size {
+        result.is_occupied(aisle) == (result.layout().gap(positions, aisle) >= 150_000_000)
+      }
+  }
+
   fleet = Fleet(layout, positions)
   watches = List.filled_by(positions.size + 1, aisle => Watch {
     is_occupied: fleet.layout.gap(positions, aisle) >= body_width,
@@ -116,6 +128,13 @@ pub fn Driver.protection(self, aisle: Int) -> Protection? {
 
 // Starts to open an aisle. That aisle may itself be protected, since it only gets wider.
 pub fn Driver.open(edit self, aisle: Int) fails Refusal {
+  claim never panics except [planner.widen, planner.pushes]
+  claim terminates
+  claim if fails { identical(self, old self) }
+  claim if fails :protected(why) {
+    any other in 0..@watches.size { other != aisle and @protection(other) == why }
+  }
+
   @check_exists(aisle)
   if @status.is_moving() { fail :busy(@target) }
 
@@ -139,11 +158,14 @@ pub fn Driver.open(edit self, aisle: Int) fails Refusal {
 
 // Gives up the move, and ramps every carriage down within its limits.
 pub fn Driver.stop(edit self) {
+  claim never panics
+
   if @status is :opening { @end_trips(:slowing(:requested)) }
 }
 
 // Gives up the move, and applies the brakes on the next tick.
 pub fn Driver.emergency_stop(edit self) {
+  claim never panics
   claim (@status is :braking(_)) == (old @status).is_moving()
 
   if @status is :opening | :slowing(_) { @end_trips(:braking(:requested)) }
@@ -151,6 +173,7 @@ pub fn Driver.emergency_stop(edit self) {
 
 // Keeps an aisle from being narrowed, from the next tick on.
 pub fn Driver.lock_open(edit self, aisle: Int) fails Refusal {
+  claim never panics
   claim succeeds == (0 <= aisle < @watches.size) and succeeds == @is_locked_open(aisle)
 
   @check_exists(aisle)
@@ -158,6 +181,7 @@ pub fn Driver.lock_open(edit self, aisle: Int) fails Refusal {
 }
 
 pub fn Driver.unlock(edit self, aisle: Int) fails Refusal {
+  claim never panics
   claim every other: Int {
     @is_locked_open(other) == (other != aisle and (old self).is_locked_open(other))
   }
@@ -169,6 +193,7 @@ pub fn Driver.unlock(edit self, aisle: Int) fails Refusal {
 // Says that someone has looked down an aisle, and found nobody and nothing in it. It's then no
 // longer occupied or in doubt. This is refused unless the aisle's beam was clear on the last tick.
 pub fn Driver.confirm_clear(edit self, aisle: Int) fails Refusal {
+  claim never panics
   claim every other: Int {
     @is_occupied(other) == ((fails or other != aisle) and (old self).is_occupied(other))
   }

@@ -2,6 +2,7 @@
 
 import ./layout { Carriage, Layout, Limits, Tuning, millimeter }
 import ./rig { Rig }
+import ./signals { GapReading }
 import ./simulator { AisleConditions, CarriageConditions }
 
 // These are bounded so that a move takes under a minute. motor.tests tries every limit.
@@ -244,4 +245,35 @@ test "a sensor that flatters a gap and a pulse that's yet to come don't add up t
   live_through(edit rig, 0, day)
   open_roughly(edit rig, 0)
   expect rig.least_slack >= 0
+}
+
+// A proof doesn't rule out the planner's panics, so this tries to reach them from odd states.
+test "a request is planned or refused, whatever the sensors have said" (
+  site: Site,
+  rounds: List<(u8, u8, u16, GapReading)>,
+) {
+  set_time_limit(120s)
+  var rig = site.rig()
+  for (request, place, count, gap) in rounds {
+    var readings = rig.room.sense()
+    readings.wheels[place % site.count] = count
+    readings.aisles[place % (site.count + 1)].gap = gap
+    rig.driver.tick(readings)
+    for aisle in 0..=site.count {
+      if aisle != count { rig.confirm_clear(aisle) }
+    }
+
+    rig.driver.open(request % (site.count + 1)) catch refusal {
+      expect refusal is :protected(:gap_in_doubt(_) | :silent_gap_sensor(_))
+    }
+
+    for tick in 0..30_000 {
+      if not rig.driver.status.is_moving() { break }
+      if tick == place { rig.driver.stop() }
+      rig.driver.tick(rig.room.sense())
+      rig.room.obey(rig.driver.commands())
+    }
+
+    expect not rig.driver.status.is_moving()
+  }
 }

@@ -96,6 +96,8 @@ pub fn Tracker.new(starts: [Int]) -> Tracker {
 
 // The best estimate of an aisle's width.
 pub fn Tracker.gap(self, layout: Layout, aisle: Int) -> Int {
+  require 0 <= aisle <= @positions.size and layout.carriages.size == @positions.size
+
   if aisle == @free_aisle and @free_gap is some(measured) { return measured }
   layout.gap(@positions, aisle)
 }
@@ -113,6 +115,8 @@ fn Tracker.sure_gap(self, layout: Layout, aisle: Int) -> Width {
 }
 
 fn Tracker.is_measured(self, aisle: Int) -> Bool {
+  require 0 <= aisle <= @positions.size
+
   @free_gap is not none or @gauges[aisle].nudge is not none
 }
 
@@ -134,7 +138,11 @@ pub fn Tracker.find_straying_wheel(self, limit: Int) -> Int? {
 
 // Whether an aisle's gap sensor has disagreed with the wheels by more than slip can explain. Either
 // could be wrong, so the sensor is ignored until `trust` says that someone has looked.
-pub fn Tracker.is_in_doubt(self, aisle: Int) -> Bool { @gauges[aisle].is_in_doubt }
+pub fn Tracker.is_in_doubt(self, aisle: Int) -> Bool {
+  require 0 <= aisle <= @positions.size
+
+  @gauges[aisle].is_in_doubt
+}
 
 pub spec fn Tracker.keeps_doubts(self, earlier: Tracker) -> Bool {
   @gauges.size == earlier.gauges.size and every aisle in 0..@gauges.size {
@@ -143,6 +151,8 @@ pub spec fn Tracker.keeps_doubts(self, earlier: Tracker) -> Bool {
 }
 
 pub fn Tracker.trust(edit self, aisle: Int) {
+  require 0 <= aisle <= @positions.size
+
   edit gauge = @gauges[aisle]
   if gauge.is_in_doubt { gauge = Gauge { adrift_sides: gauge.adrift_sides } }
 }

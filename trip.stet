@@ -1,14 +1,14 @@
 // Turns a request into a trip for each carriage, with a goal and a time to start.
 
 import ./fleet { Wish }
-import ./layout { Layout, Width, millimeter }
+import ./layout { Layout, Position, longest_track, millimeter }
 import ./motor { Motor }
 import ./planner
 
 pub data Trip {
   // False for a carriage that isn't needed, or that has arrived.
   is_active: Bool = false,
-  goal: Width = 0,
+  goal: Position = 0,
   ticks_to_start: Int = 0,
 }
 
@@ -22,6 +22,14 @@ pub fn schedule(
   tracked: [Int],
   is_protected: [Bool],
 ) -> List<Trip> fails Blocked {
+  require 0 <= target <= layout.carriages.size
+  require layout.carriages.size == commanded.size == tracked.size == is_protected.size - 1
+  proved require every position in commanded { 0 <= position <= longest_track }
+  proved require every position in tracked { Position.of(position) is not none }
+  claim if fails Blocked { aisle } {
+    0 <= aisle < is_protected.size and aisle != target and is_protected[aisle]
+  }
+
   claim if succeeds { result.size == commanded.size }
 
   // A ramp stops a hair short of its goal. Planning in whole millimeters keeps those hairs from
@@ -31,9 +39,9 @@ pub fn schedule(
 
   var ends = List.filled_by(shifts.size, carriage => {
     if shifts[carriage] == 0 {
-      tracked[carriage]
+      Position(tracked[carriage])
     } else {
-      starts[carriage] + shifts[carriage] * millimeter
+      Position(starts[carriage] + shifts[carriage] * millimeter)
     }
   })
 
@@ -42,6 +50,10 @@ pub fn schedule(
   for side in [-1, 1] {
     var movers = List<Int>(), aisle = target, carriage = if side < 0 { target - 1 } else { target }
     while 0 <= carriage < trips.size {
+      decreases if side < 0 { carriage } else { trips.size - carriage }
+      invariant aisle == if side < 0 { carriage + 1 } else { carriage }
+      invariant every mover in movers { 0 <= mover < trips.size }
+
       // A stop or a hand crank can leave a carriage off its commanded position. If that puts it in
       // the way, it joins the move to go back there.
       if shifts[carriage] == 0 {
@@ -70,7 +82,20 @@ pub fn schedule(
   trips
 }
 
-fn plan_shifts(layout: Layout, target: Int, starts: [Int], is_protected: [Bool]) -> List<Int> {
+fn plan_shifts(
+  layout: Layout,
+  target: Int,
+  starts: [Int],
+  is_protected: [Bool],
+) -> List<planner.Shift> {
+  require 0 <= target <= starts.size
+    and layout.carriages.size == starts.size == is_protected.size - 1
+  proved require every start in starts { 0 <= start <= longest_track }
+  claim if succeeds { result.size == starts.size }
+  claim if fails Blocked { aisle } {
+    0 <= aisle < is_protected.size and aisle != target and is_protected[aisle]
+  }
+
   aisles = List.filled_by(layout.aisle_count(), aisle => planner.Aisle {
     spare: layout.slack(starts, aisle) / millimeter - layout.margin(),
     is_protected: is_protected[aisle],
@@ -87,8 +112,8 @@ fn plan_shifts(layout: Layout, target: Int, starts: [Int], is_protected: [Bool])
 pub fn Trip.next_wish(
   edit self,
   motor: Motor,
-  commanded: Int,
-  tracked: Int,
+  commanded: Position,
+  tracked: Position,
   tolerance: Int,
 ) -> Wish {
   if not @is_active { return Wish {} }

@@ -44,6 +44,8 @@ pub data Watch {
 }
 
 pub fn Watch.observe(edit self, aisle: Int, readings: Readings) {
+  require 0 <= aisle <= readings.wheels.size < readings.aisles.size
+
   @reading = readings.aisles[aisle]
 
   // Anyone could walk past a silent beam.
