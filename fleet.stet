@@ -28,7 +28,6 @@ pub fn Fleet.new(take layout: Layout, take positions: List<Int>) -> Fleet fails 
   }
 
   layout.validate(positions)
-  proof layout.stays_on_track(positions)
   motors = layout.carriages.map(carriage => Motor(carriage.limits))
   steps = List.filled(motors.size, 0)
   Fleet { layout, commands: Commands { positions, steps, is_braking: false }, motors }

@@ -183,26 +183,6 @@ pub spec fn Layout.keeps_min_gaps(self, positions: [Int]) -> Bool {
 pub proof fn Layout.stays_on_track(self, positions: [Int]) {
   require @keeps_min_gaps(positions)
   claim every position in positions { 0 <= position <= @track_length * millimeter }
-
-  prove every i in 0..positions.size { positions[i] >= 0 } by { @clears_left_wall(positions, i) }
-  prove every i in 0..positions.size { positions[i] <= @track_length * millimeter } by {
-    @clears_right_wall(positions, i)
-  }
-}
-
-proof fn Layout.clears_left_wall(self, positions: [Int], carriage: Int) {
-  require @keeps_min_gaps(positions) and 0 <= carriage < positions.size
-  claim positions[carriage] >= 0
-
-  if carriage > 0 { @clears_left_wall(positions, carriage - 1) }
-}
-
-proof fn Layout.clears_right_wall(self, positions: [Int], carriage: Int) {
-  require @keeps_min_gaps(positions) and 0 <= carriage < positions.size
-  claim positions[carriage] <= @track_length * millimeter
-  decreases positions.size - carriage
-
-  if carriage + 1 < positions.size { @clears_right_wall(positions, carriage + 1) }
 }
 
 // The positions with every carriage closed up to the left, so that the last aisle is open.

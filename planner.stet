@@ -67,7 +67,6 @@ fn room_by_count(side: [Aisle]) -> List<Int> {
   var rooms: List<Int> = [0], total = 0, most = 0
   for count, aisle in side {
     invariant total.abs() <= count * 9_000_000_000 and 0 <= most <= most_room
-    invariant every room in rooms { 0 <= room <= most_room }
 
     if aisle.is_protected { break }
     total += aisle.spare

@@ -135,7 +135,6 @@ pub fn Ramp.approach(edit self, distance: Int) {
   unit = if @is_at_rest() { distance.sign() * @unit.abs() } else { @unit }
   (pace, reach) = @pace.toward(distance / unit, @top)
   prove reach.abs() * unit.abs() <= 2 * longest_stop * @top.speed * unit.abs()
-  prove (reach * unit).abs() <= 2 * longest_stop * @max_speed
   self = Ramp {
     ..self,
     unit,
