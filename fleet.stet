@@ -176,11 +176,13 @@ fn steer(
     owed = motors[index].speed() * layout.tuning.motor_lag_ticks
     if owed < 0 { room.left += owed } else { room.right -= owed }
 
-    if is_protected[index] { room.left = 0 }
-    if is_protected[index + 1] { room.right = 0 }
+    least = layout.tuning.least_distance()
+    if is_protected[index] or room.left < least { room.left = 0 }
+    if is_protected[index + 1] or room.right < least { room.right = 0 }
 
     slack = Room { left: layout.slack(commanded, index), right: layout.slack(commanded, index + 1) }
-    motors[index].steer(slack.limit(wish.travel), wish.trim, room)
+    trim = if -least < wish.trim < least { 0 } else { wish.trim }
+    motors[index].steer(slack.limit(wish.travel), trim, room)
   }
 }
 

@@ -46,3 +46,10 @@ test "a carriage that turns out to be at its minimum gap is braked" {
   expect fleet.run([rightward], [false, false], 200) is none
   expect fleet.advance([rightward], [906 * millimeter, 20 * millimeter], [false, false]) == 1
 }
+
+test "a trim doesn't chase an error that's far less than a pulse" {
+  var fleet = closed_up(row_of(1))
+  trim = each(1_000, 50_000)
+  expect fleet.run([Wish { trim }], [false, false], 10) is none
+  expect fleet.is_at_rest() == (trim == 1_000)
+}

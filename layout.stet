@@ -65,6 +65,9 @@ pub data Tuning {
   max_wheel_error: Millimeters = 20,
 }
 
+// A carriage that chased less than this would creep for minutes before its wheel gave a pulse.
+pub fn Tuning.least_distance(self) -> Int { @pulse_length / 8 }
+
 // No more fit on the longest track, since each aisle takes at least 3 mm.
 pub const most_carriages = 333_333_333
 

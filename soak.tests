@@ -277,3 +277,21 @@ test "a request is planned or refused, whatever the sensors have said" (
     expect not rig.driver.status.is_moving()
   }
 }
+
+test "a move ends though a carriage has a few nanometers of room left" {
+  site = Site {
+    kinds: [
+      Drawn { speed: 102, acceleration: 12, jerk: 4, min_gap: 10, slip: 14, lag_ticks: 0 },
+      Drawn { speed: 50, acceleration: 14, jerk: 4, min_gap: 24, slip: 5, lag_ticks: 1 },
+      Drawn { speed: 87, acceleration: 21, jerk: 12, min_gap: 10, slip: 9, lag_ticks: 0 },
+    ],
+    count: 13,
+    noise: 0,
+    has_coarse_pulses: false,
+    stagger_ticks: 2,
+    open_aisles: 2,
+  }
+
+  var rig = site.rig(Flaws { biases: [24], has_short_range: true })
+  open_roughly(edit rig, 2)
+}
