@@ -9,8 +9,10 @@ import ./layout { most_carriages }
 // Several times the longest track.
 pub type Length = Int where -9_000_000_000 <= it <= 9_000_000_000
 
+// How far a carriage moves, which is no further than the longest track.
 pub type Shift = Int where -1_000_000_000 <= it <= 1_000_000_000
 
+// The most that a side's spare room could add up to.
 const most_room = most_carriages * 9_000_000_000
 
 pub data Aisle {
