@@ -139,6 +139,23 @@ test "someone who walks into the opening aisle stops the move gently" {
   expect rig.open(1) == :opened and not rig.has_braked
 }
 
+test "someone who walks into the opening aisle stops the move, even if it was already occupied" {
+  var rig = Rig(row_of(3))
+  rig.walk_into(1)
+  rig.driver.open(1)
+  rig.run(300)
+  if each(true, false) { rig.confirm_clear(1) }
+  rig.walk_into(1)
+  expect rig.finish() == :stopped(:protected(:occupied(1))) and not rig.has_braked
+}
+
+test "someone who is caught in the beam can have their aisle opened" {
+  var rig = Rig(row_of(3))
+  rig.room.aisles[1].beam = :broken
+  rig.run(1)
+  expect rig.open(1) == :opened
+}
+
 test "a move carries on past a reader in a distant aisle, and a lock on its own" {
   var rig = Rig(row_of(4, open_aisles: 2))
   expect rig.open(0) == :opened
