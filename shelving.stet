@@ -262,6 +262,12 @@ pub spec fn Driver.calls_for_brakes(
   }
 }
 
+// Whether the move still needs a carriage beside an aisle.
+spec fn Driver.has_trip_beside(self, aisle: Int) -> Bool {
+  (@trips.get(aisle - 1) is some(left) and left.is_active)
+    or (@trips.get(aisle) is some(right) and right.is_active)
+}
+
 // Takes in a reading for every wheel and aisle, and works out the next `commands`.
 pub fn Driver.tick(edit self, readings: Readings) {
   require readings.wheels.size == @trips.size and readings.aisles.size == @watches.size
@@ -277,6 +283,12 @@ pub fn Driver.tick(edit self, readings: Readings) {
 
   claim every aisle in 0..@watches.size {
     if @must_spare(aisle, readings) { @fleet.spares(aisle, old @fleet) }
+  }
+
+  // Whoever walks in beside a carriage that's on its way stops the move.
+  claim every aisle, reading in readings.aisles {
+    has_entered = (old @watches)[aisle].reading.beam == :clear and reading.beam == :broken
+    if has_entered and (old self).has_trip_beside(aisle) { @status is not :opening }
   }
 
   // The brakes stay on until an emergency stop ends. Otherwise they only come on during a move, and
