@@ -21,7 +21,7 @@
 - If two plans move equally few carriages, the one that moves fewer to the left wins. If both sides move, they share the distance as evenly as they can.
 - The left side starts before the right, and the outermost carriage first on each.
 - A protected aisle may be opened wider, but it's never carried along between two moving carriages.
-- A move stops gently if an aisle beside one of its carriages becomes protected, unless that's a lock on the aisle being opened. If a carriage was moving toward that aisle, every carriage is braked.
+- A move stops gently if an aisle beside one of its carriages becomes protected, unless that's a lock on the aisle being opened. It also stops whenever that aisle's beam is newly broken, even if it was already occupied. If a carriage was moving toward that aisle, every carriage is braked.
 - A move never resumes by itself, and requests aren't queued. One is refused until the last has ended, which is when nothing has rolled for a quarter of a second.
 - A move falls short if its aisle then seems narrower than the opening, as when a carriage that had arrived turns out to be off its place. It isn't tried again until it's asked for.
 - One missing reading makes a sensor silent. A host that wants to ride out a dropped reading has to do so itself.

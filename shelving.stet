@@ -327,6 +327,12 @@ fn Driver.sense(edit self, readings: Readings) {
     if @must_spare(aisle, readings) { @is_protected[aisle] }
   }
 
+  claim every aisle, reading in readings.aisles {
+    if (old @watches)[aisle].reading.beam == :clear and reading.beam == :broken {
+      @watches[aisle].is_newly_entered
+    }
+  }
+
   claim @status == old @status
   claim every aisle in 0..@watches.size {
     @is_protected[aisle] == (@protection(aisle) is not none)
@@ -366,17 +372,22 @@ fn Driver.jam(self) -> StopCause? {
   none
 }
 
-// Finds an aisle that has become protected beside a carriage that the move still needs. That calls
-// for a gentle stop, which the interlock makes an emergency stop if the aisle was closing.
+// Finds an aisle that has been entered or become protected, beside a carriage that the move still
+// needs. That calls for a gentle stop, or the interlock's brakes if the aisle was closing.
 fn Driver.newly_protected(self) -> Protection? {
   claim never panics
+  claim every aisle, found in @watches {
+    if found.is_newly_entered and found.is_occupied and @has_trip_beside(aisle) {
+      result is not none
+    }
+  }
 
   for carriage, trip in @trips {
     if not trip.is_active { continue }
     for aisle in carriage..carriage + 2 {
       why = @protection(aisle) else continue
       is_expected = aisle == @target and (why is :locked_open(_) or why == @target_protection)
-      if not is_expected { return why }
+      if not is_expected or @watches[aisle].is_newly_entered { return why }
     }
   }
 

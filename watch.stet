@@ -36,6 +36,9 @@ pub spec fn Protection.number(self) -> Int {
 pub data Watch {
   // This stays set after the beam clears, since a beam can't tell who has left.
   is_occupied: Bool,
+
+  // Whether the beam stopped being clear in the last tick.
+  is_newly_entered: Bool = false,
   is_locked: Bool = false,
   reading: AisleReading = AisleReading { gap: :silent, beam: :silent },
 
@@ -46,6 +49,7 @@ pub data Watch {
 pub fn Watch.observe(edit self, aisle: Int, readings: Readings) {
   require 0 <= aisle <= readings.wheels.size < readings.aisles.size
 
+  @is_newly_entered = @reading.beam == :clear and readings.aisles[aisle].beam != :clear
   @reading = readings.aisles[aisle]
 
   // Anyone could walk past a silent beam.
