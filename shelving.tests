@@ -228,6 +228,14 @@ test "a trolley that a gap sensor sees keeps its aisle from closing" {
   expect rig.open(0) == :opened
 }
 
+test "an aisle whose own gap sensor is in doubt is refused, before anything moves" {
+  var rig = Rig(row_of(6))
+  rig.room.aisles[0].stuck_gap = :far
+  rig.run(1)
+  if each(false, true) { rig.walk_into(0) }
+  expect rig.driver.open(0) fails :protected(:gap_in_doubt(0))
+}
+
 test "a gap sensor that freezes as its aisle closes doesn't let the carriage hit the wall" {
   var rig = Rig(row_of(1))
   rig.driver.open(0)
