@@ -1,5 +1,6 @@
 // Runs generated installations through generated days. The rig checks the rules on every tick.
 
+import ./fixtures { row_of }
 import ./layout { Carriage, Layout, Limits, Tuning, millimeter }
 import ./rig { Rig }
 import ./signals { GapReading }
@@ -220,6 +221,18 @@ test "the rules hold through any mishaps with flawed sensors too" (
   live_through(edit rig, first, day)
   open_roughly(edit rig, last % (site.count + 1))
   expect rig.least_slack >= 0
+}
+
+// The innermost carriage starts last, so the others are rolling before it does.
+test "no mishap in an aisle brakes its opening, if it's known before the aisle's carriage starts" {
+  var rig = Rig(Layout.fitted(row_of(3).carriages, opening: 60))
+  act(edit rig, each(:put_right, :enter, :lock, :silence_beam), 0)
+  if each(false, true) { act(edit rig, :open, 0) }
+  rig.run(20)
+  rig.room.aisles[0].stuck_gap = each(GapReading.far, :silent, :near(250 * millimeter))
+  rig.run(1)
+  act(edit rig, :open, 0)
+  expect not rig.finish().is_moving() and not rig.has_braked
 }
 
 test "a sensor that flatters a gap and a pulse that's yet to come don't add up to closing it too far" {
