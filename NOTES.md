@@ -4,6 +4,7 @@
 - **Does "never narrowed" allow for braking distance?** No rolling carriage stops in no time. The rule is taken to be about commands: in the tick that an aisle becomes protected, the driver stops commanding it narrower, and applies the brakes if it was closing. How far a carriage then slides is up to its brakes: 3.6 mm from 90 mm/s, with the simulator's.
 - **When is an aisle empty again?** A beam can't tell one person from two, or in from out. So an aisle stays occupied until someone confirms that it's clear.
 - **Does "stops for anyone inside" mean anywhere on the track?** It's taken to mean beside a carriage that the move still needs. Someone who reads in a distant aisle doesn't stop a move, and someone who is caught in a narrow one can have it opened.
+- **May an aisle be opened while its own gap sensor is in doubt?** It's taken not to, since the doubt may mean a jammed carriage, and the request is refused. So someone who is caught, and whose body blocks that sensor, has to be freed by hand. The alternative is to let carriages roll away from a doubt.
 - **How far can a gap sensor see?** It's taken to be 300 mm unless the layout says otherwise, so slip is corrected as shelves close up. On a track with room for several open aisles, a carriage can stop with nothing in range. Its aisle is then reported open, though it's narrower by that carriage's slip. With up to 15% slip and two open aisles, that was so in nearly half of the generated moves, by up to 100 mm.
 - **May the gap sensors all be out the same way?** They're taken to be calibrated so that they aren't. Their biases add up in the open aisle, so 16 carriages whose sensors each read 1 mm short leave it about 16 mm narrower than planned. It's reported open unless its own sensor can see that. `max_slip` has to cover that sum as well as the slip.
 - **Must a real gap keep its minimum if its sensor freezes?** It's taken not to, since a frozen reading is only known once a wheel has rolled ten tolerances. A carriage can close that far, and then slide, so a minimum gap should be wider than both together.
@@ -20,7 +21,7 @@
 - Every aisle is planned three tolerances (3 mm by default) wider than its opening or its minimum gap, and the track has to be long enough for that.
 - If two plans move equally few carriages, the one that moves fewer to the left wins. If both sides move, they share the distance as evenly as they can.
 - The left side starts before the right, and the outermost carriage first on each.
-- A protected aisle may be opened wider, but it's never carried along between two moving carriages.
+- A protected aisle may be opened wider unless its gap sensor is in doubt, but it's never carried along between two moving carriages.
 - A move stops gently if an aisle beside one of its carriages becomes protected, unless that's a lock on the aisle being opened. It also stops whenever that aisle's beam is newly broken, even if it was already occupied. If a carriage was moving toward that aisle, every carriage is braked.
 - A move never resumes by itself, and requests aren't queued. One is refused until the last has ended, which is when nothing has rolled for a quarter of a second.
 - A move falls short if its aisle then seems narrower than the opening, as when a carriage that had arrived turns out to be off its place. It isn't tried again until it's asked for.

@@ -126,17 +126,20 @@ pub fn Driver.protection(self, aisle: Int) -> Protection? {
   @watches[aisle].protection(aisle, @tracker.is_in_doubt(aisle))
 }
 
-// Starts to open an aisle. That aisle may itself be protected, since it only gets wider.
+// Starts to open an aisle. That aisle may itself be protected, since it only gets wider, but not in
+// doubt, since no carriage may roll beside a doubt.
 pub fn Driver.open(edit self, aisle: Int) fails Refusal {
   claim never panics except [planner.widen, planner.pushes]
   claim terminates
   claim if fails { identical(self, old self) }
   claim if fails :protected(why) {
-    any other in 0..@watches.size { other != aisle and @protection(other) == why }
+    (why == :gap_in_doubt(aisle) and @is_gap_in_doubt(aisle))
+      or any other in 0..@watches.size { other != aisle and @protection(other) == why }
   }
 
   @check_exists(aisle)
   if @status.is_moving() { fail :busy(@target) }
+  if @is_gap_in_doubt(aisle) { fail :protected(:gap_in_doubt(aisle)) }
 
   is_protected = List.filled_by(@watches.size, each => @protection(each) is not none)
   @trips = schedule(
@@ -388,6 +391,7 @@ fn Driver.newly_protected(self) -> Protection? {
       why = @protection(aisle) else continue
       is_expected = aisle == @target and (why is :locked_open(_) or why == @target_protection)
       if not is_expected or @watches[aisle].is_newly_entered { return why }
+      if @is_gap_in_doubt(aisle) { return :gap_in_doubt(aisle) }
     }
   }
 
