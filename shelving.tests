@@ -245,6 +245,14 @@ test "a gap sensor that freezes as its aisle closes doesn't let the carriage hit
   expect rig.finish() == :stopped(:protected(:gap_in_doubt(1))) and rig.width(1) >= frozen_at - 15
 }
 
+test "a gap sensor that freezes between two rolling carriages doesn't let them collide" {
+  var rig = Rig(row_of(3))
+  rig.driver.open(0)
+  rig.run(600)
+  rig.room.aisles[1].stuck_gap = :near(rig.room.gap(1))
+  expect rig.finish() == :stopped(:protected(:gap_in_doubt(1))) and rig.least_slack >= 0
+}
+
 test "a lagging motor isn't trimmed past its minimum gap" {
   follower = Carriage {
     width: 600,
