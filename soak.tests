@@ -1,6 +1,6 @@
 // Runs generated installations through generated days. The rig checks the rules on every tick.
 
-import ./fixtures { row_of }
+import ./fixtures { mixed_row, row_of }
 import ./layout { Carriage, Layout, Limits, Tuning, millimeter }
 import ./rig { Rig }
 import ./signals { GapReading }
@@ -233,6 +233,18 @@ test "no mishap in an aisle brakes its opening, if it's known before the aisle's
   rig.run(1)
   act(edit rig, :open, 0)
   expect not rig.finish().is_moving() and not rig.has_braked
+}
+
+test "whichever gap sensor freezes, and whenever, no gap loses over ten tolerances and a slide" {
+  set_time_limit(120s)
+  var rig = Rig(each(row_of(4), mixed_row()))
+  is_leftward = each(false, true)
+  if is_leftward { expect rig.open(0) == :opened }
+  rig.driver.open(if is_leftward { 4 } else { 0 })
+  rig.run(250 * each(0..9))
+  aisle = each(0..5)
+  rig.room.aisles[aisle].stuck_gap = rig.room.sense().aisles[aisle].gap
+  expect not rig.finish().is_moving() and rig.least_slack >= -17 * millimeter
 }
 
 test "a sensor that flatters a gap and a pulse that's yet to come don't add up to closing it too far" {
