@@ -64,8 +64,18 @@ data Gauge {
 }
 
 // A gap reading that has stayed the same but for noise, and how far the wheel on each side has
-// rolled meanwhile.
+// rolled meanwhile without the other keeping pace.
 data Plateau { reading: Distance, left_travel: Position = 0, right_travel: Position = 0 }
+
+// Carriages that keep pace can differ by slip, which is at most a third of a wheel's travel. That's
+// struck off as they go, so that a long roll together excuses nothing that comes after it.
+fn Plateau.roll(edit self, left_step: Travel, right_step: Travel) {
+  (left, right) = (capped(@left_travel + left_step), capped(@right_travel + right_step))
+  together = if left.sign() == right.sign() { min(left.abs(), right.abs()) } else { 0 }
+  explained = together + together / 2
+  @left_travel = left - left.clamp(-explained, explained)
+  @right_travel = right - right.clamp(-explained, explained)
+}
 
 pub type Tracker {
   pub readonly positions: List<Position>,
@@ -273,12 +283,8 @@ fn Gauge.check_frozen(
 
   tolerance = layout.tuning.tolerance * millimeter
   if edit @plateau is some(plateau) and (measured - plateau.reading).abs() <= 2 * tolerance {
-    plateau.left_travel = capped(plateau.left_travel + left)
-    plateau.right_travel = capped(plateau.right_travel + right)
-
-    // Two carriages that keep pace can differ by slip, which is at most half of a wheel's travel.
-    slip = min(plateau.left_travel.abs(), plateau.right_travel.abs())
-    unexplained = (plateau.right_travel - plateau.left_travel).abs() - slip
+    plateau.roll(left, right)
+    unexplained = (plateau.right_travel - plateau.left_travel).abs()
     if unexplained > frozen_tolerances * tolerance { @is_in_doubt = true }
   } else {
     @plateau = Plateau { reading: measured }

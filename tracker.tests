@@ -114,6 +114,16 @@ test "steady slip puts an aisle in doubt once it passes the limit" {
   expect rig.tracker.is_in_doubt(0) == (ticks > 300)
 }
 
+test "a wheel that loses a quarter of its travel keeps pace without a doubt" {
+  var layout = row_of(2)
+  layout.tuning.max_slip = 400
+  var rig = Rig(layout)
+  slipping = each(0, 1)
+  rig.room.carriages[slipping].slip = 25
+  rig.roll(if slipping == 0 { [4, 3] } else { [3, 4] }, 280)
+  expect not rig.tracker.is_in_doubt(1)
+}
+
 test "pulses that arrive late don't make a gap sensor seem frozen" {
   var rig = Rig(row_of(1))
   rig.room.carriages[0].is_wheel_silent = true
