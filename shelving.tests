@@ -359,6 +359,13 @@ test "an aisle isn't reported as open if its own sensor says that it's too narro
   expect rig.open(0) == :stopped(:fell_short(0)) and rig.width(0) < 900
 }
 
+test "an aisle isn't reported as open while a sensor says that the shelves haven't closed up" {
+  var rig = Rig(Layout { ..row_of(2), tuning: Tuning { gap_range: 100 } })
+  for edit carriage in rig.room.carriages { carriage.slip = 12 }
+  expect rig.open(0) == :stopped(:fell_short(0)) and rig.width(0) == 815
+  expect rig.open(1) == :stopped(:fell_short(1)) and not rig.has_braked
+}
+
 test "pulses that a silent wheel owes from an earlier move don't brake the next" {
   var rig = Rig(row_of(4, open_aisles: 3))
   rig.room.carriages[3].braking = 100
