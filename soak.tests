@@ -1,7 +1,7 @@
 // Runs generated installations through generated days. The rig checks the rules on every tick.
 
 import ./fixtures { mixed_row, row_of }
-import ./layout { Carriage, Layout, Limits, Tuning, millimeter }
+import ./layout { Carriage, Layout, Limits, SetupError, Tuning, millimeter }
 import ./rig { Rig }
 import ./signals { GapReading }
 import ./simulator { AisleConditions, CarriageConditions }
@@ -43,7 +43,7 @@ data Site {
 // What keeps the gap sensors from placing the carriages exactly.
 data Flaws { biases: Biases = [0], has_short_range: Bool = false }
 
-fn Site.rig(self, flaws: Flaws = Flaws {}) -> Rig {
+fn Site.rig(self, flaws: Flaws = Flaws {}, short_range: Int = 300) -> Rig {
   row = List.filled_by(@count, index => @kinds[index % @kinds.size])
   carriages = row.map(drawn => Carriage {
     width: 600,
@@ -58,7 +58,7 @@ fn Site.rig(self, flaws: Flaws = Flaws {}) -> Rig {
     pulse_length: if @has_coarse_pulses { 500_000 } else { 100_000 },
     stagger_ticks: @stagger_ticks,
     max_slip: 170 + (@count + 1) * most_bias.ceil_div(millimeter),
-    gap_range: if @open_aisles == 1 or flaws.has_short_range { 300 } else { 2_000 },
+    gap_range: if @open_aisles == 1 or flaws.has_short_range { short_range } else { 2_000 },
   }
 
   var rig = Rig(Layout.fitted(carriages, 900, @open_aisles, tuning))
@@ -129,6 +129,33 @@ test "with flawed sensors, an aisle is only short by what they can't see, and no
   set_time_limit(120s)
   var rig = site.rig(flaws)
   for request in requests { open_roughly(edit rig, request % (site.count + 1)) }
+  expect not rig.has_braked and rig.least_slack >= 0
+}
+
+test "however little the sensors can see, an aisle that's reported open is open" (
+  site: Site,
+  beyond_closed: u8,
+  requests: Requests,
+) {
+  set_time_limit(120s)
+  closed = (site.kinds.map(kind => Int(kind.min_gap)).max() else 0) + 3
+  var rig = Site { ..site, open_aisles: 1 }.rig(
+    short_range: closed + beyond_closed
+  ) catch SetupError(_) {
+    expect beyond_closed <= 2
+    return
+  }
+
+  for request in requests {
+    aisle = request % (site.count + 1)
+    if rig.open(aisle) != :opened {
+      expect rig.driver.status == :stopped(:fell_short(aisle)) and rig.width(aisle) < 903
+      break
+    }
+
+    expect rig.width(aisle) >= 900
+  }
+
   expect not rig.has_braked and rig.least_slack >= 0
 }
 
