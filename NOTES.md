@@ -18,13 +18,13 @@
 6. A tick does a small, fixed amount of work for each carriage, and never allocates.
 
 ## Other rules
-- Every aisle is planned three tolerances (3 mm by default) wider than its opening or its minimum gap, and the track has to be long enough for that.
+- Every aisle is planned three tolerances (3 mm by default) wider than its opening or its minimum gap, and the track has to be long enough for that. A gap sensor has to see more than two tolerances beyond its closed aisle.
 - If two plans move equally few carriages, the one that moves fewer to the left wins. If both sides move, they share the distance as evenly as they can.
 - The left side starts before the right, and the outermost carriage first on each.
 - A protected aisle may be opened wider unless its gap sensor is in doubt, but it's never carried along between two moving carriages.
 - A move stops gently if an aisle beside one of its carriages becomes protected, unless that's a lock on the aisle being opened. It also stops whenever that aisle's beam is newly broken, even if it was already occupied. If a carriage was moving toward that aisle, every carriage is braked.
 - A move never resumes by itself, and requests aren't queued. One is refused until the last has ended, which is when nothing has rolled for a quarter of a second.
-- A move falls short if its aisle then seems narrower than the opening, as when a carriage that had arrived turns out to be off its place. It isn't tried again until it's asked for.
+- A move falls short if its aisle then seems narrower than the opening, as when a carriage that had arrived turns out to be off its place. It also does if the aisle that gave up the room still reads `far` when it should be in range. It isn't tried again until it's asked for.
 - One missing reading makes a sensor silent. A host that wants to ride out a dropped reading has to do so itself.
 - A new driver takes every aisle of 150 mm or more as occupied. It rejects starting positions that are inside a minimum gap.
 - A quarter of each limit is kept for correcting slip, so a carriage cruises at three quarters of its speed limit.

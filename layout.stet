@@ -217,7 +217,8 @@ pub fn Layout.validate(self, positions: [Int]) fails SetupError {
   }
 
   for aisle in 0..@aisle_count() {
-    if @tuning.gap_range <= @min_gap(aisle) + @margin() { fail :gap_range_too_short(aisle) }
+    widest_closed = @min_gap(aisle) + @margin() + 2 * @tuning.tolerance
+    if @tuning.gap_range <= widest_closed { fail :gap_range_too_short(aisle) }
     if @slack(positions, aisle) < 0 { fail :under_min_gap(aisle) }
   }
 }

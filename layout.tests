@@ -37,6 +37,13 @@ test "a layout that couldn't work is rejected" {
   ) fails :pulses_too_coarse
 }
 
+test "a gap sensor has to see across a closed aisle whose carriages are each a tolerance out" {
+  var layout = Layout { ..two_carriages(), tuning: Tuning { gap_range: 55 } }
+  expect layout.validate(layout.closed_up()) fails :gap_range_too_short(1)
+  layout.tuning.gap_range = 56
+  expect layout.validate(layout.closed_up()) succeeds
+}
+
 test "carriages may start at their minimum gaps, and no closer" {
   layout = two_carriages()
   expect layout.validate([20 * millimeter, 670 * millimeter]) succeeds

@@ -436,7 +436,7 @@ fn Driver.settle(edit self) {
     return
   }
 
-  is_open = @tracker.gap(@layout(), @target) >= @layout().opening * millimeter
+  is_open = @tracker.is_open(@layout(), @target)
   @end_trips(match @status {
     :slowing(cause) | :braking(cause) => :stopped(cause)
     else => if is_open { :opened } else { :stopped(:fell_short(@target)) }

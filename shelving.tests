@@ -418,7 +418,7 @@ test "two carriages that keep pace out of sight of the walls don't drift" {
 }
 
 test "a counter that runs on for an hour doesn't overflow anything" {
-  tuning = Tuning { pulse_length: 1_000 * millimeter, tolerance: 2_000, gap_range: 9_000 }
+  tuning = Tuning { pulse_length: 1_000 * millimeter, tolerance: 2_000, gap_range: 11_000 }
   layout = Layout.fitted([Carriage { width: 600, limits: fossils }], 900, tuning: tuning)
   var driver = Driver(layout, layout.closed_up())
   var readings = Readings {

@@ -59,6 +59,9 @@ data Gauge {
   // How many of its carriages were adrift as this move began, if it wasn't measured then. Each may
   // carry slip from earlier moves that nothing has seen yet.
   adrift_sides: Sides = 0,
+
+  // Whether it reads `far`, though the positions put it well within its range.
+  is_wider_than_tracked: Bool = false,
   is_in_doubt: Bool = false,
   plateau: Plateau? = none,
 }
@@ -110,6 +113,19 @@ pub fn Tracker.gap(self, layout: Layout, aisle: Int) -> Int {
 
   if aisle == @free_aisle and @free_gap is some(measured) { return measured }
   layout.gap(@positions, aisle)
+}
+
+// Whether an aisle is as wide as the opening, with no sensor saying otherwise.
+pub fn Tracker.is_open(self, layout: Layout, aisle: Int) -> Bool {
+  require 0 <= aisle <= @positions.size and layout.carriages.size == @positions.size
+
+  if @gap(layout, aisle) < layout.opening * millimeter { return false }
+  if @is_measured(aisle) { return true }
+
+  // If the next unmeasured aisle is wider than it's tracked, that's at this one's expense.
+  left = @gauges[..aisle].last_where(gauge => gauge.nudge is none)
+  right = @gauges[aisle + 1..].first_where(gauge => gauge.nudge is none)
+  not (left?.is_wider_than_tracked else false) and not (right?.is_wider_than_tracked else false)
 }
 
 // An aisle that's too wide to measure could be narrower than it seems by slip, but no narrower than
@@ -298,12 +314,17 @@ fn Gauge.compare(edit self, layout: Layout, reading: GapReading, tracked: Int, w
   by_wheels = capped(if @width_by_wheels is some(width) { width + widening } else { tracked })
   @width_by_wheels = by_wheels
   was_measured = @nudge.take() is not none
+  @is_wider_than_tracked = false
   if @is_in_doubt { return }
 
   max_slip = @max_slip(layout)
+  range = layout.tuning.gap_range * millimeter
   match reading {
     :silent => {}
-    :far => @is_in_doubt = layout.tuning.gap_range * millimeter - by_wheels > max_slip
+    :far if range - by_wheels > max_slip => @is_in_doubt = true
+
+    // This corrects nothing, since a blinded sensor would then draw a carriage into its neighbor.
+    :far => @is_wider_than_tracked = range - tracked > layout.tuning.tolerance * millimeter
     :near(measured) if (measured - by_wheels).abs() > max_slip => @is_in_doubt = true
     :near(measured) if was_measured => @nudge = (measured - tracked) / smoothing
 
