@@ -366,6 +366,15 @@ test "an aisle isn't reported as open while a sensor says that the shelves haven
   expect rig.open(1) == :stopped(:fell_short(1)) and not rig.has_braked
 }
 
+test "an aisle that reads far isn't braked for as too close" {
+  limits = Limits { speed: 65, acceleration: 23, jerk: 36 }
+  carriages = List.filled(3, Carriage { width: 600, limits, min_gap: 10 })
+  tuning = Tuning { gap_range: 80, stagger_ticks: 0, max_slip: 170 }
+  var rig = Rig(Layout.fitted(carriages, 900, tuning: tuning))
+  for edit carriage in rig.room.carriages { carriage.slip = 10 }
+  expect not rig.open(0).is_moving() and not rig.has_braked
+}
+
 test "pulses that a silent wheel owes from an earlier move don't brake the next" {
   var rig = Rig(row_of(4, open_aisles: 3))
   rig.room.carriages[3].braking = 100
