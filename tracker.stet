@@ -136,8 +136,9 @@ fn Tracker.sure_gap(self, layout: Layout, aisle: Int) -> Width {
 
   gap = @gap(layout, aisle)
   if @is_measured(aisle) { return gap }
-  beyond_range = gap - layout.tuning.gap_range * millimeter
-  gap - beyond_range.clamp(0, @gauges[aisle].max_slip(layout))
+  range = layout.tuning.gap_range * millimeter
+  if @gauges[aisle].is_wider_than_tracked { return range }
+  gap - (gap - range).clamp(0, @gauges[aisle].max_slip(layout))
 }
 
 fn Tracker.is_measured(self, aisle: Int) -> Bool {
