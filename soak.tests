@@ -116,8 +116,10 @@ fn open_roughly(edit rig: Rig, aisle: Int) {
       else => expect rig.driver.status == :stopped(:fell_short(aisle))
         and rig.room.gap(aisle) < 900 * millimeter + error
     }
-  } else {
-    expect rig.driver.status == :opened
+  } else if rig.driver.status != :opened {
+    // Slip shows if it leaves an aisle out of range that should have come into it.
+    expect rig.driver.status == :stopped(:fell_short(aisle)) and unseen.size > 1
+    expect rig.width(aisle) < 903
   }
 }
 
@@ -130,6 +132,22 @@ test "with flawed sensors, an aisle is only short by what they can't see, and no
   var rig = site.rig(flaws)
   for request in requests { open_roughly(edit rig, request % (site.count + 1)) }
   expect not rig.has_braked and rig.least_slack >= 0
+}
+
+test "with two aisles open, a move falls short if slip keeps the other from coming into range" {
+  slow = Drawn { speed: 50, acceleration: 10, jerk: 4, min_gap: 10, slip: 0, lag_ticks: 0 }
+  site = Site {
+    kinds: [slow, slow, Drawn { ..slow, min_gap: 34 }, Drawn { ..slow, min_gap: 73, slip: 11 }],
+    count: 4,
+    noise: 0,
+    has_coarse_pulses: false,
+    stagger_ticks: 0,
+    open_aisles: 2,
+  }
+
+  var rig = site.rig(Flaws { has_short_range: true })
+  for aisle in [3, 2, 3] { open_roughly(edit rig, aisle) }
+  expect rig.driver.status == :stopped(:fell_short(3)) and rig.width(3) < 900
 }
 
 test "however little the sensors can see, an aisle that's reported open is open" (
@@ -153,10 +171,10 @@ test "however little the sensors can see, an aisle that's reported open is open"
       break
     }
 
-    // Unequal minimum gaps can leave a second aisle out of range, where no sensor can see slip.
-    planned =
-      List.filled_by(site.count + 1, other => rig.gap(rig.driver.commands().positions, other))
-    if planned.count(gap => gap >= (rig.layout.tuning.gap_range - 2) * millimeter) > 1 { break }
+    // If a second aisle is thought to be out of range, or at its edge, then `far` shows no slip.
+    edge = (rig.layout.tuning.gap_range - 1) * millimeter
+    gaps = List.filled_by(site.count + 1, other => rig.gap(rig.driver.tracked_positions(), other))
+    if gaps.count(gap => gap >= edge) > 1 { break }
     expect rig.width(aisle) >= 900
   }
 
