@@ -417,6 +417,20 @@ test "a carriage whose slip went unseen in several moves still stops gently at t
   expect rig.open(1) == :opened and rig.width(0) == 203 and not rig.has_braked
 }
 
+test "a blinded gap sensor doesn't let a carriage that had stopped midway hit the wall" {
+  var rig = Rig(row_of(1))
+  rig.room.carriages[0].slip = 12
+  rig.driver.open(0)
+  rig.run(600)
+  rig.driver.stop()
+  expect rig.finish() == :stopped(:requested)
+
+  rig.room.carriages[0].slip = 0
+  rig.room.aisles[0].stuck_gap = :far
+  status = rig.open(1)
+  expect rig.least_slack >= 0 and status == :stopped(:protected(:gap_in_doubt(0)))
+}
+
 test "two carriages that keep pace out of sight of the walls don't drift" {
   limits = Limits { speed: 50, acceleration: 20, jerk: 10 }
   carriages = List.filled(2, Carriage { width: 600, limits, min_gap: 10 })
