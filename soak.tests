@@ -296,6 +296,24 @@ test "whichever gap sensor freezes, and whenever, no gap loses over ten toleranc
   expect not rig.finish().is_moving() and rig.least_slack >= -17 * millimeter
 }
 
+test "wherever a move was stopped, a sensor that's stuck at far is caught before its aisle closes" {
+  set_time_limit(120s)
+  var rig = Rig(row_of(2))
+  (from, to) = each((2, 0), (0, 2), (1, 0), (2, 1))
+  expect rig.open(from) == :opened
+  for edit carriage in rig.room.carriages { carriage.slip = 12 }
+  rig.driver.open(to)
+  rig.run(100 * each(4..9))
+  rig.driver.stop()
+  expect rig.finish() == :stopped(:requested)
+
+  for edit carriage in rig.room.carriages { carriage.slip = 0 }
+  (blinded, wanted) = each((to, from), (from, to))
+  rig.driver.open(wanted)
+  rig.room.aisles[blinded].stuck_gap = :far
+  expect rig.finish() == :stopped(:protected(:gap_in_doubt(blinded))) and rig.least_slack >= 0
+}
+
 test "a sensor that flatters a gap and a pulse that's yet to come don't add up to closing it too far" {
   slow = Drawn { speed: 50, acceleration: 10, jerk: 5, min_gap: 10, slip: 0, lag_ticks: 2 }
   site = Site {
