@@ -20,6 +20,9 @@ type Travel = Int where -32_768_000_000_000 <= it <= 32_768_000_000_000
 // its wheel has long been found to stray.
 fn capped(total: Int) -> Position { total.clamp(-2 * longest_track, 2 * longest_track) }
 
+// The rolling each way that a carriage's position rests on, since it was last measured from a wall.
+data Unseen { left: Position = 0, right: Position = 0 }
+
 data Wheel {
   count: u16? = none,
 
@@ -35,6 +38,7 @@ data Wheel {
 
   // Whether no run of measured aisles joins its carriage to a wall.
   is_adrift: Bool = false,
+  unseen: Unseen = Unseen {},
 
   // Whether its group was last held to it.
   is_anchor: Bool = false,
@@ -59,6 +63,9 @@ data Gauge {
   // How many of its carriages were adrift as this move began, if it wasn't measured then. Each may
   // carry slip from earlier moves that nothing has seen yet.
   adrift_sides: Sides = 0,
+
+  // How far they had rolled into it unseen. Only that can leave it wider than it seems.
+  unseen_closing: Width = 0,
 
   // Whether it reads `far`, though the positions put it well within its range.
   is_wider_than_tracked: Bool = false,
@@ -181,7 +188,9 @@ pub fn Tracker.trust(edit self, aisle: Int) {
   require 0 <= aisle <= @positions.size
 
   edit gauge = @gauges[aisle]
-  if gauge.is_in_doubt { gauge = Gauge { adrift_sides: gauge.adrift_sides } }
+  if gauge.is_in_doubt {
+    gauge = Gauge { adrift_sides: gauge.adrift_sides, unseen_closing: gauge.unseen_closing }
+  }
 }
 
 pub fn Tracker.begin_move(edit self) {
@@ -192,11 +201,13 @@ pub fn Tracker.begin_move(edit self) {
     beside = @wheels[max(aisle - 1, 0)..min(aisle + 1, @wheels.size)]
     edit gauge = @gauges[aisle]
     gauge.adrift_sides = if is_measured { 0 } else { beside.count(wheel => wheel.is_adrift) }
+    gauge.unseen_closing =
+      (@wheels.get(aisle - 1)?.unseen.right else 0) + (@wheels.get(aisle)?.unseen.left else 0)
     gauge.width_by_wheels = none
   }
 
   for edit wheel in @wheels {
-    wheel = Wheel { count: wheel.count, owes_pulses: wheel.travel is none }
+    wheel = Wheel { count: wheel.count, owes_pulses: wheel.travel is none, unseen: wheel.unseen }
   }
 }
 
@@ -243,6 +254,8 @@ fn Tracker.count_pulses(edit self, pulse_length: PulseLength, counts: [u16?]) {
     if not wheel.owes_pulses { wheel.rolled = capped(wheel.rolled + travel) }
     wheel.owes_pulses = false
     wheel.unchecked = capped(wheel.unchecked + travel.abs())
+    wheel.unseen.left = capped(wheel.unseen.left + max(-travel, 0))
+    wheel.unseen.right = capped(wheel.unseen.right + max(travel, 0))
     @positions[carriage] = capped(@positions[carriage] + travel)
 
     if (wheel.rolled - wheel.last_seen_rolling).abs() > pulse_length {
@@ -319,10 +332,11 @@ fn Gauge.compare(edit self, layout: Layout, reading: GapReading, tracked: Int, w
   if @is_in_doubt { return }
 
   max_slip = @max_slip(layout)
+  most_wider = min(max_slip, layout.tuning.max_slip * millimeter + @unseen_closing / 3)
   range = layout.tuning.gap_range * millimeter
   match reading {
     :silent => {}
-    :far if range - by_wheels > max_slip => @is_in_doubt = true
+    :far if range - by_wheels > most_wider => @is_in_doubt = true
 
     // This corrects nothing, since a blinded sensor would then draw a carriage into its neighbor.
     :far => @is_wider_than_tracked = range - tracked > layout.tuning.tolerance * millimeter
@@ -362,6 +376,9 @@ fn Tracker.correct_group(edit self, first: Int, end: Int, pulse_length: PulseLen
   }
 
   @wheels[anchor].is_anchor = not sees_wall
+  unseen = if sees_wall { Unseen {} } else { @wheels[anchor].unseen }
+  for carriage in first..end { @wheels[carriage].unseen = unseen }
+
   if @gauges[first].nudge is not none { return }
   excess = if @gauges[end].nudge is some(nudge) { shift + nudge } else { anchor_shift }
   for carriage in first..end { @positions[carriage] = capped(@positions[carriage] - excess) }
