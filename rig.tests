@@ -149,7 +149,7 @@ fn Rig.check_aisles(edit self, readings: Readings, before: Commands, after: Comm
 fn Rig.slide(self, carriage: Int, direction: Int) -> Int {
   conditions = @room.carriages[carriage]
   speed = @histories[carriage].real_speed * direction
-  if speed <= 0 { return 0 }
+  if speed <= 0 or conditions.slip == 100 { return 0 }
   loss_per_tick = conditions.braking * (100 - conditions.slip)
   max(speed * speed / (2 * loss_per_tick), speed * conditions.lag_ticks)
 }

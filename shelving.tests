@@ -214,6 +214,20 @@ test "a wheel that spins against an obstruction stops the move until someone has
   expect rig.open(0) == :opened and rig.width(0) == 903
 }
 
+test "a carriage that spun out of the sensors' sight works again from measured positions" {
+  var rig = Rig(row_of(1))
+  rig.driver.open(0)
+  rig.run(each(450, 700))
+  rig.room.carriages[0].slip = 100
+  expect rig.finish() == :stopped(:protected(:gap_in_doubt(1)))
+  rig.confirm_clear(1)
+  rig.run(1)
+  expect rig.driver.open(each(0, 1)) fails :protected(:gap_in_doubt(1))
+
+  rig = Rig.at(rig.layout, rig.room.positions)
+  expect rig.open(0) == :opened and rig.width(0) == 903
+}
+
 test "a trolley that a gap sensor sees keeps its aisle from closing" {
   var rig = Rig(row_of(2))
   rig.room.aisles[2].stuck_gap = :near(200 * millimeter)
