@@ -281,6 +281,13 @@ test "a lagging motor isn't trimmed past its minimum gap" {
   expect rig.open(0) == :opened and rig.least_slack >= 0
 }
 
+test "a quick motor that lags no more than the tuning allows isn't braked" {
+  limits = Limits { speed: 600, acceleration: 400, jerk: 2_000 }
+  var rig = Rig(Layout.fitted([Carriage { width: 600, limits }], 900))
+  rig.room.carriages[0].lag_ticks = 5
+  expect rig.open(0) == :opened and not rig.has_braked
+}
+
 test "a carriage that's nearer a wall than its wheel says still stops gently" {
   limits = Limits { speed: 200, acceleration: 20, jerk: 7 }
   var rig = Rig(Layout.fitted([Carriage { width: 600, limits, min_gap: 200 }], 1_500))
