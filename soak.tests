@@ -89,6 +89,39 @@ test "with slip, lag and noise, every request opens its aisle and nothing is bra
   expect not rig.has_braked and rig.least_slack >= 0
 }
 
+type LongLag = u8 where it <= 25
+type Boost = Int where 1 <= it <= 8
+
+// The site with its limits multiplied by `boost`. Its motors lag by up to what the tuning allows.
+fn Site.rig_with_lag(self, most_lag: LongLag, boost: Boost) -> Rig {
+  plain = @rig()
+  var layout = copy plain.layout
+  layout.tuning.motor_lag_ticks = most_lag
+  for edit carriage in layout.carriages {
+    carriage.limits.speed *= boost
+    carriage.limits.acceleration *= boost
+    carriage.limits.jerk *= boost
+  }
+
+  var rig = Rig(layout)
+  rig.room.aisles = plain.room.aisles
+  rig.room.carriages = plain.room.carriages
+  for edit motor in rig.room.carriages { motor.lag_ticks = most_lag * (3 - motor.lag_ticks) / 3 }
+  rig
+}
+
+test "motors of any speed work if they lag no more than the tuning says" (
+  site: Site,
+  most_lag: LongLag,
+  boost: Boost,
+  requests: Requests,
+) {
+  set_time_limit(120s)
+  var rig = site.rig_with_lag(most_lag, boost)
+  for request in requests { expect not rig.open(request % (site.count + 1)).is_moving() }
+  expect not rig.has_braked
+}
+
 // Opens an aisle that the sensors may not place exactly. A carriage that had arrived can turn out
 // to be short, but then the driver says so, and a second request finishes the job.
 fn open_roughly(edit rig: Rig, aisle: Int) {
