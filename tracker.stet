@@ -33,6 +33,9 @@ data Wheel {
   rolled: Position = 0,
   driven: Position = 0,
 
+  // The most that its motor's lag could have left it behind in this move.
+  most_lag: Position = 0,
+
   // How far it has rolled in this move, either way, since it was last measured from a wall.
   unchecked: Position = 0,
 
@@ -160,14 +163,17 @@ fn Gauge.max_slip(self, layout: Layout) -> Int {
 }
 
 pub spec fn Tracker.has_strayed(self, carriage: Int, limit: Int) -> Bool {
-  @wheels.get(carriage) is some(wheel) and not -limit <= wheel.driven - wheel.rolled <= limit
+  @wheels.get(carriage) is some(wheel)
+    and not -limit <= wheel.driven - wheel.rolled <= limit
+    and not -wheel.most_lag <= wheel.driven - wheel.rolled <= wheel.most_lag
 }
 
-// Finds a carriage whose wheel has strayed from its commands by more than `limit` in this move.
+// Finds a carriage whose wheel has strayed from its commands by more than `limit` in this move,
+// and by more than lag explains.
 pub fn Tracker.find_straying_wheel(self, limit: Int) -> Int? {
   claim if result is some(carriage) { @has_strayed(carriage, limit) }
 
-  @wheels.find_where(wheel => (wheel.driven - wheel.rolled).abs() > limit)
+  @wheels.find_where(wheel => (wheel.driven - wheel.rolled).abs() > max(limit, wheel.most_lag))
 }
 
 // Whether an aisle's gap sensor has disagreed with the wheels by more than slip can explain. Either
@@ -220,7 +226,10 @@ pub fn Tracker.update(edit self, layout: Layout, steps: [Int], readings: Reading
   claim @keeps_doubts(old self)
 
   for carriage, step in steps {
-    @wheels[carriage].driven = capped(@wheels[carriage].driven + step)
+    edit wheel = @wheels[carriage]
+    wheel.driven = capped(wheel.driven + step)
+    lag = step.abs() * layout.tuning.motor_lag_ticks + layout.tuning.tolerance * millimeter
+    wheel.most_lag = max(wheel.most_lag, capped(lag))
   }
 
   @count_pulses(layout.tuning.pulse_length, readings.wheels)
