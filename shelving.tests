@@ -288,6 +288,14 @@ test "a quick motor that lags no more than the tuning allows isn't braked" {
   expect rig.open(0) == :opened and not rig.has_braked
 }
 
+test "a lagging motor that ramps down quickly doesn't run on past its minimum gap" {
+  limits = Limits { speed: 200, acceleration: 2_000, jerk: 50_000 }
+  carriages = List.filled(3, Carriage { width: 600, limits })
+  var rig = Rig(Layout.fitted(carriages, 900, tuning: Tuning { motor_lag_ticks: 10 }))
+  for edit carriage in rig.room.carriages { carriage.lag_ticks = 10 }
+  expect rig.open(0) == :opened and rig.least_slack >= 0
+}
+
 test "a carriage that's nearer a wall than its wheel says still stops gently" {
   limits = Limits { speed: 200, acceleration: 20, jerk: 7 }
   var rig = Rig(Layout.fitted([Carriage { width: 600, limits, min_gap: 200 }], 1_500))

@@ -119,7 +119,7 @@ test "motors of any speed work if they lag no more than the tuning says" (
   set_time_limit(120s)
   var rig = site.rig_with_lag(most_lag, boost)
   for request in requests { expect not rig.open(request % (site.count + 1)).is_moving() }
-  expect not rig.has_braked
+  expect not rig.has_braked and rig.least_slack >= 0
 }
 
 // Opens an aisle that the sensors may not place exactly. A carriage that had arrived can turn out
