@@ -158,23 +158,22 @@ fn steer(
       and (if is_protected[i + 1] and motors[i].heads_right() { was.heads_right() })
   }
 
+  lag_ticks = layout.tuning.motor_lag_ticks
   for index, wish in wishes {
     invariant every i in index..motors.size { identical(motors[i], (old motors)[i]) }
 
+    motors[index].catch_up(lag_ticks)
     if wish == Wish {} and motors[index].is_at_rest() { continue }
 
-    // A neighbor that's leaving could be stopped where it is, so only one that's coming counts.
+    owed = motors[index].owed(lag_ticks)
     var room = Room {
-      left: room_in(layout, sure_gaps, index),
-      right: room_in(layout, sure_gaps, index + 1),
+      left: room_in(layout, sure_gaps, index) - owed.left,
+      right: room_in(layout, sure_gaps, index + 1) - owed.right,
     }
 
-    if index > 0 { room.left -= motors[index - 1].reach().right }
-    if index + 1 < motors.size { room.right -= motors[index + 1].reach().left }
-
-    // A lagging motor has yet to deliver the last few steps that it was sent.
-    owed = motors[index].speed() * layout.tuning.motor_lag_ticks
-    if owed < 0 { room.left += owed } else { room.right -= owed }
+    // A neighbor that's leaving could be stopped where it is, so only one that's coming counts.
+    if index > 0 { room.left -= motors[index - 1].reach(lag_ticks).right }
+    if index + 1 < motors.size { room.right -= motors[index + 1].reach(lag_ticks).left }
 
     least = layout.tuning.least_distance()
     if is_protected[index] or room.left < least { room.left = 0 }

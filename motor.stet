@@ -12,7 +12,14 @@ pub const speed_scale = millimeter / ticks_per_second
 pub const acceleration_scale = speed_scale / ticks_per_second
 pub const jerk_scale = acceleration_scale / ticks_per_second
 
-pub type Motor { pub readonly limits: Limits, pub readonly travel: Ramp, pub readonly trim: Ramp }
+pub type Motor {
+  pub readonly limits: Limits,
+  pub readonly travel: Ramp,
+  pub readonly trim: Ramp,
+
+  // The speed of a motor that eases toward its commands as slowly as the tuning allows.
+  lagging_speed: i32 = 0,
+}
   claim @travel.max_speed + @trim.max_speed <= @limits.speed * speed_scale
   claim @travel.max_acceleration + @trim.max_acceleration
     <= @limits.acceleration * acceleration_scale
@@ -59,10 +66,25 @@ fn Room.without(self, ramp: Ramp) -> Room {
 }
 
 // The room that this motor needs for a gentle stop.
-pub fn Motor.reach(self) -> Room {
+pub fn Motor.reach(self, lag_ticks: u8) -> Room {
+  owed = @owed(lag_ticks)
   Room {
-    left: max(-@travel.reach, 0) + max(-@trim.reach, 0),
-    right: max(@travel.reach, 0) + max(@trim.reach, 0),
+    left: max(-@travel.reach, 0) + max(-@trim.reach, 0) + owed.left,
+    right: max(@travel.reach, 0) + max(@trim.reach, 0) + owed.right,
+  }
+}
+
+// Lets the last tick's command take effect.
+pub fn Motor.catch_up(edit self, lag_ticks: u8) {
+  @lagging_speed = i32(@speed() + (@lagging_speed - @speed()) * lag_ticks / (Int(lag_ticks) + 1))
+}
+
+// The room for the steps that it has been sent and has yet to deliver, whether it eases toward them
+// or delays them.
+pub fn Motor.owed(self, lag_ticks: u8) -> Room {
+  Room {
+    left: max(-min(@speed(), @lagging_speed), 0) * lag_ticks,
+    right: max(max(@speed(), @lagging_speed), 0) * lag_ticks,
   }
 }
 

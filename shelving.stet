@@ -406,8 +406,11 @@ fn Driver.drive(edit self) {
     invariant @status.is_moving() or @trips.all(trip => not trip.is_active)
     invariant @status.is_moving() or every i in 0..index { @wishes[i] == Wish {} }
 
+    // What a lagging motor has yet to deliver isn't slip, and trimming for it would overshoot.
+    owed = motor.owed(@fleet.layout.tuning.motor_lag_ticks).limit(@tracker.shortfall(index))
+    expected = @tracker.positions[index] + owed
     commanded = @fleet.commands.positions[index]
-    @wishes[index] = @trips[index].next_wish(motor, commanded, @tracker.positions[index], tolerance)
+    @wishes[index] = @trips[index].next_wish(motor, commanded, expected, tolerance)
   }
 
   aisle = @fleet.advance(@wishes, @tracker.sure_gaps, @is_protected) else return

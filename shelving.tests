@@ -296,6 +296,21 @@ test "a lagging motor that ramps down quickly doesn't run on past its minimum ga
   expect rig.open(0) == :opened and rig.least_slack >= 0
 }
 
+test "a motor's lag isn't trimmed for as slip, so its carriage doesn't overshoot and come back" {
+  limits = Limits { speed: 1_379, acceleration: 2_779, jerk: 13_874 }
+  tuning = Tuning { motor_lag_ticks: 12, gap_range: 2_000, max_slip: 170 }
+  var rig = Rig(Layout.fitted([Carriage { width: 600, limits }], 900, 2, tuning))
+  rig.room.carriages[0].lag_ticks = 12
+  rig.room.carriages[0].slip = each(0, 15)
+  rig.driver.open(0)
+  while rig.driver.status.is_moving() {
+    rig.run(1)
+    expect rig.width(0) <= 904
+  }
+
+  expect rig.driver.status == :opened
+}
+
 test "a carriage that's nearer a wall than its wheel says still stops gently" {
   limits = Limits { speed: 200, acceleration: 20, jerk: 7 }
   var rig = Rig(Layout.fitted([Carriage { width: 600, limits, min_gap: 200 }], 1_500))
@@ -360,7 +375,7 @@ test "an aisle that ends up too narrow isn't reported as open" {
   while rig.driver.commands().steps[0] != 0 { rig.run(1) }
 
   // The carriage is shoved back just after it arrives.
-  rig.run(5)
+  rig.run(10)
   rig.room.obey(Commands { positions: [], steps: [-5 * millimeter], is_braking: false })
   expect rig.finish() == :stopped(:fell_short(0))
   expect rig.open(0) == :opened and rig.width(0) == 903

@@ -118,7 +118,11 @@ test "motors of any speed work if they lag no more than the tuning says" (
 ) {
   set_time_limit(120s)
   var rig = site.rig_with_lag(most_lag, boost)
-  for request in requests { expect not rig.open(request % (site.count + 1)).is_moving() }
+  for request in requests {
+    aisle = request % (site.count + 1)
+    expect rig.open(aisle) == :opened and rig.width(aisle) >= 900
+  }
+
   expect not rig.has_braked and rig.least_slack >= 0
 }
 

@@ -162,6 +162,13 @@ fn Gauge.max_slip(self, layout: Layout) -> Int {
   (1 + @adrift_sides) * layout.tuning.max_slip * millimeter
 }
 
+// How much further a wheel was told to roll in this move than it has.
+pub fn Tracker.shortfall(self, carriage: Int) -> Int {
+  require 0 <= carriage < @positions.size
+
+  @wheels[carriage].driven - @wheels[carriage].rolled
+}
+
 pub spec fn Tracker.has_strayed(self, carriage: Int, limit: Int) -> Bool {
   @wheels.get(carriage) is some(wheel)
     and not -limit <= wheel.driven - wheel.rolled <= limit

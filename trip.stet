@@ -1,7 +1,7 @@
 // Turns a request into a trip for each carriage, with a goal and a time to start.
 
 import ./fleet { Wish }
-import ./layout { Layout, Position, longest_track, millimeter }
+import ./layout { Layout, Position, Width, longest_track, millimeter }
 import ./motor { Motor }
 import ./planner
 
@@ -113,7 +113,7 @@ pub fn Trip.next_wish(
   edit self,
   motor: Motor,
   commanded: Position,
-  tracked: Position,
+  tracked: Width,
   tolerance: Int,
 ) -> Wish {
   if not @is_active { return Wish {} }
