@@ -108,6 +108,18 @@ test "someone who walks into a closing aisle stops it within the braking distanc
   expect rig.open(3) == :opened and rig.width(3) == 903
 }
 
+test "someone who is caught has their aisle opened from the other side, if a carriage slid in" {
+  var rig = Rig.at(row_of(2, open_aisles: 3), [23 * millimeter, 1_526 * millimeter])
+  rig.driver.open(0)
+  rig.set_lock(0, each(true, false))
+  rig.run(600)
+  rig.walk_into(1)
+  expect rig.finish() == :stopped(:protected(:occupied(1)))
+
+  slid_to = rig.room.positions[0]
+  expect rig.open(1) == :opened and rig.width(1) >= 900 and rig.room.positions[0] == slid_to
+}
+
 test "locking a closing aisle brakes, and the move can be finished once it's unlocked" {
   var rig = Rig(mixed_row())
   rig.driver.open(0)
