@@ -12,17 +12,23 @@ fn can_open(rig: Rig, widths: [Int], target: Int, movers: Int) -> Bool {
     if is_locked and aisle != target and is_disturbed { return false }
   }
 
-  // The target can have whatever is spare between the nearest carriages that stand still.
-  var first = target, last = target, width = widths[target]
-  while moves(movers, first - 1) { first -= 1 }
-  while moves(movers, last) { last += 1 }
-  for aisle in first..=last {
-    if aisle != target {
-      width += widths[aisle] - (rig.min_gap(aisle) / millimeter + 3)
-    }
+  left = room_from(rig, widths, movers, target - 1, -1) else return false
+  right = room_from(rig, widths, movers, target, 1) else return false
+  widths[target] + left + right >= 903
+}
+
+// How far outward of its place a carriage can end up, or none if a mover can't even get back to it.
+fn room_from(rig: Rig, widths: [Int], movers: Int, carriage: Int, outward: Int) -> Int? {
+  place = rig.driver.commands().positions.get(carriage) else return 0
+  if not moves(movers, carriage) {
+    inward = (place - rig.driver.tracked_positions()[carriage]) * outward
+    return min(1 - inward.ceil_div(millimeter), 0)
   }
 
-  width >= 903
+  behind = if outward < 0 { carriage } else { carriage + 1 }
+  spare = widths[behind] - (rig.min_gap(behind) / millimeter + 3)
+  beyond = try room_from(rig, widths, movers, carriage + outward, outward)
+  if beyond + max(spare, 0) < 0 { none } else { max(beyond + spare, 0) }
 }
 
 fn moves(movers: Int, carriage: Int) -> Bool { carriage >= 0 and ((movers >> carriage) & 1) == 1 }
@@ -97,6 +103,17 @@ test "the fewest wheels turn, wherever the spare room and a lock are in a row of
   check_request(edit rig, each(0..4))
 }
 
+test "the fewest wheels turn after an emergency stop, whichever carriages slid" {
+  var rig = row_with([0, 880, 0, 1_320], slip: 0)
+  rig.driver.open(each(0, 2))
+  rig.run(400)
+  rig.emergency_stop()
+  expect rig.finish() == :stopped(:requested)
+  locked = each(0..=4)
+  if locked < 4 { rig.set_lock(locked, true) }
+  check_request(edit rig, each(0..4))
+}
+
 test "one millimeter decides whether a second carriage is needed" {
   (nearest, fewest) = each((880, 1), (879, 2))
   var rig = row_with([0, nearest, 1], slip: 0)
@@ -105,10 +122,10 @@ test "one millimeter decides whether a second carriage is needed" {
 }
 
 type Count = Int where 1 <= it <= 8
-type Step = request | interrupt | lock | unlock
+type Step = request | interrupt | brake | lock | unlock
 type Steps = List<(Step, u8, u8)> where it.size <= 8
 
-test "the fewest wheels turn after any requests, gentle stops and locks" (
+test "the fewest wheels turn after any requests, stops and locks" (
   count: Count,
   extra_room: u8,
   steps: Steps,
@@ -120,10 +137,10 @@ test "the fewest wheels turn after any requests, gentle stops and locks" (
     match step {
       :request => {}
       :lock | :unlock => rig.set_lock(pause % (count + 1), step == :lock)
-      :interrupt => {
+      :interrupt | :brake => {
         rig.driver.open(pause % (count + 1)) catch :protected(_) {}
         rig.run(4 * Int(pause))
-        rig.driver.stop()
+        if step == :brake { rig.emergency_stop() } else { rig.driver.stop() }
         _ = rig.finish()
       }
     }
