@@ -6,14 +6,14 @@ fn row(spares: [Int], protected: [Int] = []) -> List<Aisle> {
 }
 
 test "only the carriages between an aisle and the spare room move" {
-  expect widen(row([0, 0, 0, 900, 0]), 1, 900) == :shifts([0, 900, 900, 0])
-  expect widen(row([0, 0, 0, 900, 0]), 4, 900) == :shifts([0, 0, 0, -900])
-  expect widen(row([0, 0, 0, 900, 0]), 3, 0) == :shifts([0, 0, 0, 0])
+  expect widen(row([0, 0, 0, 900, 0]), 1, 900) == :shifts([none, 900, 900, none])
+  expect widen(row([0, 0, 0, 900, 0]), 4, 900) == :shifts([none, none, none, -900])
+  expect widen(row([0, 0, 0, 900, 0]), 3, 0) == :shifts([none, none, none, none])
 }
 
 test "the nearer spare room is used, unless it's protected" {
-  expect widen(row([900, 0, 0, 0, 900]), 1, 900) == :shifts([-900, 0, 0, 0])
-  expect widen(row([900, 0, 0, 0, 900], [0]), 1, 900) == :shifts([0, 900, 900, 900])
+  expect widen(row([900, 0, 0, 0, 900]), 1, 900) == :shifts([-900, none, none, none])
+  expect widen(row([900, 0, 0, 0, 900], [0]), 1, 900) == :shifts([none, 900, 900, 900])
 }
 
 test "both sides share a push that neither could take" {
@@ -22,11 +22,21 @@ test "both sides share a push that neither could take" {
 }
 
 test "a tie goes to the right" {
-  expect widen(row([900, 0, 900]), 1, 900) == :shifts([0, 900])
+  expect widen(row([900, 0, 900]), 1, 900) == :shifts([none, 900])
 }
 
 test "a pushed aisle gets its margin back" {
   expect widen(row([0, -3, 903]), 0, 900) == :shifts([900, 903])
+}
+
+test "a displaced carriage only goes back if the other side can't make up for it" {
+  var aisles = row([0, 0, 905])
+  aisles[0].displacement = 5
+  expect widen(aisles, 1, 900) == :shifts([none, 905])
+  aisles[0].displacement = 6
+  expect widen(aisles, 1, 900) == :shifts([0, 900])
+  aisles[0].is_protected = true
+  expect widen(aisles, 1, 900) == :blocked_by(0)
 }
 
 test "a refusal names the aisle that's in the way, and not just the nearest that's protected" {
@@ -72,12 +82,35 @@ test "a plan moves as few carriages as a search of every move" (
     fewest = fewest_by_search(aisles, target, need)
     match widen(aisles, target, need) {
       :shifts(shifts) => {
-        expect is_allowed(aisles, target, need, shifts)
-        expect fewest == shifts.count(shift => shift != 0)
+        expect is_allowed(aisles, target, need, shifts.map(shift => Int(shift else 0)))
+        expect fewest == shifts.count(shift => shift is not none)
       }
       :blocked_by(aisle) => {
         expect fewest is none and aisle != target and aisles[aisle].is_protected
       }
+    }
+  }
+}
+
+test "there's a plan or a refusal however the carriages are displaced or inside their margins" (
+  drawn: [(Small, Small, Small, Bool); 5],
+  surplus: Small,
+) {
+  aisles = drawn.map(((room, squeeze, displacement, is_protected)) => Aisle {
+    spare: 2 * room - squeeze,
+    is_protected,
+    displacement,
+  })
+
+  for target in 0..5 {
+    need = aisles.sum(aisle => aisle.spare) - aisles[target].spare - surplus
+    :shifts(shifts) = widen(aisles, target, need) else continue
+    left = if target > 0 { shifts[target - 1] else aisles[target - 1].displacement } else { 0 }
+    right = if target < 4 { shifts[target] else -aisles[target + 1].displacement } else { 0 }
+    expect right - left >= need
+    for carriage, shift in shifts {
+      behind = if carriage < target { carriage } else { carriage + 1 }
+      expect shift is none or not aisles[behind].is_protected
     }
   }
 }

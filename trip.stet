@@ -35,48 +35,16 @@ pub fn schedule(
   // A ramp stops a hair short of its goal. Planning in whole millimeters keeps those hairs from
   // drawing one more carriage into a move.
   starts = commanded.map(position => (position + millimeter / 2) / millimeter * millimeter)
-  shifts = plan_shifts(layout, target, starts, is_protected)
+  shifts = plan_shifts(layout, target, starts, commanded, tracked, is_protected)
 
-  var ends = List.filled_by(shifts.size, carriage => {
-    if shifts[carriage] == 0 {
-      Position(tracked[carriage])
-    } else {
-      Position(starts[carriage] + shifts[carriage] * millimeter)
-    }
-  })
-
-  tolerance = layout.tuning.tolerance * millimeter
+  // On each side, the outermost goes first, to make room for the rest.
   var trips = List.filled(commanded.size, Trip {}), next_start = 0
-  for side in [-1, 1] {
-    var movers = List<Int>(), aisle = target, carriage = if side < 0 { target - 1 } else { target }
-    while 0 <= carriage < trips.size {
-      decreases if side < 0 { carriage } else { trips.size - carriage }
-      invariant aisle == if side < 0 { carriage + 1 } else { carriage }
-      invariant every mover in movers { 0 <= mover < trips.size }
-
-      // A stop or a hand crank can leave a carriage off its commanded position. If that puts it in
-      // the way, it joins the move to go back there.
-      if shifts[carriage] == 0 {
-        needed = if aisle == target { layout.opening } else { layout.min_gap(aisle) }
-        is_displaced = (commanded[carriage] - tracked[carriage]) * side > tolerance
-        if not is_displaced or layout.gap(ends, aisle) >= needed * millimeter + 2 * tolerance {
-          break
-        }
-
-        if is_protected[aisle + side] { fail Blocked { aisle: aisle + side } }
-        ends[carriage] = commanded[carriage]
-      }
-
-      movers.push(carriage)
-      aisle += side
-      carriage += side
-    }
-
-    // The outermost goes first, to make room for the rest.
-    for mover in reverse movers {
-      trips[mover] = Trip { is_active: true, goal: ends[mover], ticks_to_start: next_start }
-      next_start += layout.tuning.stagger_ticks
-    }
+  for turn in 0..trips.size {
+    carriage = if turn < target { turn } else { trips.size - 1 - (turn - target) }
+    shift = shifts[carriage] else continue
+    goal = if shift == 0 { commanded[carriage] } else { starts[carriage] + shift * millimeter }
+    trips[carriage] = Trip { is_active: true, goal, ticks_to_start: next_start }
+    next_start += layout.tuning.stagger_ticks
   }
 
   trips
@@ -86,11 +54,15 @@ fn plan_shifts(
   layout: Layout,
   target: Int,
   starts: [Int],
+  commanded: [Int],
+  tracked: [Int],
   is_protected: [Bool],
-) -> List<planner.Shift> {
-  require 0 <= target <= starts.size
-    and layout.carriages.size == starts.size == is_protected.size - 1
+) -> List<planner.Shift?> {
+  require 0 <= target <= starts.size and starts.size == commanded.size == tracked.size
+  require layout.carriages.size == starts.size == is_protected.size - 1
   proved require every start in starts { 0 <= start <= longest_track }
+  proved require every position in commanded { 0 <= position <= longest_track }
+  proved require every position in tracked { Position.of(position) is not none }
   claim if succeeds { result.size == starts.size }
   claim if fails Blocked { aisle } {
     0 <= aisle < is_protected.size and aisle != target and is_protected[aisle]
@@ -99,13 +71,26 @@ fn plan_shifts(
   aisles = List.filled_by(layout.aisle_count(), aisle => planner.Aisle {
     spare: layout.slack(starts, aisle) / millimeter - layout.margin(),
     is_protected: is_protected[aisle],
+    displacement: if aisle < target {
+      beyond_tolerance(layout, tracked[aisle] - commanded[aisle])
+    } else if aisle > target {
+      beyond_tolerance(layout, commanded[aisle - 1] - tracked[aisle - 1])
+    } else {
+      0
+    },
   })
 
-  need = max(layout.opening + layout.margin() - layout.gap(starts, target) / millimeter, 0)
+  need = layout.opening + layout.margin() - layout.gap(starts, target) / millimeter
   match planner.widen(aisles, target, need) {
     :shifts(shifts) => shifts
     :blocked_by(aisle) => fail Blocked { aisle }
   }
+}
+
+// A stop or a hand crank can leave a carriage off its commanded position. The margins only allow
+// for a tolerance of that.
+fn beyond_tolerance(layout: Layout, distance: Width) -> Int {
+  max(distance.ceil_div(millimeter) - layout.tuning.tolerance, 0)
 }
 
 // Lets a tick pass, and returns what the carriage should do in it.
