@@ -3,7 +3,7 @@
 import ./fixtures { mixed_row, row_of }
 import ./layout { Carriage, Layout, Limits, SetupError, Tuning, millimeter }
 import ./rig { Rig }
-import ./signals { GapReading }
+import ./signals { Commands, GapReading }
 import ./simulator { AisleConditions, CarriageConditions }
 
 // These are bounded so that a move takes under a minute. motor.tests tries every limit.
@@ -307,6 +307,49 @@ test "the rules hold through any mishaps with flawed sensors too" (
   live_through(edit rig, first, day)
   open_roughly(edit rig, last % (site.count + 1))
   expect rig.least_slack >= 0
+}
+
+type Cranks = List<(u8, Bool, u8)> where it.size <= 6
+
+// Rolls a carriage by hand, along with any that it comes up against, as far as the wall allows.
+fn crank(edit rig: Rig, carriage: Int, direction: Int, millimeters: Int) {
+  for _ in 0..millimeters {
+    var steps = List.filled(rig.room.positions.size, 0), pushed = carriage
+    loop {
+      if not 0 <= pushed < steps.size { return }
+      steps[pushed] = direction * millimeter
+      ahead = if direction > 0 { pushed + 1 } else { pushed }
+      if rig.room.gap(ahead) >= rig.min_gap(ahead) + 3 * millimeter { break }
+      pushed += direction
+    }
+
+    rig.room.obey(Commands { positions: [], steps, is_braking: false })
+    rig.driver.tick(rig.room.sense())
+  }
+}
+
+test "the shelves work after any cranking by hand, and after a restart" (
+  site: Site,
+  rounds: [(Cranks, Bool); 2],
+  requests: Requests,
+) {
+  set_time_limit(120s)
+  kinds = site.kinds.map(kind => Drawn { ..kind, slip: 0, lag_ticks: 0 })
+  var rig = Site { ..site, kinds }.rig()
+  for (cranks, restarts) in rounds {
+    for (place, is_leftward, distance) in cranks {
+      crank(edit rig, place % site.count, if is_leftward { -1 } else { 1 }, 4 * Int(distance))
+    }
+
+    if restarts { rig = Rig.at(rig.layout, rig.room.positions) }
+  }
+
+  for request in requests {
+    aisle = request % (site.count + 1)
+    expect rig.open(aisle) == :opened and rig.width(aisle) >= 900
+  }
+
+  expect not rig.has_braked and rig.least_slack >= 0
 }
 
 // The innermost carriage starts last, so the others are rolling before it does.
