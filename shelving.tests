@@ -431,6 +431,15 @@ test "an aisle that reads far isn't braked for as too close" {
   expect not rig.open(0).is_moving() and not rig.has_braked
 }
 
+test "an aisle that reads far isn't braked for in the tick that a correction seems to close it" {
+  limits = Limits { speed: 50, acceleration: 10, jerk: 9 }
+  carriages = List.filled_by(19, index => Carriage { width: 600, limits, min_gap: 10 + index % 2 })
+  tuning = Tuning { gap_range: 19, stagger_ticks: 0, max_slip: 170 }
+  var rig = Rig(Layout.fitted(carriages, 900, tuning: tuning))
+  for index in 0..19 { rig.room.carriages[index].slip = 12 - 3 * (index % 2) }
+  expect not rig.open(0).is_moving() and not rig.has_braked
+}
+
 test "pulses that a silent wheel owes from an earlier move don't brake the next" {
   var rig = Rig(row_of(4, open_aisles: 3))
   rig.room.carriages[3].braking = 100
