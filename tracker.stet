@@ -70,8 +70,8 @@ data Gauge {
   // How far they had rolled into it unseen. Only that can leave it wider than it seems.
   unseen_closing: Width = 0,
 
-  // Whether it reads `far`, though the positions put it well within its range.
-  is_wider_than_tracked: Bool = false,
+  // Whether it reads `far`, and isn't in doubt.
+  is_far: Bool = false,
   is_in_doubt: Bool = false,
   plateau: Plateau? = none,
 }
@@ -133,9 +133,18 @@ pub fn Tracker.is_open(self, layout: Layout, aisle: Int) -> Bool {
   if @is_measured(aisle) { return true }
 
   // If the next unmeasured aisle is wider than it's tracked, that's at this one's expense.
-  left = @gauges[..aisle].last_where(gauge => gauge.nudge is none)
-  right = @gauges[aisle + 1..].first_where(gauge => gauge.nudge is none)
-  not (left?.is_wider_than_tracked else false) and not (right?.is_wider_than_tracked else false)
+  left = @gauges[..aisle].find_last_where(gauge => gauge.nudge is none)
+  right = @gauges[aisle + 1..].find_where(gauge => gauge.nudge is none)
+  not (left is some(other) and @is_wider_than_tracked(layout, other))
+    and not (right is some(skipped) and @is_wider_than_tracked(layout, aisle + 1 + skipped))
+}
+
+// Whether an aisle reads `far`, though the positions put it well within its sensor's range.
+fn Tracker.is_wider_than_tracked(self, layout: Layout, aisle: Int) -> Bool {
+  require 0 <= aisle <= @positions.size and layout.carriages.size == @positions.size
+
+  well_within = (layout.tuning.gap_range - layout.tuning.tolerance) * millimeter
+  @gauges[aisle].is_far and @gap(layout, aisle) < well_within
 }
 
 // An aisle that's too wide to measure could be narrower than it seems by slip, but no narrower than
@@ -147,7 +156,7 @@ fn Tracker.sure_gap(self, layout: Layout, aisle: Int) -> Width {
   gap = @gap(layout, aisle)
   if @is_measured(aisle) { return gap }
   range = layout.tuning.gap_range * millimeter
-  if @gauges[aisle].is_wider_than_tracked { return range }
+  if @gauges[aisle].is_far and gap < range { return range }
   gap - (gap - range).clamp(0, @gauges[aisle].max_slip(layout))
 }
 
@@ -344,7 +353,7 @@ fn Gauge.compare(edit self, layout: Layout, reading: GapReading, tracked: Int, w
   by_wheels = capped(if @width_by_wheels is some(width) { width + widening } else { tracked })
   @width_by_wheels = by_wheels
   was_measured = @nudge.take() is not none
-  @is_wider_than_tracked = false
+  @is_far = false
   if @is_in_doubt { return }
 
   max_slip = @max_slip(layout)
@@ -355,7 +364,7 @@ fn Gauge.compare(edit self, layout: Layout, reading: GapReading, tracked: Int, w
     :far if range - by_wheels > most_wider => @is_in_doubt = true
 
     // This corrects nothing, since a blinded sensor would then draw a carriage into its neighbor.
-    :far => @is_wider_than_tracked = range - tracked > layout.tuning.tolerance * millimeter
+    :far => @is_far = true
     :near(measured) if (measured - by_wheels).abs() > max_slip => @is_in_doubt = true
     :near(measured) if was_measured => @nudge = (measured - tracked) / smoothing
 
