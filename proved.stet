@@ -1,5 +1,5 @@
-// The three rules of SPEC.md, stated by what a caller can see. Each is proved for any driver, in
-// any state, with any readings.
+// The three rules of SPEC.md and two about stopping, stated by what a caller can see. Each is
+// proved for any driver, in any state, with any readings.
 
 import ./layout { Limits }
 import ./shelving { Driver }
@@ -32,6 +32,23 @@ pub fn a_protected_aisle_is_never_narrowed(edit driver: Driver, readings: Readin
 
 pub proof fn commanded_positions_keep_their_minimum_gaps(driver: Driver) {
   claim driver.layout().keeps_min_gaps(driver.commands().positions)
+}
+
+pub proof fn no_motor_is_driven_between_moves(driver: Driver) {
+  claim if driver.status is :idle | :opened | :stopped(_) {
+    every step in driver.commands().steps { step == 0 }
+  }
+}
+
+pub fn an_emergency_stop_brakes_every_carriage(edit driver: Driver, readings: Readings) {
+  claim if (old driver).status is :opening | :slowing(_) | :braking(_) {
+    driver.commands().is_braking
+      and driver.commands().positions == (old driver).commands().positions
+      and every step in driver.commands().steps { step == 0 }
+  }
+
+  driver.emergency_stop()
+  driver.tick(readings)
 }
 
 // How far a carriage's wheel and its commanded position move in one tick, in nanometers.

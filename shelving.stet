@@ -75,7 +75,8 @@ pub type Driver {
 pub fn Driver.new(take layout: Layout, positions: [Int]) -> Driver fails SetupError {
   claim never panics
   claim if succeeds {
-    result.commands().positions == positions
+    result.layout() == old layout
+      and result.commands().positions == positions
       and not result.status.is_moving()
       and every aisle in 0..=positions.size {
         result.is_occupied(aisle) == (result.layout().gap(positions, aisle) >= 150_000_000)
@@ -162,6 +163,7 @@ pub fn Driver.open(edit self, aisle: Int) fails Refusal {
 // Gives up the move, and ramps every carriage down within its limits.
 pub fn Driver.stop(edit self) {
   claim never panics
+  claim @status is not :opening
 
   if @status is :opening { @end_trips(:slowing(:requested)) }
 }
