@@ -392,6 +392,13 @@ test "wherever a move was stopped, a sensor that's stuck at far is caught before
   rig.driver.open(wanted)
   rig.room.aisles[blinded].stuck_gap = :far
   expect rig.finish() == :stopped(:protected(:gap_in_doubt(blinded))) and rig.least_slack >= 0
+
+  // Nor does it get through if someone confirms the aisle clear, and tries again.
+  for _ in 0..3 {
+    rig.confirm_clear(blinded)
+    status = rig.open(wanted)
+    expect rig.least_slack >= 0 and status == :stopped(:protected(:gap_in_doubt(blinded)))
+  }
 }
 
 test "a sensor that flatters a gap and a pulse that's yet to come don't add up to closing it too far" {
