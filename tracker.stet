@@ -70,6 +70,9 @@ data Gauge {
   // How far they had rolled into it unseen. Only that can leave it wider than it seems.
   unseen_closing: Width = 0,
 
+  // Whether it has measured nothing since it was in doubt. Further rolling doesn't excuse it then.
+  may_be_blind: Bool = false,
+
   // Whether it reads `far`, and isn't in doubt.
   is_far: Bool = false,
   is_in_doubt: Bool = false,
@@ -211,7 +214,11 @@ pub fn Tracker.trust(edit self, aisle: Int) {
 
   edit gauge = @gauges[aisle]
   if gauge.is_in_doubt {
-    gauge = Gauge { adrift_sides: gauge.adrift_sides, unseen_closing: gauge.unseen_closing }
+    gauge = Gauge {
+      adrift_sides: gauge.adrift_sides,
+      unseen_closing: gauge.unseen_closing,
+      may_be_blind: true,
+    }
   }
 }
 
@@ -223,9 +230,10 @@ pub fn Tracker.begin_move(edit self) {
     beside = @wheels[max(aisle - 1, 0)..min(aisle + 1, @wheels.size)]
     edit gauge = @gauges[aisle]
     gauge.adrift_sides = if is_measured { 0 } else { beside.count(wheel => wheel.is_adrift) }
+    gauge.width_by_wheels = none
+    if gauge.may_be_blind { continue }
     gauge.unseen_closing =
       (@wheels.get(aisle - 1)?.unseen.right else 0) + (@wheels.get(aisle)?.unseen.left else 0)
-    gauge.width_by_wheels = none
   }
 
   for edit wheel in @wheels {
@@ -353,6 +361,7 @@ fn Gauge.compare(edit self, layout: Layout, reading: GapReading, tracked: Int, w
   by_wheels = capped(if @width_by_wheels is some(width) { width + widening } else { tracked })
   @width_by_wheels = by_wheels
   was_measured = @nudge.take() is not none
+  if was_measured { @may_be_blind = false }
   @is_far = false
   if @is_in_doubt { return }
 
