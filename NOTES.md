@@ -6,9 +6,14 @@
 - **Does "stops for anyone inside" mean anywhere on the track?** It's taken to mean beside a carriage that the move still needs. Someone who reads in a distant aisle doesn't stop a move, and someone who is caught in a narrow one can have it opened.
 - **May an aisle be opened while its own gap sensor is in doubt?** It's taken not to, since the doubt may mean a jammed carriage, and the request is refused. So someone who is caught, and whose body blocks that sensor, has to be freed by hand. The alternative is to let carriages roll away from a doubt.
 - **Should confirming an aisle clear make the driver believe its gap sensor?** It doesn't, since the sensor may be at fault. So if a wheel has spun by more than `max_slip` out of the sensors' sight, the doubt comes back on the next tick. Someone then has to measure the positions and start a new driver.
-- **How far can a gap sensor see?** It's taken to be 300 mm unless the layout says otherwise, so slip is corrected as shelves close up. On a track with room for several open aisles, a carriage can stop with nothing in range. Its aisle is then reported open, though it's narrower by that carriage's slip. With up to 15% slip and two open aisles, that was so in nearly half of the generated moves, by up to 100 mm.
+- **How far can a gap sensor see?** It's taken to be 300 mm unless the layout says otherwise, so slip is corrected as shelves close up. On a track with that much to spare, as for a second open aisle, a carriage can stop with nothing in range. Its aisle is then reported open, though it's narrower by that carriage's slip. With up to 15% slip and two open aisles, that was so in nearly half of the generated moves, by up to 100 mm.
 - **May the gap sensors all be out the same way?** They're taken to be calibrated so that they aren't. Their biases add up in the open aisle, so 16 carriages whose sensors each read 1 mm short leave it about 16 mm narrower than planned. It's reported open unless its own sensor can see that. `max_slip` has to cover that sum as well as the slip.
-- **Must a real gap keep its minimum if its sensor freezes?** It's taken not to, since a frozen reading is only known once a wheel has rolled ten tolerances. A carriage can close that far, and then slide, so a minimum gap should be wider than both together.
+- **Must a real gap keep its minimum if its sensor sticks?** It's taken not to, since a stuck reading looks like slip. Ruling out a collision would take bumpers or a second sensor.
+  - A frozen reading is only known once a wheel has rolled ten tolerances. A carriage can close that far, and then slide, so a minimum gap should be wider than both together.
+  - It isn't known while the carriages on both sides roll at about the same speed. In 4 of 7,040 trials, a gap then went over 18 mm under its minimum, and at worst 34 mm.
+  - A sensor that's stuck at `far` is only known once its aisle seems to be `max_slip` inside its range. That comes too late if the range is short, or if a carriage has rolled a long way to and fro unseen.
+- **Should the shelves close on while a sensor reads `far`?** They don't go past where the wheels place them, since that sensor may be blind. So if slip leaves a closing aisle out of its sensor's range, the move falls short, and asking again doesn't help.
+- **How long do the brakes take?** The driver isn't told, and goes by the wheels. A silent wheel counts as still, so its brakes can come off after a quarter of a second, while a quick or weakly braked carriage is sliding. And a counter that keeps shaking by two pulses keeps a move from ending.
 
 ## Rules that must always hold
 1. An aisle that is occupied, locked open or has a silent sensor is never narrowed.

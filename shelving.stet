@@ -104,6 +104,7 @@ pub fn Driver.layout(self) -> read Layout { @fleet.layout }
 pub fn Driver.commands(self) -> read Commands { @fleet.commands }
 
 // Where the sensors place the carriages, in nanometers. Save these to start from after a restart.
+// A new driver rejects them if a slide or a hand crank has left an aisle inside its minimum gap.
 pub fn Driver.tracked_positions(self) -> [Int] { @tracker.positions }
 
 // Whether anyone may be inside an aisle.
