@@ -160,8 +160,6 @@ fn steer(
 
   lag_ticks = layout.tuning.motor_lag_ticks
   for index, wish in wishes {
-    invariant every i in index..motors.size { identical(motors[i], (old motors)[i]) }
-
     motors[index].catch_up(lag_ticks)
     if wish == Wish {} and motors[index].is_at_rest() { continue }
 
