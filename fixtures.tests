@@ -1,4 +1,4 @@
-import ./layout { Carriage, Layout, Limits }
+import ./layout { Carriage, Layout, Limits, Tuning }
 
 pub const jars = Limits { speed: 80, acceleration: 20, jerk: 20 }
 pub const fossils = Limits { speed: 120, acceleration: 80, jerk: 160 }
@@ -6,6 +6,11 @@ pub const fossils = Limits { speed: 120, acceleration: 80, jerk: 160 }
 // A row of like carriages, whose closed aisles are 23 mm wide and whose open ones are 903 mm.
 pub fn row_of(count: Size, open_aisles: Size = 1) -> Layout {
   Layout.fitted(List.filled(count, Carriage { width: 600, limits: fossils }), 900, open_aisles)
+}
+
+// The example in README.md.
+pub fn jar_row(tuning: Tuning = Tuning {}) -> Layout {
+  Layout.fitted(List.filled(4, Carriage { width: 750, limits: jars }), 900, tuning: tuning)
 }
 
 // Four carriages of different collections, the second of which needs more room around it.

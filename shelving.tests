@@ -254,12 +254,13 @@ test "a trolley that a gap sensor sees keeps its aisle from closing" {
   expect rig.open(0) == :opened
 }
 
-test "an aisle whose own gap sensor is in doubt is refused, before anything moves" {
+test "an aisle whose own gap sensor is in doubt is widened gently, but isn't reported open" {
   var rig = Rig(row_of(6))
   rig.room.aisles[0].stuck_gap = :far
   rig.run(1)
   if each(false, true) { rig.walk_into(0) }
-  expect rig.driver.open(0) fails :protected(:gap_in_doubt(0))
+  expect rig.open(0) == :stopped(:protected(:gap_in_doubt(0)))
+  expect rig.width(0) == 903 and not rig.has_braked
 }
 
 test "a gap sensor that freezes as its aisle closes doesn't let the carriage hit the wall" {
