@@ -1,8 +1,8 @@
-// The three rules of SPEC.md and two about stopping, stated by what a caller can see. Each is
+// The three rules of SPEC.md and those about stopping, stated by what a caller can see. Each is
 // proved for any driver, in any state, with any readings.
 
 import ./layout { Limits }
-import ./shelving { Driver }
+import ./shelving { Driver, StopCause }
 import ./signals { Readings }
 
 pub fn a_protected_aisle_is_never_narrowed(edit driver: Driver, readings: Readings, aisle: Int) {
@@ -49,6 +49,24 @@ pub fn an_emergency_stop_brakes_every_carriage(edit driver: Driver, readings: Re
 
   driver.emergency_stop()
   driver.tick(readings)
+}
+
+// However long the move has run, the doubt hasn't slowed or braked it, and isn't passed over.
+pub fn a_doubt_does_not_stop_its_own_aisle_opening(
+  edit driver: Driver,
+  aisle: Int,
+  ticks: [Readings],
+) {
+  spec doubt = StopCause.protected(:gap_in_doubt(aisle))
+
+  claim if succeeds and (old driver).is_gap_in_doubt(aisle) {
+    driver.status != :slowing(doubt)
+      and driver.status != :braking(doubt)
+      and driver.status is not :opened | :stopped(:fell_short(_))
+  }
+
+  driver.open(aisle)
+  for readings in ticks { driver.tick(readings) }
 }
 
 // How far a carriage's wheel and its commanded position move in one tick, in nanometers.

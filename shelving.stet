@@ -135,8 +135,7 @@ pub fn Driver.open(edit self, aisle: Int) fails Refusal {
   claim terminates
   claim if fails { identical(self, old self) }
   claim if fails :protected(why) {
-    (why == :gap_in_doubt(aisle) and @is_gap_in_doubt(aisle))
-      or any other in 0..@watches.size { other != aisle and @protection(other) == why }
+    any other in 0..@watches.size { other != aisle and @protection(other) == why }
   }
 
   @check_exists(aisle)

@@ -309,6 +309,45 @@ test "the rules hold through any mishaps with flawed sensors too" (
   expect rig.least_slack >= 0
 }
 
+// A silent sensor is ignored and protects its aisle, just as one in doubt should be.
+test "an aisle in doubt opens just as it would with a silent sensor, whatever that sensor says" (
+  site: Site,
+  day: Day,
+  first: u8,
+  last: u8,
+  is_occupied: Bool,
+  is_locked: Bool,
+  starts_silent: Bool,
+  later_gaps: List<GapReading>,
+) {
+  set_time_limit(120s)
+  var rig = site.rig()
+  live_through(edit rig, first, day)
+  aisle = last % (site.count + 1)
+  rig.has_braked = false
+  rig.set_lock(aisle, is_locked)
+  if is_occupied { rig.room.aisles[aisle].beam = :broken }
+
+  var twin = copy rig
+  twin.room.aisles[aisle].stuck_gap = :silent
+  twin.run(2)
+  expect twin.open(aisle) == :opened
+
+  rig.room.aisles[aisle].stuck_gap = :near(10_000 * millimeter)
+  rig.run(1)
+  if starts_silent { rig.room.aisles[aisle].stuck_gap = :silent }
+  rig.run(1)
+  rig.driver.open(aisle)
+  for gap in later_gaps.filter(gap => gap is not :silent) {
+    rig.run(10)
+    rig.room.aisles[aisle].stuck_gap = gap
+  }
+
+  expect rig.finish() == :stopped(:protected(:gap_in_doubt(aisle)))
+  expect rig.room.positions == twin.room.positions and rig.width(aisle) >= 900
+  expect not rig.has_braked and rig.least_slack >= 0
+}
+
 type Cranks = List<(u8, Bool, u8)> where it.size <= 6
 
 // Rolls a carriage by hand, along with any that it comes up against, as far as the wall allows.
