@@ -1,10 +1,10 @@
 # Notes
 
 ## Open questions
+- **Is a doubt that comes back a new one?** It's taken to be, since confirming an aisle clear ends its doubt. So if an aisle is confirmed while it's being opened in doubt, and its sensor still disagrees, the move is braked. Asking again finishes it.
 - **Does "never narrowed" allow for braking distance?** No rolling carriage stops in no time. The rule is taken to be about commands: in the tick that an aisle becomes protected, the driver stops commanding it narrower, and applies the brakes if it was closing. How far a carriage then slides is up to its brakes: 3.6 mm from 90 mm/s, with the simulator's.
 - **When is an aisle empty again?** A beam can't tell one person from two, or in from out. So an aisle stays occupied until someone confirms that it's clear.
 - **Does "stops for anyone inside" mean anywhere on the track?** It's taken to mean beside a carriage that the move still needs. Someone who reads in a distant aisle doesn't stop a move, and someone who is caught in a narrow one can have it opened.
-- **May an aisle be opened while its own gap sensor is in doubt?** It's taken not to, since the doubt may mean a jammed carriage, and the request is refused. So someone who is caught, and whose body blocks that sensor, has to be freed by hand. The alternative is to let carriages roll away from a doubt.
 - **Should confirming an aisle clear make the driver believe its gap sensor?** It doesn't, since the sensor may be at fault. So if a wheel has spun by more than `max_slip` out of the sensors' sight, the doubt comes back on the next tick. Someone then has to measure the positions and start a new driver.
 - **How far can a gap sensor see?** It's taken to be 300 mm unless the layout says otherwise, so slip is corrected as shelves close up. On a track with that much to spare, as for a second open aisle, a carriage can stop with nothing in range. Its aisle is then reported open, though it's narrower by that carriage's slip. With up to 15% slip and two open aisles, that was so in nearly half of the generated moves, by up to 100 mm.
 - **May the gap sensors all be out the same way?** They're taken to be calibrated so that they aren't. Their biases add up in the open aisle, so 16 carriages whose sensors each read 1 mm short leave it about 16 mm narrower than planned. It's reported open unless its own sensor can see that. `max_slip` has to cover that sum as well as the slip.
@@ -16,18 +16,20 @@
 - **How long do the brakes take?** The driver isn't told, and goes by the wheels. A silent wheel counts as still, so its brakes can come off after a quarter of a second, while a quick or weakly braked carriage is sliding. And a counter that keeps shaking by two pulses keeps a move from ending.
 
 ## Rules that must always hold
-1. An aisle that is occupied, locked open or has a silent sensor is never narrowed.
+1. An aisle that is occupied, locked open or has a silent sensor is never narrowed. Nor is one in doubt, even while it's being opened.
 2. Commanded positions always keep neighboring carriages apart by their minimum gap, and as far from the walls.
 3. Except in an emergency stop, each carriage stays within its own collection's limits on acceleration, jerk and speed.
 4. Specimens aren't jolted by an emergency stop when nothing is wrong.
 5. A request opens its aisle by moving as few carriages as it can, even if wheels slip. Otherwise the driver names the aisle or the sensor that's responsible.
 6. A tick does a small, fixed amount of work for each carriage, and never allocates.
+7. An aisle's own doubt never makes the driver refuse to open it.
 
 ## Other rules
 - Every aisle is planned three tolerances (3 mm by default) wider than its opening or its minimum gap, and the track has to be long enough for that. A gap sensor has to see more than two tolerances beyond its closed aisle.
 - If two plans move equally few carriages, the one that moves fewer to the left wins. If both sides move, they share the distance as evenly as they can.
 - The left side starts before the right, and the outermost carriage first on each.
-- A protected aisle may be opened wider unless its gap sensor is in doubt, but it's never carried along between two moving carriages.
+- A protected aisle may be opened wider, but it's never carried along between two moving carriages.
+- A doubt that an aisle had when it was asked for doesn't brake or stop that move. If it still stands when the move has run its course, the move ends as stopped, naming that sensor.
 - A move stops gently if an aisle beside one of its carriages becomes protected, unless that's a lock on the aisle being opened. It also stops whenever that aisle's beam is newly broken, even if it was already occupied. If a carriage was moving toward that aisle, every carriage is braked.
 - A move never resumes by itself, and requests aren't queued. One is refused until the last has ended, which is when nothing has rolled for a quarter of a second.
 - A move falls short if its aisle then seems narrower than the opening, as when a carriage that had arrived turns out to be off its place. It also does if the aisle that gave up the room still reads `far` when it should be in range. It isn't tried again until it's asked for.
@@ -35,5 +37,5 @@
 - A new driver takes every aisle of 150 mm or more as occupied. It rejects starting positions that are inside a minimum gap.
 - A quarter of each limit is kept for correcting slip, so a carriage cruises at three quarters of its speed limit.
 - A wheel that strays from its commands by more than `max_wheel_error` in a move brakes everything, unless `motor_lag_ticks` at its highest speed in that move explains it.
-- A gap sensor is in doubt if it disagrees with the wheels by more than `max_slip` in a move, or stays put while a wheel beside it rolls ten tolerances. A wheel that rolls up to half as far again as its neighbor's counts as keeping pace. The first limit grows by another `max_slip` for each carriage beside an unmeasured aisle that began the move out of sight of the walls. For a reading of `far`, it grows by no more than a third of what they had rolled toward the aisle unseen, and no further after a doubt, until that sensor has measured something. A doubt protects its aisle until it's confirmed clear, and brakes everything if a carriage beside it is moving.
+- A gap sensor is in doubt if it disagrees with the wheels by more than `max_slip` in a move, or stays put while a wheel beside it rolls ten tolerances. A wheel that rolls up to half as far again as its neighbor's counts as keeping pace. The first limit grows by another `max_slip` for each carriage beside an unmeasured aisle that began the move out of sight of the walls. For a reading of `far`, it grows by no more than a third of what they had rolled toward the aisle unseen, and no further after a doubt, until that sensor has measured something. A doubt protects its aisle until it's confirmed clear. It brakes everything if a carriage beside it is moving, unless that aisle was asked for with the doubt.
 - A carriage that has slid, or been cranked by hand, keeps its commanded position. It's brought back, at a quarter of its speed limit, when a move needs it, and is otherwise left where it is.

@@ -88,6 +88,10 @@ pub fn Fleet.advance(edit self, wishes: [Wish], sure_gaps: [Width], is_protected
     if is_protected[aisle] { @spares(aisle, old self) }
   }
 
+  claim every aisle in 0..is_protected.size {
+    if is_protected[aisle] and @is_closing(aisle) { (old self).is_closing(aisle) }
+  }
+
   claim if result is some(aisle) {
     if is_protected[aisle] {
       (old self).is_closing(aisle)

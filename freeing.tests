@@ -76,7 +76,7 @@ test "freeing someone is braked for a doubt about another aisle" {
   var rig = caught()
   rig.driver.open(2)
   rig.run(300)
-  rig.room.aisles[3].stuck_gap = :far
+  rig.room.aisles[3].stuck_gap = :near(600 * millimeter)
   rig.run(1)
   expect rig.driver.status == :braking(:protected(:gap_in_doubt(3)))
 }

@@ -66,7 +66,11 @@ pub fn a_doubt_does_not_stop_its_own_aisle_opening(
   }
 
   driver.open(aisle)
-  for readings in ticks { driver.tick(readings) }
+  for readings in ticks {
+    invariant if (old driver).is_gap_in_doubt(aisle) { driver.bears_with_doubt(aisle) }
+
+    driver.tick(readings)
+  }
 }
 
 // How far a carriage's wheel and its commanded position move in one tick, in nanometers.

@@ -34,6 +34,9 @@ pub type Driver {
   // The aisle that was last asked for, and how it was protected at the time.
   target: Int = 0,
   target_protection: Protection? = none,
+
+  // Whether that aisle has been in doubt ever since it was asked for.
+  is_doubt_expected: Bool = false,
   still_ticks: Int = 0,
   internal readonly fleet: Fleet,
   tracker: Tracker,
@@ -47,6 +50,9 @@ pub type Driver {
   claim @watches.size == @is_protected.size == @fleet.motors.size + 1
   claim @trips.size == @wishes.size == @tracker.positions.size == @fleet.motors.size
   claim 0 <= @target < @watches.size and 0 <= @still_ticks < settling_ticks
+  claim if @is_doubt_expected {
+    @tracker.is_in_doubt(@target) and not @fleet.is_closing(@target)
+  }
   // Nothing moves between one move and the next, and only these two calls can apply the brakes.
   claim @status.is_moving() or (@fleet.is_at_rest() and @trips.all(trip => not trip.is_active))
   claim every pub method except [tick, emergency_stop] {
@@ -128,8 +134,8 @@ pub fn Driver.protection(self, aisle: Int) -> Protection? {
   @watches[aisle].protection(aisle, @tracker.is_in_doubt(aisle))
 }
 
-// Starts to open an aisle. That aisle may itself be protected, since it only gets wider, but not in
-// doubt, since no carriage may roll beside a doubt.
+// Starts to open an aisle. That aisle may itself be protected, since it only gets wider. If it's in
+// doubt, the move ends as stopped, unless the aisle is confirmed clear on the way.
 pub fn Driver.open(edit self, aisle: Int) fails Refusal {
   claim never panics except [planner.widen, planner.pushes]
   claim terminates
@@ -140,7 +146,6 @@ pub fn Driver.open(edit self, aisle: Int) fails Refusal {
 
   @check_exists(aisle)
   if @status.is_moving() { fail :busy(@target) }
-  if @is_gap_in_doubt(aisle) { fail :protected(:gap_in_doubt(aisle)) }
 
   is_protected = List.filled_by(@watches.size, each => @protection(each) is not none)
   @trips = schedule(
@@ -155,6 +160,7 @@ pub fn Driver.open(edit self, aisle: Int) fails Refusal {
 
   @tracker.begin_move()
   @target = aisle
+  @is_doubt_expected = @tracker.is_in_doubt(aisle)
   @status = :opening
   @target_protection = @protection(aisle)
   @still_ticks = 0
@@ -216,6 +222,7 @@ pub fn Driver.confirm_clear(edit self, aisle: Int) fails Refusal {
     :clear => {
       @watches[aisle].is_occupied = false
       @tracker.trust(aisle)
+      if aisle == @target { @is_doubt_expected = false }
     }
   }
 }
@@ -257,13 +264,23 @@ pub spec fn Driver.calls_for_brakes(
     :protected(:silent_wheel(carriage)) => @is_true_of(:silent_wheel(carriage), carriage, readings)
       and (earlier.fleet.is_closing(carriage) or earlier.fleet.is_closing(carriage + 1))
     :protected(:gap_in_doubt(aisle)) =>
-      @is_gap_in_doubt(aisle) and earlier.fleet.is_moving_beside(aisle)
+      @has_unexpected_doubt(aisle) and earlier.fleet.is_moving_beside(aisle)
     :protected(why) =>
       @is_true_of(why, why.number(), readings) and earlier.fleet.is_closing(why.number())
     :wheel_error(carriage) =>
       @tracker.has_strayed(carriage, @fleet.layout.tuning.max_wheel_error * millimeter)
     :too_close(aisle) => earlier.fleet.is_nearly_shut(aisle, @tracker.sure_gaps)
     :requested | :fell_short(_) => false
+  }
+}
+
+// Whether an aisle was asked for in doubt, and its status is still one that such a move may have.
+pub spec fn Driver.bears_with_doubt(self, aisle: Int) -> Bool {
+  @target == aisle and @is_doubt_expected and match @status {
+    :slowing(cause) | :braking(cause) =>
+      cause != :protected(:gap_in_doubt(aisle)) and cause is not :fell_short(_)
+    :opened | :stopped(:fell_short(_)) => false
+    else => true
   }
 }
 
@@ -295,6 +312,8 @@ pub fn Driver.tick(edit self, readings: Readings) {
     has_entered = (old @watches)[aisle].reading.beam == :clear and reading.beam == :broken
     if has_entered and (old self).has_trip_beside(aisle) { @status is not :opening }
   }
+
+  claim if (old self).bears_with_doubt(old @target) { @bears_with_doubt(old @target) }
 
   // The brakes stay on until an emergency stop ends. Otherwise they only come on during a move, and
   // the status then names a cause that's true.
@@ -351,6 +370,12 @@ fn Driver.sense(edit self, readings: Readings) {
   }
 }
 
+// A doubt that an aisle had when it was asked for may be someone who is waiting to be freed. Any
+// other stops the carriages beside it.
+fn Driver.has_unexpected_doubt(self, aisle: Int) -> Bool {
+  @is_gap_in_doubt(aisle) and not (aisle == @target and @is_doubt_expected)
+}
+
 // Finds a sign that a carriage isn't going where it's sent. It may be pushing against something, or
 // not be where it seems, so a gentle stop won't do.
 fn Driver.jam(self) -> StopCause? {
@@ -360,7 +385,7 @@ fn Driver.jam(self) -> StopCause? {
     some(:wheel_error(carriage)) =>
       @tracker.has_strayed(carriage, @fleet.layout.tuning.max_wheel_error * millimeter)
     some(:protected(:gap_in_doubt(aisle))) =>
-      @is_gap_in_doubt(aisle) and @fleet.is_moving_beside(aisle)
+      @has_unexpected_doubt(aisle) and @fleet.is_moving_beside(aisle)
     else => false
   }
 
@@ -370,7 +395,7 @@ fn Driver.jam(self) -> StopCause? {
   for carriage, motor in @fleet.motors {
     if motor.is_at_rest() { continue }
     for aisle in carriage..carriage + 2 {
-      if @tracker.is_in_doubt(aisle) { return :protected(:gap_in_doubt(aisle)) }
+      if @has_unexpected_doubt(aisle) { return :protected(:gap_in_doubt(aisle)) }
     }
   }
 
@@ -391,9 +416,10 @@ fn Driver.newly_protected(self) -> Protection? {
     if not trip.is_active { continue }
     for aisle in carriage..carriage + 2 {
       why = @protection(aisle) else continue
-      is_expected = aisle == @target and (why is :locked_open(_) or why == @target_protection)
+      is_expected = aisle == @target
+        and (why is :locked_open(_) | :gap_in_doubt(_) or why == @target_protection)
       if not is_expected or @watches[aisle].is_newly_entered { return why }
-      if @is_gap_in_doubt(aisle) { return :gap_in_doubt(aisle) }
+      if @has_unexpected_doubt(aisle) { return :gap_in_doubt(aisle) }
     }
   }
 
@@ -401,6 +427,7 @@ fn Driver.newly_protected(self) -> Protection? {
 }
 
 fn Driver.drive(edit self) {
+  proved require if @is_doubt_expected { @is_protected[@target] }
   claim never panics
 
   tolerance = @fleet.layout.tuning.tolerance * millimeter
@@ -444,6 +471,7 @@ fn Driver.settle(edit self) {
   is_open = @tracker.is_open(@layout(), @target)
   @end_trips(match @status {
     :slowing(cause) | :braking(cause) => :stopped(cause)
+    _ if @is_doubt_expected => :stopped(:protected(:gap_in_doubt(@target)))
     else => if is_open { :opened } else { :stopped(:fell_short(@target)) }
   })
 }

@@ -234,7 +234,8 @@ test "a carriage that spun out of the sensors' sight works again from measured p
   expect rig.finish() == :stopped(:protected(:gap_in_doubt(1)))
   rig.confirm_clear(1)
   rig.run(1)
-  expect rig.driver.open(each(0, 1)) fails :protected(:gap_in_doubt(1))
+  expect rig.driver.open(0) fails :protected(:gap_in_doubt(1))
+  if each(false, true) { expect rig.open(1) == :stopped(:protected(:gap_in_doubt(0))) }
 
   rig = Rig.at(rig.layout, rig.room.positions)
   expect rig.open(0) == :opened and rig.width(0) == 903
