@@ -365,6 +365,20 @@ test "a carriage that was cranked by hand is put back, unless someone is behind 
   expect rig.open(aisle) == :opened and rig.width(aisle) == 903 and not rig.has_braked
 }
 
+test "an occupied aisle's move ends promptly, though its carriages were cranked part of the way" {
+  var rig = Rig(row_of(2))
+  for _ in 0..100 * each(1..=8) {
+    rig.room.obey(Commands { positions: [], steps: [millimeter, millimeter], is_braking: false })
+    rig.run(1)
+  }
+
+  rig.walk_into(0)
+  rig.driver.open(0)
+  rig.run(2_000)
+  expect rig.driver.status == :opened and rig.width(0) >= 900
+  expect not rig.has_braked and rig.least_slack >= 0
+}
+
 test "the most extreme limits work beside ordinary ones" {
   limits = Limits { speed: each(1, 2_000), acceleration: each(1, 100_000), jerk: each(4, 100_000) }
   carriages: List<Carriage> = [
