@@ -3,6 +3,7 @@
 import ./fixtures { mixed_row, row_of }
 import ./layout { Carriage, Layout, Limits, SetupError, Tuning, millimeter }
 import ./rig { Rig }
+import ./shelving { Status }
 import ./signals { Commands, GapReading }
 import ./simulator { AisleConditions, CarriageConditions }
 
@@ -389,6 +390,73 @@ test "the shelves work after any cranking by hand, and after a restart" (
   }
 
   expect not rig.has_braked and rig.least_slack >= 0
+}
+
+// Finishes a move. Once they've all had their turns, some carriage has to go 5 mm in every 20 s.
+fn finish_without_dawdling(edit rig: Rig) -> Status {
+  rig.run((rig.layout.carriages.size - 1) * rig.layout.tuning.stagger_ticks)
+  for _ in 0..15 {
+    starts = copy rig.room.positions
+    for _ in 0..2_000 {
+      if not rig.driver.status.is_moving() { return rig.driver.status }
+      rig.run(1)
+    }
+
+    distances = List.filled_by(starts.size, at => (rig.room.positions[at] - starts[at]).abs())
+    expect distances.any(distance => distance >= 5 * millimeter)
+  }
+
+  panic("the move didn't end in five minutes")
+}
+
+test "a protected aisle opens without dawdling, wherever its carriages were cranked to" (
+  site: Site,
+  cranks: Cranks,
+  first: u8,
+  last: u8,
+  is_occupied: Bool,
+) {
+  set_time_limit(120s)
+  kinds = site.kinds.map(kind => Drawn { ..kind, slip: 0, lag_ticks: 0 })
+  var rig = Site { ..site, kinds }.rig()
+  expect rig.open(first % (site.count + 1)) == :opened
+  for (place, is_leftward, distance) in cranks {
+    crank(edit rig, place % site.count, if is_leftward { -1 } else { 1 }, 4 * Int(distance))
+  }
+
+  aisle = last % (site.count + 1)
+  act(edit rig, if is_occupied { :enter } else { :lock }, aisle)
+  rig.driver.open(aisle)
+  expect finish_without_dawdling(edit rig) == :opened and rig.width(aisle) >= 900
+  expect not rig.has_braked and rig.least_slack >= 0
+}
+
+type CaughtWidth = Int where 150 <= it <= 850
+type BlockedGap = Int where 0 <= it <= 300
+
+// A reading that's near enough to be believed is only doubted in the first move, and brakes it.
+test "whoever is caught is freed by their second request, whatever their body makes the sensor read" (
+  site: Site,
+  place: u8,
+  width: CaughtWidth,
+  reading: BlockedGap,
+) {
+  set_time_limit(120s)
+  kinds = site.kinds.map(kind => Drawn { ..kind, slip: 0 })
+  var rig = Site { ..site, kinds, open_aisles: 1 }.rig()
+  aisle = place % site.count
+  expect rig.open(aisle) == :opened
+  rig.driver.open(site.count)
+  while rig.width(aisle) > width { rig.run(1) }
+  rig.room.aisles[aisle].beam = :broken
+  rig.room.aisles[aisle].stuck_gap = :near(min(reading, width) * millimeter)
+  expect rig.finish() is :stopped(:protected(_))
+
+  if not rig.driver.is_gap_in_doubt(aisle) { _ = rig.open(aisle) }
+  rig.has_braked = false
+  rig.driver.open(aisle)
+  expect finish_without_dawdling(edit rig) == :stopped(:protected(:gap_in_doubt(aisle)))
+  expect rig.width(aisle) >= 900 and not rig.has_braked and rig.least_slack >= 0
 }
 
 // The innermost carriage starts last, so the others are rolling before it does.
