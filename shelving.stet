@@ -14,7 +14,7 @@ import ./planner
 import ./signals { Commands, Readings }
 import ./status
 import ./tracker { Tracker }
-import ./trip { Trip, schedule }
+import ./trip { Trip, most_lead, schedule }
 import ./watch { Watch }
 
 pub type Protection = watch.Protection
@@ -439,6 +439,8 @@ fn Driver.drive(edit self) {
     owed = motor.owed(@fleet.layout.tuning.motor_lag_ticks).limit(@tracker.shortfall(index))
     expected = @tracker.positions[index] + owed
     commanded = @fleet.commands.positions[index]
+    most = most_lead(@trips, index, @target, @is_protected[@target])
+    @trips[index].keep_lead(most, commanded, expected, tolerance)
     @wishes[index] = @trips[index].next_wish(motor, commanded, expected, tolerance)
   }
 

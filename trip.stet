@@ -5,11 +5,17 @@ import ./layout { Layout, Position, Width, longest_track, millimeter }
 import ./motor { Motor }
 import ./planner
 
+// A lead of up to this many tolerances, as a slide leaves, is soon taken up within the margins.
+const slight_lead_tolerances = 5
+
 pub data Trip {
   // False for a carriage that isn't needed, or that has arrived.
   is_active: Bool = false,
   goal: Position = 0,
   ticks_to_start: Int = 0,
+
+  // How far right of its commanded position the carriage is left to run.
+  lead: Width = 0,
 }
 
 pub data Blocked { aisle: Int }
@@ -93,6 +99,32 @@ fn beyond_tolerance(layout: Layout, distance: Width) -> Int {
   max(distance.ceil_div(millimeter) - layout.tuning.tolerance, 0)
 }
 
+// A carriage can't be trimmed back toward a protected target, and hems in those beyond it. Their
+// commanded positions would take minutes to catch up, so they may all keep its lead.
+pub fn most_lead(trips: [Trip], carriage: Int, target: Int, is_target_protected: Bool) -> Width {
+  require 0 <= carriage < trips.size and 0 <= target <= trips.size
+
+  if carriage + 1 < target { return trips[carriage + 1].lead.abs() }
+  if carriage > target { return trips[carriage - 1].lead.abs() }
+  if is_target_protected { longest_track } else { 0 }
+}
+
+// Lets a carriage that's ahead of its commanded position stay ahead, by up to `most`.
+pub fn Trip.keep_lead(
+  edit self,
+  most: Width,
+  commanded: Position,
+  tracked: Width,
+  tolerance: Position,
+) {
+  require most >= 0
+
+  if not @is_active { return }
+  to_go = @goal - commanded
+  lead = (tracked - commanded).clamp(-most, most).clamp(min(@lead, to_go), max(@lead, to_go))
+  if (lead - @lead).abs() > slight_lead_tolerances * tolerance { @lead = lead }
+}
+
 // Lets a tick pass, and returns what the carriage should do in it.
 pub fn Trip.next_wish(
   edit self,
@@ -108,8 +140,9 @@ pub fn Trip.next_wish(
   }
 
   // The trim doesn't start for an error that could be just noise, or it would never come to rest.
-  lag = commanded - tracked
+  place = commanded + @lead
+  lag = place - tracked
   is_in_place = motor.trim.is_at_rest() and lag.abs() <= tolerance
-  if is_in_place and motor.travel.has_arrived(@goal - commanded) { @is_active = false }
-  Wish { travel: @goal - commanded, trim: if is_in_place { 0 } else { lag } }
+  if is_in_place and motor.travel.has_arrived(@goal - place) { @is_active = false }
+  Wish { travel: @goal - place, trim: if is_in_place { 0 } else { lag } }
 }
