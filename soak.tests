@@ -434,7 +434,24 @@ test "a protected aisle opens without dawdling, wherever its carriages were cran
 type CaughtWidth = Int where 150 <= it <= 850
 type BlockedGap = Int where 0 <= it <= 300
 
-// A reading that's near enough to be believed is only doubted in the first move, and brakes it.
+// Someone steps into an aisle once it has closed to `width`, and its sensor then gives `reading`.
+fn catch_and_free(site: Site, aisle: Int, width: Int, reading: Int) {
+  var rig = site.rig()
+  expect rig.open(aisle) == :opened
+  rig.driver.open(site.count)
+  while rig.width(aisle) > width { rig.run(1) }
+  rig.room.aisles[aisle].beam = :broken
+  rig.room.aisles[aisle].stuck_gap = :near(reading * millimeter)
+  expect rig.finish() is :stopped(:protected(_))
+
+  // A reading that's near enough to be believed is only doubted in the next move, and brakes it.
+  if not rig.driver.is_gap_in_doubt(aisle) { _ = rig.open(aisle) }
+  rig.has_braked = false
+  rig.driver.open(aisle)
+  expect finish_without_dawdling(edit rig) == :stopped(:protected(:gap_in_doubt(aisle)))
+  expect rig.width(aisle) >= 900 and not rig.has_braked and rig.least_slack >= 0
+}
+
 test "whoever is caught is freed by their second request, whatever their body makes the sensor read" (
   site: Site,
   place: u8,
@@ -442,21 +459,21 @@ test "whoever is caught is freed by their second request, whatever their body ma
   reading: BlockedGap,
 ) {
   set_time_limit(120s)
-  kinds = site.kinds.map(kind => Drawn { ..kind, slip: 0 })
-  var rig = Site { ..site, kinds, open_aisles: 1 }.rig()
-  aisle = place % site.count
-  expect rig.open(aisle) == :opened
-  rig.driver.open(site.count)
-  while rig.width(aisle) > width { rig.run(1) }
-  rig.room.aisles[aisle].beam = :broken
-  rig.room.aisles[aisle].stuck_gap = :near(min(reading, width) * millimeter)
-  expect rig.finish() is :stopped(:protected(_))
+  catch_and_free(Site { ..site, open_aisles: 1 }, place % site.count, width, min(reading, width))
+}
 
-  if not rig.driver.is_gap_in_doubt(aisle) { _ = rig.open(aisle) }
-  rig.has_braked = false
-  rig.driver.open(aisle)
-  expect finish_without_dawdling(edit rig) == :stopped(:protected(:gap_in_doubt(aisle)))
-  expect rig.width(aisle) >= 900 and not rig.has_braked and rig.least_slack >= 0
+test "carriages that a blocked sensor had misplaced don't close in on each other too fast" {
+  slow = Drawn { speed: 81, acceleration: 10, jerk: 4, min_gap: 10, slip: 0, lag_ticks: 0 }
+  site = Site {
+    kinds: [slow, Drawn { ..slow, speed: 94, acceleration: 18, jerk: 45 }],
+    count: 2,
+    noise: 0,
+    has_coarse_pulses: false,
+    stagger_ticks: 0,
+    open_aisles: 1,
+  }
+
+  catch_and_free(site, aisle: 0, width: 167, reading: 0)
 }
 
 // The innermost carriage starts last, so the others are rolling before it does.
