@@ -70,6 +70,10 @@ data Gauge {
   // How far they had rolled into it unseen. Only that can leave it wider than it seems.
   unseen_closing: Width = 0,
 
+  // Whether it was measured as this move began, with its carriages adrift. They share an error
+  // then, and correcting just one of them doesn't really widen the aisle.
+  has_shared_error: Bool = false,
+
   // Whether it has measured nothing since it was in doubt. Further rolling doesn't excuse it then.
   may_be_blind: Bool = false,
 
@@ -159,8 +163,15 @@ fn Tracker.sure_gap(self, layout: Layout, aisle: Int) -> Width {
   gap = @gap(layout, aisle)
   if @is_measured(aisle) { return gap }
   range = layout.tuning.gap_range * millimeter
-  if @gauges[aisle].is_far and gap < range { return range }
-  gap - (gap - range).clamp(0, @gauges[aisle].max_slip(layout))
+  gauge = @gauges[aisle]
+  if gauge.is_far and gap < range { return range }
+  width = if gauge.has_shared_error and gauge.width_by_wheels is some(by_wheels) {
+    min(gap, by_wheels)
+  } else {
+    gap
+  }
+
+  max(width - gauge.max_slip(layout), min(gap, range))
 }
 
 fn Tracker.is_measured(self, aisle: Int) -> Bool {
@@ -230,6 +241,7 @@ pub fn Tracker.begin_move(edit self) {
     beside = @wheels[max(aisle - 1, 0)..min(aisle + 1, @wheels.size)]
     edit gauge = @gauges[aisle]
     gauge.adrift_sides = if is_measured { 0 } else { beside.count(wheel => wheel.is_adrift) }
+    gauge.has_shared_error = is_measured and beside.any(wheel => wheel.is_adrift)
     gauge.width_by_wheels = none
     if gauge.may_be_blind { continue }
     gauge.unseen_closing =
