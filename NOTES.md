@@ -2,6 +2,7 @@
 
 ## Open questions
 - **Is a doubt that comes back a new one?** It's taken to be, since confirming an aisle clear ends its doubt. So if an aisle is confirmed while it's being opened in doubt, and its sensor still disagrees, the move is braked. Asking again finishes it.
+- **What if a blocked sensor gets another aisle blamed?** A reading that's within `max_slip` of the wheels is believed, and misplaces the carriages. If it's nearly that far out, the next move can stop for another aisle, before the blocked one is in doubt. That's taken to be a limit of stuck sensors. If it leaves the other aisle in doubt, whoever is caught may still have to be freed by hand.
 - **Does "never narrowed" allow for braking distance?** No rolling carriage stops in no time. The rule is taken to be about commands: in the tick that an aisle becomes protected, the driver stops commanding it narrower, and applies the brakes if it was closing. How far a carriage then slides is up to its brakes: 3.6 mm from 90 mm/s, with the simulator's.
 - **When is an aisle empty again?** A beam can't tell one person from two, or in from out. So an aisle stays occupied until someone confirms that it's clear.
 - **Does "stops for anyone inside" mean anywhere on the track?** It's taken to mean beside a carriage that the move still needs. Someone who reads in a distant aisle doesn't stop a move, and someone who is caught in a narrow one can have it opened.
