@@ -44,3 +44,54 @@ test "an emergency stop ends promptly if every wheel is heard" {
   rig.emergency_stop()
   expect braked_ticks(edit rig) <= 50
 }
+
+test "any silent wheel holds the brakes for as long as the tuning says" {
+  var rig = under_way(Tuning { brake_ticks: 80 })
+  carriage = each(0, 3)
+  rig.room.carriages[carriage].braking = 100
+  rig.room.carriages[carriage].is_wheel_silent = true
+  if carriage == 0 { rig.emergency_stop() }
+  expect braked_ticks(edit rig) == 80
+}
+
+test "the brakes are timed from when they came on, and not from when a wheel fell silent" {
+  var rig = under_way()
+  rig.emergency_stop()
+  rig.run(20)
+  rig.room.carriages[3].is_wheel_silent = true
+  rig.emergency_stop()
+  expect 20 + braked_ticks(edit rig) == 200
+}
+
+test "each emergency stop is timed afresh" {
+  var rig = under_way()
+  rig.room.carriages[0].is_wheel_silent = true
+  for _ in 0..2 {
+    rig.emergency_stop()
+    expect braked_ticks(edit rig) == 200
+    rig.driver.open(3)
+  }
+}
+
+test "once a silent wheel is heard again, the stop ends when it's still" {
+  var rig = under_way()
+  rig.room.carriages[3].is_wheel_silent = true
+  rig.run(100)
+  rig.room.carriages[3].is_wheel_silent = false
+  expect braked_ticks(edit rig) == 26
+}
+
+test "a wheel that's heard to roll holds the brakes for longer than the tuning says" {
+  var rig = under_way(Tuning { brake_ticks: each(0, 30) })
+  rig.room.carriages[3].braking = 100
+  rig.room.carriages[0].is_wheel_silent = true
+  rig.emergency_stop()
+  expect 75 <= braked_ticks(edit rig) <= 85
+}
+
+test "a silent wheel doesn't delay the end of a move that isn't braked" {
+  var rig = under_way()
+  rig.room.carriages[0].is_wheel_silent = true
+  rig.run(1_992 - 800)
+  expect rig.driver.status == :opened and not rig.has_braked
+}

@@ -63,6 +63,9 @@ pub data Tuning {
 
   // How far a wheel may stray from what its motor was told in one move.
   max_wheel_error: Millimeters = 20,
+
+  // The longest that the brakes take to stop a carriage.
+  brake_ticks: Size = 200,
 }
 
 // A carriage that chased less than this would creep for minutes before its wheel gave a pulse.

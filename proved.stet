@@ -51,6 +51,26 @@ pub fn an_emergency_stop_brakes_every_carriage(edit driver: Driver, readings: Re
   driver.tick(readings)
 }
 
+// Returns how many ticks running the brakes have been on for. While the status is `braking`, they
+// stay on in the next tick too.
+pub fn a_silent_wheel_holds_the_brakes_on(edit driver: Driver, ticks: [Readings]) -> Int {
+  require not driver.commands().is_braking
+
+  spec brake_ticks = (old driver).layout().tuning.brake_ticks
+
+  claim if ticks.last() is some(last) and last.wheels.has(none) and 0 < result < brake_ticks {
+    driver.status is :braking(_)
+  }
+
+  var braked = 0
+  for readings in ticks {
+    driver.tick(readings)
+    braked = if driver.commands().is_braking { braked + 1 } else { 0 }
+  }
+
+  braked
+}
+
 // However long the move has run, the doubt hasn't slowed or braked it, and isn't passed over.
 pub fn a_doubt_does_not_stop_its_own_aisle_opening(
   edit driver: Driver,

@@ -14,6 +14,7 @@ pub data Rig {
   is_locked: List<Bool>,
   histories: List<History>,
   has_braked: Bool = false,
+  braked_ticks: Int = 0,
   is_emergency_stop_asked: Bool = false,
 
   // For each protected aisle, the real width that its carriages' momentum could bring it down to.
@@ -154,12 +155,19 @@ fn Rig.slide(self, carriage: Int, direction: Int) -> Int {
   max(speed * speed / (2 * loss_per_tick), speed * conditions.lag_ticks)
 }
 
-// The brakes only come on for a cause that the driver names, and that's really so.
+// The brakes only come on for a cause that the driver names, and that's really so. They stay on
+// until every carriage has really stopped, and for as long as the tuning says if a wheel is silent.
 fn Rig.check_brakes(edit self, readings: Readings, were_on: Bool, after: Commands) {
   if after.is_braking and not were_on {
     @has_braked = true
     :braking(cause) = @driver.status else panic("braked while {@driver.status}")
     if not @calls_for_brakes(cause, readings) { panic("braked needlessly, because {cause}") }
+  }
+
+  @braked_ticks = if after.is_braking { @braked_ticks + 1 } else { 0 }
+  if after.is_braking and @driver.status is not :braking(_) {
+    expect @histories.all(history => history.real_speed == 0)
+    expect @braked_ticks >= @layout.tuning.brake_ticks or not readings.wheels.has(none)
   }
 
   if not @driver.status.is_moving() {
