@@ -14,7 +14,8 @@
   - It isn't known while the carriages on both sides roll at about the same speed. In 4 of 7,040 trials, a gap then went over 18 mm under its minimum, and at worst 34 mm.
   - A sensor that's stuck at `far` is only known once its aisle seems to be `max_slip` inside its range. That comes too late if the range is short, or if a carriage has rolled a long way to and fro unseen.
 - **Should the shelves close on while a sensor reads `far`?** They don't go past where the wheels place them, since that sensor may be blind. So if slip leaves a closing aisle out of its sensor's range, the move falls short, and asking again doesn't help.
-- **How long do the brakes take?** The driver isn't told, and goes by the wheels. A silent wheel counts as still, so its brakes can come off after a quarter of a second, while a quick or weakly braked carriage is sliding. And a counter that keeps shaking by two pulses keeps a move from ending.
+- **Should a wheel that falls silent just after an emergency stop has ended keep the brakes on?** It doesn't. The stop ends in its last braked tick, in which every wheel was heard to be still, and the brakes come off in the next whatever that one reads.
+- **When is a wheel still?** A counter that keeps shaking by two pulses keeps a move from ending.
 
 ## Rules that must always hold
 1. An aisle that is occupied, locked open or has a silent sensor is never narrowed. Nor is one in doubt, even while it's being opened.
@@ -24,6 +25,7 @@
 5. A request opens its aisle by moving as few carriages as it can, even if wheels slip. Otherwise the driver names the aisle or the sensor that's responsible.
 6. A tick does a small, fixed amount of work for each carriage, and never allocates.
 7. An aisle's own doubt never makes the driver refuse to open it.
+8. While a wheel is silent, an emergency stop never ends sooner than `brake_ticks` after the brakes came on.
 
 ## Other rules
 - Every aisle is planned three tolerances (3 mm by default) wider than its opening or its minimum gap, and the track has to be long enough for that. A gap sensor has to see more than two tolerances beyond its closed aisle.

@@ -15,10 +15,14 @@ pub type Fleet {
   pub readonly layout: Layout,
   pub readonly commands: Commands,
   pub readonly motors: List<Motor>,
+
+  // How many ticks running the brakes have been on for, up to the longest that they can need.
+  pub readonly braked_ticks: Size = 0,
 }
   claim @motors.size == @commands.positions.size == @commands.steps.size == @layout.carriages.size
   claim every i in 0..@motors.size { @motors[i].limits == @layout.carriages[i].limits }
   claim every i in 0..@motors.size { @commands.steps[i] == @motors[i].speed() }
+  claim @commands.is_braking or @braked_ticks == 0
   claim @layout.keeps_min_gaps(@commands.positions)
   claim every position in @commands.positions { 0 <= position <= longest_track }
 
@@ -56,6 +60,17 @@ pub spec fn Fleet.follows(self, earlier: Fleet) -> Bool {
   }
 }
 
+// Whether the tick since `earlier` has been counted if it was braked, and otherwise ended the
+// count.
+pub spec fn Fleet.times_brakes(self, earlier: Fleet) -> Bool {
+  @braked_ticks
+    == if @commands.is_braking {
+      min(earlier.braked_ticks + 1, @layout.tuning.brake_ticks)
+    } else {
+      0
+    }
+}
+
 // Whether a carriage is heading into an aisle, by its commanded position or to make up for slip.
 pub spec fn Fleet.is_closing(self, aisle: Int) -> Bool {
   (@motors.get(aisle - 1) is some(left) and left.heads_right())
@@ -84,6 +99,7 @@ pub fn Fleet.advance(edit self, wishes: [Wish], sure_gaps: [Width], is_protected
   claim never panics
   claim if result is some(aisle) { 0 <= aisle < is_protected.size }
   claim @follows(old self) and @commands.is_braking == (result is not none)
+  claim @times_brakes(old self)
   claim every aisle in 0..is_protected.size {
     if is_protected[aisle] { @spares(aisle, old self) }
   }
@@ -107,6 +123,12 @@ pub fn Fleet.advance(edit self, wishes: [Wish], sure_gaps: [Width], is_protected
   steer(edit @motors, @layout, wishes, @commands.positions, sure_gaps, is_protected)
   breach = find_breach(@motors, @layout, @commands.positions, sure_gaps, is_protected)
   if breach is none { issue(@motors, edit @commands) } else { halt(edit @motors, edit @commands) }
+  @braked_ticks = if breach is none {
+    0
+  } else {
+    min(@braked_ticks + 1, @layout.tuning.brake_ticks)
+  }
+
   proof @layout.stays_on_track(@commands.positions)
   breach
 }
@@ -114,8 +136,10 @@ pub fn Fleet.advance(edit self, wishes: [Wish], sure_gaps: [Width], is_protected
 // An emergency stop: every commanded position stays where it is.
 pub fn Fleet.brake(edit self) {
   claim @follows(old self) and @commands.is_braking
+  claim @times_brakes(old self)
 
   halt(edit @motors, edit @commands)
+  @braked_ticks = min(@braked_ticks + 1, @layout.tuning.brake_ticks)
 }
 
 fn issue(motors: [Motor], edit commands: Commands) {

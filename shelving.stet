@@ -299,6 +299,7 @@ pub fn Driver.tick(edit self, readings: Readings) {
   claim terminates
 
   claim @fleet.follows(old @fleet)
+  claim @fleet.times_brakes(old @fleet)
   claim every aisle, reading in readings.aisles {
     if reading.beam != :clear { @is_occupied(aisle) }
   }
@@ -327,6 +328,8 @@ pub fn Driver.tick(edit self, readings: Readings) {
     @status is not :braking(_)
   }
 
+  claim if @fleet.commands.is_braking and @may_be_sliding(readings) { @status is :braking(_) }
+
   @sense(readings)
   if @status is :opening | :slowing(_) and @jam() is some(cause) { @end_trips(:braking(cause)) }
   if @status is :opening and @newly_protected() is some(why) {
@@ -334,7 +337,7 @@ pub fn Driver.tick(edit self, readings: Readings) {
   }
 
   if @status is :braking(_) { @fleet.brake() } else { @drive() }
-  if @status.is_moving() { @settle() }
+  if @status.is_moving() { @settle(readings) }
 }
 
 fn Driver.sense(edit self, readings: Readings) {
@@ -357,6 +360,7 @@ fn Driver.sense(edit self, readings: Readings) {
     }
   }
 
+  claim every found in @watches { found.is_occupied or not found.is_newly_entered }
   claim @status == old @status
   claim every aisle in 0..@watches.size {
     @is_protected[aisle] == (@protection(aisle) is not none)
@@ -405,7 +409,9 @@ fn Driver.jam(self) -> StopCause? {
 // Finds an aisle that has been entered or become protected, beside a carriage that the move still
 // needs. That calls for a gentle stop, or the interlock's brakes if the aisle was closing.
 fn Driver.newly_protected(self) -> Protection? {
+  proved require every found in @watches { found.is_occupied or not found.is_newly_entered }
   claim never panics
+  claim if result is some(:gap_in_doubt(aisle)) { @has_unexpected_doubt(aisle) }
   claim every aisle, found in @watches {
     if found.is_newly_entered and found.is_occupied and @has_trip_beside(aisle) {
       result is not none
@@ -429,6 +435,7 @@ fn Driver.newly_protected(self) -> Protection? {
 fn Driver.drive(edit self) {
   proved require if @is_doubt_expected { @is_protected[@target] }
   claim never panics
+  claim if (old self).bears_with_doubt(old @target) { @bears_with_doubt(old @target) }
 
   tolerance = @fleet.layout.tuning.tolerance * millimeter
   for index, motor in @fleet.motors {
@@ -458,8 +465,13 @@ fn Driver.end_trips(edit self, next: Status) {
   @still_ticks = 0
 }
 
+// Whether a braked carriage could still be moving, with no wheel to say so.
+fn Driver.may_be_sliding(self, readings: Readings) -> Bool {
+  @fleet.braked_ticks < @layout().tuning.brake_ticks and readings.wheels.has(none)
+}
+
 // Ends the move once every carriage has had its turn, and they've all been still for a while.
-fn Driver.settle(edit self) {
+fn Driver.settle(edit self, readings: Readings) {
   claim never panics
 
   is_waiting = @trips.any(trip => trip.is_active and trip.ticks_to_start > 0)
@@ -469,6 +481,8 @@ fn Driver.settle(edit self) {
     @still_ticks = still_ticks
     return
   }
+
+  if @status is :braking(_) and @may_be_sliding(readings) { return }
 
   is_open = @tracker.is_open(@layout(), @target)
   @end_trips(match @status {

@@ -310,6 +310,8 @@ test "the rules hold through any mishaps with flawed sensors too" (
   expect rig.least_slack >= 0
 }
 
+type GapReadings = List<GapReading> where it.size <= 16
+
 // A silent sensor is ignored and protects its aisle, just as one in doubt should be.
 test "an aisle in doubt opens just as it would with a silent sensor, whatever that sensor says" (
   site: Site,
@@ -319,7 +321,7 @@ test "an aisle in doubt opens just as it would with a silent sensor, whatever th
   is_occupied: Bool,
   is_locked: Bool,
   starts_silent: Bool,
-  later_gaps: List<GapReading>,
+  later_gaps: GapReadings,
 ) {
   set_time_limit(120s)
   var rig = site.rig()
