@@ -95,3 +95,21 @@ test "a silent wheel doesn't delay the end of a move that isn't braked" {
   rig.run(1_992 - 800)
   expect rig.driver.status == :opened and not rig.has_braked
 }
+
+test "a move ends though a counter shakes" {
+  var rig = Rig(jar_row())
+  rig.miscounts[each(0, 3)].shake = [0, each(2, 5, -5)]
+  rig.driver.open(3)
+  rig.run(2_092)
+  expect rig.driver.status == :opened and rig.room.gap(3) >= 900_000_000
+  expect rig.open(4) == :opened and not rig.has_braked and rig.least_slack >= 0
+}
+
+test "an emergency stop ends though a counter shakes" {
+  var rig = under_way()
+  rig.emergency_stop()
+  rig.miscounts[each(0, 3)].shake = [0, 5]
+  expect braked_ticks(edit rig) <= 130
+  expect "{rig.driver.status}" == "stopped, because a stop was requested"
+  expect rig.open(3) == :opened and rig.least_slack >= 0
+}

@@ -13,6 +13,7 @@ pub data Rig {
   is_occupied: List<Bool>,
   is_locked: List<Bool>,
   histories: List<History>,
+  miscounts: List<Miscount>,
   has_braked: Bool = false,
   braked_ticks: Int = 0,
   is_emergency_stop_asked: Bool = false,
@@ -39,6 +40,19 @@ pub data History {
   missed: Int = 0,
 }
 
+// The pulses that a counter adds to what its wheel has really rolled.
+pub data Miscount {
+  // It adds each of these in turn, for a tick.
+  shake: List<Int> = [0],
+  pulses_per_second: Int = 0,
+  ticks: Int = 0,
+}
+
+fn Miscount.next(edit self) -> Int {
+  @ticks += 1
+  @shake[@ticks % @shake.size] + @ticks * @pulses_per_second / 100
+}
+
 // Starts with the carriages closed up to the left, and every aisle confirmed clear.
 pub fn Rig.new(layout: Layout) -> Rig { Rig.at(layout, layout.closed_up()) }
 
@@ -50,6 +64,7 @@ pub fn Rig.at(layout: Layout, positions: [Int]) -> Rig {
     is_occupied: List.filled(positions.size + 1, false),
     is_locked: List.filled(positions.size + 1, false),
     histories: List.filled(positions.size, History {}),
+    miscounts: List.filled(positions.size, Miscount {}),
     floors: List.filled(positions.size + 1, none),
   }
 
@@ -101,7 +116,7 @@ pub fn Rig.run(edit self, ticks: Int) {
   for _ in 0..ticks {
     before = copy @driver.commands()
     was_braking = @driver.status is :braking(_)
-    readings = @room.sense()
+    readings = @sense()
     @driver.tick(readings)
     after = copy @driver.commands()
     @check_aisles(readings, before, after)
@@ -109,6 +124,16 @@ pub fn Rig.run(edit self, ticks: Int) {
     @check_carriages(before, after)
     @obey(after)
   }
+}
+
+fn Rig.sense(edit self) -> Readings {
+  var readings = @room.sense()
+  for carriage in 0..@miscounts.size {
+    error = u16.wrap(@miscounts[carriage].next())
+    readings.wheels[carriage] = readings.wheels[carriage].map(count => count +% error)
+  }
+
+  readings
 }
 
 fn Rig.obey(edit self, commands: Commands) {
