@@ -2,7 +2,7 @@
 
 import ./fixtures { jar_row }
 import ./layout { Tuning }
-import ./rig { Rig }
+import ./rig { Miscount, Rig }
 
 // Carriage 3 is at full speed, on its way to open aisle 3.
 fn under_way(tuning: Tuning = Tuning {}) -> Rig {
@@ -112,4 +112,28 @@ test "an emergency stop ends though a counter shakes" {
   expect braked_ticks(edit rig) <= 130
   expect "{rig.driver.status}" == "stopped, because a stop was requested"
   expect rig.open(3) == :opened and rig.least_slack >= 0
+}
+
+test "a counter that runs on holds a stop, however fine its pulses and whichever way it goes" {
+  var rig = under_way(Tuning { pulse_length: each(1_000, 100_000, 500_000) })
+  rig.emergency_stop()
+  (carriage, rate) = each((0, 8), (0, -8), (3, 8), (3, -16), (3, 100), (3, -100))
+  rig.miscounts[carriage] = Miscount { pulses_per_second: rate }
+  rig.run(1_000)
+  expect rig.driver.status == :braking(:requested)
+}
+
+test "a counter that runs on, or shakes by more than half a tolerance, holds a move" {
+  var rig = Rig(jar_row())
+  rig.driver.open(3)
+  rig.run(1_960)
+  rig.miscounts[each(0, 3)] = each(
+    Miscount { shake: [0, 6] },
+    Miscount { shake: [0, 3, 0, -3] },
+    Miscount { pulses_per_second: -10 },
+    Miscount { shake: [0, 2], pulses_per_second: 10 },
+  )
+
+  rig.run(1_000)
+  expect rig.driver.status.is_moving()
 }

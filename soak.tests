@@ -351,6 +351,56 @@ test "an aisle in doubt opens just as it would with a silent sensor, whatever th
   expect not rig.has_braked and rig.least_slack >= 0
 }
 
+type Levels = List<u8> where 2 <= it.size <= 8
+type PulsesPerTolerance = Int where 2 <= it <= 100
+type Ending = runs_its_course | stop | emergency_stop
+
+// A counter goes through the levels, staying at each for `dwell` ticks more than one.
+data Shake { place: u8, levels: Levels, dwell: LongLag }
+
+// It starts from the true count, and spans no more than `span` pulses.
+fn Shake.pulses(self, span: Int) -> List<Int> {
+  levels = @levels.map(level => Int(level) % (span + 1))
+  levels.flat_map(level => List.filled(@dwell + 1, level - levels[0]))
+}
+
+fn ticks_to_end(edit rig: Rig, aisle: Int, ending: Ending, pause: Int) -> Int {
+  rig.driver.open(aisle)
+  for tick in 0..30_000 {
+    if not rig.driver.status.is_moving() { return tick }
+    if tick == pause and ending == :stop { rig.driver.stop() }
+    if tick == pause and ending == :emergency_stop { rig.emergency_stop() }
+    rig.run(1)
+  }
+
+  panic("the move didn't end in five minutes")
+}
+
+test "a counter that only shakes delays a move by a second at most, and it ends the same way" (
+  site: Site,
+  pulses_per_tolerance: PulsesPerTolerance,
+  shake: Shake,
+  requests: [u8; 2],
+  ending: Ending,
+  pause: u8,
+) {
+  set_time_limit(120s)
+  plain = site.rig()
+  var layout = copy plain.layout
+  layout.tuning.pulse_length = millimeter / pulses_per_tolerance
+  var rig = Rig(layout)
+  rig.room.aisles = plain.room.aisles
+  rig.room.carriages = plain.room.carriages
+  expect rig.open(requests[0] % (site.count + 1)) == :opened
+
+  aisle = requests[1] % (site.count + 1)
+  var twin = copy rig
+  steady_ticks = ticks_to_end(edit twin, aisle, ending, 5 * Int(pause))
+  rig.miscounts[shake.place % site.count].shake = shake.pulses(pulses_per_tolerance / 2)
+  expect ticks_to_end(edit rig, aisle, ending, 5 * Int(pause)) <= steady_ticks + 100
+  expect rig.driver.status == twin.driver.status and rig.least_slack >= 0
+}
+
 type Cranks = List<(u8, Bool, u8)> where it.size <= 6
 
 // Rolls a carriage by hand, along with any that it comes up against, as far as the wall allows.
