@@ -15,7 +15,8 @@
   - A sensor that's stuck at `far` is only known once its aisle seems to be `max_slip` inside its range. That comes too late if the range is short, or if a carriage has rolled a long way to and fro unseen.
 - **Should the shelves close on while a sensor reads `far`?** They don't go past where the wheels place them, since that sensor may be blind. So if slip leaves a closing aisle out of its sensor's range, the move falls short, and asking again doesn't help.
 - **Should a wheel that falls silent just after an emergency stop has ended keep the brakes on?** It doesn't. The stop ends in its last braked tick, in which every wheel was heard to be still, and the brakes come off in the next whatever that one reads.
-- **When is a wheel still?** A counter that keeps shaking by two pulses keeps a move from ending.
+- **Does a shaking counter's second cover a last correction for slip?** It's taken not to. A shake can misplace its carriage by half a tolerance, which can add or save such a correction. With slip or noise, up to 1 in 80 trial moves ended over a second later, by 2.9 s at worst, and as many ended that much sooner.
+- **How slow can a shake be?** A counter that keeps reaching new counts is taken to be running on, even within half a tolerance. So where that's more than five pulses, a shake that takes over half a second to repeat can delay a move by more than a second. The move still ends.
 
 ## Rules that must always hold
 1. An aisle that is occupied, locked open or has a silent sensor is never narrowed. Nor is one in doubt, even while it's being opened.
@@ -26,6 +27,7 @@
 6. A tick does a small, fixed amount of work for each carriage, and never allocates.
 7. An aisle's own doubt never makes the driver refuse to open it.
 8. While a wheel is silent, an emergency stop never ends sooner than `brake_ticks` after the brakes came on.
+9. A counter that only shakes, over half a tolerance or less, never keeps a move from ending.
 
 ## Other rules
 - Every aisle is planned three tolerances (3 mm by default) wider than its opening or its minimum gap, and the track has to be long enough for that. A gap sensor has to see more than two tolerances beyond its closed aisle.
@@ -35,6 +37,7 @@
 - A doubt that an aisle had when it was asked for doesn't brake or stop that move. If it still stands when the move has run its course, the move ends as stopped, naming that sensor.
 - A move stops gently if an aisle beside one of its carriages becomes protected, unless that's a lock on the aisle being opened. It also stops whenever that aisle's beam is newly broken, even if it was already occupied. If a carriage was moving toward that aisle, every carriage is braked.
 - A move never resumes by itself, and requests aren't queued. One is refused until the last has ended, which is when nothing has rolled for a quarter of a second.
+- A counter that only shakes delays the end of a move by a second at most, and doesn't change how it ends. So a wheel that goes back by half a tolerance or less isn't tracked, unless it was driven that way.
 - A move falls short if its aisle then seems narrower than the opening, as when a carriage that had arrived turns out to be off its place. It also does if the aisle that gave up the room still reads `far` when it should be in range. It isn't tried again until it's asked for.
 - One missing reading makes a sensor silent. A host that wants to ride out a dropped reading has to do so itself.
 - A new driver takes every aisle of 150 mm or more as occupied. It rejects starting positions that are inside a minimum gap.

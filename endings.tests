@@ -137,3 +137,12 @@ test "a counter that runs on, or shakes by more than half a tolerance, holds a m
   rig.run(1_000)
   expect rig.driver.status.is_moving()
 }
+
+test "a slipping carriage doesn't chase its shaking counter to and fro" {
+  var rig = Rig(jar_row())
+  rig.room.carriages[3].slip = each(1..=12)
+  rig.miscounts[3].shake = each([0, 5], [0, -5], [0, 2]).flat_map(level => List.filled(4, level))
+  rig.driver.open(3)
+  rig.run(2_500)
+  expect rig.driver.status == :opened and rig.width(3) >= 900 and not rig.has_braked
+}

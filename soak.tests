@@ -361,16 +361,24 @@ data Shake { place: u8, levels: Levels, dwell: LongLag }
 // It starts from the true count, and spans no more than `span` pulses.
 fn Shake.pulses(self, span: Int) -> List<Int> {
   levels = @levels.map(level => Int(level) % (span + 1))
-  levels.flat_map(level => List.filled(@dwell + 1, level - levels[0]))
+
+  // Over five pulses, a slower shake could go one way for a second, just like one that runs on.
+  dwell = if span > 5 { min(@dwell + 1, 50 / levels.size) } else { @dwell + 1 }
+  levels.flat_map(level => List.filled(dwell, level - levels[0]))
 }
 
-fn ticks_to_end(edit rig: Rig, aisle: Int, ending: Ending, pause: Int) -> Int {
+// The ticks that a move took in all, and after the last in which a motor was driven.
+data Timing { total: Int, settling: Int }
+
+fn time_move(edit rig: Rig, aisle: Int, ending: Ending, stop_at: Int) -> Timing {
   rig.driver.open(aisle)
+  var settling = 0
   for tick in 0..30_000 {
-    if not rig.driver.status.is_moving() { return tick }
-    if tick == pause and ending == :stop { rig.driver.stop() }
-    if tick == pause and ending == :emergency_stop { rig.emergency_stop() }
+    if not rig.driver.status.is_moving() { return Timing { total: tick, settling } }
+    if tick == stop_at and ending == :stop { rig.driver.stop() }
+    if tick == stop_at and ending == :emergency_stop { rig.emergency_stop() }
     rig.run(1)
+    settling = if rig.driver.commands().steps.all(step => step == 0) { settling + 1 } else { 0 }
   }
 
   panic("the move didn't end in five minutes")
@@ -395,10 +403,19 @@ test "a counter that only shakes delays a move by a second at most, and it ends 
 
   aisle = requests[1] % (site.count + 1)
   var twin = copy rig
-  steady_ticks = ticks_to_end(edit twin, aisle, ending, 5 * Int(pause))
   rig.miscounts[shake.place % site.count].shake = shake.pulses(pulses_per_tolerance / 2)
-  expect ticks_to_end(edit rig, aisle, ending, 5 * Int(pause)) <= steady_ticks + 100
+
+  // A stop comes while there's still some way to go, or else at once.
+  stop_at = max(800 - rig.width(aisle), 0) * Int(pause) / 500
+  steady = time_move(edit twin, aisle, ending, stop_at)
+  shaken = time_move(edit rig, aisle, ending, stop_at)
   expect rig.driver.status == twin.driver.status and rig.least_slack >= 0
+  expect rig.driver.status != :opened or rig.width(aisle) >= 900
+  expect shaken.settling <= steady.settling + 100
+
+  // With slip or noise, any change in a reading can add or save a last correction.
+  is_exact = site.noise == 0 and site.kinds.all(kind => kind.slip == 0)
+  expect shaken.total <= steady.total + if is_exact { 100 } else { 1_000 }
 }
 
 type Cranks = List<(u8, Bool, u8)> where it.size <= 6

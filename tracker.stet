@@ -4,7 +4,8 @@
 // slips. A gap sensor is right, but only once its aisle has closed to within its range. So the
 // tracker follows the pulses, and then draws each measured aisle toward its measurement.
 
-import ./layout { Layout, Position, PulseLength, Width, longest_track, millimeter }
+import ./damper { Damper }
+import ./layout { Layout, Position, PulseLength, Tuning, Width, longest_track, millimeter }
 import ./signals { Distance, GapReading, Readings }
 
 // A tick takes in this fraction of a gap sensor's disagreement, which averages its noise out.
@@ -13,8 +14,8 @@ const smoothing = 8
 // A gap reading is frozen if it stays put while a wheel rolls this many tolerances.
 const frozen_tolerances = 10
 
-// A tick's pulses fit in 16 bits.
-type Travel = Int where -32_768_000_000_000 <= it <= 32_768_000_000_000
+// A tick's pulses, and any that the damper had withheld.
+type Travel = Int where -longest_track <= it <= longest_track
 
 // A broken counter can run on for ever, so running totals stop at twice the longest track. By then
 // its wheel has long been found to stray.
@@ -25,6 +26,7 @@ data Unseen { left: Position = 0, right: Position = 0 }
 
 data Wheel {
   count: u16? = none,
+  damper: Damper = Damper(),
 
   // Whether it has been silent since before this move, so that what it missed isn't part of it.
   owes_pulses: Bool = false,
@@ -103,7 +105,7 @@ pub type Tracker {
   // The width that each aisle has, to within a tolerance, even if the positions are out.
   pub readonly sure_gaps: List<Width>,
 
-  // Whether any wheel turned in the last tick. A counter that flickers by one pulse doesn't count.
+  // Whether any wheel turned in the last tick. A counter that flickers or shakes doesn't count.
   pub readonly is_rolling: Bool = false,
   wheels: List<Wheel>,
   gauges: List<Gauge>,
@@ -249,7 +251,13 @@ pub fn Tracker.begin_move(edit self) {
   }
 
   for edit wheel in @wheels {
-    wheel = Wheel { count: wheel.count, owes_pulses: wheel.travel is none, unseen: wheel.unseen }
+    wheel.damper.forget_shake()
+    wheel = Wheel {
+      count: wheel.count,
+      damper: wheel.damper,
+      owes_pulses: wheel.travel is none,
+      unseen: wheel.unseen,
+    }
   }
 }
 
@@ -268,7 +276,7 @@ pub fn Tracker.update(edit self, layout: Layout, steps: [Int], readings: Reading
     wheel.most_lag = max(wheel.most_lag, capped(lag))
   }
 
-  @count_pulses(layout.tuning.pulse_length, readings.wheels)
+  @count_pulses(layout.tuning, steps, readings.wheels)
   @compare_gaps(layout, readings)
 
   // Measured aisles join the carriages into groups, which are corrected separately.
@@ -283,8 +291,8 @@ pub fn Tracker.update(edit self, layout: Layout, steps: [Int], readings: Reading
   for aisle in 0..@gauges.size { @sure_gaps[aisle] = @sure_gap(layout, aisle) }
 }
 
-fn Tracker.count_pulses(edit self, pulse_length: PulseLength, counts: [u16?]) {
-  require counts.size == @positions.size
+fn Tracker.count_pulses(edit self, tuning: Tuning, steps: [Int], counts: [u16?]) {
+  require counts.size == steps.size == @positions.size
   claim never panics
   claim @positions.size == old @positions.size
 
@@ -293,7 +301,8 @@ fn Tracker.count_pulses(edit self, pulse_length: PulseLength, counts: [u16?]) {
     edit wheel = @wheels[carriage]
     wheel.travel = none
     count = reading else continue
-    travel = Int(i16.wrap(count -% (wheel.count else count))) * pulse_length
+    counted = Int(i16.wrap(count -% (wheel.count else count))) * tuning.pulse_length
+    travel = wheel.damper.filter(counted, steps[carriage], tuning)
     wheel.count = count
     wheel.travel = travel
     if not wheel.owes_pulses { wheel.rolled = capped(wheel.rolled + travel) }
@@ -303,7 +312,8 @@ fn Tracker.count_pulses(edit self, pulse_length: PulseLength, counts: [u16?]) {
     wheel.unseen.right = capped(wheel.unseen.right + max(travel, 0))
     @positions[carriage] = capped(@positions[carriage] + travel)
 
-    if (wheel.rolled - wheel.last_seen_rolling).abs() > pulse_length {
+    if wheel.damper.is_receding { @is_rolling = true }
+    if (wheel.rolled - wheel.last_seen_rolling).abs() > wheel.damper.flicker(tuning) {
       wheel.last_seen_rolling = wheel.rolled
       @is_rolling = true
     }

@@ -106,6 +106,24 @@ test "a counter that flickers on the edge of a pulse isn't rolling" {
   }
 }
 
+test "a standing carriage whose counter shakes isn't blamed for its neighbor's slip" {
+  var rig = Rig(row_of(2, open_aisles: 2))
+  rig.roll([0, 1], 1_200)
+  rig.tracker.begin_move()
+  rig.room.carriages[0].slip = 10
+  for tick in 0..1_200 {
+    rig.room.obey(Commands { positions: [], steps: [millimeter, 0], is_braking: false })
+    for shake in [u16(5), 0] {
+      var readings = rig.room.sense()
+      readings.wheels[1] = readings.wheels[1].map(count => count +% shake)
+      rig.tracker.update(rig.layout, [millimeter / 2, 0], readings)
+    }
+  }
+
+  for _ in 0..150 { rig.step([0, 0]) }
+  expect rig.errors() == [500, 500]
+}
+
 test "steady slip puts an aisle in doubt once it passes the limit" {
   var rig = Rig(row_of(1))
   rig.room.carriages[0].slip = 50
