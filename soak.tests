@@ -227,6 +227,7 @@ type Action =
   | silence_gap
   | silence_wheel
   | stall
+  | shake
   | stop
   | emergency_stop
   | put_right
@@ -246,13 +247,14 @@ fn act(edit rig: Rig, action: Action, place: Int) {
     :silence_gap => rig.room.aisles[aisle].stuck_gap = :silent
     :silence_wheel => rig.room.carriages[carriage].is_wheel_silent = true
     :stall => rig.room.carriages[carriage].is_stalled = true
+    :shake => rig.miscounts[carriage].shake = [0, millimeter / 2 / rig.layout.tuning.pulse_length]
     :stop => rig.driver.stop()
     :emergency_stop => rig.emergency_stop()
     :put_right => put_right(edit rig)
   }
 }
 
-// Mends every fault, and empties and unlocks every aisle.
+// Mends every fault but a shaking counter, and empties and unlocks every aisle.
 fn put_right(edit rig: Rig) {
   for edit aisle in rig.room.aisles {
     aisle.beam = :clear
