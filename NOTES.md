@@ -3,23 +3,12 @@
 ## Open questions
 - **Is a doubt that comes back a new one?** It's taken to be, since confirming an aisle clear ends its doubt. So if an aisle is confirmed while it's being opened in doubt, and its sensor still disagrees, the move is braked. Asking again finishes it.
 - **What if a blocked sensor gets another aisle blamed?** A reading that's within `max_slip` of the wheels is believed, and misplaces the carriages. If it's nearly that far out, the next move can stop for another aisle, before the blocked one is in doubt. That's taken to be a limit of stuck sensors. If it leaves the other aisle in doubt, whoever is caught may still have to be freed by hand.
-- **Does "never narrowed" allow for braking distance?** No rolling carriage stops in no time. The rule is taken to be about commands: in the tick that an aisle becomes protected, the driver stops commanding it narrower, and applies the brakes if it was closing. How far a carriage then slides is up to its brakes: 3.6 mm from 90 mm/s, with the simulator's.
-- **When is an aisle empty again?** A beam can't tell one person from two, or in from out. So an aisle stays occupied until someone confirms that it's clear.
-- **Does "stops for anyone inside" mean anywhere on the track?** It's taken to mean beside a carriage that the move still needs. Someone who reads in a distant aisle doesn't stop a move, and someone who is caught in a narrow one can have it opened.
-- **Should confirming an aisle clear make the driver believe its gap sensor?** It doesn't, since the sensor may be at fault. So if a wheel has spun by more than `max_slip` out of the sensors' sight, the doubt comes back on the next tick. Someone then has to measure the positions and start a new driver.
-- **How far can a gap sensor see?** It's taken to be 300 mm unless the layout says otherwise, so slip is corrected as shelves close up. On a track with that much to spare, as for a second open aisle, a carriage can stop with nothing in range. Its aisle is then reported open, though it's narrower by that carriage's slip. With up to 15% slip and two open aisles, that was so in nearly half of the generated moves, by up to 100 mm.
-- **May the gap sensors all be out the same way?** They're taken to be calibrated so that they aren't. Their biases add up in the open aisle, so 16 carriages whose sensors each read 1 mm short leave it about 16 mm narrower than planned. It's reported open unless its own sensor can see that. `max_slip` has to cover that sum as well as the slip.
-- **Must a real gap keep its minimum if its sensor sticks?** It's taken not to, since a stuck reading looks like slip. Ruling out a collision would take bumpers or a second sensor.
-  - A frozen reading is only known once a wheel has rolled ten tolerances. A carriage can close that far, and then slide, so a minimum gap should be wider than both together.
-  - It isn't known while the carriages on both sides roll at about the same speed. In 4 of 7,040 trials, a gap then went over 18 mm under its minimum, and at worst 34 mm.
-  - A sensor that's stuck at `far` is only known once its aisle seems to be `max_slip` inside its range. That comes too late if the range is short, or if a carriage has rolled a long way to and fro unseen.
-- **Should the shelves close on while a sensor reads `far`?** They don't go past where the wheels place them, since that sensor may be blind. So if slip leaves a closing aisle out of its sensor's range, the move falls short, and asking again doesn't help.
 - **Should a wheel that falls silent just after an emergency stop has ended keep the brakes on?** It doesn't. The stop ends in its last braked tick, in which every wheel was heard to be still, and the brakes come off in the next whatever that one reads.
 - **Does a shaking counter's second cover a last correction for slip?** It's taken not to. A shake can misplace its carriage by half a tolerance, which can add or save such a correction. With slip or noise, up to 1 in 80 trial moves ended over a second later, by 2.9 s at worst, and as many ended that much sooner.
 - **How slow can a shake be?** A counter that keeps reaching new counts is taken to be running on, even within half a tolerance. So where that's more than five pulses, a shake that takes over half a second to repeat can delay a move by more than a second. The move still ends.
 
 ## Rules that must always hold
-1. An aisle that is occupied, locked open or has a silent sensor is never narrowed. Nor is one in doubt, even while it's being opened.
+1. An aisle that is occupied, locked open or has a silent sensor is never narrowed. Nor is one in doubt, even while it's being opened. That's about commands: in the tick that an aisle becomes protected, the driver stops commanding it narrower, and brakes if it was closing.
 2. Commanded positions always keep neighboring carriages apart by their minimum gap, and as far from the walls.
 3. Except in an emergency stop, each carriage stays within its own collection's limits on acceleration, jerk and speed.
 4. Specimens aren't jolted by an emergency stop when nothing is wrong.
@@ -30,15 +19,17 @@
 9. A counter that only shakes, over half a tolerance or less, never keeps a move from ending.
 
 ## Other rules
+- An aisle is occupied until it's confirmed clear. Confirming it doesn't make the driver believe its gap sensor, so a doubt comes back on the next tick if that still disagrees.
 - Every aisle is planned three tolerances (3 mm by default) wider than its opening or its minimum gap, and the track has to be long enough for that. A gap sensor has to see more than two tolerances beyond its closed aisle.
 - If two plans move equally few carriages, the one that moves fewer to the left wins. If both sides move, they share the distance as evenly as they can.
 - The left side starts before the right, and the outermost carriage first on each.
 - A protected aisle may be opened wider, but it's never carried along between two moving carriages.
 - A doubt that an aisle had when it was asked for doesn't brake or stop that move. If it still stands when the move has run its course, the move ends as stopped, naming that sensor.
-- A move stops gently if an aisle beside one of its carriages becomes protected, unless that's a lock on the aisle being opened. It also stops whenever that aisle's beam is newly broken, even if it was already occupied. If a carriage was moving toward that aisle, every carriage is braked.
+- A move stops gently if an aisle beside one of its carriages becomes protected, unless that's a lock on the aisle being opened. It also stops whenever that aisle's beam is newly broken, even if it was already occupied. If a carriage was moving toward that aisle, every carriage is braked. An aisle that isn't beside a carriage which the move still needs doesn't stop it.
 - A move never resumes by itself, and requests aren't queued. One is refused until the last has ended, which is when nothing has rolled for a quarter of a second.
 - A counter that only shakes delays the end of a move by a second at most, and doesn't change how it ends. So a wheel that goes back by half a tolerance or less isn't tracked, unless it was driven that way.
 - A move falls short if its aisle then seems narrower than the opening, as when a carriage that had arrived turns out to be off its place. It also does if the aisle that gave up the room still reads `far` when it should be in range. It isn't tried again until it's asked for.
+- The shelves don't close on past where the wheels place them while a sensor reads `far`, since it may be blind. So asking again doesn't help if slip has left a closing aisle out of range.
 - One missing reading makes a sensor silent. A host that wants to ride out a dropped reading has to do so itself.
 - A new driver takes every aisle of 150 mm or more as occupied. It rejects starting positions that are inside a minimum gap.
 - A quarter of each limit is kept for correcting slip, so a carriage cruises at three quarters of its speed limit.
