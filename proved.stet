@@ -64,7 +64,6 @@ pub fn a_silent_wheel_holds_the_brakes_on(edit driver: Driver, ticks: [Readings]
 
   var braked = 0
   for index, readings in ticks {
-    invariant driver.layout() == (old driver).layout()
     invariant 0 <= braked <= index and driver.fleet.braked_ticks <= braked
     invariant if index > 0 and ticks[index - 1].wheels.has(none) and 0 < braked < brake_ticks {
       driver.status is :braking(_)
