@@ -54,7 +54,7 @@ fn time_move(count: Size, spacing: Spacing, event: Event) -> List<Int> {
     limits: Limits { speed: 200, acceleration: 2_000, jerk: 50_000 },
   }
 
-  tuning = Tuning { stagger_ticks: 0, max_wheel_error: 2 }
+  tuning = Tuning { stagger_ticks: 0, max_wheel_error: 2, brake_ticks: 50 }
   var plan = Layout.fitted(List.filled(count, carriage), opening: 900, tuning: tuning)
   var positions = plan.closed_up()
   if spacing == :spread_out {
