@@ -446,8 +446,11 @@ fn Driver.drive(edit self) {
     owed = motor.owed(@fleet.layout.tuning.motor_lag_ticks).limit(@tracker.shortfall(index))
     expected = @tracker.positions[index] + owed
     commanded = @fleet.commands.positions[index]
-    most = most_lead(@trips, index, @target, @is_protected[@target])
-    @trips[index].keep_lead(most, commanded, expected, tolerance)
+    if @is_protected[@target] {
+      most = most_lead(@trips, index, @target)
+      @trips[index].keep_lead(most, commanded, expected, tolerance)
+    }
+
     @wishes[index] = @trips[index].next_wish(motor, commanded, expected, tolerance)
   }
 

@@ -101,12 +101,12 @@ fn beyond_tolerance(layout: Layout, distance: Width) -> Int {
 
 // A carriage can't be trimmed back toward a protected target, and hems in those beyond it. Their
 // commanded positions would take minutes to catch up, so they may all keep its lead.
-pub fn most_lead(trips: [Trip], carriage: Int, target: Int, is_target_protected: Bool) -> Width {
+pub fn most_lead(trips: [Trip], carriage: Int, target: Int) -> Width {
   require 0 <= carriage < trips.size and 0 <= target <= trips.size
 
   if carriage + 1 < target { return trips[carriage + 1].lead.abs() }
   if carriage > target { return trips[carriage - 1].lead.abs() }
-  if is_target_protected { longest_track } else { 0 }
+  longest_track
 }
 
 // Lets a carriage that's ahead of its commanded position stay ahead, by up to `most`.
