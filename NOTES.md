@@ -1,11 +1,7 @@
 # Notes
 
 ## Open questions
-- **Is a doubt that comes back a new one?** It's taken to be, since confirming an aisle clear ends its doubt. So if an aisle is confirmed while it's being opened in doubt, and its sensor still disagrees, the move is braked. Asking again finishes it.
-- **What if a blocked sensor gets another aisle blamed?** A reading that's within `max_slip` of the wheels is believed, and misplaces the carriages. If it's nearly that far out, the next move can stop for another aisle, before the blocked one is in doubt. That's taken to be a limit of stuck sensors. If it leaves the other aisle in doubt, whoever is caught may still have to be freed by hand.
-- **Should a wheel that falls silent just after an emergency stop has ended keep the brakes on?** It doesn't. The stop ends in its last braked tick, in which every wheel was heard to be still, and the brakes come off in the next whatever that one reads.
-- **Does a shaking counter's second cover a last correction for slip?** It's taken not to. A shake can misplace its carriage by half a tolerance, which can add or save such a correction. With slip or noise, up to 1 in 80 trial moves ended over a second later, by 2.9 s at worst, and as many ended that much sooner.
-- **How slow can a shake be?** A counter that keeps reaching new counts is taken to be running on, even within half a tolerance. So where that's more than five pulses, a shake that takes over half a second to repeat can delay a move by more than a second. The move still ends.
+None.
 
 ## Rules that must always hold
 1. An aisle that is occupied, locked open or has a silent sensor is never narrowed. Nor is one in doubt, even while it's being opened. That's about commands: in the tick that an aisle becomes protected, the driver stops commanding it narrower, and brakes if it was closing.
@@ -24,10 +20,12 @@
 - If two plans move equally few carriages, the one that moves fewer to the left wins. If both sides move, they share the distance as evenly as they can.
 - The left side starts before the right, and the outermost carriage first on each.
 - A protected aisle may be opened wider, but it's never carried along between two moving carriages.
-- A doubt that an aisle had when it was asked for doesn't brake or stop that move. If it still stands when the move has run its course, the move ends as stopped, naming that sensor.
+- A doubt that an aisle had when it was asked for doesn't brake or stop that move. If it still stands when the move has run its course, the move ends as stopped, naming that sensor. Confirming the aisle clear ends that doubt, so one that comes back is new, and brakes the move.
+- A blocked gap sensor is believed while it's within `max_slip` of the wheels, and can get another aisle blamed.
+- An emergency stop ends in its last braked tick. The brakes come off in the next, even if a wheel has just fallen silent.
 - A move stops gently if an aisle beside one of its carriages becomes protected, unless that's a lock on the aisle being opened. It also stops whenever that aisle's beam is newly broken, even if it was already occupied. If a carriage was moving toward that aisle, every carriage is braked. An aisle that isn't beside a carriage which the move still needs doesn't stop it.
 - A move never resumes by itself, and requests aren't queued. One is refused until the last has ended, which is when nothing has rolled for a quarter of a second.
-- A counter that only shakes delays the end of a move by a second at most, and doesn't change how it ends. So a wheel that goes back by half a tolerance or less isn't tracked, unless it was driven that way.
+- A counter that only shakes delays the end of a move by a second at most, and doesn't change how it ends. So a wheel that goes back by half a tolerance or less isn't tracked, unless it was driven that way. The second doesn't cover a last correction for slip that the shake adds. Nor, where half a tolerance is over five pulses, does it cover a shake that takes over half a second to repeat.
 - A move falls short if its aisle then seems narrower than the opening, as when a carriage that had arrived turns out to be off its place. It also does if the aisle that gave up the room still reads `far` when it should be in range. It isn't tried again until it's asked for.
 - The shelves don't close on past where the wheels place them while a sensor reads `far`, since it may be blind. So asking again doesn't help if slip has left a closing aisle out of range.
 - One missing reading makes a sensor silent. A host that wants to ride out a dropped reading has to do so itself.
