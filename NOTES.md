@@ -1,7 +1,7 @@
 # Notes
 
 ## Open questions
-None.
+- **Is a park planned from where the carriages stand, or from their commanded positions?** It's taken to be where they stand, since the air needs real room. So an aisle that was cranked open by hand counts as that wide, and a carriage that was pushed into its place isn't driven. Opening still plans from the commanded positions.
 
 ## Rules that must always hold
 1. An aisle that is occupied, locked open or has a silent sensor is never narrowed. Nor is one in doubt, even while it's being opened. That's about commands: in the tick that an aisle becomes protected, the driver stops commanding it narrower, and brakes if it was closing.
@@ -13,6 +13,8 @@ None.
 7. An aisle's own doubt never makes the driver refuse to open it.
 8. While a wheel is silent, an emergency stop never ends sooner than `brake_ticks` after the brakes came on.
 9. A counter that only shakes, over half a tolerance or less, never keeps a move from ending.
+10. A park never drives a carriage beside an aisle that was protected when the park was asked for.
+11. The status never becomes "parked" while a listed aisle seems narrower than the least width.
 
 ## Other rules
 - An aisle is occupied until it's confirmed clear. Confirming it doesn't make the driver believe its gap sensor, so a doubt comes back on the next tick if that still disagrees.
@@ -34,3 +36,13 @@ None.
 - A wheel that strays from its commands by more than `max_wheel_error` in a move brakes everything, unless `motor_lag_ticks` at its highest speed in that move explains it.
 - A gap sensor is in doubt if it disagrees with the wheels by more than `max_slip` in a move, or stays put while a wheel beside it rolls ten tolerances. A wheel that rolls up to half as far again as its neighbor's counts as keeping pace. The first limit grows by another `max_slip` for each carriage beside an unmeasured aisle that began the move out of sight of the walls. For a reading of `far`, it grows by no more than a third of what they had rolled toward the aisle unseen, and no further after a doubt, until that sensor has measured something. A doubt protects its aisle until it's confirmed clear. It brakes everything if a carriage beside it is moving, unless that aisle was asked for with the doubt.
 - A carriage that has slid, or been cranked by hand, keeps its commanded position. It's brought back, at a quarter of its speed limit, when a move needs it, and is otherwise left where it is. It can't be brought back toward a protected aisle that's being opened. If it's over five tolerances ahead, it and those beyond it then stop at their goals, with their commanded positions short.
+
+### Parking
+- A park is a move, with the same ramps, slip correction and stops, but no aisle gets the exceptions of one that's being opened. A protection that ends on the way doesn't change its plan. It locks nothing, and marks nothing as occupied.
+- An aisle's closed width is its minimum gap plus the margin. A protected aisle keeps its width, and such aisles divide the rest into stretches. A stretch with no listed aisle, or no room to spare, stays as it is.
+- In any other stretch, unlisted aisles close, and listed ones are made equally wide, in whole millimeters. One whose closed width is more than that keeps its closed width. Odd millimeters go one each to the leftmost of the others.
+- Only carriages that aren't in their places are driven. Those going left start first, leftmost first, and then those going right, rightmost first.
+- A park is refused for the first of these: an empty list, the first listed aisle that doesn't exist, a move that hasn't ended, and a listed aisle that would be narrower than the least width plus the margin.
+- That last refusal names the lowest aisle that would be short even with nothing protected. If there's none, it names the lowest short aisle's own protection, or else that of the wider protected aisle at its stretch's ends, the left one on a tie.
+- Until a park has ended, even one that's slowing or braking, parking and opening are refused with "parking hasn't ended".
+- A park falls short if a listed aisle then seems narrower than the least width, and names the lowest.
