@@ -35,13 +35,13 @@ pub proof fn commanded_positions_keep_their_minimum_gaps(driver: Driver) {
 }
 
 pub proof fn no_motor_is_driven_between_moves(driver: Driver) {
-  claim if driver.status is :idle | :opened | :stopped(_) {
+  claim if driver.status is :idle | :opened | :parked | :stopped(_) {
     every step in driver.commands().steps { step == 0 }
   }
 }
 
 pub fn an_emergency_stop_brakes_every_carriage(edit driver: Driver, readings: Readings) {
-  claim if (old driver).status is :opening | :slowing(_) | :braking(_) {
+  claim if (old driver).status is :opening | :parking | :slowing(_) | :braking(_) {
     driver.commands().is_braking
       and driver.commands().positions == (old driver).commands().positions
       and every step in driver.commands().steps { step == 0 }

@@ -100,6 +100,11 @@ pub fn Rig.open(edit self, aisle: Int) -> Status {
   @finish()
 }
 
+pub fn Rig.park(edit self, aisles: [Int], least_width: Int = 100) -> Status {
+  @driver.park(aisles, least_width)
+  @finish()
+}
+
 pub fn Rig.finish(edit self) -> Status {
   for _ in 0..30_000 {
     if not @driver.status.is_moving() { return @driver.status }

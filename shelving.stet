@@ -1,5 +1,5 @@
 // A driver for motorized shelving. It opens an aisle by moving few carriages, ramps softly, and
-// stops for anyone inside.
+// stops for anyone inside. It also parks the shelves apart, to air them.
 //
 // It does no input or output. Call `tick` 100 times a second with what the sensors say, and send
 // its `commands` to the motors.
@@ -14,7 +14,7 @@ import ./planner
 import ./signals { Commands, Readings }
 import ./status
 import ./tracker { Tracker }
-import ./trip { Trip, most_lead, schedule }
+import ./trip { Airing, Trip, most_lead, schedule, schedule_park }
 import ./watch { Watch }
 
 pub type Protection = watch.Protection
@@ -28,11 +28,13 @@ const body_width = 150 * millimeter
 // A move has ended once nothing has rolled for this long. That also lets the tracker settle.
 const settling_ticks = 25
 
+type Request = open(Int) | park(Airing)
+
 pub type Driver {
   pub readonly status: Status = :idle,
 
-  // The aisle that was last asked for, and how it was protected at the time.
-  target: Int = 0,
+  // What was last asked for, and if that was to open an aisle, how it was protected at the time.
+  request: Request = :open(0),
   target_protection: Protection? = none,
 
   // Whether that aisle has been in doubt ever since it was asked for.
@@ -49,16 +51,22 @@ pub type Driver {
 }
   claim @watches.size == @is_protected.size == @fleet.motors.size + 1
   claim @trips.size == @wishes.size == @tracker.positions.size == @fleet.motors.size
-  claim 0 <= @target < @watches.size and 0 <= @still_ticks < settling_ticks
+  claim 0 <= @still_ticks < settling_ticks
+  claim match @request {
+    :open(target) => 0 <= target < @watches.size
+    :park(airing) => airing.is_listed.size == @watches.size
+  }
   claim if @is_doubt_expected {
-    @tracker.is_in_doubt(@target) and not @fleet.is_closing(@target)
+    @request is :open(target) and @tracker.is_in_doubt(target) and not @fleet.is_closing(target)
   }
   // Nothing moves between one move and the next, and only these two calls can apply the brakes.
   claim @status.is_moving() or (@fleet.is_at_rest() and @trips.all(trip => not trip.is_active))
   claim every pub method except [tick, emergency_stop] {
     (@status is :braking(_)) == (old @status is :braking(_))
   }
-  claim every pub method except [open] { (old @status).is_moving() or not @status.is_moving() }
+  claim every pub method except [open, park] {
+    (old @status).is_moving() or not @status.is_moving()
+  }
   claim every pub method except [tick] { identical(@fleet, old @fleet) }
   claim every pub method except [confirm_clear] {
     every aisle: Int {
@@ -145,7 +153,7 @@ pub fn Driver.open(edit self, aisle: Int) fails Refusal {
   }
 
   @check_exists(aisle)
-  if @status.is_moving() { fail :busy(@target) }
+  @check_move_ended()
 
   is_protected = List.filled_by(@watches.size, each => @protection(each) is not none)
   @trips = schedule(
@@ -159,19 +167,55 @@ pub fn Driver.open(edit self, aisle: Int) fails Refusal {
   }
 
   @tracker.begin_move()
-  @target = aisle
+  @request = :open(aisle)
   @is_doubt_expected = @tracker.is_in_doubt(aisle)
   @status = :opening
   @target_protection = @protection(aisle)
   @still_ticks = 0
 }
 
+// Starts to spread the shelves, so that these aisles share the spare room and the others close.
+// Each needs `least_width` millimeters. A protected aisle keeps its width, whether it's listed or
+// not.
+pub fn Driver.park(edit self, aisles: [Int], least_width: Int) fails Refusal {
+  if aisles.is_empty() { fail :no_aisle_listed }
+  var airing = Airing { is_listed: List.filled(@watches.size, false), least_width }
+  for aisle in aisles {
+    @check_exists(aisle)
+    airing.is_listed[aisle] = true
+  }
+
+  @check_move_ended()
+
+  is_protected = List.filled_by(@watches.size, each => @protection(each) is not none)
+  @trips = schedule_park(
+    @layout(),
+    airing,
+    @commands().positions,
+    @tracker.positions,
+    is_protected,
+  ) catch shortage {
+    match shortage {
+      :no_room(aisle) => fail :no_room(aisle)
+      :blocked_by(aisle) =>
+        fail :protected(@protection(aisle) else panic("only a protected aisle blocks a plan"))
+    }
+  }
+
+  @tracker.begin_move()
+  @request = :park(airing)
+  @is_doubt_expected = false
+  @status = :parking
+  @target_protection = none
+  @still_ticks = 0
+}
+
 // Gives up the move, and ramps every carriage down within its limits.
 pub fn Driver.stop(edit self) {
   claim never panics
-  claim @status is not :opening
+  claim @status is not :opening | :parking
 
-  if @status is :opening { @end_trips(:slowing(:requested)) }
+  if @status is :opening | :parking { @end_trips(:slowing(:requested)) }
 }
 
 // Gives up the move, and applies the brakes on the next tick.
@@ -179,7 +223,7 @@ pub fn Driver.emergency_stop(edit self) {
   claim never panics
   claim (@status is :braking(_)) == (old @status).is_moving()
 
-  if @status is :opening | :slowing(_) { @end_trips(:braking(:requested)) }
+  if @status is :opening | :parking | :slowing(_) { @end_trips(:braking(:requested)) }
 }
 
 // Keeps an aisle from being narrowed, from the next tick on.
@@ -222,7 +266,7 @@ pub fn Driver.confirm_clear(edit self, aisle: Int) fails Refusal {
     :clear => {
       @watches[aisle].is_occupied = false
       @tracker.trust(aisle)
-      if aisle == @target { @is_doubt_expected = false }
+      if @is_target(aisle) { @is_doubt_expected = false }
     }
   }
 }
@@ -230,6 +274,17 @@ pub fn Driver.confirm_clear(edit self, aisle: Int) fails Refusal {
 fn Driver.check_exists(self, aisle: Int) fails Refusal {
   if not 0 <= aisle < @watches.size { fail :no_such_aisle(aisle) }
 }
+
+fn Driver.check_move_ended(self) fails Refusal {
+  if not @status.is_moving() { return }
+  match @request {
+    :open(target) => fail :busy(target)
+    :park(_) => fail :busy_parking
+  }
+}
+
+// Whether the last request was to open this aisle. A park has no target.
+fn Driver.is_target(self, aisle: Int) -> Bool { @request is :open(target) and target == aisle }
 
 spec fn Driver.must_spare(self, aisle: Int, readings: Readings) -> Bool {
   @is_occupied(aisle)
@@ -276,7 +331,7 @@ pub spec fn Driver.calls_for_brakes(
 
 // Whether an aisle was asked for in doubt, and its status is still one that such a move may have.
 pub spec fn Driver.bears_with_doubt(self, aisle: Int) -> Bool {
-  @target == aisle and @is_doubt_expected and match @status {
+  @is_target(aisle) and @is_doubt_expected and match @status {
     :slowing(cause) | :braking(cause) =>
       cause != :protected(:gap_in_doubt(aisle)) and cause is not :fell_short(_)
     :opened | :stopped(:fell_short(_)) => false
@@ -311,10 +366,12 @@ pub fn Driver.tick(edit self, readings: Readings) {
   // Whoever walks in beside a carriage that's on its way stops the move.
   claim every aisle, reading in readings.aisles {
     has_entered = (old @watches)[aisle].reading.beam == :clear and reading.beam == :broken
-    if has_entered and (old self).has_trip_beside(aisle) { @status is not :opening }
+    if has_entered and (old self).has_trip_beside(aisle) { @status is not :opening | :parking }
   }
 
-  claim if (old self).bears_with_doubt(old @target) { @bears_with_doubt(old @target) }
+  claim if old @request is :open(target) and (old self).bears_with_doubt(target) {
+    @bears_with_doubt(target)
+  }
 
   // The brakes stay on until an emergency stop ends. Otherwise they only come on during a move, and
   // the status then names a cause that's true.
@@ -331,8 +388,11 @@ pub fn Driver.tick(edit self, readings: Readings) {
   claim if @fleet.commands.is_braking and @may_be_sliding(readings) { @status is :braking(_) }
 
   @sense(readings)
-  if @status is :opening | :slowing(_) and @jam() is some(cause) { @end_trips(:braking(cause)) }
-  if @status is :opening and @newly_protected() is some(why) {
+  if @status is :opening | :parking | :slowing(_) and @jam() is some(cause) {
+    @end_trips(:braking(cause))
+  }
+
+  if @status is :opening | :parking and @newly_protected() is some(why) {
     @end_trips(:slowing(:protected(why)))
   }
 
@@ -377,7 +437,7 @@ fn Driver.sense(edit self, readings: Readings) {
 // A doubt that an aisle had when it was asked for may be someone who is waiting to be freed. Any
 // other stops the carriages beside it.
 fn Driver.has_unexpected_doubt(self, aisle: Int) -> Bool {
-  @is_gap_in_doubt(aisle) and not (aisle == @target and @is_doubt_expected)
+  @is_gap_in_doubt(aisle) and not (@is_target(aisle) and @is_doubt_expected)
 }
 
 // Finds a sign that a carriage isn't going where it's sent. It may be pushing against something, or
@@ -422,7 +482,7 @@ fn Driver.newly_protected(self) -> Protection? {
     if not trip.is_active { continue }
     for aisle in carriage..carriage + 2 {
       why = @protection(aisle) else continue
-      is_expected = aisle == @target
+      is_expected = @is_target(aisle)
         and (why is :locked_open(_) | :gap_in_doubt(_) or why == @target_protection)
       if not is_expected or @watches[aisle].is_newly_entered { return why }
       if @has_unexpected_doubt(aisle) { return :gap_in_doubt(aisle) }
@@ -433,9 +493,11 @@ fn Driver.newly_protected(self) -> Protection? {
 }
 
 fn Driver.drive(edit self) {
-  proved require if @is_doubt_expected { @is_protected[@target] }
+  proved require if @is_doubt_expected and @request is :open(target) { @is_protected[target] }
   claim never panics
-  claim if (old self).bears_with_doubt(old @target) { @bears_with_doubt(old @target) }
+  claim if old @request is :open(target) and (old self).bears_with_doubt(target) {
+    @bears_with_doubt(target)
+  }
 
   tolerance = @fleet.layout.tuning.tolerance * millimeter
   for index, motor in @fleet.motors {
@@ -446,8 +508,8 @@ fn Driver.drive(edit self) {
     owed = motor.owed(@fleet.layout.tuning.motor_lag_ticks).limit(@tracker.shortfall(index))
     expected = @tracker.positions[index] + owed
     commanded = @fleet.commands.positions[index]
-    if @is_protected[@target] {
-      most = most_lead(@trips, index, @target)
+    if @request is :open(target) and @is_protected[target] {
+      most = most_lead(@trips, index, target)
       @trips[index].keep_lead(most, commanded, expected, tolerance)
     }
 
@@ -487,10 +549,26 @@ fn Driver.settle(edit self, readings: Readings) {
 
   if @status is :braking(_) and @may_be_sliding(readings) { return }
 
-  is_open = @tracker.is_open(@layout(), @target)
   @end_trips(match @status {
     :slowing(cause) | :braking(cause) => :stopped(cause)
-    _ if @is_doubt_expected => :stopped(:protected(:gap_in_doubt(@target)))
-    else => if is_open { :opened } else { :stopped(:fell_short(@target)) }
+    else => @outcome()
   })
+}
+
+// How a move ends once it has run its course.
+fn Driver.outcome(self) -> Status {
+  match @request {
+    :open(target) if @is_doubt_expected => :stopped(:protected(:gap_in_doubt(target)))
+    :open(target) if @tracker.is_open(@layout(), target) => :opened
+    :open(target) => :stopped(:fell_short(target))
+    :park(airing) => {
+      for aisle, is_listed in airing.is_listed {
+        if is_listed and @tracker.seems_narrower(@layout(), aisle, airing.least_width) {
+          return :stopped(:fell_short(aisle))
+        }
+      }
+
+      :parked
+    }
+  }
 }

@@ -7,6 +7,8 @@ pub type Status =
   | idle
   | opening
   | opened
+  | parking
+  | parked
   // The carriages are ramping down, within their limits.
   | slowing(StopCause)
   // An emergency stop is under way.
@@ -14,7 +16,7 @@ pub type Status =
   // The move was given up, and everything is at rest.
   | stopped(StopCause)
 
-pub fn Status.is_moving(self) -> Bool { self is :opening | :slowing(_) | :braking(_) }
+pub fn Status.is_moving(self) -> Bool { self is :opening | :parking | :slowing(_) | :braking(_) }
 
 pub Status is Shown {
   fn text(self) -> Text {
@@ -22,6 +24,8 @@ pub Status is Shown {
       :idle => "idle"
       :opening => "opening"
       :opened => "opened"
+      :parking => "parking"
+      :parked => "parked"
       :slowing(cause) => "slowing, because {cause}"
       :braking(cause) => "braking, because {cause}"
       :stopped(cause) => "stopped, because {cause}"
@@ -50,7 +54,13 @@ pub StopCause is Shown {
 }
 
 // Each number is an aisle's. For `busy`, it's the one that the carriages are still moving for.
-pub type Refusal = no_such_aisle(Int) | busy(Int) | protected(Protection)
+pub type Refusal =
+  | no_such_aisle(Int)
+  | busy(Int)
+  | protected(Protection)
+  | no_aisle_listed
+  | busy_parking
+  | no_room(Int)
 
 pub Refusal is Shown {
   fn text(self) -> Text {
@@ -58,6 +68,9 @@ pub Refusal is Shown {
       :no_such_aisle(aisle) => "there is no aisle {aisle}"
       :busy(aisle) => "the move for aisle {aisle} hasn't ended"
       :protected(protection) => "{protection}"
+      :no_aisle_listed => "no aisle was listed"
+      :busy_parking => "parking hasn't ended"
+      :no_room(aisle) => "aisle {aisle} can't be made that wide"
     }
   }
 }

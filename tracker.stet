@@ -138,22 +138,39 @@ pub fn Tracker.gap(self, layout: Layout, aisle: Int) -> Int {
 pub fn Tracker.is_open(self, layout: Layout, aisle: Int) -> Bool {
   require 0 <= aisle <= @positions.size and layout.carriages.size == @positions.size
 
-  if @gap(layout, aisle) < layout.opening * millimeter { return false }
-  if @is_measured(aisle) { return true }
-
-  // If the next unmeasured aisle is wider than it's tracked, that's at this one's expense.
-  left = @gauges[..aisle].find_last_where(gauge => gauge.nudge is none)
-  right = @gauges[aisle + 1..].find_where(gauge => gauge.nudge is none)
-  not (left is some(other) and @is_wider_than_tracked(layout, other))
-    and not (right is some(skipped) and @is_wider_than_tracked(layout, aisle + 1 + skipped))
+  @gap(layout, aisle) >= layout.opening * millimeter and @width_lost(layout, aisle) == 0
 }
 
-// Whether an aisle reads `far`, though the positions put it well within its sensor's range.
-fn Tracker.is_wider_than_tracked(self, layout: Layout, aisle: Int) -> Bool {
+// Whether the positions, or a sensor that disagrees with them, put an aisle under `least_width`
+// millimeters.
+pub fn Tracker.seems_narrower(self, layout: Layout, aisle: Int, least_width: Int) -> Bool {
+  require 0 <= aisle <= @positions.size and layout.carriages.size == @positions.size
+
+  is_seen_wider = @gauges[aisle].is_far and least_width <= layout.tuning.gap_range
+  lost = if is_seen_wider { 0 } else { @width_lost(layout, aisle) }
+  (@gap(layout, aisle) - lost).floor_div(millimeter) < least_width
+}
+
+// If the next unmeasured aisle is wider than it's tracked, that's at this one's expense.
+fn Tracker.width_lost(self, layout: Layout, aisle: Int) -> Int {
+  require 0 <= aisle <= @positions.size and layout.carriages.size == @positions.size
+
+  if @is_measured(aisle) { return 0 }
+  left = @gauges[..aisle].find_last_where(gauge => gauge.nudge is none)
+  right = @gauges[aisle + 1..].find_where(gauge => gauge.nudge is none)
+  var lost = 0
+  if left is some(other) { lost += @untracked_width(layout, other) }
+  if right is some(skipped) { lost += @untracked_width(layout, aisle + 1 + skipped) }
+  lost
+}
+
+// How much wider than it's tracked an aisle has to be, if it reads `far` though the positions put
+// it well within its sensor's range.
+fn Tracker.untracked_width(self, layout: Layout, aisle: Int) -> Width {
   require 0 <= aisle <= @positions.size and layout.carriages.size == @positions.size
 
   well_within = (layout.tuning.gap_range - layout.tuning.tolerance) * millimeter
-  @gauges[aisle].is_far and @gap(layout, aisle) < well_within
+  if @gauges[aisle].is_far { max(well_within - @gap(layout, aisle), 0) } else { 0 }
 }
 
 // An aisle that's too wide to measure could be narrower than it seems by slip, but no narrower than

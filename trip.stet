@@ -4,6 +4,7 @@ import ./fleet { Wish }
 import ./layout { Layout, Position, Width, longest_track, millimeter }
 import ./motor { Motor }
 import ./planner
+import ./spread { Shortage }
 
 // A lead of up to this many tolerances, as a slide leaves, is soon taken up within the margins.
 const slight_lead_tolerances = 5
@@ -19,6 +20,9 @@ pub data Trip {
 }
 
 pub data Blocked { aisle: Int }
+
+// Which aisles a park is for, and the millimeters that each needs.
+pub data Airing { is_listed: List<Bool>, least_width: Int }
 
 // Plans the trips that open `target`.
 pub fn schedule(
@@ -40,7 +44,7 @@ pub fn schedule(
 
   // A ramp stops a hair short of its goal. Planning in whole millimeters keeps those hairs from
   // drawing one more carriage into a move.
-  starts = commanded.map(position => (position + millimeter / 2) / millimeter * millimeter)
+  starts = commanded.map(position => rounded(position))
   shifts = plan_shifts(layout, target, starts, commanded, tracked, is_protected)
 
   // On each side, the outermost goes first, to make room for the rest.
@@ -54,6 +58,10 @@ pub fn schedule(
   }
 
   trips
+}
+
+fn rounded(position: Position) -> Int {
+  (position + millimeter / 2).floor_div(millimeter) * millimeter
 }
 
 fn plan_shifts(
@@ -97,6 +105,54 @@ fn plan_shifts(
 // for a tolerance of that.
 fn beyond_tolerance(layout: Layout, distance: Width) -> Int {
   max(distance.ceil_div(millimeter) - layout.tuning.tolerance, 0)
+}
+
+// Plans the trips that air the listed aisles.
+pub fn schedule_park(
+  layout: Layout,
+  airing: Airing,
+  commanded: [Int],
+  tracked: [Int],
+  is_protected: [Bool],
+) -> List<Trip> fails Shortage {
+  require layout.carriages.size == commanded.size == tracked.size == is_protected.size - 1
+  require airing.is_listed.size == is_protected.size
+  proved require every position in commanded { 0 <= position <= longest_track }
+  proved require every position in tracked { Position.of(position) is not none }
+
+  // Air needs real room, so a carriage that slid or was pushed counts as where it's tracked.
+  tolerance = layout.tuning.tolerance * millimeter
+  starts = List.filled_by(commanded.size, carriage => {
+    place = rounded(commanded[carriage])
+    if (tracked[carriage] - place).abs() <= tolerance { place } else { rounded(tracked[carriage]) }
+  })
+
+  aisles = List.filled_by(layout.aisle_count(), aisle => spread.Aisle {
+    width: layout.gap(starts, aisle) / millimeter,
+    closed_width: layout.min_gap(aisle) + layout.margin(),
+    is_listed: airing.is_listed[aisle],
+    is_protected: is_protected[aisle],
+  })
+
+  shifts = spread.plan(aisles, i128(airing.least_width) + layout.margin())
+  var trips = List.filled(commanded.size, Trip {}), next_start = 0
+  for carriage in leaders_first(shifts) {
+    goal = Position.of(starts[carriage] + shifts[carriage] * millimeter)
+      else panic("a carriage stays in its stretch")
+    is_displaced = starts[carriage] != rounded(commanded[carriage])
+    if is_displaced and (goal - tracked[carriage]).abs() <= tolerance { continue }
+    trips[carriage] = Trip { is_active: true, goal, ticks_to_start: next_start }
+    next_start += layout.tuning.stagger_ticks
+  }
+
+  trips
+}
+
+// The carriages that have a signed distance to go, each after those that make room for it.
+fn leaders_first(distances: [Int]) -> List<Int> {
+  carriages = List.filled_by(distances.size, carriage => carriage)
+  carriages.filter(carriage => distances[carriage] < 0)
+    + carriages.filter(carriage => distances[carriage] > 0).reversed()
 }
 
 // A carriage can't be trimmed back toward a protected target, and hems in those beyond it. Their

@@ -1,0 +1,233 @@
+// Parking the shelves apart, from the request to the end of the move.
+
+import ./fixtures { jar_row, jars }
+import ./layout { Carriage, Layout, Tuning, millimeter }
+import ./rig { Rig }
+import ./shelving { Driver }
+import ./signals { Commands }
+
+const all_five = [0, 1, 2, 3, 4]
+const jar_carriage = Carriage { width: 750, limits: jars }
+
+// Finishes the move, and returns the carriages that were driven, in the order that they started.
+fn started(edit rig: Rig) -> List<Int> {
+  var order = List<Int>(), earliest = 0
+  for tick in 0..6_000 {
+    if not rig.driver.status.is_moving() { return order }
+    rig.run(1)
+    for carriage, step in rig.driver.commands().steps {
+      if step == 0 or order.has(carriage) { continue }
+      expect tick >= earliest
+      earliest = tick + 30
+      order.push(carriage)
+    }
+  }
+
+  panic("the move didn't end in a minute")
+}
+
+fn expect_ended(rig: Rig, status: Str, widths: [Int]) {
+  expect "{rig.driver.status}" == status and not rig.has_braked and rig.least_slack >= 0
+  for aisle, width in widths {
+    expect (rig.room.gap(aisle) - width * millimeter).abs() <= 2 * millimeter
+  }
+}
+
+fn refusal(edit rig: Rig, aisles: [Int], least_width: Int = 100) -> Text {
+  rig.driver.park(aisles, least_width) catch why { return "{why}" }
+  panic("the park wasn't refused")
+}
+
+test "all five aisles share the room, and can be parked again or opened afterward" {
+  var rig = Rig(jar_row())
+  rig.driver.park(all_five, 100)
+  expect "{rig.driver.status}" == "parking"
+  expect rig.driver.open(2) fails :busy_parking
+  expect refusal(edit rig, all_five) == "parking hasn't ended"
+  expect started(edit rig) == [3, 2, 1, 0]
+  expect_ended(rig, "parked", [199; 5])
+  expect all_five.all(aisle => rig.driver.protection(aisle) is none)
+
+  rig.driver.park(all_five, 196)
+  expect started(edit rig) == [] and rig.driver.status == :parked
+  expect refusal(edit rig, all_five, 197) == "aisle 0 can't be made that wide"
+  _ = rig.open(2)
+  expect_ended(rig, "opened", [23, 23, 903, 23, 23])
+}
+
+test "aisles are listed in any order, and carriages going left start first" {
+  var rig = Rig(jar_row())
+  expect rig.open(2) == :opened
+  rig.driver.park([4, 0, 3, 0], 100)
+  expect started(edit rig) == [2, 3, 1, 0]
+  expect_ended(rig, "parked", [317, 23, 23, 316, 316])
+}
+
+test "an occupied aisle keeps its room from a park" {
+  var rig = Rig(jar_row())
+  rig.driver = Driver(rig.layout, rig.room.positions)
+  rig.run(1)
+  expect refusal(edit rig, all_five) == "aisle 4 is occupied"
+  expect refusal(edit rig, all_five, each(197, Int.max_value()))
+    == "aisle 0 can't be made that wide"
+  rig.driver.park(all_five, each(20, Int.min_value()))
+  expect started(edit rig) == []
+  expect_ended(rig, "parked", [23, 23, 23, 23, 903])
+}
+
+test "a bad list is refused before a move that hasn't ended, and that before a width" {
+  var rig = Rig(jar_row())
+  if each(false, true) {
+    rig.driver.open(1)
+    expect refusal(edit rig, all_five, 197) == "the move for aisle 1 hasn't ended"
+  }
+
+  expect refusal(edit rig, []) == "no aisle was listed"
+  expect refusal(edit rig, [1, 7, 5]) == "there is no aisle 7"
+  expect refusal(edit rig, [-1]) == "there is no aisle -1"
+}
+
+// The aisles are 23, 23, 903, 23, 23, 23 and 903 mm wide.
+fn two_open() -> Rig {
+  layout = Layout.fitted(List.filled(6, jar_carriage), 900, open_aisles: 2)
+  var positions = layout.closed_up()
+  for carriage in 2..6 { positions[carriage] += 880 * millimeter }
+  Rig.at(layout, positions)
+}
+
+test "a locked aisle keeps its width, even if it's unlocked on the way" {
+  var rig = two_open()
+  rig.set_lock(2, true)
+  expect refusal(edit rig, [0, 1, 2, 3, 4, 5, 6]) == "aisle 2 is locked open"
+  rig.driver.park([2, 3, 4, 5, 6], 100)
+  var unlocked = copy rig
+  expect started(edit rig) == [5, 4, 3]
+  expect_ended(rig, "parked", [23, 23, 903, 243, 243, 243, 243])
+
+  unlocked.run(100)
+  unlocked.set_lock(2, false)
+  expect unlocked.finish() == :parked and unlocked.room.positions == rig.room.positions
+}
+
+test "a refusal names the wider protected aisle at the ends of a stretch" {
+  var rig = two_open()
+  for aisle in [3, 6] { rig.set_lock(aisle, true) }
+  expect refusal(edit rig, [4]) == "aisle 6 is locked open"
+}
+
+const all_eleven = [0, 1, 2, 3, 4, 5, 6, 7, 8, 9, 10]
+
+fn row_of_ten() -> Rig {
+  var carriages = List.filled(10, jar_carriage)
+  carriages[0].min_gap = 140
+  Rig(Layout.fitted(carriages, 900))
+}
+
+test "an aisle that's wider than its share when it's closed stays closed" {
+  var rig = row_of_ten()
+  rig.driver.park(all_eleven, 117)
+  expect started(edit rig) == [9, 8, 7, 6, 5, 4, 3, 2]
+  widths = [143, 143, 121, 121, 121, 121, 121, 121, 121, 120, 120]
+  expect_ended(rig, "parked", widths)
+
+  // A ramp stops a few nanometers short of its goal.
+  for aisle, width in widths {
+    expect (rig.gap(rig.driver.commands().positions, aisle) - width * millimeter).abs() < 100
+  }
+}
+
+// Rolls these carriages by hand, over a second.
+fn push(edit rig: Rig, carriages: [Int], millimeters: Int) {
+  var steps = List.filled(rig.room.positions.size, 0)
+  for carriage in carriages { steps[carriage] = millimeters * millimeter / 100 }
+  for _ in 0..100 {
+    rig.room.obey(Commands { positions: [], steps, is_braking: false })
+    rig.run(1)
+  }
+}
+
+test "a park falls short if a carriage is pushed meanwhile, and the next drives only that one" {
+  var rig = row_of_ten()
+  rig.driver.park(all_eleven, 117)
+  while rig.width(2) < 60 { rig.run(1) }
+  push(edit rig, [1], 10)
+  _ = rig.finish()
+  expect_ended(rig, "stopped, because aisle 2 couldn't be opened fully", [143, 153, 111])
+
+  rig.driver.park(all_eleven, 117)
+  expect started(edit rig) == [1]
+  expect_ended(rig, "parked", [143, 143, 121])
+}
+
+test "someone who walks in brakes a park if their aisle was closing, and otherwise slows it" {
+  var rig = Rig(jar_row())
+  rig.driver.park(all_five, 100)
+  rig.run(300)
+  aisle = each(4, 0)
+  rig.walk_into(aisle)
+  expect rig.driver.commands().is_braking == (aisle == 4)
+  expect rig.finish() == :stopped(:protected(:occupied(aisle))) and rig.has_braked == (aisle == 4)
+
+  rig.has_braked = false
+  rig.run(1)
+  rig.confirm_clear(aisle)
+  _ = rig.park(all_five)
+  expect_ended(rig, "parked", [199; 5])
+}
+
+test "the aisle that was last opened gets no exception from a park" {
+  var rig = Rig(jar_row())
+  rig.set_lock(0, true)
+  rig.driver.open(0)
+  rig.driver.stop()
+  _ = rig.finish()
+  rig.set_lock(0, false)
+
+  rig.driver.park(all_five, 100)
+  rig.run(300)
+  rig.set_lock(0, true)
+  expect rig.finish() == :stopped(:protected(:locked_open(0))) and not rig.has_braked
+}
+
+test "a park can be stopped, and hasn't ended until it's at rest" {
+  var rig = Rig(jar_row())
+  rig.driver.park(all_five, 100)
+  rig.run(300)
+  is_emergency = each(false, true)
+  if is_emergency { rig.emergency_stop() } else { rig.driver.stop() }
+  rig.run(1)
+  expect rig.driver.open(2) fails :busy_parking
+  expect refusal(edit rig, all_five) == "parking hasn't ended"
+  expect rig.finish() == :stopped(:requested) and rig.has_braked == is_emergency
+
+  rig.driver.open(2)
+  expect rig.driver.open(1) fails :busy(2)
+  expect rig.finish() == :opened and rig.width(2) >= 900 and rig.least_slack >= 0
+}
+
+test "parks and openings take turns, with slip and noise" {
+  var rig = Rig(jar_row())
+  for edit carriage in rig.room.carriages { carriage.slip = 8 }
+  for edit aisle in rig.room.aisles { aisle.gap_noise = 1_000_000 }
+  for aisle in all_five {
+    rig.driver.park(all_five, 190)
+    _ = started(edit rig)
+    expect rig.driver.status == :parked
+    expect all_five.all(listed => rig.room.gap(listed) >= 190 * millimeter)
+
+    rig.driver.open(aisle)
+    _ = started(edit rig)
+    expect rig.driver.status == :opened and rig.room.gap(aisle) >= 900 * millimeter
+  }
+
+  expect not rig.has_braked and rig.least_slack >= 0
+}
+
+test "an aisle that still reads far when it should have closed counts against a listed one" {
+  var rig = Rig(jar_row(Tuning { gap_range: 100 }))
+  for edit carriage in rig.room.carriages { carriage.slip = 12 }
+  least_width = each(100, 800, 850)
+  expect rig.park([0], least_width)
+    == if least_width < 819 { :parked } else { :stopped(:fell_short(0)) }
+  expect rig.width(0) == 819
+}
