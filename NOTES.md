@@ -45,4 +45,5 @@
 - A park is refused for the first of these: an empty list, the first listed aisle that doesn't exist, a move that hasn't ended, and a listed aisle that would be narrower than the least width plus the margin.
 - That last refusal names the lowest aisle that would be short even with nothing protected. If there's none, it names the lowest short aisle's own protection, or else that of the wider protected aisle at its stretch's ends, the left one on a tie.
 - Until a park has ended, even one that's slowing or braking, parking and opening are refused with "parking hasn't ended".
-- A park falls short if a listed aisle then seems narrower than the least width, and names the lowest.
+- A park falls short if a listed aisle then seems narrower than the least width, and names the lowest. If an aisle that gave up the room still reads `far` when it should be in range, the difference counts against the listed one.
+- A carriage that a park doesn't drive keeps its commanded position, wherever it was pushed to. If that holds back the others' commanded positions, they go the rest of the way at a quarter of their speed limit.

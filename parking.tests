@@ -231,3 +231,47 @@ test "an aisle that still reads far when it should have closed counts against a 
     == if least_width < 819 { :parked } else { :stopped(:fell_short(0)) }
   expect rig.width(0) == 819
 }
+
+test "a carriage that was pushed into its place isn't driven, and the others still reach theirs" {
+  var rig = Rig(jar_row())
+  push(edit rig, [3], 704)
+  rig.driver.park(all_five, 196)
+  expect started(edit rig) == [2, 1, 0]
+  expect_ended(rig, "parked", [199; 5])
+
+  rig.driver.park(all_five, 196)
+  expect started(edit rig) == []
+  aisle = each(0..5)
+  expect rig.open(aisle) == :opened and rig.width(aisle) >= 900 and not rig.has_braked
+}
+
+test "a protected aisle that was pushed open keeps the width that it really has" {
+  var rig = Rig(jar_row())
+  push(edit rig, [2, 3], 400)
+  push(edit rig, [3], 300)
+  rig.walk_into(3)
+  expect refusal(edit rig, [4], 201) == "aisle 3 is occupied"
+  rig.driver.park(all_five, 150)
+  expect started(edit rig) == [1, 0]
+  expect_ended(rig, "parked", [157, 156, 156, 323, 203])
+}
+
+test "carriages that are hemmed in far from their commanded positions park promptly" {
+  var rig = Rig(jar_row())
+  push(edit rig, [0, 1, 2, 3], 872)
+  rig.walk_into(0)
+  rig.driver.park(all_five, 20)
+  expect started(edit rig) == [3, 2, 1]
+  expect_ended(rig, "parked", [895, 25, 25, 25, 25])
+}
+
+test "a park brings pushed carriages and their commanded positions together, if it drives them all" {
+  var rig = Rig(jar_row())
+  push(edit rig, [2, 3], each(10, 400, 880))
+  rig.driver.park(all_five, 196)
+  expect started(edit rig).size == 4
+  expect_ended(rig, "parked", [199; 5])
+  for carriage, commanded in rig.driver.commands().positions {
+    expect (rig.room.positions[carriage] - commanded).abs() <= millimeter
+  }
+}

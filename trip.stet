@@ -2,7 +2,7 @@
 
 import ./fleet { Wish }
 import ./layout { Layout, Position, Width, longest_track, millimeter }
-import ./motor { Motor }
+import ./motor { Motor, Room }
 import ./planner
 import ./spread { Shortage }
 
@@ -145,7 +145,43 @@ pub fn schedule_park(
     next_start += layout.tuning.stagger_ticks
   }
 
+  allow_leads(edit trips, layout, commanded, starts)
   trips
+}
+
+// A carriage that isn't driven keeps its commanded position, however far off that it stands. That can
+// keep the others' commanded positions from their goals, so they make up the rest with a lead.
+fn allow_leads(edit trips: [Trip], layout: Layout, commanded: [Int], starts: [Int]) {
+  require layout.carriages.size == trips.size == commanded.size == starts.size
+  proved require every position in commanded { 0 <= position <= longest_track }
+  proved require every start in starts { Position.of(start) is not none }
+
+  var places = commanded.map(position => rounded(position)), most = 0
+  for carriage, trip in trips {
+    if not trip.is_active { most = max(most, (starts[carriage] - places[carriage]).abs()) }
+  }
+
+  // Those that it hems in would take minutes to work off the lead that they share with it.
+  tolerance = layout.tuning.tolerance * millimeter
+  for carriage, start in starts {
+    trips[carriage].keep_lead(most, places[carriage], start, tolerance)
+  }
+
+  travels = List.filled_by(trips.size, carriage => {
+    trip = trips[carriage]
+    if trip.is_active { trip.goal - trip.lead - places[carriage] } else { 0 }
+  })
+
+  margin = layout.margin() * millimeter
+  for carriage in leaders_first(travels) {
+    room = Room {
+      left: layout.slack(places, carriage) - margin,
+      right: layout.slack(places, carriage + 1) - margin,
+    }
+
+    places[carriage] += room.limit(travels[carriage])
+    trips[carriage].lead = trips[carriage].goal - places[carriage]
+  }
 }
 
 // The carriages that have a signed distance to go, each after those that make room for it.
