@@ -58,7 +58,8 @@ pub data Tuning {
   // The most that a motor runs behind its commands.
   motor_lag_ticks: u8 = 5,
 
-  // How far a gap sensor may disagree with the wheels in one move.
+  // How far a gap sensor may disagree with the wheels in one move. A park that goes further than
+  // the opening is allowed more, in proportion.
   max_slip: Millimeters = 150,
 
   // How far a wheel may stray from what its motor was told in one move.

@@ -275,3 +275,21 @@ test "a park brings pushed carriages and their commanded positions together, if 
     expect (rig.room.positions[carriage] - commanded).abs() <= millimeter
   }
 }
+
+test "slip that an opening allows for doesn't brake a park that goes twice as far" {
+  tuning = Tuning { gap_range: each(300, 2_000) }
+  var rig = Rig(Layout.fitted([jar_carriage, jar_carriage], 900, 2, tuning))
+  for edit carriage in rig.room.carriages { carriage.slip = 12 }
+  for aisles in each([[0, 0], [2, 2]], [[1, 1], [0, 2]]) { expect rig.park(aisles) == :parked }
+  expect rig.width(1) == 23 and not rig.has_braked and rig.least_slack >= 0
+}
+
+test "a long park is still braked for a gap sensor that's further out than slip explains" {
+  var rig = Rig(Layout.fitted([jar_carriage], 900, 2, Tuning { gap_range: 2_000 }))
+  rig.driver.park([0], 100)
+  (width, error) = each((900, 155), (1_373, 230))
+  while rig.width(0) < width { rig.run(1) }
+  rig.room.aisles[1].stuck_gap = :near(rig.room.gap(1) - error * millimeter)
+  rig.run(1)
+  expect rig.driver.status == :braking(:protected(:gap_in_doubt(1)))
+}

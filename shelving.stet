@@ -202,7 +202,7 @@ pub fn Driver.park(edit self, aisles: [Int], least_width: Int) fails Refusal {
     }
   }
 
-  @tracker.begin_move()
+  @tracker.begin_move(is_park: true)
   @request = :park(airing)
   @is_doubt_expected = false
   @status = :parking

@@ -72,6 +72,9 @@ data Gauge {
   // How far they had rolled into it unseen. Only that can leave it wider than it seems.
   unseen_closing: Width = 0,
 
+  // The further slip that a park may cause, by rolling its carriages more than an opening would.
+  extra_slip: Position = 0,
+
   // Whether it was measured as this move began, with its carriages adrift. They share an error
   // then, and correcting just one of them doesn't really widen the aisle.
   has_shared_error: Bool = false,
@@ -109,6 +112,7 @@ pub type Tracker {
   pub readonly is_rolling: Bool = false,
   wheels: List<Wheel>,
   gauges: List<Gauge>,
+  is_park: Bool = false,
 
   // The track's length is fixed, so one aisle has to be whatever the others leave, along with the
   // sum of their sensors' errors. If they're all measured, these are that aisle and its own
@@ -201,7 +205,22 @@ fn Tracker.is_measured(self, aisle: Int) -> Bool {
 
 // How far the aisle may be from what the wheels say.
 fn Gauge.max_slip(self, layout: Layout) -> Int {
-  (1 + @adrift_sides) * layout.tuning.max_slip * millimeter
+  (1 + @adrift_sides) * layout.tuning.max_slip * millimeter + @extra_slip
+}
+
+// `max_slip` is set for moves as long as the opening. Beyond that it grows in proportion, though by
+// no more than a third of the rolling.
+fn Gauge.allow_for_distance(
+  edit self,
+  layout: Layout,
+  left_rolled: Position,
+  right_rolled: Position,
+) {
+  rolled = max(max(left_rolled.abs(), right_rolled.abs()), (right_rolled - left_rolled).abs())
+  beyond = rolled / millimeter - layout.opening
+  if beyond <= 0 { return }
+  slip = min(beyond * layout.tuning.max_slip / max(layout.opening, 1), beyond / 3)
+  @extra_slip = max(@extra_slip, slip * millimeter)
 }
 
 // How much further a wheel was told to roll in this move than it has.
@@ -252,9 +271,10 @@ pub fn Tracker.trust(edit self, aisle: Int) {
   }
 }
 
-pub fn Tracker.begin_move(edit self) {
+pub fn Tracker.begin_move(edit self, is_park: Bool = false) {
   claim @keeps_doubts(old self)
 
+  @is_park = is_park
   for aisle in 0..@gauges.size {
     is_measured = @is_measured(aisle)
     beside = @wheels[max(aisle - 1, 0)..min(aisle + 1, @wheels.size)]
@@ -262,6 +282,7 @@ pub fn Tracker.begin_move(edit self) {
     gauge.adrift_sides = if is_measured { 0 } else { beside.count(wheel => wheel.is_adrift) }
     gauge.has_shared_error = is_measured and beside.any(wheel => wheel.is_adrift)
     gauge.width_by_wheels = none
+    gauge.extra_slip = 0
     if gauge.may_be_blind { continue }
     gauge.unseen_closing =
       (@wheels.get(aisle - 1)?.unseen.right else 0) + (@wheels.get(aisle)?.unseen.left else 0)
@@ -347,6 +368,11 @@ fn Tracker.compare_gaps(edit self, layout: Layout, readings: Readings) {
     left_travel = if aisle > 0 { @wheels[aisle - 1].travel } else { 0 }
     right_travel = if aisle < @wheels.size { @wheels[aisle].travel } else { 0 }
     @gauges[aisle].check_frozen(layout, reading.gap, left_travel, right_travel)
+    if @is_park {
+      left_rolled = @wheels.get(aisle - 1)?.rolled else 0
+      right_rolled = @wheels.get(aisle)?.rolled else 0
+      @gauges[aisle].allow_for_distance(layout, left_rolled, right_rolled)
+    }
 
     gap = layout.gap(@positions, aisle)
     widening = (right_travel else 0) - (left_travel else 0)
@@ -405,7 +431,8 @@ fn Gauge.compare(edit self, layout: Layout, reading: GapReading, tracked: Int, w
   if @is_in_doubt { return }
 
   max_slip = @max_slip(layout)
-  most_wider = min(max_slip, layout.tuning.max_slip * millimeter + @unseen_closing / 3)
+  most_wider =
+    min(max_slip, layout.tuning.max_slip * millimeter + @extra_slip + @unseen_closing / 3)
   range = layout.tuning.gap_range * millimeter
   match reading {
     :silent => {}

@@ -149,8 +149,8 @@ pub fn schedule_park(
   trips
 }
 
-// A carriage that isn't driven keeps its commanded position, however far off that it stands. That can
-// keep the others' commanded positions from their goals, so they make up the rest with a lead.
+// A carriage that isn't driven keeps its commanded position, however far off that it stands. That
+// can keep the others' commanded positions from their goals, so they make up the rest with a lead.
 fn allow_leads(edit trips: [Trip], layout: Layout, commanded: [Int], starts: [Int]) {
   require layout.carriages.size == trips.size == commanded.size == starts.size
   proved require every position in commanded { 0 <= position <= longest_track }
@@ -158,7 +158,9 @@ fn allow_leads(edit trips: [Trip], layout: Layout, commanded: [Int], starts: [In
 
   var places = commanded.map(position => rounded(position)), most = 0
   for carriage, trip in trips {
-    if not trip.is_active { most = max(most, (starts[carriage] - places[carriage]).abs()) }
+    if not trip.is_active {
+      most = max(most, (starts[carriage] - places[carriage]).abs())
+    }
   }
 
   // Those that it hems in would take minutes to work off the lead that they share with it.
