@@ -1,7 +1,7 @@
 // Parking the shelves apart, from the request to the end of the move.
 
-import ./fixtures { jar_row, jars }
-import ./layout { Carriage, Layout, Tuning, millimeter }
+import ./fixtures { fossils, jar_row, jars }
+import ./layout { Carriage, Layout, Limits, Tuning, millimeter }
 import ./rig { Rig }
 import ./shelving { Driver }
 import ./signals { Commands }
@@ -292,4 +292,14 @@ test "a long park is still braked for a gap sensor that's further out than slip 
   rig.room.aisles[1].stuck_gap = :near(rig.room.gap(1) - error * millimeter)
   rig.run(1)
   expect rig.driver.status == :braking(:protected(:gap_in_doubt(1)))
+}
+
+test "a park falls short if a carriage that had arrived turns out to have slipped" {
+  slow = Carriage { width: 750, limits: Limits { ..jars, speed: 30 } }
+  var rig = Rig(Layout.fitted([slow, slow, Carriage { ..slow, limits: fossils }], 1_000))
+  rig.room.carriages[2].slip = 12
+  expect rig.park([0, 1, 2, 3], 260) == :stopped(:fell_short(2)) and rig.width(2) < 260
+  rig.driver.park([0, 1, 2, 3], 260)
+  expect started(edit rig) == [2]
+  expect_ended(rig, "parked", [268; 4])
 }

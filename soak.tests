@@ -221,6 +221,7 @@ test "however little the sensors can see, an aisle that's reported open is open"
 
 type Action =
   | open
+  | park
   | enter
   | lock
   | silence_beam
@@ -239,7 +240,10 @@ fn act(edit rig: Rig, action: Action, place: Int) {
   carriage = place % rig.room.carriages.size
   match action {
     :open => rig.driver.open(aisle) catch refusal {
-      expect (refusal is :busy(_)) == rig.driver.status.is_moving()
+      expect (refusal is :busy(_) | :busy_parking) == rig.driver.status.is_moving()
+    }
+    :park => rig.driver.park(listed(rig, u8(place)), 0) catch refusal {
+      expect (refusal is :busy(_) | :busy_parking) == rig.driver.status.is_moving()
     }
     :enter => rig.walk_into(aisle)
     :lock => rig.set_lock(aisle, true)
@@ -684,4 +688,104 @@ test "a move ends though a carriage has a few nanometers of room left" {
 
   var rig = site.rig(Flaws { biases: [24], has_short_range: true })
   open_roughly(edit rig, 2)
+}
+
+// The aisles whose bits are clear in a pattern that repeats along the row, or else the first.
+fn listed(rig: Rig, pattern: u8) -> List<Int> {
+  aisles = List.filled_by(rig.room.aisles.size, aisle => aisle)
+  chosen = aisles.filter(aisle => ((pattern >> (aisle % 8)) & 1) == 0)
+  if chosen.is_empty() { [0] } else { chosen }
+}
+
+type Nights = List<(u8, u8)> where it.size <= 2
+
+test "with slip, lag and noise, parks and openings take turns and nothing is braked" (
+  site: Site,
+  nights: Nights,
+) {
+  set_time_limit(120s)
+  var rig = site.rig()
+  for (pattern, request) in nights {
+    expect rig.park(listed(rig, pattern), 30) == :parked
+    aisle = request % (site.count + 1)
+    expect rig.open(aisle) == :opened and rig.width(aisle) >= 900
+  }
+
+  expect not rig.has_braked and rig.least_slack >= 0
+}
+
+// The greatest least width for which a park is accepted.
+fn most_width(rig: Rig, aisles: [Int]) -> Int {
+  widths = List.filled_by(2_000, width => width)
+  widths.partition_point(width => {
+    var driver = copy rig.driver
+    driver.park(aisles, width) catch _ { return false }
+    true
+  }) - 1
+}
+
+test "where sensors see across them, parked aisles get the most that can be asked for" (
+  site: Site,
+  most_lag: LongLag,
+  boost: Boost,
+  nights: Nights,
+) {
+  set_time_limit(120s)
+  var rig = site.rig_with_lag(most_lag, boost)
+  for (pattern, request) in nights {
+    _ = rig.open(request % (site.count + 1))
+    aisles = listed(rig, pattern)
+    least_width = most_width(rig, aisles)
+    var status = rig.park(aisles, least_width)
+
+    // As in any move, a carriage that arrived out of the sensors' sight can turn out to have
+    // slipped.
+    if status is :stopped(:fell_short(_)) {
+      expect site.open_aisles == 1 and site.kinds.any(kind => kind.slip > 0)
+      status = rig.park(aisles, least_width)
+    }
+
+    if least_width < rig.layout.tuning.gap_range - 10 {
+      expect status == :parked and aisles.all(aisle => rig.width(aisle) >= least_width)
+    }
+  }
+
+  expect not rig.has_braked and rig.least_slack >= 0
+}
+
+test "a park works after any cranking by hand, and drives nothing beside a protected aisle" (
+  site: Site,
+  cranks: Cranks,
+  first: u8,
+  locks: Requests,
+  pattern: u8,
+  last: u8,
+) {
+  set_time_limit(120s)
+  kinds = site.kinds.map(kind => Drawn { ..kind, slip: 0, lag_ticks: 0 })
+  var rig = Site { ..site, kinds }.rig()
+  expect rig.open(first % (site.count + 1)) == :opened
+  for (place, is_leftward, distance) in cranks {
+    crank(edit rig, place % site.count, if is_leftward { -1 } else { 1 }, 4 * Int(distance))
+  }
+
+  locked = locks.map(place => place % (site.count + 1))
+  for aisle in locked { rig.set_lock(aisle, true) }
+  aisles = listed(rig, pattern)
+  least_width = most_width(rig, aisles)
+  starts = copy rig.room.positions
+  rig.driver.park(aisles, least_width)
+  for aisle in locked { rig.set_lock(aisle, false) }
+
+  expect rig.finish() == :parked
+  expect aisles.all(aisle => rig.width(aisle) >= least_width)
+  for carriage, start in starts {
+    if locked.has(carriage) or locked.has(carriage + 1) {
+      expect rig.room.positions[carriage] == start
+    }
+  }
+
+  aisle = last % (site.count + 1)
+  expect rig.open(aisle) == :opened and rig.width(aisle) >= 900
+  expect not rig.has_braked and rig.least_slack >= 0
 }
