@@ -48,3 +48,4 @@
 - Until a park has ended, even one that's slowing or braking, parking and opening are refused with "parking hasn't ended".
 - A park falls short if a listed aisle then seems narrower than the least width, and names the lowest. If an aisle that gave up the room still reads `far` when it should be in range, the difference counts against the listed one.
 - A carriage that a park doesn't drive keeps its commanded position, wherever it was pushed to. If that holds back the others' commanded positions, they go the rest of the way at a quarter of their speed limit.
+- If the gap sensors on each side of a parking carriage keep sending it to and fro, it stays where it is after four swings.

@@ -789,3 +789,20 @@ test "a park works after any cranking by hand, and drives nothing beside a prote
   expect rig.open(aisle) == :opened and rig.width(aisle) >= 900
   expect not rig.has_braked and rig.least_slack >= 0
 }
+
+test "a park ends though unseen slip leaves a carriage too little room between two aisles" {
+  site = Site {
+    kinds: [Drawn { speed: 78, acceleration: 309, jerk: 338, min_gap: 12, slip: 15, lag_ticks: 3 }],
+    count: 9,
+    noise: 0,
+    has_coarse_pulses: true,
+    stagger_ticks: 75,
+    open_aisles: 2,
+  }
+
+  var rig = site.rig(Flaws { has_short_range: true })
+  expect rig.open(4) == :opened
+  rig.driver.park([1, 3, 4, 6, 9], 100)
+  rig.run(6_000)
+  expect rig.driver.status == :parked and not rig.has_braked and rig.least_slack >= 0
+}

@@ -9,6 +9,13 @@ import ./spread { Shortage }
 // A lead of up to this many tolerances, as a slide leaves, is soon taken up within the margins.
 const slight_lead_tolerances = 5
 
+// Unseen slip can leave a parked carriage too little room between two aisles that should both be
+// out of range. It then hunts, as each one's sensor sends it toward the other's.
+const most_swings = 4
+
+// The times that a trim has set off the other way, since its commanded position arrived.
+pub data Hunt { swings: u8 = 0, heading: Int = 0 }
+
 pub data Trip {
   // False for a carriage that isn't needed, or that has arrived.
   is_active: Bool = false,
@@ -17,6 +24,9 @@ pub data Trip {
 
   // How far right of its commanded position the carriage is left to run.
   lead: Width = 0,
+
+  // Only a park's trips are watched for hunting.
+  hunt: Hunt? = none,
 }
 
 pub data Blocked { aisle: Int }
@@ -141,7 +151,7 @@ pub fn schedule_park(
       else panic("a carriage stays in its stretch")
     is_displaced = starts[carriage] != rounded(commanded[carriage])
     if is_displaced and (goal - tracked[carriage]).abs() <= tolerance { continue }
-    trips[carriage] = Trip { is_active: true, goal, ticks_to_start: next_start }
+    trips[carriage] = Trip { is_active: true, goal, ticks_to_start: next_start, hunt: Hunt {} }
     next_start += layout.tuning.stagger_ticks
   }
 
@@ -236,7 +246,16 @@ pub fn Trip.next_wish(
   // The trim doesn't start for an error that could be just noise, or it would never come to rest.
   place = commanded + @lead
   lag = place - tracked
-  is_in_place = motor.trim.is_at_rest() and lag.abs() <= tolerance
-  if is_in_place and motor.travel.has_arrived(@goal - place) { @is_active = false }
+  has_arrived = motor.travel.has_arrived(@goal - place)
+  if has_arrived and edit @hunt is some(hunt) { hunt.observe(motor.trim.speed) }
+  is_hunting = @hunt?.swings == most_swings
+  is_in_place = motor.trim.is_at_rest() and (lag.abs() <= tolerance or is_hunting)
+  if is_in_place and has_arrived { @is_active = false }
   Wish { travel: @goal - place, trim: if is_in_place { 0 } else { lag } }
+}
+
+fn Hunt.observe(edit self, trim_speed: Int) {
+  if trim_speed == 0 or trim_speed.sign() == @heading or @swings >= most_swings { return }
+  @heading = trim_speed.sign()
+  @swings += 1
 }
