@@ -120,6 +120,10 @@ pub fn Fleet.advance(edit self, wishes: [Wish], sure_gaps: [Width], is_protected
     @is_at_rest() and result is none
   }
 
+  claim every i, was in old @motors {
+    if was.is_at_rest() and wishes[i] == Wish {} { @motors[i].is_at_rest() }
+  }
+
   steer(edit @motors, @layout, wishes, @commands.positions, sure_gaps, is_protected)
   breach = find_breach(@motors, @layout, @commands.positions, sure_gaps, is_protected)
   if breach is none { issue(@motors, edit @commands) } else { halt(edit @motors, edit @commands) }

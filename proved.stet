@@ -98,6 +98,54 @@ pub fn a_doubt_does_not_stop_its_own_aisle_opening(
   }
 }
 
+// That's so however long the park has run, and even if the aisle is unlocked straight away.
+pub fn a_park_drives_nothing_beside_a_protected_aisle(
+  edit driver: Driver,
+  aisles: [Int],
+  least_width: Int,
+  ticks: [Readings],
+  carriage: Int,
+  aisle: Int,
+) {
+  require 0 <= carriage < driver.layout().carriages.size and carriage <= aisle <= carriage + 1
+  require driver.protection(aisle) is not none
+
+  spec start = (old driver).commands().positions[carriage]
+
+  claim if succeeds {
+    driver.commands().steps[carriage] == 0 and driver.commands().positions[carriage] == start
+  }
+
+  driver.park(aisles, least_width)
+  driver.unlock(aisle)
+  for readings in ticks {
+    invariant driver.leaves_alone(carriage) and driver.commands().positions[carriage] == start
+
+    driver.tick(readings)
+  }
+}
+
+pub fn a_parked_aisle_seems_wide_enough(
+  edit driver: Driver,
+  aisles: [Int],
+  least_width: Int,
+  ticks: [Readings],
+  aisle: Int,
+) {
+  require aisles.has(aisle)
+  claim if succeeds and driver.status == :parked {
+    driver.seeming_width(aisle) >= least_width * 1_000_000
+  }
+
+  driver.park(aisles, least_width)
+  for readings in ticks {
+    invariant driver.is_airing(aisle, least_width) and driver.status != :parked
+
+    driver.tick(readings)
+    if driver.status == :parked { return }
+  }
+}
+
 // How far a carriage's wheel and its commanded position move in one tick, in nanometers.
 pub data Movement { wheel: Int, position: Int, is_braking: Bool }
 

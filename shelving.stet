@@ -12,6 +12,7 @@ import ./fleet { Fleet, Wish }
 import ./layout { Layout, SetupError, millimeter }
 import ./planner
 import ./signals { Commands, Readings }
+import ./spread
 import ./status
 import ./tracker { Tracker }
 import ./trip { Airing, Trip, most_lead, schedule, schedule_park }
@@ -66,6 +67,15 @@ pub type Driver {
   }
   claim every pub method except [open, park] {
     (old @status).is_moving() or not @status.is_moving()
+  }
+  claim every pub method except [open, park] { @request == old @request }
+  claim every pub method except [open, park] {
+    every carriage: Int {
+      if (old self).leaves_alone(carriage) { @leaves_alone(carriage) }
+    }
+  }
+  claim every pub method {
+    if @status == :parked and old @status != :parked { @seems_aired() }
   }
   claim every pub method except [tick] { identical(@fleet, old @fleet) }
   claim every pub method except [confirm_clear] {
@@ -178,6 +188,18 @@ pub fn Driver.open(edit self, aisle: Int) fails Refusal {
 // Each needs `least_width` millimeters. A protected aisle keeps its width, whether it's listed or
 // not.
 pub fn Driver.park(edit self, aisles: [Int], least_width: Int) fails Refusal {
+  claim never panics except [schedule_park, spread.share_room, spread.blocker]
+  claim terminates
+  claim if fails { identical(self, old self) }
+  claim if fails :protected(why) {
+    any aisle in 0..@watches.size { @protection(aisle) == why }
+  }
+
+  claim every aisle: Int {
+    @is_occupied(aisle) == (old self).is_occupied(aisle)
+      and @is_locked_open(aisle) == (old self).is_locked_open(aisle)
+  }
+
   if aisles.is_empty() { fail :no_aisle_listed }
   var airing = Airing { is_listed: List.filled(@watches.size, false), least_width }
   for aisle in aisles {
@@ -264,9 +286,9 @@ pub fn Driver.confirm_clear(edit self, aisle: Int) fails Refusal {
     :silent => fail :protected(:silent_beam(aisle))
     :broken => fail :protected(:occupied(aisle))
     :clear => {
+      if @is_target(aisle) { @is_doubt_expected = false }
       @watches[aisle].is_occupied = false
       @tracker.trust(aisle)
-      if @is_target(aisle) { @is_doubt_expected = false }
     }
   }
 }
@@ -336,6 +358,32 @@ pub spec fn Driver.bears_with_doubt(self, aisle: Int) -> Bool {
       cause != :protected(:gap_in_doubt(aisle)) and cause is not :fell_short(_)
     :opened | :stopped(:fell_short(_)) => false
     else => true
+  }
+}
+
+// Whether a carriage is at rest, and the move doesn't need it.
+pub spec fn Driver.leaves_alone(self, carriage: Int) -> Bool {
+  0 <= carriage < @trips.size
+    and not @trips[carriage].is_active
+    and @fleet.motors[carriage].is_at_rest()
+}
+
+// Whether the last request was a park that listed this aisle, with this least width.
+pub spec fn Driver.is_airing(self, aisle: Int, least_width: Int) -> Bool {
+  @request is :park(airing)
+    and airing.least_width == least_width
+    and airing.is_listed.get(aisle) == true
+}
+
+// An aisle's width as the driver senses it, in nanometers.
+pub spec fn Driver.seeming_width(self, aisle: Int) -> Int {
+  if 0 <= aisle < @watches.size { @tracker.gap(@layout(), aisle) } else { 0 }
+}
+
+// Whether the last request was a park, and each aisle that it listed seems wide enough.
+spec fn Driver.seems_aired(self) -> Bool {
+  @request is :park(airing) and every aisle, is_listed in airing.is_listed {
+    if is_listed { @seeming_width(aisle) >= airing.least_width * 1_000_000 }
   }
 }
 
@@ -499,10 +547,22 @@ fn Driver.drive(edit self) {
     @bears_with_doubt(target)
   }
 
+  claim every carriage: Int {
+    if (old self).leaves_alone(carriage) { @leaves_alone(carriage) }
+  }
+
+  claim @fleet.follows(old @fleet)
+  claim if @fleet.commands.is_braking { @status is :braking(_) } else { @status == old @status }
+
   tolerance = @fleet.layout.tuning.tolerance * millimeter
   for index, motor in @fleet.motors {
     invariant @status.is_moving() or @trips.all(trip => not trip.is_active)
     invariant @status.is_moving() or every i in 0..index { @wishes[i] == Wish {} }
+    invariant every i, was in old @trips {
+      if not was.is_active {
+        not @trips[i].is_active and (i >= index or @wishes[i] == Wish {})
+      }
+    }
 
     // What a lagging motor has yet to deliver isn't slip, and trimming for it would overshoot.
     owed = motor.owed(@fleet.layout.tuning.motor_lag_ticks).limit(@tracker.shortfall(index))
@@ -538,6 +598,15 @@ fn Driver.may_be_sliding(self, readings: Readings) -> Bool {
 // Ends the move once every carriage has had its turn, and they've all been still for a while.
 fn Driver.settle(edit self, readings: Readings) {
   claim never panics
+  claim every carriage: Int {
+    if (old self).leaves_alone(carriage) { @leaves_alone(carriage) }
+  }
+
+  claim @status == old @status or not @status.is_moving()
+  claim if @status == :parked and old @status != :parked { @seems_aired() }
+  claim if old @request is :open(target) and (old self).bears_with_doubt(target) {
+    @bears_with_doubt(target)
+  }
 
   is_waiting = @trips.any(trip => trip.is_active and trip.ticks_to_start > 0)
   is_still = @fleet.is_at_rest() and not @tracker.is_rolling and not is_waiting

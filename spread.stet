@@ -17,6 +17,8 @@ pub type Shortage =
 // Returns how far right each carriage goes, unless a listed aisle would be narrower than `need`.
 pub fn plan(aisles: [Aisle], need: i128) -> List<Length> fails Shortage {
   require 1 <= aisles.size <= most_carriages + 1
+  claim if succeeds { spares_protected(aisles, result) }
+  claim if fails :blocked_by(aisle) { 0 <= aisle < aisles.size and aisles[aisle].is_protected }
 
   shifts = even_shifts(aisles)
   short = find_short(aisles, shifts, need) else return shifts
@@ -26,11 +28,22 @@ pub fn plan(aisles: [Aisle], need: i128) -> List<Length> fails Shortage {
   fail :blocked_by(blocker(aisles, short))
 }
 
+// Whether there's a shift for each carriage, and none that's beside a protected aisle moves.
+pub spec fn spares_protected(aisles: [Aisle], shifts: [Length]) -> Bool {
+  shifts.size == aisles.size - 1 and every carriage, shift in shifts {
+    if aisles[carriage].is_protected or aisles[carriage + 1].is_protected { shift == 0 }
+  }
+}
+
 fn even_shifts(aisles: [Aisle]) -> List<Length> {
   require 1 <= aisles.size <= most_carriages + 1
+  claim spares_protected(aisles, result)
 
   var shifts = List.filled(aisles.size - 1, Length(0)), first = 0
   for last, aisle in aisles {
+    invariant 0 <= first <= last and every at in first..last { not aisles[at].is_protected }
+    invariant spares_protected(aisles, shifts)
+
     if aisle.is_protected {
       first = last + 1
     } else if last + 1 == aisles.size or aisles[last + 1].is_protected {
@@ -90,6 +103,8 @@ fn widest_share(stretch: [Aisle], room: Length) -> Length {
 }
 
 fn find_short(aisles: [Aisle], shifts: [Length], need: i128) -> Int? {
+  claim if result is some(short) { 0 <= short < aisles.size }
+
   for index, aisle in aisles {
     widening = (shifts.get(index) else 0) - (shifts.get(index - 1) else 0)  // Walls don't move.
     if aisle.is_listed and aisle.width + widening < need { return index }

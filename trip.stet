@@ -129,6 +129,12 @@ pub fn schedule_park(
   require airing.is_listed.size == is_protected.size
   proved require every position in commanded { 0 <= position <= longest_track }
   proved require every position in tracked { Position.of(position) is not none }
+  claim if fails :blocked_by(aisle) { 0 <= aisle < is_protected.size and is_protected[aisle] }
+  claim if succeeds {
+    result.size == commanded.size and every carriage, trip in result {
+      if is_protected[carriage] or is_protected[carriage + 1] { not trip.is_active }
+    }
+  }
 
   // Air needs real room, so a carriage that slid or was pushed counts as where it's tracked.
   tolerance = layout.tuning.tolerance * millimeter
@@ -186,6 +192,8 @@ fn allow_leads(edit trips: [Trip], layout: Layout, commanded: [Int], starts: [In
 
   margin = layout.margin() * millimeter
   for carriage in leaders_first(travels) {
+    invariant every place in places { 0 <= place <= longest_track }
+
     room = Room {
       left: layout.slack(places, carriage) - margin,
       right: layout.slack(places, carriage + 1) - margin,
@@ -198,6 +206,8 @@ fn allow_leads(edit trips: [Trip], layout: Layout, commanded: [Int], starts: [In
 
 // The carriages that have a signed distance to go, each after those that make room for it.
 fn leaders_first(distances: [Int]) -> List<Int> {
+  claim every carriage in result { 0 <= carriage < distances.size and distances[carriage] != 0 }
+
   carriages = List.filled_by(distances.size, carriage => carriage)
   carriages.filter(carriage => distances[carriage] < 0)
     + carriages.filter(carriage => distances[carriage] > 0).reversed()
