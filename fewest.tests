@@ -122,10 +122,10 @@ test "one millimeter decides whether a second carriage is needed" {
 }
 
 type Count = Int where 1 <= it <= 8
-type Step = request | interrupt | brake | lock | unlock
+type Step = request | interrupt | brake | lock | unlock | park
 type Steps = List<(Step, u8, u8)> where it.size <= 8
 
-test "the fewest wheels turn after any requests, stops and locks" (
+test "the fewest wheels turn after any requests, stops, locks and parks" (
   count: Count,
   extra_room: u8,
   steps: Steps,
@@ -137,6 +137,10 @@ test "the fewest wheels turn after any requests, stops and locks" (
     match step {
       :request => {}
       :lock | :unlock => rig.set_lock(pause % (count + 1), step == :lock)
+      :park => {
+        rig.driver.park([aisle, pause % (count + 1), pause / 16 % (count + 1)], 0)
+        expect rig.finish() == :parked
+      }
       :interrupt | :brake => {
         rig.driver.open(pause % (count + 1)) catch :protected(_) {}
         rig.run(4 * Int(pause))

@@ -657,6 +657,11 @@ test "a request is planned or refused, whatever the sensors have said" (
       if aisle != count { rig.confirm_clear(aisle) }
     }
 
+    var twin = copy rig.driver
+    twin.park(listed(rig, request), place) catch refusal {
+      expect refusal is :no_room(_) | :protected(:gap_in_doubt(_) | :silent_gap_sensor(_))
+    }
+
     rig.driver.open(request % (site.count + 1)) catch refusal {
       expect refusal is :protected(:gap_in_doubt(_) | :silent_gap_sensor(_))
     }

@@ -16,7 +16,8 @@ const most_growth = 8
 // Each tick counts at its quickest, so that a busy machine doesn't fail the test.
 const repeats = 5
 
-type Event = gentle_stop | entry | stall | silence
+// For `parking`, nothing is opened. The shelves are parked as they stand, so that it ends in time.
+type Event = gentle_stop | entry | stall | silence | parking
 
 // Closed up, the carriages make one group and all move. Spread out, each is a group of its own.
 type Spacing = closed_up | spread_out
@@ -66,7 +67,7 @@ fn time_move(count: Size, spacing: Spacing, event: Event) -> List<Int> {
   for tick in 0..100 {
     if tick == 1 {
       for aisle in 0..=count { driver.confirm_clear(aisle) }
-      driver.open(0)
+      if event != :parking { driver.open(0) }
     }
 
     if tick == 20 { event.befall(edit driver, edit room) }
@@ -77,7 +78,13 @@ fn time_move(count: Size, spacing: Spacing, event: Event) -> List<Int> {
     room.obey(driver.commands())
   }
 
-  if driver.status is not :stopped(_) { panic("after {event}, the move is {driver.status}") }
+  has_ended = if event == :parking {
+    driver.status == :parked
+  } else {
+    driver.status is :stopped(_)
+  }
+
+  if not has_ended { panic("after {event}, the move is {driver.status}") }
   times
 }
 
@@ -87,5 +94,9 @@ fn Event.befall(self, edit driver: Driver, edit room: Simulator) {
     :entry => for edit aisle in room.aisles { aisle.beam = :broken }
     :stall => for edit carriage in room.carriages { carriage.is_stalled = true }
     :silence => for edit carriage in room.carriages { carriage.is_wheel_silent = true }
+    :parking => {
+      driver.lock_open(room.carriages.size)
+      driver.park(List.filled_by(room.aisles.size, aisle => aisle), room.gap(0) / millimeter - 3)
+    }
   }
 }
