@@ -1,4 +1,4 @@
-// A morning in a simulated specimen store, drawn from above.
+// A day in a simulated specimen store, drawn from above.
 
 import shelving { Driver }
 import shelving/layout { Carriage, Layout, Limits, millimeter, ticks_per_second }
@@ -37,6 +37,11 @@ fn main() {
   Console.print("\nShe locks aisle 1 open, and someone else asks for aisle 3.")
   store.driver.lock_open(1)
   store.request(3)
+
+  Console.print("\nAt closing time she unlocks it, and the shelves are parked apart for the night.")
+  store.driver.unlock(1)
+  store.driver.park([0, 1, 2, 3, 4], least_width: 100)
+  store.run(60)
 
   widths = List.filled_by(5, aisle => (F64(store.room.gap(aisle)) / F64(millimeter)).to_fixed(1))
   Console.print("\nWith wheels that slip by up to 9%, the aisles measure {widths.join(", ")} mm.")
