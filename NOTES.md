@@ -2,7 +2,7 @@
 
 ## Open questions
 - **Is a park planned from where the carriages stand, or from their commanded positions?** It's taken to be where they stand, since the air needs real room. So an aisle that was cranked open by hand counts as that wide, and a carriage that was pushed into its place isn't driven. Opening still plans from the commanded positions.
-- **Does `max_slip` cover a park that goes further than any opening?** It's taken not to. On a track with room for two open aisles, slip that every opening allows for would brake a park with nothing wrong. So once a park has rolled further than the opening beside an aisle, that aisle's limit grows in proportion, by at most a third of the further rolling. A faulty gap sensor is then doubted that much later.
+- **Does `max_slip` cover a park that goes further than any opening?** It's taken not to. On a track with room for two open aisles, slip that every opening allows for would brake a park with nothing wrong. So once a park has rolled further than the opening beside an aisle, that aisle's limit grows in proportion, by at most a third of the further rolling. Later moves allow as much for what's still unseen of it. A faulty gap sensor is then doubted that much later.
 
 ## Rules that must always hold
 1. An aisle that is occupied, locked open or has a silent sensor is never narrowed. Nor is one in doubt, even while it's being opened. That's about commands: in the tick that an aisle becomes protected, the driver stops commanding it narrower, and brakes if it was closing.

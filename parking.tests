@@ -1,6 +1,6 @@
 // Parking the shelves apart, from the request to the end of the move.
 
-import ./fixtures { fossils, jar_row, jars }
+import ./fixtures { fossils, jar_row, jars, row_of }
 import ./layout { Carriage, Layout, Limits, Tuning, millimeter }
 import ./rig { Rig }
 import ./shelving { Driver }
@@ -302,4 +302,15 @@ test "a park falls short if a carriage that had arrived turns out to have slippe
   rig.driver.park([0, 1, 2, 3], 260)
   expect started(edit rig) == [2]
   expect_ended(rig, "parked", [268; 4])
+}
+
+test "slip that went unseen in a long park doesn't brake the next moves" {
+  var rig = Rig(row_of(4, open_aisles: 5))
+  for edit carriage in rig.room.carriages { carriage.slip = 8 }
+  expect rig.park([0]) == :parked
+  expect rig.open(4) == :opened
+
+  // That slip keeps aisle 4 out of range, so the shelves can't close up.
+  expect rig.open(3) == :stopped(:fell_short(3)) and rig.width(3) < 900 and rig.width(4) > 300
+  expect not rig.has_braked and rig.least_slack >= 0
 }

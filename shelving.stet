@@ -176,7 +176,7 @@ pub fn Driver.open(edit self, aisle: Int) fails Refusal {
     fail :protected(@protection(blocked.aisle) else panic("only a protected aisle blocks a plan"))
   }
 
-  @tracker.begin_move()
+  @tracker.begin_move(@fleet.layout)
   @request = :open(aisle)
   @is_doubt_expected = @tracker.is_in_doubt(aisle)
   @status = :opening
@@ -224,7 +224,7 @@ pub fn Driver.park(edit self, aisles: [Int], least_width: Int) fails Refusal {
     }
   }
 
-  @tracker.begin_move(is_park: true)
+  @tracker.begin_move(@fleet.layout, is_park: true)
   @request = :park(airing)
   @is_doubt_expected = false
   @status = :parking

@@ -24,6 +24,8 @@ fn capped(total: Int) -> Position { total.clamp(-2 * longest_track, 2 * longest_
 // The rolling each way that a carriage's position rests on, since it was last measured from a wall.
 data Unseen { left: Position = 0, right: Position = 0 }
 
+fn Unseen.net(self) -> Position { capped(@right - @left) }
+
 data Wheel {
   count: u16? = none,
   damper: Damper = Damper(),
@@ -75,6 +77,9 @@ data Gauge {
   // The further slip that a park may cause, by rolling its carriages more than an opening would.
   extra_slip: Position = 0,
 
+  // The same for earlier parks, if nothing had seen their slip as this move began.
+  carried_slip: Position = 0,
+
   // Whether it was measured as this move began, with its carriages adrift. They share an error
   // then, and correcting just one of them doesn't really widen the aisle.
   has_shared_error: Bool = false,
@@ -112,7 +117,10 @@ pub type Tracker {
   pub readonly is_rolling: Bool = false,
   wheels: List<Wheel>,
   gauges: List<Gauge>,
+
+  // Whether this move is a park, and whether any has been.
   is_park: Bool = false,
+  has_parked: Bool = false,
 
   // The track's length is fixed, so one aisle has to be whatever the others leave, along with the
   // sum of their sensors' errors. If they're all measured, these are that aisle and its own
@@ -205,22 +213,16 @@ fn Tracker.is_measured(self, aisle: Int) -> Bool {
 
 // How far the aisle may be from what the wheels say.
 fn Gauge.max_slip(self, layout: Layout) -> Int {
-  (1 + @adrift_sides) * layout.tuning.max_slip * millimeter + @extra_slip
+  (1 + @adrift_sides) * layout.tuning.max_slip * millimeter + @extra_slip + @carried_slip
 }
 
 // `max_slip` is set for moves as long as the opening. Beyond that it grows in proportion, though by
 // no more than a third of the rolling.
-fn Gauge.allow_for_distance(
-  edit self,
-  layout: Layout,
-  left_rolled: Position,
-  right_rolled: Position,
-) {
+fn slip_beyond_opening(layout: Layout, left_rolled: Position, right_rolled: Position) -> Position {
   rolled = max(max(left_rolled.abs(), right_rolled.abs()), (right_rolled - left_rolled).abs())
   beyond = rolled / millimeter - layout.opening
-  if beyond <= 0 { return }
-  slip = min(beyond * layout.tuning.max_slip / max(layout.opening, 1), beyond / 3)
-  @extra_slip = max(@extra_slip, slip * millimeter)
+  if beyond <= 0 { return 0 }
+  min(beyond * layout.tuning.max_slip / max(layout.opening, 1), beyond / 3) * millimeter
 }
 
 // How much further a wheel was told to roll in this move than it has.
@@ -271,10 +273,11 @@ pub fn Tracker.trust(edit self, aisle: Int) {
   }
 }
 
-pub fn Tracker.begin_move(edit self, is_park: Bool = false) {
+pub fn Tracker.begin_move(edit self, layout: Layout, is_park: Bool = false) {
   claim @keeps_doubts(old self)
 
   @is_park = is_park
+  if is_park { @has_parked = true }
   for aisle in 0..@gauges.size {
     is_measured = @is_measured(aisle)
     beside = @wheels[max(aisle - 1, 0)..min(aisle + 1, @wheels.size)]
@@ -283,6 +286,14 @@ pub fn Tracker.begin_move(edit self, is_park: Bool = false) {
     gauge.has_shared_error = is_measured and beside.any(wheel => wheel.is_adrift)
     gauge.width_by_wheels = none
     gauge.extra_slip = 0
+    gauge.carried_slip = if @has_parked and not is_measured {
+      left_rolled = @wheels.get(aisle - 1)?.unseen.net() else 0
+      right_rolled = @wheels.get(aisle)?.unseen.net() else 0
+      slip_beyond_opening(layout, left_rolled, right_rolled)
+    } else {
+      0
+    }
+
     if gauge.may_be_blind { continue }
     gauge.unseen_closing =
       (@wheels.get(aisle - 1)?.unseen.right else 0) + (@wheels.get(aisle)?.unseen.left else 0)
@@ -371,7 +382,8 @@ fn Tracker.compare_gaps(edit self, layout: Layout, readings: Readings) {
     if @is_park {
       left_rolled = @wheels.get(aisle - 1)?.rolled else 0
       right_rolled = @wheels.get(aisle)?.rolled else 0
-      @gauges[aisle].allow_for_distance(layout, left_rolled, right_rolled)
+      slip = slip_beyond_opening(layout, left_rolled, right_rolled)
+      @gauges[aisle].extra_slip = max(@gauges[aisle].extra_slip, slip)
     }
 
     gap = layout.gap(@positions, aisle)

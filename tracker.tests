@@ -20,7 +20,7 @@ fn Rig.step(edit self, speeds: [Int]) {
 
 // Makes a move at steady speeds, and then waits for the tracker to settle.
 fn Rig.roll(edit self, speeds: [Int], ticks: Int) {
-  @tracker.begin_move()
+  @tracker.begin_move(@layout)
   for _ in 0..ticks { @step(speeds) }
   for _ in 0..150 { @step(List.filled(speeds.size, 0)) }
 }
@@ -109,7 +109,7 @@ test "a counter that flickers on the edge of a pulse isn't rolling" {
 test "a standing carriage whose counter shakes isn't blamed for its neighbor's slip" {
   var rig = Rig(row_of(2, open_aisles: 2))
   rig.roll([0, 1], 1_200)
-  rig.tracker.begin_move()
+  rig.tracker.begin_move(rig.layout)
   rig.room.carriages[0].slip = 10
   for tick in 0..1_200 {
     rig.room.obey(Commands { positions: [], steps: [millimeter, 0], is_braking: false })

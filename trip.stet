@@ -256,12 +256,15 @@ pub fn Trip.next_wish(
   // The trim doesn't start for an error that could be just noise, or it would never come to rest.
   place = commanded + @lead
   lag = place - tracked
-  has_arrived = motor.travel.has_arrived(@goal - place)
-  if has_arrived and edit @hunt is some(hunt) { hunt.observe(motor.trim.speed) }
+  travel = @goal - place
+  if edit @hunt is some(hunt) and motor.travel.has_arrived(travel) {
+    hunt.observe(motor.trim.speed)
+  }
+
   is_hunting = @hunt?.swings == most_swings
   is_in_place = motor.trim.is_at_rest() and (lag.abs() <= tolerance or is_hunting)
-  if is_in_place and has_arrived { @is_active = false }
-  Wish { travel: @goal - place, trim: if is_in_place { 0 } else { lag } }
+  if is_in_place and motor.travel.has_arrived(travel) { @is_active = false }
+  Wish { travel, trim: if is_in_place { 0 } else { lag } }
 }
 
 fn Hunt.observe(edit self, trim_speed: Int) {
