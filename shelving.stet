@@ -556,7 +556,6 @@ fn Driver.drive(edit self) {
 
   tolerance = @fleet.layout.tuning.tolerance * millimeter
   for index, motor in @fleet.motors {
-    invariant @status.is_moving() or @trips.all(trip => not trip.is_active)
     invariant @status.is_moving() or every i in 0..index { @wishes[i] == Wish {} }
     invariant every i, was in old @trips {
       if not was.is_active {

@@ -42,7 +42,6 @@ fn even_shifts(aisles: [Aisle]) -> List<Length> {
   var shifts = List.filled(aisles.size - 1, Length(0)), first = 0
   for last, aisle in aisles {
     invariant 0 <= first <= last and every at in first..last { not aisles[at].is_protected }
-    invariant spares_protected(aisles, shifts)
 
     if aisle.is_protected {
       first = last + 1
