@@ -729,6 +729,42 @@ fn most_width(rig: Rig, aisles: [Int]) -> Int {
   }) - 1
 }
 
+// As in any move, a carriage that had arrived can turn out to be off its place, if it slipped out
+// of the sensors' sight or their noise added up along the row. A second request finishes the job.
+fn park_tightly(edit rig: Rig, aisles: [Int]) {
+  range = rig.layout.tuning.gap_range
+  least_width = most_width(rig, aisles)
+  var status = rig.park(aisles, least_width)
+  if status is :stopped(:fell_short(_)) {
+    may_slip_unseen = range < 2_000 and rig.room.carriages.any(carriage => carriage.slip > 0)
+    expect may_slip_unseen or rig.room.aisles[0].gap_noise > 0
+    status = rig.park(aisles, least_width)
+  }
+
+  if least_width < range - 10 {
+    expect status == :parked and aisles.all(aisle => rig.width(aisle) >= least_width)
+  }
+}
+
+test "a park falls short if noise, slip and lag together take an aisle's margin" {
+  site = Site {
+    kinds: [
+      Drawn { speed: 88, acceleration: 149, jerk: 931, min_gap: 14, slip: 0, lag_ticks: 1 },
+      Drawn { speed: 116, acceleration: 129, jerk: 1_831, min_gap: 18, slip: 11, lag_ticks: 0 },
+    ],
+    count: 20,
+    noise: 845_517,
+    has_coarse_pulses: false,
+    stagger_ticks: 0,
+    open_aisles: 2,
+  }
+
+  var rig = site.rig_with_lag(most_lag: 24, boost: 8)
+  expect rig.open(0) == :opened
+  expect rig.park(listed(rig, 0), 102) == :stopped(:fell_short(11)) and rig.width(11) == 101
+  expect rig.park(listed(rig, 0), 102) == :parked and rig.width(11) >= 102
+}
+
 test "where sensors see across them, parked aisles get the most that can be asked for" (
   site: Site,
   most_lag: LongLag,
@@ -739,20 +775,7 @@ test "where sensors see across them, parked aisles get the most that can be aske
   var rig = site.rig_with_lag(most_lag, boost)
   for (pattern, request) in nights {
     _ = rig.open(request % (site.count + 1))
-    aisles = listed(rig, pattern)
-    least_width = most_width(rig, aisles)
-    var status = rig.park(aisles, least_width)
-
-    // As in any move, a carriage that arrived out of the sensors' sight can turn out to have
-    // slipped.
-    if status is :stopped(:fell_short(_)) {
-      expect site.open_aisles == 1 and site.kinds.any(kind => kind.slip > 0)
-      status = rig.park(aisles, least_width)
-    }
-
-    if least_width < rig.layout.tuning.gap_range - 10 {
-      expect status == :parked and aisles.all(aisle => rig.width(aisle) >= least_width)
-    }
+    park_tightly(edit rig, listed(rig, pattern))
   }
 
   expect not rig.has_braked and rig.least_slack >= 0
