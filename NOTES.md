@@ -1,8 +1,8 @@
 # Notes
 
 ## Open questions
-- **Is a park planned from where the carriages stand, or from their commanded positions?** It's taken to be where they stand, since the air needs real room. So an aisle that was cranked open by hand counts as that wide, and a carriage that was pushed into its place isn't driven. Opening still plans from the commanded positions.
-- **Does `max_slip` cover a park that goes further than any opening?** It's taken not to. On a track with room for two open aisles, slip that every opening allows for would brake a park with nothing wrong. So once a park has rolled further than the opening beside an aisle, that aisle's limit grows in proportion, by at most a third of the further rolling. Later moves allow as much for what's still unseen of it. A faulty gap sensor is then doubted that much later.
+- **What if an aisle is narrower than the minimum gap that's being set?** The ticket gives no refusal for that, but a gap holds at once and drives no motor, so accepting it would break rule 2 and SPEC.md. It's refused, after the ticket's four refusals, with "aisle 1 is narrower than its minimum gap". So a closed-up carriage has to be parked apart before it's given more room.
+- **Should a doubt from the end of a park make later moves stricter with that sensor, as other doubts do?** It's taken not to. Slip alone can raise it, and those moves would then be braked with nothing wrong, against rule 4. So once that sensor agrees with the wheels again, as it does when its aisle has been opened, it's allowed as much as before, even if it's still stuck.
 
 ## Rules that must always hold
 1. An aisle that is occupied, locked open or has a silent sensor is never narrowed. Nor is one in doubt, even while it's being opened. That's about commands: in the tick that an aisle becomes protected, the driver stops commanding it narrower, and brakes if it was closing.
@@ -16,6 +16,9 @@
 9. A counter that only shakes, over half a tolerance or less, never keeps a move from ending.
 10. A park never drives a carriage beside an aisle that was protected when the park was asked for.
 11. The status never becomes "parked" while a listed aisle seems narrower than the least width.
+12. A park never ends as "parked" while an aisle that it narrowed reads `far`, though the wheels place it more than `max_slip` inside its sensor's range.
+13. Changing a minimum gap drives no motor, and leaves the status, locks, occupied aisles and doubts as they were. A refused change changes nothing.
+14. After any accepted change of a minimum gap, every aisle can still be opened once nothing is protected.
 
 ## Other rules
 - An aisle is occupied until it's confirmed clear. Confirming it doesn't make the driver believe its gap sensor, so a doubt comes back on the next tick if that still disagrees.
@@ -40,12 +43,20 @@
 
 ### Parking
 - A park is a move, with the same ramps, slip correction and stops, but no aisle gets the exceptions of one that's being opened. A protection that ends on the way doesn't change its plan. It locks nothing, and marks nothing as occupied.
+- A park is planned from where the carriages stand, so an aisle that was cranked open by hand counts as that wide, and a carriage that was pushed into its place isn't driven. Opening plans from the commanded positions.
+- Once a park has rolled further than the opening beside an aisle, that aisle's `max_slip` grows in proportion, by at most a third of the further rolling. Later moves allow as much for what's still unseen of it.
 - An aisle's closed width is its minimum gap plus the margin. A protected aisle keeps its width, and such aisles divide the rest into stretches. A stretch with no listed aisle, or no room to spare, stays as it is.
 - In any other stretch, unlisted aisles close, and listed ones are made equally wide, in whole millimeters. One whose closed width is more than that keeps its closed width. Odd millimeters go one each to the leftmost of the others.
 - Only carriages that aren't in their places are driven. Those going left start first, leftmost first, and then those going right, rightmost first.
 - A park is refused for the first of these: an empty list, the first listed aisle that doesn't exist, a move that hasn't ended, and a listed aisle that would be narrower than the least width plus the margin.
 - That last refusal names the lowest aisle that would be short even with nothing protected. If there's none, it names the lowest short aisle's own protection, or else that of the wider protected aisle at its stretch's ends, the left one on a tie.
 - Until a park has ended, even one that's slowing or braking, parking and opening are refused with "parking hasn't ended".
+- When a park has run its course, every sensor that rule 12 describes is put in doubt, if it isn't already. The park ends as stopped, naming the lowest, ahead of any short aisle, and nothing is braked. If its aisle is confirmed clear, the doubt comes back while it still reads `far` that deep inside its range.
+- For that check, a park has narrowed an aisle if its motors were driven half a millimeter or more toward each other in all. The wheels place an aisle by its width at the start and their pulses since, with no correction for slip.
 - A park falls short if a listed aisle then seems narrower than the least width, and names the lowest. If an aisle that gave up the room still reads `far` when it should be in range, the difference counts against the listed one.
 - A carriage that a park doesn't drive keeps its commanded position, wherever it was pushed to. If that holds back the others' commanded positions, they go the rest of the way at a quarter of their speed limit.
 - If the gap sensors on each side of a parking carriage keep sending it to and fro, it stays where it is after four swings.
+
+### Changing a minimum gap
+- A change is refused for the first of these: a carriage that doesn't exist, a move that hasn't ended, a track that would be too short for an aisle to open, a gap sensor that couldn't see across its closed aisle, and an aisle that would be narrower than its minimum gap. The last two name the lowest such aisle.
+- That last refusal goes by the commanded positions, and asks for no margin. An aisle that was cranked open by hand doesn't count as wider. One that was cranked inside the new gap doesn't refuse it, and stays that way until a move needs its carriages.
