@@ -1,4 +1,4 @@
-import ./layout { Carriage, Layout, Limits, Tuning }
+import ./layout { Carriage, Layout, Limits, Millimeters, Tuning }
 
 pub const jars = Limits { speed: 80, acceleration: 20, jerk: 20 }
 pub const fossils = Limits { speed: 120, acceleration: 80, jerk: 160 }
@@ -11,6 +11,11 @@ pub fn row_of(count: Size, open_aisles: Size = 1) -> Layout {
 // The example in README.md.
 pub fn jar_row(tuning: Tuning = Tuning {}) -> Layout {
   Layout.fitted(List.filled(4, Carriage { width: 750, limits: jars }), 900, tuning: tuning)
+}
+
+// The same carriages on a longer track, which by default has room for two open aisles.
+pub fn roomy_jar_row(track_length: Millimeters = 4_875) -> Layout {
+  Layout { ..jar_row(), track_length }
 }
 
 // Four carriages of different collections, the second of which needs more room around it.

@@ -4,7 +4,7 @@
 // enough from its neighbors to stop gently. It then checks the result, and brakes everything if
 // that would break a rule. So the rules hold whatever is wished for, and whatever the sensors say.
 
-import ./layout { Layout, SetupError, Width, longest_track, millimeter }
+import ./layout { Layout, Millimeters, SetupError, Width, longest_track, millimeter }
 import ./motor { Motor, Room, speed_scale }
 import ./signals { Commands }
 
@@ -35,6 +35,16 @@ pub fn Fleet.new(take layout: Layout, take positions: List<Int>) -> Fleet fails 
   motors = layout.carriages.map(carriage => Motor(carriage.limits))
   steps = List.filled(motors.size, 0)
   Fleet { layout, commands: Commands { positions, steps, is_braking: false }, motors }
+}
+
+// The changed layout has to pass the same checks as a new one, at the commanded positions.
+pub fn Fleet.set_min_gap(edit self, carriage: Int, min_gap: Millimeters) fails SetupError {
+  require 0 <= carriage < @motors.size
+
+  var changed = @layout
+  changed.carriages[carriage].min_gap = min_gap
+  changed.validate(@commands.positions)
+  @layout = changed
 }
 
 pub fn Fleet.is_at_rest(self) -> Bool { @motors.all(motor => motor.is_at_rest()) }

@@ -10,7 +10,7 @@ const all_five = [0, 1, 2, 3, 4]
 const jar_carriage = Carriage { width: 750, limits: jars }
 
 // Finishes the move, and returns the carriages that were driven, in the order that they started.
-fn started(edit rig: Rig) -> List<Int> {
+pub fn started(edit rig: Rig) -> List<Int> {
   var order = List<Int>(), earliest = 0
   for tick in 0..6_000 {
     if not rig.driver.status.is_moving() { return order }
@@ -26,7 +26,7 @@ fn started(edit rig: Rig) -> List<Int> {
   panic("the move didn't end in a minute")
 }
 
-fn expect_ended(rig: Rig, status: Str, widths: [Int]) {
+pub fn expect_ended(rig: Rig, status: Str, widths: [Int]) {
   expect "{rig.driver.status}" == status and not rig.has_braked and rig.least_slack >= 0
   for aisle, width in widths {
     expect (rig.room.gap(aisle) - width * millimeter).abs() <= 2 * millimeter
@@ -137,7 +137,7 @@ test "an aisle that's wider than its share when it's closed stays closed" {
 }
 
 // Rolls these carriages by hand, over a second.
-fn push(edit rig: Rig, carriages: [Int], millimeters: Int) {
+pub fn push(edit rig: Rig, carriages: [Int], millimeters: Int) {
   var steps = List.filled(rig.room.positions.size, 0)
   for carriage in carriages { steps[carriage] = millimeters * millimeter / 100 }
   for _ in 0..100 {

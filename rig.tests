@@ -1,7 +1,7 @@
 // A driver wired to simulated shelving. Every tick is checked against the rules in NOTES.md, by
 // arithmetic and bookkeeping of the rig's own.
 
-import ./layout { Layout }
+import ./layout { Layout, Millimeters }
 import ./shelving { Driver, Protection, Status, StopCause }
 import ./signals { Commands, Readings }
 import ./simulator { Simulator }
@@ -81,6 +81,11 @@ pub fn Rig.confirm_clear(edit self, aisle: Int) {
 pub fn Rig.set_lock(edit self, aisle: Int, is_locked: Bool) {
   if is_locked { @driver.lock_open(aisle) } else { @driver.unlock(aisle) }
   @is_locked[aisle] = is_locked
+}
+
+pub fn Rig.set_min_gap(edit self, carriage: Int, min_gap: Millimeters) {
+  @driver.set_min_gap(carriage, min_gap)
+  @layout.carriages[carriage].min_gap = min_gap
 }
 
 pub fn Rig.emergency_stop(edit self) {

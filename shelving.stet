@@ -9,7 +9,7 @@ pub module
 must only panic explicitly
 
 import ./fleet { Fleet, Wish }
-import ./layout { Layout, SetupError, millimeter }
+import ./layout { Layout, Millimeters, SetupError, millimeter }
 import ./planner
 import ./signals { Commands, Readings }
 import ./spread
@@ -77,7 +77,10 @@ pub type Driver {
   claim every pub method {
     if @status == :parked and old @status != :parked { @seems_aired() }
   }
-  claim every pub method except [tick] { identical(@fleet, old @fleet) }
+  claim every pub method except [tick, set_min_gap] { identical(@fleet, old @fleet) }
+  claim every pub method except [tick] {
+    @fleet.commands == old @fleet.commands and identical(@fleet.motors, old @fleet.motors)
+  }
   claim every pub method except [confirm_clear] {
     every aisle: Int {
       if (old self).is_occupied(aisle) { @is_occupied(aisle) }
@@ -291,6 +294,14 @@ pub fn Driver.confirm_clear(edit self, aisle: Int) fails Refusal {
       @tracker.trust(aisle)
     }
   }
+}
+
+// Changes how far a carriage stays from its neighbors. Nothing moves, so this is refused if an
+// aisle beside it is commanded narrower than that. Park the shelves apart first.
+pub fn Driver.set_min_gap(edit self, carriage: Int, min_gap: Millimeters) fails Refusal {
+  if not 0 <= carriage < @trips.size { fail :no_such_carriage(carriage) }
+  @check_move_ended()
+  @fleet.set_min_gap(carriage, min_gap) catch error { fail :bad_layout(error) }
 }
 
 fn Driver.check_exists(self, aisle: Int) fails Refusal {

@@ -1,5 +1,6 @@
 // What a driver reports: how its move is going, why it stopped, and why it refused a call.
 
+import ./layout { SetupError }
 import ./watch { Protection }
 
 pub type Status =
@@ -53,7 +54,8 @@ pub StopCause is Shown {
   }
 }
 
-// Each number is an aisle's. For `busy`, it's the one that the carriages are still moving for.
+// Each number is an aisle's, but for `no_such_carriage`. For `busy`, it's the one that the
+// carriages are still moving for.
 pub type Refusal =
   | no_such_aisle(Int)
   | busy(Int)
@@ -61,6 +63,9 @@ pub type Refusal =
   | no_aisle_listed
   | busy_parking
   | no_room(Int)
+  | no_such_carriage(Int)
+  // The layout, as it would be changed, is one that a new driver would reject.
+  | bad_layout(SetupError)
 
 pub Refusal is Shown {
   fn text(self) -> Text {
@@ -71,6 +76,8 @@ pub Refusal is Shown {
       :no_aisle_listed => "no aisle was listed"
       :busy_parking => "parking hasn't ended"
       :no_room(aisle) => "aisle {aisle} can't be made that wide"
+      :no_such_carriage(carriage) => "there is no carriage {carriage}"
+      :bad_layout(error) => "{error}"
     }
   }
 }

@@ -1,0 +1,150 @@
+// Changing a carriage's minimum gap, and the moves that follow.
+
+import ./fixtures { roomy_jar_row }
+import ./layout { Millimeters, millimeter }
+import ./parking { expect_ended, push, started }
+import ./rig { Rig }
+
+const all_five = [0, 1, 2, 3, 4]
+
+fn spread() -> Rig {
+  var rig = Rig(roomy_jar_row())
+  _ = rig.park(all_five)
+  expect_ended(rig, "parked", [375; 5])
+  rig
+}
+
+fn min_gaps(rig: Rig) -> List<Int> {
+  all_five.map(aisle => Int(rig.driver.layout().min_gap(aisle)))
+}
+
+fn refusal(edit rig: Rig, carriage: Int, min_gap: Millimeters) -> Text {
+  rig.set_min_gap(carriage, min_gap) catch why {
+    expect rig.driver.layout() == rig.layout
+    return "{why}"
+  }
+
+  panic("the change wasn't refused")
+}
+
+fn expect_nothing_driven(edit rig: Rig) {
+  commands = copy rig.driver.commands()
+  for _ in 0..100 {
+    rig.run(1)
+    expect rig.driver.commands() == commands and commands.steps == [0, 0, 0, 0]
+  }
+}
+
+test "a gap is raised and lowered without a move, and holds for opening and parking" {
+  var rig = spread()
+  rig.set_min_gap(1, 120)
+  expect_nothing_driven(edit rig)
+  expect rig.driver.status == :parked and min_gaps(rig) == [20, 120, 120, 20, 20]
+  rig.driver.open(0)
+  expect started(edit rig) == [2, 1, 0]
+  expect_ended(rig, "opened", [903, 123, 123, 351, 375])
+
+  _ = rig.park([4])
+  expect_ended(rig, "parked", [23, 123, 123, 23, 1_583])
+  rig.set_min_gap(1, 20)
+  expect_nothing_driven(edit rig)
+  rig.driver.park([4], 100)
+  expect started(edit rig) == [1, 2, 3]
+  expect_ended(rig, "parked", [23, 23, 23, 23, 1_783])
+}
+
+test "neighbors keep the larger of their changed gaps" {
+  var rig = spread()
+  rig.set_min_gap(1, 120)
+  rig.set_min_gap(2, 60)
+  _ = rig.park([0])
+  expect_ended(rig, "parked", [1_543, 123, 123, 63, 23])
+}
+
+test "a carriage has to exist, and its gap sensors have to see across its closed aisles" {
+  var rig = spread()
+  expect refusal(edit rig, 4, 120) == "there is no carriage 4"
+  expect refusal(edit rig, -1, 120) == "there is no carriage -1"
+  expect refusal(edit rig, 1, 295) == "a gap sensor can't see across aisle 1 even when it's closed"
+  rig.set_min_gap(1, 294)
+  expect min_gaps(rig) == [20, 294, 294, 20, 20]
+}
+
+test "a move that hasn't ended is named after a missing carriage, and before a gap that's too wide" {
+  var rig = spread()
+  is_park = each(true, false)
+  if is_park { rig.driver.park([0], 100) } else { rig.driver.open(2) }
+  rig.run(each(0, 300))
+  if each(false, true) { rig.driver.stop() }
+  expect refusal(edit rig, 4, 10) == "there is no carriage 4"
+  expect refusal(edit rig, 1, each(10, 295, 5_000))
+    == if is_park { "parking hasn't ended" } else { "the move for aisle 2 hasn't ended" }
+}
+
+test "a gap has to leave room for every aisle to open" {
+  var rig = Rig(roomy_jar_row(4_195))
+  _ = rig.park(all_five)
+  expect_ended(rig, "parked", [239; 5])
+  for (min_gap, needed) in [(121, 4_197), (295, 4_545), (1_000_000_000, 2_000_003_955)] {
+    expect refusal(edit rig, 1, min_gap)
+      == "the track has to be {needed} mm long for an aisle to open"
+  }
+
+  rig.set_min_gap(1, 120)
+  _ = rig.open(4)
+  expect_ended(rig, "opened", [23, 123, 123, 23, 903])
+  for aisle in 0..4 {
+    expect rig.open(aisle) == :opened and rig.width(aisle) == 903
+  }
+
+  expect not rig.has_braked and rig.least_slack >= 0
+}
+
+test "a change leaves locks, occupied aisles and doubts as they were" {
+  var rig = spread()
+  rig.set_lock(1, true)
+  rig.walk_into(2)
+  rig.room.aisles[4].stuck_gap = :near(0)
+  rig.run(1)
+  rig.set_min_gap(1, 120)
+  expect rig.driver.is_locked_open(1) and rig.driver.is_occupied(2)
+  expect rig.driver.is_gap_in_doubt(4)
+  expect rig.driver.open(0) fails why and "{why}" == "aisle 1 is locked open"
+}
+
+test "a gap can't be raised past an aisle's commanded width, which is the last refusal" {
+  var rig = Rig(roomy_jar_row())
+  expect refusal(edit rig, 1, 295) == "a gap sensor can't see across aisle 1 even when it's closed"
+  expect refusal(edit rig, 1, each(24, 120)) == "aisle 1 is narrower than its minimum gap"
+  expect rig.open(1) == :opened
+  expect refusal(edit rig, 1, 120) == "aisle 2 is narrower than its minimum gap"
+  expect refusal(edit rig, 1, 295) == "a gap sensor can't see across aisle 1 even when it's closed"
+}
+
+test "a gap may take all of a closed aisle's margin, and any aisle still opens" {
+  var rig = Rig(roomy_jar_row(4_010))
+  for carriage in 0..4 { rig.set_min_gap(carriage, 23) }
+  aisle = each(all_five)
+  expect rig.open(aisle) == :opened and rig.width(aisle) >= 900
+  expect not rig.has_braked and rig.least_slack >= 0
+}
+
+test "an aisle that was cranked open by hand doesn't count as wider" {
+  var rig = Rig(roomy_jar_row())
+  push(edit rig, [3], 200)
+  expect refusal(edit rig, 3, 120) == "aisle 3 is narrower than its minimum gap"
+}
+
+test "an aisle that was cranked inside the new gap gets no narrower, and any aisle still opens" {
+  var rig = spread()
+  push(edit rig, [1], each(-330, 330))
+  rig.set_min_gap(1, 120)
+  rig.run(1)
+  slack = rig.least_slack
+  expect slack < -70 * millimeter
+
+  aisle = each(all_five)
+  expect rig.open(aisle) == :opened and rig.width(aisle) >= 900
+  expect rig.park([aisle]) == :parked and min(rig.width(1), rig.width(2)) >= 120
+  expect not rig.has_braked and rig.least_slack == slack
+}
