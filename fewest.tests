@@ -122,10 +122,10 @@ test "one millimeter decides whether a second carriage is needed" {
 }
 
 type Count = Int where 1 <= it <= 8
-type Step = request | interrupt | brake | lock | unlock | park
+type Step = request | interrupt | brake | lock | unlock | park | change_gap
 type Steps = List<(Step, u8, u8)> where it.size <= 8
 
-test "the fewest wheels turn after any requests, stops, locks and parks" (
+test "the fewest wheels turn after any requests, stops, locks, parks and changes of gap" (
   count: Count,
   extra_room: u8,
   steps: Steps,
@@ -141,6 +141,7 @@ test "the fewest wheels turn after any requests, stops, locks and parks" (
         rig.driver.park([aisle, pause % (count + 1), pause / 16 % (count + 1)], 0)
         expect rig.finish() == :parked
       }
+      :change_gap => rig.set_min_gap(place % count, pause / 2) catch :bad_layout(_) {}
       :interrupt | :brake => {
         rig.driver.open(pause % (count + 1)) catch :protected(_) {}
         rig.run(4 * Int(pause))
