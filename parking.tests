@@ -1,6 +1,6 @@
 // Parking the shelves apart, from the request to the end of the move.
 
-import ./fixtures { fossils, jar_row, jars, row_of }
+import ./fixtures { fossils, jar_row, jars, roomy_jar_row, row_of }
 import ./layout { Carriage, Layout, Limits, Tuning, millimeter }
 import ./rig { Rig }
 import ./shelving { Driver }
@@ -307,10 +307,88 @@ test "a park falls short if a carriage that had arrived turns out to have slippe
 test "slip that went unseen in a long park doesn't brake the next moves" {
   var rig = Rig(row_of(4, open_aisles: 5))
   for edit carriage in rig.room.carriages { carriage.slip = 8 }
-  expect rig.park([0]) == :parked
-  expect rig.open(4) == :opened
+  expect rig.park([0]) == :stopped(:protected(:gap_in_doubt(4)))
+  rig.driver.open(4)
+  rig.run(600)
+  rig.confirm_clear(4)
+  expect rig.finish() == :opened
 
   // That slip keeps aisle 4 out of range, so the shelves can't close up.
   expect rig.open(3) == :stopped(:fell_short(3)) and rig.width(3) < 900 and rig.width(4) > 300
   expect not rig.has_braked and rig.least_slack >= 0
+}
+
+fn doubts(rig: Rig) -> List<Int> { all_five.filter(aisle => rig.driver.is_gap_in_doubt(aisle)) }
+
+test "a sensor that was stuck at far all through a park is named, ahead of a short aisle" {
+  var rig = Rig(roomy_jar_row())
+  rig.room.aisles[4].stuck_gap = :far
+  _ = rig.park([0], each(100, 1_780))
+  expect_ended(rig, "stopped, because the gap sensor of aisle 4 disagrees with the wheels", [
+    1_783, 23, 23, 23, 23,
+  ])
+
+  expect doubts(rig) == [4] and rig.driver.protection(4) == :gap_in_doubt(4)
+}
+
+test "slip that leaves a closed aisle in range doesn't stop a long park" {
+  var rig = Rig(roomy_jar_row())
+  for edit carriage in rig.room.carriages { carriage.slip = 8 }
+  _ = rig.park([0])
+  expect_ended(rig, "parked", [1_783, 23, 23, 23, 23])
+  expect doubts(rig) == []
+}
+
+test "slip that keeps a closed aisle out of range ends a park as a stuck sensor would" {
+  var rig = Rig(roomy_jar_row(6_635))
+  for edit carriage in rig.room.carriages { carriage.slip = 10 }
+  expect rig.park([0]) == :stopped(:protected(:gap_in_doubt(4))) and rig.width(4) > 300
+  expect doubts(rig) == [4] and not rig.has_braked
+}
+
+test "a park's last check allows a far reading the plain slip limit, and no more" {
+  var layout = roomy_jar_row()
+  layout.tuning.max_slip = each(276, 277, 278)
+  var rig = Rig(layout)
+  rig.room.aisles[4].stuck_gap = :far
+  expect rig.park([0])
+    == if layout.tuning.max_slip < 277 { :stopped(:protected(:gap_in_doubt(4))) } else { :parked }
+}
+
+test "every stuck sensor whose aisle a park narrowed is doubted, and the lowest is named" {
+  layout = roomy_jar_row(6_635)
+  var rig = Rig.at(layout, layout.closed_up().map(position => position + 1_760 * millimeter))
+  for aisle in [0, 4] { rig.room.aisles[aisle].stuck_gap = :far }
+  expect rig.park([2]) == :stopped(:protected(:gap_in_doubt(0)))
+  expect doubts(rig) == [0, 4] and not rig.has_braked
+}
+
+test "a sensor that came into doubt after its carriage had arrived still stops the park" {
+  var layout = jar_row()
+  layout.carriages[0].limits = fossils
+  var rig = Rig.at(layout, layout.closed_up().map(position => position + 440 * millimeter))
+  rig.driver.park([1], 100)
+  rig.run(800)
+  rig.room.aisles[0].stuck_gap = :far
+  rig.run(1)
+  expect doubts(rig) == [0] and rig.driver.status == :parking
+  expect rig.finish() == :stopped(:protected(:gap_in_doubt(0))) and not rig.has_braked
+}
+
+test "a park's last check passes over an aisle that it only carried along, or left alone" {
+  var rig = Rig(roomy_jar_row())
+  rig.driver.park([0], 100)
+  while rig.width(0) < 1_750 { rig.run(1) }
+  rig.room.aisles[2].stuck_gap = :far
+  expect rig.finish() == :parked and doubts(rig) == []
+  expect rig.park([0]) == :parked
+}
+
+test "a park that's given up isn't checked" {
+  var rig = Rig(roomy_jar_row())
+  rig.room.aisles[4].stuck_gap = :far
+  rig.driver.park([0], 100)
+  while rig.width(4) > 140 { rig.run(1) }
+  rig.driver.stop()
+  expect rig.finish() == :stopped(:requested) and doubts(rig) == []
 }

@@ -607,6 +607,7 @@ fn Driver.may_be_sliding(self, readings: Readings) -> Bool {
 
 // Ends the move once every carriage has had its turn, and they've all been still for a while.
 fn Driver.settle(edit self, readings: Readings) {
+  require readings.aisles.size == @watches.size
   claim never panics
   claim every carriage: Int {
     if (old self).leaves_alone(carriage) { @leaves_alone(carriage) }
@@ -628,10 +629,14 @@ fn Driver.settle(edit self, readings: Readings) {
 
   if @status is :braking(_) and @may_be_sliding(readings) { return }
 
-  @end_trips(match @status {
+  ending: Status = match @status {
     :slowing(cause) | :braking(cause) => :stopped(cause)
+    :parking if @tracker.check_park(@fleet.layout.tuning, readings) is some(aisle) =>
+      :stopped(:protected(:gap_in_doubt(aisle)))
     else => @outcome()
-  })
+  }
+
+  @end_trips(ending)
 }
 
 // How a move ends once it has run its course.

@@ -310,6 +310,28 @@ pub fn Tracker.begin_move(edit self, layout: Layout, is_park: Bool = false) {
   }
 }
 
+// A park is allowed so much slip that a sensor could read `far` all through it. So when it has run
+// its course, the aisles that it narrowed are held to plain `max_slip`. This doubts each sensor
+// that fails, and returns the lowest.
+pub fn Tracker.check_park(edit self, tuning: Tuning, readings: Readings) -> Int? {
+  require readings.aisles.size == @gauges.size
+
+  well_inside = (tuning.gap_range - tuning.max_slip) * millimeter
+  var lowest: Int? = none
+  for aisle, reading in readings.aisles {
+    // Ramps stop a hair short, so carriages that went equally far can differ by a little.
+    closing = (@wheels.get(aisle - 1)?.driven else 0) - (@wheels.get(aisle)?.driven else 0)
+    if reading.gap is not :far or closing < millimeter / 2 { continue }
+    edit gauge = @gauges[aisle]
+    if gauge.width_by_wheels is some(width) and width < well_inside {
+      gauge.is_in_doubt = true
+      if lowest is none { lowest = aisle }
+    }
+  }
+
+  lowest
+}
+
 // `steps` is what the motors were told to do in the tick that these readings end.
 pub fn Tracker.update(edit self, layout: Layout, steps: [Int], readings: Readings) {
   require layout.carriages.size == steps.size == readings.wheels.size == @positions.size
