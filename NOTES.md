@@ -38,7 +38,7 @@
 - A new driver takes every aisle of 150 mm or more as occupied. It rejects starting positions that are inside a minimum gap.
 - A quarter of each limit is kept for correcting slip, so a carriage cruises at three quarters of its speed limit.
 - A wheel that strays from its commands by more than `max_wheel_error` in a move brakes everything, unless `motor_lag_ticks` at its highest speed in that move explains it.
-- A gap sensor is in doubt if it disagrees with the wheels by more than `max_slip` in a move, or stays put while a wheel beside it rolls ten tolerances. A wheel that rolls up to half as far again as its neighbor's counts as keeping pace. The first limit grows by another `max_slip` for each carriage beside an unmeasured aisle that began the move out of sight of the walls. For a reading of `far`, it grows by no more than a third of what they had rolled toward the aisle unseen, and no further after a doubt, until that sensor has measured something. A doubt protects its aisle until it's confirmed clear. It brakes everything if a carriage beside it is moving, unless that aisle was asked for with the doubt.
+- A gap sensor is in doubt if it disagrees with the wheels by more than `max_slip` in a move, or stays put while a wheel beside it rolls ten tolerances. A wheel that rolls up to half as far again as its neighbor's counts as keeping pace. The first limit grows by another `max_slip` for each carriage beside an unmeasured aisle that began the move out of sight of the walls. For a reading of `far`, it grows by no more than a third of what they had rolled toward the aisle unseen, and no further after a doubt, until that sensor has measured something. A doubt from the end of a park doesn't stop it growing. A doubt protects its aisle until it's confirmed clear. It brakes everything if a carriage beside it is moving, unless that aisle was asked for with the doubt.
 - A carriage that has slid, or been cranked by hand, keeps its commanded position. It's brought back, at a quarter of its speed limit, when a move needs it, and is otherwise left where it is. It can't be brought back toward a protected aisle that's being opened. If it's over five tolerances ahead, it and those beyond it then stop at their goals, with their commanded positions short.
 
 ### Parking

@@ -308,6 +308,11 @@ test "slip that went unseen in a long park doesn't brake the next moves" {
   var rig = Rig(row_of(4, open_aisles: 5))
   for edit carriage in rig.room.carriages { carriage.slip = 8 }
   expect rig.park([0]) == :stopped(:protected(:gap_in_doubt(4)))
+  if each(false, true) {
+    rig.confirm_clear(4)
+    rig.run(1)
+  }
+
   rig.driver.open(4)
   rig.run(600)
   rig.confirm_clear(4)
@@ -391,4 +396,22 @@ test "a park that's given up isn't checked" {
   while rig.width(4) > 140 { rig.run(1) }
   rig.driver.stop()
   expect rig.finish() == :stopped(:requested) and doubts(rig) == []
+}
+
+test "a doubt from the end of a park comes back until its sensor is mended" {
+  // On a shorter track, the second of two parks would be braked for this sensor on the way.
+  var rig = Rig(roomy_jar_row(6_635))
+  rig.room.aisles[4].stuck_gap = :far
+  if each(false, true) { expect rig.park([0, 4]) == :parked }
+  expect rig.park([0]) == :stopped(:protected(:gap_in_doubt(4)))
+  for _ in 0..2 {
+    rig.confirm_clear(4)
+    rig.run(1)
+    expect doubts(rig) == [4]
+  }
+
+  rig.room.aisles[4].stuck_gap = none
+  rig.confirm_clear(4)
+  expect rig.open(4) == :opened and rig.park([0]) == :parked
+  expect doubts(rig) == [] and not rig.has_braked and rig.least_slack >= 0
 }

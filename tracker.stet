@@ -87,6 +87,10 @@ data Gauge {
   // Whether it has measured nothing since it was in doubt. Further rolling doesn't excuse it then.
   may_be_blind: Bool = false,
 
+  // Whether the end of a park put it in doubt. Until it next measures something, or reads `far`
+  // within plain `max_slip` of the wheels, that's all the slip that such a reading is allowed.
+  has_failed_park: Bool = false,
+
   // Whether it reads `far`, and isn't in doubt.
   is_far: Bool = false,
   is_in_doubt: Bool = false,
@@ -268,7 +272,9 @@ pub fn Tracker.trust(edit self, aisle: Int) {
     gauge = Gauge {
       adrift_sides: gauge.adrift_sides,
       unseen_closing: gauge.unseen_closing,
-      may_be_blind: true,
+      // Slip alone can fail a park, and mustn't get later moves braked.
+      may_be_blind: gauge.may_be_blind or not gauge.has_failed_park,
+      has_failed_park: gauge.has_failed_park,
     }
   }
 }
@@ -324,6 +330,7 @@ pub fn Tracker.check_park(edit self, tuning: Tuning, readings: Readings) -> Int?
     if reading.gap is not :far or closing < millimeter / 2 { continue }
     edit gauge = @gauges[aisle]
     if gauge.width_by_wheels is some(width) and width < well_inside {
+      if not gauge.is_in_doubt { gauge.has_failed_park = true }
       gauge.is_in_doubt = true
       if lowest is none { lowest = aisle }
     }
@@ -465,8 +472,8 @@ fn Gauge.compare(edit self, layout: Layout, reading: GapReading, tracked: Int, w
   if @is_in_doubt { return }
 
   max_slip = @max_slip(layout)
-  most_wider =
-    min(max_slip, layout.tuning.max_slip * millimeter + @extra_slip + @unseen_closing / 3)
+  further_slip = if @has_failed_park { 0 } else { @extra_slip + @unseen_closing / 3 }
+  most_wider = min(max_slip, layout.tuning.max_slip * millimeter + further_slip)
   range = layout.tuning.gap_range * millimeter
   match reading {
     :silent => {}
@@ -480,6 +487,8 @@ fn Gauge.compare(edit self, layout: Layout, reading: GapReading, tracked: Int, w
     // A first reading is taken whole, so that no move is planned on a half-corrected position.
     :near(measured) => @nudge = measured - tracked
   }
+
+  if @is_far or reading is :near(_) { @has_failed_park = false }
 }
 
 // Applies the nudges between the carriages first..end. Those only place them relative to each
