@@ -931,3 +931,79 @@ test "with slip, lag and noise, gaps are changed between moves and nothing is br
     expect not rig.has_braked and rig.least_slack >= least_slack
   }
 }
+
+// Parks, and checks the ending against the rig's own account of where the wheels put each aisle.
+// That's good to a tolerance, so either ending will do within one of the limit.
+fn park_and_check_sensors(edit rig: Rig, aisles: [Int]) -> Status {
+  starts = copy rig.driver.tracked_positions()
+  var by_wheels = copy starts
+  rig.has_braked = false
+  rig.driver.park(aisles, 0)
+  while rig.driver.status == :parking {
+    rig.run(1)
+    for carriage, step in rig.driver.commands().steps { by_wheels[carriage] += step }
+  }
+
+  if rig.driver.status.is_moving() { return rig.finish() }
+
+  limit = (rig.layout.tuning.gap_range - rig.layout.tuning.max_slip) * millimeter
+  for aisle, reading in rig.room.sense().aisles {
+    width = rig.gap(by_wheels, aisle)
+    closing = rig.gap(starts, aisle) - width
+    if reading.gap == :far and closing >= millimeter and width < limit - millimeter {
+      expect rig.driver.is_gap_in_doubt(aisle)
+      expect rig.driver.status is :stopped(:protected(:gap_in_doubt(named))) and named <= aisle
+    }
+
+    if rig.driver.status == :stopped(:protected(:gap_in_doubt(aisle))) {
+      expect reading.gap == :far and closing > 0 and width < limit + millimeter
+    }
+  }
+
+  rig.driver.status
+}
+
+test "a park ends by naming a sensor that reads far well inside its range, and only for that" (
+  site: Site,
+  first: u8,
+  stuck: u8,
+  patterns: [u8; 2],
+) {
+  set_time_limit(120s)
+  var rig = Site { ..site, open_aisles: 2 }.rig(Flaws { has_short_range: true })
+  _ = park_and_check_sensors(edit rig, [first % (site.count + 1)])
+  put_right(edit rig)
+  open_aisles = listed(rig, 0).filter(aisle => rig.width(aisle) > 300)
+  rig.room.aisles[open_aisles[stuck % open_aisles.size]].stuck_gap = :far
+  for pattern in patterns {
+    rig.run(1)
+    if open_aisles.any(aisle => rig.driver.is_gap_in_doubt(aisle)) { return }
+    _ = park_and_check_sensors(edit rig, listed(rig, ~pattern))
+  }
+}
+
+type SpareRoom = Int where 0 <= it <= 2_700
+
+test "slip that ends a park in doubt gets nothing braked, then or once its aisle has been opened" (
+  site: Site,
+  spare_room: SpareRoom,
+  last: u8,
+) {
+  set_time_limit(120s)
+  plain =
+    Site { ..site, count: min(site.count, 6), open_aisles: 2 }.rig(Flaws { has_short_range: true })
+  var rig = Rig(Layout { ..plain.layout, track_length: plain.layout.track_length + spare_room })
+  rig.room.aisles = plain.room.aisles
+  rig.room.carriages = plain.room.carriages
+  if park_and_check_sensors(edit rig, [0]) is :stopped(:protected(:gap_in_doubt(aisle))) {
+    put_right(edit rig)
+    rig.run(1)
+    _ = rig.open(aisle)
+    put_right(edit rig)
+    rig.run(1)
+    expect rig.driver.protection(aisle) is none
+    _ = rig.open(last % rig.room.aisles.size)
+  }
+
+  expect not rig.has_braked and rig.least_slack >= 0
+}
