@@ -314,7 +314,7 @@ test "slip that went unseen in a long park doesn't brake the next moves" {
   }
 
   rig.driver.open(4)
-  rig.run(600)
+  rig.run(each(0, 1, 100, 600))
   rig.confirm_clear(4)
   expect rig.finish() == :opened
 

@@ -291,7 +291,7 @@ pub fn Driver.confirm_clear(edit self, aisle: Int) fails Refusal {
     :clear => {
       if @is_target(aisle) { @is_doubt_expected = false }
       @watches[aisle].is_occupied = false
-      @tracker.trust(aisle)
+      @tracker.trust(aisle, @is_target(aisle))
     }
   }
 }

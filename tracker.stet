@@ -264,7 +264,9 @@ pub spec fn Tracker.keeps_doubts(self, earlier: Tracker) -> Bool {
   }
 }
 
-pub fn Tracker.trust(edit self, aisle: Int) {
+// `is_target` says that the latest move is one to open this aisle. A doubt from an earlier park
+// isn't brought back then, since it would brake that move.
+pub fn Tracker.trust(edit self, aisle: Int, is_target: Bool = false) {
   require 0 <= aisle <= @positions.size
 
   edit gauge = @gauges[aisle]
@@ -274,7 +276,7 @@ pub fn Tracker.trust(edit self, aisle: Int) {
       unseen_closing: gauge.unseen_closing,
       // Slip alone can fail a park, and mustn't get later moves braked.
       may_be_blind: gauge.may_be_blind or not gauge.has_failed_park,
-      has_failed_park: gauge.has_failed_park,
+      has_failed_park: gauge.has_failed_park and not is_target,
     }
   }
 }
