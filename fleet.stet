@@ -40,6 +40,8 @@ pub fn Fleet.new(take layout: Layout, take positions: List<Int>) -> Fleet fails 
 // The changed layout has to pass the same checks as a new one, at the commanded positions.
 pub fn Fleet.set_min_gap(edit self, carriage: Int, min_gap: Millimeters) fails SetupError {
   require 0 <= carriage < @motors.size
+  claim if fails { identical(self, old self) }
+  claim if succeeds { @layout.changes_gap(old @layout, carriage, min_gap) }
 
   var changed = @layout
   changed.carriages[carriage].min_gap = min_gap

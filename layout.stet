@@ -187,6 +187,15 @@ pub spec fn Layout.keeps_min_gaps(self, positions: [Int]) -> Bool {
   }
 }
 
+// Whether this is the `earlier` layout, but for one carriage, which has this minimum gap.
+pub spec fn Layout.changes_gap(self, earlier: Layout, carriage: Int, min_gap: Millimeters) -> Bool {
+  self == Layout { ..earlier, carriages: @carriages }
+    and 0 <= carriage < @carriages.size == earlier.carriages.size
+    and every i, was in earlier.carriages {
+      @carriages[i] == if i == carriage { Carriage { ..was, min_gap } } else { was }
+    }
+}
+
 pub proof fn Layout.stays_on_track(self, positions: [Int]) {
   require @keeps_min_gaps(positions)
   claim every position in positions { 0 <= position <= @track_length * millimeter }

@@ -1,7 +1,7 @@
 // The three rules of SPEC.md and those about stopping, stated by what a caller can see. Each is
 // proved for any driver, in any state, with any readings.
 
-import ./layout { Limits }
+import ./layout { Limits, Millimeters }
 import ./shelving { Driver, StopCause }
 import ./signals { Readings }
 
@@ -144,6 +144,34 @@ pub fn a_parked_aisle_seems_wide_enough(
     driver.tick(readings)
     if driver.status == :parked { return }
   }
+}
+
+// `last` is any tick of the park, so it may be the one in which the park ends.
+pub fn a_park_does_not_pass_over_a_blind_sensor(edit driver: Driver, last: Readings, aisle: Int) {
+  claim if (old driver).status != :parked and driver.status == :parked {
+    not driver.seems_blind(aisle, last)
+  }
+
+  driver.tick(last)
+}
+
+// The tick after a change drives nothing either, whatever its readings.
+pub fn a_changed_gap_holds_at_once_and_moves_nothing(
+  edit driver: Driver,
+  carriage: Int,
+  min_gap: Millimeters,
+  readings: Readings,
+) {
+  claim if succeeds {
+    positions = driver.commands().positions
+    positions == (old driver).commands().positions
+      and driver.layout().gap(positions, carriage) >= min_gap * 1_000_000
+      and driver.layout().gap(positions, carriage + 1) >= min_gap * 1_000_000
+      and every step in driver.commands().steps { step == 0 }
+  }
+
+  driver.set_min_gap(carriage, min_gap)
+  driver.tick(readings)
 }
 
 // How far a carriage's wheel and its commanded position move in one tick, in nanometers.

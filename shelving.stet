@@ -60,6 +60,7 @@ pub type Driver {
   claim if @is_doubt_expected {
     @request is :open(target) and @tracker.is_in_doubt(target) and not @fleet.is_closing(target)
   }
+  claim if @status == :opening { @request is :open(_) }
   // Nothing moves between one move and the next, and only these two calls can apply the brakes.
   claim @status.is_moving() or (@fleet.is_at_rest() and @trips.all(trip => not trip.is_active))
   claim every pub method except [tick, emergency_stop] {
@@ -299,6 +300,14 @@ pub fn Driver.confirm_clear(edit self, aisle: Int) fails Refusal {
 // Changes how far a carriage stays from its neighbors. Nothing moves, so this is refused if an
 // aisle beside it is commanded narrower than that. Park the shelves apart first.
 pub fn Driver.set_min_gap(edit self, carriage: Int, min_gap: Millimeters) fails Refusal {
+  claim never panics
+  claim terminates
+  claim if fails { identical(self, old self) }
+  claim identical(self, Driver { ..old self, fleet: @fleet })
+  claim if succeeds {
+    not @status.is_moving() and @layout().changes_gap(old @fleet.layout, carriage, min_gap)
+  }
+
   if not 0 <= carriage < @trips.size { fail :no_such_carriage(carriage) }
   @check_move_ended()
   @fleet.set_min_gap(carriage, min_gap) catch error { fail :bad_layout(error) }
@@ -398,6 +407,25 @@ spec fn Driver.seems_aired(self) -> Bool {
   }
 }
 
+// Whether an aisle reads `far`, though the move has narrowed it to well inside its sensor's range.
+pub spec fn Driver.seems_blind(self, aisle: Int, readings: Readings) -> Bool {
+  readings.aisles.get(aisle) is some(reading)
+    and reading.gap is :far
+    and @tracker.has_closed_into_range(@layout().tuning, aisle)
+}
+
+// Whether each such sensor is in doubt, and the status names the lowest.
+spec fn Driver.reports_blind_sensors(self, readings: Readings) -> Bool {
+  every aisle in 0..@watches.size {
+    if @seems_blind(aisle, readings) {
+      @is_gap_in_doubt(aisle)
+        and @status is :stopped(:protected(:gap_in_doubt(named)))
+        and named <= aisle
+        and @seems_blind(named, readings)
+    }
+  }
+}
+
 // Whether the move still needs a carriage beside an aisle.
 spec fn Driver.has_trip_beside(self, aisle: Int) -> Bool {
   (@trips.get(aisle - 1) is some(left) and left.is_active)
@@ -431,6 +459,9 @@ pub fn Driver.tick(edit self, readings: Readings) {
   claim if old @request is :open(target) and (old self).bears_with_doubt(target) {
     @bears_with_doubt(target)
   }
+
+  claim if old @status == :parking and not @status.is_moving() { @reports_blind_sensors(readings) }
+  claim if @status == :parked and old @status != :parked { old @status == :parking }
 
   // The brakes stay on until an emergency stop ends. Otherwise they only come on during a move, and
   // the status then names a cause that's true.
@@ -564,6 +595,7 @@ fn Driver.drive(edit self) {
 
   claim @fleet.follows(old @fleet)
   claim if @fleet.commands.is_braking { @status is :braking(_) } else { @status == old @status }
+  claim @still_ticks == if @fleet.commands.is_braking { 0 } else { old @still_ticks }
 
   tolerance = @fleet.layout.tuning.tolerance * millimeter
   for index, motor in @fleet.motors {
@@ -593,7 +625,7 @@ fn Driver.drive(edit self) {
 }
 
 fn Driver.end_trips(edit self, next: Status) {
-  proved require next.is_moving() or @fleet.is_at_rest()
+  proved require next != :opening and (next.is_moving() or @fleet.is_at_rest())
 
   for edit trip in @trips { trip.is_active = false }
   @status = next
@@ -614,6 +646,8 @@ fn Driver.settle(edit self, readings: Readings) {
   }
 
   claim @status == old @status or not @status.is_moving()
+  claim if old @still_ticks == 0 { @status == old @status }
+  claim if old @status == :parking and not @status.is_moving() { @reports_blind_sensors(readings) }
   claim if @status == :parked and old @status != :parked { @seems_aired() }
   claim if old @request is :open(target) and (old self).bears_with_doubt(target) {
     @bears_with_doubt(target)

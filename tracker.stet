@@ -318,11 +318,36 @@ pub fn Tracker.begin_move(edit self, layout: Layout, is_park: Bool = false) {
   }
 }
 
+// Whether this move has narrowed an aisle, and its wheels place it more than `max_slip` inside its
+// sensor's range.
+pub spec fn Tracker.has_closed_into_range(self, tuning: Tuning, aisle: Int) -> Bool {
+  left = if @wheels.get(aisle - 1) is some(wheel) { wheel.driven } else { 0 }
+  right = if @wheels.get(aisle) is some(wheel) { wheel.driven } else { 0 }
+  left - right >= 500_000
+    and @gauges.get(aisle) is some(gauge)
+    and gauge.width_by_wheels is some(width)
+    and tuning.gap_range * 1_000_000 - width > tuning.max_slip * 1_000_000
+}
+
 // A park is allowed so much slip that a sensor could read `far` all through it. So when it has run
 // its course, the aisles that it narrowed are held to plain `max_slip`. This doubts each sensor
 // that fails, and returns the lowest.
 pub fn Tracker.check_park(edit self, tuning: Tuning, readings: Readings) -> Int? {
   require readings.aisles.size == @gauges.size
+  claim never panics
+  claim @keeps_doubts(old self)
+  claim if result is none { identical(self, old self) }
+  claim if result is some(aisle) {
+    0 <= aisle < @gauges.size
+      and readings.aisles[aisle].gap is :far
+      and @has_closed_into_range(tuning, aisle)
+  }
+
+  claim every aisle, reading in readings.aisles {
+    if reading.gap is :far and @has_closed_into_range(tuning, aisle) {
+      @is_in_doubt(aisle) and result is some(named) and named <= aisle
+    }
+  }
 
   well_inside = (tuning.gap_range - tuning.max_slip) * millimeter
   var lowest: Int? = none
