@@ -8,7 +8,7 @@ pub fn row_of(count: Size, open_aisles: Size = 1) -> Layout {
   Layout.fitted(List.filled(count, Carriage { width: 600, limits: fossils }), 900, open_aisles)
 }
 
-// The example in README.md.
+// The carriages of README.md, on a fitted track.
 pub fn jar_row(tuning: Tuning = Tuning {}) -> Layout {
   Layout.fitted(List.filled(4, Carriage { width: 750, limits: jars }), 900, tuning: tuning)
 }

@@ -59,7 +59,7 @@ pub data Tuning {
   motor_lag_ticks: u8 = 5,
 
   // How far a gap sensor may disagree with the wheels in one move. A park that goes further than
-  // the opening is allowed more, in proportion.
+  // the opening is allowed more, in proportion, though not for a reading of `far` at its end.
   max_slip: Millimeters = 150,
 
   // How far a wheel may stray from what its motor was told in one move.
