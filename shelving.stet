@@ -80,7 +80,9 @@ pub type Driver {
   }
   claim every pub method except [tick, set_min_gap] { identical(@fleet, old @fleet) }
   claim every pub method except [tick] {
-    @fleet.commands == old @fleet.commands and identical(@fleet.motors, old @fleet.motors)
+    @fleet.commands == old @fleet.commands
+      and identical(@fleet.motors, old @fleet.motors)
+      and @fleet.braked_ticks == old @fleet.braked_ticks
   }
   claim every pub method except [confirm_clear] {
     every aisle: Int {
