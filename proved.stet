@@ -1,7 +1,7 @@
 // The three rules of SPEC.md and those about stopping, stated by what a caller can see. Each is
 // proved for any driver, in any state, with any readings.
 
-import ./layout { Limits, Millimeters }
+import ./layout { Layout, Limits, Millimeters }
 import ./shelving { Driver, StopCause }
 import ./signals { Readings }
 
@@ -28,6 +28,34 @@ pub fn a_protected_aisle_is_never_narrowed(edit driver: Driver, readings: Readin
   }
 
   driver.tick(readings)
+}
+
+// That's so whatever the starting positions say, and however long the sensor was silent at first.
+pub fn a_new_driver_spares_an_aisle_that_it_first_read_as_wide(
+  layout: Layout,
+  positions: [Int],
+  earlier: [Readings],
+  first: Readings,
+  later: [Readings],
+  aisle: Int,
+  wanted: Int,
+) -> Driver {
+  require 0 <= aisle < layout.aisle_count()
+  require earlier.all(readings => readings.aisles.get(aisle)?.gap is some(:silent))
+  require first.aisles.get(aisle) is some(reading)
+    and (reading.gap is :far or (reading.gap is :near(width) and width >= 150_000_000))
+
+  claim if succeeds {
+    result.is_occupied(aisle)
+      and layout.gap(result.commands().positions, aisle) >= layout.gap(positions, aisle)
+  }
+
+  var driver = Driver(layout, positions)
+  for readings in earlier { driver.tick(readings) }
+  driver.tick(first)
+  driver.open(wanted)
+  for readings in later { driver.tick(readings) }
+  driver
 }
 
 pub proof fn commanded_positions_keep_their_minimum_gaps(driver: Driver) {

@@ -3,7 +3,7 @@
 import ./fixtures { mixed_row, row_of }
 import ./layout { Carriage, Layout, Limits, SetupError, Tuning, millimeter }
 import ./rig { Rig }
-import ./shelving { Status }
+import ./shelving { Driver, Status }
 import ./signals { Commands, GapReading }
 import ./simulator { AisleConditions, CarriageConditions }
 
@@ -465,6 +465,50 @@ test "the shelves work after any cranking by hand, and after a restart" (
   }
 
   expect not rig.has_braked and rig.least_slack >= 0
+}
+
+test "a new driver narrows no aisle that someone fits in, however stale its positions" (
+  site: Site,
+  pattern: u8,
+  cranks: Cranks,
+  silent_ticks: u8,
+  request: u8,
+  is_park: Bool,
+) {
+  set_time_limit(120s)
+  var rig = Site { ..site, noise: 0 }.rig()
+  expect rig.park(listed(rig, pattern), 0) == :parked
+  saved = copy rig.driver.tracked_positions()
+  for (place, is_leftward, distance) in cranks {
+    crank(edit rig, place % site.count, if is_leftward { -1 } else { 1 }, distance)
+  }
+
+  var driver = Driver(rig.layout, saved), room = copy rig.room
+  for edit aisle in room.aisles { aisle.stuck_gap = :silent }
+  for _ in 0..silent_ticks { driver.tick(room.sense()) }
+  for edit aisle in room.aisles { aisle.stuck_gap = none }
+  driver.tick(room.sense())
+
+  for aisle in 0..=site.count {
+    width = max(room.gap(aisle), rig.gap(saved, aisle))
+    expect driver.is_occupied(aisle) == (width >= 150 * millimeter)
+  }
+
+  if is_park {
+    driver.park(listed(rig, request), 0)
+  } else {
+    driver.open(request % (site.count + 1)) catch :protected(_) {}
+  }
+
+  while driver.status.is_moving() {
+    driver.tick(room.sense())
+    room.obey(driver.commands())
+  }
+
+  for aisle in 0..=site.count {
+    width = rig.room.gap(aisle)
+    expect width < 150 * millimeter or room.gap(aisle) >= width
+  }
 }
 
 // Finishes a move. Once they've all had their turns, some carriage has to go 5 mm in every 20 s.
