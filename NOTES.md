@@ -19,6 +19,7 @@
 12. A park never ends as "parked" while an aisle that it narrowed reads `far`, though the wheels place it more than `max_slip` inside its sensor's range.
 13. Changing a minimum gap drives no motor, and leaves the status, locks, occupied aisles and doubts as they were. A refused change changes nothing.
 14. After any accepted change of a minimum gap, every aisle can still be opened once nothing is protected.
+15. A new driver never narrows an aisle that it first read as 150 mm or more, or `far`, until that aisle is confirmed clear.
 
 ## Other rules
 - An aisle is occupied until it's confirmed clear. Confirming it doesn't make the driver believe its gap sensor, so a doubt comes back on the next tick if that still disagrees.
@@ -35,7 +36,7 @@
 - A move falls short if its aisle then seems narrower than the opening, as when a carriage that had arrived turns out to be off its place. It also does if the aisle that gave up the room still reads `far` when it should be in range. It isn't tried again until it's asked for.
 - The shelves don't close on past where the wheels place them while a sensor reads `far`, since it may be blind. So asking again doesn't help if slip has left a closing aisle out of range.
 - One missing reading makes a sensor silent. A host that wants to ride out a dropped reading has to do so itself.
-- A new driver takes every aisle of 150 mm or more as occupied. It rejects starting positions that are inside a minimum gap.
+- A new driver takes an aisle as occupied if the starting positions make it 150 mm or more, or if its gap sensor's first reading does, or is `far`. If that sensor starts silent, its first reading still counts, even after the aisle was confirmed clear. A new driver rejects starting positions that are inside a minimum gap.
 - A quarter of each limit is kept for correcting slip, so a carriage cruises at three quarters of its speed limit.
 - A wheel that strays from its commands by more than `max_wheel_error` in a move brakes everything, unless `motor_lag_ticks` at its highest speed in that move explains it.
 - A gap sensor is in doubt if it disagrees with the wheels by more than `max_slip` in a move, or stays put while a wheel beside it rolls ten tolerances. A wheel that rolls up to half as far again as its neighbor's counts as keeping pace. The first limit grows by another `max_slip` for each carriage beside an unmeasured aisle that began the move out of sight of the walls. For a reading of `far`, it grows by no more than a third of what they had rolled toward the aisle unseen, and no further after a doubt, until that sensor has measured something. A doubt from the end of a park doesn't stop it growing. A doubt protects its aisle until it's confirmed clear. It brakes everything if a carriage beside it is moving, unless that aisle was asked for with the doubt.

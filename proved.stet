@@ -51,10 +51,22 @@ pub fn a_new_driver_spares_an_aisle_that_it_first_read_as_wide(
   }
 
   var driver = Driver(layout, positions)
-  for readings in earlier { driver.tick(readings) }
+  for readings in earlier {
+    invariant driver.layout() == layout and driver.has_yet_to_read(aisle)
+    invariant layout.gap(driver.commands().positions, aisle) >= layout.gap(positions, aisle)
+
+    driver.tick(readings)
+  }
+
   driver.tick(first)
   driver.open(wanted)
-  for readings in later { driver.tick(readings) }
+  for readings in later {
+    invariant driver.layout() == layout and driver.is_occupied(aisle)
+    invariant layout.gap(driver.commands().positions, aisle) >= layout.gap(positions, aisle)
+
+    driver.tick(readings)
+  }
+
   driver
 }
 

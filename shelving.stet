@@ -16,15 +16,12 @@ import ./spread
 import ./status
 import ./tracker { Tracker }
 import ./trip { Airing, Trip, most_lead, schedule, schedule_park }
-import ./watch { Watch }
+import ./watch { Watch, body_width }
 
 pub type Protection = watch.Protection
 pub type Refusal = status.Refusal
 pub type Status = status.Status
 pub type StopCause = status.StopCause
-
-// Nobody fits in an aisle that's narrower than this.
-const body_width = 150 * millimeter
 
 // A move has ended once nothing has rolled for this long. That also lets the tracker settle.
 const settling_ticks = 25
@@ -101,7 +98,7 @@ pub type Driver {
   }
 
 // `positions` says where the carriages stand, in nanometers. Someone may already be inside, so each
-// aisle that's wide enough for them starts as occupied.
+// aisle that's wide enough for them starts as occupied, by these or by its first gap reading.
 pub fn Driver.new(take layout: Layout, positions: [Int]) -> Driver fails SetupError {
   claim never panics
   claim if succeeds {
@@ -110,6 +107,7 @@ pub fn Driver.new(take layout: Layout, positions: [Int]) -> Driver fails SetupEr
       and not result.status.is_moving()
       and every aisle in 0..=positions.size {
         result.is_occupied(aisle) == (result.layout().gap(positions, aisle) >= 150_000_000)
+          and result.has_yet_to_read(aisle)
       }
   }
 
@@ -330,6 +328,11 @@ fn Driver.check_move_ended(self) fails Refusal {
 // Whether the last request was to open this aisle. A park has no target.
 fn Driver.is_target(self, aisle: Int) -> Bool { @request is :open(target) and target == aisle }
 
+// Whether an aisle's gap sensor has been silent ever since the driver started.
+pub spec fn Driver.has_yet_to_read(self, aisle: Int) -> Bool {
+  @watches.get(aisle) is some(found) and not found.has_read_gap
+}
+
 spec fn Driver.must_spare(self, aisle: Int, readings: Readings) -> Bool {
   @is_occupied(aisle)
     or @is_locked_open(aisle)
@@ -448,6 +451,13 @@ pub fn Driver.tick(edit self, readings: Readings) {
     if reading.beam != :clear { @is_occupied(aisle) }
   }
 
+  claim every aisle, reading in readings.aisles {
+    if (old self).has_yet_to_read(aisle) {
+      @has_yet_to_read(aisle) == (reading.gap is :silent)
+        and if watch.shows_room_for_someone(reading.gap) { @is_occupied(aisle) }
+    }
+  }
+
   claim every aisle in 0..@watches.size {
     if @must_spare(aisle, readings) { @fleet.spares(aisle, old @fleet) }
   }
@@ -497,9 +507,12 @@ fn Driver.sense(edit self, readings: Readings) {
   claim never panics
   claim identical(@fleet, old @fleet) and @tracker.keeps_doubts(old @tracker)
   claim every aisle in 0..min(@watches.size, readings.aisles.size) {
-    @watches[aisle].is_locked == (old @watches)[aisle].is_locked
-      and @watches[aisle].is_occupied
-        == ((old @watches)[aisle].is_occupied or readings.aisles[aisle].beam != :clear)
+    was = (old @watches)[aisle]
+    reading = readings.aisles[aisle]
+    starts_wide = not was.has_read_gap and watch.shows_room_for_someone(reading.gap)
+    @watches[aisle].is_locked == was.is_locked
+      and @watches[aisle].is_occupied == (was.is_occupied or reading.beam != :clear or starts_wide)
+      and @watches[aisle].has_read_gap == (was.has_read_gap or reading.gap is not :silent)
   }
 
   claim every aisle in 0..@watches.size {

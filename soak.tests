@@ -483,6 +483,7 @@ test "a new driver narrows no aisle that someone fits in, however stale its posi
     crank(edit rig, place % site.count, if is_leftward { -1 } else { 1 }, distance)
   }
 
+  rig.run(100)  // A lagging motor coasts on after its crank.
   var driver = Driver(rig.layout, saved), room = copy rig.room
   for edit aisle in room.aisles { aisle.stuck_gap = :silent }
   for _ in 0..silent_ticks { driver.tick(room.sense()) }

@@ -1,6 +1,14 @@
 // Decides when an aisle is protected, which means that no carriage may move toward it.
 
-import ./signals { AisleReading, BeamReading, Readings }
+import ./layout { millimeter }
+import ./signals { AisleReading, BeamReading, GapReading, Readings }
+
+// Nobody fits in an aisle that's narrower than this.
+pub const body_width = 150 * millimeter
+
+pub fn shows_room_for_someone(gap: GapReading) -> Bool {
+  gap is :far or (gap is :near(width) and width >= body_width)
+}
 
 // Why an aisle is protected. Each case holds the aisle's number, but a wheel's is its carriage's.
 pub type Protection =
@@ -40,6 +48,7 @@ pub data Watch {
   // Whether the beam stopped being clear in the last tick.
   is_newly_entered: Bool = false,
   is_locked: Bool = false,
+  has_read_gap: Bool = false,
   reading: AisleReading = AisleReading { gap: :silent, beam: :silent },
 
   // A carriage beside the aisle whose wheel is silent.
@@ -54,6 +63,10 @@ pub fn Watch.observe(edit self, aisle: Int, readings: Readings) {
 
   // Anyone could walk past a silent beam.
   if @reading.beam != :clear { @is_occupied = true }
+
+  // The shelves may have been moved, and entered, while no driver was running.
+  if not @has_read_gap and shows_room_for_someone(@reading.gap) { @is_occupied = true }
+  if @reading.gap is not :silent { @has_read_gap = true }
 
   @silent_wheel = if aisle > 0 and readings.wheels[aisle - 1] is none {
     aisle - 1

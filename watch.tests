@@ -1,6 +1,7 @@
-// Two carriages, whose sensors all work and see nobody.
+// Two carriages that are closed up, whose sensors all work and see nobody.
 fn quiet() -> Readings {
-  Readings { wheels: [0, 0], aisles: List.filled(3, AisleReading { gap: :far, beam: :clear }) }
+  closed = AisleReading { gap: :near(23 * millimeter), beam: :clear }
+  Readings { wheels: [0, 0], aisles: List.filled(3, closed) }
 }
 
 fn protection_after(aisle: Int, ticks: [Readings]) -> Protection? {
@@ -18,6 +19,16 @@ test "an aisle stays occupied after its beam was broken or silent" {
   var readings = quiet()
   readings.aisles[1].beam = each(:broken, :silent)
   expect protection_after(1, [readings, quiet()]) == :occupied(1)
+}
+
+test "an aisle is occupied if its first gap reading has room for someone, but not a later one" {
+  var wide = quiet(), narrow = quiet(), silent = quiet()
+  wide.aisles[1].gap = each(:far, :near(150_000_000))
+  narrow.aisles[1].gap = :near(149_999_999)
+  silent.aisles[1].gap = :silent
+  expect protection_after(1, [wide, narrow]) == :occupied(1)
+  expect protection_after(1, [silent, wide]) == :occupied(1)
+  expect protection_after(1, [narrow, silent, wide]) is none
 }
 
 test "a gap sensor protects its aisle for as long as it's silent" {
