@@ -7,7 +7,7 @@ import ./rig { Rig }
 
 const all_five = [0, 1, 2, 3, 4]
 
-fn spread() -> Rig {
+pub fn spread() -> Rig {
   var rig = Rig(roomy_jar_row())
   _ = rig.park(all_five)
   expect_ended(rig, "parked", [375; 5])
