@@ -1052,3 +1052,138 @@ test "slip that ends a park in doubt gets nothing braked, then or once its aisle
 
   expect not rig.has_braked and rig.least_slack >= 0
 }
+
+// Someone stands in an aisle, whose gap sensor gives each of these readings in turn.
+data Visit { place: u8, readings: Blockings, dwell: LongLag }
+
+type Blockings = List<BlockedGap> where 1 <= it.size <= 4
+type Visits = List<Visit> where 1 <= it.size <= 3
+
+// A blocked sensor can get a move braked in another aisle's name, which the rig wouldn't allow.
+fn run_unchecked(edit rig: Rig, ticks: Int) {
+  for _ in 0..ticks {
+    rig.driver.tick(rig.room.sense())
+    rig.room.obey(rig.driver.commands())
+  }
+}
+
+fn finish_unchecked(edit rig: Rig) -> Status {
+  for _ in 0..30_000 {
+    if not rig.driver.status.is_moving() { return rig.driver.status }
+    run_unchecked(edit rig, 1)
+  }
+
+  panic("the move didn't end in five minutes")
+}
+
+// Whoever is in the way can only make the sensor read less than the aisle's width.
+fn Visit.begin(self, edit rig: Rig) {
+  aisle = @place % rig.room.aisles.size
+  rig.room.aisles[aisle].beam = :broken
+  for reading in @readings {
+    rig.room.aisles[aisle].stuck_gap = :near(min(reading * millimeter, max(rig.room.gap(aisle), 0)))
+    run_unchecked(edit rig, @dwell + 1)
+  }
+}
+
+fn Visit.end(self, edit rig: Rig) {
+  edit aisle = rig.room.aisles[@place % rig.room.aisles.size]
+  aisle.beam = :clear
+  aisle.stuck_gap = none
+  run_unchecked(edit rig, @dwell + 1)
+}
+
+// The site on a longer track, with some of its aisles parked apart.
+fn Site.parked_rig(self, spare_room: SpareRoom, pattern: u8) -> Rig {
+  plain = Site { ..self, count: min(@count, 6) }.rig(Flaws { has_short_range: true })
+  var rig = Rig(Layout { ..plain.layout, track_length: plain.layout.track_length + spare_room })
+  rig.room.aisles = plain.room.aisles
+  rig.room.carriages = plain.room.carriages
+  _ = rig.park(listed(rig, pattern), 0)
+  rig.run(100)
+  rig
+}
+
+// Gives both the same request, which has to end the same way and in the same place.
+fn expect_same_move(edit rig: Rig, edit twin: Rig, request: u8, is_park: Bool) {
+  aisle = request % rig.room.aisles.size
+  aisles = listed(rig, request)
+  if is_park {
+    expect rig.park(aisles, 0) == twin.park(aisles, 0)
+  } else {
+    expect rig.open(aisle) == twin.open(aisle)
+  }
+
+  for carriage, position in twin.room.positions {
+    expect (rig.room.positions[carriage] - position).abs() <= 2 * millimeter
+  }
+}
+
+type Moves = List<(u8, Bool)> where 1 <= it.size <= 3
+
+test "after any visits, moves go as they would have without them" (
+  site: Site,
+  spare_room: SpareRoom,
+  pattern: u8,
+  visits: Visits,
+  do_overlap: Bool,
+  moves: Moves,
+) {
+  set_time_limit(120s)
+  var rig = Site { ..site, noise: 0 }.parked_rig(spare_room, pattern)
+  var twin = copy rig
+  for visit in visits {
+    visit.begin(edit rig)
+    if not do_overlap { visit.end(edit rig) }
+  }
+
+  for visit in visits { visit.end(edit rig) }
+  for (request, is_park) in moves {
+    put_right(edit rig)
+    put_right(edit twin)
+    expect_same_move(edit rig, edit twin, request, is_park)
+  }
+}
+
+test "a past visit never gets a short aisle reported as opened, whatever moved during it" (
+  site: Site,
+  spare_room: SpareRoom,
+  pattern: u8,
+  visit: Visit,
+  requests: [u8; 3],
+  pauses: [u8; 2],
+  cranks: Cranks,
+  is_confirmed: Bool,
+) {
+  set_time_limit(120s)
+  kinds = site.kinds.map(kind => Drawn { ..kind, slip: 0, lag_ticks: 0 })
+  var rig = Site { ..site, kinds }.parked_rig(spare_room, pattern)
+  aisles = requests.map(request => request % rig.room.aisles.size)
+  if pauses[0] > 0 { rig.driver.open(aisles[0]) }
+  run_unchecked(edit rig, 5 * Int(pauses[0]))
+  visit.begin(edit rig)
+  _ = finish_unchecked(edit rig)
+  for (place, is_leftward, distance) in cranks.first_items(1) {
+    crank(edit rig, place % rig.room.carriages.size, if is_leftward { -1 } else { 1 }, distance)
+  }
+
+  if pauses[1] > 0 {
+    rig.driver.open(aisles[1]) catch :protected(_) {}
+  }
+
+  run_unchecked(edit rig, 5 * Int(pauses[1]))
+  visit.end(edit rig)
+  _ = finish_unchecked(edit rig)
+  if is_confirmed {
+    for aisle in 0..rig.room.aisles.size { rig.confirm_clear(aisle) }
+  }
+
+  rig.driver.open(aisles[2]) catch :protected(_) {
+    expect not is_confirmed
+    return
+  }
+
+  status = finish_unchecked(edit rig)
+  expect status == :opened or not is_confirmed
+  expect status != :opened or rig.width(aisles[2]) >= 900
+}
