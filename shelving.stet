@@ -8,6 +8,7 @@ pub module
 
 must only panic explicitly
 
+import ./fallback { Fallback }
 import ./fleet { Fleet, Wish }
 import ./layout { Layout, Millimeters, SetupError, millimeter }
 import ./planner
@@ -40,6 +41,7 @@ pub type Driver {
   still_ticks: Int = 0,
   internal readonly fleet: Fleet,
   tracker: Tracker,
+  fallback: Fallback,
   watches: List<Watch>,
   trips: List<Trip>,
 
@@ -47,7 +49,7 @@ pub type Driver {
   wishes: List<Wish>,
   is_protected: List<Bool>,
 }
-  claim @watches.size == @is_protected.size == @fleet.motors.size + 1
+  claim @watches.size == @is_protected.size == @fallback.sightlines.size == @fleet.motors.size + 1
   claim @trips.size == @wishes.size == @tracker.positions.size == @fleet.motors.size
   claim 0 <= @still_ticks < settling_ticks
   claim match @request {
@@ -117,8 +119,9 @@ pub fn Driver.new(take layout: Layout, positions: [Int]) -> Driver fails SetupEr
   })
 
   Driver {
-    fleet,
     tracker: Tracker(positions),
+    fallback: Fallback(fleet.layout, positions),
+    fleet,
     watches,
     trips: List.filled(positions.size, Trip {}),
     wishes: List.filled(positions.size, Wish {}),
@@ -181,6 +184,7 @@ pub fn Driver.open(edit self, aisle: Int) fails Refusal {
   }
 
   @tracker.begin_move(@fleet.layout)
+  @fallback.begin_move(@fleet.layout)
   @request = :open(aisle)
   @is_doubt_expected = @tracker.is_in_doubt(aisle)
   @status = :opening
@@ -229,6 +233,7 @@ pub fn Driver.park(edit self, aisles: [Int], least_width: Int) fails Refusal {
   }
 
   @tracker.begin_move(@fleet.layout, is_park: true)
+  @fallback.begin_move(@fleet.layout, is_park: true)
   @request = :park(airing)
   @is_doubt_expected = false
   @status = :parking
@@ -293,6 +298,7 @@ pub fn Driver.confirm_clear(edit self, aisle: Int) fails Refusal {
       if @is_target(aisle) { @is_doubt_expected = false }
       @watches[aisle].is_occupied = false
       @tracker.trust(aisle, @is_target(aisle))
+      @fallback.trust(aisle, @is_target(aisle))
     }
   }
 }
@@ -532,7 +538,9 @@ fn Driver.sense(edit self, readings: Readings) {
       and if @protection(aisle) is some(why) { @is_true_of(why, aisle, readings) }
   }
 
-  @tracker.update(@fleet.layout, @fleet.commands.steps, readings)
+  @tracker.follow_wheels(@fleet.layout.tuning, @fleet.commands.steps, readings.wheels)
+  @fallback.update(edit @tracker, @fleet.layout, @fleet.commands.steps, readings, @watches)
+  @tracker.follow_gaps(@fleet.layout, readings.aisles)
   for aisle in 0..@watches.size {
     @watches[aisle].observe(aisle, readings)
     @is_protected[aisle] = @protection(aisle) is not none
@@ -678,6 +686,7 @@ fn Driver.settle(edit self, readings: Readings) {
 
   if @status is :braking(_) and @may_be_sliding(readings) { return }
 
+  if @status == :parking { @fallback.check_park(@fleet.layout.tuning, readings) }
   ending: Status = match @status {
     :slowing(cause) | :braking(cause) => :stopped(cause)
     :parking if @tracker.check_park(@fleet.layout.tuning, readings) is some(aisle) =>

@@ -1062,6 +1062,7 @@ type Visits = List<Visit> where 1 <= it.size <= 3
 // A blocked sensor can get a move braked in another aisle's name, which the rig wouldn't allow.
 fn run_unchecked(edit rig: Rig, ticks: Int) {
   for _ in 0..ticks {
+    squeeze_visitors(edit rig)
     rig.driver.tick(rig.room.sense())
     rig.room.obey(rig.driver.commands())
   }
@@ -1076,12 +1077,19 @@ fn finish_unchecked(edit rig: Rig) -> Status {
   panic("the move didn't end in five minutes")
 }
 
-// Whoever is in the way can only make the sensor read less than the aisle's width.
+// Whoever is in the way can't make a sensor read more than its aisle's width.
+fn squeeze_visitors(edit rig: Rig) {
+  for aisle in 0..rig.room.aisles.size {
+    :near(reading) = rig.room.aisles[aisle].stuck_gap else continue
+    rig.room.aisles[aisle].stuck_gap = :near(min(reading, max(rig.room.gap(aisle), 0)))
+  }
+}
+
 fn Visit.begin(self, edit rig: Rig) {
   aisle = @place % rig.room.aisles.size
   rig.room.aisles[aisle].beam = :broken
   for reading in @readings {
-    rig.room.aisles[aisle].stuck_gap = :near(min(reading * millimeter, max(rig.room.gap(aisle), 0)))
+    rig.room.aisles[aisle].stuck_gap = :near(reading * millimeter)
     run_unchecked(edit rig, @dwell + 1)
   }
 }
@@ -1162,9 +1170,14 @@ test "a past visit never gets a short aisle reported as opened, whatever moved d
   if pauses[0] > 0 { rig.driver.open(aisles[0]) }
   run_unchecked(edit rig, 5 * Int(pauses[0]))
   visit.begin(edit rig)
+  if rig.driver.status.is_moving() { run_unchecked(edit rig, 3_000) }
+  rig.driver.stop()  // A blocked sensor can keep carriages hunting.
   _ = finish_unchecked(edit rig)
   for (place, is_leftward, distance) in cranks.first_items(1) {
-    crank(edit rig, place % rig.room.carriages.size, if is_leftward { -1 } else { 1 }, distance)
+    for _ in 0..distance {
+      crank(edit rig, place % rig.room.carriages.size, if is_leftward { -1 } else { 1 }, 1)
+      squeeze_visitors(edit rig)
+    }
   }
 
   if pauses[1] > 0 {
@@ -1176,6 +1189,7 @@ test "a past visit never gets a short aisle reported as opened, whatever moved d
   _ = finish_unchecked(edit rig)
   if is_confirmed {
     for aisle in 0..rig.room.aisles.size { rig.confirm_clear(aisle) }
+    run_unchecked(edit rig, 1)  // A sensor that was in doubt isn't heard until then.
   }
 
   rig.driver.open(aisles[2]) catch :protected(_) {

@@ -6,7 +6,7 @@
 
 import ./damper { Damper }
 import ./layout { Layout, Position, PulseLength, Tuning, Width, longest_track, millimeter }
-import ./signals { Distance, GapReading, Readings }
+import ./signals { AisleReading, Distance, GapReading, Readings }
 
 // A tick takes in this fraction of a gap sensor's disagreement, which averages its noise out.
 const smoothing = 8
@@ -15,11 +15,11 @@ const smoothing = 8
 const frozen_tolerances = 10
 
 // A tick's pulses, and any that the damper had withheld.
-type Travel = Int where -longest_track <= it <= longest_track
+pub type Travel = Int where -longest_track <= it <= longest_track
 
 // A broken counter can run on for ever, so running totals stop at twice the longest track. By then
 // its wheel has long been found to stray.
-fn capped(total: Int) -> Position { total.clamp(-2 * longest_track, 2 * longest_track) }
+pub fn capped(total: Int) -> Position { total.clamp(-2 * longest_track, 2 * longest_track) }
 
 // The rolling each way that a carriage's position rests on, since it was last measured from a wall.
 data Unseen { left: Position = 0, right: Position = 0 }
@@ -94,6 +94,9 @@ data Gauge {
   // Whether it reads `far`, and isn't in doubt.
   is_far: Bool = false,
   is_in_doubt: Bool = false,
+
+  // Whether its doubt is only due to readings that have since been undone.
+  is_doubt_unfounded: Bool = false,
   plateau: Plateau? = none,
 }
 
@@ -270,7 +273,9 @@ pub fn Tracker.trust(edit self, aisle: Int, is_target: Bool = false) {
   require 0 <= aisle <= @positions.size
 
   edit gauge = @gauges[aisle]
-  if gauge.is_in_doubt {
+  if gauge.is_doubt_unfounded {
+    gauge = Gauge { ..gauge, is_in_doubt: false, is_doubt_unfounded: false, plateau: none }
+  } else if gauge.is_in_doubt {
     gauge = Gauge {
       adrift_sides: gauge.adrift_sides,
       unseen_closing: gauge.unseen_closing,
@@ -366,10 +371,48 @@ pub fn Tracker.check_park(edit self, tuning: Tuning, readings: Readings) -> Int?
   lowest
 }
 
-// `steps` is what the motors were told to do in the tick that these readings end.
-pub fn Tracker.update(edit self, layout: Layout, steps: [Int], readings: Readings) {
-  require layout.carriages.size == steps.size == readings.wheels.size == @positions.size
-  require readings.aisles.size == @positions.size + 1
+pub fn Tracker.copy_from(edit self, other: Tracker) {
+  require other.positions.size == @positions.size
+
+  @copy_carriages(other)
+  @gauges.copy_from(other.gauges)
+}
+
+// Takes the state of a tracker that was spared some misleading readings. Doubts stand, since only
+// someone who has looked can end one, and a reading that's frozen still is.
+pub fn Tracker.take_over_from(edit self, other: Tracker) {
+  require other.positions.size == @positions.size
+  claim @keeps_doubts(old self)
+
+  @copy_carriages(other)
+  for aisle, gauge in other.gauges {
+    own = @gauges[aisle]
+    @gauges[aisle] = Gauge {
+      ..gauge,
+      is_in_doubt: own.is_in_doubt,
+      is_doubt_unfounded: own.is_in_doubt and (gauge.is_doubt_unfounded or not gauge.is_in_doubt),
+      plateau: own.plateau,
+    }
+  }
+}
+
+fn Tracker.copy_carriages(edit self, other: Tracker) {
+  require other.positions.size == @positions.size
+
+  @positions.copy_from(other.positions)
+  @wheels.copy_from(other.wheels)
+  (@is_park, @has_parked, @free_aisle) = (other.is_park, other.has_parked, other.free_aisle)
+}
+
+// How far a carriage's wheel rolled in the last tick, or none if it's silent. A wall doesn't move.
+pub fn Tracker.travel(self, carriage: Int) -> Travel? {
+  if @wheels.get(carriage) is some(wheel) { wheel.travel } else { 0 }
+}
+
+// The first half of a tick. `steps` is what the motors were told to do in the tick that these
+// counts end.
+pub fn Tracker.follow_wheels(edit self, tuning: Tuning, steps: [Int], counts: [u16?]) {
+  require steps.size == counts.size == @positions.size
   proved require every step in steps { step.abs() <= longest_track }
   claim never panics
   claim @keeps_doubts(old self)
@@ -377,12 +420,20 @@ pub fn Tracker.update(edit self, layout: Layout, steps: [Int], readings: Reading
   for carriage, step in steps {
     edit wheel = @wheels[carriage]
     wheel.driven = capped(wheel.driven + step)
-    lag = step.abs() * layout.tuning.motor_lag_ticks + layout.tuning.tolerance * millimeter
+    lag = step.abs() * tuning.motor_lag_ticks + tuning.tolerance * millimeter
     wheel.most_lag = max(wheel.most_lag, capped(lag))
   }
 
-  @count_pulses(layout.tuning, steps, readings.wheels)
-  @compare_gaps(layout, readings)
+  @count_pulses(tuning, steps, counts)
+}
+
+// The second half of a tick.
+pub fn Tracker.follow_gaps(edit self, layout: Layout, aisles: [AisleReading]) {
+  require layout.carriages.size == @positions.size and aisles.size == @positions.size + 1
+  claim never panics
+  claim @keeps_doubts(old self)
+
+  @compare_gaps(layout, aisles)
 
   // Measured aisles join the carriages into groups, which are corrected separately.
   var first = 0
@@ -425,15 +476,14 @@ fn Tracker.count_pulses(edit self, tuning: Tuning, steps: [Int], counts: [u16?])
   }
 }
 
-fn Tracker.compare_gaps(edit self, layout: Layout, readings: Readings) {
-  require layout.carriages.size == @positions.size and readings.aisles.size == @gauges.size
+fn Tracker.compare_gaps(edit self, layout: Layout, aisles: [AisleReading]) {
+  require layout.carriages.size == @positions.size and aisles.size == @gauges.size
   claim never panics
   claim @keeps_doubts(old self)
 
   var roomiest = 0, most_slack = 0, are_all_measured = true
-  for aisle, reading in readings.aisles {
-    left_travel = if aisle > 0 { @wheels[aisle - 1].travel } else { 0 }
-    right_travel = if aisle < @wheels.size { @wheels[aisle].travel } else { 0 }
+  for aisle, reading in aisles {
+    (left_travel, right_travel) = (@travel(aisle - 1), @travel(aisle))
     @gauges[aisle].check_frozen(layout, reading.gap, left_travel, right_travel)
     if @is_park {
       left_rolled = @wheels.get(aisle - 1)?.rolled else 0
@@ -454,7 +504,7 @@ fn Tracker.compare_gaps(edit self, layout: Layout, readings: Readings) {
   // took turns, those carriages would be trimmed back and forth for ever.
   if most_slack > 2 * layout.slack(@positions, @free_aisle) { @free_aisle = roomiest }
   @free_gap = none
-  if are_all_measured and readings.aisles[@free_aisle].gap is :near(measured) {
+  if are_all_measured and aisles[@free_aisle].gap is :near(measured) {
     @gauges[@free_aisle].nudge = none
     @free_gap = measured
   }

@@ -4,6 +4,11 @@ import ./simulator { Simulator }
 
 type Rig { layout: Layout, room: Simulator, tracker: Tracker }
 
+fn Tracker.update(edit self, layout: Layout, steps: [Int], readings: Readings) {
+  @follow_wheels(layout.tuning, steps, readings.wheels)
+  @follow_gaps(layout, readings.aisles)
+}
+
 fn Rig.new(layout: Layout) -> Rig {
   positions = layout.closed_up()
   var rig = Rig { layout, room: Simulator(layout, positions), tracker: Tracker(positions) }

@@ -1,9 +1,11 @@
 // Someone blocks an aisle's gap sensor for a while, and leaves.
 
+import ./fixtures { roomy_jar_row }
 import ./layout { millimeter }
 import ./min_gap { spread }
 import ./parking { expect_ended }
 import ./rig { Rig }
+import ./shelving { Driver }
 
 fn step_in(edit rig: Rig, aisle: Int, reading: Int) {
   rig.room.aisles[aisle].beam = :broken
@@ -47,4 +49,91 @@ test "visits don't get a later move braked" {
   visit(edit rig, 3, 100)
   _ = rig.open(2)
   expect_ended(rig, "opened", [903, 23, 903, 23, 23])
+}
+
+test "a visit is undone as soon as it ends, whatever was read and whoever else is still there" {
+  var rig = spread()
+  starts = copy rig.driver.tracked_positions()
+  for reading in each([300], [299, 298, 297, 296, 295], [240, 0]) { step_in(edit rig, 1, reading) }
+  expect rig.driver.tracked_positions() != starts
+
+  step_in(edit rig, 4, 240)
+  step_out(edit rig, 1)
+  expect rig.driver.tracked_positions()[..3] == starts[..3]
+  expect rig.driver.tracked_positions()[3] != starts[3]
+  step_out(edit rig, 4)
+  expect rig.driver.tracked_positions() == starts
+}
+
+test "a doubt outlasts its visit, until the aisle is confirmed clear" {
+  var rig = spread()
+  step_in(edit rig, 1, 240)
+  step_in(edit rig, 1, 0)
+  step_out(edit rig, 1)
+  expect rig.driver.is_gap_in_doubt(1) and rig.driver.is_occupied(1)
+  rig.confirm_clear(1)
+  _ = rig.open(4)
+  expect_ended(rig, "opened", [375, 375, 199, 23, 903])
+}
+
+test "a visit's doubt doesn't make later moves stricter with that sensor" {
+  var rig = Rig(roomy_jar_row(6_635))
+  for edit carriage in rig.room.carriages { carriage.slip = 10 }
+  var twin = copy rig
+  visit(edit rig, 4, 0)
+  for aisle in 0..4 {
+    expect rig.open(3 - aisle) == twin.open(3 - aisle) and not rig.has_braked
+  }
+
+  expect rig.park([0]) == twin.park([0]) and rig.room.positions == twin.room.positions
+}
+
+test "a visit that was under way at a restart is undone too" {
+  var rig = spread()
+  saved = copy rig.driver.tracked_positions()
+  step_in(edit rig, 1, 240)
+  rig.driver = Driver(rig.layout, saved)
+  visit(edit rig, 1, 240)
+  _ = rig.open(4)
+  expect_ended(rig, "opened", [375, 375, 199, 23, 903])
+}
+
+test "an aisle that's really narrower than its saved width isn't taken for a blocked one" {
+  var rig = spread()
+  saved = copy rig.room.positions
+  var moved = copy saved
+  moved[1] -= 125 * millimeter
+  rig = Rig.at(rig.layout, moved)
+  rig.driver = Driver(rig.layout, saved)
+  rig.run(100)
+  expect rig.width(1) == 250 and rig.driver.is_occupied(1)
+  for aisle in [0, 2, 3, 4] { rig.confirm_clear(aisle) }
+  expect rig.open(1) == :opened and rig.width(1) >= 900
+}
+
+test "a visit is undone though its aisle slid into the sensor's range meanwhile" {
+  var rig = spread()
+  rig.driver.open(1)
+  while rig.room.gap(2) > 301 * millimeter { rig.run(1) }
+  step_in(edit rig, 2, 100)
+  rig.room.aisles[2].beam = :clear
+  rig.room.aisles[2].stuck_gap = none
+  rig.run(1)
+  expect rig.room.gap(2) < 300 * millimeter
+  for carriage, tracked in rig.driver.tracked_positions() {
+    expect (tracked - rig.room.positions[carriage]).abs() < millimeter
+  }
+}
+
+test "someone who is past the beam and edges out of a sensor's range isn't taken for a carriage" {
+  var rig = spread()
+  starts = copy rig.driver.tracked_positions()
+  rig.walk_into(1)
+  for reading in 240..=300 {
+    rig.room.aisles[1].stuck_gap = :near(reading * millimeter)
+    rig.run(1)
+  }
+
+  step_out(edit rig, 1)
+  expect rig.driver.tracked_positions() == starts
 }

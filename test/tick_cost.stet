@@ -17,7 +17,7 @@ const most_growth = 8
 const repeats = 5
 
 // For `parking`, nothing is opened. The shelves are parked as they stand, so that it ends in time.
-type Event = gentle_stop | entry | stall | silence | parking
+type Event = gentle_stop | entry | visit | stall | silence | parking
 
 // Closed up, the carriages make one group and all move. Spread out, each is a group of its own.
 type Spacing = closed_up | spread_out
@@ -71,6 +71,10 @@ fn time_move(count: Size, spacing: Spacing, event: Event) -> List<Int> {
     }
 
     if tick == 20 { event.befall(edit driver, edit room) }
+    if tick == 30 {
+      for edit aisle in room.aisles { aisle.stuck_gap = none }
+    }
+
     readings = room.sense()
     started_at = Clock.monotonic()
     driver.tick(readings)
@@ -92,6 +96,10 @@ fn Event.befall(self, edit driver: Driver, edit room: Simulator) {
   match self {
     :gentle_stop => driver.stop()
     :entry => for edit aisle in room.aisles { aisle.beam = :broken }
+    :visit => for edit aisle in room.aisles {
+      aisle.beam = :broken
+      aisle.stuck_gap = :near(0)
+    }
     :stall => for edit carriage in room.carriages { carriage.is_stalled = true }
     :silence => for edit carriage in room.carriages { carriage.is_wheel_silent = true }
     :parking => {
