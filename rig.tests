@@ -1,7 +1,7 @@
 // A driver wired to simulated shelving. Every tick is checked against the rules in NOTES.md, by
 // arithmetic and bookkeeping of the rig's own.
 
-import ./layout { Layout, Millimeters }
+import ./layout { Layout, Millimeters, millimeter }
 import ./shelving { Driver, Protection, Status, StopCause }
 import ./signals { Commands, Readings }
 import ./simulator { Simulator }
@@ -97,6 +97,23 @@ pub fn Rig.walk_into(edit self, aisle: Int) {
   @room.aisles[aisle].beam = :broken
   @run(1)
   @room.aisles[aisle].beam = :clear
+}
+
+// Rolls a carriage by hand, along with any that it comes up against, as far as the wall allows.
+pub fn Rig.crank(edit self, carriage: Int, direction: Int, millimeters: Int) {
+  for _ in 0..millimeters {
+    var steps = List.filled(@room.positions.size, 0), pushed = carriage
+    loop {
+      if not 0 <= pushed < steps.size { return }
+      steps[pushed] = direction * millimeter
+      ahead = if direction > 0 { pushed + 1 } else { pushed }
+      if @room.gap(ahead) >= @min_gap(ahead) + 3 * millimeter { break }
+      pushed += direction
+    }
+
+    @room.obey(Commands { positions: [], steps, is_braking: false })
+    @driver.tick(@room.sense())
+  }
 }
 
 // Asks for an aisle, and returns how the move ends.

@@ -4,7 +4,7 @@ import ./fixtures { mixed_row, row_of }
 import ./layout { Carriage, Layout, Limits, SetupError, Tuning, millimeter }
 import ./rig { Rig }
 import ./shelving { Driver, Status }
-import ./signals { Commands, GapReading }
+import ./signals { GapReading }
 import ./simulator { AisleConditions, CarriageConditions }
 
 // These are bounded so that a move takes under a minute. motor.tests tries every limit.
@@ -426,23 +426,6 @@ test "a counter that only shakes delays a move by a second at most, and it ends 
 
 type Cranks = List<(u8, Bool, u8)> where it.size <= 6
 
-// Rolls a carriage by hand, along with any that it comes up against, as far as the wall allows.
-fn crank(edit rig: Rig, carriage: Int, direction: Int, millimeters: Int) {
-  for _ in 0..millimeters {
-    var steps = List.filled(rig.room.positions.size, 0), pushed = carriage
-    loop {
-      if not 0 <= pushed < steps.size { return }
-      steps[pushed] = direction * millimeter
-      ahead = if direction > 0 { pushed + 1 } else { pushed }
-      if rig.room.gap(ahead) >= rig.min_gap(ahead) + 3 * millimeter { break }
-      pushed += direction
-    }
-
-    rig.room.obey(Commands { positions: [], steps, is_braking: false })
-    rig.driver.tick(rig.room.sense())
-  }
-}
-
 test "the shelves work after any cranking by hand, and after a restart" (
   site: Site,
   rounds: [(Cranks, Bool); 2],
@@ -453,7 +436,7 @@ test "the shelves work after any cranking by hand, and after a restart" (
   var rig = Site { ..site, kinds }.rig()
   for (cranks, restarts) in rounds {
     for (place, is_leftward, distance) in cranks {
-      crank(edit rig, place % site.count, if is_leftward { -1 } else { 1 }, 4 * Int(distance))
+      rig.crank(place % site.count, if is_leftward { -1 } else { 1 }, 4 * Int(distance))
     }
 
     if restarts { rig = Rig.at(rig.layout, rig.room.positions) }
@@ -480,7 +463,7 @@ test "a new driver narrows no aisle that someone fits in, however stale its posi
   expect rig.park(listed(rig, pattern), 0) == :parked
   saved = copy rig.driver.tracked_positions()
   for (place, is_leftward, distance) in cranks {
-    crank(edit rig, place % site.count, if is_leftward { -1 } else { 1 }, distance)
+    rig.crank(place % site.count, if is_leftward { -1 } else { 1 }, distance)
   }
 
   rig.run(100)  // A lagging motor coasts on after its crank.
@@ -541,7 +524,7 @@ test "a protected aisle opens without dawdling, wherever its carriages were cran
   var rig = Site { ..site, kinds }.rig()
   expect rig.open(first % (site.count + 1)) == :opened
   for (place, is_leftward, distance) in cranks {
-    crank(edit rig, place % site.count, if is_leftward { -1 } else { 1 }, 4 * Int(distance))
+    rig.crank(place % site.count, if is_leftward { -1 } else { 1 }, 4 * Int(distance))
   }
 
   aisle = last % (site.count + 1)
@@ -839,7 +822,7 @@ test "a park works after any cranking by hand, and drives nothing beside a prote
   var rig = Site { ..site, kinds }.rig()
   expect rig.open(first % (site.count + 1)) == :opened
   for (place, is_leftward, distance) in cranks {
-    crank(edit rig, place % site.count, if is_leftward { -1 } else { 1 }, 4 * Int(distance))
+    rig.crank(place % site.count, if is_leftward { -1 } else { 1 }, 4 * Int(distance))
   }
 
   locked = locks.map(place => place % (site.count + 1))
@@ -934,7 +917,7 @@ test "every aisle opens after gaps are raised as far as they'll go, wherever the
   var rig = Site { ..site, kinds }.spread_rig(extra_room)
   expect rig.park(listed(rig, pattern), 0) == :parked
   for (place, is_leftward, distance) in cranks {
-    crank(edit rig, place % site.count, if is_leftward { -1 } else { 1 }, 4 * Int(distance))
+    rig.crank(place % site.count, if is_leftward { -1 } else { 1 }, 4 * Int(distance))
   }
 
   for place in places {
@@ -1175,7 +1158,7 @@ test "a past visit never gets a short aisle reported as opened, whatever moved d
   _ = finish_unchecked(edit rig)
   for (place, is_leftward, distance) in cranks.first_items(1) {
     for _ in 0..distance {
-      crank(edit rig, place % rig.room.carriages.size, if is_leftward { -1 } else { 1 }, 1)
+      rig.crank(place % rig.room.carriages.size, if is_leftward { -1 } else { 1 }, 1)
       squeeze_visitors(edit rig)
     }
   }
