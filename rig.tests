@@ -101,6 +101,7 @@ pub fn Rig.walk_into(edit self, aisle: Int) {
 
 // Rolls a carriage by hand, along with any that it comes up against, as far as the wall allows.
 pub fn Rig.crank(edit self, carriage: Int, direction: Int, millimeters: Int) {
+  @floors.fill(none)  // A hand can narrow a protected aisle.
   for _ in 0..millimeters {
     var steps = List.filled(@room.positions.size, 0), pushed = carriage
     loop {

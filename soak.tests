@@ -1184,3 +1184,50 @@ test "a past visit never gets a short aisle reported as opened, whatever moved d
   expect status == :opened or not is_confirmed
   expect status != :opened or rig.width(aisles[2]) >= 900
 }
+
+// Cranks a carriage a millimeter in each tick, and lets it come to rest.
+fn crank_all(edit rig: Rig, cranks: Cranks) {
+  for (place, is_leftward, distance) in cranks {
+    direction = if is_leftward { -1 } else { 1 }
+    rig.crank(place % rig.room.carriages.size, direction, 2 * Int(distance))
+  }
+
+  run_unchecked(edit rig, 100)
+}
+
+// Slip is left out, since nothing can say how much there was in pulses that come all at once.
+test "once silent wheels are back, moves end as if they had been heard throughout" (
+  site: Site,
+  spare_room: SpareRoom,
+  pattern: u8,
+  first: u8,
+  pause: u8,
+  silences: [(u8, Cranks); 2],
+  moves: Moves,
+) {
+  set_time_limit(120s)
+  kinds = site.kinds.map(kind => Drawn { ..kind, slip: 0, lag_ticks: 0 })
+  var rig = Site { ..site, kinds, noise: 0 }.parked_rig(spare_room, pattern)
+  rig.driver.open(first % rig.room.aisles.size)
+  rig.run(5 * Int(pause))
+  rig.emergency_stop()
+
+  var twin = copy rig
+  carriages = silences.map(((place, _)) => place % rig.room.carriages.size)
+  for turn, (_, cranks) in silences {
+    rig.room.carriages[carriages[turn]].is_wheel_silent = true
+    rig.run(300)
+    twin.run(300)
+    crank_all(edit rig, cranks)
+    crank_all(edit twin, cranks)
+  }
+
+  for carriage in carriages {
+    rig.room.carriages[carriage].is_wheel_silent = false
+    run_unchecked(edit rig, Int(pause) + 1)
+  }
+
+  twin.run(1)
+  rig.run(1)
+  for (request, is_park) in moves { expect_same_move(edit rig, edit twin, request, is_park) }
+}
