@@ -20,7 +20,7 @@
 13. Changing a minimum gap drives no motor, and leaves the status, locks, occupied aisles and doubts as they were. A refused change changes nothing.
 14. After any accepted change of a minimum gap, every aisle can still be opened once nothing is protected.
 15. A new driver never narrows an aisle that it first read as 150 mm or more, or `far`, until that aisle is confirmed clear.
-16. A past visit, in which someone blocked a gap sensor, never gets a short aisle reported as opened.
+16. A past visit, in which someone blocked a gap sensor, never gets a short aisle reported as opened. Nor does a past silence of a wheel, within README.md's limit.
 
 ## Other rules
 - An aisle is occupied until it's confirmed clear. Confirming it doesn't make the driver believe its gap sensor, so a doubt comes back on the next tick if that still disagrees.
@@ -30,6 +30,8 @@
 - A protected aisle may be opened wider, but it's never carried along between two moving carriages.
 - A doubt that an aisle had when it was asked for doesn't brake or stop that move. If it still stands when the move has run its course, the move ends as stopped, naming that sensor. Confirming the aisle clear ends that doubt, so one that comes back is new, and brakes the move.
 - A blocked gap sensor is believed while it's within `max_slip` of the wheels, and can get another aisle blamed. Once it no longer reads narrower than its earlier readings and the wheels allow, all that it did to the tracked positions is undone, even in mid-move. The doubts that it raised stand until they're confirmed clear, and don't make later moves stricter.
+- While a wheel is silent, the gap sensors place its carriage. Once it's back, its pulses do, and nothing is counted twice.
+- A gap sensor that disagrees with the wheels while one beside it is silent isn't put in doubt yet, unless its beam is broken or silent. It's ignored until that wheel is back, and doubted if it still disagrees then. Meanwhile, opening its aisle ends as stopped, naming the wheel.
 - A reading that falls with no wheel to explain it is believed for good if any wheel then rolls while its aisle isn't occupied. So is a new driver's first reading, even in an occupied aisle.
 - An emergency stop ends in its last braked tick. The brakes come off in the next, even if a wheel has just fallen silent.
 - A move stops gently if an aisle beside one of its carriages becomes protected, unless that's a lock on the aisle being opened. It also stops whenever that aisle's beam is newly broken, even if it was already occupied. If a carriage was moving toward that aisle, every carriage is braked. An aisle that isn't beside a carriage which the move still needs doesn't stop it.

@@ -1,8 +1,8 @@
 // Undoes what a misleading gap reading did to the tracker, once the reading is over.
 //
-// The tracker believes a blocked sensor, and moves the carriages to suit. No later reading need put
-// them back, since `far` corrects nothing. So for as long as a sensor misleads, a second tracker
-// runs without it, and the first then takes over from that one.
+// The tracker believes a sensor that's blocked or beside a silent wheel, and moves the carriages to
+// suit. No later reading need put them back, since `far` corrects nothing. So for as long as a
+// sensor may mislead, a second tracker runs without it, and the first then takes over from that.
 
 import ./layout { Layout, Tuning, longest_track }
 import ./sightline { Sightline, Surroundings }
@@ -54,29 +54,39 @@ pub fn Fallback.update(
     @tracker.follow_wheels(layout.tuning, steps, readings.wheels)
   }
 
-  var is_any_blocked = false, has_any_cleared = false
+  var is_needed = false, has_any_recovered = false
   for aisle, reading in readings.aisles {
     edit sightline = @sightlines[aisle]
+    tracked_width = layout.gap(main.positions, aisle)
+
+    // A wheel that has never been heard will owe no pulses, so the gap sensors are all there is.
+    if not main.has_count(aisle - 1) or not main.has_count(aisle) {
+      sightline = Sightline(tracked_width)
+      continue
+    }
+
     around = Surroundings {
       left: main.travel(aisle - 1).map(travel => -travel),
       right: main.travel(aisle),
-      tracked_width: layout.gap(main.positions, aisle),
+      tracked_width,
       is_any_wheel_rolling: main.is_rolling,
       is_occupied: watches[aisle].is_occupied or reading.beam != :clear,
     }
 
     sightline.observe(layout.tuning, reading.gap, around)
-    if sightline.is_blocked { is_any_blocked = true }
-    if sightline.has_cleared { has_any_cleared = true }
+    if sightline.is_blocked or sightline.awaits_wheel { is_needed = true }
+    if sightline.has_recovered { has_any_recovered = true }
   }
 
-  if has_any_cleared { main.take_over_from(@tracker) }
-  if is_any_blocked and not @is_in_use { @tracker.copy_from(main) }
-  @is_in_use = is_any_blocked
+  if has_any_recovered { main.take_over_from(@tracker) }
+  if is_needed and not @is_in_use { @tracker.copy_from(main) }
+  @is_in_use = is_needed
   if not @is_in_use { return }
   for aisle, reading in readings.aisles {
-    @aisles[aisle] = reading
-    if @sightlines[aisle].is_blocked { @aisles[aisle].gap = :silent }
+    width = layout.gap(@tracker.positions, aisle)
+    step = max((steps.get(aisle - 1) else 0).abs(), (steps.get(aisle) else 0).abs())
+    gap = @sightlines[aisle].screen(layout.tuning, reading.gap, width, step)
+    @aisles[aisle] = AisleReading { ..reading, gap }
   }
 
   @tracker.follow_gaps(layout, @aisles)

@@ -701,6 +701,8 @@ fn Driver.settle(edit self, readings: Readings) {
 fn Driver.outcome(self) -> Status {
   match @request {
     :open(target) if @is_doubt_expected => :stopped(:protected(:gap_in_doubt(target)))
+    :open(target) if @tracker.is_at_odds(target) and @watches[target].silent_wheel is some(wheel) =>
+      :stopped(:protected(:silent_wheel(wheel)))
     :open(target) if @tracker.is_open(@layout(), target) => :opened
     :open(target) => :stopped(:fell_short(target))
     :park(airing) => {

@@ -1,11 +1,12 @@
-// Tells when something is in a gap sensor's way.
+// Tells when a gap sensor's readings would mislead the tracker, and when that's over.
 //
 // An aisle only narrows as a wheel beside it rolls in. So a reading that falls by more than that is
-// of whoever is standing there, until it comes back up.
+// of whoever is standing there, until it comes back up. And what a sensor sees of a carriage whose
+// wheel is silent would be counted twice, when that wheel reports the pulses that it owes.
 
 import ./layout { Position, Tuning, Width, millimeter }
 import ./signals { GapReading }
-import ./tracker { Travel, capped }
+import ./tracker { Travel, capped, smoothing }
 
 // How things stand around an aisle, once a tick's pulses are counted.
 pub data Surroundings {
@@ -28,32 +29,41 @@ pub type Sightline {
   has_been_read: Bool = false,
   pub readonly is_blocked: Bool = false,
 
-  // Whether whatever blocked it left in the last tick.
-  pub readonly has_cleared: Bool = false,
+  // Whether a wheel beside it is silent, and whether that carriage has been seen to move.
+  pub readonly awaits_wheel: Bool = false,
+  has_seen_unheard_move: Bool = false,
+
+  // Whether, in the last tick, it stopped being blocked or its wheel came back.
+  pub readonly has_recovered: Bool = false,
 }
 
 pub fn Sightline.new(width: Int) -> Sightline { Sightline { least: capped(width) } }
 
+fn error(tuning: Tuning) -> Int { tuning.tolerance * millimeter + tuning.pulse_length }
+
 pub fn Sightline.observe(edit self, tuning: Tuning, gap: GapReading, around: Surroundings) {
   claim never panics
 
+  (was_blocked, was_awaiting) = (@is_blocked, @awaits_wheel)
   @roll(around.left else 0, around.right else 0)
-  @has_cleared = @is_blocked
-  @is_blocked = false
-  error = tuning.tolerance * millimeter + tuning.pulse_length
+  @awaits_wheel = around.left is none or around.right is none
+  has_fallen = gap is :near(width) and (@is_out_of_range or width + error(tuning) < @least)
+  @is_blocked = has_fallen and (around.is_occupied or not @awaits_wheel)
+  @has_recovered = (was_blocked and not @is_blocked) or (was_awaiting and not @awaits_wheel)
+  if @awaits_wheel { return }
+
+  @has_seen_unheard_move = false
   match gap {
     :silent => {}
     :far => {
-      @believe(max(tuning.gap_range * millimeter, around.tracked_width) - error)
+      @believe(max(tuning.gap_range * millimeter, around.tracked_width) - error(tuning))
       @is_out_of_range = true
     }
-    :near(width) if width + error >= @least and not @is_out_of_range =>
-      @believe(max(@least, width - error))
-    :near(width) => {
-      // With nobody there, it's the earlier width that was wrong. That's settled once shelves roll.
-      is_settled = around.is_any_wheel_rolling and not (around.is_occupied and @has_been_read)
-      if is_settled { @believe(width - error) } else { @is_blocked = true }
-      @has_cleared = false
+    :near(width) if not @is_blocked => @believe(max(@least, width - error(tuning)))
+
+    // With nobody there, it's the earlier width that was wrong. That's settled once shelves roll.
+    :near(width) => if around.is_any_wheel_rolling and not (around.is_occupied and @has_been_read) {
+      @believe(width - error(tuning))
     }
   }
 }
@@ -67,5 +77,26 @@ fn Sightline.roll(edit self, left: Travel, right: Travel) {
 }
 
 fn Sightline.believe(edit self, least: Int) {
-  (@least, @is_out_of_range, @has_been_read) = (capped(least), false, true)
+  (@least, @is_blocked, @is_out_of_range, @has_been_read) = (capped(least), false, false, true)
+}
+
+// Returns the reading if it's sound to place the carriages by, and otherwise silence. `width` is
+// where the sound readings have put the aisle, and `step` is how far a motor beside it was driven.
+pub fn Sightline.screen(
+  edit self,
+  tuning: Tuning,
+  gap: GapReading,
+  width: Width,
+  step: Width,
+) -> GapReading {
+  if @is_blocked { return :silent }
+  if not @awaits_wheel { return gap }
+
+  // While the silent carriage stands still, the sensor shows the slip of one that's driven away.
+  most_error = 2 * error(tuning) + smoothing * step / 3
+  if gap is :near(measured) and (measured - width).abs() > most_error {
+    @has_seen_unheard_move = true
+  }
+
+  if step > 0 and not @has_seen_unheard_move { gap } else { :silent }
 }

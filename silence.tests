@@ -1,8 +1,11 @@
 // A carriage moves while its wheel sensor is silent, and the sensor then comes back.
 
 import ./fixtures { fossils, roomy_jar_row }
+import ./layout { Layout, Tuning, millimeter }
+import ./min_gap { spread }
 import ./parking { expect_ended }
 import ./rig { Rig }
+import ./shelving { Driver }
 
 fn crank_unheard(edit rig: Rig, carriage: Int, millimeters: Int) {
   rig.room.carriages[carriage].is_wheel_silent = true
@@ -29,7 +32,10 @@ test "a carriage that was cranked a long way unheard is placed by its pulses" {
   var rig = Rig(roomy_jar_row())
   crank_unheard(edit rig, 3, 400)
   restore(edit rig, 3)
-  for aisle in 0..5 { rig.confirm_clear(aisle) }
+  if each(true, false) {
+    for aisle in 0..5 { rig.confirm_clear(aisle) }
+  }
+
   _ = rig.open(3)
   expect_ended(rig, "opened", [23, 23, 23, 903, 903])
 }
@@ -44,4 +50,75 @@ test "a slide that wasn't heard doesn't get a full aisle called short" {
   expect rig.finish() == :stopped(:protected(:silent_wheel(1))) and rig.has_braked
   restore(edit rig, 1)
   expect rig.open(1) == :opened and rig.width(1) >= 900
+}
+
+test "a carriage that was cranked there and back unheard is where it began" {
+  var rig = spread()
+  starts = copy rig.driver.tracked_positions()
+  for millimeters in [200, -200] { crank_unheard(edit rig, 1, millimeters) }
+  restore(edit rig, 1)
+  expect rig.driver.tracked_positions() == starts
+}
+
+test "a silence is made good for up to 32,767 pulses" {
+  var rig = Rig(Layout { ..roomy_jar_row(), tuning: Tuning { pulse_length: 10_000 } })
+  crank_unheard(edit rig, 3, each(327, 328))
+  restore(edit rig, 3)
+  error = (rig.driver.tracked_positions()[3] - rig.room.positions[3]).abs()
+  expect (error < millimeter) == (rig.width(3) == 23 + 327)
+}
+
+test "an aisle whose sensor disagrees with a silent wheel isn't reported open" {
+  var rig = Rig(roomy_jar_row())
+  expect rig.park([0, 1]) == :parked and rig.width(0) == 903
+  crank_unheard(edit rig, 0, -700)
+  if each(false, true) { crank_unheard(edit rig, 0, 200) }
+  expect rig.open(0) == :stopped(:protected(:silent_wheel(0)))
+  restore(edit rig, 0)
+  expect rig.open(0) == :opened and rig.width(0) == 903 and not rig.has_braked
+}
+
+test "a disagreement that the wheel doesn't explain is a doubt, and at once if someone is there" {
+  var rig = Rig(roomy_jar_row())
+  is_entered = each(false, true)
+  rig.room.carriages[3].is_wheel_silent = true
+  rig.room.aisles[4].stuck_gap = :near(100 * millimeter)
+  if is_entered { rig.room.aisles[4].beam = :broken }
+  rig.run(1)
+  expect rig.driver.is_gap_in_doubt(4) == is_entered
+  restore(edit rig, 3)
+  expect rig.driver.is_gap_in_doubt(4)
+}
+
+test "slip that was seen from a silent carriage stays corrected, if that stood still" {
+  var twin = Rig(roomy_jar_row())
+  twin.room.carriages[3].slip = 8
+  var rig = copy twin
+  rig.room.carriages[2].is_wheel_silent = true
+  rig.run(1)
+  expect rig.open(3) == twin.open(3)
+  restore(edit rig, 2)
+  expect (rig.driver.tracked_positions()[3] - twin.driver.tracked_positions()[3]).abs() < millimeter
+}
+
+test "a silent carriage that had moved isn't counted twice, though its neighbor was driven" {
+  var rig = Rig(roomy_jar_row())
+  crank_unheard(edit rig, 2, each(5, 100))
+  rig.run(100)
+  expect rig.open(3) == :opened
+  restore(edit rig, 2)
+  for carriage, tracked in rig.driver.tracked_positions() {
+    expect (tracked - rig.room.positions[carriage]).abs() < millimeter
+  }
+}
+
+test "the gap sensors place a carriage whose wheel has been silent since the driver started" {
+  var rig = Rig(roomy_jar_row())
+  rig.driver = Driver(rig.layout, rig.room.positions)
+  crank_unheard(edit rig, 3, 100)
+  restore(edit rig, 3)
+  expect rig.open(3) fails :protected(:occupied(4))
+  rig.confirm_clear(4)
+  _ = rig.open(3)
+  expect_ended(rig, "opened", [23, 23, 23, 903, 903])
 }

@@ -9,7 +9,7 @@ import ./layout { Layout, Position, PulseLength, Tuning, Width, longest_track, m
 import ./signals { AisleReading, Distance, GapReading, Readings }
 
 // A tick takes in this fraction of a gap sensor's disagreement, which averages its noise out.
-const smoothing = 8
+pub const smoothing = 8
 
 // A gap reading is frozen if it stays put while a wheel rolls this many tolerances.
 const frozen_tolerances = 10
@@ -97,6 +97,10 @@ data Gauge {
 
   // Whether its doubt is only due to readings that have since been undone.
   is_doubt_unfounded: Bool = false,
+
+  // Whether it has disagreed with the wheels while one was silent, and may owe the difference. It's
+  // ignored until that wheel is back.
+  is_at_odds: Bool = false,
   plateau: Plateau? = none,
 }
 
@@ -261,6 +265,13 @@ pub fn Tracker.is_in_doubt(self, aisle: Int) -> Bool {
   @gauges[aisle].is_in_doubt
 }
 
+// Whether an aisle's gap sensor would be in doubt, if a wheel beside it weren't silent.
+pub fn Tracker.is_at_odds(self, aisle: Int) -> Bool {
+  require 0 <= aisle <= @positions.size
+
+  @gauges[aisle].is_at_odds
+}
+
 pub spec fn Tracker.keeps_doubts(self, earlier: Tracker) -> Bool {
   @gauges.size == earlier.gauges.size and every aisle in 0..@gauges.size {
     if earlier.gauges[aisle].is_in_doubt { @gauges[aisle].is_in_doubt }
@@ -391,6 +402,7 @@ pub fn Tracker.take_over_from(edit self, other: Tracker) {
       ..gauge,
       is_in_doubt: own.is_in_doubt,
       is_doubt_unfounded: own.is_in_doubt and (gauge.is_doubt_unfounded or not gauge.is_in_doubt),
+      is_at_odds: own.is_at_odds,
       plateau: own.plateau,
     }
   }
@@ -407,6 +419,11 @@ fn Tracker.copy_carriages(edit self, other: Tracker) {
 // How far a carriage's wheel rolled in the last tick, or none if it's silent. A wall doesn't move.
 pub fn Tracker.travel(self, carriage: Int) -> Travel? {
   if @wheels.get(carriage) is some(wheel) { wheel.travel } else { 0 }
+}
+
+// Whether a carriage's wheel has ever been heard. A wall needs no count.
+pub fn Tracker.has_count(self, carriage: Int) -> Bool {
+  if @wheels.get(carriage) is some(wheel) { wheel.count is not none } else { true }
 }
 
 // The first half of a tick. `steps` is what the motors were told to do in the tick that these
@@ -494,7 +511,8 @@ fn Tracker.compare_gaps(edit self, layout: Layout, aisles: [AisleReading]) {
 
     gap = layout.gap(@positions, aisle)
     widening = (right_travel else 0) - (left_travel else 0)
-    @gauges[aisle].compare(layout, reading.gap, gap, widening)
+    is_wheel_silent = left_travel is none or right_travel is none
+    @gauges[aisle].compare(layout, reading, gap, widening, is_wheel_silent)
     if @gauges[aisle].nudge is none { are_all_measured = false }
     slack = gap - layout.min_gap(aisle) * millimeter
     if slack > most_slack { (roomiest, most_slack) = (aisle, slack) }
@@ -537,7 +555,14 @@ fn Gauge.check_frozen(
   }
 }
 
-fn Gauge.compare(edit self, layout: Layout, reading: GapReading, tracked: Int, widening: Position) {
+fn Gauge.compare(
+  edit self,
+  layout: Layout,
+  reading: AisleReading,
+  tracked: Int,
+  widening: Position,
+  is_wheel_silent: Bool,
+) {
   proved require tracked.abs() <= 5 * longest_track
   claim never panics
 
@@ -546,26 +571,32 @@ fn Gauge.compare(edit self, layout: Layout, reading: GapReading, tracked: Int, w
   was_measured = @nudge.take() is not none
   if was_measured { @may_be_blind = false }
   @is_far = false
-  if @is_in_doubt { return }
+  if not is_wheel_silent { @is_at_odds = false }
+  if @is_in_doubt or @is_at_odds { return }
 
   max_slip = @max_slip(layout)
   further_slip = if @has_failed_park { 0 } else { @extra_slip + @unseen_closing / 3 }
   most_wider = min(max_slip, layout.tuning.max_slip * millimeter + further_slip)
   range = layout.tuning.gap_range * millimeter
-  match reading {
+  may_be_owed = is_wheel_silent and reading.beam == :clear
+  match reading.gap {
     :silent => {}
-    :far if range - by_wheels > most_wider => @is_in_doubt = true
+    :far if range - by_wheels > most_wider => @disagree(may_be_owed)
 
     // This corrects nothing, since a blinded sensor would then draw a carriage into its neighbor.
     :far => @is_far = true
-    :near(measured) if (measured - by_wheels).abs() > max_slip => @is_in_doubt = true
+    :near(measured) if (measured - by_wheels).abs() > max_slip => @disagree(may_be_owed)
     :near(measured) if was_measured => @nudge = (measured - tracked) / smoothing
 
     // A first reading is taken whole, so that no move is planned on a half-corrected position.
     :near(measured) => @nudge = measured - tracked
   }
 
-  if @is_far or reading is :near(_) { @has_failed_park = false }
+  if @is_far or reading.gap is :near(_) { @has_failed_park = false }
+}
+
+fn Gauge.disagree(edit self, may_be_owed: Bool) {
+  if may_be_owed { @is_at_odds = true } else { @is_in_doubt = true }
 }
 
 // Applies the nudges between the carriages first..end. Those only place them relative to each
