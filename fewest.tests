@@ -34,6 +34,8 @@ fn room_from(rig: Rig, widths: [Int], movers: Int, carriage: Int, outward: Int) 
 fn moves(movers: Int, carriage: Int) -> Bool { carriage >= 0 and ((movers >> carriage) & 1) == 1 }
 
 fn fewest_by_search(rig: Rig, widths: [Int], target: Int) -> Int? {
+  if rig.gap(rig.driver.tracked_positions(), target) >= 900 * millimeter { return 0 }
+
   var counts = List<Int>()
   for movers in 0..(1 << rig.layout.carriages.size) {
     if can_open(rig, widths, target, movers) { counts.push(u64(movers).count_ones()) }

@@ -138,6 +138,35 @@ pub fn a_doubt_does_not_stop_its_own_aisle_opening(
   }
 }
 
+// The request is accepted whatever is protected, and no later reading gets a motor driven for it.
+pub fn asking_for_an_open_aisle_moves_nothing(
+  edit driver: Driver,
+  aisle: Int,
+  ticks: [Readings],
+  carriage: Int,
+) {
+  require 0 <= aisle < driver.layout().aisle_count() and not driver.status.is_moving()
+  require 0 <= carriage < driver.layout().carriages.size
+
+  spec is_open = (old driver).seeming_width(aisle) >= (old driver).layout().opening * 1_000_000
+  spec start = (old driver).commands().positions[carriage]
+
+  claim if is_open {
+    succeeds
+      and driver.commands().steps[carriage] == 0
+      and driver.commands().positions[carriage] == start
+  }
+
+  driver.open(aisle)
+  for readings in ticks {
+    invariant if is_open {
+      driver.leaves_alone(carriage) and driver.commands().positions[carriage] == start
+    }
+
+    driver.tick(readings)
+  }
+}
+
 // That's so however long the park has run, and even if the aisle is unlocked straight away.
 pub fn a_park_drives_nothing_beside_a_protected_aisle(
   edit driver: Driver,

@@ -1231,3 +1231,28 @@ test "once silent wheels are back, moves end as if they had been heard throughou
   rig.run(1)
   for (request, is_park) in moves { expect_same_move(edit rig, edit twin, request, is_park) }
 }
+
+test "an aisle that's open is reported so and nothing moves, however it got there" (
+  site: Site,
+  spare_room: SpareRoom,
+  pattern: u8,
+  cranks: Cranks,
+  restarts: Bool,
+  mishaps: Day,
+) {
+  set_time_limit(120s)
+  kinds = site.kinds.map(kind => Drawn { ..kind, slip: 0, lag_ticks: 0 })
+  var rig = Site { ..site, kinds }.parked_rig(spare_room, pattern)
+  crank_all(edit rig, cranks)
+  if restarts { rig = Rig.at(rig.layout, rig.room.positions) }
+  for (action, place, _) in mishaps {
+    if action is not :open | :park { act(edit rig, action, place) }
+  }
+
+  rig.run(1)
+  starts = copy rig.room.positions
+  for aisle in 0..rig.room.aisles.size {
+    if rig.gap(rig.driver.tracked_positions(), aisle) < 900 * millimeter { continue }
+    expect rig.open(aisle) == :opened and rig.room.positions == starts
+  }
+}
