@@ -21,12 +21,14 @@
 14. After any accepted change of a minimum gap, every aisle can still be opened once nothing is protected.
 15. A new driver never narrows an aisle that it first read as 150 mm or more, or `far`, until that aisle is confirmed clear.
 16. A past visit, in which someone blocked a gap sensor, never gets a short aisle reported as opened. Nor does a past silence of a wheel, within README.md's limit.
+17. Asking for an aisle that's already open moves nothing.
 
 ## Other rules
 - An aisle is occupied until it's confirmed clear. Confirming it doesn't make the driver believe its gap sensor, so a doubt comes back on the next tick if that still disagrees.
 - Every aisle is planned three tolerances (3 mm by default) wider than its opening or its minimum gap, and the track has to be long enough for that. A gap sensor has to see more than two tolerances beyond its closed aisle.
 - If two plans move equally few carriages, the one that moves fewer to the left wins. If both sides move, they share the distance as evenly as they can.
 - The left side starts before the right, and the outermost carriage first on each.
+- An aisle is already open if it seems at least as wide as the opening, with no margin, wherever its carriages are commanded to be. Asking for it is accepted whatever is protected, and ends as any move does, a quarter of a second later. If no wheel has rolled by then, it may seem up to the margin narrower and still be "opened", since that's noise. A doubt that arises meanwhile is named.
 - A protected aisle may be opened wider, but it's never carried along between two moving carriages.
 - A doubt that an aisle had when it was asked for doesn't brake or stop that move. If it still stands when the move has run its course, the move ends as stopped, naming that sensor. Confirming the aisle clear ends that doubt, so one that comes back is new, and brakes the move.
 - A blocked gap sensor is believed while it's within `max_slip` of the wheels, and can get another aisle blamed. Once it no longer reads narrower than its earlier readings and the wheels allow, all that it did to the tracked positions is undone, even in mid-move. The doubts that it raised stand until they're confirmed clear, and don't make later moves stricter.
@@ -48,7 +50,7 @@
 
 ### Parking
 - A park is a move, with the same ramps, slip correction and stops, but no aisle gets the exceptions of one that's being opened. A protection that ends on the way doesn't change its plan. It locks nothing, and marks nothing as occupied.
-- A park is planned from where the carriages stand, so an aisle that was cranked open by hand counts as that wide, and a carriage that was pushed into its place isn't driven. Opening plans from the commanded positions.
+- A park is planned from where the carriages stand, so an aisle that was cranked open by hand counts as that wide, and a carriage that was pushed into its place isn't driven. Opening plans from the commanded positions, unless the aisle is already open.
 - Once a park has rolled further than the opening beside an aisle, that aisle's `max_slip` grows in proportion, by at most a third of the further rolling. Later moves allow as much for what's still unseen of it.
 - An aisle's closed width is its minimum gap plus the margin. A protected aisle keeps its width, and such aisles divide the rest into stretches. A stretch with no listed aisle, or no room to spare, stays as it is.
 - In any other stretch, unlisted aisles close, and listed ones are made equally wide, in whole millimeters. One whose closed width is more than that keeps its closed width. Odd millimeters go one each to the leftmost of the others.

@@ -1,8 +1,10 @@
 // Asking for an aisle that's already as wide as the opening.
 
 import ./fixtures { jar_row, roomy_jar_row }
+import ./layout { millimeter }
 import ./parking { expect_ended, push, started }
 import ./rig { Rig }
+import ./shelving { Driver }
 
 // Asks for an aisle, and expects that no motor is driven.
 fn ask(edit rig: Rig, aisle: Int) {
@@ -49,4 +51,58 @@ test "an aisle that was cranked open takes no move, and the next still opens" {
   expect_ended(rig, "opened", [23, 903, 23, 23, 23])
   _ = rig.open(3)
   expect_ended(rig, "opened", [23, 23, 23, 903, 23])
+}
+
+test "an aisle needs no margin to be open, and a millimeter less takes a move" {
+  var rig = Rig(jar_row())
+  width = each(900, 899)
+  rig.crank(3, 1, 903 - width)
+  rig.run(100)
+  rig.driver.open(4)
+  expect started(edit rig) == if width == 900 { List<Int>() } else { [3] }
+  expect rig.driver.status == :opened
+}
+
+test "noise doesn't get an aisle with no margin called short" {
+  layout = jar_row()
+  var rig = Rig.at(layout, layout.closed_up().map(position => position + 3 * millimeter))
+  for edit aisle in rig.room.aisles { aisle.gap_noise = 1_000_000 }
+  for _ in 0..20 {
+    while rig.gap(rig.driver.tracked_positions(), 4) < 900 * millimeter { rig.run(1) }
+    ask(edit rig, 4)
+    expect rig.driver.status == :opened
+  }
+}
+
+test "an open aisle falls short if it's cranked narrower before the request has ended" {
+  var rig = Rig(jar_row())
+  rig.driver.open(4)
+  rig.crank(3, 1, 4)
+  expect rig.finish() == :stopped(:fell_short(4))
+}
+
+test "an aisle that was cranked open with the power off is open from the first tick" {
+  var rig = Rig(jar_row())
+  var saved = rig.layout.closed_up()
+  saved[3] += 100 * millimeter
+  rig.driver = Driver(rig.layout, saved)
+  rig.run(1)
+  ask(edit rig, 4)
+  expect_ended(rig, "opened", [23, 23, 23, 23, 903])
+}
+
+test "an open aisle that's in doubt moves nothing, and ends by naming its sensor" {
+  var rig = Rig(jar_row())
+  rig.crank(1, 1, 880)
+  rig.room.aisles[1].stuck_gap = :near(100 * millimeter)
+  rig.run(1)
+  if each(false, true) { rig.confirm_clear(1) }
+  ask(edit rig, 1)
+  expect rig.driver.status == :stopped(:protected(:gap_in_doubt(1)))
+}
+
+test "an open aisle is still refused while another move hasn't ended" {
+  var rig = Rig(jar_row())
+  rig.driver.open(1)
+  expect rig.driver.open(4) fails :busy(1)
 }

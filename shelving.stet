@@ -36,6 +36,9 @@ pub type Driver {
   request: Request = :open(0),
   target_protection: Protection? = none,
 
+  // Whether the aisle that was last asked for already seemed as wide as the opening.
+  was_open: Bool = false,
+
   // Whether that aisle has been in doubt ever since it was asked for.
   is_doubt_expected: Bool = false,
   still_ticks: Int = 0,
@@ -160,7 +163,8 @@ pub fn Driver.protection(self, aisle: Int) -> Protection? {
 }
 
 // Starts to open an aisle. That aisle may itself be protected, since it only gets wider. If it's in
-// doubt, the move ends as stopped, unless the aisle is confirmed clear on the way.
+// doubt, the move ends as stopped, unless the aisle is confirmed clear on the way. If it already
+// seems as wide as the opening, no motor is driven.
 pub fn Driver.open(edit self, aisle: Int) fails Refusal {
   claim never panics except [planner.widen, planner.pushes]
   claim terminates
@@ -172,20 +176,24 @@ pub fn Driver.open(edit self, aisle: Int) fails Refusal {
   @check_exists(aisle)
   @check_move_ended()
 
-  is_protected = List.filled_by(@watches.size, each => @protection(each) is not none)
-  @trips = schedule(
-    @layout(),
-    aisle,
-    @commands().positions,
-    @tracker.positions,
-    is_protected,
-  ) catch blocked {
-    fail :protected(@protection(blocked.aisle) else panic("only a protected aisle blocks a plan"))
+  was_open = @tracker.gap(@layout(), aisle) >= @layout().opening * millimeter
+  if not was_open {
+    is_protected = List.filled_by(@watches.size, each => @protection(each) is not none)
+    @trips = schedule(
+      @layout(),
+      aisle,
+      @commands().positions,
+      @tracker.positions,
+      is_protected,
+    ) catch blocked {
+      fail :protected(@protection(blocked.aisle) else panic("only a protected aisle blocks a plan"))
+    }
   }
 
   @tracker.begin_move(@fleet.layout)
   @fallback.begin_move(@fleet.layout)
   @request = :open(aisle)
+  @was_open = was_open
   @is_doubt_expected = @tracker.is_in_doubt(aisle)
   @status = :opening
   @target_protection = @protection(aisle)
@@ -700,10 +708,11 @@ fn Driver.settle(edit self, readings: Readings) {
 // How a move ends once it has run its course.
 fn Driver.outcome(self) -> Status {
   match @request {
-    :open(target) if @is_doubt_expected => :stopped(:protected(:gap_in_doubt(target)))
+    :open(target) if @is_doubt_expected or (@was_open and @is_gap_in_doubt(target)) =>
+      :stopped(:protected(:gap_in_doubt(target)))
     :open(target) if @tracker.is_at_odds(target) and @watches[target].silent_wheel is some(wheel) =>
       :stopped(:protected(:silent_wheel(wheel)))
-    :open(target) if @tracker.is_open(@layout(), target) => :opened
+    :open(target) if @tracker.is_open(@layout(), target, @was_open) => :opened
     :open(target) => :stopped(:fell_short(target))
     :park(airing) => {
       for aisle, is_listed in airing.is_listed {

@@ -63,6 +63,9 @@ data Gauge {
   // How much this tick widens the aisle, or none if it isn't measured.
   nudge: Width? = none,
 
+  // Whether the starting positions are all that's known of it.
+  is_new: Bool = false,
+
   // The width that the aisle would have if no wheel had slipped in this move. If it's none, it
   // starts again from the tracked width.
   width_by_wheels: Position? = none,
@@ -145,7 +148,9 @@ pub type Tracker {
 pub fn Tracker.new(starts: [Int]) -> Tracker {
   positions = starts.map(start => capped(start))
   wheels = List.filled(positions.size, Wheel {})
-  gauges = List.filled(positions.size + 1, Gauge { nudge: 0 })  // The positions count as measured.
+
+  // The positions count as measured, unless a first reading shows that they're stale.
+  gauges = List.filled(positions.size + 1, Gauge { nudge: 0, is_new: true })
   Tracker { positions, sure_gaps: List.filled(gauges.size, Width(0)), wheels, gauges }
 }
 
@@ -157,11 +162,15 @@ pub fn Tracker.gap(self, layout: Layout, aisle: Int) -> Int {
   layout.gap(@positions, aisle)
 }
 
-// Whether an aisle is as wide as the opening, with no sensor saying otherwise.
-pub fn Tracker.is_open(self, layout: Layout, aisle: Int) -> Bool {
+// Whether an aisle is as wide as the opening, with no sensor saying otherwise. If it `was_open` as
+// this move began, it may have no margin, and noise alone mustn't make it short.
+pub fn Tracker.is_open(self, layout: Layout, aisle: Int, was_open: Bool) -> Bool {
   require 0 <= aisle <= @positions.size and layout.carriages.size == @positions.size
 
-  @gap(layout, aisle) >= layout.opening * millimeter and @width_lost(layout, aisle) == 0
+  is_undisturbed = was_open and @wheels.all(wheel => wheel.last_seen_rolling == 0)
+  noise = if is_undisturbed { layout.margin() } else { 0 }
+  spare = @gap(layout, aisle) - layout.opening * millimeter
+  spare >= -noise * millimeter and @width_lost(layout, aisle) == 0
 }
 
 // Whether the positions, or a sensor that disagrees with them, put an aisle under `least_width`
@@ -568,7 +577,10 @@ fn Gauge.compare(
 
   by_wheels = capped(if @width_by_wheels is some(width) { width + widening } else { tracked })
   @width_by_wheels = by_wheels
-  was_measured = @nudge.take() is not none
+  is_stale = replace(edit @is_new, false)
+    and reading.gap is :near(first)
+    and (first - tracked).abs() > layout.tuning.tolerance * millimeter
+  was_measured = @nudge.take() is not none and not is_stale
   if was_measured { @may_be_blind = false }
   @is_far = false
   if not is_wheel_silent { @is_at_odds = false }
