@@ -148,3 +148,35 @@ test "an aisle that was cranked inside the new gap gets no narrower, and any ais
   expect rig.park([aisle]) == :parked and min(rig.width(1), rig.width(2)) >= 120
   expect not rig.has_braked and rig.least_slack == slack
 }
+
+// Slip keeps aisle 2 out of its sensor's range, though it's closed up to its wide minimum gap.
+fn with_closed_aisle_out_of_range(max_slip: Millimeters = 150) -> Rig {
+  var layout = roomy_jar_row()
+  layout.tuning.max_slip = max_slip
+  var rig = Rig(layout)
+  for edit carriage in rig.room.carriages { carriage.slip = 3 }
+  expect rig.park(all_five) == :parked
+  rig.set_min_gap(1, 294)
+  for _ in 0..2 {
+    _ = rig.open(0)
+    expect_ended(rig, "stopped, because aisle 0 couldn't be opened fully", [885])
+  }
+
+  _ = rig.park([0])
+  expect_ended(rig, "parked", [1_207, 297, 325, 23, 23])
+  rig
+}
+
+test "a closed aisle that reads far doesn't make one with plenty to spare fall short" {
+  var rig = with_closed_aisle_out_of_range()
+  rig.driver.open(0)
+  expect started(edit rig) == []
+  expect_ended(rig, "opened", [1_207, 297, 325, 23, 23])
+}
+
+test "it takes the plain slip limit to spare, and no less" {
+  max_slip = each(334, 336)
+  var rig = with_closed_aisle_out_of_range(max_slip)
+  expect (rig.driver.tracked_positions()[0] - 1_235 * millimeter).abs() < millimeter
+  expect rig.open(0) == if max_slip < 335 { :opened } else { :stopped(:fell_short(0)) }
+}
