@@ -167,6 +167,20 @@ pub fn asking_for_an_open_aisle_moves_nothing(
   }
 }
 
+// `last` is any tick of an opening, so it may be the one in which that runs its course.
+pub fn an_aisle_with_room_to_spare_does_not_fall_short(
+  edit driver: Driver,
+  last: Readings,
+  aisle: Int,
+) {
+  claim if (old driver).status == :opening and driver.status == :stopped(:fell_short(aisle)) {
+    layout = driver.layout()
+    driver.seeming_width(aisle) < (layout.opening + layout.tuning.max_slip) * 1_000_000
+  }
+
+  driver.tick(last)
+}
+
 // That's so however long the park has run, and even if the aisle is unlocked straight away.
 pub fn a_park_drives_nothing_beside_a_protected_aisle(
   edit driver: Driver,
