@@ -39,7 +39,7 @@
 - A move stops gently if an aisle beside one of its carriages becomes protected, unless that's a lock on the aisle being opened. It also stops whenever that aisle's beam is newly broken, even if it was already occupied. If a carriage was moving toward that aisle, every carriage is braked. An aisle that isn't beside a carriage which the move still needs doesn't stop it.
 - A move never resumes by itself, and requests aren't queued. One is refused until the last has ended, which is when nothing has rolled for a quarter of a second.
 - A counter that only shakes delays the end of a move by a second at most, and doesn't change how it ends. So a wheel that goes back by half a tolerance or less isn't tracked, unless it was driven that way. The second doesn't cover a last correction for slip that the shake adds. Nor, where half a tolerance is over five pulses, does it cover a shake that takes over half a second to repeat.
-- A move falls short if its aisle then seems narrower than the opening, as when a carriage that had arrived turns out to be off its place. It also does if the aisle that gave up the room still reads `far` when it should be in range. It isn't tried again until it's asked for.
+- A move falls short if its aisle then seems narrower than the opening, as when a carriage that had arrived turns out to be off its place. It also does if the aisle that gave up the room still reads `far` when it should be in range, unless the aisle asked for seems to have plain `max_slip` to spare. It isn't tried again until it's asked for.
 - The shelves don't close on past where the wheels place them while a sensor reads `far`, since it may be blind. So asking again doesn't help if slip has left a closing aisle out of range.
 - One missing reading makes a sensor silent. A host that wants to ride out a dropped reading has to do so itself.
 - A new driver takes an aisle as occupied if the starting positions make it 150 mm or more, or if its gap sensor's first reading does, or is `far`. If that sensor starts silent, its first reading still counts, even after the aisle was confirmed clear. A new driver rejects starting positions that are inside a minimum gap.

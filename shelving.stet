@@ -426,6 +426,12 @@ spec fn Driver.seems_aired(self) -> Bool {
   }
 }
 
+// Whether the status says that an aisle fell short, though it seems to have `max_slip` to spare.
+pub spec fn Driver.calls_roomy_aisle_short(self) -> Bool {
+  @status is :stopped(:fell_short(aisle))
+    and @seeming_width(aisle) >= (@layout().opening + @layout().tuning.max_slip) * 1_000_000
+}
+
 // Whether an aisle reads `far`, though the move has narrowed it to well inside its sensor's range.
 pub spec fn Driver.seems_blind(self, aisle: Int, readings: Readings) -> Bool {
   readings.aisles.get(aisle) is some(reading)
@@ -488,6 +494,7 @@ pub fn Driver.tick(edit self, readings: Readings) {
 
   claim if old @status == :parking and not @status.is_moving() { @reports_blind_sensors(readings) }
   claim if @status == :parked and old @status != :parked { old @status == :parking }
+  claim if old @status == :opening { not @calls_roomy_aisle_short() }
 
   // The brakes stay on until an emergency stop ends. Otherwise they only come on during a move, and
   // the status then names a cause that's true.
@@ -680,6 +687,7 @@ fn Driver.settle(edit self, readings: Readings) {
   claim if old @still_ticks == 0 { @status == old @status }
   claim if old @status == :parking and not @status.is_moving() { @reports_blind_sensors(readings) }
   claim if @status == :parked and old @status != :parked { @seems_aired() }
+  claim if old @status == :opening { not @calls_roomy_aisle_short() }
   claim if old @request is :open(target) and (old self).bears_with_doubt(target) {
     @bears_with_doubt(target)
   }

@@ -162,14 +162,16 @@ pub fn Tracker.gap(self, layout: Layout, aisle: Int) -> Int {
   layout.gap(@positions, aisle)
 }
 
-// Whether an aisle is as wide as the opening, with no sensor saying otherwise. If it `was_open` as
-// this move began, it may have no margin, and noise alone mustn't make it short.
+// Whether an aisle is as wide as the opening, with either `max_slip` to spare or no sensor saying
+// otherwise. If it `was_open` as this move began, it may have no margin, and noise alone mustn't
+// make it short.
 pub fn Tracker.is_open(self, layout: Layout, aisle: Int, was_open: Bool) -> Bool {
   require 0 <= aisle <= @positions.size and layout.carriages.size == @positions.size
 
   is_undisturbed = was_open and @wheels.all(wheel => wheel.last_seen_rolling == 0)
   noise = if is_undisturbed { layout.margin() } else { 0 }
   spare = @gap(layout, aisle) - layout.opening * millimeter
+  if spare >= layout.tuning.max_slip * millimeter { return true }
   spare >= -noise * millimeter and @width_lost(layout, aisle) == 0
 }
 
