@@ -1,8 +1,7 @@
 # Notes
 
 ## Open questions
-- **What if an aisle is narrower than the minimum gap that's being set?** The ticket gives no refusal for that, but a gap holds at once and drives no motor, so accepting it would break rule 2 and SPEC.md. It's refused, after the ticket's four refusals, with "aisle 1 is narrower than its minimum gap". So a closed-up carriage has to be parked apart before it's given more room.
-- **Should a doubt from the end of a park make later moves stricter with that sensor, as other doubts do?** It's taken not to. Slip alone can raise it, and those moves would then be braked with nothing wrong, against rule 4. So once its aisle has been asked for and confirmed clear, that sensor is allowed as much as before, even if it's still stuck.
+- **Should an aisle with `max_slip` to spare be "opened" even if readings of `far` put more than that in question?** The ticket says so without exception, and it's taken at its word. After heavy unseen slip, such an aisle could really be short. A park is left as it was, and counts the whole difference against a listed aisle.
 
 ## Rules that must always hold
 1. An aisle that is occupied, locked open or has a silent sensor is never narrowed. Nor is one in doubt, even while it's being opened. That's about commands: in the tick that an aisle becomes protected, the driver stops commanding it narrower, and brakes if it was closing.
@@ -58,12 +57,12 @@
 - A park is refused for the first of these: an empty list, the first listed aisle that doesn't exist, a move that hasn't ended, and a listed aisle that would be narrower than the least width plus the margin.
 - That last refusal names the lowest aisle that would be short even with nothing protected. If there's none, it names the lowest short aisle's own protection, or else that of the wider protected aisle at its stretch's ends, the left one on a tie.
 - Until a park has ended, even one that's slowing or braking, parking and opening are refused with "parking hasn't ended".
-- When a park has run its course, every sensor that rule 12 describes is put in doubt, if it isn't already. The park ends as stopped, naming the lowest, ahead of any short aisle, and nothing is braked. If its aisle is confirmed clear, the doubt comes back while it still reads `far` that deep inside its range, unless the latest request was to open that aisle.
+- When a park has run its course, every sensor that rule 12 describes is put in doubt, if it isn't already. The park ends as stopped, naming the lowest, ahead of any short aisle, and nothing is braked. If its aisle is confirmed clear, the doubt comes back while it still reads `far` that deep inside its range, unless the latest request was to open that aisle. Once it has been opened and confirmed clear, that sensor is allowed as much as before, even if it's still stuck.
 - For that check, a park has narrowed an aisle if its motors were driven half a millimeter or more toward each other in all. The wheels place an aisle by its width at the start and their pulses since, with no correction for slip.
 - A park falls short if a listed aisle then seems narrower than the least width, and names the lowest. If an aisle that gave up the room still reads `far` when it should be in range, the difference counts against the listed one.
 - A carriage that a park doesn't drive keeps its commanded position, wherever it was pushed to. If that holds back the others' commanded positions, they go the rest of the way at a quarter of their speed limit.
 - If the gap sensors on each side of a parking carriage keep sending it to and fro, it stays where it is after four swings.
 
 ### Changing a minimum gap
-- A change is refused for the first of these: a carriage that doesn't exist, a move that hasn't ended, a track that would be too short for an aisle to open, a gap sensor that couldn't see across its closed aisle, and an aisle that would be narrower than its minimum gap. The last two name the lowest such aisle.
+- A change is refused for the first of these: a carriage that doesn't exist, a move that hasn't ended, a track that would be too short for an aisle to open, a gap sensor that couldn't see across its closed aisle, and an aisle that would be narrower than its minimum gap. The last two name the lowest such aisle. So a closed-up carriage has to be parked apart before it's given more room.
 - That last refusal goes by the commanded positions, and asks for no margin. An aisle that was cranked open by hand doesn't count as wider. One that was cranked inside the new gap doesn't refuse it, and stays that way until a move needs its carriages.

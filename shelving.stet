@@ -138,7 +138,8 @@ pub fn Driver.layout(self) -> read Layout { @fleet.layout }
 pub fn Driver.commands(self) -> read Commands { @fleet.commands }
 
 // Where the sensors place the carriages, in nanometers. Save these to start from after a restart.
-// A new driver rejects them if a slide or a hand crank has left an aisle inside its minimum gap.
+// A new driver rejects them if they put an aisle inside its minimum gap, and knows nothing of slip
+// that no sensor has seen.
 pub fn Driver.tracked_positions(self) -> [Int] { @tracker.positions }
 
 // Whether anyone may be inside an aisle.
