@@ -45,7 +45,8 @@ pub fn Sightline.observe(edit self, tuning: Tuning, gap: GapReading, around: Sur
   claim never panics
 
   (was_blocked, was_awaiting) = (@is_blocked, @awaits_wheel)
-  @roll(around.left else 0, around.right else 0)
+  (left, right) = (around.left else 0, around.right else 0)
+  @roll(left, right)
   @awaits_wheel = around.left is none or around.right is none
   has_fallen = gap is :near(width) and (@is_out_of_range or width + error(tuning) < @least)
   @is_blocked = has_fallen and (around.is_occupied or not @awaits_wheel)
@@ -59,7 +60,11 @@ pub fn Sightline.observe(edit self, tuning: Tuning, gap: GapReading, around: Sur
       @believe(max(tuning.gap_range * millimeter, around.tracked_width) - error(tuning))
       @is_out_of_range = true
     }
-    :near(width) if not @is_blocked => @believe(max(@least, width - error(tuning)))
+    :near(width) if not @is_blocked => {
+      // Someone inside can also make it read too wide, and the true width mustn't then seem a fall.
+      may_be_wider = not around.is_occupied or left + right > 0
+      @believe(if may_be_wider { max(@least, width - error(tuning)) } else { @least })
+    }
 
     // With nobody there, it's the earlier width that was wrong. That's settled once shelves roll.
     :near(width) => if around.is_any_wheel_rolling and not (around.is_occupied and @has_been_read) {

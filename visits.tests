@@ -137,3 +137,15 @@ test "someone who is past the beam and edges out of a sensor's range isn't taken
   step_out(edit rig, 1)
   expect rig.driver.tracked_positions() == starts
 }
+
+test "a reading that was too wide doesn't get the true one taken for a visitor" {
+  var rig = Rig(roomy_jar_row(6_635))
+  expect rig.park([0, 3]) == :parked
+  step_in(edit rig, 2, 100)
+  step_out(edit rig, 2)
+  _ = rig.open(2)
+  expect_ended(rig, "opened", [1_783, 23, 903, 903, 23])
+  for carriage, tracked in rig.driver.tracked_positions() {
+    expect (tracked - rig.room.positions[carriage]).abs() < millimeter
+  }
+}
