@@ -36,7 +36,7 @@ pub type Driver {
   request: Request = :open(0),
   target_protection: Protection? = none,
 
-  // Whether the aisle that was last asked for already seemed as wide as the opening.
+  // Whether that aisle already seemed as wide as the opening.
   was_open: Bool = false,
 
   // Whether that aisle has been in doubt ever since it was asked for.
