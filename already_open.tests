@@ -2,14 +2,14 @@
 
 import ./fixtures { jar_row, roomy_jar_row }
 import ./layout { millimeter }
-import ./parking { expect_ended, push, started }
+import ./parking { push }
 import ./rig { Rig }
 import ./shelving { Driver }
 
 // Asks for an aisle, and expects that no motor is driven.
 fn ask(edit rig: Rig, aisle: Int) {
-  rig.driver.open(aisle)
-  expect started(edit rig) == []
+  _ = rig.open(aisle)
+  expect rig.started() == []
 }
 
 test "an open aisle isn't refused for another's protection, though it lacks its margin" {
@@ -23,7 +23,7 @@ test "an open aisle isn't refused for another's protection, though it lacks its 
   expect rig.open(3) == :opened and rig.room.gap(4) / 100_000 is 9_010..=9_020
 
   ask(edit rig, 4)
-  expect_ended(rig, "opened", [23, 23, 23, 904, 901])
+  rig.expect_ended("opened", [23, 23, 23, 904, 901])
 }
 
 test "an aisle that was cranked short of the opening is still refused" {
@@ -40,7 +40,7 @@ test "an aisle that was cranked wide open isn't narrowed" {
   for _ in 0..17 { push(edit rig, [0, 1, 2, 3], 100) }
   rig.run(100)
   ask(edit rig, 0)
-  expect_ended(rig, "opened", [1_723, 23, 23, 23, 83])
+  rig.expect_ended("opened", [1_723, 23, 23, 23, 83])
 }
 
 test "an aisle that was cranked open takes no move, and the next still opens" {
@@ -48,9 +48,9 @@ test "an aisle that was cranked open takes no move, and the next still opens" {
   rig.crank(1, 1, 880)
   rig.run(100)
   ask(edit rig, 1)
-  expect_ended(rig, "opened", [23, 903, 23, 23, 23])
+  rig.expect_ended("opened", [23, 903, 23, 23, 23])
   _ = rig.open(3)
-  expect_ended(rig, "opened", [23, 23, 23, 903, 23])
+  rig.expect_ended("opened", [23, 23, 23, 903, 23])
 }
 
 test "an aisle needs no margin to be open, and a millimeter less takes a move" {
@@ -58,8 +58,8 @@ test "an aisle needs no margin to be open, and a millimeter less takes a move" {
   width = each(900, 899)
   rig.crank(3, 1, 903 - width)
   rig.run(100)
-  rig.driver.open(4)
-  expect started(edit rig) == if width == 900 { List<Int>() } else { [3] }
+  _ = rig.open(4)
+  expect rig.started() == if width == 900 { List<Int>() } else { [3] }
   expect rig.driver.status == :opened
 }
 
@@ -88,7 +88,7 @@ test "an aisle that was cranked open with the power off is open from the first t
   rig.driver = Driver(rig.layout, saved)
   rig.run(1)
   ask(edit rig, 4)
-  expect_ended(rig, "opened", [23, 23, 23, 23, 903])
+  rig.expect_ended("opened", [23, 23, 23, 23, 903])
 }
 
 test "an open aisle that's in doubt moves nothing, and ends by naming its sensor" {

@@ -56,21 +56,8 @@ fn check_request(edit rig: Rig, target: Int) {
     return
   }
 
-  expect fewest == turned_wheels(edit rig)
-  expect rig.driver.status == :opened and rig.width(target) >= 900
-}
-
-// Finishes the move. A wheel counts even if it ends up where it began.
-fn turned_wheels(edit rig: Rig) -> Int {
-  var turned = Set<Int>()
-  while rig.driver.status.is_moving() {
-    rig.run(1)
-    for carriage, step in rig.driver.commands().steps {
-      if step != 0 { turned.add(carriage) }
-    }
-  }
-
-  turned.size
+  expect rig.finish() == :opened and rig.width(target) >= 900
+  expect fewest == rig.last_move.starts.size
 }
 
 // A row whose aisles start with these millimeters to spare.
@@ -119,8 +106,8 @@ test "the fewest wheels turn after an emergency stop, whichever carriages slid" 
 test "one millimeter decides whether a second carriage is needed" {
   (nearest, fewest) = each((880, 1), (879, 2))
   var rig = row_with([0, nearest, 1], slip: 0)
-  rig.driver.open(0)
-  expect turned_wheels(edit rig) == fewest
+  _ = rig.open(0)
+  expect rig.last_move.starts.size == fewest
 }
 
 type Count = Int where 1 <= it <= 8

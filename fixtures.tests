@@ -1,4 +1,7 @@
+// The rows that the fixed cases share.
+
 import ./layout { Carriage, Layout, Limits, Millimeters, Tuning }
+import ./rig { Rig }
 
 pub const jars = Limits { speed: 80, acceleration: 20, jerk: 20 }
 pub const fossils = Limits { speed: 120, acceleration: 80, jerk: 160 }
@@ -16,6 +19,17 @@ pub fn jar_row(tuning: Tuning = Tuning {}) -> Layout {
 // The same carriages on a longer track, which by default has room for two open aisles.
 pub fn roomy_jar_row(track_length: Millimeters = 4_875) -> Layout {
   Layout { ..jar_row(), track_length }
+}
+
+// The aisles of a row of four.
+pub const all_five = [0, 1, 2, 3, 4]
+
+// The roomy row, once every aisle has been parked.
+pub fn parked_apart() -> Rig {
+  var rig = Rig(roomy_jar_row())
+  _ = rig.park(all_five)
+  rig.expect_ended("parked", [375; 5])
+  rig
 }
 
 // Four carriages of different collections, the second of which needs more room around it.

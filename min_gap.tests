@@ -1,18 +1,9 @@
 // Changing a carriage's minimum gap, and the moves that follow.
 
-import ./fixtures { roomy_jar_row }
+import ./fixtures { all_five, parked_apart, roomy_jar_row }
 import ./layout { Millimeters, millimeter }
-import ./parking { expect_ended, push, started }
+import ./parking { push }
 import ./rig { Rig }
-
-const all_five = [0, 1, 2, 3, 4]
-
-pub fn spread() -> Rig {
-  var rig = Rig(roomy_jar_row())
-  _ = rig.park(all_five)
-  expect_ended(rig, "parked", [375; 5])
-  rig
-}
 
 fn min_gaps(rig: Rig) -> List<Int> {
   all_five.map(aisle => Int(rig.driver.layout().min_gap(aisle)))
@@ -36,33 +27,33 @@ fn expect_nothing_driven(edit rig: Rig) {
 }
 
 test "a gap is raised and lowered without a move, and holds for opening and parking" {
-  var rig = spread()
+  var rig = parked_apart()
   rig.set_min_gap(1, 120)
   expect_nothing_driven(edit rig)
   expect rig.driver.status == :parked and min_gaps(rig) == [20, 120, 120, 20, 20]
-  rig.driver.open(0)
-  expect started(edit rig) == [2, 1, 0]
-  expect_ended(rig, "opened", [903, 123, 123, 351, 375])
+  _ = rig.open(0)
+  expect rig.started() == [2, 1, 0]
+  rig.expect_ended("opened", [903, 123, 123, 351, 375])
 
   _ = rig.park([4])
-  expect_ended(rig, "parked", [23, 123, 123, 23, 1_583])
+  rig.expect_ended("parked", [23, 123, 123, 23, 1_583])
   rig.set_min_gap(1, 20)
   expect_nothing_driven(edit rig)
-  rig.driver.park([4], 100)
-  expect started(edit rig) == [1, 2, 3]
-  expect_ended(rig, "parked", [23, 23, 23, 23, 1_783])
+  _ = rig.park([4], 100)
+  expect rig.started() == [1, 2, 3]
+  rig.expect_ended("parked", [23, 23, 23, 23, 1_783])
 }
 
 test "neighbors keep the larger of their changed gaps" {
-  var rig = spread()
+  var rig = parked_apart()
   rig.set_min_gap(1, 120)
   rig.set_min_gap(2, 60)
   _ = rig.park([0])
-  expect_ended(rig, "parked", [1_543, 123, 123, 63, 23])
+  rig.expect_ended("parked", [1_543, 123, 123, 63, 23])
 }
 
 test "a carriage has to exist, and its gap sensors have to see across its closed aisles" {
-  var rig = spread()
+  var rig = parked_apart()
   expect refusal(edit rig, 4, 120) == "there is no carriage 4"
   expect refusal(edit rig, -1, 120) == "there is no carriage -1"
   expect refusal(edit rig, 1, 295) == "a gap sensor can't see across aisle 1 even when it's closed"
@@ -71,7 +62,7 @@ test "a carriage has to exist, and its gap sensors have to see across its closed
 }
 
 test "a move that hasn't ended is named after a missing carriage, and before a gap that's too wide" {
-  var rig = spread()
+  var rig = parked_apart()
   is_park = each(true, false)
   if is_park { rig.driver.park([0], 100) } else { rig.driver.open(2) }
   rig.run(each(0, 300))
@@ -84,7 +75,7 @@ test "a move that hasn't ended is named after a missing carriage, and before a g
 test "a gap has to leave room for every aisle to open" {
   var rig = Rig(roomy_jar_row(4_195))
   _ = rig.park(all_five)
-  expect_ended(rig, "parked", [239; 5])
+  rig.expect_ended("parked", [239; 5])
   for (min_gap, needed) in [(121, 4_197), (295, 4_545), (1_000_000_000, 2_000_003_955)] {
     expect refusal(edit rig, 1, min_gap)
       == "the track has to be {needed} mm long for an aisle to open"
@@ -92,7 +83,7 @@ test "a gap has to leave room for every aisle to open" {
 
   rig.set_min_gap(1, 120)
   _ = rig.open(4)
-  expect_ended(rig, "opened", [23, 123, 123, 23, 903])
+  rig.expect_ended("opened", [23, 123, 123, 23, 903])
   for aisle in 0..4 {
     expect rig.open(aisle) == :opened and rig.width(aisle) == 903
   }
@@ -101,7 +92,7 @@ test "a gap has to leave room for every aisle to open" {
 }
 
 test "a change leaves locks, occupied aisles and doubts as they were" {
-  var rig = spread()
+  var rig = parked_apart()
   rig.set_lock(1, true)
   rig.walk_into(2)
   rig.room.aisles[4].stuck_gap = :near(0)
@@ -136,7 +127,7 @@ test "an aisle that was cranked open by hand doesn't count as wider" {
 }
 
 test "an aisle that was cranked inside the new gap gets no narrower, and any aisle still opens" {
-  var rig = spread()
+  var rig = parked_apart()
   push(edit rig, [1], each(-330, 330))
   rig.set_min_gap(1, 120)
   rig.run(1)
@@ -159,19 +150,19 @@ fn with_closed_aisle_out_of_range(max_slip: Millimeters = 150) -> Rig {
   rig.set_min_gap(1, 294)
   for _ in 0..2 {
     _ = rig.open(0)
-    expect_ended(rig, "stopped, because aisle 0 couldn't be opened fully", [885])
+    rig.expect_ended("stopped, because aisle 0 couldn't be opened fully", [885])
   }
 
   _ = rig.park([0])
-  expect_ended(rig, "parked", [1_207, 297, 325, 23, 23])
+  rig.expect_ended("parked", [1_207, 297, 325, 23, 23])
   rig
 }
 
 test "a closed aisle that reads far doesn't make one with plenty to spare fall short" {
   var rig = with_closed_aisle_out_of_range()
-  rig.driver.open(0)
-  expect started(edit rig) == []
-  expect_ended(rig, "opened", [1_207, 297, 325, 23, 23])
+  _ = rig.open(0)
+  expect rig.started() == []
+  rig.expect_ended("opened", [1_207, 297, 325, 23, 23])
 }
 
 test "it takes the plain slip limit to spare, and no less" {

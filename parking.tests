@@ -1,37 +1,12 @@
 // Parking the shelves apart, from the request to the end of the move.
 
-import ./fixtures { fossils, jar_row, jars, roomy_jar_row, row_of }
+import ./fixtures { all_five, fossils, jar_row, jars, roomy_jar_row, row_of }
 import ./layout { Carriage, Layout, Limits, Tuning, millimeter }
 import ./rig { Rig }
 import ./shelving { Driver }
 import ./signals { Commands }
 
-const all_five = [0, 1, 2, 3, 4]
 const jar_carriage = Carriage { width: 750, limits: jars }
-
-// Finishes the move, and returns the carriages that were driven, in the order that they started.
-pub fn started(edit rig: Rig) -> List<Int> {
-  var order = List<Int>(), earliest = 0
-  for tick in 0..6_000 {
-    if not rig.driver.status.is_moving() { return order }
-    rig.run(1)
-    for carriage, step in rig.driver.commands().steps {
-      if step == 0 or order.has(carriage) { continue }
-      expect tick >= earliest
-      earliest = tick + 30
-      order.push(carriage)
-    }
-  }
-
-  panic("the move didn't end in a minute")
-}
-
-pub fn expect_ended(rig: Rig, status: Str, widths: [Int]) {
-  expect "{rig.driver.status}" == status and not rig.has_braked and rig.least_slack >= 0
-  for aisle, width in widths {
-    expect (rig.room.gap(aisle) - width * millimeter).abs() <= 2 * millimeter
-  }
-}
 
 fn refusal(edit rig: Rig, aisles: [Int], least_width: Int = 100) -> Text {
   rig.driver.park(aisles, least_width) catch why { return "{why}" }
@@ -44,23 +19,24 @@ test "all five aisles share the room, and can be parked again or opened afterwar
   expect "{rig.driver.status}" == "parking"
   expect rig.driver.open(2) fails :busy_parking
   expect refusal(edit rig, all_five) == "parking hasn't ended"
-  expect started(edit rig) == [3, 2, 1, 0]
-  expect_ended(rig, "parked", [199; 5])
+  _ = rig.finish()
+  expect rig.started() == [3, 2, 1, 0]
+  rig.expect_ended("parked", [199; 5])
   expect all_five.all(aisle => rig.driver.protection(aisle) is none)
 
-  rig.driver.park(all_five, 196)
-  expect started(edit rig) == [] and rig.driver.status == :parked
+  _ = rig.park(all_five, 196)
+  expect rig.started() == [] and rig.driver.status == :parked
   expect refusal(edit rig, all_five, 197) == "aisle 0 can't be made that wide"
   _ = rig.open(2)
-  expect_ended(rig, "opened", [23, 23, 903, 23, 23])
+  rig.expect_ended("opened", [23, 23, 903, 23, 23])
 }
 
 test "aisles are listed in any order, and carriages going left start first" {
   var rig = Rig(jar_row())
   expect rig.open(2) == :opened
-  rig.driver.park([4, 0, 3, 0], 100)
-  expect started(edit rig) == [2, 3, 1, 0]
-  expect_ended(rig, "parked", [317, 23, 23, 316, 316])
+  _ = rig.park([4, 0, 3, 0], 100)
+  expect rig.started() == [2, 3, 1, 0]
+  rig.expect_ended("parked", [317, 23, 23, 316, 316])
 }
 
 test "an occupied aisle keeps its room from a park" {
@@ -70,9 +46,9 @@ test "an occupied aisle keeps its room from a park" {
   expect refusal(edit rig, all_five) == "aisle 4 is occupied"
   expect refusal(edit rig, all_five, each(197, Int.max_value()))
     == "aisle 0 can't be made that wide"
-  rig.driver.park(all_five, each(20, Int.min_value()))
-  expect started(edit rig) == []
-  expect_ended(rig, "parked", [23, 23, 23, 23, 903])
+  _ = rig.park(all_five, each(20, Int.min_value()))
+  expect rig.started() == []
+  rig.expect_ended("parked", [23, 23, 23, 23, 903])
 }
 
 test "a bad list is refused before a move that hasn't ended, and that before a width" {
@@ -101,8 +77,9 @@ test "a locked aisle keeps its width, even if it's unlocked on the way" {
   expect refusal(edit rig, [0, 1, 2, 3, 4, 5, 6]) == "aisle 2 is locked open"
   rig.driver.park([2, 3, 4, 5, 6], 100)
   var unlocked = copy rig
-  expect started(edit rig) == [5, 4, 3]
-  expect_ended(rig, "parked", [23, 23, 903, 243, 243, 243, 243])
+  _ = rig.finish()
+  expect rig.started() == [5, 4, 3]
+  rig.expect_ended("parked", [23, 23, 903, 243, 243, 243, 243])
 
   unlocked.run(100)
   unlocked.set_lock(2, false)
@@ -125,10 +102,10 @@ fn row_of_ten() -> Rig {
 
 test "an aisle that's wider than its share when it's closed stays closed" {
   var rig = row_of_ten()
-  rig.driver.park(all_eleven, 117)
-  expect started(edit rig) == [9, 8, 7, 6, 5, 4, 3, 2]
+  _ = rig.park(all_eleven, 117)
+  expect rig.started() == [9, 8, 7, 6, 5, 4, 3, 2]
   widths = [143, 143, 121, 121, 121, 121, 121, 121, 121, 120, 120]
-  expect_ended(rig, "parked", widths)
+  rig.expect_ended("parked", widths)
 
   // A ramp stops a few nanometers short of its goal.
   for aisle, width in widths {
@@ -152,11 +129,11 @@ test "a park falls short if a carriage is pushed meanwhile, and the next drives 
   while rig.width(2) < 60 { rig.run(1) }
   push(edit rig, [1], 10)
   _ = rig.finish()
-  expect_ended(rig, "stopped, because aisle 2 couldn't be opened fully", [143, 153, 111])
+  rig.expect_ended("stopped, because aisle 2 couldn't be opened fully", [143, 153, 111])
 
-  rig.driver.park(all_eleven, 117)
-  expect started(edit rig) == [1]
-  expect_ended(rig, "parked", [143, 143, 121])
+  _ = rig.park(all_eleven, 117)
+  expect rig.started() == [1]
+  rig.expect_ended("parked", [143, 143, 121])
 }
 
 test "someone who walks in brakes a park if their aisle was closing, and otherwise slows it" {
@@ -172,7 +149,7 @@ test "someone who walks in brakes a park if their aisle was closing, and otherwi
   rig.run(1)
   rig.confirm_clear(aisle)
   _ = rig.park(all_five)
-  expect_ended(rig, "parked", [199; 5])
+  rig.expect_ended("parked", [199; 5])
 }
 
 test "the aisle that was last opened gets no exception from a park" {
@@ -210,14 +187,12 @@ test "parks and openings take turns, with slip and noise" {
   for edit carriage in rig.room.carriages { carriage.slip = 8 }
   for edit aisle in rig.room.aisles { aisle.gap_noise = 1_000_000 }
   for aisle in all_five {
-    rig.driver.park(all_five, 190)
-    _ = started(edit rig)
-    expect rig.driver.status == :parked
+    expect rig.park(all_five, 190) == :parked
+    rig.expect_staggered()
     expect all_five.all(listed => rig.room.gap(listed) >= 190 * millimeter)
 
-    rig.driver.open(aisle)
-    _ = started(edit rig)
-    expect rig.driver.status == :opened and rig.room.gap(aisle) >= 900 * millimeter
+    expect rig.open(aisle) == :opened and rig.room.gap(aisle) >= 900 * millimeter
+    rig.expect_staggered()
   }
 
   expect not rig.has_braked and rig.least_slack >= 0
@@ -235,12 +210,12 @@ test "an aisle that still reads far when it should have closed counts against a 
 test "a carriage that was pushed into its place isn't driven, and the others still reach theirs" {
   var rig = Rig(jar_row())
   push(edit rig, [3], 704)
-  rig.driver.park(all_five, 196)
-  expect started(edit rig) == [2, 1, 0]
-  expect_ended(rig, "parked", [199; 5])
+  _ = rig.park(all_five, 196)
+  expect rig.started() == [2, 1, 0]
+  rig.expect_ended("parked", [199; 5])
 
-  rig.driver.park(all_five, 196)
-  expect started(edit rig) == []
+  _ = rig.park(all_five, 196)
+  expect rig.started() == []
   aisle = each(0..5)
   expect rig.open(aisle) == :opened and rig.width(aisle) >= 900 and not rig.has_braked
 }
@@ -251,26 +226,26 @@ test "a protected aisle that was pushed open keeps the width that it really has"
   push(edit rig, [3], 300)
   rig.walk_into(3)
   expect refusal(edit rig, [4], 201) == "aisle 3 is occupied"
-  rig.driver.park(all_five, 150)
-  expect started(edit rig) == [1, 0]
-  expect_ended(rig, "parked", [157, 156, 156, 323, 203])
+  _ = rig.park(all_five, 150)
+  expect rig.started() == [1, 0]
+  rig.expect_ended("parked", [157, 156, 156, 323, 203])
 }
 
 test "carriages that are hemmed in far from their commanded positions park promptly" {
   var rig = Rig(jar_row())
   push(edit rig, [0, 1, 2, 3], 872)
   rig.walk_into(0)
-  rig.driver.park(all_five, 20)
-  expect started(edit rig) == [3, 2, 1]
-  expect_ended(rig, "parked", [895, 25, 25, 25, 25])
+  _ = rig.park(all_five, 20)
+  expect rig.started() == [3, 2, 1]
+  rig.expect_ended("parked", [895, 25, 25, 25, 25])
 }
 
 test "a park brings pushed carriages and their commanded positions together, if it drives them all" {
   var rig = Rig(jar_row())
   push(edit rig, [2, 3], each(10, 400, 880))
-  rig.driver.park(all_five, 196)
-  expect started(edit rig).size == 4
-  expect_ended(rig, "parked", [199; 5])
+  _ = rig.park(all_five, 196)
+  expect rig.started().size == 4
+  rig.expect_ended("parked", [199; 5])
   for carriage, commanded in rig.driver.commands().positions {
     expect (rig.room.positions[carriage] - commanded).abs() <= millimeter
   }
@@ -299,9 +274,9 @@ test "a park falls short if a carriage that had arrived turns out to have slippe
   var rig = Rig(Layout.fitted([slow, slow, Carriage { ..slow, limits: fossils }], 1_000))
   rig.room.carriages[2].slip = 12
   expect rig.park([0, 1, 2, 3], 260) == :stopped(:fell_short(2)) and rig.width(2) < 260
-  rig.driver.park([0, 1, 2, 3], 260)
-  expect started(edit rig) == [2]
-  expect_ended(rig, "parked", [268; 4])
+  _ = rig.park([0, 1, 2, 3], 260)
+  expect rig.started() == [2]
+  rig.expect_ended("parked", [268; 4])
 }
 
 test "slip that went unseen in a long park doesn't brake the next moves" {
@@ -329,7 +304,7 @@ test "a sensor that was stuck at far all through a park is named, ahead of a sho
   var rig = Rig(roomy_jar_row())
   rig.room.aisles[4].stuck_gap = :far
   _ = rig.park([0], each(100, 1_780))
-  expect_ended(rig, "stopped, because the gap sensor of aisle 4 disagrees with the wheels", [
+  rig.expect_ended("stopped, because the gap sensor of aisle 4 disagrees with the wheels", [
     1_783, 23, 23, 23, 23,
   ])
 
@@ -340,7 +315,7 @@ test "slip that leaves a closed aisle in range doesn't stop a long park" {
   var rig = Rig(roomy_jar_row())
   for edit carriage in rig.room.carriages { carriage.slip = 8 }
   _ = rig.park([0])
-  expect_ended(rig, "parked", [1_783, 23, 23, 23, 23])
+  rig.expect_ended("parked", [1_783, 23, 23, 23, 23])
   expect doubts(rig) == []
 }
 

@@ -2,7 +2,6 @@
 
 import ./fixtures { jars }
 import ./layout { Carriage, Layout, millimeter }
-import ./parking { expect_ended }
 import ./rig { Rig }
 import ./shelving { Driver }
 import ./simulator { Simulator }
@@ -27,13 +26,13 @@ fn occupied(rig: Rig) -> List<Int> { all_nine.filter(aisle => rig.driver.is_occu
 test "an aisle that was cranked wide with the power off isn't closed until it's confirmed clear" {
   var rig = after_power_cut(140)
   rig.run(1)
-  expect_ended(rig, "idle", [121, 121, 121, 261, 23, 79, 121, 120, 120])
+  rig.expect_ended("idle", [121, 121, 121, 261, 23, 79, 121, 120, 120])
   expect occupied(rig) == [3]
   expect rig.driver.open(0) fails why and "{why}" == "aisle 3 is occupied"
 
   rig.confirm_clear(3)
   _ = rig.open(0)
-  expect_ended(rig, "opened", [903, 23, 23, 23, 23, 23, 23, 23, 23])
+  rig.expect_ended("opened", [903, 23, 23, 23, 23, 23, 23, 23, 23])
 }
 
 test "an aisle that's too narrow to step into needs no confirming after a restart" {
@@ -41,5 +40,5 @@ test "an aisle that's too narrow to step into needs no confirming after a restar
   rig.run(1)
   expect rig.width(3) == 149 and occupied(rig) == []
   _ = rig.open(0)
-  expect_ended(rig, "opened", [903, 23, 23, 23, 23, 23, 23, 23, 23])
+  rig.expect_ended("opened", [903, 23, 23, 23, 23, 23, 23, 23, 23])
 }

@@ -23,6 +23,27 @@ pub data Rig {
 
   // The least by which any aisle has really been wider than its minimum gap.
   least_slack: Int = Int.max_value(),
+  last_move: MoveLog = MoveLog {},
+}
+
+// What the rig saw while it ran a move to its end.
+pub data MoveLog {
+  // The ticks that it took in all, and after the last in which a motor was driven.
+  ticks: Int = 0,
+  settling_ticks: Int = 0,
+
+  // The tick in which each carriage was first driven, in the order that they started. One counts
+  // even if it ends up where it began.
+  starts: Map<Int, Int> = Map(),
+}
+
+fn MoveLog.record(edit self, steps: [Int]) {
+  for carriage, step in steps {
+    if step != 0 and not @starts.has(carriage) { @starts[carriage] = @ticks }
+  }
+
+  @ticks += 1
+  @settling_ticks = if steps.all(step => step == 0) { @settling_ticks + 1 } else { 0 }
 }
 
 // What the rig has seen of one carriage.
@@ -128,13 +149,39 @@ pub fn Rig.park(edit self, aisles: [Int], least_width: Int = 100) -> Status {
   @finish()
 }
 
-pub fn Rig.finish(edit self) -> Status {
-  for _ in 0..30_000 {
-    if not @driver.status.is_moving() { return @driver.status }
-    @run(1)
+pub fn Rig.finish(edit self) -> Status { @finish_by(rig => rig.run(1)) }
+
+// Runs the move to its end, with `pass_tick` to run each tick, and keeps a log of it.
+pub fn Rig.finish_by(edit self, pass_tick: fn(edit Rig)) -> Status {
+  @last_move = MoveLog {}
+  while @driver.status.is_moving() {
+    pass_tick(edit self)
+    @last_move.record(@driver.commands().steps)
+    if @last_move.ticks == 30_000 { panic("the move didn't end in five minutes") }
   }
 
-  panic("the move didn't end in five minutes")
+  @driver.status
+}
+
+// The carriages that the last move drove, in the order that they started.
+pub fn Rig.started(self) -> List<Int> {
+  @expect_staggered()
+  @last_move.starts.keys()
+}
+
+// Expects that the last move's carriages started 30 ticks apart or more, and took under a minute.
+pub fn Rig.expect_staggered(self) {
+  ticks = @last_move.starts.values()
+  for turn in 1..ticks.size { expect ticks[turn] >= ticks[turn - 1] + 30 }
+  expect @last_move.ticks < 6_000
+}
+
+// Expects this status and these real widths, to within 2 mm, with nothing braked or squeezed.
+pub fn Rig.expect_ended(self, status: Str, widths: [Int]) {
+  expect "{@driver.status}" == status and not @has_braked and @least_slack >= 0
+  for aisle, width in widths {
+    expect (@room.gap(aisle) - width * millimeter).abs() <= 2 * millimeter
+  }
 }
 
 // An aisle's real width, to the nearest millimeter.
@@ -152,6 +199,13 @@ pub fn Rig.run(edit self, ticks: Int) {
     @check_carriages(before, after)
     @obey(after)
   }
+}
+
+// A tick with none of the rig's checks. Misleading readings can get a move braked in another
+// aisle's name, which the rig would take for a needless stop.
+pub fn Rig.tick_unchecked(edit self) {
+  @driver.tick(@room.sense())
+  @room.obey(@driver.commands())
 }
 
 fn Rig.sense(edit self) -> Readings {

@@ -317,12 +317,12 @@ test "a motor's lag isn't trimmed for as slip, so its carriage doesn't overshoot
   rig.room.carriages[0].lag_ticks = 12
   rig.room.carriages[0].slip = each(0, 15)
   rig.driver.open(0)
-  while rig.driver.status.is_moving() {
-    rig.run(1)
-    expect rig.width(0) <= 904
-  }
+  status = rig.finish_by(moving => {
+    moving.run(1)
+    expect moving.width(0) <= 904
+  })
 
-  expect rig.driver.status == :opened
+  expect status == :opened
 }
 
 test "a carriage that's nearer a wall than its wheel says still stops gently" {

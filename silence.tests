@@ -1,9 +1,7 @@
 // A carriage moves while its wheel sensor is silent, and the sensor then comes back.
 
-import ./fixtures { fossils, roomy_jar_row }
+import ./fixtures { fossils, parked_apart, roomy_jar_row }
 import ./layout { Layout, Tuning, millimeter }
-import ./min_gap { spread }
-import ./parking { expect_ended }
 import ./rig { Rig }
 import ./shelving { Driver }
 
@@ -25,7 +23,7 @@ test "cranking that a gap sensor saw isn't counted again when the wheel is heard
   crank_unheard(edit rig, 3, 145)
   restore(edit rig, 3)
   _ = rig.open(3)
-  expect_ended(rig, "opened", [23, 23, 23, 903, 903])
+  rig.expect_ended("opened", [23, 23, 23, 903, 903])
 }
 
 test "a carriage that was cranked a long way unheard is placed by its pulses" {
@@ -37,7 +35,7 @@ test "a carriage that was cranked a long way unheard is placed by its pulses" {
   }
 
   _ = rig.open(3)
-  expect_ended(rig, "opened", [23, 23, 23, 903, 903])
+  rig.expect_ended("opened", [23, 23, 23, 903, 903])
 }
 
 test "a slide that wasn't heard doesn't get a full aisle called short" {
@@ -53,7 +51,7 @@ test "a slide that wasn't heard doesn't get a full aisle called short" {
 }
 
 test "a carriage that was cranked there and back unheard is where it began" {
-  var rig = spread()
+  var rig = parked_apart()
   starts = copy rig.driver.tracked_positions()
   for millimeters in [200, -200] { crank_unheard(edit rig, 1, millimeters) }
   restore(edit rig, 1)
@@ -120,5 +118,5 @@ test "the gap sensors place a carriage whose wheel has been silent since the dri
   expect rig.open(3) fails :protected(:occupied(4))
   rig.confirm_clear(4)
   _ = rig.open(3)
-  expect_ended(rig, "opened", [23, 23, 23, 903, 903])
+  rig.expect_ended("opened", [23, 23, 23, 903, 903])
 }

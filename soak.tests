@@ -2,7 +2,7 @@
 
 import ./fixtures { mixed_row, row_of }
 import ./layout { Carriage, Layout, Limits, SetupError, Tuning, millimeter }
-import ./rig { Rig }
+import ./rig { MoveLog, Rig }
 import ./shelving { Driver, Status }
 import ./signals { GapReading }
 import ./simulator { AisleConditions, CarriageConditions }
@@ -373,21 +373,16 @@ fn Shake.pulses(self, span: Int) -> List<Int> {
   levels.flat_map(level => List.filled(dwell, level - levels[0]))
 }
 
-// The ticks that a move took in all, and after the last in which a motor was driven.
-data Timing { total: Int, settling: Int }
-
-fn time_move(edit rig: Rig, aisle: Int, ending: Ending, stop_at: Int) -> Timing {
+fn time_move(edit rig: Rig, aisle: Int, ending: Ending, stop_at: Int) -> MoveLog {
   rig.driver.open(aisle)
-  var settling = 0
-  for tick in 0..30_000 {
-    if not rig.driver.status.is_moving() { return Timing { total: tick, settling } }
-    if tick == stop_at and ending == :stop { rig.driver.stop() }
-    if tick == stop_at and ending == :emergency_stop { rig.emergency_stop() }
-    rig.run(1)
-    settling = if rig.driver.commands().steps.all(step => step == 0) { settling + 1 } else { 0 }
-  }
+  _ = rig.finish_by(moving => {
+    is_time = moving.last_move.ticks == stop_at
+    if is_time and ending == :stop { moving.driver.stop() }
+    if is_time and ending == :emergency_stop { moving.emergency_stop() }
+    moving.run(1)
+  })
 
-  panic("the move didn't end in five minutes")
+  rig.last_move
 }
 
 test "a counter that only shakes delays a move by a second at most, and it ends the same way" (
@@ -417,11 +412,11 @@ test "a counter that only shakes delays a move by a second at most, and it ends 
   shaken = time_move(edit rig, aisle, ending, stop_at)
   expect rig.driver.status == twin.driver.status and rig.least_slack >= 0
   expect rig.driver.status != :opened or rig.width(aisle) >= 900
-  expect shaken.settling <= steady.settling + 100
+  expect shaken.settling_ticks <= steady.settling_ticks + 100
 
   // With slip or noise, any change in a reading can add or save a last correction.
   is_exact = site.noise == 0 and site.kinds.all(kind => kind.slip == 0)
-  expect shaken.total <= steady.total + if is_exact { 100 } else { 1_000 }
+  expect shaken.ticks <= steady.ticks + if is_exact { 100 } else { 1_000 }
 }
 
 type Cranks = List<(u8, Bool, u8)> where it.size <= 6
@@ -467,49 +462,40 @@ test "a new driver narrows no aisle that someone fits in, however stale its posi
   }
 
   rig.run(100)  // A lagging motor coasts on after its crank.
-  var driver = Driver(rig.layout, saved), room = copy rig.room
-  for edit aisle in room.aisles { aisle.stuck_gap = :silent }
-  for _ in 0..silent_ticks { driver.tick(room.sense()) }
-  for edit aisle in room.aisles { aisle.stuck_gap = none }
-  driver.tick(room.sense())
+  widths = List.filled_by(site.count + 1, aisle => rig.room.gap(aisle))
+  rig.driver = Driver(rig.layout, saved)
+  for edit aisle in rig.room.aisles { aisle.stuck_gap = :silent }
+  for _ in 0..silent_ticks { rig.driver.tick(rig.room.sense()) }
+  for edit aisle in rig.room.aisles { aisle.stuck_gap = none }
+  rig.driver.tick(rig.room.sense())
 
-  for aisle in 0..=site.count {
-    width = max(room.gap(aisle), rig.gap(saved, aisle))
-    expect driver.is_occupied(aisle) == (width >= 150 * millimeter)
+  for aisle, width in widths {
+    expect rig.driver.is_occupied(aisle) == (max(width, rig.gap(saved, aisle)) >= 150 * millimeter)
   }
 
   if is_park {
-    driver.park(listed(rig, request), 0)
+    rig.driver.park(listed(rig, request), 0)
   } else {
-    driver.open(request % (site.count + 1)) catch :protected(_) {}
+    rig.driver.open(request % (site.count + 1)) catch :protected(_) {}
   }
 
-  while driver.status.is_moving() {
-    driver.tick(room.sense())
-    room.obey(driver.commands())
-  }
-
-  for aisle in 0..=site.count {
-    width = rig.room.gap(aisle)
-    expect width < 150 * millimeter or room.gap(aisle) >= width
+  _ = rig.finish_by(moving => moving.tick_unchecked())
+  for aisle, width in widths {
+    expect width < 150 * millimeter or rig.room.gap(aisle) >= width
   }
 }
 
 // Finishes a move. Once they've all had their turns, some carriage has to go 5 mm in every 20 s.
 fn finish_without_dawdling(edit rig: Rig) -> Status {
   rig.run((rig.layout.carriages.size - 1) * rig.layout.tuning.stagger_ticks)
-  for _ in 0..15 {
-    starts = copy rig.room.positions
-    for _ in 0..2_000 {
-      if not rig.driver.status.is_moving() { return rig.driver.status }
-      rig.run(1)
-    }
-
-    distances = List.filled_by(starts.size, at => (rig.room.positions[at] - starts[at]).abs())
+  var starts = copy rig.room.positions
+  rig.finish_by(moving => {
+    moving.run(1)
+    if (moving.last_move.ticks + 1) % 2_000 != 0 { return }
+    distances = List.filled_by(starts.size, at => (moving.room.positions[at] - starts[at]).abs())
     expect distances.any(distance => distance >= 5 * millimeter)
-  }
-
-  panic("the move didn't end in five minutes")
+    starts = moving.room.positions
+  })
 }
 
 test "a protected aisle opens without dawdling, wherever its carriages were cranked to" (
@@ -556,13 +542,9 @@ fn catch_and_free(site: Site, aisle: Int, width: Int, reading: Int) {
   // That's now and then put down to another aisle, which the rig would take for a needless stop.
   if not rig.driver.is_gap_in_doubt(aisle) {
     rig.driver.open(aisle)
-    while rig.driver.status.is_moving() {
-      rig.driver.tick(rig.room.sense())
-      rig.room.obey(rig.driver.commands())
-    }
-
-    expect rig.driver.status is :stopped(:protected(:gap_in_doubt(_)) | :too_close(_))
-    if rig.driver.status != :stopped(:protected(:gap_in_doubt(aisle))) { return }
+    status = rig.finish_by(moving => moving.tick_unchecked())
+    expect status is :stopped(:protected(:gap_in_doubt(_)) | :too_close(_))
+    if status != :stopped(:protected(:gap_in_doubt(aisle))) { return }
   }
 
   rig.has_braked = false
@@ -694,14 +676,12 @@ test "a request is planned or refused, whatever the sensors have said" (
       expect refusal is :protected(:gap_in_doubt(_) | :silent_gap_sensor(_))
     }
 
-    for tick in 0..30_000 {
-      if not rig.driver.status.is_moving() { break }
-      if tick == place { rig.driver.stop() }
-      rig.driver.tick(rig.room.sense())
-      rig.room.obey(rig.driver.commands())
-    }
+    status = rig.finish_by(moving => {
+      if moving.last_move.ticks == place { moving.driver.stop() }
+      moving.tick_unchecked()
+    })
 
-    expect not rig.driver.status.is_moving()
+    expect not status.is_moving()
   }
 }
 
@@ -964,15 +944,16 @@ test "with slip, lag and noise, gaps are changed between moves and nothing is br
 // That's good to a tolerance, so either ending will do within one of the limit.
 fn park_and_check_sensors(edit rig: Rig, aisles: [Int]) -> Status {
   starts = copy rig.driver.tracked_positions()
-  var by_wheels = copy starts
+  var by_wheels = copy starts, was_given_up = false
   rig.has_braked = false
   rig.driver.park(aisles, 0)
-  while rig.driver.status == :parking {
-    rig.run(1)
-    for carriage, step in rig.driver.commands().steps { by_wheels[carriage] += step }
-  }
+  status = rig.finish_by(moving => {
+    moving.run(1)
+    for carriage, step in moving.driver.commands().steps { by_wheels[carriage] += step }
+    if moving.driver.status is :slowing(_) | :braking(_) { was_given_up = true }
+  })
 
-  if rig.driver.status.is_moving() { return rig.finish() }
+  if was_given_up { return status }
 
   limit = (rig.layout.tuning.gap_range - rig.layout.tuning.max_slip) * millimeter
   for aisle, reading in rig.room.sense().aisles {
@@ -980,15 +961,15 @@ fn park_and_check_sensors(edit rig: Rig, aisles: [Int]) -> Status {
     closing = rig.gap(starts, aisle) - width
     if reading.gap == :far and closing >= millimeter and width < limit - millimeter {
       expect rig.driver.is_gap_in_doubt(aisle)
-      expect rig.driver.status is :stopped(:protected(:gap_in_doubt(named))) and named <= aisle
+      expect status is :stopped(:protected(:gap_in_doubt(named))) and named <= aisle
     }
 
-    if rig.driver.status == :stopped(:protected(:gap_in_doubt(aisle))) {
+    if status == :stopped(:protected(:gap_in_doubt(aisle))) {
       expect reading.gap == :far and closing > 0 and width < limit + millimeter
     }
   }
 
-  rig.driver.status
+  status
 }
 
 test "a park ends by naming a sensor that reads far well inside its range, and only for that" (
@@ -1042,22 +1023,11 @@ data Visit { place: u8, readings: Blockings, dwell: LongLag }
 type Blockings = List<BlockedGap> where 1 <= it.size <= 4
 type Visits = List<Visit> where 1 <= it.size <= 3
 
-// A blocked sensor can get a move braked in another aisle's name, which the rig wouldn't allow.
-fn run_unchecked(edit rig: Rig, ticks: Int) {
+fn run_with_visitors(edit rig: Rig, ticks: Int = 1) {
   for _ in 0..ticks {
     squeeze_visitors(edit rig)
-    rig.driver.tick(rig.room.sense())
-    rig.room.obey(rig.driver.commands())
+    rig.tick_unchecked()
   }
-}
-
-fn finish_unchecked(edit rig: Rig) -> Status {
-  for _ in 0..30_000 {
-    if not rig.driver.status.is_moving() { return rig.driver.status }
-    run_unchecked(edit rig, 1)
-  }
-
-  panic("the move didn't end in five minutes")
 }
 
 // Whoever is in the way can't make a sensor read more than its aisle's width.
@@ -1073,7 +1043,7 @@ fn Visit.begin(self, edit rig: Rig) {
   rig.room.aisles[aisle].beam = :broken
   for reading in @readings {
     rig.room.aisles[aisle].stuck_gap = :near(reading * millimeter)
-    run_unchecked(edit rig, @dwell + 1)
+    run_with_visitors(edit rig, @dwell + 1)
   }
 }
 
@@ -1081,7 +1051,7 @@ fn Visit.end(self, edit rig: Rig) {
   edit aisle = rig.room.aisles[@place % rig.room.aisles.size]
   aisle.beam = :clear
   aisle.stuck_gap = none
-  run_unchecked(edit rig, @dwell + 1)
+  run_with_visitors(edit rig, @dwell + 1)
 }
 
 // The site on a longer track, with some of its aisles parked apart.
@@ -1151,11 +1121,11 @@ test "a past visit never gets a short aisle reported as opened, whatever moved d
   var rig = Site { ..site, kinds }.parked_rig(spare_room, pattern)
   aisles = requests.map(request => request % rig.room.aisles.size)
   if pauses[0] > 0 { rig.driver.open(aisles[0]) }
-  run_unchecked(edit rig, 5 * Int(pauses[0]))
+  run_with_visitors(edit rig, 5 * Int(pauses[0]))
   visit.begin(edit rig)
-  if rig.driver.status.is_moving() { run_unchecked(edit rig, 3_000) }
+  if rig.driver.status.is_moving() { run_with_visitors(edit rig, 3_000) }
   rig.driver.stop()  // A blocked sensor can keep carriages hunting.
-  _ = finish_unchecked(edit rig)
+  _ = rig.finish_by(moving => run_with_visitors(edit moving))
   for (place, is_leftward, distance) in cranks.first_items(1) {
     for _ in 0..distance {
       rig.crank(place % rig.room.carriages.size, if is_leftward { -1 } else { 1 }, 1)
@@ -1167,12 +1137,12 @@ test "a past visit never gets a short aisle reported as opened, whatever moved d
     rig.driver.open(aisles[1]) catch :protected(_) {}
   }
 
-  run_unchecked(edit rig, 5 * Int(pauses[1]))
+  run_with_visitors(edit rig, 5 * Int(pauses[1]))
   visit.end(edit rig)
-  _ = finish_unchecked(edit rig)
+  _ = rig.finish_by(moving => run_with_visitors(edit moving))
   if is_confirmed {
     for aisle in 0..rig.room.aisles.size { rig.confirm_clear(aisle) }
-    run_unchecked(edit rig, 1)  // A sensor that was in doubt isn't heard until then.
+    run_with_visitors(edit rig, 1)  // A sensor that was in doubt isn't heard until then.
   }
 
   rig.driver.open(aisles[2]) catch :protected(_) {
@@ -1180,7 +1150,7 @@ test "a past visit never gets a short aisle reported as opened, whatever moved d
     return
   }
 
-  status = finish_unchecked(edit rig)
+  status = rig.finish_by(moving => run_with_visitors(edit moving))
   expect status == :opened or not is_confirmed
   expect status != :opened or rig.width(aisles[2]) >= 900
 }
@@ -1192,7 +1162,7 @@ fn crank_all(edit rig: Rig, cranks: Cranks) {
     rig.crank(place % rig.room.carriages.size, direction, 2 * Int(distance))
   }
 
-  run_unchecked(edit rig, 100)
+  rig.run(100)
 }
 
 // Slip is left out, since nothing can say how much there was in pulses that come all at once.
@@ -1224,7 +1194,7 @@ test "once silent wheels are back, moves end as if they had been heard throughou
 
   for carriage in carriages {
     rig.room.carriages[carriage].is_wheel_silent = false
-    run_unchecked(edit rig, Int(pause) + 1)
+    rig.run(Int(pause) + 1)
   }
 
   twin.run(1)

@@ -1,9 +1,7 @@
 // Someone blocks an aisle's gap sensor for a while, and leaves.
 
-import ./fixtures { roomy_jar_row }
+import ./fixtures { parked_apart, roomy_jar_row }
 import ./layout { millimeter }
-import ./min_gap { spread }
-import ./parking { expect_ended }
 import ./rig { Rig }
 import ./shelving { Driver }
 
@@ -26,33 +24,33 @@ fn visit(edit rig: Rig, aisle: Int, reading: Int) {
 }
 
 test "a visit to a parked aisle doesn't leave the next one short" {
-  var rig = spread()
+  var rig = parked_apart()
   visit(edit rig, 1, 240)
   _ = rig.open(4)
-  expect_ended(rig, "opened", [375, 375, 199, 23, 903])
+  rig.expect_ended("opened", [375, 375, 199, 23, 903])
 }
 
 test "visits don't add up, or get a full aisle called short" {
-  var rig = spread()
+  var rig = parked_apart()
   visit(edit rig, 0, 240)
   _ = rig.open(1)
-  expect_ended(rig, "opened", [375, 903, 23, 199, 375])
+  rig.expect_ended("opened", [375, 903, 23, 199, 375])
   visit(edit rig, 0, 100)
   _ = rig.open(2)
-  expect_ended(rig, "opened", [375, 23, 903, 199, 375])
+  rig.expect_ended("opened", [375, 23, 903, 199, 375])
 }
 
 test "visits don't get a later move braked" {
-  var rig = spread()
+  var rig = parked_apart()
   visit(edit rig, 0, 240)
   expect rig.open(0) == :opened
   visit(edit rig, 3, 100)
   _ = rig.open(2)
-  expect_ended(rig, "opened", [903, 23, 903, 23, 23])
+  rig.expect_ended("opened", [903, 23, 903, 23, 23])
 }
 
 test "a visit is undone as soon as it ends, whatever was read and whoever else is still there" {
-  var rig = spread()
+  var rig = parked_apart()
   starts = copy rig.driver.tracked_positions()
   for reading in each([300], [299, 298, 297, 296, 295], [240, 0]) { step_in(edit rig, 1, reading) }
   expect rig.driver.tracked_positions() != starts
@@ -66,14 +64,14 @@ test "a visit is undone as soon as it ends, whatever was read and whoever else i
 }
 
 test "a doubt outlasts its visit, until the aisle is confirmed clear" {
-  var rig = spread()
+  var rig = parked_apart()
   step_in(edit rig, 1, 240)
   step_in(edit rig, 1, 0)
   step_out(edit rig, 1)
   expect rig.driver.is_gap_in_doubt(1) and rig.driver.is_occupied(1)
   rig.confirm_clear(1)
   _ = rig.open(4)
-  expect_ended(rig, "opened", [375, 375, 199, 23, 903])
+  rig.expect_ended("opened", [375, 375, 199, 23, 903])
 }
 
 test "a visit's doubt doesn't make later moves stricter with that sensor" {
@@ -89,17 +87,17 @@ test "a visit's doubt doesn't make later moves stricter with that sensor" {
 }
 
 test "a visit that was under way at a restart is undone too" {
-  var rig = spread()
+  var rig = parked_apart()
   saved = copy rig.driver.tracked_positions()
   step_in(edit rig, 1, 240)
   rig.driver = Driver(rig.layout, saved)
   visit(edit rig, 1, 240)
   _ = rig.open(4)
-  expect_ended(rig, "opened", [375, 375, 199, 23, 903])
+  rig.expect_ended("opened", [375, 375, 199, 23, 903])
 }
 
 test "an aisle that's really narrower than its saved width isn't taken for a blocked one" {
-  var rig = spread()
+  var rig = parked_apart()
   saved = copy rig.room.positions
   var moved = copy saved
   moved[1] -= 125 * millimeter
@@ -112,7 +110,7 @@ test "an aisle that's really narrower than its saved width isn't taken for a blo
 }
 
 test "a visit is undone though its aisle slid into the sensor's range meanwhile" {
-  var rig = spread()
+  var rig = parked_apart()
   rig.driver.open(1)
   while rig.room.gap(2) > 301 * millimeter { rig.run(1) }
   step_in(edit rig, 2, 100)
@@ -126,7 +124,7 @@ test "a visit is undone though its aisle slid into the sensor's range meanwhile"
 }
 
 test "someone who is past the beam and edges out of a sensor's range isn't taken for a carriage" {
-  var rig = spread()
+  var rig = parked_apart()
   starts = copy rig.driver.tracked_positions()
   rig.walk_into(1)
   for reading in 240..=300 {
@@ -144,7 +142,7 @@ test "a reading that was too wide doesn't get the true one taken for a visitor" 
   step_in(edit rig, 2, 100)
   step_out(edit rig, 2)
   _ = rig.open(2)
-  expect_ended(rig, "opened", [1_783, 23, 903, 903, 23])
+  rig.expect_ended("opened", [1_783, 23, 903, 903, 23])
   for carriage, tracked in rig.driver.tracked_positions() {
     expect (tracked - rig.room.positions[carriage]).abs() < millimeter
   }
