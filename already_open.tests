@@ -2,7 +2,6 @@
 
 import ./fixtures { jar_row, roomy_jar_row }
 import ./layout { millimeter }
-import ./parking { push }
 import ./rig { Rig }
 import ./shelving { Driver }
 
@@ -29,7 +28,7 @@ test "an open aisle isn't refused for another's protection, though it lacks its 
 test "an aisle that was cranked short of the opening is still refused" {
   var rig = Rig(roomy_jar_row())
   expect rig.open(3) == :opened
-  rig.crank(3, 1, 10)
+  rig.crank([3], 10)
   rig.set_lock(3, true)
   expect rig.width(4) == 893
   expect rig.driver.open(4) fails why and "{why}" == "aisle 3 is locked open"
@@ -37,7 +36,7 @@ test "an aisle that was cranked short of the opening is still refused" {
 
 test "an aisle that was cranked wide open isn't narrowed" {
   var rig = Rig(roomy_jar_row())
-  for _ in 0..17 { push(edit rig, [0, 1, 2, 3], 100) }
+  rig.crank([0, 1, 2, 3], 1_700)
   rig.run(100)
   ask(edit rig, 0)
   rig.expect_ended("opened", [1_723, 23, 23, 23, 83])
@@ -45,7 +44,7 @@ test "an aisle that was cranked wide open isn't narrowed" {
 
 test "an aisle that was cranked open takes no move, and the next still opens" {
   var rig = Rig(jar_row())
-  rig.crank(1, 1, 880)
+  rig.crank([1], 880)
   rig.run(100)
   ask(edit rig, 1)
   rig.expect_ended("opened", [23, 903, 23, 23, 23])
@@ -56,7 +55,7 @@ test "an aisle that was cranked open takes no move, and the next still opens" {
 test "an aisle needs no margin to be open, and a millimeter less takes a move" {
   var rig = Rig(jar_row())
   width = each(900, 899)
-  rig.crank(3, 1, 903 - width)
+  rig.crank([3], 903 - width)
   rig.run(100)
   _ = rig.open(4)
   expect rig.started() == if width == 900 { List<Int>() } else { [3] }
@@ -77,7 +76,7 @@ test "noise doesn't get an aisle with no margin called short" {
 test "an open aisle falls short if it's cranked narrower before the request has ended" {
   var rig = Rig(jar_row())
   rig.driver.open(4)
-  rig.crank(3, 1, 4)
+  rig.crank([3], 4)
   expect rig.finish() == :stopped(:fell_short(4))
 }
 
@@ -93,7 +92,7 @@ test "an aisle that was cranked open with the power off is open from the first t
 
 test "an open aisle that's in doubt moves nothing, and ends by naming its sensor" {
   var rig = Rig(jar_row())
-  rig.crank(1, 1, 880)
+  rig.crank([1], 880)
   rig.room.aisles[1].stuck_gap = :near(100 * millimeter)
   rig.run(1)
   if each(false, true) { rig.confirm_clear(1) }

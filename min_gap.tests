@@ -2,7 +2,6 @@
 
 import ./fixtures { all_five, parked_apart, roomy_jar_row }
 import ./layout { Millimeters, millimeter }
-import ./parking { push }
 import ./rig { Rig }
 
 fn min_gaps(rig: Rig) -> List<Int> {
@@ -122,13 +121,13 @@ test "a gap may take all of a closed aisle's margin, and any aisle still opens" 
 
 test "an aisle that was cranked open by hand doesn't count as wider" {
   var rig = Rig(roomy_jar_row())
-  push(edit rig, [3], 200)
+  rig.crank([3], 200, ticks: 100)
   expect refusal(edit rig, 3, 120) == "aisle 3 is narrower than its minimum gap"
 }
 
 test "an aisle that was cranked inside the new gap gets no narrower, and any aisle still opens" {
   var rig = parked_apart()
-  push(edit rig, [1], each(-330, 330))
+  rig.crank([1], each(-330, 330), ticks: 100)
   rig.set_min_gap(1, 120)
   rig.run(1)
   slack = rig.least_slack

@@ -4,7 +4,6 @@ import ./fixtures { all_five, fossils, jar_row, jars, roomy_jar_row, row_of }
 import ./layout { Carriage, Layout, Limits, Tuning, millimeter }
 import ./rig { Rig }
 import ./shelving { Driver }
-import ./signals { Commands }
 
 const jar_carriage = Carriage { width: 750, limits: jars }
 
@@ -113,21 +112,11 @@ test "an aisle that's wider than its share when it's closed stays closed" {
   }
 }
 
-// Rolls these carriages by hand, over a second.
-pub fn push(edit rig: Rig, carriages: [Int], millimeters: Int) {
-  var steps = List.filled(rig.room.positions.size, 0)
-  for carriage in carriages { steps[carriage] = millimeters * millimeter / 100 }
-  for _ in 0..100 {
-    rig.room.obey(Commands { positions: [], steps, is_braking: false })
-    rig.run(1)
-  }
-}
-
 test "a park falls short if a carriage is pushed meanwhile, and the next drives only that one" {
   var rig = row_of_ten()
   rig.driver.park(all_eleven, 117)
   while rig.width(2) < 60 { rig.run(1) }
-  push(edit rig, [1], 10)
+  rig.crank([1], 10, ticks: 100)
   _ = rig.finish()
   rig.expect_ended("stopped, because aisle 2 couldn't be opened fully", [143, 153, 111])
 
@@ -209,7 +198,7 @@ test "an aisle that still reads far when it should have closed counts against a 
 
 test "a carriage that was pushed into its place isn't driven, and the others still reach theirs" {
   var rig = Rig(jar_row())
-  push(edit rig, [3], 704)
+  rig.crank([3], 704, ticks: 100)
   _ = rig.park(all_five, 196)
   expect rig.started() == [2, 1, 0]
   rig.expect_ended("parked", [199; 5])
@@ -222,8 +211,8 @@ test "a carriage that was pushed into its place isn't driven, and the others sti
 
 test "a protected aisle that was pushed open keeps the width that it really has" {
   var rig = Rig(jar_row())
-  push(edit rig, [2, 3], 400)
-  push(edit rig, [3], 300)
+  rig.crank([2, 3], 400, ticks: 100)
+  rig.crank([3], 300, ticks: 100)
   rig.walk_into(3)
   expect refusal(edit rig, [4], 201) == "aisle 3 is occupied"
   _ = rig.park(all_five, 150)
@@ -233,7 +222,7 @@ test "a protected aisle that was pushed open keeps the width that it really has"
 
 test "carriages that are hemmed in far from their commanded positions park promptly" {
   var rig = Rig(jar_row())
-  push(edit rig, [0, 1, 2, 3], 872)
+  rig.crank([0, 1, 2, 3], 872, ticks: 100)
   rig.walk_into(0)
   _ = rig.park(all_five, 20)
   expect rig.started() == [3, 2, 1]
@@ -242,7 +231,7 @@ test "carriages that are hemmed in far from their commanded positions park promp
 
 test "a park brings pushed carriages and their commanded positions together, if it drives them all" {
   var rig = Rig(jar_row())
-  push(edit rig, [2, 3], each(10, 400, 880))
+  rig.crank([2, 3], each(10, 400, 880), ticks: 100)
   _ = rig.park(all_five, 196)
   expect rig.started().size == 4
   rig.expect_ended("parked", [199; 5])

@@ -120,22 +120,39 @@ pub fn Rig.walk_into(edit self, aisle: Int) {
   @room.aisles[aisle].beam = :clear
 }
 
-// Rolls a carriage by hand, along with any that it comes up against, as far as the wall allows.
-pub fn Rig.crank(edit self, carriage: Int, direction: Int, millimeters: Int) {
-  @floors.fill(none)  // A hand can narrow a protected aisle.
-  for _ in 0..millimeters {
-    var steps = List.filled(@room.positions.size, 0), pushed = carriage
-    loop {
-      if not 0 <= pushed < steps.size { return }
-      steps[pushed] = direction * millimeter
-      ahead = if direction > 0 { pushed + 1 } else { pushed }
-      if @room.gap(ahead) >= @min_gap(ahead) + 3 * millimeter { break }
-      pushed += direction
+// Rolls these carriages right by hand, or left for a negative distance, as far as the wall allows.
+// They go a millimeter in each tick, unless `ticks` says how long it takes in all.
+pub fn Rig.crank(edit self, carriages: [Int], millimeters: Int, ticks: Int? = none) {
+  duration = ticks else millimeters.abs()
+  for _ in 0..duration {
+    steps = @steps_by_hand(carriages, millimeters * millimeter / duration) else return
+    @room.obey(Commands { positions: [], steps, is_braking: false })
+
+    // A hand can narrow a protected aisle.
+    for aisle in 0..@floors.size {
+      widening = (steps.get(aisle) else 0) - (steps.get(aisle - 1) else 0)
+      @floors[aisle] = @floors[aisle].map(floor => floor + widening)
     }
 
-    @room.obey(Commands { positions: [], steps, is_braking: false })
-    @driver.tick(@room.sense())
+    @run(1)
   }
+}
+
+// The carriages push along any that they've come up against. It's none if that includes a wall.
+fn Rig.steps_by_hand(self, carriages: [Int], step: Int) -> List<Int>? {
+  var steps = List.filled(@room.positions.size, 0)
+  for carriage in carriages {
+    var pushed = carriage
+    loop {
+      if not 0 <= pushed < steps.size { return none }
+      steps[pushed] = step
+      ahead = if step > 0 { pushed + 1 } else { pushed }
+      if @room.gap(ahead) >= @min_gap(ahead) + 3 * millimeter { break }
+      pushed += step.sign()
+    }
+  }
+
+  steps
 }
 
 // Asks for an aisle, and returns how the move ends.

@@ -352,11 +352,7 @@ test "a long row opens at either end, with slip and noisy sensors" {
 
 test "a carriage that was cranked by hand is put back, unless someone is behind it" {
   var rig = Rig(row_of(2))
-  for _ in 0..500 {
-    rig.room.obey(Commands { positions: [], steps: [0, millimeter], is_braking: false })
-    rig.run(1)
-  }
-
+  rig.crank([1], 500)
   rig.walk_into(1)
   expect rig.driver.open(2) fails :protected(:occupied(1))
   rig.run(1)
@@ -367,11 +363,7 @@ test "a carriage that was cranked by hand is put back, unless someone is behind 
 
 test "an occupied aisle's move ends promptly, though its carriages were cranked part of the way" {
   var rig = Rig(row_of(2))
-  for _ in 0..100 * each(1..=8) {
-    rig.room.obey(Commands { positions: [], steps: [millimeter, millimeter], is_braking: false })
-    rig.run(1)
-  }
-
+  rig.crank([0, 1], 100 * each(1..=8))
   rig.walk_into(0)
   rig.driver.open(0)
   rig.run(2_000)
@@ -404,7 +396,7 @@ test "an aisle that ends up too narrow isn't reported as open" {
 
   // The carriage is shoved back just after it arrives.
   rig.run(10)
-  rig.room.obey(Commands { positions: [], steps: [-5 * millimeter], is_braking: false })
+  rig.crank([0], -5, ticks: 1)
   expect rig.finish() == :stopped(:fell_short(0))
   expect rig.open(0) == :opened and rig.width(0) == 903
 }

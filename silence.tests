@@ -8,7 +8,7 @@ import ./shelving { Driver }
 fn crank_unheard(edit rig: Rig, carriage: Int, millimeters: Int) {
   rig.room.carriages[carriage].is_wheel_silent = true
   rig.run(1)
-  rig.crank(carriage, millimeters.sign(), millimeters.abs())
+  rig.crank([carriage], millimeters)
 }
 
 fn restore(edit rig: Rig, carriage: Int) {
@@ -18,7 +18,7 @@ fn restore(edit rig: Rig, carriage: Int) {
 
 test "cranking that a gap sensor saw isn't counted again when the wheel is heard" {
   var rig = Rig(roomy_jar_row())
-  rig.crank(3, 1, 140)
+  rig.crank([3], 140)
   rig.run(100)
   crank_unheard(edit rig, 3, 145)
   restore(edit rig, 3)

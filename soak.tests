@@ -419,7 +419,18 @@ test "a counter that only shakes delays a move by a second at most, and it ends 
   expect shaken.ticks <= steady.ticks + if is_exact { 100 } else { 1_000 }
 }
 
-type Cranks = List<(u8, Bool, u8)> where it.size <= 6
+data Crank { place: u8, is_leftward: Bool, distance: u8 }
+type Cranks = List<Crank> where it.size <= 6
+
+fn Crank.turn(self, edit rig: Rig, millimeters: Int) {
+  carriage = @place % rig.room.carriages.size
+  rig.crank([carriage], if @is_leftward { -millimeters } else { millimeters })
+}
+
+// Each goes `scale` millimeters for every unit of its distance.
+fn crank_all(edit rig: Rig, cranks: Cranks, scale: Int) {
+  for crank in cranks { crank.turn(edit rig, scale * crank.distance) }
+}
 
 test "the shelves work after any cranking by hand, and after a restart" (
   site: Site,
@@ -430,10 +441,7 @@ test "the shelves work after any cranking by hand, and after a restart" (
   kinds = site.kinds.map(kind => Drawn { ..kind, slip: 0, lag_ticks: 0 })
   var rig = Site { ..site, kinds }.rig()
   for (cranks, restarts) in rounds {
-    for (place, is_leftward, distance) in cranks {
-      rig.crank(place % site.count, if is_leftward { -1 } else { 1 }, 4 * Int(distance))
-    }
-
+    crank_all(edit rig, cranks, scale: 4)
     if restarts { rig = Rig.at(rig.layout, rig.room.positions) }
   }
 
@@ -457,10 +465,7 @@ test "a new driver narrows no aisle that someone fits in, however stale its posi
   var rig = Site { ..site, noise: 0 }.rig()
   expect rig.park(listed(rig, pattern), 0) == :parked
   saved = copy rig.driver.tracked_positions()
-  for (place, is_leftward, distance) in cranks {
-    rig.crank(place % site.count, if is_leftward { -1 } else { 1 }, distance)
-  }
-
+  crank_all(edit rig, cranks, scale: 1)
   rig.run(100)  // A lagging motor coasts on after its crank.
   widths = List.filled_by(site.count + 1, aisle => rig.room.gap(aisle))
   rig.driver = Driver(rig.layout, saved)
@@ -509,10 +514,7 @@ test "a protected aisle opens without dawdling, wherever its carriages were cran
   kinds = site.kinds.map(kind => Drawn { ..kind, slip: 0, lag_ticks: 0 })
   var rig = Site { ..site, kinds }.rig()
   expect rig.open(first % (site.count + 1)) == :opened
-  for (place, is_leftward, distance) in cranks {
-    rig.crank(place % site.count, if is_leftward { -1 } else { 1 }, 4 * Int(distance))
-  }
-
+  crank_all(edit rig, cranks, scale: 4)
   aisle = last % (site.count + 1)
   act(edit rig, if is_occupied { :enter } else { :lock }, aisle)
   rig.driver.open(aisle)
@@ -801,10 +803,7 @@ test "a park works after any cranking by hand, and drives nothing beside a prote
   kinds = site.kinds.map(kind => Drawn { ..kind, slip: 0, lag_ticks: 0 })
   var rig = Site { ..site, kinds }.rig()
   expect rig.open(first % (site.count + 1)) == :opened
-  for (place, is_leftward, distance) in cranks {
-    rig.crank(place % site.count, if is_leftward { -1 } else { 1 }, 4 * Int(distance))
-  }
-
+  crank_all(edit rig, cranks, scale: 4)
   locked = locks.map(place => place % (site.count + 1))
   for aisle in locked { rig.set_lock(aisle, true) }
   aisles = listed(rig, pattern)
@@ -896,10 +895,7 @@ test "every aisle opens after gaps are raised as far as they'll go, wherever the
   kinds = site.kinds.map(kind => Drawn { ..kind, slip: 0, lag_ticks: 0 })
   var rig = Site { ..site, kinds }.spread_rig(extra_room)
   expect rig.park(listed(rig, pattern), 0) == :parked
-  for (place, is_leftward, distance) in cranks {
-    rig.crank(place % site.count, if is_leftward { -1 } else { 1 }, 4 * Int(distance))
-  }
-
+  crank_all(edit rig, cranks, scale: 4)
   for place in places {
     gaps = List.filled_by(2_000, gap => gap)
     too_wide = gaps.partition_point(gap => gap_refusal(rig, place % site.count, gap) is none)
@@ -1126,9 +1122,9 @@ test "a past visit never gets a short aisle reported as opened, whatever moved d
   if rig.driver.status.is_moving() { run_with_visitors(edit rig, 3_000) }
   rig.driver.stop()  // A blocked sensor can keep carriages hunting.
   _ = rig.finish_by(moving => run_with_visitors(edit moving))
-  for (place, is_leftward, distance) in cranks.first_items(1) {
-    for _ in 0..distance {
-      rig.crank(place % rig.room.carriages.size, if is_leftward { -1 } else { 1 }, 1)
+  if cranks.first() is some(crank) {
+    for _ in 0..crank.distance {
+      crank.turn(edit rig, 1)
       squeeze_visitors(edit rig)
     }
   }
@@ -1155,16 +1151,6 @@ test "a past visit never gets a short aisle reported as opened, whatever moved d
   expect status != :opened or rig.width(aisles[2]) >= 900
 }
 
-// Cranks a carriage a millimeter in each tick, and lets it come to rest.
-fn crank_all(edit rig: Rig, cranks: Cranks) {
-  for (place, is_leftward, distance) in cranks {
-    direction = if is_leftward { -1 } else { 1 }
-    rig.crank(place % rig.room.carriages.size, direction, 2 * Int(distance))
-  }
-
-  rig.run(100)
-}
-
 // Slip is left out, since nothing can say how much there was in pulses that come all at once.
 test "once silent wheels are back, moves end as if they had been heard throughout" (
   site: Site,
@@ -1188,8 +1174,10 @@ test "once silent wheels are back, moves end as if they had been heard throughou
     rig.room.carriages[carriages[turn]].is_wheel_silent = true
     rig.run(300)
     twin.run(300)
-    crank_all(edit rig, cranks)
-    crank_all(edit twin, cranks)
+    crank_all(edit rig, cranks, scale: 2)
+    rig.run(100)
+    crank_all(edit twin, cranks, scale: 2)
+    twin.run(100)
   }
 
   for carriage in carriages {
@@ -1213,7 +1201,8 @@ test "an aisle that's open is reported so and nothing moves, however it got ther
   set_time_limit(120s)
   kinds = site.kinds.map(kind => Drawn { ..kind, slip: 0, lag_ticks: 0 })
   var rig = Site { ..site, kinds }.parked_rig(spare_room, pattern)
-  crank_all(edit rig, cranks)
+  crank_all(edit rig, cranks, scale: 2)
+  rig.run(100)
   if restarts { rig = Rig.at(rig.layout, rig.room.positions) }
   for (action, place, _) in mishaps {
     if action is not :open | :park { act(edit rig, action, place) }
