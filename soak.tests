@@ -1,79 +1,14 @@
 // Runs generated installations through generated days. The rig checks the rules on every tick.
 
+import ./days { Day, act, live_through, put_right }
 import ./fixtures { mixed_row, row_of }
 import ./layout { Carriage, Layout, Limits, SetupError, Tuning, millimeter }
 import ./rig { MoveLog, Rig }
 import ./shelving { Driver, Status }
 import ./signals { GapReading }
-import ./simulator { AisleConditions, CarriageConditions }
-
-// These are bounded so that a move takes under a minute. motor.tests tries every limit.
-data Drawn {
-  speed: Speed,
-  acceleration: Acceleration,
-  jerk: Jerk,
-  min_gap: Gap,
-  slip: Slip,
-  lag_ticks: Lag,
-}
-
-type Speed = Int where 50 <= it <= 250
-type Acceleration = Int where 10 <= it <= 400
-type Jerk = Int where 4 <= it <= 2_000
-type Gap = Int where 10 <= it <= 80
-type Slip = Int where 0 <= it <= 15
-type Lag = u8 where it <= 3
-type Noise = u32 where it <= 1_000_000
-type Bias = i32 where -1_000_000 <= it <= 1_000_000
-type Biases = List<Bias> where 1 <= it.size <= 3
-type Kinds = List<Drawn> where 1 <= it.size <= 5
-type Count = Int where 1 <= it <= 20
-type OpenAisles = Int where 1 <= it <= 2
-type Requests = List<u8> where it.size <= 4
-
-// Generated lists tend to be short, so the row is made by repeating the kinds of carriage.
-data Site {
-  kinds: Kinds,
-  count: Count,
-  noise: Noise,
-  has_coarse_pulses: Bool,
-  stagger_ticks: u8,
-  open_aisles: OpenAisles,
-}
-
-// What keeps the gap sensors from placing the carriages exactly.
-data Flaws { biases: Biases = [0], has_short_range: Bool = false }
-
-fn Site.rig(self, flaws: Flaws = Flaws {}, short_range: Int = 300) -> Rig {
-  row = List.filled_by(@count, index => @kinds[index % @kinds.size])
-  carriages = row.map(drawn => Carriage {
-    width: 600,
-    limits: Limits { speed: drawn.speed, acceleration: drawn.acceleration, jerk: drawn.jerk },
-    min_gap: drawn.min_gap,
-  })
-
-  // A wheel that slips 15% loses 157 mm in the longest move, and a sensor's bias looks like slip.
-  // With two aisles open, slip can only be corrected by sensors that see across one.
-  most_bias = flaws.biases.map(bias => Int(bias).abs()).max() else 0
-  tuning = Tuning {
-    pulse_length: if @has_coarse_pulses { 500_000 } else { 100_000 },
-    stagger_ticks: @stagger_ticks,
-    max_slip: 170 + (@count + 1) * most_bias.ceil_div(millimeter),
-    gap_range: if @open_aisles == 1 or flaws.has_short_range { short_range } else { 2_000 },
-  }
-
-  var rig = Rig(Layout.fitted(carriages, 900, @open_aisles, tuning))
-  rig.room.carriages =
-    row.map(drawn => CarriageConditions { slip: drawn.slip, lag_ticks: drawn.lag_ticks })
-
-  // A sensor's bias and noise together stay within the tolerance.
-  for aisle in 0..=@count {
-    gap_bias = flaws.biases[aisle % flaws.biases.size]
-    gap_noise = min(@noise, 1_000_000 - gap_bias.abs())
-    rig.room.aisles[aisle] = AisleConditions { gap_bias, gap_noise }
-  }
-
-  rig
+import ./sites {
+  Boost, Cranks, Drawn, Flaws, LongLag, Moves, Requests, Site, SpareRoom, crank_all,
+  expect_same_move, listed,
 }
 
 test "with slip, lag and noise, every request opens its aisle and nothing is braked" (
@@ -88,27 +23,6 @@ test "with slip, lag and noise, every request opens its aisle and nothing is bra
   }
 
   expect not rig.has_braked and rig.least_slack >= 0
-}
-
-type LongLag = u8 where it <= 25
-type Boost = Int where 1 <= it <= 8
-
-// The site with its limits multiplied by `boost`. Its motors lag by up to what the tuning allows.
-fn Site.rig_with_lag(self, most_lag: LongLag, boost: Boost) -> Rig {
-  plain = @rig()
-  var layout = copy plain.layout
-  layout.tuning.motor_lag_ticks = most_lag
-  for edit carriage in layout.carriages {
-    carriage.limits.speed *= boost
-    carriage.limits.acceleration *= boost
-    carriage.limits.jerk *= boost
-  }
-
-  var rig = Rig(layout)
-  rig.room.aisles = plain.room.aisles
-  rig.room.carriages = plain.room.carriages
-  for edit motor in rig.room.carriages { motor.lag_ticks = most_lag * (3 - motor.lag_ticks) / 3 }
-  rig
 }
 
 test "motors of any speed work if they lag no more than the tuning says" (
@@ -195,9 +109,9 @@ test "however little the sensors can see, an aisle that's reported open is open"
 ) {
   set_time_limit(120s)
   closed = (site.kinds.map(kind => Int(kind.min_gap)).max() else 0) + 3
-  var rig = Site { ..site, open_aisles: 1 }.rig(
-    short_range: closed + beyond_closed
-  ) catch SetupError(_) {
+  var layout = Site { ..site, open_aisles: 1 }.layout()
+  layout.tuning.gap_range = closed + beyond_closed
+  var rig = site.rig_on(layout) catch SetupError(_) {
     expect beyond_closed <= 2
     return
   }
@@ -217,75 +131,6 @@ test "however little the sensors can see, an aisle that's reported open is open"
   }
 
   expect not rig.has_braked and rig.least_slack >= 0
-}
-
-type Action =
-  | open
-  | park
-  | enter
-  | lock
-  | silence_beam
-  | silence_gap
-  | silence_wheel
-  | stall
-  | shake
-  | stop
-  | emergency_stop
-  | put_right
-
-type Day = List<(Action, u8, u8)> where it.size <= 16
-
-fn act(edit rig: Rig, action: Action, place: Int) {
-  aisle = place % rig.room.aisles.size
-  carriage = place % rig.room.carriages.size
-  match action {
-    :open => rig.driver.open(aisle) catch refusal {
-      expect (refusal is :busy(_) | :busy_parking) == rig.driver.status.is_moving()
-    }
-    :park => rig.driver.park(listed(rig, u8(place)), 0) catch refusal {
-      expect (refusal is :busy(_) | :busy_parking) == rig.driver.status.is_moving()
-    }
-    :enter => rig.walk_into(aisle)
-    :lock => rig.set_lock(aisle, true)
-    :silence_beam => rig.room.aisles[aisle].beam = :silent
-    :silence_gap => rig.room.aisles[aisle].stuck_gap = :silent
-    :silence_wheel => rig.room.carriages[carriage].is_wheel_silent = true
-    :stall => rig.room.carriages[carriage].is_stalled = true
-    :shake => rig.miscounts[carriage].shake = [0, millimeter / 2 / rig.layout.tuning.pulse_length]
-    :stop => rig.driver.stop()
-    :emergency_stop => rig.emergency_stop()
-    :put_right => put_right(edit rig)
-  }
-}
-
-// Mends every fault but a shaking counter, and empties and unlocks every aisle.
-fn put_right(edit rig: Rig) {
-  for edit aisle in rig.room.aisles {
-    aisle.beam = :clear
-    aisle.stuck_gap = none
-  }
-
-  for edit carriage in rig.room.carriages {
-    carriage.is_stalled = false
-    carriage.is_wheel_silent = false
-  }
-
-  rig.run(1)
-  for aisle in 0..rig.room.aisles.size {
-    rig.confirm_clear(aisle)
-    rig.set_lock(aisle, false)
-  }
-}
-
-fn live_through(edit rig: Rig, first: Int, day: Day) {
-  act(edit rig, :open, first)
-  for (action, place, pause) in day {
-    rig.run(5 * Int(pause))
-    act(edit rig, action, place)
-  }
-
-  _ = rig.finish()
-  put_right(edit rig)
 }
 
 test "the rules hold through any mishaps, and the shelves work again afterward" (
@@ -394,12 +239,9 @@ test "a counter that only shakes delays a move by a second at most, and it ends 
   pause: u8,
 ) {
   set_time_limit(120s)
-  plain = site.rig()
-  var layout = copy plain.layout
+  var layout = site.layout()
   layout.tuning.pulse_length = millimeter / pulses_per_tolerance
-  var rig = Rig(layout)
-  rig.room.aisles = plain.room.aisles
-  rig.room.carriages = plain.room.carriages
+  var rig = site.rig_on(layout)
   expect rig.open(requests[0] % (site.count + 1)) == :opened
 
   aisle = requests[1] % (site.count + 1)
@@ -419,27 +261,13 @@ test "a counter that only shakes delays a move by a second at most, and it ends 
   expect shaken.ticks <= steady.ticks + if is_exact { 100 } else { 1_000 }
 }
 
-data Crank { place: u8, is_leftward: Bool, distance: u8 }
-type Cranks = List<Crank> where it.size <= 6
-
-fn Crank.turn(self, edit rig: Rig, millimeters: Int) {
-  carriage = @place % rig.room.carriages.size
-  rig.crank([carriage], if @is_leftward { -millimeters } else { millimeters })
-}
-
-// Each goes `scale` millimeters for every unit of its distance.
-fn crank_all(edit rig: Rig, cranks: Cranks, scale: Int) {
-  for crank in cranks { crank.turn(edit rig, scale * crank.distance) }
-}
-
 test "the shelves work after any cranking by hand, and after a restart" (
   site: Site,
   rounds: [(Cranks, Bool); 2],
   requests: Requests,
 ) {
   set_time_limit(120s)
-  kinds = site.kinds.map(kind => Drawn { ..kind, slip: 0, lag_ticks: 0 })
-  var rig = Site { ..site, kinds }.rig()
+  var rig = site.without_slip_or_lag().rig()
   for (cranks, restarts) in rounds {
     crank_all(edit rig, cranks, scale: 4)
     if restarts { rig = Rig.at(rig.layout, rig.room.positions) }
@@ -511,8 +339,7 @@ test "a protected aisle opens without dawdling, wherever its carriages were cran
   is_occupied: Bool,
 ) {
   set_time_limit(120s)
-  kinds = site.kinds.map(kind => Drawn { ..kind, slip: 0, lag_ticks: 0 })
-  var rig = Site { ..site, kinds }.rig()
+  var rig = site.without_slip_or_lag().rig()
   expect rig.open(first % (site.count + 1)) == :opened
   crank_all(edit rig, cranks, scale: 4)
   aisle = last % (site.count + 1)
@@ -705,13 +532,6 @@ test "a move ends though a carriage has a few nanometers of room left" {
   open_roughly(edit rig, 2)
 }
 
-// The aisles whose bits are clear in a pattern that repeats along the row, or else the first.
-fn listed(rig: Rig, pattern: u8) -> List<Int> {
-  aisles = List.filled_by(rig.room.aisles.size, aisle => aisle)
-  chosen = aisles.filter(aisle => ((pattern >> (aisle % 8)) & 1) == 0)
-  if chosen.is_empty() { [0] } else { chosen }
-}
-
 type Nights = List<(u8, u8)> where it.size <= 2
 
 test "with slip, lag and noise, parks and openings take turns and nothing is braked" (
@@ -800,8 +620,7 @@ test "a park works after any cranking by hand, and drives nothing beside a prote
   last: u8,
 ) {
   set_time_limit(120s)
-  kinds = site.kinds.map(kind => Drawn { ..kind, slip: 0, lag_ticks: 0 })
-  var rig = Site { ..site, kinds }.rig()
+  var rig = site.without_slip_or_lag().rig()
   expect rig.open(first % (site.count + 1)) == :opened
   crank_all(edit rig, cranks, scale: 4)
   locked = locks.map(place => place % (site.count + 1))
@@ -873,16 +692,6 @@ fn try_gap(edit rig: Rig, carriage: Int, min_gap: u16) {
   expect expected is none and rig.driver.layout() == rig.layout
 }
 
-// The site on a longer track, with its aisles all parked apart.
-fn Site.spread_rig(self, extra_room: u8) -> Rig {
-  plain = @rig()
-  var rig = Rig(Layout { ..plain.layout, track_length: plain.layout.track_length + extra_room })
-  rig.room.aisles = plain.room.aisles
-  rig.room.carriages = plain.room.carriages
-  expect rig.park(listed(rig, 0), 0) == :parked
-  rig
-}
-
 test "every aisle opens after gaps are raised as far as they'll go, wherever the shelves stand" (
   site: Site,
   extra_room: u8,
@@ -892,8 +701,7 @@ test "every aisle opens after gaps are raised as far as they'll go, wherever the
   requests: Requests,
 ) {
   set_time_limit(120s)
-  kinds = site.kinds.map(kind => Drawn { ..kind, slip: 0, lag_ticks: 0 })
-  var rig = Site { ..site, kinds }.spread_rig(extra_room)
+  var rig = site.without_slip_or_lag().parked_apart_rig(extra_room)
   expect rig.park(listed(rig, pattern), 0) == :parked
   crank_all(edit rig, cranks, scale: 4)
   for place in places {
@@ -924,7 +732,7 @@ test "with slip, lag and noise, gaps are changed between moves and nothing is br
   nights: [(Changes, u8, u8); 2],
 ) {
   set_time_limit(120s)
-  var rig = Site { ..site, open_aisles: 2 }.spread_rig(extra_room)
+  var rig = Site { ..site, open_aisles: 2 }.parked_apart_rig(extra_room)
   for (changes, request, pattern) in nights {
     for (place, gap) in changes { try_gap(edit rig, place % site.count, gap) }
     rig.run(1)
@@ -987,19 +795,13 @@ test "a park ends by naming a sensor that reads far well inside its range, and o
   }
 }
 
-type SpareRoom = Int where 0 <= it <= 2_700
-
 test "slip that ends a park in doubt gets nothing braked, then or once its aisle has been opened" (
   site: Site,
   spare_room: SpareRoom,
   last: u8,
 ) {
   set_time_limit(120s)
-  plain =
-    Site { ..site, count: min(site.count, 6), open_aisles: 2 }.rig(Flaws { has_short_range: true })
-  var rig = Rig(Layout { ..plain.layout, track_length: plain.layout.track_length + spare_room })
-  rig.room.aisles = plain.room.aisles
-  rig.room.carriages = plain.room.carriages
+  var rig = Site { ..site, open_aisles: 2 }.roomy_rig(spare_room)
   if park_and_check_sensors(edit rig, [0]) is :stopped(:protected(:gap_in_doubt(aisle))) {
     put_right(edit rig)
     rig.run(1)
@@ -1050,34 +852,6 @@ fn Visit.end(self, edit rig: Rig) {
   run_with_visitors(edit rig, @dwell + 1)
 }
 
-// The site on a longer track, with some of its aisles parked apart.
-fn Site.parked_rig(self, spare_room: SpareRoom, pattern: u8) -> Rig {
-  plain = Site { ..self, count: min(@count, 6) }.rig(Flaws { has_short_range: true })
-  var rig = Rig(Layout { ..plain.layout, track_length: plain.layout.track_length + spare_room })
-  rig.room.aisles = plain.room.aisles
-  rig.room.carriages = plain.room.carriages
-  _ = rig.park(listed(rig, pattern), 0)
-  rig.run(100)
-  rig
-}
-
-// Gives both the same request, which has to end the same way and in the same place.
-fn expect_same_move(edit rig: Rig, edit twin: Rig, request: u8, is_park: Bool) {
-  aisle = request % rig.room.aisles.size
-  aisles = listed(rig, request)
-  if is_park {
-    expect rig.park(aisles, 0) == twin.park(aisles, 0)
-  } else {
-    expect rig.open(aisle) == twin.open(aisle)
-  }
-
-  for carriage, position in twin.room.positions {
-    expect (rig.room.positions[carriage] - position).abs() <= 2 * millimeter
-  }
-}
-
-type Moves = List<(u8, Bool)> where 1 <= it.size <= 3
-
 test "after any visits, moves go as they would have without them" (
   site: Site,
   spare_room: SpareRoom,
@@ -1113,8 +887,7 @@ test "a past visit never gets a short aisle reported as opened, whatever moved d
   is_confirmed: Bool,
 ) {
   set_time_limit(120s)
-  kinds = site.kinds.map(kind => Drawn { ..kind, slip: 0, lag_ticks: 0 })
-  var rig = Site { ..site, kinds }.parked_rig(spare_room, pattern)
+  var rig = site.without_slip_or_lag().parked_rig(spare_room, pattern)
   aisles = requests.map(request => request % rig.room.aisles.size)
   if pauses[0] > 0 { rig.driver.open(aisles[0]) }
   run_with_visitors(edit rig, 5 * Int(pauses[0]))
@@ -1162,8 +935,7 @@ test "once silent wheels are back, moves end as if they had been heard throughou
   moves: Moves,
 ) {
   set_time_limit(120s)
-  kinds = site.kinds.map(kind => Drawn { ..kind, slip: 0, lag_ticks: 0 })
-  var rig = Site { ..site, kinds, noise: 0 }.parked_rig(spare_room, pattern)
+  var rig = Site { ..site, noise: 0 }.without_slip_or_lag().parked_rig(spare_room, pattern)
   rig.driver.open(first % rig.room.aisles.size)
   rig.run(5 * Int(pause))
   rig.emergency_stop()
@@ -1199,8 +971,7 @@ test "an aisle that's open is reported so and nothing moves, however it got ther
   mishaps: Day,
 ) {
   set_time_limit(120s)
-  kinds = site.kinds.map(kind => Drawn { ..kind, slip: 0, lag_ticks: 0 })
-  var rig = Site { ..site, kinds }.parked_rig(spare_room, pattern)
+  var rig = site.without_slip_or_lag().parked_rig(spare_room, pattern)
   crank_all(edit rig, cranks, scale: 2)
   rig.run(100)
   if restarts { rig = Rig.at(rig.layout, rig.room.positions) }
