@@ -1,9 +1,11 @@
 // Asking for an aisle that's already as wide as the opening.
 
+import ./days { Day, act }
 import ./fixtures { jar_row, roomy_jar_row }
 import ./layout { millimeter }
 import ./rig { Rig }
 import ./shelving { Driver }
+import ./sites { Cranks, Site, SpareRoom, crank_all }
 
 // Asks for an aisle, and expects that no motor is driven.
 fn ask(edit rig: Rig, aisle: Int) {
@@ -104,4 +106,29 @@ test "an open aisle is still refused while another move hasn't ended" {
   var rig = Rig(jar_row())
   rig.driver.open(1)
   expect rig.driver.open(4) fails :busy(1)
+}
+
+test "an aisle that's open is reported so and nothing moves, however it got there" (
+  site: Site,
+  spare_room: SpareRoom,
+  pattern: u8,
+  cranks: Cranks,
+  restarts: Bool,
+  mishaps: Day,
+) {
+  set_time_limit(120s)
+  var rig = site.without_slip_or_lag().parked_rig(spare_room, pattern)
+  crank_all(edit rig, cranks, scale: 2)
+  rig.run(100)
+  if restarts { rig = Rig.at(rig.layout, rig.room.positions) }
+  for (action, place, _) in mishaps {
+    if action is not :open | :park { act(edit rig, action, place) }
+  }
+
+  rig.run(1)
+  starts = copy rig.room.positions
+  for aisle in 0..rig.room.aisles.size {
+    if rig.gap(rig.driver.tracked_positions(), aisle) < 900 * millimeter { continue }
+    expect rig.open(aisle) == :opened and rig.room.positions == starts
+  }
 }

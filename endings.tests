@@ -1,8 +1,9 @@
 // When a move or an emergency stop ends, if the wheel counters can't simply say that all is still.
 
 import ./fixtures { jar_row }
-import ./layout { Tuning }
-import ./rig { Miscount, Rig }
+import ./layout { Tuning, millimeter }
+import ./rig { Miscount, MoveLog, Rig }
+import ./sites { LongLag, Site }
 
 // Carriage 3 is at full speed, on its way to open aisle 3.
 fn under_way(tuning: Tuning = Tuning {}) -> Rig {
@@ -145,4 +146,63 @@ test "a slipping carriage doesn't chase its shaking counter to and fro" {
   rig.driver.open(3)
   rig.run(2_500)
   expect rig.driver.status == :opened and rig.width(3) >= 900 and not rig.has_braked
+}
+
+type Levels = List<u8> where 2 <= it.size <= 8
+type PulsesPerTolerance = Int where 2 <= it <= 100
+type Ending = runs_its_course | stop | emergency_stop
+
+// A counter goes through the levels, staying at each for `dwell` ticks more than one.
+data Shake { place: u8, levels: Levels, dwell: LongLag }
+
+// It starts from the true count, and spans no more than `span` pulses.
+fn Shake.pulses(self, span: Int) -> List<Int> {
+  levels = @levels.map(level => Int(level) % (span + 1))
+
+  // Over five pulses, a slower shake could go one way for a second, just like one that runs on.
+  dwell = if span > 5 { min(@dwell + 1, 50 / levels.size) } else { @dwell + 1 }
+  levels.flat_map(level => List.filled(dwell, level - levels[0]))
+}
+
+fn time_move(edit rig: Rig, aisle: Int, ending: Ending, stop_at: Int) -> MoveLog {
+  rig.driver.open(aisle)
+  _ = rig.finish_by(moving => {
+    is_time = moving.last_move.ticks == stop_at
+    if is_time and ending == :stop { moving.driver.stop() }
+    if is_time and ending == :emergency_stop { moving.emergency_stop() }
+    moving.run(1)
+  })
+
+  rig.last_move
+}
+
+test "a counter that only shakes delays a move by a second at most, and it ends the same way" (
+  site: Site,
+  pulses_per_tolerance: PulsesPerTolerance,
+  shake: Shake,
+  requests: [u8; 2],
+  ending: Ending,
+  pause: u8,
+) {
+  set_time_limit(120s)
+  var layout = site.layout()
+  layout.tuning.pulse_length = millimeter / pulses_per_tolerance
+  var rig = site.rig_on(layout)
+  expect rig.open(requests[0] % (site.count + 1)) == :opened
+
+  aisle = requests[1] % (site.count + 1)
+  var twin = copy rig
+  rig.miscounts[shake.place % site.count].shake = shake.pulses(pulses_per_tolerance / 2)
+
+  // A stop comes while there's still some way to go, or else at once.
+  stop_at = max(800 - rig.width(aisle), 0) * Int(pause) / 500
+  steady = time_move(edit twin, aisle, ending, stop_at)
+  shaken = time_move(edit rig, aisle, ending, stop_at)
+  expect rig.driver.status == twin.driver.status and rig.least_slack >= 0
+  expect rig.driver.status != :opened or rig.width(aisle) >= 900
+  expect shaken.settling_ticks <= steady.settling_ticks + 100
+
+  // With slip or noise, any change in a reading can add or save a last correction.
+  is_exact = site.noise == 0 and site.kinds.all(kind => kind.slip == 0)
+  expect shaken.ticks <= steady.ticks + if is_exact { 100 } else { 1_000 }
 }

@@ -5,6 +5,7 @@ import ./layout { Carriage, Layout, millimeter }
 import ./rig { Rig }
 import ./shelving { Driver }
 import ./simulator { Simulator }
+import ./sites { Cranks, Requests, Site, crank_all, listed }
 
 const all_nine = [0, 1, 2, 3, 4, 5, 6, 7, 8]
 
@@ -41,4 +42,61 @@ test "an aisle that's too narrow to step into needs no confirming after a restar
   expect rig.width(3) == 149 and occupied(rig) == []
   _ = rig.open(0)
   rig.expect_ended("opened", [903, 23, 23, 23, 23, 23, 23, 23, 23])
+}
+
+test "the shelves work after any cranking by hand, and after a restart" (
+  site: Site,
+  rounds: [(Cranks, Bool); 2],
+  requests: Requests,
+) {
+  set_time_limit(120s)
+  var rig = site.without_slip_or_lag().rig()
+  for (cranks, restarts) in rounds {
+    crank_all(edit rig, cranks, scale: 4)
+    if restarts { rig = Rig.at(rig.layout, rig.room.positions) }
+  }
+
+  for request in requests {
+    aisle = request % (site.count + 1)
+    expect rig.open(aisle) == :opened and rig.width(aisle) >= 900
+  }
+
+  expect not rig.has_braked and rig.least_slack >= 0
+}
+
+test "a new driver narrows no aisle that someone fits in, however stale its positions" (
+  site: Site,
+  pattern: u8,
+  cranks: Cranks,
+  silent_ticks: u8,
+  request: u8,
+  is_park: Bool,
+) {
+  set_time_limit(120s)
+  var rig = Site { ..site, noise: 0 }.rig()
+  expect rig.park(listed(rig, pattern), 0) == :parked
+  saved = copy rig.driver.tracked_positions()
+  crank_all(edit rig, cranks, scale: 1)
+  rig.run(100)  // A lagging motor coasts on after its crank.
+  widths = List.filled_by(site.count + 1, aisle => rig.room.gap(aisle))
+  rig.driver = Driver(rig.layout, saved)
+  for edit aisle in rig.room.aisles { aisle.stuck_gap = :silent }
+  for _ in 0..silent_ticks { rig.driver.tick(rig.room.sense()) }
+  for edit aisle in rig.room.aisles { aisle.stuck_gap = none }
+  rig.driver.tick(rig.room.sense())
+
+  for aisle, width in widths {
+    expect rig.driver.is_occupied(aisle) == (max(width, rig.gap(saved, aisle)) >= 150 * millimeter)
+  }
+
+  if is_park {
+    rig.driver.park(listed(rig, request), 0)
+  } else {
+    rig.driver.open(request % (site.count + 1)) catch :protected(_) {}
+  }
+
+  _ = rig.finish_by(moving => moving.tick_unchecked())
+  for aisle, width in widths {
+    expect width < 150 * millimeter or rig.room.gap(aisle) >= width
+  }
 }

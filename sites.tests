@@ -127,6 +127,9 @@ pub fn Site.parked_rig(self, spare_room: SpareRoom, pattern: u8) -> Rig {
   rig
 }
 
+// The millimeters that a gap sensor reads while someone blocks it.
+pub type BlockedGap = Int where 0 <= it <= 300
+
 // Each number picks an aisle or a carriage.
 pub type Requests = List<u8> where it.size <= 4
 

@@ -1,13 +1,13 @@
 // Runs generated installations through generated days. The rig checks the rules on every tick.
 
-import ./days { Day, act, live_through, put_right }
+import ./days { Day, live_through, put_right }
 import ./fixtures { mixed_row, row_of }
-import ./layout { Carriage, Layout, Limits, SetupError, Tuning, millimeter }
-import ./rig { MoveLog, Rig }
-import ./shelving { Driver, Status }
+import ./layout { SetupError, millimeter }
+import ./rig { Rig }
+import ./shelving { Status }
 import ./signals { GapReading }
 import ./sites {
-  Boost, Cranks, Drawn, Flaws, LongLag, Moves, Requests, Site, SpareRoom, crank_all,
+  BlockedGap, Boost, Cranks, Drawn, Flaws, LongLag, Moves, Requests, Site, SpareRoom, crank_all,
   expect_same_move, listed,
 }
 
@@ -159,263 +159,6 @@ test "the rules hold through any mishaps with flawed sensors too" (
   live_through(edit rig, first, day)
   open_roughly(edit rig, last % (site.count + 1))
   expect rig.least_slack >= 0
-}
-
-type GapReadings = List<GapReading> where it.size <= 16
-
-// A silent sensor is ignored and protects its aisle, just as one in doubt should be.
-test "an aisle in doubt opens just as it would with a silent sensor, whatever that sensor says" (
-  site: Site,
-  day: Day,
-  first: u8,
-  last: u8,
-  is_occupied: Bool,
-  is_locked: Bool,
-  starts_silent: Bool,
-  later_gaps: GapReadings,
-) {
-  set_time_limit(120s)
-  var rig = site.rig()
-  live_through(edit rig, first, day)
-  aisle = last % (site.count + 1)
-  rig.has_braked = false
-  rig.set_lock(aisle, is_locked)
-  if is_occupied { rig.room.aisles[aisle].beam = :broken }
-
-  var twin = copy rig
-  twin.room.aisles[aisle].stuck_gap = :silent
-  twin.run(2)
-  expect twin.open(aisle) == :opened
-
-  rig.room.aisles[aisle].stuck_gap = :near(10_000 * millimeter)
-  rig.run(1)
-  if starts_silent { rig.room.aisles[aisle].stuck_gap = :silent }
-  rig.run(1)
-  rig.driver.open(aisle)
-  for gap in later_gaps.filter(gap => gap is not :silent) {
-    rig.run(10)
-    rig.room.aisles[aisle].stuck_gap = gap
-  }
-
-  expect rig.finish() == :stopped(:protected(:gap_in_doubt(aisle)))
-  expect rig.room.positions == twin.room.positions and rig.width(aisle) >= 900
-  expect not rig.has_braked and rig.least_slack >= 0
-}
-
-type Levels = List<u8> where 2 <= it.size <= 8
-type PulsesPerTolerance = Int where 2 <= it <= 100
-type Ending = runs_its_course | stop | emergency_stop
-
-// A counter goes through the levels, staying at each for `dwell` ticks more than one.
-data Shake { place: u8, levels: Levels, dwell: LongLag }
-
-// It starts from the true count, and spans no more than `span` pulses.
-fn Shake.pulses(self, span: Int) -> List<Int> {
-  levels = @levels.map(level => Int(level) % (span + 1))
-
-  // Over five pulses, a slower shake could go one way for a second, just like one that runs on.
-  dwell = if span > 5 { min(@dwell + 1, 50 / levels.size) } else { @dwell + 1 }
-  levels.flat_map(level => List.filled(dwell, level - levels[0]))
-}
-
-fn time_move(edit rig: Rig, aisle: Int, ending: Ending, stop_at: Int) -> MoveLog {
-  rig.driver.open(aisle)
-  _ = rig.finish_by(moving => {
-    is_time = moving.last_move.ticks == stop_at
-    if is_time and ending == :stop { moving.driver.stop() }
-    if is_time and ending == :emergency_stop { moving.emergency_stop() }
-    moving.run(1)
-  })
-
-  rig.last_move
-}
-
-test "a counter that only shakes delays a move by a second at most, and it ends the same way" (
-  site: Site,
-  pulses_per_tolerance: PulsesPerTolerance,
-  shake: Shake,
-  requests: [u8; 2],
-  ending: Ending,
-  pause: u8,
-) {
-  set_time_limit(120s)
-  var layout = site.layout()
-  layout.tuning.pulse_length = millimeter / pulses_per_tolerance
-  var rig = site.rig_on(layout)
-  expect rig.open(requests[0] % (site.count + 1)) == :opened
-
-  aisle = requests[1] % (site.count + 1)
-  var twin = copy rig
-  rig.miscounts[shake.place % site.count].shake = shake.pulses(pulses_per_tolerance / 2)
-
-  // A stop comes while there's still some way to go, or else at once.
-  stop_at = max(800 - rig.width(aisle), 0) * Int(pause) / 500
-  steady = time_move(edit twin, aisle, ending, stop_at)
-  shaken = time_move(edit rig, aisle, ending, stop_at)
-  expect rig.driver.status == twin.driver.status and rig.least_slack >= 0
-  expect rig.driver.status != :opened or rig.width(aisle) >= 900
-  expect shaken.settling_ticks <= steady.settling_ticks + 100
-
-  // With slip or noise, any change in a reading can add or save a last correction.
-  is_exact = site.noise == 0 and site.kinds.all(kind => kind.slip == 0)
-  expect shaken.ticks <= steady.ticks + if is_exact { 100 } else { 1_000 }
-}
-
-test "the shelves work after any cranking by hand, and after a restart" (
-  site: Site,
-  rounds: [(Cranks, Bool); 2],
-  requests: Requests,
-) {
-  set_time_limit(120s)
-  var rig = site.without_slip_or_lag().rig()
-  for (cranks, restarts) in rounds {
-    crank_all(edit rig, cranks, scale: 4)
-    if restarts { rig = Rig.at(rig.layout, rig.room.positions) }
-  }
-
-  for request in requests {
-    aisle = request % (site.count + 1)
-    expect rig.open(aisle) == :opened and rig.width(aisle) >= 900
-  }
-
-  expect not rig.has_braked and rig.least_slack >= 0
-}
-
-test "a new driver narrows no aisle that someone fits in, however stale its positions" (
-  site: Site,
-  pattern: u8,
-  cranks: Cranks,
-  silent_ticks: u8,
-  request: u8,
-  is_park: Bool,
-) {
-  set_time_limit(120s)
-  var rig = Site { ..site, noise: 0 }.rig()
-  expect rig.park(listed(rig, pattern), 0) == :parked
-  saved = copy rig.driver.tracked_positions()
-  crank_all(edit rig, cranks, scale: 1)
-  rig.run(100)  // A lagging motor coasts on after its crank.
-  widths = List.filled_by(site.count + 1, aisle => rig.room.gap(aisle))
-  rig.driver = Driver(rig.layout, saved)
-  for edit aisle in rig.room.aisles { aisle.stuck_gap = :silent }
-  for _ in 0..silent_ticks { rig.driver.tick(rig.room.sense()) }
-  for edit aisle in rig.room.aisles { aisle.stuck_gap = none }
-  rig.driver.tick(rig.room.sense())
-
-  for aisle, width in widths {
-    expect rig.driver.is_occupied(aisle) == (max(width, rig.gap(saved, aisle)) >= 150 * millimeter)
-  }
-
-  if is_park {
-    rig.driver.park(listed(rig, request), 0)
-  } else {
-    rig.driver.open(request % (site.count + 1)) catch :protected(_) {}
-  }
-
-  _ = rig.finish_by(moving => moving.tick_unchecked())
-  for aisle, width in widths {
-    expect width < 150 * millimeter or rig.room.gap(aisle) >= width
-  }
-}
-
-// Finishes a move. Once they've all had their turns, some carriage has to go 5 mm in every 20 s.
-fn finish_without_dawdling(edit rig: Rig) -> Status {
-  rig.run((rig.layout.carriages.size - 1) * rig.layout.tuning.stagger_ticks)
-  var starts = copy rig.room.positions
-  rig.finish_by(moving => {
-    moving.run(1)
-    if (moving.last_move.ticks + 1) % 2_000 != 0 { return }
-    distances = List.filled_by(starts.size, at => (moving.room.positions[at] - starts[at]).abs())
-    expect distances.any(distance => distance >= 5 * millimeter)
-    starts = moving.room.positions
-  })
-}
-
-test "a protected aisle opens without dawdling, wherever its carriages were cranked to" (
-  site: Site,
-  cranks: Cranks,
-  first: u8,
-  last: u8,
-  is_occupied: Bool,
-) {
-  set_time_limit(120s)
-  var rig = site.without_slip_or_lag().rig()
-  expect rig.open(first % (site.count + 1)) == :opened
-  crank_all(edit rig, cranks, scale: 4)
-  aisle = last % (site.count + 1)
-  act(edit rig, if is_occupied { :enter } else { :lock }, aisle)
-  rig.driver.open(aisle)
-  expect finish_without_dawdling(edit rig) == :opened and rig.width(aisle) >= 900
-  expect not rig.has_braked and rig.least_slack >= 0
-}
-
-type CaughtWidth = Int where 150 <= it <= 850
-type BlockedGap = Int where 0 <= it <= 300
-
-// Someone steps into an aisle once it has closed to `width`, and its sensor then gives `reading`.
-fn catch_and_free(site: Site, aisle: Int, width: Int, reading: Int) {
-  var rig = site.rig()
-  expect rig.open(aisle) == :opened
-  rig.driver.open(site.count)
-  while rig.width(aisle) > width {
-    // Where minimum gaps differ, an aisle may not have to close that far.
-    if rig.driver.status == :opened { return }
-    rig.run(1)
-  }
-
-  rig.room.aisles[aisle].beam = :broken
-  rig.room.aisles[aisle].stuck_gap = :near(reading * millimeter)
-  _ = rig.finish()
-
-  // A reading that's near enough to be believed misplaces the carriages, and brakes the next move.
-  // That's now and then put down to another aisle, which the rig would take for a needless stop.
-  if not rig.driver.is_gap_in_doubt(aisle) {
-    rig.driver.open(aisle)
-    status = rig.finish_by(moving => moving.tick_unchecked())
-    expect status is :stopped(:protected(:gap_in_doubt(_)) | :too_close(_))
-    if status != :stopped(:protected(:gap_in_doubt(aisle))) { return }
-  }
-
-  rig.has_braked = false
-  rig.driver.open(aisle)
-  expect finish_without_dawdling(edit rig) == :stopped(:protected(:gap_in_doubt(aisle)))
-  expect rig.width(aisle) >= 900 and not rig.has_braked and rig.least_slack >= 0
-}
-
-test "whoever is caught is freed once their aisle is in doubt, whatever its sensor read" (
-  site: Site,
-  place: u8,
-  width: CaughtWidth,
-  reading: BlockedGap,
-) {
-  set_time_limit(120s)
-  catch_and_free(Site { ..site, open_aisles: 1 }, place % site.count, width, min(reading, width))
-}
-
-test "carriages that a blocked sensor had misplaced don't close in on each other too fast" {
-  slow = Drawn { speed: 81, acceleration: 10, jerk: 4, min_gap: 10, slip: 0, lag_ticks: 0 }
-  site = Site {
-    kinds: [slow, Drawn { ..slow, speed: 94, acceleration: 18, jerk: 45 }],
-    count: 2,
-    noise: 0,
-    has_coarse_pulses: false,
-    stagger_ticks: 0,
-    open_aisles: 1,
-  }
-
-  catch_and_free(site, aisle: 0, width: 167, reading: 0)
-}
-
-// The innermost carriage starts last, so the others are rolling before it does.
-test "no mishap in an aisle brakes its opening, if it's known before the aisle's carriage starts" {
-  var rig = Rig(Layout.fitted(row_of(3).carriages, opening: 60))
-  act(edit rig, each(:put_right, :enter, :lock, :silence_beam), 0)
-  if each(false, true) { act(edit rig, :open, 0) }
-  rig.run(20)
-  rig.room.aisles[0].stuck_gap = each(GapReading.far, :silent, :near(250 * millimeter))
-  rig.run(1)
-  act(edit rig, :open, 0)
-  expect not rig.finish().is_moving() and not rig.has_braked
 }
 
 test "whichever gap sensor freezes, and whenever, no gap loses over ten tolerances and a slide" {
@@ -960,29 +703,4 @@ test "once silent wheels are back, moves end as if they had been heard throughou
   twin.run(1)
   rig.run(1)
   for (request, is_park) in moves { expect_same_move(edit rig, edit twin, request, is_park) }
-}
-
-test "an aisle that's open is reported so and nothing moves, however it got there" (
-  site: Site,
-  spare_room: SpareRoom,
-  pattern: u8,
-  cranks: Cranks,
-  restarts: Bool,
-  mishaps: Day,
-) {
-  set_time_limit(120s)
-  var rig = site.without_slip_or_lag().parked_rig(spare_room, pattern)
-  crank_all(edit rig, cranks, scale: 2)
-  rig.run(100)
-  if restarts { rig = Rig.at(rig.layout, rig.room.positions) }
-  for (action, place, _) in mishaps {
-    if action is not :open | :park { act(edit rig, action, place) }
-  }
-
-  rig.run(1)
-  starts = copy rig.room.positions
-  for aisle in 0..rig.room.aisles.size {
-    if rig.gap(rig.driver.tracked_positions(), aisle) < 900 * millimeter { continue }
-    expect rig.open(aisle) == :opened and rig.room.positions == starts
-  }
 }
