@@ -1,8 +1,9 @@
 // Changing a carriage's minimum gap, and the moves that follow.
 
 import ./fixtures { all_five, parked_apart, roomy_jar_row }
-import ./layout { Millimeters, millimeter }
+import ./layout { Millimeters, SetupError, millimeter }
 import ./rig { Rig }
+import ./sites { Cranks, Requests, Site, crank_all, listed }
 
 fn min_gaps(rig: Rig) -> List<Int> {
   all_five.map(aisle => Int(rig.driver.layout().min_gap(aisle)))
@@ -169,4 +170,88 @@ test "it takes the plain slip limit to spare, and no less" {
   var rig = with_closed_aisle_out_of_range(max_slip)
   expect (rig.driver.tracked_positions()[0] - 1_235 * millimeter).abs() < millimeter
   expect rig.open(0) == if max_slip < 335 { :opened } else { :stopped(:fell_short(0)) }
+}
+
+// A plain model of why a change of gap is refused between moves. It gives the first reason that
+// applies, in the order of NOTES.md: the track, a sensor's range, and then an aisle's width.
+fn gap_refusal(rig: Rig, carriage: Int, min_gap: Int) -> SetupError? {
+  var own = rig.layout.carriages.map(one => Int(one.min_gap))
+  own[carriage] = min_gap
+  gaps =
+    List.filled_by(own.size + 1, aisle => max(own.get(aisle - 1) else 0, own.get(aisle) else 0))
+  closed = 600 * own.size + gaps.sum(gap => gap + 3)
+  needed = gaps.map(gap => closed + max(900 - gap, 0)).max() else closed
+  if needed > rig.layout.track_length { return :track_too_short(needed) }
+  if gaps.find_where(gap => gap + 5 >= rig.layout.tuning.gap_range) is some(aisle) {
+    return :gap_range_too_short(aisle)
+  }
+
+  for aisle, gap in gaps {
+    width = rig.gap(rig.driver.commands().positions, aisle)
+    if width < gap * millimeter { return :under_min_gap(aisle) }
+  }
+
+  none
+}
+
+fn try_gap(edit rig: Rig, carriage: Int, min_gap: u16) {
+  expected = gap_refusal(rig, carriage, min_gap)
+  rig.set_min_gap(carriage, min_gap) catch refusal {
+    expect refusal is :bad_layout(error) and error == expected
+    return
+  }
+
+  expect expected is none and rig.driver.layout() == rig.layout
+}
+
+test "every aisle opens after gaps are raised as far as they'll go, wherever the shelves stand" (
+  site: Site,
+  extra_room: u8,
+  pattern: u8,
+  cranks: Cranks,
+  places: Requests,
+  requests: Requests,
+) {
+  set_time_limit(120s)
+  var rig = site.without_slip_or_lag().parked_apart_rig(extra_room)
+  expect rig.park(listed(rig, pattern), 0) == :parked
+  crank_all(edit rig, cranks, scale: 4)
+  for place in places {
+    gaps = List.filled_by(2_000, gap => gap)
+    too_wide = gaps.partition_point(gap => gap_refusal(rig, place % site.count, gap) is none)
+    for gap in [too_wide, too_wide + 300, too_wide - 1] {
+      try_gap(edit rig, place % site.count, u16(gap))
+    }
+  }
+
+  // A real gap may start inside its new minimum, but then it goes no further in.
+  rig.run(1)
+  least_slack = min(rig.least_slack, 0)
+  for request in requests {
+    aisle = request % (site.count + 1)
+    expect rig.open(aisle) == :opened and rig.width(aisle) >= 900
+  }
+
+  expect rig.park(listed(rig, pattern), 0) == :parked
+  expect not rig.has_braked and rig.least_slack >= least_slack
+}
+
+type Changes = List<(u8, u8)> where it.size <= 4
+
+test "with slip, lag and noise, gaps are changed between moves and nothing is braked" (
+  site: Site,
+  extra_room: u8,
+  nights: [(Changes, u8, u8); 2],
+) {
+  set_time_limit(120s)
+  var rig = Site { ..site, open_aisles: 2 }.parked_apart_rig(extra_room)
+  for (changes, request, pattern) in nights {
+    for (place, gap) in changes { try_gap(edit rig, place % site.count, gap) }
+    rig.run(1)
+    least_slack = min(rig.least_slack, 0)
+    aisle = request % (site.count + 1)
+    expect rig.open(aisle) == :opened and rig.width(aisle) >= 900
+    expect rig.park(listed(rig, pattern), 0) == :parked
+    expect not rig.has_braked and rig.least_slack >= least_slack
+  }
 }

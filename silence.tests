@@ -4,6 +4,7 @@ import ./fixtures { fossils, parked_apart, roomy_jar_row }
 import ./layout { Layout, Tuning, millimeter }
 import ./rig { Rig }
 import ./shelving { Driver }
+import ./sites { Cranks, Moves, Site, SpareRoom, crank_all, expect_same_move }
 
 fn crank_unheard(edit rig: Rig, carriage: Int, millimeters: Int) {
   rig.room.carriages[carriage].is_wheel_silent = true
@@ -119,4 +120,42 @@ test "the gap sensors place a carriage whose wheel has been silent since the dri
   rig.confirm_clear(4)
   _ = rig.open(3)
   rig.expect_ended("opened", [23, 23, 23, 903, 903])
+}
+
+// Slip is left out, since nothing can say how much there was in pulses that come all at once.
+test "once silent wheels are back, moves end as if they had been heard throughout" (
+  site: Site,
+  spare_room: SpareRoom,
+  pattern: u8,
+  first: u8,
+  pause: u8,
+  silences: [(u8, Cranks); 2],
+  moves: Moves,
+) {
+  set_time_limit(120s)
+  var rig = Site { ..site, noise: 0 }.without_slip_or_lag().parked_rig(spare_room, pattern)
+  rig.driver.open(first % rig.room.aisles.size)
+  rig.run(5 * Int(pause))
+  rig.emergency_stop()
+
+  var twin = copy rig
+  carriages = silences.map(((place, _)) => place % rig.room.carriages.size)
+  for turn, (_, cranks) in silences {
+    rig.room.carriages[carriages[turn]].is_wheel_silent = true
+    rig.run(300)
+    twin.run(300)
+    crank_all(edit rig, cranks, scale: 2)
+    rig.run(100)
+    crank_all(edit twin, cranks, scale: 2)
+    twin.run(100)
+  }
+
+  for carriage in carriages {
+    rig.room.carriages[carriage].is_wheel_silent = false
+    rig.run(Int(pause) + 1)
+  }
+
+  twin.run(1)
+  rig.run(1)
+  for (request, is_park) in moves { expect_same_move(edit rig, edit twin, request, is_park) }
 }

@@ -7,8 +7,7 @@ import ./rig { Rig }
 import ./shelving { Status }
 import ./signals { GapReading }
 import ./sites {
-  BlockedGap, Boost, Cranks, Drawn, Flaws, LongLag, Moves, Requests, Site, SpareRoom, crank_all,
-  expect_same_move, listed,
+  Boost, Cranks, Drawn, Flaws, LongLag, Requests, Site, SpareRoom, crank_all, listed,
 }
 
 test "with slip, lag and noise, every request opens its aisle and nothing is braked" (
@@ -404,89 +403,6 @@ test "a park ends though unseen slip leaves a carriage too little room between t
   expect rig.driver.status == :parked and not rig.has_braked and rig.least_slack >= 0
 }
 
-// A plain model of why a change of gap is refused between moves, in the ticket's order.
-fn gap_refusal(rig: Rig, carriage: Int, min_gap: Int) -> SetupError? {
-  var own = rig.layout.carriages.map(one => Int(one.min_gap))
-  own[carriage] = min_gap
-  gaps =
-    List.filled_by(own.size + 1, aisle => max(own.get(aisle - 1) else 0, own.get(aisle) else 0))
-  closed = 600 * own.size + gaps.sum(gap => gap + 3)
-  needed = gaps.map(gap => closed + max(900 - gap, 0)).max() else closed
-  if needed > rig.layout.track_length { return :track_too_short(needed) }
-  if gaps.find_where(gap => gap + 5 >= rig.layout.tuning.gap_range) is some(aisle) {
-    return :gap_range_too_short(aisle)
-  }
-
-  for aisle, gap in gaps {
-    width = rig.gap(rig.driver.commands().positions, aisle)
-    if width < gap * millimeter { return :under_min_gap(aisle) }
-  }
-
-  none
-}
-
-fn try_gap(edit rig: Rig, carriage: Int, min_gap: u16) {
-  expected = gap_refusal(rig, carriage, min_gap)
-  rig.set_min_gap(carriage, min_gap) catch refusal {
-    expect refusal is :bad_layout(error) and error == expected
-    return
-  }
-
-  expect expected is none and rig.driver.layout() == rig.layout
-}
-
-test "every aisle opens after gaps are raised as far as they'll go, wherever the shelves stand" (
-  site: Site,
-  extra_room: u8,
-  pattern: u8,
-  cranks: Cranks,
-  places: Requests,
-  requests: Requests,
-) {
-  set_time_limit(120s)
-  var rig = site.without_slip_or_lag().parked_apart_rig(extra_room)
-  expect rig.park(listed(rig, pattern), 0) == :parked
-  crank_all(edit rig, cranks, scale: 4)
-  for place in places {
-    gaps = List.filled_by(2_000, gap => gap)
-    too_wide = gaps.partition_point(gap => gap_refusal(rig, place % site.count, gap) is none)
-    for gap in [too_wide, too_wide + 300, too_wide - 1] {
-      try_gap(edit rig, place % site.count, u16(gap))
-    }
-  }
-
-  // A real gap may start inside its new minimum, but then it goes no further in.
-  rig.run(1)
-  least_slack = min(rig.least_slack, 0)
-  for request in requests {
-    aisle = request % (site.count + 1)
-    expect rig.open(aisle) == :opened and rig.width(aisle) >= 900
-  }
-
-  expect rig.park(listed(rig, pattern), 0) == :parked
-  expect not rig.has_braked and rig.least_slack >= least_slack
-}
-
-type Changes = List<(u8, u8)> where it.size <= 4
-
-test "with slip, lag and noise, gaps are changed between moves and nothing is braked" (
-  site: Site,
-  extra_room: u8,
-  nights: [(Changes, u8, u8); 2],
-) {
-  set_time_limit(120s)
-  var rig = Site { ..site, open_aisles: 2 }.parked_apart_rig(extra_room)
-  for (changes, request, pattern) in nights {
-    for (place, gap) in changes { try_gap(edit rig, place % site.count, gap) }
-    rig.run(1)
-    least_slack = min(rig.least_slack, 0)
-    aisle = request % (site.count + 1)
-    expect rig.open(aisle) == :opened and rig.width(aisle) >= 900
-    expect rig.park(listed(rig, pattern), 0) == :parked
-    expect not rig.has_braked and rig.least_slack >= least_slack
-  }
-}
-
 // Parks, and checks the ending against the rig's own account of where the wheels put each aisle.
 // That's good to a tolerance, so either ending will do within one of the limit.
 fn park_and_check_sensors(edit rig: Rig, aisles: [Int]) -> Status {
@@ -556,151 +472,4 @@ test "slip that ends a park in doubt gets nothing braked, then or once its aisle
   }
 
   expect not rig.has_braked and rig.least_slack >= 0
-}
-
-// Someone stands in an aisle, whose gap sensor gives each of these readings in turn.
-data Visit { place: u8, readings: Blockings, dwell: LongLag }
-
-type Blockings = List<BlockedGap> where 1 <= it.size <= 4
-type Visits = List<Visit> where 1 <= it.size <= 3
-
-fn run_with_visitors(edit rig: Rig, ticks: Int = 1) {
-  for _ in 0..ticks {
-    squeeze_visitors(edit rig)
-    rig.tick_unchecked()
-  }
-}
-
-// Whoever is in the way can't make a sensor read more than its aisle's width.
-fn squeeze_visitors(edit rig: Rig) {
-  for aisle in 0..rig.room.aisles.size {
-    :near(reading) = rig.room.aisles[aisle].stuck_gap else continue
-    rig.room.aisles[aisle].stuck_gap = :near(min(reading, max(rig.room.gap(aisle), 0)))
-  }
-}
-
-fn Visit.begin(self, edit rig: Rig) {
-  aisle = @place % rig.room.aisles.size
-  rig.room.aisles[aisle].beam = :broken
-  for reading in @readings {
-    rig.room.aisles[aisle].stuck_gap = :near(reading * millimeter)
-    run_with_visitors(edit rig, @dwell + 1)
-  }
-}
-
-fn Visit.end(self, edit rig: Rig) {
-  edit aisle = rig.room.aisles[@place % rig.room.aisles.size]
-  aisle.beam = :clear
-  aisle.stuck_gap = none
-  run_with_visitors(edit rig, @dwell + 1)
-}
-
-test "after any visits, moves go as they would have without them" (
-  site: Site,
-  spare_room: SpareRoom,
-  pattern: u8,
-  visits: Visits,
-  do_overlap: Bool,
-  moves: Moves,
-) {
-  set_time_limit(120s)
-  var rig = Site { ..site, noise: 0 }.parked_rig(spare_room, pattern)
-  var twin = copy rig
-  for visit in visits {
-    visit.begin(edit rig)
-    if not do_overlap { visit.end(edit rig) }
-  }
-
-  for visit in visits { visit.end(edit rig) }
-  for (request, is_park) in moves {
-    put_right(edit rig)
-    put_right(edit twin)
-    expect_same_move(edit rig, edit twin, request, is_park)
-  }
-}
-
-test "a past visit never gets a short aisle reported as opened, whatever moved during it" (
-  site: Site,
-  spare_room: SpareRoom,
-  pattern: u8,
-  visit: Visit,
-  requests: [u8; 3],
-  pauses: [u8; 2],
-  cranks: Cranks,
-  is_confirmed: Bool,
-) {
-  set_time_limit(120s)
-  var rig = site.without_slip_or_lag().parked_rig(spare_room, pattern)
-  aisles = requests.map(request => request % rig.room.aisles.size)
-  if pauses[0] > 0 { rig.driver.open(aisles[0]) }
-  run_with_visitors(edit rig, 5 * Int(pauses[0]))
-  visit.begin(edit rig)
-  if rig.driver.status.is_moving() { run_with_visitors(edit rig, 3_000) }
-  rig.driver.stop()  // A blocked sensor can keep carriages hunting.
-  _ = rig.finish_by(moving => run_with_visitors(edit moving))
-  if cranks.first() is some(crank) {
-    for _ in 0..crank.distance {
-      crank.turn(edit rig, 1)
-      squeeze_visitors(edit rig)
-    }
-  }
-
-  if pauses[1] > 0 {
-    rig.driver.open(aisles[1]) catch :protected(_) {}
-  }
-
-  run_with_visitors(edit rig, 5 * Int(pauses[1]))
-  visit.end(edit rig)
-  _ = rig.finish_by(moving => run_with_visitors(edit moving))
-  if is_confirmed {
-    for aisle in 0..rig.room.aisles.size { rig.confirm_clear(aisle) }
-    run_with_visitors(edit rig, 1)  // A sensor that was in doubt isn't heard until then.
-  }
-
-  rig.driver.open(aisles[2]) catch :protected(_) {
-    expect not is_confirmed
-    return
-  }
-
-  status = rig.finish_by(moving => run_with_visitors(edit moving))
-  expect status == :opened or not is_confirmed
-  expect status != :opened or rig.width(aisles[2]) >= 900
-}
-
-// Slip is left out, since nothing can say how much there was in pulses that come all at once.
-test "once silent wheels are back, moves end as if they had been heard throughout" (
-  site: Site,
-  spare_room: SpareRoom,
-  pattern: u8,
-  first: u8,
-  pause: u8,
-  silences: [(u8, Cranks); 2],
-  moves: Moves,
-) {
-  set_time_limit(120s)
-  var rig = Site { ..site, noise: 0 }.without_slip_or_lag().parked_rig(spare_room, pattern)
-  rig.driver.open(first % rig.room.aisles.size)
-  rig.run(5 * Int(pause))
-  rig.emergency_stop()
-
-  var twin = copy rig
-  carriages = silences.map(((place, _)) => place % rig.room.carriages.size)
-  for turn, (_, cranks) in silences {
-    rig.room.carriages[carriages[turn]].is_wheel_silent = true
-    rig.run(300)
-    twin.run(300)
-    crank_all(edit rig, cranks, scale: 2)
-    rig.run(100)
-    crank_all(edit twin, cranks, scale: 2)
-    twin.run(100)
-  }
-
-  for carriage in carriages {
-    rig.room.carriages[carriage].is_wheel_silent = false
-    rig.run(Int(pause) + 1)
-  }
-
-  twin.run(1)
-  rig.run(1)
-  for (request, is_park) in moves { expect_same_move(edit rig, edit twin, request, is_park) }
 }

@@ -1,9 +1,11 @@
 // Someone blocks an aisle's gap sensor for a while, and leaves.
 
+import ./days { put_right }
 import ./fixtures { parked_apart, roomy_jar_row }
 import ./layout { millimeter }
 import ./rig { Rig }
 import ./shelving { Driver }
+import ./sites { BlockedGap, Cranks, LongLag, Moves, Site, SpareRoom, expect_same_move }
 
 fn step_in(edit rig: Rig, aisle: Int, reading: Int) {
   rig.room.aisles[aisle].beam = :broken
@@ -146,4 +148,113 @@ test "a reading that was too wide doesn't get the true one taken for a visitor" 
   for carriage, tracked in rig.driver.tracked_positions() {
     expect (tracked - rig.room.positions[carriage]).abs() < millimeter
   }
+}
+
+// Someone stands in an aisle, whose gap sensor gives each of these readings in turn.
+data Visit { place: u8, readings: Blockings, dwell: LongLag }
+
+type Blockings = List<BlockedGap> where 1 <= it.size <= 4
+type Visits = List<Visit> where 1 <= it.size <= 3
+
+fn run_with_visitors(edit rig: Rig, ticks: Int = 1) {
+  for _ in 0..ticks {
+    squeeze_visitors(edit rig)
+    rig.tick_unchecked()
+  }
+}
+
+// Whoever is in the way can't make a sensor read more than its aisle's width.
+fn squeeze_visitors(edit rig: Rig) {
+  for aisle in 0..rig.room.aisles.size {
+    :near(reading) = rig.room.aisles[aisle].stuck_gap else continue
+    rig.room.aisles[aisle].stuck_gap = :near(min(reading, max(rig.room.gap(aisle), 0)))
+  }
+}
+
+fn Visit.begin(self, edit rig: Rig) {
+  aisle = @place % rig.room.aisles.size
+  rig.room.aisles[aisle].beam = :broken
+  for reading in @readings {
+    rig.room.aisles[aisle].stuck_gap = :near(reading * millimeter)
+    run_with_visitors(edit rig, @dwell + 1)
+  }
+}
+
+fn Visit.end(self, edit rig: Rig) {
+  edit aisle = rig.room.aisles[@place % rig.room.aisles.size]
+  aisle.beam = :clear
+  aisle.stuck_gap = none
+  run_with_visitors(edit rig, @dwell + 1)
+}
+
+test "after any visits, moves go as they would have without them" (
+  site: Site,
+  spare_room: SpareRoom,
+  pattern: u8,
+  visits: Visits,
+  do_overlap: Bool,
+  moves: Moves,
+) {
+  set_time_limit(120s)
+  var rig = Site { ..site, noise: 0 }.parked_rig(spare_room, pattern)
+  var twin = copy rig
+  for visit in visits {
+    visit.begin(edit rig)
+    if not do_overlap { visit.end(edit rig) }
+  }
+
+  for visit in visits { visit.end(edit rig) }
+  for (request, is_park) in moves {
+    put_right(edit rig)
+    put_right(edit twin)
+    expect_same_move(edit rig, edit twin, request, is_park)
+  }
+}
+
+test "a past visit never gets a short aisle reported as opened, whatever moved during it" (
+  site: Site,
+  spare_room: SpareRoom,
+  pattern: u8,
+  visit: Visit,
+  requests: [u8; 3],
+  pauses: [u8; 2],
+  cranks: Cranks,
+  is_confirmed: Bool,
+) {
+  set_time_limit(120s)
+  var rig = site.without_slip_or_lag().parked_rig(spare_room, pattern)
+  aisles = requests.map(request => request % rig.room.aisles.size)
+  if pauses[0] > 0 { rig.driver.open(aisles[0]) }
+  run_with_visitors(edit rig, 5 * Int(pauses[0]))
+  visit.begin(edit rig)
+  if rig.driver.status.is_moving() { run_with_visitors(edit rig, 3_000) }
+  rig.driver.stop()  // A blocked sensor can keep carriages hunting.
+  _ = rig.finish_by(moving => run_with_visitors(edit moving))
+  if cranks.first() is some(crank) {
+    for _ in 0..crank.distance {
+      crank.turn(edit rig, 1)
+      squeeze_visitors(edit rig)
+    }
+  }
+
+  if pauses[1] > 0 {
+    rig.driver.open(aisles[1]) catch :protected(_) {}
+  }
+
+  run_with_visitors(edit rig, 5 * Int(pauses[1]))
+  visit.end(edit rig)
+  _ = rig.finish_by(moving => run_with_visitors(edit moving))
+  if is_confirmed {
+    for aisle in 0..rig.room.aisles.size { rig.confirm_clear(aisle) }
+    run_with_visitors(edit rig, 1)  // A sensor that was in doubt isn't heard until then.
+  }
+
+  rig.driver.open(aisles[2]) catch :protected(_) {
+    expect not is_confirmed
+    return
+  }
+
+  status = rig.finish_by(moving => run_with_visitors(edit moving))
+  expect status == :opened or not is_confirmed
+  expect status != :opened or rig.width(aisles[2]) >= 900
 }
