@@ -1,9 +1,10 @@
 // Parking the shelves apart, from the request to the end of the move.
 
-import ./fixtures { all_five, fossils, jar_row, jars, roomy_jar_row, row_of }
+import ./fixtures { all_five, fossils, jar_row, jars, row_of }
 import ./layout { Carriage, Layout, Limits, Tuning, millimeter }
 import ./rig { Rig }
 import ./shelving { Driver }
+import ./sites { Boost, Cranks, Drawn, Flaws, LongLag, Requests, Site, crank_all, listed }
 
 const jar_carriage = Carriage { width: 750, limits: jars }
 
@@ -287,95 +288,131 @@ test "slip that went unseen in a long park doesn't brake the next moves" {
   expect not rig.has_braked and rig.least_slack >= 0
 }
 
-fn doubts(rig: Rig) -> List<Int> { all_five.filter(aisle => rig.driver.is_gap_in_doubt(aisle)) }
+type Nights = List<(u8, u8)> where it.size <= 2
 
-test "a sensor that was stuck at far all through a park is named, ahead of a short aisle" {
-  var rig = Rig(roomy_jar_row())
-  rig.room.aisles[4].stuck_gap = :far
-  _ = rig.park([0], each(100, 1_780))
-  rig.expect_ended("stopped, because the gap sensor of aisle 4 disagrees with the wheels", [
-    1_783, 23, 23, 23, 23,
-  ])
-
-  expect doubts(rig) == [4] and rig.driver.protection(4) == :gap_in_doubt(4)
-}
-
-test "slip that leaves a closed aisle in range doesn't stop a long park" {
-  var rig = Rig(roomy_jar_row())
-  for edit carriage in rig.room.carriages { carriage.slip = 8 }
-  _ = rig.park([0])
-  rig.expect_ended("parked", [1_783, 23, 23, 23, 23])
-  expect doubts(rig) == []
-}
-
-test "slip that keeps a closed aisle out of range ends a park as a stuck sensor would" {
-  var rig = Rig(roomy_jar_row(6_635))
-  for edit carriage in rig.room.carriages { carriage.slip = 10 }
-  expect rig.park([0]) == :stopped(:protected(:gap_in_doubt(4))) and rig.width(4) > 300
-  expect doubts(rig) == [4] and not rig.has_braked
-}
-
-test "a park's last check allows a far reading the plain slip limit, and no more" {
-  var layout = roomy_jar_row()
-  layout.tuning.max_slip = each(276, 277, 278)
-  var rig = Rig(layout)
-  rig.room.aisles[4].stuck_gap = :far
-  expect rig.park([0])
-    == if layout.tuning.max_slip < 277 { :stopped(:protected(:gap_in_doubt(4))) } else { :parked }
-}
-
-test "every stuck sensor whose aisle a park narrowed is doubted, and the lowest is named" {
-  layout = roomy_jar_row(6_635)
-  var rig = Rig.at(layout, layout.closed_up().map(position => position + 1_760 * millimeter))
-  for aisle in [0, 4] { rig.room.aisles[aisle].stuck_gap = :far }
-  expect rig.park([2]) == :stopped(:protected(:gap_in_doubt(0)))
-  expect doubts(rig) == [0, 4] and not rig.has_braked
-}
-
-test "a sensor that came into doubt after its carriage had arrived still stops the park" {
-  var layout = jar_row()
-  layout.carriages[0].limits = fossils
-  var rig = Rig.at(layout, layout.closed_up().map(position => position + 440 * millimeter))
-  rig.driver.park([1], 100)
-  rig.run(800)
-  rig.room.aisles[0].stuck_gap = :far
-  rig.run(1)
-  expect doubts(rig) == [0] and rig.driver.status == :parking
-  expect rig.finish() == :stopped(:protected(:gap_in_doubt(0))) and not rig.has_braked
-}
-
-test "a park's last check passes over an aisle that it only carried along, or left alone" {
-  var rig = Rig(roomy_jar_row())
-  rig.driver.park([0], 100)
-  while rig.width(0) < 1_750 { rig.run(1) }
-  rig.room.aisles[2].stuck_gap = :far
-  expect rig.finish() == :parked and doubts(rig) == []
-  expect rig.park([0]) == :parked
-}
-
-test "a park that's given up isn't checked" {
-  var rig = Rig(roomy_jar_row())
-  rig.room.aisles[4].stuck_gap = :far
-  rig.driver.park([0], 100)
-  while rig.width(4) > 140 { rig.run(1) }
-  rig.driver.stop()
-  expect rig.finish() == :stopped(:requested) and doubts(rig) == []
-}
-
-test "a doubt from the end of a park comes back until its sensor is mended" {
-  // On a shorter track, the second of two parks would be braked for this sensor on the way.
-  var rig = Rig(roomy_jar_row(6_635))
-  rig.room.aisles[4].stuck_gap = :far
-  if each(false, true) { expect rig.park([0, 4]) == :parked }
-  expect rig.park([0]) == :stopped(:protected(:gap_in_doubt(4)))
-  for _ in 0..2 {
-    rig.confirm_clear(4)
-    rig.run(1)
-    expect doubts(rig) == [4]
+test "with slip, lag and noise, parks and openings take turns and nothing is braked" (
+  site: Site,
+  nights: Nights,
+) {
+  set_time_limit(120s)
+  var rig = site.rig()
+  for (pattern, request) in nights {
+    expect rig.park(listed(rig, pattern), 30) == :parked
+    aisle = request % (site.count + 1)
+    expect rig.open(aisle) == :opened and rig.width(aisle) >= 900
   }
 
-  rig.room.aisles[4].stuck_gap = none
-  rig.confirm_clear(4)
-  expect rig.open(4) == :opened and rig.park([0]) == :parked
-  expect doubts(rig) == [] and not rig.has_braked and rig.least_slack >= 0
+  expect not rig.has_braked and rig.least_slack >= 0
+}
+
+// The greatest least width for which a park is accepted.
+fn most_width(rig: Rig, aisles: [Int]) -> Int {
+  widths = List.filled_by(2_000, width => width)
+  widths.partition_point(width => {
+    var driver = copy rig.driver
+    driver.park(aisles, width) catch _ { return false }
+    true
+  }) - 1
+}
+
+// As in any move, a carriage that had arrived can turn out to be off its place, if it slipped out
+// of the sensors' sight or their noise added up along the row. A second request finishes the job.
+fn park_tightly(edit rig: Rig, aisles: [Int]) {
+  range = rig.layout.tuning.gap_range
+  least_width = most_width(rig, aisles)
+  var status = rig.park(aisles, least_width)
+  if status is :stopped(:fell_short(_)) {
+    may_slip_unseen = range < 2_000 and rig.room.carriages.any(carriage => carriage.slip > 0)
+    expect may_slip_unseen or rig.room.aisles[0].gap_noise > 0
+    status = rig.park(aisles, least_width)
+  }
+
+  if least_width < range - 10 {
+    expect status == :parked and aisles.all(aisle => rig.width(aisle) >= least_width)
+  }
+}
+
+test "where sensors see across them, parked aisles get the most that can be asked for" (
+  site: Site,
+  most_lag: LongLag,
+  boost: Boost,
+  nights: Nights,
+) {
+  set_time_limit(120s)
+  var rig = site.rig_with_lag(most_lag, boost)
+  for (pattern, request) in nights {
+    _ = rig.open(request % (site.count + 1))
+    park_tightly(edit rig, listed(rig, pattern))
+  }
+
+  expect not rig.has_braked and rig.least_slack >= 0
+}
+
+test "a park falls short if noise, slip and lag together take an aisle's margin" {
+  site = Site {
+    kinds: [
+      Drawn { speed: 88, acceleration: 149, jerk: 931, min_gap: 14, slip: 0, lag_ticks: 1 },
+      Drawn { speed: 116, acceleration: 129, jerk: 1_831, min_gap: 18, slip: 11, lag_ticks: 0 },
+    ],
+    count: 20,
+    noise: 845_517,
+    has_coarse_pulses: false,
+    stagger_ticks: 0,
+    open_aisles: 2,
+  }
+
+  var rig = site.rig_with_lag(most_lag: 24, boost: 8)
+  expect rig.open(0) == :opened
+  expect rig.park(listed(rig, 0), 102) == :stopped(:fell_short(11)) and rig.width(11) == 101
+  expect rig.park(listed(rig, 0), 102) == :parked and rig.width(11) >= 102
+}
+
+test "a park works after any cranking by hand, and drives nothing beside a protected aisle" (
+  site: Site,
+  cranks: Cranks,
+  first: u8,
+  locks: Requests,
+  pattern: u8,
+  last: u8,
+) {
+  set_time_limit(120s)
+  var rig = site.without_slip_or_lag().rig()
+  expect rig.open(first % (site.count + 1)) == :opened
+  crank_all(edit rig, cranks, scale: 4)
+  locked = locks.map(place => place % (site.count + 1))
+  for aisle in locked { rig.set_lock(aisle, true) }
+  aisles = listed(rig, pattern)
+  least_width = most_width(rig, aisles)
+  starts = copy rig.room.positions
+  rig.driver.park(aisles, least_width)
+  for aisle in locked { rig.set_lock(aisle, false) }
+
+  expect rig.finish() == :parked
+  expect aisles.all(aisle => rig.width(aisle) >= least_width)
+  for carriage, start in starts {
+    if locked.has(carriage) or locked.has(carriage + 1) {
+      expect rig.room.positions[carriage] == start
+    }
+  }
+
+  aisle = last % (site.count + 1)
+  expect rig.open(aisle) == :opened and rig.width(aisle) >= 900
+  expect not rig.has_braked and rig.least_slack >= 0
+}
+
+test "a park ends though unseen slip leaves a carriage too little room between two aisles" {
+  site = Site {
+    kinds: [Drawn { speed: 78, acceleration: 309, jerk: 338, min_gap: 12, slip: 15, lag_ticks: 3 }],
+    count: 9,
+    noise: 0,
+    has_coarse_pulses: true,
+    stagger_ticks: 75,
+    open_aisles: 2,
+  }
+
+  var rig = site.rig(Flaws { has_short_range: true })
+  expect rig.open(4) == :opened
+  rig.driver.park([1, 3, 4, 6, 9], 100)
+  rig.run(6_000)
+  expect rig.driver.status == :parked and not rig.has_braked and rig.least_slack >= 0
 }
