@@ -102,6 +102,19 @@ test "an open aisle that's in doubt moves nothing, and ends by naming its sensor
   expect rig.driver.status == :stopped(:protected(:gap_in_doubt(1)))
 }
 
+test "asking for an open aisle is a move that takes a quarter of a second" {
+  var rig = Rig(roomy_jar_row())
+  rig.driver.open(4)
+  rig.run(24)
+  expect rig.driver.status == :opening
+  busy = "the move for aisle 4 hasn't ended"
+  expect rig.driver.open(0) fails why and "{why}" == busy
+  expect rig.driver.park([0], 100) fails why and "{why}" == busy
+  expect rig.driver.set_min_gap(1, 10) fails why and "{why}" == busy
+  rig.run(1)
+  rig.expect_ended("opened", [23, 23, 23, 23, 1_783])
+}
+
 test "an open aisle is still refused while another move hasn't ended" {
   var rig = Rig(jar_row())
   rig.driver.open(1)

@@ -1,6 +1,7 @@
-// A new driver that starts from saved positions, though a carriage was moved with the power off.
+// A new driver, which may start from saved positions though a carriage was moved with the power
+// off.
 
-import ./fixtures { jars }
+import ./fixtures { all_five, jars, parked_apart, roomy_jar_row }
 import ./layout { Carriage, Layout, millimeter }
 import ./rig { Rig }
 import ./shelving { Driver }
@@ -42,6 +43,36 @@ test "an aisle that's too narrow to step into needs no confirming after a restar
   expect rig.width(3) == 149 and occupied(rig) == []
   _ = rig.open(0)
   rig.expect_ended("opened", [903, 23, 23, 23, 23, 23, 23, 23, 23])
+}
+
+test "a gap sensor's first reading counts, even if its aisle was confirmed clear before it came" {
+  var rig = Rig(roomy_jar_row())
+  rig.driver = Driver(rig.layout, rig.room.positions)
+  rig.room.aisles[4].stuck_gap = :silent
+  rig.run(1)
+  rig.confirm_clear(4)
+  rig.run(1)
+  expect rig.driver.open(0) fails why and "{why}" == "the gap sensor of aisle 4 is silent"
+  rig.room.aisles[4].stuck_gap = none
+  rig.run(1)
+  expect rig.driver.open(0) fails why and "{why}" == "aisle 4 is occupied"
+  rig.confirm_clear(4)
+  _ = rig.open(0)
+  rig.expect_ended("opened", [903, 23, 23, 23, 903])
+}
+
+test "a changed gap outlasts a restart, and a lock doesn't" {
+  var rig = parked_apart()
+  rig.set_min_gap(1, 120)
+  expect rig.open(0) == :opened
+  rig.set_lock(0, true)
+  rig.driver = Driver(rig.driver.layout(), rig.driver.tracked_positions())
+  rig.is_locked.fill(false)
+  rig.run(1)
+  expect rig.driver.open(4) fails why and "{why}" == "aisle 0 is occupied"
+  for aisle in all_five { rig.confirm_clear(aisle) }
+  _ = rig.open(4)
+  rig.expect_ended("opened", [703, 123, 123, 23, 903])
 }
 
 test "the shelves work after any cranking by hand, and after a restart" (

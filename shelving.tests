@@ -1,4 +1,4 @@
-import ./fixtures { fossils, mixed_row, row_of }
+import ./fixtures { fossils, jar_row, mixed_row, row_of }
 import ./layout { Carriage, Limits, Tuning }
 import ./rig { Rig }
 import ./signals { AisleReading }
@@ -68,6 +68,54 @@ test "a refusal names the aisle or the sensor that's responsible" {
   rig.run(1)
   expect rig.driver.open(0) fails :protected(:silent_wheel(0))
   expect rig.driver.status == :idle
+}
+
+fn refusal_after_tick(edit rig: Rig, aisle: Int) -> Text {
+  rig.run(1)
+  rig.driver.open(aisle) catch why { return "{why}" }
+  panic("the request wasn't refused")
+}
+
+test "an aisle's protections are named one at a time, those that may mean a person first" {
+  var rig = Rig(jar_row())
+  rig.set_lock(4, true)
+  rig.room.aisles[4].beam = :silent
+  rig.room.aisles[4].stuck_gap = :silent
+  rig.room.carriages[3].is_wheel_silent = true
+  expect refusal_after_tick(edit rig, 3) == "the entry beam of aisle 4 is silent"
+  rig.room.aisles[4].beam = :clear
+  expect refusal_after_tick(edit rig, 3) == "aisle 4 is occupied"
+  rig.confirm_clear(4)
+  expect refusal_after_tick(edit rig, 3) == "the gap sensor of aisle 4 is silent"
+  rig.room.aisles[4].stuck_gap = none
+  expect refusal_after_tick(edit rig, 3) == "the wheel sensor of carriage 3 is silent"
+  rig.room.carriages[3].is_wheel_silent = false
+  expect refusal_after_tick(edit rig, 3) == "aisle 4 is locked open"
+  rig.set_lock(4, false)
+  rig.run(1)
+  _ = rig.open(3)
+  rig.expect_ended("opened", [23, 23, 23, 903, 23])
+}
+
+test "a stop between moves changes nothing" {
+  var rig = Rig(jar_row())
+  expect rig.open(2) == :opened
+  rig.driver.stop()
+  rig.run(100)
+  expect rig.driver.status == :opened
+  rig.emergency_stop()
+  rig.run(100)
+  expect rig.driver.status == :opened
+  _ = rig.open(4)
+  rig.expect_ended("opened", [23, 23, 23, 23, 903])
+}
+
+test "an aisle has to exist to be locked, unlocked or confirmed clear" {
+  var rig = Rig(jar_row())
+  aisle = each(5, -1)
+  expect rig.driver.lock_open(aisle) fails why and "{why}" == "there is no aisle {aisle}"
+  expect rig.driver.unlock(aisle) fails why and "{why}" == "there is no aisle {aisle}"
+  expect rig.driver.confirm_clear(aisle) fails why and "{why}" == "there is no aisle {aisle}"
 }
 
 test "a second request waits for the first to end" {

@@ -1,7 +1,7 @@
 // Someone blocks an aisle's gap sensor for a while, and leaves.
 
 import ./days { put_right }
-import ./fixtures { parked_apart, roomy_jar_row }
+import ./fixtures { all_five, parked_apart, roomy_jar_row }
 import ./layout { millimeter }
 import ./rig { Rig }
 import ./shelving { Driver }
@@ -148,6 +148,54 @@ test "a reading that was too wide doesn't get the true one taken for a visitor" 
   for carriage, tracked in rig.driver.tracked_positions() {
     expect (tracked - rig.room.positions[carriage]).abs() < millimeter
   }
+}
+
+test "while a gap sensor is still blocked, another aisle can be reported open though it's short" {
+  var rig = parked_apart()
+  step_in(edit rig, 4, 150)
+  _ = rig.open(1)
+  rig.expect_ended("opened", [375, 678, 23, 424, 375])
+  step_out(edit rig, 4)
+  for aisle in all_five { rig.confirm_clear(aisle) }
+  _ = rig.open(1)
+  expect rig.started() == [0]
+  rig.expect_ended("opened", [150, 903, 23, 424, 375])
+}
+
+test "a visit and a silence that overlap are both made good" {
+  var rig = parked_apart()
+  step_in(edit rig, 0, 240)
+  rig.room.carriages[3].is_wheel_silent = true
+  rig.run(1)
+  rig.crank([3], 200)
+  rig.run(100)
+  step_out(edit rig, 0)
+  rig.room.carriages[3].is_wheel_silent = false
+  rig.run(100)
+  for aisle in all_five { rig.confirm_clear(aisle) }
+  for aisle, width in [375, 375, 375, 575, 175] {
+    tracked = rig.gap(rig.driver.tracked_positions(), aisle)
+    expect rig.width(aisle) == width and (tracked - width * millimeter).abs() <= 2 * millimeter
+  }
+
+  _ = rig.open(2)
+  rig.expect_ended("opened", [375, 375, 903, 23, 199])
+}
+
+test "a sensor that failed a park during a visit is still doubted once the visit is undone" {
+  var rig = Rig(roomy_jar_row(6_635))
+  expect rig.open(0) == :opened
+  rig.room.aisles[4].stuck_gap = :far
+  step_in(edit rig, 0, 0)
+  doubt = "the gap sensor of aisle 4 disagrees with the wheels"
+  _ = rig.park([1])
+  rig.expect_ended("stopped, because {doubt}", [903, 2_663, 23, 23, 23])
+  step_out(edit rig, 0)
+  for aisle in all_five { rig.confirm_clear(aisle) }
+  rig.run(1)
+  expect rig.driver.park([4], 100) fails why and "{why}" == doubt
+  _ = rig.open(2)
+  rig.expect_ended("opened", [903, 1_783, 903, 23, 23])
 }
 
 // Someone stands in an aisle, whose gap sensor gives each of these readings in turn.
