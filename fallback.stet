@@ -5,6 +5,7 @@
 // sensor may mislead, a second tracker runs without it, and the first then takes over from that.
 
 import ./layout { Layout, Tuning, longest_track }
+import ./odometer { Odometer }
 import ./sightline { Sightline, Surroundings }
 import ./signals { AisleReading, Readings }
 import ./tracker { Tracker }
@@ -40,19 +41,18 @@ pub fn Fallback.update(
   edit self,
   edit main: Tracker,
   layout: Layout,
+  odometer: Odometer,
   steps: [Int],
   readings: Readings,
   watches: [Watch],
 ) {
-  require layout.carriages.size == steps.size == readings.wheels.size == main.positions.size
+  require layout.carriages.size == steps.size == odometer.wheels.size == main.positions.size
   require readings.aisles.size == watches.size == @sightlines.size == steps.size + 1
   proved require every step in steps { step.abs() <= longest_track }
   claim never panics
   claim main.keeps_doubts(old main)
 
-  if @is_in_use {
-    @tracker.follow_wheels(layout.tuning, steps, readings.wheels)
-  }
+  if @is_in_use { @tracker.follow_wheels(odometer) }
 
   var is_needed = false, has_any_recovered = false
   for aisle, reading in readings.aisles {
@@ -60,16 +60,16 @@ pub fn Fallback.update(
     tracked_width = layout.gap(main.positions, aisle)
 
     // A wheel that has never been heard will owe no pulses, so the gap sensors are all there is.
-    if not main.has_count(aisle - 1) or not main.has_count(aisle) {
+    if not odometer.has_count(aisle - 1) or not odometer.has_count(aisle) {
       sightline = Sightline(tracked_width)
       continue
     }
 
     around = Surroundings {
-      left: main.travel(aisle - 1).map(travel => -travel),
-      right: main.travel(aisle),
+      left: odometer.travel(aisle - 1).map(travel => -travel),
+      right: odometer.travel(aisle),
       tracked_width,
-      is_any_wheel_rolling: main.is_rolling,
+      is_any_wheel_rolling: odometer.is_rolling,
       is_occupied: watches[aisle].is_occupied or reading.beam != :clear,
     }
 
@@ -89,7 +89,7 @@ pub fn Fallback.update(
     @aisles[aisle] = AisleReading { ..reading, gap }
   }
 
-  @tracker.follow_gaps(layout, @aisles)
+  @tracker.follow_gaps(layout, odometer, @aisles)
 }
 
 // The second tracker has to be told all that the first is.
@@ -104,8 +104,8 @@ pub fn Fallback.trust(edit self, aisle: Int, is_target: Bool) {
   @tracker.trust(aisle, is_target)
 }
 
-pub fn Fallback.check_park(edit self, tuning: Tuning, readings: Readings) {
+pub fn Fallback.check_park(edit self, tuning: Tuning, odometer: Odometer, readings: Readings) {
   require readings.aisles.size == @sightlines.size
 
-  _ = @tracker.check_park(tuning, readings)
+  _ = @tracker.check_park(tuning, odometer, readings)
 }

@@ -11,6 +11,7 @@ must only panic explicitly
 import ./fallback { Fallback }
 import ./fleet { Fleet, Wish }
 import ./layout { Layout, Millimeters, SetupError, millimeter }
+import ./odometer { Odometer }
 import ./planner
 import ./signals { Commands, Readings }
 import ./spread
@@ -43,6 +44,7 @@ pub type Driver {
   is_doubt_expected: Bool = false,
   still_ticks: Int = 0,
   internal readonly fleet: Fleet,
+  odometer: Odometer,
   tracker: Tracker,
   fallback: Fallback,
   watches: List<Watch>,
@@ -54,6 +56,7 @@ pub type Driver {
 }
   claim @watches.size == @is_protected.size == @fallback.sightlines.size == @fleet.motors.size + 1
   claim @trips.size == @wishes.size == @tracker.positions.size == @fleet.motors.size
+  claim @odometer.wheels.size == @fleet.motors.size
   claim 0 <= @still_ticks < settling_ticks
   claim match @request {
     :open(target) => 0 <= target < @watches.size
@@ -122,6 +125,7 @@ pub fn Driver.new(take layout: Layout, positions: [Int]) -> Driver fails SetupEr
   })
 
   Driver {
+    odometer: Odometer(positions.size),
     tracker: Tracker(positions),
     fallback: Fallback(fleet.layout, positions),
     fleet,
@@ -191,6 +195,7 @@ pub fn Driver.open(edit self, aisle: Int) fails Refusal {
     }
   }
 
+  @odometer.begin_move()
   @tracker.begin_move(@fleet.layout)
   @fallback.begin_move(@fleet.layout)
   @request = :open(aisle)
@@ -241,6 +246,7 @@ pub fn Driver.park(edit self, aisles: [Int], least_width: Int) fails Refusal {
     }
   }
 
+  @odometer.begin_move()
   @tracker.begin_move(@fleet.layout, is_park: true)
   @fallback.begin_move(@fleet.layout, is_park: true)
   @request = :park(airing)
@@ -385,7 +391,7 @@ pub spec fn Driver.calls_for_brakes(
     :protected(why) =>
       @is_true_of(why, why.number(), readings) and earlier.fleet.is_closing(why.number())
     :wheel_error(carriage) =>
-      @tracker.has_strayed(carriage, @fleet.layout.tuning.max_wheel_error * millimeter)
+      @odometer.has_strayed(carriage, @fleet.layout.tuning.max_wheel_error * millimeter)
     :too_close(aisle) => earlier.fleet.is_nearly_shut(aisle, @tracker.sure_gaps)
     :requested | :fell_short(_) => false
   }
@@ -437,7 +443,7 @@ pub spec fn Driver.calls_roomy_aisle_short(self) -> Bool {
 pub spec fn Driver.seems_blind(self, aisle: Int, readings: Readings) -> Bool {
   readings.aisles.get(aisle) is some(reading)
     and reading.gap is :far
-    and @tracker.has_closed_into_range(@layout().tuning, aisle)
+    and @tracker.has_closed_into_range(@layout().tuning, @odometer, aisle)
 }
 
 // Whether each such sensor is in doubt, and the status names the lowest.
@@ -554,9 +560,17 @@ fn Driver.sense(edit self, readings: Readings) {
       and if @protection(aisle) is some(why) { @is_true_of(why, aisle, readings) }
   }
 
-  @tracker.follow_wheels(@fleet.layout.tuning, @fleet.commands.steps, readings.wheels)
-  @fallback.update(edit @tracker, @fleet.layout, @fleet.commands.steps, readings, @watches)
-  @tracker.follow_gaps(@fleet.layout, readings.aisles)
+  @odometer.count_pulses(@fleet.layout.tuning, @fleet.commands.steps, readings.wheels)
+  @tracker.follow_wheels(@odometer)
+  @fallback.update(
+    edit @tracker,
+    @fleet.layout,
+    @odometer,
+    @fleet.commands.steps,
+    readings,
+    @watches,
+  )
+  @tracker.follow_gaps(@fleet.layout, @odometer, readings.aisles)
   for aisle in 0..@watches.size {
     @watches[aisle].observe(aisle, readings)
     @is_protected[aisle] = @protection(aisle) is not none
@@ -576,14 +590,14 @@ fn Driver.jam(self) -> StopCause? {
   claim match result {
     none => true
     some(:wheel_error(carriage)) =>
-      @tracker.has_strayed(carriage, @fleet.layout.tuning.max_wheel_error * millimeter)
+      @odometer.has_strayed(carriage, @fleet.layout.tuning.max_wheel_error * millimeter)
     some(:protected(:gap_in_doubt(aisle))) =>
       @has_unexpected_doubt(aisle) and @fleet.is_moving_beside(aisle)
     else => false
   }
 
   limit = @layout().tuning.max_wheel_error * millimeter
-  if @tracker.find_straying_wheel(limit) is some(carriage) { return :wheel_error(carriage) }
+  if @odometer.find_straying_wheel(limit) is some(carriage) { return :wheel_error(carriage) }
 
   for carriage, motor in @fleet.motors {
     if motor.is_at_rest() { continue }
@@ -646,7 +660,7 @@ fn Driver.drive(edit self) {
     }
 
     // What a lagging motor has yet to deliver isn't slip, and trimming for it would overshoot.
-    owed = motor.owed(@fleet.layout.tuning.motor_lag_ticks).limit(@tracker.shortfall(index))
+    owed = motor.owed(@fleet.layout.tuning.motor_lag_ticks).limit(@odometer.shortfall(index))
     expected = @tracker.positions[index] + owed
     commanded = @fleet.commands.positions[index]
     if @request is :open(target) and @is_protected[target] {
@@ -694,7 +708,7 @@ fn Driver.settle(edit self, readings: Readings) {
   }
 
   is_waiting = @trips.any(trip => trip.is_active and trip.ticks_to_start > 0)
-  is_still = @fleet.is_at_rest() and not @tracker.is_rolling and not is_waiting
+  is_still = @fleet.is_at_rest() and not @odometer.is_rolling and not is_waiting
   still_ticks = if is_still { @still_ticks + 1 } else { 0 }
   if still_ticks < settling_ticks {
     @still_ticks = still_ticks
@@ -703,10 +717,13 @@ fn Driver.settle(edit self, readings: Readings) {
 
   if @status is :braking(_) and @may_be_sliding(readings) { return }
 
-  if @status == :parking { @fallback.check_park(@fleet.layout.tuning, readings) }
+  if @status == :parking {
+    @fallback.check_park(@fleet.layout.tuning, @odometer, readings)
+  }
+
   ending: Status = match @status {
     :slowing(cause) | :braking(cause) => :stopped(cause)
-    :parking if @tracker.check_park(@fleet.layout.tuning, readings) is some(aisle) =>
+    :parking if @tracker.check_park(@fleet.layout.tuning, @odometer, readings) is some(aisle) =>
       :stopped(:protected(:gap_in_doubt(aisle)))
     else => @outcome()
   }
@@ -721,7 +738,7 @@ fn Driver.outcome(self) -> Status {
       :stopped(:protected(:gap_in_doubt(target)))
     :open(target) if @tracker.is_at_odds(target) and @watches[target].silent_wheel is some(wheel) =>
       :stopped(:protected(:silent_wheel(wheel)))
-    :open(target) if @tracker.is_open(@layout(), target, @was_open) => :opened
+    :open(target) if @tracker.is_open(@layout(), @odometer, target, @was_open) => :opened
     :open(target) => :stopped(:fell_short(target))
     :park(airing) => {
       for aisle, is_listed in airing.is_listed {

@@ -5,8 +5,9 @@
 // wheel is silent would be counted twice, when that wheel reports the pulses that it owes.
 
 import ./layout { Position, Tuning, Width, millimeter }
+import ./odometer { Travel, capped }
 import ./signals { GapReading }
-import ./tracker { Travel, capped, smoothing }
+import ./tracker { smoothing }
 
 // How things stand around an aisle, once a tick's pulses are counted.
 pub data Surroundings {

@@ -4,8 +4,9 @@
 // slips. A gap sensor is right, but only once its aisle has closed to within its range. So the
 // tracker follows the pulses, and then draws each measured aisle toward its measurement.
 
-import ./damper { Damper }
+import ./footing { Footing, Unseen }
 import ./layout { Layout, Position, PulseLength, Tuning, Width, longest_track, millimeter }
+import ./odometer { Odometer, Travel, capped }
 import ./signals { AisleReading, Distance, GapReading, Readings }
 
 // A tick takes in this fraction of a gap sensor's disagreement, which averages its noise out.
@@ -13,49 +14,6 @@ pub const smoothing = 8
 
 // A gap reading is frozen if it stays put while a wheel rolls this many tolerances.
 const frozen_tolerances = 10
-
-// A tick's pulses, and any that the damper had withheld.
-pub type Travel = Int where -longest_track <= it <= longest_track
-
-// A broken counter can run on for ever, so running totals stop at twice the longest track. By then
-// its wheel has long been found to stray.
-pub fn capped(total: Int) -> Position { total.clamp(-2 * longest_track, 2 * longest_track) }
-
-// The rolling each way that a carriage's position rests on, since it was last measured from a wall.
-data Unseen { left: Position = 0, right: Position = 0 }
-
-fn Unseen.net(self) -> Position { capped(@right - @left) }
-
-data Wheel {
-  count: u16? = none,
-  damper: Damper = Damper(),
-
-  // Whether it has been silent since before this move, so that what it missed isn't part of it.
-  owes_pulses: Bool = false,
-
-  // How far it has rolled in this move, and how far it was told to.
-  rolled: Position = 0,
-  driven: Position = 0,
-
-  // The most that its motor's lag could have left it behind in this move.
-  most_lag: Position = 0,
-
-  // How far it has rolled in this move, either way, since it was last measured from a wall.
-  unchecked: Position = 0,
-
-  // Whether no run of measured aisles joins its carriage to a wall.
-  is_adrift: Bool = false,
-  unseen: Unseen = Unseen {},
-
-  // Whether its group was last held to it.
-  is_anchor: Bool = false,
-
-  // How far it rolled in this tick, or none if it's silent.
-  travel: Travel? = none,
-
-  // What `rolled` was when it last changed by more than a pulse.
-  last_seen_rolling: Position = 0,
-}
 
 type Sides = Int where 0 <= it <= 2
 
@@ -126,10 +84,7 @@ pub type Tracker {
 
   // The width that each aisle has, to within a tolerance, even if the positions are out.
   pub readonly sure_gaps: List<Width>,
-
-  // Whether any wheel turned in the last tick. A counter that flickers or shakes doesn't count.
-  pub readonly is_rolling: Bool = false,
-  wheels: List<Wheel>,
+  footings: List<Footing>,
   gauges: List<Gauge>,
 
   // Whether this move is a park, and whether any has been.
@@ -142,16 +97,16 @@ pub type Tracker {
   free_aisle: Size = 0,
   free_gap: Distance? = none,
 }
-  claim @wheels.size == @positions.size and @gauges.size == @sure_gaps.size == @positions.size + 1
+  claim @footings.size == @positions.size and @gauges.size == @sure_gaps.size == @positions.size + 1
   claim @free_aisle < @gauges.size
 
 pub fn Tracker.new(starts: [Int]) -> Tracker {
   positions = starts.map(start => capped(start))
-  wheels = List.filled(positions.size, Wheel {})
+  footings = List.filled(positions.size, Footing {})
 
   // The positions count as measured, unless a first reading shows that they're stale.
   gauges = List.filled(positions.size + 1, Gauge { nudge: 0, is_new: true })
-  Tracker { positions, sure_gaps: List.filled(gauges.size, Width(0)), wheels, gauges }
+  Tracker { positions, sure_gaps: List.filled(gauges.size, Width(0)), footings, gauges }
 }
 
 // The best estimate of an aisle's width.
@@ -165,10 +120,16 @@ pub fn Tracker.gap(self, layout: Layout, aisle: Int) -> Int {
 // Whether an aisle is as wide as the opening, with either `max_slip` to spare or no sensor saying
 // otherwise. If it `was_open` as this move began, it may have no margin, and noise alone mustn't
 // make it short.
-pub fn Tracker.is_open(self, layout: Layout, aisle: Int, was_open: Bool) -> Bool {
+pub fn Tracker.is_open(
+  self,
+  layout: Layout,
+  odometer: Odometer,
+  aisle: Int,
+  was_open: Bool,
+) -> Bool {
   require 0 <= aisle <= @positions.size and layout.carriages.size == @positions.size
 
-  is_undisturbed = was_open and @wheels.all(wheel => wheel.last_seen_rolling == 0)
+  is_undisturbed = was_open and not odometer.has_rolled()
   noise = if is_undisturbed { layout.margin() } else { 0 }
   spare = @gap(layout, aisle) - layout.opening * millimeter
   if spare >= layout.tuning.max_slip * millimeter { return true }
@@ -247,27 +208,6 @@ fn slip_beyond_opening(layout: Layout, left_rolled: Position, right_rolled: Posi
   min(beyond * layout.tuning.max_slip / max(layout.opening, 1), beyond / 3) * millimeter
 }
 
-// How much further a wheel was told to roll in this move than it has.
-pub fn Tracker.shortfall(self, carriage: Int) -> Int {
-  require 0 <= carriage < @positions.size
-
-  @wheels[carriage].driven - @wheels[carriage].rolled
-}
-
-pub spec fn Tracker.has_strayed(self, carriage: Int, limit: Int) -> Bool {
-  @wheels.get(carriage) is some(wheel)
-    and not -limit <= wheel.driven - wheel.rolled <= limit
-    and not -wheel.most_lag <= wheel.driven - wheel.rolled <= wheel.most_lag
-}
-
-// Finds a carriage whose wheel has strayed from its commands by more than `limit` in this move,
-// and by more than lag explains.
-pub fn Tracker.find_straying_wheel(self, limit: Int) -> Int? {
-  claim if result is some(carriage) { @has_strayed(carriage, limit) }
-
-  @wheels.find_where(wheel => (wheel.driven - wheel.rolled).abs() > max(limit, wheel.most_lag))
-}
-
 // Whether an aisle's gap sensor has disagreed with the wheels by more than slip can explain. Either
 // could be wrong, so the sensor is ignored until `trust` says that someone has looked.
 pub fn Tracker.is_in_doubt(self, aisle: Int) -> Bool {
@@ -315,41 +255,36 @@ pub fn Tracker.begin_move(edit self, layout: Layout, is_park: Bool = false) {
   if is_park { @has_parked = true }
   for aisle in 0..@gauges.size {
     is_measured = @is_measured(aisle)
-    beside = @wheels[max(aisle - 1, 0)..min(aisle + 1, @wheels.size)]
+    (left, right) = (@footings.get(aisle - 1) else Footing {}, @footings.get(aisle) else Footing {})
+    beside = [left, right]
     edit gauge = @gauges[aisle]
-    gauge.adrift_sides = if is_measured { 0 } else { beside.count(wheel => wheel.is_adrift) }
-    gauge.has_shared_error = is_measured and beside.any(wheel => wheel.is_adrift)
+    gauge.adrift_sides = if is_measured { 0 } else { beside.count(side => side.is_adrift) }
+    gauge.has_shared_error = is_measured and beside.any(side => side.is_adrift)
     gauge.width_by_wheels = none
     gauge.extra_slip = 0
     gauge.carried_slip = if @has_parked and not is_measured {
-      left_rolled = @wheels.get(aisle - 1)?.unseen.net() else 0
-      right_rolled = @wheels.get(aisle)?.unseen.net() else 0
-      slip_beyond_opening(layout, left_rolled, right_rolled)
+      slip_beyond_opening(layout, left.unseen.net(), right.unseen.net())
     } else {
       0
     }
 
     if gauge.may_be_blind { continue }
-    gauge.unseen_closing =
-      (@wheels.get(aisle - 1)?.unseen.right else 0) + (@wheels.get(aisle)?.unseen.left else 0)
+    gauge.unseen_closing = left.unseen.right + right.unseen.left
   }
 
-  for edit wheel in @wheels {
-    wheel.damper.forget_shake()
-    wheel = Wheel {
-      count: wheel.count,
-      damper: wheel.damper,
-      owes_pulses: wheel.travel is none,
-      unseen: wheel.unseen,
-    }
-  }
+  for edit footing in @footings { footing = Footing { unseen: footing.unseen } }
 }
 
 // Whether this move has narrowed an aisle, and its wheels place it more than `max_slip` inside its
 // sensor's range.
-pub spec fn Tracker.has_closed_into_range(self, tuning: Tuning, aisle: Int) -> Bool {
-  left = if @wheels.get(aisle - 1) is some(wheel) { wheel.driven } else { 0 }
-  right = if @wheels.get(aisle) is some(wheel) { wheel.driven } else { 0 }
+pub spec fn Tracker.has_closed_into_range(
+  self,
+  tuning: Tuning,
+  odometer: Odometer,
+  aisle: Int,
+) -> Bool {
+  left = if odometer.wheels.get(aisle - 1) is some(wheel) { wheel.driven } else { 0 }
+  right = if odometer.wheels.get(aisle) is some(wheel) { wheel.driven } else { 0 }
   left - right >= 500_000
     and @gauges.get(aisle) is some(gauge)
     and gauge.width_by_wheels is some(width)
@@ -359,7 +294,12 @@ pub spec fn Tracker.has_closed_into_range(self, tuning: Tuning, aisle: Int) -> B
 // A park is allowed so much slip that a sensor could read `far` all through it. So when it has run
 // its course, the aisles that it narrowed are held to plain `max_slip`. This doubts each sensor
 // that fails, and returns the lowest.
-pub fn Tracker.check_park(edit self, tuning: Tuning, readings: Readings) -> Int? {
+pub fn Tracker.check_park(
+  edit self,
+  tuning: Tuning,
+  odometer: Odometer,
+  readings: Readings,
+) -> Int? {
   require readings.aisles.size == @gauges.size
   claim never panics
   claim @keeps_doubts(old self)
@@ -367,11 +307,11 @@ pub fn Tracker.check_park(edit self, tuning: Tuning, readings: Readings) -> Int?
   claim if result is some(aisle) {
     0 <= aisle < @gauges.size
       and readings.aisles[aisle].gap is :far
-      and @has_closed_into_range(tuning, aisle)
+      and @has_closed_into_range(tuning, odometer, aisle)
   }
 
   claim every aisle, reading in readings.aisles {
-    if reading.gap is :far and @has_closed_into_range(tuning, aisle) {
+    if reading.gap is :far and @has_closed_into_range(tuning, odometer, aisle) {
       @is_in_doubt(aisle) and result is some(named) and named <= aisle
     }
   }
@@ -380,7 +320,7 @@ pub fn Tracker.check_park(edit self, tuning: Tuning, readings: Readings) -> Int?
   var lowest: Int? = none
   for aisle, reading in readings.aisles {
     // Ramps stop a hair short, so carriages that went equally far can differ by a little.
-    closing = (@wheels.get(aisle - 1)?.driven else 0) - (@wheels.get(aisle)?.driven else 0)
+    closing = odometer.driven(aisle - 1) - odometer.driven(aisle)
     if reading.gap is not :far or closing < millimeter / 2 { continue }
     edit gauge = @gauges[aisle]
     if gauge.width_by_wheels is some(width) and width < well_inside {
@@ -423,45 +363,30 @@ fn Tracker.copy_carriages(edit self, other: Tracker) {
   require other.positions.size == @positions.size
 
   @positions.copy_from(other.positions)
-  @wheels.copy_from(other.wheels)
+  @footings.copy_from(other.footings)
   (@is_park, @has_parked, @free_aisle) = (other.is_park, other.has_parked, other.free_aisle)
 }
 
-// How far a carriage's wheel rolled in the last tick, or none if it's silent. A wall doesn't move.
-pub fn Tracker.travel(self, carriage: Int) -> Travel? {
-  if @wheels.get(carriage) is some(wheel) { wheel.travel } else { 0 }
-}
-
-// Whether a carriage's wheel has ever been heard. A wall needs no count.
-pub fn Tracker.has_count(self, carriage: Int) -> Bool {
-  if @wheels.get(carriage) is some(wheel) { wheel.count is not none } else { true }
-}
-
-// The first half of a tick. `steps` is what the motors were told to do in the tick that these
-// counts end.
-pub fn Tracker.follow_wheels(edit self, tuning: Tuning, steps: [Int], counts: [u16?]) {
-  require steps.size == counts.size == @positions.size
-  proved require every step in steps { step.abs() <= longest_track }
+// The first half of a tick, once its pulses have been counted.
+pub fn Tracker.follow_wheels(edit self, odometer: Odometer) {
+  require odometer.wheels.size == @positions.size
   claim never panics
   claim @keeps_doubts(old self)
 
-  for carriage, step in steps {
-    edit wheel = @wheels[carriage]
-    wheel.driven = capped(wheel.driven + step)
-    lag = step.abs() * tuning.motor_lag_ticks + tuning.tolerance * millimeter
-    wheel.most_lag = max(wheel.most_lag, capped(lag))
+  for carriage, wheel in odometer.wheels {
+    travel = wheel.travel else continue
+    @positions[carriage] = capped(@positions[carriage] + travel)
+    @footings[carriage].roll(travel)
   }
-
-  @count_pulses(tuning, steps, counts)
 }
 
 // The second half of a tick.
-pub fn Tracker.follow_gaps(edit self, layout: Layout, aisles: [AisleReading]) {
+pub fn Tracker.follow_gaps(edit self, layout: Layout, odometer: Odometer, aisles: [AisleReading]) {
   require layout.carriages.size == @positions.size and aisles.size == @positions.size + 1
   claim never panics
   claim @keeps_doubts(old self)
 
-  @compare_gaps(layout, aisles)
+  @compare_gaps(layout, odometer, aisles)
 
   // Measured aisles join the carriages into groups, which are corrected separately.
   var first = 0
@@ -475,48 +400,17 @@ pub fn Tracker.follow_gaps(edit self, layout: Layout, aisles: [AisleReading]) {
   for aisle in 0..@gauges.size { @sure_gaps[aisle] = @sure_gap(layout, aisle) }
 }
 
-fn Tracker.count_pulses(edit self, tuning: Tuning, steps: [Int], counts: [u16?]) {
-  require counts.size == steps.size == @positions.size
-  claim never panics
-  claim @positions.size == old @positions.size
-
-  @is_rolling = false
-  for carriage, reading in counts {
-    edit wheel = @wheels[carriage]
-    wheel.travel = none
-    count = reading else continue
-    counted = Int(i16.wrap(count -% (wheel.count else count))) * tuning.pulse_length
-    travel = wheel.damper.filter(counted, steps[carriage], tuning)
-    wheel.count = count
-    wheel.travel = travel
-    if not wheel.owes_pulses { wheel.rolled = capped(wheel.rolled + travel) }
-    wheel.owes_pulses = false
-    wheel.unchecked = capped(wheel.unchecked + travel.abs())
-    wheel.unseen.left = capped(wheel.unseen.left + max(-travel, 0))
-    wheel.unseen.right = capped(wheel.unseen.right + max(travel, 0))
-    @positions[carriage] = capped(@positions[carriage] + travel)
-
-    if wheel.damper.is_receding { @is_rolling = true }
-    if (wheel.rolled - wheel.last_seen_rolling).abs() > wheel.damper.flicker(tuning) {
-      wheel.last_seen_rolling = wheel.rolled
-      @is_rolling = true
-    }
-  }
-}
-
-fn Tracker.compare_gaps(edit self, layout: Layout, aisles: [AisleReading]) {
+fn Tracker.compare_gaps(edit self, layout: Layout, odometer: Odometer, aisles: [AisleReading]) {
   require layout.carriages.size == @positions.size and aisles.size == @gauges.size
   claim never panics
   claim @keeps_doubts(old self)
 
   var roomiest = 0, most_slack = 0, are_all_measured = true
   for aisle, reading in aisles {
-    (left_travel, right_travel) = (@travel(aisle - 1), @travel(aisle))
+    (left_travel, right_travel) = (odometer.travel(aisle - 1), odometer.travel(aisle))
     @gauges[aisle].check_frozen(layout, reading.gap, left_travel, right_travel)
     if @is_park {
-      left_rolled = @wheels.get(aisle - 1)?.rolled else 0
-      right_rolled = @wheels.get(aisle)?.rolled else 0
-      slip = slip_beyond_opening(layout, left_rolled, right_rolled)
+      slip = slip_beyond_opening(layout, odometer.rolled(aisle - 1), odometer.rolled(aisle))
       @gauges[aisle].extra_slip = max(@gauges[aisle].extra_slip, slip)
     }
 
@@ -628,21 +522,21 @@ fn Tracker.correct_group(edit self, first: Int, end: Int, pulse_length: PulseLen
     if @gauges[carriage].nudge is some(nudge) { shift = capped(shift + nudge) }
     @positions[carriage] = capped(@positions[carriage] + shift)
 
-    edit wheel = @wheels[carriage]
-    wheel.is_adrift = not sees_wall
-    if sees_wall { wheel.unchecked = 0 }
+    edit footing = @footings[carriage]
+    footing.is_adrift = not sees_wall
+    if sees_wall { footing.unchecked = 0 }
 
     // Carriages that keep pace mustn't take turns by which is a pulse behind, or the group drifts.
-    unchecked = if wheel.is_anchor { wheel.unchecked - 2 * pulse_length } else { wheel.unchecked }
-    wheel.is_anchor = false
+    unchecked = footing.unchecked - if footing.is_anchor { 2 * pulse_length } else { 0 }
+    footing.is_anchor = false
     if unchecked < least_unchecked {
       (least_unchecked, anchor, anchor_shift) = (unchecked, carriage, shift)
     }
   }
 
-  @wheels[anchor].is_anchor = not sees_wall
-  unseen = if sees_wall { Unseen {} } else { @wheels[anchor].unseen }
-  for carriage in first..end { @wheels[carriage].unseen = unseen }
+  @footings[anchor].is_anchor = not sees_wall
+  unseen = if sees_wall { Unseen {} } else { @footings[anchor].unseen }
+  for carriage in first..end { @footings[carriage].unseen = unseen }
 
   if @gauges[first].nudge is not none { return }
   excess = if @gauges[end].nudge is some(nudge) { shift + nudge } else { anchor_shift }
