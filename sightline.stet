@@ -4,10 +4,10 @@
 // of whoever is standing there, until it comes back up. And what a sensor sees of a carriage whose
 // wheel is silent would be counted twice, when that wheel reports the pulses that it owes.
 
+import ./gauge { smoothing }
 import ./layout { Position, Tuning, Width, millimeter }
 import ./odometer { Travel, capped }
 import ./signals { GapReading }
-import ./tracker { smoothing }
 
 // How things stand around an aisle, once a tick's pulses are counted.
 pub data Surroundings {
