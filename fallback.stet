@@ -9,6 +9,7 @@ import ./odometer { Odometer }
 import ./sightline { Sightline, Surroundings }
 import ./signals { AisleReading, Readings }
 import ./tracker { Tracker }
+import ./verdict
 import ./watch { Watch }
 
 pub type Fallback {
@@ -107,5 +108,5 @@ pub fn Fallback.trust(edit self, aisle: Int, is_target: Bool) {
 pub fn Fallback.check_park(edit self, tuning: Tuning, odometer: Odometer, readings: Readings) {
   require readings.aisles.size == @sightlines.size
 
-  _ = @tracker.check_park(tuning, odometer, readings)
+  _ = verdict.check_park(edit @tracker, tuning, odometer, readings)
 }

@@ -18,6 +18,7 @@ import ./spread
 import ./status
 import ./tracker { Tracker }
 import ./trip { Airing, Trip, most_lead, schedule, schedule_park }
+import ./verdict
 import ./watch { Watch, body_width }
 
 pub type Protection = watch.Protection
@@ -443,7 +444,7 @@ pub spec fn Driver.calls_roomy_aisle_short(self) -> Bool {
 pub spec fn Driver.seems_blind(self, aisle: Int, readings: Readings) -> Bool {
   readings.aisles.get(aisle) is some(reading)
     and reading.gap is :far
-    and @tracker.has_closed_into_range(@layout().tuning, @odometer, aisle)
+    and verdict.has_closed_into_range(@tracker, @layout().tuning, @odometer, aisle)
 }
 
 // Whether each such sensor is in doubt, and the status names the lowest.
@@ -723,8 +724,9 @@ fn Driver.settle(edit self, readings: Readings) {
 
   ending: Status = match @status {
     :slowing(cause) | :braking(cause) => :stopped(cause)
-    :parking if @tracker.check_park(@fleet.layout.tuning, @odometer, readings) is some(aisle) =>
-      :stopped(:protected(:gap_in_doubt(aisle)))
+    :parking
+      if verdict.check_park(edit @tracker, @fleet.layout.tuning, @odometer, readings)
+        is some(aisle) => :stopped(:protected(:gap_in_doubt(aisle)))
     else => @outcome()
   }
 
@@ -733,16 +735,17 @@ fn Driver.settle(edit self, readings: Readings) {
 
 // How a move ends once it has run its course.
 fn Driver.outcome(self) -> Status {
+  is_undisturbed = @was_open and not @odometer.has_rolled()
   match @request {
     :open(target) if @is_doubt_expected or (@was_open and @is_gap_in_doubt(target)) =>
       :stopped(:protected(:gap_in_doubt(target)))
     :open(target) if @tracker.is_at_odds(target) and @watches[target].silent_wheel is some(wheel) =>
       :stopped(:protected(:silent_wheel(wheel)))
-    :open(target) if @tracker.is_open(@layout(), @odometer, target, @was_open) => :opened
+    :open(target) if verdict.is_open(@tracker, @layout(), target, is_undisturbed) => :opened
     :open(target) => :stopped(:fell_short(target))
     :park(airing) => {
       for aisle, is_listed in airing.is_listed {
-        if is_listed and @tracker.seems_narrower(@layout(), aisle, airing.least_width) {
+        if is_listed and verdict.seems_narrower(@tracker, @layout(), aisle, airing.least_width) {
           return :stopped(:fell_short(aisle))
         }
       }

@@ -6,9 +6,9 @@
 
 import ./footing { Footing, Unseen }
 import ./gauge { Gauge }
-import ./layout { Layout, Position, PulseLength, Tuning, Width, millimeter }
+import ./layout { Layout, Position, PulseLength, Width, millimeter }
 import ./odometer { Odometer, capped }
-import ./signals { AisleReading, Distance, Readings }
+import ./signals { AisleReading, Distance }
 
 pub type Tracker {
   pub readonly positions: List<Position>,
@@ -16,7 +16,7 @@ pub type Tracker {
   // The width that each aisle has, to within a tolerance, even if the positions are out.
   pub readonly sure_gaps: List<Width>,
   footings: List<Footing>,
-  gauges: List<Gauge>,
+  pub readonly gauges: List<Gauge>,
 
   // Whether this move is a park, and whether any has been.
   is_park: Bool = false,
@@ -46,57 +46,6 @@ pub fn Tracker.gap(self, layout: Layout, aisle: Int) -> Int {
   layout.gap(@positions, aisle)
 }
 
-// Whether an aisle is as wide as the opening, with either `max_slip` to spare or no sensor saying
-// otherwise. If it `was_open` as this move began, it may have no margin, and noise alone mustn't
-// make it short.
-pub fn Tracker.is_open(
-  self,
-  layout: Layout,
-  odometer: Odometer,
-  aisle: Int,
-  was_open: Bool,
-) -> Bool {
-  require 0 <= aisle <= @positions.size and layout.carriages.size == @positions.size
-
-  is_undisturbed = was_open and not odometer.has_rolled()
-  noise = if is_undisturbed { layout.margin() } else { 0 }
-  spare = @gap(layout, aisle) - layout.opening * millimeter
-  if spare >= layout.tuning.max_slip * millimeter { return true }
-  spare >= -noise * millimeter and @width_lost(layout, aisle) == 0
-}
-
-// Whether the positions, or a sensor that disagrees with them, put an aisle under `least_width`
-// millimeters.
-pub fn Tracker.seems_narrower(self, layout: Layout, aisle: Int, least_width: Int) -> Bool {
-  require 0 <= aisle <= @positions.size and layout.carriages.size == @positions.size
-
-  is_seen_wider = @gauges[aisle].sight is :far and least_width <= layout.tuning.gap_range
-  lost = if is_seen_wider { 0 } else { @width_lost(layout, aisle) }
-  (@gap(layout, aisle) - lost).floor_div(millimeter) < least_width
-}
-
-// If the next unmeasured aisle is wider than it's tracked, that's at this one's expense.
-fn Tracker.width_lost(self, layout: Layout, aisle: Int) -> Int {
-  require 0 <= aisle <= @positions.size and layout.carriages.size == @positions.size
-
-  if @is_measured(aisle) { return 0 }
-  left = @gauges[..aisle].find_last_where(gauge => gauge.nudge() is none)
-  right = @gauges[aisle + 1..].find_where(gauge => gauge.nudge() is none)
-  var lost = 0
-  if left is some(other) { lost += @untracked_width(layout, other) }
-  if right is some(skipped) { lost += @untracked_width(layout, aisle + 1 + skipped) }
-  lost
-}
-
-// How much wider than it's tracked an aisle has to be, if it reads `far` though the positions put
-// it well within its sensor's range.
-fn Tracker.untracked_width(self, layout: Layout, aisle: Int) -> Width {
-  require 0 <= aisle <= @positions.size and layout.carriages.size == @positions.size
-
-  well_within = (layout.tuning.gap_range - layout.tuning.tolerance) * millimeter
-  if @gauges[aisle].sight is :far { max(well_within - @gap(layout, aisle), 0) } else { 0 }
-}
-
 fn Tracker.sure_gap(self, layout: Layout, aisle: Int) -> Width {
   require 0 <= aisle <= @positions.size and layout.carriages.size == @positions.size
   claim never panics
@@ -105,7 +54,7 @@ fn Tracker.sure_gap(self, layout: Layout, aisle: Int) -> Width {
   if @is_measured(aisle) { gap } else { @gauges[aisle].sure_width(layout, gap) }
 }
 
-fn Tracker.is_measured(self, aisle: Int) -> Bool {
+pub fn Tracker.is_measured(self, aisle: Int) -> Bool {
   require 0 <= aisle <= @positions.size
 
   @free_gap is not none or @gauges[aisle].nudge() is not none
@@ -139,6 +88,12 @@ pub fn Tracker.trust(edit self, aisle: Int, is_target: Bool = false) {
   @gauges[aisle].trust(is_target)
 }
 
+pub fn Tracker.fail_park(edit self, aisle: Int) {
+  require 0 <= aisle <= @positions.size
+
+  @gauges[aisle].fail_park()
+}
+
 pub fn Tracker.begin_move(edit self, layout: Layout, is_park: Bool = false) {
   claim @keeps_doubts(old self)
 
@@ -151,63 +106,6 @@ pub fn Tracker.begin_move(edit self, layout: Layout, is_park: Bool = false) {
   }
 
   for edit footing in @footings { footing = Footing { unseen: footing.unseen } }
-}
-
-// Whether this move has narrowed an aisle, and its wheels place it more than `max_slip` inside its
-// sensor's range.
-pub spec fn Tracker.has_closed_into_range(
-  self,
-  tuning: Tuning,
-  odometer: Odometer,
-  aisle: Int,
-) -> Bool {
-  left = if odometer.wheels.get(aisle - 1) is some(wheel) { wheel.driven } else { 0 }
-  right = if odometer.wheels.get(aisle) is some(wheel) { wheel.driven } else { 0 }
-  left - right >= 500_000
-    and @gauges.get(aisle) is some(gauge)
-    and gauge.width_by_wheels is some(width)
-    and tuning.gap_range * 1_000_000 - width > tuning.max_slip * 1_000_000
-}
-
-// A park is allowed so much slip that a sensor could read `far` all through it. So when it has run
-// its course, the aisles that it narrowed are held to plain `max_slip`. This doubts each sensor
-// that fails, and returns the lowest.
-pub fn Tracker.check_park(
-  edit self,
-  tuning: Tuning,
-  odometer: Odometer,
-  readings: Readings,
-) -> Int? {
-  require readings.aisles.size == @gauges.size
-  claim never panics
-  claim @keeps_doubts(old self)
-  claim if result is none { identical(self, old self) }
-  claim if result is some(aisle) {
-    0 <= aisle < @gauges.size
-      and readings.aisles[aisle].gap is :far
-      and @has_closed_into_range(tuning, odometer, aisle)
-  }
-
-  claim every aisle, reading in readings.aisles {
-    if reading.gap is :far and @has_closed_into_range(tuning, odometer, aisle) {
-      @is_in_doubt(aisle) and result is some(named) and named <= aisle
-    }
-  }
-
-  well_inside = (tuning.gap_range - tuning.max_slip) * millimeter
-  var lowest: Int? = none
-  for aisle, reading in readings.aisles {
-    // Ramps stop a hair short, so carriages that went equally far can differ by a little.
-    closing = odometer.driven(aisle - 1) - odometer.driven(aisle)
-    if reading.gap is not :far or closing < millimeter / 2 { continue }
-    edit gauge = @gauges[aisle]
-    if gauge.width_by_wheels is some(width) and width < well_inside {
-      gauge.fail_park()
-      if lowest is none { lowest = aisle }
-    }
-  }
-
-  lowest
 }
 
 pub fn Tracker.copy_from(edit self, other: Tracker) {

@@ -1,5 +1,5 @@
 import ./fixtures { row_of }
-import ./signals { Commands, GapReading }
+import ./signals { Commands, GapReading, Readings }
 import ./simulator { Simulator }
 
 // A tracker alone, with no driver. Its wheels are rolled directly.
