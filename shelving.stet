@@ -8,7 +8,6 @@ pub module
 
 must only panic explicitly
 
-import ./fallback { Fallback }
 import ./fleet { Fleet, Wish }
 import ./layout { Layout, Millimeters, SetupError, millimeter }
 import ./odometer { Odometer }
@@ -47,7 +46,6 @@ pub type Driver {
   internal readonly fleet: Fleet,
   odometer: Odometer,
   tracker: Tracker,
-  fallback: Fallback,
   watches: List<Watch>,
   trips: List<Trip>,
 
@@ -55,8 +53,8 @@ pub type Driver {
   wishes: List<Wish>,
   is_protected: List<Bool>,
 }
-  claim @watches.size == @is_protected.size == @fallback.sightlines.size == @fleet.motors.size + 1
-  claim @trips.size == @wishes.size == @tracker.positions.size == @fleet.motors.size
+  claim @watches.size == @is_protected.size == @fleet.motors.size + 1
+  claim @trips.size == @wishes.size == @tracker.estimate.positions.size == @fleet.motors.size
   claim @odometer.wheels.size == @fleet.motors.size
   claim 0 <= @still_ticks < settling_ticks
   claim match @request {
@@ -64,7 +62,9 @@ pub type Driver {
     :park(airing) => airing.is_listed.size == @watches.size
   }
   claim if @is_doubt_expected {
-    @request is :open(target) and @tracker.is_in_doubt(target) and not @fleet.is_closing(target)
+    @request is :open(target)
+      and @tracker.estimate.is_in_doubt(target)
+      and not @fleet.is_closing(target)
   }
   claim if @status == :opening { @request is :open(_) }
   // Nothing moves between one move and the next, and only these two calls can apply the brakes.
@@ -127,8 +127,7 @@ pub fn Driver.new(take layout: Layout, positions: [Int]) -> Driver fails SetupEr
 
   Driver {
     odometer: Odometer(positions.size),
-    tracker: Tracker(positions),
-    fallback: Fallback(fleet.layout, positions),
+    tracker: Tracker(fleet.layout, positions),
     fleet,
     watches,
     trips: List.filled(positions.size, Trip {}),
@@ -145,7 +144,7 @@ pub fn Driver.commands(self) -> read Commands { @fleet.commands }
 // Where the sensors place the carriages, in nanometers. Save these to start from after a restart.
 // A new driver rejects them if they put an aisle inside its minimum gap, and knows nothing of slip
 // that no sensor has seen.
-pub fn Driver.tracked_positions(self) -> [Int] { @tracker.positions }
+pub fn Driver.tracked_positions(self) -> [Int] { @tracker.estimate.positions }
 
 // Whether anyone may be inside an aisle.
 pub fn Driver.is_occupied(self, aisle: Int) -> Bool {
@@ -158,14 +157,14 @@ pub fn Driver.is_locked_open(self, aisle: Int) -> Bool {
 
 // Whether an aisle's gap sensor has disagreed with the wheels since it was last confirmed clear.
 pub fn Driver.is_gap_in_doubt(self, aisle: Int) -> Bool {
-  0 <= aisle < @watches.size and @tracker.is_in_doubt(aisle)
+  0 <= aisle < @watches.size and @tracker.estimate.is_in_doubt(aisle)
 }
 
 // Why an aisle may not be narrowed, or none if it may.
 pub fn Driver.protection(self, aisle: Int) -> Protection? {
   require 0 <= aisle < @watches.size
 
-  @watches[aisle].protection(aisle, @tracker.is_in_doubt(aisle))
+  @watches[aisle].protection(aisle, @tracker.estimate.is_in_doubt(aisle))
 }
 
 // Starts to open an aisle. That aisle may itself be protected, since it only gets wider. If it's in
@@ -182,14 +181,14 @@ pub fn Driver.open(edit self, aisle: Int) fails Refusal {
   @check_exists(aisle)
   @check_move_ended()
 
-  was_open = @tracker.gap(@layout(), aisle) >= @layout().opening * millimeter
+  was_open = @tracker.estimate.gap(@layout(), aisle) >= @layout().opening * millimeter
   if not was_open {
     is_protected = List.filled_by(@watches.size, each => @protection(each) is not none)
     @trips = schedule(
       @layout(),
       aisle,
       @commands().positions,
-      @tracker.positions,
+      @tracker.estimate.positions,
       is_protected,
     ) catch blocked {
       fail :protected(@protection(blocked.aisle) else panic("only a protected aisle blocks a plan"))
@@ -197,11 +196,10 @@ pub fn Driver.open(edit self, aisle: Int) fails Refusal {
   }
 
   @odometer.begin_move()
-  @tracker.begin_move(@fleet.layout)
-  @fallback.begin_move(@fleet.layout)
+  @tracker.begin_move(@fleet.layout, is_park: false)
   @request = :open(aisle)
   @was_open = was_open
-  @is_doubt_expected = @tracker.is_in_doubt(aisle)
+  @is_doubt_expected = @tracker.estimate.is_in_doubt(aisle)
   @status = :opening
   @target_protection = @protection(aisle)
   @still_ticks = 0
@@ -237,7 +235,7 @@ pub fn Driver.park(edit self, aisles: [Int], least_width: Int) fails Refusal {
     @layout(),
     airing,
     @commands().positions,
-    @tracker.positions,
+    @tracker.estimate.positions,
     is_protected,
   ) catch shortage {
     match shortage {
@@ -249,7 +247,6 @@ pub fn Driver.park(edit self, aisles: [Int], least_width: Int) fails Refusal {
 
   @odometer.begin_move()
   @tracker.begin_move(@fleet.layout, is_park: true)
-  @fallback.begin_move(@fleet.layout, is_park: true)
   @request = :park(airing)
   @is_doubt_expected = false
   @status = :parking
@@ -314,7 +311,6 @@ pub fn Driver.confirm_clear(edit self, aisle: Int) fails Refusal {
       if @is_target(aisle) { @is_doubt_expected = false }
       @watches[aisle].is_occupied = false
       @tracker.trust(aisle, @is_target(aisle))
-      @fallback.trust(aisle, @is_target(aisle))
     }
   }
 }
@@ -424,7 +420,7 @@ pub spec fn Driver.is_airing(self, aisle: Int, least_width: Int) -> Bool {
 
 // An aisle's width as the driver senses it, in nanometers.
 pub spec fn Driver.seeming_width(self, aisle: Int) -> Int {
-  if 0 <= aisle < @watches.size { @tracker.gap(@layout(), aisle) } else { 0 }
+  if 0 <= aisle < @watches.size { @tracker.estimate.gap(@layout(), aisle) } else { 0 }
 }
 
 // Whether the last request was a park, and each aisle that it listed seems wide enough.
@@ -444,7 +440,7 @@ pub spec fn Driver.calls_roomy_aisle_short(self) -> Bool {
 pub spec fn Driver.seems_blind(self, aisle: Int, readings: Readings) -> Bool {
   readings.aisles.get(aisle) is some(reading)
     and reading.gap is :far
-    and verdict.has_closed_into_range(@tracker, @layout().tuning, @odometer, aisle)
+    and verdict.has_closed_into_range(@tracker.estimate, @layout().tuning, @odometer, aisle)
 }
 
 // Whether each such sensor is in doubt, and the status names the lowest.
@@ -534,7 +530,7 @@ pub fn Driver.tick(edit self, readings: Readings) {
 fn Driver.sense(edit self, readings: Readings) {
   require readings.wheels.size == @trips.size and readings.aisles.size == @watches.size
   claim never panics
-  claim identical(@fleet, old @fleet) and @tracker.keeps_doubts(old @tracker)
+  claim identical(@fleet, old @fleet) and @tracker.estimate.keeps_doubts(old @tracker.estimate)
   claim every aisle in 0..min(@watches.size, readings.aisles.size) {
     was = (old @watches)[aisle]
     reading = readings.aisles[aisle]
@@ -562,16 +558,7 @@ fn Driver.sense(edit self, readings: Readings) {
   }
 
   @odometer.count_pulses(@fleet.layout.tuning, @fleet.commands.steps, readings.wheels)
-  @tracker.follow_wheels(@odometer)
-  @fallback.update(
-    edit @tracker,
-    @fleet.layout,
-    @odometer,
-    @fleet.commands.steps,
-    readings,
-    @watches,
-  )
-  @tracker.follow_gaps(@fleet.layout, @odometer, readings.aisles)
+  @tracker.update(@fleet.layout, @odometer, @fleet.commands.steps, readings.aisles, @watches)
   for aisle in 0..@watches.size {
     @watches[aisle].observe(aisle, readings)
     @is_protected[aisle] = @protection(aisle) is not none
@@ -662,7 +649,7 @@ fn Driver.drive(edit self) {
 
     // What a lagging motor has yet to deliver isn't slip, and trimming for it would overshoot.
     owed = motor.owed(@fleet.layout.tuning.motor_lag_ticks).limit(@odometer.shortfall(index))
-    expected = @tracker.positions[index] + owed
+    expected = @tracker.estimate.positions[index] + owed
     commanded = @fleet.commands.positions[index]
     if @request is :open(target) and @is_protected[target] {
       most = most_lead(@trips, index, target)
@@ -718,15 +705,10 @@ fn Driver.settle(edit self, readings: Readings) {
 
   if @status is :braking(_) and @may_be_sliding(readings) { return }
 
-  if @status == :parking {
-    @fallback.check_park(@fleet.layout.tuning, @odometer, readings)
-  }
-
   ending: Status = match @status {
     :slowing(cause) | :braking(cause) => :stopped(cause)
-    :parking
-      if verdict.check_park(edit @tracker, @fleet.layout.tuning, @odometer, readings)
-        is some(aisle) => :stopped(:protected(:gap_in_doubt(aisle)))
+    :parking if @tracker.check_park(@fleet.layout.tuning, @odometer, readings) is some(aisle) =>
+      :stopped(:protected(:gap_in_doubt(aisle)))
     else => @outcome()
   }
 
@@ -739,13 +721,16 @@ fn Driver.outcome(self) -> Status {
   match @request {
     :open(target) if @is_doubt_expected or (@was_open and @is_gap_in_doubt(target)) =>
       :stopped(:protected(:gap_in_doubt(target)))
-    :open(target) if @tracker.is_at_odds(target) and @watches[target].silent_wheel is some(wheel) =>
-      :stopped(:protected(:silent_wheel(wheel)))
-    :open(target) if verdict.is_open(@tracker, @layout(), target, is_undisturbed) => :opened
+    :open(target)
+      if @tracker.estimate.is_at_odds(target) and @watches[target].silent_wheel is some(wheel) =>
+        :stopped(:protected(:silent_wheel(wheel)))
+    :open(target) if verdict.is_open(@tracker.estimate, @layout(), target, is_undisturbed) =>
+      :opened
     :open(target) => :stopped(:fell_short(target))
     :park(airing) => {
       for aisle, is_listed in airing.is_listed {
-        if is_listed and verdict.seems_narrower(@tracker, @layout(), aisle, airing.least_width) {
+        if is_listed
+            and verdict.seems_narrower(@tracker.estimate, @layout(), aisle, airing.least_width) {
           return :stopped(:fell_short(aisle))
         }
       }

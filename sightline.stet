@@ -1,4 +1,4 @@
-// Tells when a gap sensor's readings would mislead the tracker, and when that's over.
+// Tells when a gap sensor's readings would mislead the estimate, and when that's over.
 //
 // An aisle only narrows as a wheel beside it rolls in. So a reading that falls by more than that is
 // of whoever is standing there, until it comes back up. And what a sensor sees of a carriage whose

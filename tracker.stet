@@ -1,234 +1,164 @@
-// Works out where the carriages really are, from their wheel pulses and the gap sensors.
+// Keeps the estimate of where the carriages are, and undoes what a misleading gap reading did to
+// it.
 //
-// Pulses say how far each wheel has rolled, which is further than its carriage has gone if it
-// slips. A gap sensor is right, but only once its aisle has closed to within its range. So the
-// tracker follows the pulses, and then draws each measured aisle toward its measurement.
+// The estimate believes a sensor that's blocked or beside a silent wheel, and moves the carriages
+// to suit. No later reading need put them back, since `far` corrects nothing. So for as long as a
+// sensor may mislead, a fallback runs without it, and the estimate then takes over from that.
+//
+// The two differ only in their gap readings. Every other change goes through `change_both`, and no
+// other module can change either.
 
-import ./footing { Footing, Unseen }
-import ./gauge { Gauge }
-import ./layout { Layout, Position, PulseLength, Width, millimeter }
-import ./odometer { Odometer, capped }
-import ./signals { AisleReading, Distance }
+import ./estimate { Estimate }
+import ./layout { Layout, Tuning, Width, longest_track }
+import ./odometer { Odometer }
+import ./sightline { Sightline, Surroundings }
+import ./signals { AisleReading, Readings }
+import ./verdict
+import ./watch { Watch }
 
 pub type Tracker {
-  pub readonly positions: List<Position>,
+  pub readonly estimate: Estimate,
 
-  // The width that each aisle has, to within a tolerance, even if the positions are out.
+  // The width that each aisle has, to within a tolerance, even if the estimate is out.
   pub readonly sure_gaps: List<Width>,
-  footings: List<Footing>,
-  pub readonly gauges: List<Gauge>,
 
   // Whether this move is a park, and whether any has been.
   is_park: Bool = false,
   has_parked: Bool = false,
+  sightlines: List<Sightline>,
 
-  // The track's length is fixed, so one aisle has to be whatever the others leave, along with the
-  // sum of their sensors' errors. If they're all measured, these are that aisle and its own
-  // reading.
-  free_aisle: Size = 0,
-  free_gap: Distance? = none,
+  // The fallback is stale unless it's in use. It's given the screened readings.
+  fallback: Estimate,
+  is_fallback_in_use: Bool = false,
+  screened: List<AisleReading>,
 }
-  claim @footings.size == @positions.size and @gauges.size == @sure_gaps.size == @positions.size + 1
-  claim @free_aisle < @gauges.size
+  claim @fallback.positions.size == @estimate.positions.size
+  claim @sure_gaps.size == @sightlines.size == @screened.size == @estimate.positions.size + 1
 
-pub fn Tracker.new(starts: [Int]) -> Tracker {
-  positions = starts.map(start => capped(start))
-  footings = List.filled(positions.size, Footing {})
-  gauges = List.filled(positions.size + 1, Gauge())
-  Tracker { positions, sure_gaps: List.filled(gauges.size, Width(0)), footings, gauges }
-}
+pub fn Tracker.new(layout: Layout, positions: [Int]) -> Tracker {
+  require layout.carriages.size == positions.size
+  proved require every position in positions { 0 <= position <= longest_track }
 
-// The best estimate of an aisle's width.
-pub fn Tracker.gap(self, layout: Layout, aisle: Int) -> Int {
-  require 0 <= aisle <= @positions.size and layout.carriages.size == @positions.size
-
-  if aisle == @free_aisle and @free_gap is some(measured) { return measured }
-  layout.gap(@positions, aisle)
-}
-
-fn Tracker.sure_gap(self, layout: Layout, aisle: Int) -> Width {
-  require 0 <= aisle <= @positions.size and layout.carriages.size == @positions.size
-  claim never panics
-
-  gap = @gap(layout, aisle)
-  if @is_measured(aisle) { gap } else { @gauges[aisle].sure_width(layout, gap) }
-}
-
-pub fn Tracker.is_measured(self, aisle: Int) -> Bool {
-  require 0 <= aisle <= @positions.size
-
-  @free_gap is not none or @gauges[aisle].nudge() is not none
-}
-
-// Whether an aisle's gap sensor has disagreed with the wheels by more than slip can explain. Either
-// could be wrong, so the sensor is ignored until `trust` says that someone has looked.
-pub fn Tracker.is_in_doubt(self, aisle: Int) -> Bool {
-  require 0 <= aisle <= @positions.size
-
-  @gauges[aisle].is_in_doubt()
-}
-
-// Whether an aisle's gap sensor would be in doubt, if a wheel beside it weren't silent.
-pub fn Tracker.is_at_odds(self, aisle: Int) -> Bool {
-  require 0 <= aisle <= @positions.size
-
-  @gauges[aisle].distrust.is_at_odds
-}
-
-pub spec fn Tracker.keeps_doubts(self, earlier: Tracker) -> Bool {
-  @gauges.size == earlier.gauges.size and every aisle in 0..@gauges.size {
-    if earlier.gauges[aisle].is_in_doubt() { @gauges[aisle].is_in_doubt() }
+  aisles = positions.size + 1
+  Tracker {
+    estimate: Estimate(positions),
+    sure_gaps: List.filled(aisles, Width(0)),
+    sightlines: List.filled_by(aisles, aisle => Sightline(layout.gap(positions, aisle))),
+    fallback: Estimate(positions),
+    screened: List.filled(aisles, AisleReading { gap: :silent, beam: :silent }),
   }
 }
 
-// `is_target` says that the latest move is one to open this aisle.
-pub fn Tracker.trust(edit self, aisle: Int, is_target: Bool = false) {
-  require 0 <= aisle <= @positions.size
-
-  @gauges[aisle].trust(is_target)
+// Returns the estimate's answer.
+inline fn Tracker.change_both<R>(edit self, change: fn(edit Estimate) -> R) -> R {
+  if @is_fallback_in_use { _ = change(edit @fallback) }
+  change(edit @estimate)
 }
 
-pub fn Tracker.fail_park(edit self, aisle: Int) {
-  require 0 <= aisle <= @positions.size
+pub fn Tracker.begin_move(edit self, layout: Layout, is_park: Bool) {
+  claim @estimate.keeps_doubts(old @estimate)
 
-  @gauges[aisle].fail_park()
+  has_parked = @has_parked or is_park
+  (@is_park, @has_parked) = (is_park, has_parked)
+  @change_both(estimate => estimate.begin_move(layout, has_parked))
 }
 
-pub fn Tracker.begin_move(edit self, layout: Layout, is_park: Bool = false) {
-  claim @keeps_doubts(old self)
+// Ends an aisle's doubt. `is_target` says that the latest move is one to open that aisle.
+pub fn Tracker.trust(edit self, aisle: Int, is_target: Bool) {
+  require 0 <= aisle < @sure_gaps.size
 
-  @is_park = is_park
-  if is_park { @has_parked = true }
-  for aisle in 0..@gauges.size {
-    is_measured = @is_measured(aisle)
-    (left, right) = (@footings.get(aisle - 1) else Footing {}, @footings.get(aisle) else Footing {})
-    @gauges[aisle].begin_move(layout, left, right, is_measured, @has_parked)
+  @change_both(estimate => estimate.trust(aisle, is_target))
+}
+
+// Makes a park's last check, and returns the lowest aisle whose sensor fails it.
+pub fn Tracker.check_park(
+  edit self,
+  tuning: Tuning,
+  odometer: Odometer,
+  readings: Readings,
+) -> Int? {
+  require readings.aisles.size == @sure_gaps.size
+
+  @change_both(estimate => verdict.check_park(edit estimate, tuning, odometer, readings))
+}
+
+// Takes in a tick, once its pulses have been counted and before the watches have seen it. `steps`
+// is what the motors were told to do in it.
+pub fn Tracker.update(
+  edit self,
+  layout: Layout,
+  odometer: Odometer,
+  steps: [Int],
+  aisles: [AisleReading],
+  watches: [Watch],
+) {
+  require layout.carriages.size == steps.size == odometer.wheels.size == @estimate.positions.size
+  require aisles.size == watches.size == steps.size + 1
+  proved require every step in steps { step.abs() <= longest_track }
+  claim never panics
+  claim @estimate.keeps_doubts(old @estimate)
+
+  @change_both(estimate => estimate.follow_wheels(odometer))
+
+  // The fallback starts and is taken over from before either has taken in this tick's gaps.
+  @observe_sightlines(layout, odometer, aisles, watches)
+  is_needed = @sightlines.any(sightline => sightline.is_blocked or sightline.awaits_wheel)
+  if @sightlines.any(sightline => sightline.has_recovered) { @estimate.take_over_from(@fallback) }
+  if is_needed and not @is_fallback_in_use { @fallback.copy_from(@estimate) }
+  @is_fallback_in_use = is_needed
+
+  if @is_fallback_in_use {
+    @screen(layout, steps, aisles)
+    @fallback.follow_gaps(layout, odometer, @screened, @is_park)
   }
 
-  for edit footing in @footings { footing = Footing { unseen: footing.unseen } }
+  @estimate.follow_gaps(layout, odometer, aisles, @is_park)
+  for aisle in 0..@sure_gaps.size { @sure_gaps[aisle] = @estimate.sure_gap(layout, aisle) }
 }
 
-pub fn Tracker.copy_from(edit self, other: Tracker) {
-  require other.positions.size == @positions.size
-
-  @copy_carriages(other)
-  @gauges.copy_from(other.gauges)
-}
-
-// Takes the state of a tracker that was spared some misleading readings.
-pub fn Tracker.take_over_from(edit self, other: Tracker) {
-  require other.positions.size == @positions.size
-  claim @keeps_doubts(old self)
-
-  @copy_carriages(other)
-  for aisle, gauge in other.gauges { @gauges[aisle].take_over_from(gauge) }
-}
-
-fn Tracker.copy_carriages(edit self, other: Tracker) {
-  require other.positions.size == @positions.size
-
-  @positions.copy_from(other.positions)
-  @footings.copy_from(other.footings)
-  (@is_park, @has_parked, @free_aisle) = (other.is_park, other.has_parked, other.free_aisle)
-}
-
-// The first half of a tick, once its pulses have been counted.
-pub fn Tracker.follow_wheels(edit self, odometer: Odometer) {
-  require odometer.wheels.size == @positions.size
+fn Tracker.observe_sightlines(
+  edit self,
+  layout: Layout,
+  odometer: Odometer,
+  aisles: [AisleReading],
+  watches: [Watch],
+) {
+  require layout.carriages.size == @estimate.positions.size
+  require aisles.size == watches.size == @sightlines.size
   claim never panics
-  claim @keeps_doubts(old self)
 
-  for carriage, wheel in odometer.wheels {
-    travel = wheel.travel else continue
-    @positions[carriage] = capped(@positions[carriage] + travel)
-    @footings[carriage].roll(travel)
-  }
-}
-
-// The second half of a tick.
-pub fn Tracker.follow_gaps(edit self, layout: Layout, odometer: Odometer, aisles: [AisleReading]) {
-  require layout.carriages.size == @positions.size and aisles.size == @positions.size + 1
-  claim never panics
-  claim @keeps_doubts(old self)
-
-  @compare_gaps(layout, odometer, aisles)
-
-  // Measured aisles join the carriages into groups, which are corrected separately.
-  var first = 0
-  for last in 0..@positions.size {
-    if last + 1 == @positions.size or @gauges[last + 1].nudge() is none {
-      @correct_group(first, last + 1, layout.tuning.pulse_length)
-      first = last + 1
-    }
-  }
-
-  for aisle in 0..@gauges.size { @sure_gaps[aisle] = @sure_gap(layout, aisle) }
-}
-
-fn Tracker.compare_gaps(edit self, layout: Layout, odometer: Odometer, aisles: [AisleReading]) {
-  require layout.carriages.size == @positions.size and aisles.size == @gauges.size
-  claim never panics
-  claim @keeps_doubts(old self)
-
-  var roomiest = 0, most_slack = 0, are_all_measured = true
   for aisle, reading in aisles {
-    (left_travel, right_travel) = (odometer.travel(aisle - 1), odometer.travel(aisle))
-    @gauges[aisle].check_frozen(layout, reading.gap, left_travel, right_travel)
-    if @is_park {
-      @gauges[aisle].follow_park(layout, odometer.rolled(aisle - 1), odometer.rolled(aisle))
+    edit sightline = @sightlines[aisle]
+    tracked_width = layout.gap(@estimate.positions, aisle)
+
+    // A wheel that has never been heard will owe no pulses, so the gap sensors are all there is.
+    if not odometer.has_count(aisle - 1) or not odometer.has_count(aisle) {
+      sightline = Sightline(tracked_width)
+      continue
     }
 
-    gap = layout.gap(@positions, aisle)
-    widening = (right_travel else 0) - (left_travel else 0)
-    is_wheel_silent = left_travel is none or right_travel is none
-    @gauges[aisle].compare(layout, reading, gap, widening, is_wheel_silent)
-    if @gauges[aisle].nudge() is none { are_all_measured = false }
-    slack = gap - layout.min_gap(aisle) * millimeter
-    if slack > most_slack { (roomiest, most_slack) = (aisle, slack) }
-  }
+    around = Surroundings {
+      left: odometer.travel(aisle - 1).map(travel => -travel),
+      right: odometer.travel(aisle),
+      tracked_width,
+      is_any_wheel_rolling: odometer.is_rolling,
+      is_occupied: watches[aisle].is_occupied or reading.beam != :clear,
+    }
 
-  // Changing the free aisle shifts the carriages in between. If two aisles of about the same width
-  // took turns, those carriages would be trimmed back and forth for ever.
-  if most_slack > 2 * layout.slack(@positions, @free_aisle) { @free_aisle = roomiest }
-  @free_gap = none
-  if are_all_measured and aisles[@free_aisle].gap is :near(measured) {
-    @gauges[@free_aisle].set_aside()
-    @free_gap = measured
+    sightline.observe(layout.tuning, reading.gap, around)
   }
 }
 
-// Applies the nudges between the carriages first..end. Those only place them relative to each
-// other, so the group is then held to a wall that it can see. Failing that, it's held to the
-// carriage that has had the least chance to slip.
-fn Tracker.correct_group(edit self, first: Int, end: Int, pulse_length: PulseLength) {
-  require 0 <= first < end <= @positions.size
+// Silences the gap readings that would mislead the fallback.
+fn Tracker.screen(edit self, layout: Layout, steps: [Int], aisles: [AisleReading]) {
+  require layout.carriages.size == @fallback.positions.size and aisles.size == @screened.size
+  proved require every step in steps { step.abs() <= longest_track }
   claim never panics
-  claim @positions.size == old @positions.size
 
-  sees_wall = @gauges[first].nudge() is not none or @gauges[end].nudge() is not none
-  var shift: Position = 0, anchor = first, anchor_shift: Position = 0
-  var least_unchecked = Int.max_value()
-  for carriage in first..end {
-    if @gauges[carriage].nudge() is some(nudge) { shift = capped(shift + nudge) }
-    @positions[carriage] = capped(@positions[carriage] + shift)
-
-    edit footing = @footings[carriage]
-    footing.is_adrift = not sees_wall
-    if sees_wall { footing.unchecked = 0 }
-
-    // Carriages that keep pace mustn't take turns by which is a pulse behind, or the group drifts.
-    unchecked = footing.unchecked - if footing.is_anchor { 2 * pulse_length } else { 0 }
-    footing.is_anchor = false
-    if unchecked < least_unchecked {
-      (least_unchecked, anchor, anchor_shift) = (unchecked, carriage, shift)
-    }
+  for aisle, reading in aisles {
+    width = layout.gap(@fallback.positions, aisle)
+    step = max((steps.get(aisle - 1) else 0).abs(), (steps.get(aisle) else 0).abs())
+    gap = @sightlines[aisle].screen(layout.tuning, reading.gap, width, step)
+    @screened[aisle] = AisleReading { ..reading, gap }
   }
-
-  @footings[anchor].is_anchor = not sees_wall
-  unseen = if sees_wall { Unseen {} } else { @footings[anchor].unseen }
-  for carriage in first..end { @footings[carriage].unseen = unseen }
-
-  if @gauges[first].nudge() is not none { return }
-  excess = if @gauges[end].nudge() is some(nudge) { shift + nudge } else { anchor_shift }
-  for carriage in first..end { @positions[carriage] = capped(@positions[carriage] - excess) }
 }

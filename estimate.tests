@@ -2,18 +2,18 @@ import ./fixtures { row_of }
 import ./signals { Commands, GapReading, Readings }
 import ./simulator { Simulator }
 
-// A tracker alone, with no driver. Its wheels are rolled directly.
-type Bench { layout: Layout, room: Simulator, odometer: Odometer, tracker: Tracker }
+// An estimate alone, with no driver and no fallback. Its wheels are rolled directly.
+type Bench { layout: Layout, room: Simulator, odometer: Odometer, estimate: Estimate }
 
 fn Bench.update(edit self, steps: [Int], readings: Readings) {
   @odometer.count_pulses(@layout.tuning, steps, readings.wheels)
-  @tracker.follow_wheels(@odometer)
-  @tracker.follow_gaps(@layout, @odometer, readings.aisles)
+  @estimate.follow_wheels(@odometer)
+  @estimate.follow_gaps(@layout, @odometer, readings.aisles, is_park: false)
 }
 
 fn Bench.begin_move(edit self) {
   @odometer.begin_move()
-  @tracker.begin_move(@layout)
+  @estimate.begin_move(@layout, has_parked: false)
 }
 
 fn Bench.new(layout: Layout) -> Bench {
@@ -22,7 +22,7 @@ fn Bench.new(layout: Layout) -> Bench {
     layout,
     room: Simulator(layout, positions),
     odometer: Odometer(positions.size),
-    tracker: Tracker(positions),
+    estimate: Estimate(positions),
   }
 
   bench.update(List.filled(positions.size, 0), bench.room.sense())
@@ -36,7 +36,7 @@ fn Bench.step(edit self, speeds: [Int]) {
   @update(steps, @room.sense())
 }
 
-// Makes a move at steady speeds, and then waits for the tracker to settle.
+// Makes a move at steady speeds, and then waits for the estimate to settle.
 fn Bench.roll(edit self, speeds: [Int], ticks: Int) {
   @begin_move()
   for _ in 0..ticks { @step(speeds) }
@@ -45,7 +45,7 @@ fn Bench.roll(edit self, speeds: [Int], ticks: Int) {
 
 // How far right of the truth each carriage is thought to be, in whole micrometers.
 fn Bench.errors(self) -> List<Int> {
-  List.filled_by(@room.positions.size, at => (@tracker.positions[at] - @room.positions[at]) / 1000)
+  List.filled_by(@room.positions.size, at => (@estimate.positions[at] - @room.positions[at]) / 1000)
 }
 
 test "pulses are followed both ways across the counter's wrap" {
@@ -101,17 +101,17 @@ test "a wild reading moves nothing, and leaves its aisle in doubt until it's tru
   bench.roll([0], 1)
   bench.room.aisles[aisle].stuck_gap = none
   bench.roll([0], 1)
-  expect bench.errors() == [0] and bench.tracker.is_in_doubt(aisle)
-  bench.tracker.trust(aisle)
+  expect bench.errors() == [0] and bench.estimate.is_in_doubt(aisle)
+  bench.estimate.trust(aisle, is_target: false)
   bench.roll([0], 1)
-  expect not bench.tracker.is_in_doubt(aisle)
+  expect not bench.estimate.is_in_doubt(aisle)
 }
 
 test "a wheel that spins in place puts the measured aisle in doubt" {
   var bench = Bench(row_of(1))
   bench.room.carriages[0].slip = 100
   bench.roll([1], 11)
-  expect bench.tracker.is_in_doubt(0)
+  expect bench.estimate.is_in_doubt(0)
 }
 
 test "a counter that flickers on the edge of a pulse isn't rolling" {
@@ -147,7 +147,7 @@ test "steady slip puts an aisle in doubt once it passes the limit" {
   bench.room.carriages[0].slip = 50
   ticks = each(298, 302)
   bench.roll([1], ticks)
-  expect bench.tracker.is_in_doubt(0) == (ticks > 300)
+  expect bench.estimate.is_in_doubt(0) == (ticks > 300)
 }
 
 test "a wheel that loses a quarter of its travel keeps pace without a doubt" {
@@ -157,7 +157,7 @@ test "a wheel that loses a quarter of its travel keeps pace without a doubt" {
   slipping = each(0, 1)
   bench.room.carriages[slipping].slip = 25
   bench.roll(if slipping == 0 { [4, 3] } else { [3, 4] }, 280)
-  expect not bench.tracker.is_in_doubt(1)
+  expect not bench.estimate.is_in_doubt(1)
 }
 
 test "pulses that arrive late don't make a gap sensor seem frozen" {
@@ -166,7 +166,7 @@ test "pulses that arrive late don't make a gap sensor seem frozen" {
   bench.roll([1], 20)
   bench.room.carriages[0].is_wheel_silent = false
   bench.roll([0], 1)
-  expect bench.errors() == [0] and not bench.tracker.is_in_doubt(0)
+  expect bench.errors() == [0] and not bench.estimate.is_in_doubt(0)
 }
 
 test "a carriage that was measured from a wall stays put when that sensor falls silent" {
@@ -197,7 +197,7 @@ test "slip that was first put down to a neighbor isn't counted twice" {
   for _ in 0..800 { bench.step([1, 1]) }
   for _ in 0..760 { bench.step([0, 1]) }
   for _ in 0..900 { bench.step([1, 0]) }
-  expect not bench.tracker.is_in_doubt(1)
+  expect not bench.estimate.is_in_doubt(1)
 }
 
 test "a carriage that's out of sight of the walls is allowed one more move's slip, and no more" {
@@ -206,5 +206,5 @@ test "a carriage that's out of sight of the walls is allowed one more move's sli
   disagreement = each(300, 301)
   bench.room.aisles[0].stuck_gap = :near((463 - disagreement) * millimeter)
   bench.roll([0], 1)
-  expect bench.tracker.is_in_doubt(0) == (disagreement > 300)
+  expect bench.estimate.is_in_doubt(0) == (disagreement > 300)
 }
