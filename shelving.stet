@@ -12,11 +12,12 @@ import ./fleet { Fleet, Wish }
 import ./layout { Layout, Millimeters, SetupError, millimeter }
 import ./odometer { Odometer }
 import ./planner
+import ./request { Opening, Park, Request }
 import ./signals { Commands, Readings }
 import ./spread
 import ./status
 import ./tracker { Tracker }
-import ./trip { Airing, Trip, most_lead, schedule, schedule_park }
+import ./trip { Trip, most_lead, schedule, schedule_park }
 import ./verdict
 import ./watch { Watch, body_width }
 
@@ -28,20 +29,9 @@ pub type StopCause = status.StopCause
 // A move has ended once nothing has rolled for this long. That also lets the tracker settle.
 const settling_ticks = 25
 
-type Request = open(Int) | park(Airing)
-
 pub type Driver {
   pub readonly status: Status = :idle,
-
-  // What was last asked for, and if that was to open an aisle, how it was protected at the time.
-  request: Request = :open(0),
-  target_protection: Protection? = none,
-
-  // Whether that aisle already seemed as wide as the opening.
-  was_open: Bool = false,
-
-  // Whether that aisle has been in doubt ever since it was asked for.
-  is_doubt_expected: Bool = false,
+  request: Request = :nothing,
   still_ticks: Int = 0,
   internal readonly fleet: Fleet,
   odometer: Odometer,
@@ -58,13 +48,12 @@ pub type Driver {
   claim @odometer.wheels.size == @fleet.motors.size
   claim 0 <= @still_ticks < settling_ticks
   claim match @request {
-    :open(target) => 0 <= target < @watches.size
-    :park(airing) => airing.is_listed.size == @watches.size
+    :nothing => @status == :idle
+    :open(opening) => 0 <= opening.target < @watches.size
+    :park(park) => park.is_listed.size == @watches.size
   }
-  claim if @is_doubt_expected {
-    @request is :open(target)
-      and @tracker.estimate.is_in_doubt(target)
-      and not @fleet.is_closing(target)
+  claim if @request is :open(opening) and opening.is_doubt_expected {
+    @tracker.estimate.is_in_doubt(opening.target) and not @fleet.is_closing(opening.target)
   }
   claim if @status == :opening { @request is :open(_) }
   // Nothing moves between one move and the next, and only these two calls can apply the brakes.
@@ -75,14 +64,14 @@ pub type Driver {
   claim every pub method except [open, park] {
     (old @status).is_moving() or not @status.is_moving()
   }
-  claim every pub method except [open, park] { @request == old @request }
+  claim every pub method except [open, park, confirm_clear] { @request == old @request }
   claim every pub method except [open, park] {
     every carriage: Int {
       if (old self).leaves_alone(carriage) { @leaves_alone(carriage) }
     }
   }
   claim every pub method {
-    if @status == :parked and old @status != :parked { @seems_aired() }
+    if @status == :parked and old @status != :parked { @seems_parked() }
   }
   claim every pub method except [tick, set_min_gap] { identical(@fleet, old @fleet) }
   claim every pub method except [tick] {
@@ -182,27 +171,28 @@ pub fn Driver.open(edit self, aisle: Int) fails Refusal {
   @check_move_ended()
 
   was_open = @tracker.estimate.gap(@layout(), aisle) >= @layout().opening * millimeter
-  if not was_open {
-    is_protected = List.filled_by(@watches.size, each => @protection(each) is not none)
-    @trips = schedule(
+  trips = if was_open {
+    List.filled(@trips.size, Trip {})
+  } else {
+    schedule(
       @layout(),
       aisle,
       @commands().positions,
-      @tracker.estimate.positions,
-      is_protected,
+      @tracked_positions(),
+      @protected_aisles(),
     ) catch blocked {
       fail :protected(@protection(blocked.aisle) else panic("only a protected aisle blocks a plan"))
     }
   }
 
-  @odometer.begin_move()
-  @tracker.begin_move(@fleet.layout, is_park: false)
-  @request = :open(aisle)
-  @was_open = was_open
-  @is_doubt_expected = @tracker.estimate.is_in_doubt(aisle)
-  @status = :opening
-  @target_protection = @protection(aisle)
-  @still_ticks = 0
+  opening = Opening {
+    target: aisle,
+    protection: @protection(aisle),
+    was_open,
+    is_doubt_expected: @is_gap_in_doubt(aisle),
+  }
+
+  @begin_move(:open(opening), trips)
 }
 
 // Starts to spread the shelves, so that these aisles share the spare room and the others close.
@@ -222,21 +212,20 @@ pub fn Driver.park(edit self, aisles: [Int], least_width: Int) fails Refusal {
   }
 
   if aisles.is_empty() { fail :no_aisle_listed }
-  var airing = Airing { is_listed: List.filled(@watches.size, false), least_width }
+  var park = Park { is_listed: List.filled(@watches.size, false), least_width }
   for aisle in aisles {
     @check_exists(aisle)
-    airing.is_listed[aisle] = true
+    park.is_listed[aisle] = true
   }
 
   @check_move_ended()
 
-  is_protected = List.filled_by(@watches.size, each => @protection(each) is not none)
-  @trips = schedule_park(
+  trips = schedule_park(
     @layout(),
-    airing,
+    park,
     @commands().positions,
-    @tracker.estimate.positions,
-    is_protected,
+    @tracked_positions(),
+    @protected_aisles(),
   ) catch shortage {
     match shortage {
       :no_room(aisle) => fail :no_room(aisle)
@@ -245,13 +234,7 @@ pub fn Driver.park(edit self, aisles: [Int], least_width: Int) fails Refusal {
     }
   }
 
-  @odometer.begin_move()
-  @tracker.begin_move(@fleet.layout, is_park: true)
-  @request = :park(airing)
-  @is_doubt_expected = false
-  @status = :parking
-  @target_protection = none
-  @still_ticks = 0
+  @begin_move(:park(park), trips)
 }
 
 // Gives up the move, and ramps every carriage down within its limits.
@@ -302,15 +285,23 @@ pub fn Driver.confirm_clear(edit self, aisle: Int) fails Refusal {
   }
 
   claim succeeds == (@watches.get(aisle) is some(found) and found.reading.beam == :clear)
+  claim @request == match old @request {
+    :open(opening) if succeeds and opening.target == aisle =>
+      Request.open(Opening { ..opening, is_doubt_expected: false })
+    else => old @request
+  }
 
   @check_exists(aisle)
   match @watches[aisle].reading.beam {
     :silent => fail :protected(:silent_beam(aisle))
     :broken => fail :protected(:occupied(aisle))
     :clear => {
-      if @is_target(aisle) { @is_doubt_expected = false }
+      if edit @request is :open(opening) and opening.target == aisle {
+        opening.is_doubt_expected = false
+      }
+
       @watches[aisle].is_occupied = false
-      @tracker.trust(aisle, @is_target(aisle))
+      @tracker.trust(aisle, @request.is_target(aisle))
     }
   }
 }
@@ -337,14 +328,31 @@ fn Driver.check_exists(self, aisle: Int) fails Refusal {
 
 fn Driver.check_move_ended(self) fails Refusal {
   if not @status.is_moving() { return }
-  match @request {
-    :open(target) => fail :busy(target)
-    :park(_) => fail :busy_parking
-  }
+  if @request is :open(opening) { fail :busy(opening.target) }
+  fail :busy_parking
 }
 
-// Whether the last request was to open this aisle. A park has no target.
-fn Driver.is_target(self, aisle: Int) -> Bool { @request is :open(target) and target == aisle }
+fn Driver.protected_aisles(self) -> List<Bool> {
+  List.filled_by(@watches.size, aisle => @protection(aisle) is not none)
+}
+
+fn Driver.begin_move(edit self, take request: Request, take trips: List<Trip>) {
+  proved require @fleet.is_at_rest() and trips.size == @trips.size
+  proved require match request {
+    :nothing => false
+    :open(opening) => 0 <= opening.target < @watches.size
+      and opening.is_doubt_expected == @is_gap_in_doubt(opening.target)
+    :park(park) => park.is_listed.size == @watches.size
+  }
+
+  is_park = request is :park(_)
+  @odometer.begin_move()
+  @tracker.begin_move(@fleet.layout, is_park)
+  @status = if is_park { :parking } else { :opening }
+  @request = request
+  @trips = trips
+  @still_ticks = 0
+}
 
 // Whether an aisle's gap sensor has been silent ever since the driver started.
 pub spec fn Driver.has_yet_to_read(self, aisle: Int) -> Bool {
@@ -396,7 +404,7 @@ pub spec fn Driver.calls_for_brakes(
 
 // Whether an aisle was asked for in doubt, and its status is still one that such a move may have.
 pub spec fn Driver.bears_with_doubt(self, aisle: Int) -> Bool {
-  @is_target(aisle) and @is_doubt_expected and match @status {
+  @request.expects_doubt(aisle) and match @status {
     :slowing(cause) | :braking(cause) =>
       cause != :protected(:gap_in_doubt(aisle)) and cause is not :fell_short(_)
     :opened | :stopped(:fell_short(_)) => false
@@ -413,9 +421,7 @@ pub spec fn Driver.leaves_alone(self, carriage: Int) -> Bool {
 
 // Whether the last request was a park that listed this aisle, with this least width.
 pub spec fn Driver.is_airing(self, aisle: Int, least_width: Int) -> Bool {
-  @request is :park(airing)
-    and airing.least_width == least_width
-    and airing.is_listed.get(aisle) == true
+  @request is :park(park) and park.least_width == least_width and park.is_listed.get(aisle) == true
 }
 
 // An aisle's width as the driver senses it, in nanometers.
@@ -424,9 +430,9 @@ pub spec fn Driver.seeming_width(self, aisle: Int) -> Int {
 }
 
 // Whether the last request was a park, and each aisle that it listed seems wide enough.
-spec fn Driver.seems_aired(self) -> Bool {
-  @request is :park(airing) and every aisle, is_listed in airing.is_listed {
-    if is_listed { @seeming_width(aisle) >= airing.least_width * 1_000_000 }
+spec fn Driver.seems_parked(self) -> Bool {
+  @request is :park(park) and every aisle, is_listed in park.is_listed {
+    if is_listed { @seeming_width(aisle) >= park.least_width * 1_000_000 }
   }
 }
 
@@ -492,8 +498,8 @@ pub fn Driver.tick(edit self, readings: Readings) {
     if has_entered and (old self).has_trip_beside(aisle) { @status is not :opening | :parking }
   }
 
-  claim if old @request is :open(target) and (old self).bears_with_doubt(target) {
-    @bears_with_doubt(target)
+  claim if old @request is :open(opening) and (old self).bears_with_doubt(opening.target) {
+    @bears_with_doubt(opening.target)
   }
 
   claim if old @status == :parking and not @status.is_moving() { @reports_blind_sensors(readings) }
@@ -565,10 +571,8 @@ fn Driver.sense(edit self, readings: Readings) {
   }
 }
 
-// A doubt that an aisle had when it was asked for may be someone who is waiting to be freed. Any
-// other stops the carriages beside it.
 fn Driver.has_unexpected_doubt(self, aisle: Int) -> Bool {
-  @is_gap_in_doubt(aisle) and not (@is_target(aisle) and @is_doubt_expected)
+  @is_gap_in_doubt(aisle) and not @request.expects_doubt(aisle)
 }
 
 // Finds a sign that a carriage isn't going where it's sent. It may be pushing against something, or
@@ -613,9 +617,7 @@ fn Driver.newly_protected(self) -> Protection? {
     if not trip.is_active { continue }
     for aisle in carriage..carriage + 2 {
       why = @protection(aisle) else continue
-      is_expected = @is_target(aisle)
-        and (why is :locked_open(_) | :gap_in_doubt(_) or why == @target_protection)
-      if not is_expected or @watches[aisle].is_newly_entered { return why }
+      if not @request.bears_with(aisle, why) or @watches[aisle].is_newly_entered { return why }
       if @has_unexpected_doubt(aisle) { return :gap_in_doubt(aisle) }
     }
   }
@@ -624,10 +626,13 @@ fn Driver.newly_protected(self) -> Protection? {
 }
 
 fn Driver.drive(edit self) {
-  proved require if @is_doubt_expected and @request is :open(target) { @is_protected[target] }
+  proved require if @request is :open(opening) and opening.is_doubt_expected {
+    @is_protected[opening.target]
+  }
+
   claim never panics
-  claim if old @request is :open(target) and (old self).bears_with_doubt(target) {
-    @bears_with_doubt(target)
+  claim if old @request is :open(opening) and (old self).bears_with_doubt(opening.target) {
+    @bears_with_doubt(opening.target)
   }
 
   claim every carriage: Int {
@@ -651,8 +656,8 @@ fn Driver.drive(edit self) {
     owed = motor.owed(@fleet.layout.tuning.motor_lag_ticks).limit(@odometer.shortfall(index))
     expected = @tracker.estimate.positions[index] + owed
     commanded = @fleet.commands.positions[index]
-    if @request is :open(target) and @is_protected[target] {
-      most = most_lead(@trips, index, target)
+    if @request is :open(opening) and @is_protected[opening.target] {
+      most = most_lead(@trips, index, opening.target)
       @trips[index].keep_lead(most, commanded, expected, tolerance)
     }
 
@@ -689,10 +694,10 @@ fn Driver.settle(edit self, readings: Readings) {
   claim @status == old @status or not @status.is_moving()
   claim if old @still_ticks == 0 { @status == old @status }
   claim if old @status == :parking and not @status.is_moving() { @reports_blind_sensors(readings) }
-  claim if @status == :parked and old @status != :parked { @seems_aired() }
+  claim if @status == :parked and old @status != :parked { @seems_parked() }
   claim if old @status == :opening { not @calls_roomy_aisle_short() }
-  claim if old @request is :open(target) and (old self).bears_with_doubt(target) {
-    @bears_with_doubt(target)
+  claim if old @request is :open(opening) and (old self).bears_with_doubt(opening.target) {
+    @bears_with_doubt(opening.target)
   }
 
   is_waiting = @trips.any(trip => trip.is_active and trip.ticks_to_start > 0)
@@ -707,6 +712,8 @@ fn Driver.settle(edit self, readings: Readings) {
 
   ending: Status = match @status {
     :slowing(cause) | :braking(cause) => :stopped(cause)
+
+    // This comes ahead of any short aisle, since a blind sensor is the graver fault.
     :parking if @tracker.check_park(@fleet.layout.tuning, @odometer, readings) is some(aisle) =>
       :stopped(:protected(:gap_in_doubt(aisle)))
     else => @outcome()
@@ -717,25 +724,45 @@ fn Driver.settle(edit self, readings: Readings) {
 
 // How a move ends once it has run its course.
 fn Driver.outcome(self) -> Status {
-  is_undisturbed = @was_open and not @odometer.has_rolled()
   match @request {
-    :open(target) if @is_doubt_expected or (@was_open and @is_gap_in_doubt(target)) =>
-      :stopped(:protected(:gap_in_doubt(target)))
-    :open(target)
-      if @tracker.estimate.is_at_odds(target) and @watches[target].silent_wheel is some(wheel) =>
-        :stopped(:protected(:silent_wheel(wheel)))
-    :open(target) if verdict.is_open(@tracker.estimate, @layout(), target, is_undisturbed) =>
-      :opened
-    :open(target) => :stopped(:fell_short(target))
-    :park(airing) => {
-      for aisle, is_listed in airing.is_listed {
-        if is_listed
-            and verdict.seems_narrower(@tracker.estimate, @layout(), aisle, airing.least_width) {
-          return :stopped(:fell_short(aisle))
-        }
-      }
+    :nothing => :idle
+    :open(opening) => @opening_outcome(opening)
+    :park(park) => @park_outcome(park)
+  }
+}
 
-      :parked
+fn Driver.opening_outcome(self, opening: Opening) -> Status {
+  require 0 <= opening.target < @watches.size
+
+  target = opening.target
+  estimate = @tracker.estimate
+
+  // The move was let run with this sensor ignored, so nothing vouches for the width.
+  if opening.is_doubt_expected { return :stopped(:protected(:gap_in_doubt(target))) }
+
+  // A new doubt is usually named as it stops the carriages beside it, but here none was driven.
+  if opening.was_open and @is_gap_in_doubt(target) {
+    return :stopped(:protected(:gap_in_doubt(target)))
+  }
+
+  // The sensor may be right and the tracked width wrong, and only the silent wheel can tell.
+  if estimate.is_at_odds(target) and @watches[target].silent_wheel is some(wheel) {
+    return :stopped(:protected(:silent_wheel(wheel)))
+  }
+
+  is_undisturbed = opening.was_open and not @odometer.has_rolled()
+  is_open = verdict.is_open(estimate, @layout(), target, is_undisturbed)
+  if is_open { :opened } else { :stopped(:fell_short(target)) }
+}
+
+fn Driver.park_outcome(self, park: Park) -> Status {
+  require park.is_listed.size == @watches.size
+
+  for aisle, is_listed in park.is_listed {
+    if is_listed and verdict.seems_narrower(@tracker.estimate, @layout(), aisle, park.least_width) {
+      return :stopped(:fell_short(aisle))
     }
   }
+
+  :parked
 }

@@ -4,6 +4,7 @@ import ./fleet { Wish }
 import ./layout { Layout, Position, Width, longest_track, millimeter }
 import ./motor { Motor, Room }
 import ./planner
+import ./request { Park }
 import ./spread { Shortage }
 
 // A lead of up to this many tolerances, as a slide leaves, is soon taken up within the margins.
@@ -30,9 +31,6 @@ pub data Trip {
 }
 
 pub data Blocked { aisle: Int }
-
-// Which aisles a park is for, and the millimeters that each needs.
-pub data Airing { is_listed: List<Bool>, least_width: Int }
 
 // Plans the trips that open `target`.
 pub fn schedule(
@@ -117,16 +115,16 @@ fn beyond_tolerance(layout: Layout, distance: Width) -> Int {
   max(distance.ceil_div(millimeter) - layout.tuning.tolerance, 0)
 }
 
-// Plans the trips that air the listed aisles.
+// Plans the trips of a park.
 pub fn schedule_park(
   layout: Layout,
-  airing: Airing,
+  park: Park,
   commanded: [Int],
   tracked: [Int],
   is_protected: [Bool],
 ) -> List<Trip> fails Shortage {
   require layout.carriages.size == commanded.size == tracked.size == is_protected.size - 1
-  require airing.is_listed.size == is_protected.size
+  require park.is_listed.size == is_protected.size
   proved require every position in commanded { 0 <= position <= longest_track }
   proved require every position in tracked { Position.of(position) is not none }
   claim if fails :blocked_by(aisle) { 0 <= aisle < is_protected.size and is_protected[aisle] }
@@ -146,11 +144,11 @@ pub fn schedule_park(
   aisles = List.filled_by(layout.aisle_count(), aisle => spread.Aisle {
     width: layout.gap(starts, aisle) / millimeter,
     closed_width: layout.min_gap(aisle) + layout.margin(),
-    is_listed: airing.is_listed[aisle],
+    is_listed: park.is_listed[aisle],
     is_protected: is_protected[aisle],
   })
 
-  shifts = spread.plan(aisles, i128(airing.least_width) + layout.margin())
+  shifts = spread.plan(aisles, i128(park.least_width) + layout.margin())
   var trips = List.filled(commanded.size, Trip {}), next_start = 0
   for carriage in leaders_first(shifts) {
     goal = Position.of(starts[carriage] + shifts[carriage] * millimeter)
