@@ -27,24 +27,27 @@ pub data Aisle {
   displacement: Displacement = 0,
 }
 
-pub type Plan =
-  // How far right of its place each carriage goes, or none if it stays as it is.
-  | shifts(List<Shift?>)
-  // A protected aisle that's in the way of the plan that would otherwise be chosen.
-  | blocked_by(Int)
+// Why there's no plan for a move. Each number is an aisle's.
+pub type Obstacle =
+  // It's in the way of the plan that would otherwise be chosen.
+  | protected(Int)
+  // It would be too narrow even with nothing protected. That only happens to a park.
+  | no_room(Int)
 
 // Plans to widen `target` by `need`, with the fewest carriages. None of them is beside any other
 // protected aisle, since slip could narrow one that was carried along. `need` is measured between
 // the carriages' places, so it's negative if that leaves room for one to be displaced.
-pub fn widen(aisles: [Aisle], target: Int, need: Length) -> Plan {
+//
+// Returns how far right of its place each carriage goes, or none if it stays as it is.
+pub fn widen(aisles: [Aisle], target: Int, need: Length) -> List<Shift?> fails Obstacle {
   require 0 <= target < aisles.size <= most_carriages + 1
-  claim match result {
-    :shifts(shifts) => shifts.size == aisles.size - 1
-    :blocked_by(aisle) =>
-      0 <= aisle < aisles.size and aisle != target and aisles[aisle].is_protected
+  claim if succeeds { result.size == aisles.size - 1 }
+  claim never fails :no_room(_)
+  claim if fails :protected(aisle) {
+    0 <= aisle < aisles.size and aisle != target and aisles[aisle].is_protected
   }
 
-  if fewest_shifts(aisles, target, need) is some(shifts) { return :shifts(shifts) }
+  if fewest_shifts(aisles, target, need) is some(shifts) { return shifts }
 
   unprotected = aisles.map(aisle => Aisle { ..aisle, is_protected: false })
   wanted =
@@ -52,7 +55,7 @@ pub fn widen(aisles: [Aisle], target: Int, need: Length) -> Plan {
   for index, aisle in aisles {
     if index == target or not aisle.is_protected { continue }
     pusher = if index < target { index } else { index - 1 }
-    if wanted[pusher] is not none { return :blocked_by(index) }
+    if wanted[pusher] is not none { fail :protected(index) }
   }
 
   panic("only a protected aisle rules a plan out")

@@ -6,41 +6,37 @@ fn row(spares: [Int], protected: [Int] = []) -> List<Aisle> {
 }
 
 test "only the carriages between an aisle and the spare room move" {
-  expect widen(row([0, 0, 0, 900, 0]), 1, 900) == :shifts([none, 900, 900, none])
-  expect widen(row([0, 0, 0, 900, 0]), 4, 900) == :shifts([none, none, none, -900])
-  expect widen(row([0, 0, 0, 900, 0]), 3, 0) == :shifts([none, none, none, none])
+  expect widen(row([0, 0, 0, 900, 0]), 1, 900) == [none, 900, 900, none]
+  expect widen(row([0, 0, 0, 900, 0]), 4, 900) == [none, none, none, -900]
+  expect widen(row([0, 0, 0, 900, 0]), 3, 0) == [none, none, none, none]
 }
 
 test "the nearer spare room is used, unless it's protected" {
-  expect widen(row([900, 0, 0, 0, 900]), 1, 900) == :shifts([-900, none, none, none])
-  expect widen(row([900, 0, 0, 0, 900], [0]), 1, 900) == :shifts([none, 900, 900, 900])
+  expect widen(row([900, 0, 0, 0, 900]), 1, 900) == [-900, none, none, none]
+  expect widen(row([900, 0, 0, 0, 900], [0]), 1, 900) == [none, 900, 900, 900]
 }
 
 test "both sides share a push that neither could take" {
-  expect widen(row([600, 0, 600]), 1, 900) == :shifts([-450, 450])
-  expect widen(row([200, 0, 800]), 1, 900) == :shifts([-200, 700])
+  expect widen(row([600, 0, 600]), 1, 900) == [-450, 450]
+  expect widen(row([200, 0, 800]), 1, 900) == [-200, 700]
 }
 
-test "a tie goes to the right" {
-  expect widen(row([900, 0, 900]), 1, 900) == :shifts([none, 900])
-}
+test "a tie goes to the right" { expect widen(row([900, 0, 900]), 1, 900) == [none, 900] }
 
-test "a pushed aisle gets its margin back" {
-  expect widen(row([0, -3, 903]), 0, 900) == :shifts([900, 903])
-}
+test "a pushed aisle gets its margin back" { expect widen(row([0, -3, 903]), 0, 900) == [900, 903] }
 
 test "a displaced carriage only goes back if the other side can't make up for it" {
   var aisles = row([0, 0, 905])
   aisles[0].displacement = 5
-  expect widen(aisles, 1, 900) == :shifts([none, 905])
+  expect widen(aisles, 1, 900) == [none, 905]
   aisles[0].displacement = 6
-  expect widen(aisles, 1, 900) == :shifts([0, 900])
+  expect widen(aisles, 1, 900) == [0, 900]
   aisles[0].is_protected = true
-  expect widen(aisles, 1, 900) == :blocked_by(0)
+  expect widen(aisles, 1, 900) fails :protected(0)
 }
 
 test "a refusal names the aisle that's in the way, and not just the nearest that's protected" {
-  expect widen(row([0, 0, 0, 0, 900], [0, 4]), 1, 900) == :blocked_by(4)
+  expect widen(row([0, 0, 0, 0, 900], [0, 4]), 1, 900) fails :protected(4)
 }
 
 // Whether these shifts widen the target enough, and squeeze or disturb nothing that they mustn't.
@@ -80,15 +76,14 @@ test "a plan moves as few carriages as a search of every move" (
     // A layout with less room than this is rejected when its driver is made.
     if aisles.sum(aisle => aisle.spare) - aisles[target].spare < need { continue }
     fewest = fewest_by_search(aisles, target, need)
-    match widen(aisles, target, need) {
-      :shifts(shifts) => {
-        expect is_allowed(aisles, target, need, shifts.map(shift => Int(shift else 0)))
-        expect fewest == shifts.count(shift => shift is not none)
-      }
-      :blocked_by(aisle) => {
-        expect fewest is none and aisle != target and aisles[aisle].is_protected
-      }
+    shifts = widen(aisles, target, need) catch obstacle {
+      expect fewest is none
+      expect obstacle is :protected(aisle) and aisle != target and aisles[aisle].is_protected
+      continue
     }
+
+    expect is_allowed(aisles, target, need, shifts.map(shift => Int(shift else 0)))
+    expect fewest == shifts.count(shift => shift is not none)
   }
 }
 
@@ -104,7 +99,7 @@ test "there's a plan or a refusal however the carriages are displaced or inside 
 
   for target in 0..5 {
     need = aisles.sum(aisle => aisle.spare) - aisles[target].spare - surplus
-    :shifts(shifts) = widen(aisles, target, need) else continue
+    shifts = widen(aisles, target, need) catch :protected(_) { continue }
     left = if target > 0 { shifts[target - 1] else aisles[target - 1].displacement } else { 0 }
     right = if target < 4 { shifts[target] else -aisles[target + 1].displacement } else { 0 }
     expect right - left >= need

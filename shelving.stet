@@ -13,7 +13,7 @@ must only panic explicitly
 import ./fleet { Fleet, Wish }
 import ./layout { Layout, Millimeters, SetupError, millimeter }
 import ./odometer { Odometer }
-import ./planner
+import ./planner { Obstacle }
 import ./request { Opening, Park, Request }
 import ./signals { Commands, Readings }
 import ./spread
@@ -182,8 +182,8 @@ pub fn Driver.open(edit self, aisle: Int) fails Refusal {
       @commands().positions,
       @tracked_positions(),
       @protected_aisles(),
-    ) catch blocked {
-      fail :protected(@protection(blocked.aisle) else panic("only a protected aisle blocks a plan"))
+    ) catch obstacle {
+      fail @refusal_for(obstacle)
     }
   }
 
@@ -201,7 +201,7 @@ pub fn Driver.open(edit self, aisle: Int) fails Refusal {
 // Each needs `least_width` millimeters. A protected aisle keeps its width, whether it's listed or
 // not.
 pub fn Driver.park(edit self, aisles: [Int], least_width: Int) fails Refusal {
-  claim never panics except [schedule_park, spread.share_room, spread.blocker]
+  claim never panics except [schedule_park, spread.share_room, spread.protected_end]
   claim terminates
   claim if fails { identical(self, old self) }
   claim if fails :protected(why) {
@@ -228,12 +228,8 @@ pub fn Driver.park(edit self, aisles: [Int], least_width: Int) fails Refusal {
     @commands().positions,
     @tracked_positions(),
     @protected_aisles(),
-  ) catch shortage {
-    match shortage {
-      :no_room(aisle) => fail :no_room(aisle)
-      :blocked_by(aisle) =>
-        fail :protected(@protection(aisle) else panic("only a protected aisle blocks a plan"))
-    }
+  ) catch obstacle {
+    fail @refusal_for(obstacle)
   }
 
   @begin_move(:park(park), trips)
@@ -336,6 +332,18 @@ fn Driver.check_move_ended(self) fails Refusal {
 
 fn Driver.protected_aisles(self) -> List<Bool> {
   List.filled_by(@watches.size, aisle => @protection(aisle) is not none)
+}
+
+fn Driver.refusal_for(self, obstacle: Obstacle) -> Refusal {
+  proved require if obstacle is :protected(aisle) {
+    0 <= aisle < @watches.size and @protection(aisle) is not none
+  }
+
+  match obstacle {
+    :no_room(aisle) => :no_room(aisle)
+    :protected(aisle) =>
+      :protected(@protection(aisle) else panic("a plan named an unprotected aisle"))
+  }
 }
 
 fn Driver.begin_move(edit self, take request: Request, take trips: List<Trip>) {

@@ -4,28 +4,22 @@
 // only its own room to share. All lengths here are in millimeters.
 
 import ./layout { most_carriages }
-import ./planner { Length }
+import ./planner { Length, Obstacle }
 
 pub data Aisle { width: Length, closed_width: Length, is_listed: Bool, is_protected: Bool }
 
-// Why a listed aisle would be short. Each number is an aisle's.
-pub type Shortage =
-  // It would be short even with nothing protected.
-  | no_room(Int)
-  | blocked_by(Int)
-
 // Returns how far right each carriage goes, unless a listed aisle would be narrower than `need`.
-pub fn plan(aisles: [Aisle], need: i128) -> List<Length> fails Shortage {
+pub fn plan(aisles: [Aisle], need: i128) -> List<Length> fails Obstacle {
   require 1 <= aisles.size <= most_carriages + 1
   claim if succeeds { spares_protected(aisles, result) }
-  claim if fails :blocked_by(aisle) { 0 <= aisle < aisles.size and aisles[aisle].is_protected }
+  claim if fails :protected(aisle) { 0 <= aisle < aisles.size and aisles[aisle].is_protected }
 
   shifts = even_shifts(aisles)
   short = find_short(aisles, shifts, need) else return shifts
 
   unprotected = aisles.map(aisle => Aisle { ..aisle, is_protected: false })
   if find_short(aisles, even_shifts(unprotected), need) is some(aisle) { fail :no_room(aisle) }
-  fail :blocked_by(blocker(aisles, short))
+  fail :protected(protected_end(aisles, short))
 }
 
 // Whether there's a shift for each carriage, and none that's beside a protected aisle moves.
@@ -113,7 +107,7 @@ fn find_short(aisles: [Aisle], shifts: [Length], need: i128) -> Int? {
 }
 
 // The wider of the nearest protected aisles on each side, both of which are `short` if it's one.
-fn blocker(aisles: [Aisle], short: Int) -> Int {
+fn protected_end(aisles: [Aisle], short: Int) -> Int {
   require 0 <= short < aisles.size
 
   before = aisles[..short + 1].find_last_where(aisle => aisle.is_protected)

@@ -36,15 +36,15 @@ test "a stretch with no listed aisle, or no room to spare, stays as it is" {
 
 test "a shortage is put down to the track before any protection" {
   aisles = row([23, 400, 23, 23], [1, 2], protected: [1])
-  expect plan(aisles, 211) fails :blocked_by(1)
+  expect plan(aisles, 211) fails :protected(1)
   expect plan(aisles, 212) fails :no_room(2)
   expect plan(aisles, 213) fails :no_room(1)
 }
 
 test "a short aisle's own protection is named, or else the wider one at its stretch's ends" {
-  expect plan(row([900, 23, 900], [1], protected: [0, 1, 2]), 100) fails :blocked_by(1)
-  expect plan(row([900, 50, 23, 23, 51], [3], protected: [0, 1, 4]), 100) fails :blocked_by(4)
-  expect plan(row([900, 50, 23, 23, 50], [3], protected: [0, 1, 4]), 100) fails :blocked_by(1)
+  expect plan(row([900, 23, 900], [1], protected: [0, 1, 2]), 100) fails :protected(1)
+  expect plan(row([900, 50, 23, 23, 51], [3], protected: [0, 1, 4]), 100) fails :protected(4)
+  expect plan(row([900, 50, 23, 23, 50], [3], protected: [0, 1, 4]), 100) fails :protected(1)
 }
 
 // The aisles that can be reached from this one without passing a protected one.
@@ -78,15 +78,15 @@ fn lowest_short(aisles: [Aisle], need: Int) -> Int? {
     .find(true)
 }
 
-fn dealt_shortage(aisles: [Aisle], need: Int) -> Shortage? {
+fn dealt_shortage(aisles: [Aisle], need: Int) -> Obstacle? {
   short = try lowest_short(aisles, need)
   unprotected = aisles.map(aisle => Aisle { ..aisle, is_protected: false })
   if lowest_short(unprotected, need) is some(aisle) { return :no_room(aisle) }
-  if aisles[short].is_protected { return :blocked_by(short) }
+  if aisles[short].is_protected { return :protected(short) }
 
   stretch = stretch_of(aisles, short)
   ends = [stretch[0] - 1, stretch[0] + stretch.size].filter(end => 0 <= end < aisles.size)
-  :blocked_by(ends.sorted_by(end => (-aisles[end].width, end))[0])
+  :protected(ends.sorted_by(end => (-aisles[end].width, end))[0])
 }
 
 type Small = Int where 0 <= it <= 4

@@ -3,9 +3,9 @@
 import ./fleet { Wish }
 import ./layout { Layout, Position, Width, longest_track, millimeter }
 import ./motor { Motor, Room }
-import ./planner
+import ./planner { Obstacle }
 import ./request { Park }
-import ./spread { Shortage }
+import ./spread
 
 // A lead of up to this many tolerances, as a slide leaves, is soon taken up within the margins.
 const slight_lead_tolerances = 5
@@ -30,8 +30,6 @@ pub data Trip {
   hunt: Hunt? = none,
 }
 
-pub data Blocked { aisle: Int }
-
 // Plans the trips that open `target`.
 pub fn schedule(
   layout: Layout,
@@ -39,12 +37,13 @@ pub fn schedule(
   commanded: [Int],
   tracked: [Int],
   is_protected: [Bool],
-) -> List<Trip> fails Blocked {
+) -> List<Trip> fails Obstacle {
   require 0 <= target <= layout.carriages.size
   require layout.carriages.size == commanded.size == tracked.size == is_protected.size - 1
   proved require every position in commanded { 0 <= position <= longest_track }
   proved require every position in tracked { Position.of(position) is not none }
-  claim if fails Blocked { aisle } {
+  claim never fails :no_room(_)
+  claim if fails :protected(aisle) {
     0 <= aisle < is_protected.size and aisle != target and is_protected[aisle]
   }
 
@@ -86,7 +85,8 @@ fn plan_shifts(
   proved require every position in commanded { 0 <= position <= longest_track }
   proved require every position in tracked { Position.of(position) is not none }
   claim if succeeds { result.size == starts.size }
-  claim if fails Blocked { aisle } {
+  claim never fails :no_room(_)
+  claim if fails :protected(aisle) {
     0 <= aisle < is_protected.size and aisle != target and is_protected[aisle]
   }
 
@@ -103,10 +103,7 @@ fn plan_shifts(
   })
 
   need = layout.opening + layout.margin() - layout.gap(starts, target) / millimeter
-  match planner.widen(aisles, target, need) {
-    :shifts(shifts) => shifts
-    :blocked_by(aisle) => fail Blocked { aisle }
-  }
+  planner.widen(aisles, target, need)
 }
 
 // A stop or a hand crank can leave a carriage off its commanded position. The margins only allow
@@ -122,12 +119,12 @@ pub fn schedule_park(
   commanded: [Int],
   tracked: [Int],
   is_protected: [Bool],
-) -> List<Trip> fails Shortage {
+) -> List<Trip> fails Obstacle {
   require layout.carriages.size == commanded.size == tracked.size == is_protected.size - 1
   require park.is_listed.size == is_protected.size
   proved require every position in commanded { 0 <= position <= longest_track }
   proved require every position in tracked { Position.of(position) is not none }
-  claim if fails :blocked_by(aisle) { 0 <= aisle < is_protected.size and is_protected[aisle] }
+  claim if fails :protected(aisle) { 0 <= aisle < is_protected.size and is_protected[aisle] }
   claim if succeeds {
     result.size == commanded.size and every carriage, trip in result {
       if is_protected[carriage] or is_protected[carriage + 1] { not trip.is_active }

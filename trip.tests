@@ -37,11 +37,11 @@ test "a carriage that fell behind its commanded position is brought up to it" {
   expect start_ticks(trips) == [none, none, none, 0] and trips[3].goal == commanded[3]
 }
 
-test "a protected aisle that holds the spare room blocks the trips" {
+test "a protected aisle that holds the spare room is in the way of the trips" {
   layout = row_of(4)
   positions = layout.closed_up()
   is_protected = [false, false, false, false, true]
-  expect schedule(layout, 1, positions, positions, is_protected) fails Blocked { aisle: 4 }
+  expect schedule(layout, 1, positions, positions, is_protected) fails :protected(4)
 }
 
 test "a trip waits for its turn, and ends once its carriage is within the tolerance" {
