@@ -12,14 +12,17 @@ must only panic explicitly
 
 import ./fleet { Fleet, Wish }
 import ./layout { Layout, Millimeters, SetupError, millimeter }
+import ./lead
 import ./odometer { Odometer }
+import ./opening_plan
+import ./park_plan
 import ./planner { Obstacle }
 import ./request { Opening, Park, Request }
 import ./signals { Commands, Readings }
 import ./spread
 import ./status
 import ./tracker { Tracker }
-import ./trip { Trip, most_lead, schedule, schedule_park }
+import ./trip { Trip }
 import ./verdict
 import ./watch { Watch, body_width }
 
@@ -176,7 +179,7 @@ pub fn Driver.open(edit self, aisle: Int) fails Refusal {
   trips = if was_open {
     List.filled(@trips.size, Trip {})
   } else {
-    schedule(
+    opening_plan.schedule(
       @layout(),
       aisle,
       @commands().positions,
@@ -201,7 +204,7 @@ pub fn Driver.open(edit self, aisle: Int) fails Refusal {
 // Each needs `least_width` millimeters. A protected aisle keeps its width, whether it's listed or
 // not.
 pub fn Driver.park(edit self, aisles: [Int], least_width: Int) fails Refusal {
-  claim never panics except [schedule_park, spread.share_room, spread.protected_end]
+  claim never panics except [park_plan.schedule, spread.share_room, spread.protected_end]
   claim terminates
   claim if fails { identical(self, old self) }
   claim if fails :protected(why) {
@@ -222,7 +225,7 @@ pub fn Driver.park(edit self, aisles: [Int], least_width: Int) fails Refusal {
 
   @check_move_ended()
 
-  trips = schedule_park(
+  trips = park_plan.schedule(
     @layout(),
     park,
     @commands().positions,
@@ -554,8 +557,7 @@ fn Driver.drive(edit self) {
     expected = @tracker.estimate.positions[index] + owed
     commanded = @fleet.commands.positions[index]
     if @request is :open(opening) and @is_protected[opening.target] {
-      most = most_lead(@trips, index, opening.target)
-      @trips[index].keep_lead(most, commanded, expected, tolerance)
+      lead.keep_for_opening(edit @trips, index, opening.target, commanded, expected, tolerance)
     }
 
     @wishes[index] = @trips[index].next_wish(motor, commanded, expected, tolerance)
