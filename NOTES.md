@@ -70,7 +70,7 @@ README.md explains the terms.
 
 ### Gap sensors
 - A gap sensor is in doubt if it disagrees with the wheels by more than its allowance in a move, or stays put while a wheel beside it rolls ten tolerances. A wheel that rolls up to half as far again as its neighbor's counts as keeping pace.
-- The allowance is `max_slip`, and another `max_slip` for each carriage beside an unmeasured aisle that began the move out of sight of the walls. For a reading of `far`, that addition is no more than a third of what they had rolled toward the aisle unseen. It grows no further after a doubt, until that sensor has measured something, unless the doubt came from a park's last check.
+- The allowance is `max_slip`, and another `max_slip` for each carriage beside an unmeasured aisle that began the move out of sight of the walls. For a reading of `far`, that addition is no more than a third of what they had rolled toward the aisle unseen. That part grows no further after a doubt, until that sensor has measured something, unless the doubt came from a park's last check.
 - Once a park has rolled further than the opening beside an aisle, that aisle's allowance grows in proportion, by at most a third of the further rolling. Later moves allow as much for what's still unseen of it.
 - A doubt brakes everything if a carriage beside it is moving, unless that aisle was asked for with the doubt. Confirming the aisle clear doesn't make the driver believe its sensor, so the doubt comes back on the next tick if that still disagrees.
 - A gap sensor that disagrees with the wheels while one beside it is silent isn't put in doubt yet, unless its beam is broken or silent. It's ignored until that wheel is back, and doubted if it still disagrees then. Meanwhile, opening its aisle ends as stopped, naming the wheel.

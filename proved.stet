@@ -1,9 +1,12 @@
-// The three rules of SPEC.md and those about stopping, stated by what a caller can see. Each is
-// proved for any driver, in any state, with any readings.
+// The package's rules, stated by what a caller can see. Those of SPEC.md come first, and then those
+// about stopping, restarts, openings, parks and changes of gap. Each is proved for any readings,
+// and for any driver that its `require` lines allow. The rules about one call are in shelving.stet.
 
 import ./layout { Layout, Limits, Millimeters }
 import ./shelving { Driver, StopCause }
 import ./signals { Readings }
+
+// The three rules of SPEC.md.
 
 pub fn a_protected_aisle_is_never_narrowed(edit driver: Driver, readings: Readings, aisle: Int) {
   require 0 <= aisle < driver.layout().aisle_count()
@@ -30,49 +33,64 @@ pub fn a_protected_aisle_is_never_narrowed(edit driver: Driver, readings: Readin
   driver.tick(readings)
 }
 
-// That's so whatever the starting positions say, and however long the sensor was silent at first.
-pub fn a_new_driver_spares_an_aisle_that_it_first_read_as_wide(
-  layout: Layout,
-  positions: [Int],
-  earlier: [Readings],
-  first: Readings,
-  later: [Readings],
-  aisle: Int,
-  wanted: Int,
-) -> Driver {
-  require 0 <= aisle < layout.aisle_count()
-  require earlier.all(readings => readings.aisles.get(aisle)?.gap is some(:silent))
-  require first.aisles.get(aisle) is some(reading)
-    and (reading.gap is :far or (reading.gap is :near(width) and width >= 150_000_000))
-
-  claim if succeeds {
-    result.is_occupied(aisle)
-      and layout.gap(result.commands().positions, aisle) >= layout.gap(positions, aisle)
-  }
-
-  var driver = Driver(layout, positions)
-  for readings in earlier {
-    invariant driver.layout() == layout and driver.has_yet_to_read(aisle)
-    invariant layout.gap(driver.commands().positions, aisle) >= layout.gap(positions, aisle)
-
-    driver.tick(readings)
-  }
-
-  driver.tick(first)
-  driver.open(wanted)
-  for readings in later {
-    invariant driver.layout() == layout and driver.is_occupied(aisle)
-    invariant layout.gap(driver.commands().positions, aisle) >= layout.gap(positions, aisle)
-
-    driver.tick(readings)
-  }
-
-  driver
-}
-
 pub proof fn commanded_positions_keep_their_minimum_gaps(driver: Driver) {
   claim driver.layout().keeps_min_gaps(driver.commands().positions)
 }
+
+// How far a carriage's wheel and its commanded position move in one tick, in nanometers.
+pub data Movement { wheel: Int, position: Int, is_braking: Bool }
+
+// In a tick of 10 ms, 1 mm/s is 10,000 nm, 1 mm/s² is 100 nm and 1 mm/s³ is 1 nm.
+pub fn only_an_emergency_stop_jolts_a_carriage(
+  edit driver: Driver,
+  readings: [Readings; 3],
+  carriage: Int,
+) -> [Movement; 3] {
+  require 0 <= carriage < driver.layout().carriages.size
+
+  spec limits = (old driver).layout().carriages[carriage].limits
+
+  claim result[0].wheel.abs() <= limits.speed * 10_000
+    and result[0].position.abs() <= limits.speed * 10_000
+
+  claim if not result[1].is_braking {
+    (result[1].wheel - result[0].wheel).abs() <= limits.acceleration * 100
+      and (result[1].position - result[0].position).abs() <= limits.acceleration * 100
+  }
+
+  claim if not result[1].is_braking and not result[2].is_braking {
+    (result[2].wheel - 2 * result[1].wheel + result[0].wheel).abs() <= limits.jerk
+      and (result[2].position - 2 * result[1].position + result[0].position).abs() <= limits.jerk
+  }
+
+  first = tick_and_measure(edit driver, readings[0], carriage)
+  second = tick_and_measure(edit driver, readings[1], carriage)
+  third = tick_and_measure(edit driver, readings[2], carriage)
+  [first, second, third]
+}
+
+fn tick_and_measure(edit driver: Driver, readings: Readings, carriage: Int) -> Movement {
+  require 0 <= carriage < driver.layout().carriages.size
+
+  spec before = (old driver).fleet.motors[carriage]
+
+  claim driver.layout() == (old driver).layout()
+  claim driver.fleet.motors.get(carriage) is some(motor)
+    and result.wheel == motor.speed()
+    and result.position == motor.travel.speed
+    and if result.is_braking { motor.is_at_rest() } else { motor.follows(before) }
+
+  start = driver.commands().positions[carriage]
+  driver.tick(readings)
+  commands = driver.commands()
+  Movement {
+    wheel: commands.steps[carriage],
+    position: commands.positions[carriage] - start,
+    is_braking: commands.is_braking,
+  }
+}
+
+// Stopping.
 
 pub proof fn no_motor_is_driven_between_moves(driver: Driver) {
   claim if driver.status is :idle | :opened | :parked | :stopped(_) {
@@ -115,6 +133,50 @@ pub fn a_silent_wheel_holds_the_brakes_on(edit driver: Driver, ticks: [Readings]
 
   braked
 }
+
+// Restarts.
+
+// That's so whatever the starting positions say, and however long the sensor was silent at first.
+pub fn a_new_driver_spares_an_aisle_that_it_first_read_as_wide(
+  layout: Layout,
+  positions: [Int],
+  earlier: [Readings],
+  first: Readings,
+  later: [Readings],
+  aisle: Int,
+  wanted: Int,
+) -> Driver {
+  require 0 <= aisle < layout.aisle_count()
+  require earlier.all(readings => readings.aisles.get(aisle)?.gap is some(:silent))
+  require first.aisles.get(aisle) is some(reading)
+    and (reading.gap is :far or (reading.gap is :near(width) and width >= 150_000_000))
+
+  claim if succeeds {
+    result.is_occupied(aisle)
+      and layout.gap(result.commands().positions, aisle) >= layout.gap(positions, aisle)
+  }
+
+  var driver = Driver(layout, positions)
+  for readings in earlier {
+    invariant driver.layout() == layout and driver.has_yet_to_read(aisle)
+    invariant layout.gap(driver.commands().positions, aisle) >= layout.gap(positions, aisle)
+
+    driver.tick(readings)
+  }
+
+  driver.tick(first)
+  driver.open(wanted)
+  for readings in later {
+    invariant driver.layout() == layout and driver.is_occupied(aisle)
+    invariant layout.gap(driver.commands().positions, aisle) >= layout.gap(positions, aisle)
+
+    driver.tick(readings)
+  }
+
+  driver
+}
+
+// Openings.
 
 // However long the move has run, the doubt hasn't slowed or braked it, and isn't passed over.
 pub fn a_doubt_does_not_stop_its_own_aisle_opening(
@@ -181,6 +243,8 @@ pub fn an_aisle_with_room_to_spare_does_not_fall_short(
   driver.tick(last)
 }
 
+// Parks.
+
 // That's so however long the park has run, and even if the aisle is unlocked straight away.
 pub fn a_park_drives_nothing_beside_a_protected_aisle(
   edit driver: Driver,
@@ -238,6 +302,8 @@ pub fn a_park_does_not_pass_over_a_blind_sensor(edit driver: Driver, last: Readi
   driver.tick(last)
 }
 
+// Changes of gap.
+
 // The tick after a change drives nothing either, whatever its readings.
 pub fn a_changed_gap_holds_at_once_and_moves_nothing(
   edit driver: Driver,
@@ -255,57 +321,4 @@ pub fn a_changed_gap_holds_at_once_and_moves_nothing(
 
   driver.set_min_gap(carriage, min_gap)
   driver.tick(readings)
-}
-
-// How far a carriage's wheel and its commanded position move in one tick, in nanometers.
-pub data Movement { wheel: Int, position: Int, is_braking: Bool }
-
-// In a tick of 10 ms, 1 mm/s is 10,000 nm, 1 mm/s² is 100 nm and 1 mm/s³ is 1 nm.
-pub fn only_an_emergency_stop_jolts_a_carriage(
-  edit driver: Driver,
-  readings: [Readings; 3],
-  carriage: Int,
-) -> [Movement; 3] {
-  require 0 <= carriage < driver.layout().carriages.size
-
-  spec limits = (old driver).layout().carriages[carriage].limits
-
-  claim result[0].wheel.abs() <= limits.speed * 10_000
-    and result[0].position.abs() <= limits.speed * 10_000
-
-  claim if not result[1].is_braking {
-    (result[1].wheel - result[0].wheel).abs() <= limits.acceleration * 100
-      and (result[1].position - result[0].position).abs() <= limits.acceleration * 100
-  }
-
-  claim if not result[1].is_braking and not result[2].is_braking {
-    (result[2].wheel - 2 * result[1].wheel + result[0].wheel).abs() <= limits.jerk
-      and (result[2].position - 2 * result[1].position + result[0].position).abs() <= limits.jerk
-  }
-
-  first = tick_and_measure(edit driver, readings[0], carriage)
-  second = tick_and_measure(edit driver, readings[1], carriage)
-  third = tick_and_measure(edit driver, readings[2], carriage)
-  [first, second, third]
-}
-
-fn tick_and_measure(edit driver: Driver, readings: Readings, carriage: Int) -> Movement {
-  require 0 <= carriage < driver.layout().carriages.size
-
-  spec before = (old driver).fleet.motors[carriage]
-
-  claim driver.layout() == (old driver).layout()
-  claim driver.fleet.motors.get(carriage) is some(motor)
-    and result.wheel == motor.speed()
-    and result.position == motor.travel.speed
-    and if result.is_braking { motor.is_at_rest() } else { motor.follows(before) }
-
-  start = driver.commands().positions[carriage]
-  driver.tick(readings)
-  commands = driver.commands()
-  Movement {
-    wheel: commands.steps[carriage],
-    position: commands.positions[carriage] - start,
-    is_braking: commands.is_braking,
-  }
 }
