@@ -570,6 +570,7 @@ fn Driver.drive(edit self) {
 }
 
 fn Driver.end_trips(edit self, next: Status) {
+  proved require @request is not :nothing
   proved require next != :opening and (next.is_moving() or @fleet.is_at_rest())
 
   for edit trip in @trips { trip.is_active = false }
@@ -585,6 +586,7 @@ fn Driver.may_be_sliding(self, readings: Readings) -> Bool {
 // Ends the move once every carriage has had its turn, and they've all been still for a while.
 fn Driver.settle(edit self, readings: Readings) {
   require readings.aisles.size == @watches.size
+  proved require @status.is_moving()
   claim never panics
   claim every carriage: Int {
     if (old self).leaves_alone(carriage) { @leaves_alone(carriage) }

@@ -100,33 +100,7 @@ pub fn Tracker.update(
 
   @change_both(estimate => estimate.follow_wheels(odometer))
 
-  // The fallback starts and is taken over from before either has taken in this tick's gaps.
-  @observe_sightlines(layout, odometer, aisles, watches)
-  is_needed = @sightlines.any(sightline => sightline.is_blocked or sightline.awaits_wheel)
-  if @sightlines.any(sightline => sightline.has_recovered) { @estimate.take_over_from(@fallback) }
-  if is_needed and not @is_fallback_in_use { @fallback.copy_from(@estimate) }
-  @is_fallback_in_use = is_needed
-
-  if @is_fallback_in_use {
-    @screen(layout, steps, aisles)
-    @fallback.follow_gaps(layout, odometer, @screened, @is_park)
-  }
-
-  @estimate.follow_gaps(layout, odometer, aisles, @is_park)
-  for aisle in 0..@sure_gaps.size { @sure_gaps[aisle] = @estimate.sure_gap(layout, aisle) }
-}
-
-fn Tracker.observe_sightlines(
-  edit self,
-  layout: Layout,
-  odometer: Odometer,
-  aisles: [AisleReading],
-  watches: [Watch],
-) {
-  require layout.carriages.size == @estimate.positions.size
-  require aisles.size == watches.size == @sightlines.size
-  claim never panics
-
+  var is_needed = false, has_any_recovered = false
   for aisle, reading in aisles {
     edit sightline = @sightlines[aisle]
     tracked_width = layout.gap(@estimate.positions, aisle)
@@ -146,7 +120,22 @@ fn Tracker.observe_sightlines(
     }
 
     sightline.observe(layout.tuning, reading.gap, around)
+    if sightline.is_blocked or sightline.awaits_wheel { is_needed = true }
+    if sightline.has_recovered { has_any_recovered = true }
   }
+
+  // The fallback starts, and is taken over from, before either has taken in this tick's gaps.
+  if has_any_recovered { @estimate.take_over_from(@fallback) }
+  if is_needed and not @is_fallback_in_use { @fallback.copy_from(@estimate) }
+  @is_fallback_in_use = is_needed
+
+  if @is_fallback_in_use {
+    @screen(layout, steps, aisles)
+    @fallback.follow_gaps(layout, odometer, @screened, @is_park)
+  }
+
+  @estimate.follow_gaps(layout, odometer, aisles, @is_park)
+  for aisle in 0..@sure_gaps.size { @sure_gaps[aisle] = @estimate.sure_gap(layout, aisle) }
 }
 
 // Silences the gap readings that would mislead the fallback.
