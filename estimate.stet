@@ -51,7 +51,7 @@ pub fn Estimate.sure_gap(self, layout: Layout, aisle: Int) -> Width {
 pub fn Estimate.is_measured(self, aisle: Int) -> Bool {
   require 0 <= aisle <= @positions.size
 
-  @free_gap is not none or @gauges[aisle].nudge() is not none
+  @free_gap is not none or @gauges[aisle].is_measured()
 }
 
 // Whether an aisle's gap sensor has disagreed with the wheels by more than slip can explain. Either
@@ -132,7 +132,8 @@ pub fn Estimate.follow_wheels(edit self, odometer: Odometer) {
   claim @keeps_doubts(old self)
 
   for carriage, wheel in odometer.wheels {
-    travel = wheel.travel else continue
+    travel = wheel.travel else 0
+    if travel == 0 { continue }
     @positions[carriage] = capped(@positions[carriage] + travel)
     @footings[carriage].roll(travel)
   }
@@ -155,7 +156,7 @@ pub fn Estimate.follow_gaps(
   // Measured aisles join the carriages into groups, which are corrected separately.
   var first = 0
   for last in 0..@positions.size {
-    if last + 1 == @positions.size or @gauges[last + 1].nudge() is none {
+    if last + 1 == @positions.size or not @gauges[last + 1].is_measured() {
       @correct_group(first, last + 1, layout.tuning.pulse_length)
       first = last + 1
     }
@@ -185,7 +186,7 @@ fn Estimate.compare_gaps(
     widening = (right_travel else 0) - (left_travel else 0)
     is_wheel_silent = left_travel is none or right_travel is none
     @gauges[aisle].compare(layout, reading, gap, widening, is_wheel_silent)
-    if @gauges[aisle].nudge() is none { are_all_measured = false }
+    if not @gauges[aisle].is_measured() { are_all_measured = false }
     slack = gap - layout.min_gap(aisle) * millimeter
     if slack > most_slack { (roomiest, most_slack) = (aisle, slack) }
   }
@@ -208,11 +209,11 @@ fn Estimate.correct_group(edit self, first: Int, end: Int, pulse_length: PulseLe
   claim never panics
   claim @positions.size == old @positions.size
 
-  sees_wall = @gauges[first].nudge() is not none or @gauges[end].nudge() is not none
+  sees_wall = @gauges[first].is_measured() or @gauges[end].is_measured()
   var shift: Position = 0, anchor = first, anchor_shift: Position = 0
   var least_unchecked = Int.max_value()
   for carriage in first..end {
-    if @gauges[carriage].nudge() is some(nudge) { shift = capped(shift + nudge) }
+    if @gauges[carriage].sight is :measured(nudge) { shift = capped(shift + nudge) }
     @positions[carriage] = capped(@positions[carriage] + shift)
 
     edit footing = @footings[carriage]
@@ -231,7 +232,7 @@ fn Estimate.correct_group(edit self, first: Int, end: Int, pulse_length: PulseLe
   unseen = if sees_wall { Unseen {} } else { @footings[anchor].unseen }
   for carriage in first..end { @footings[carriage].unseen = unseen }
 
-  if @gauges[first].nudge() is not none { return }
-  excess = if @gauges[end].nudge() is some(nudge) { shift + nudge } else { anchor_shift }
+  if @gauges[first].is_measured() { return }
+  excess = if @gauges[end].sight is :measured(nudge) { shift + nudge } else { anchor_shift }
   for carriage in first..end { @positions[carriage] = capped(@positions[carriage] - excess) }
 }

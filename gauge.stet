@@ -73,14 +73,7 @@ pub fn Gauge.new() -> Gauge { Gauge {} }
 
 pub fn Gauge.is_in_doubt(self) -> Bool { @distrust.doubt is not none }
 
-// How much this tick widens the aisle, or none if it isn't measured.
-pub fn Gauge.nudge(self) -> Width? {
-  match @sight {
-    :starting => 0
-    :measured(nudge) => nudge
-    :far | :nothing => none
-  }
-}
+pub fn Gauge.is_measured(self) -> Bool { @sight is :starting | :measured(_) }
 
 // The width that an unmeasured aisle is sure to have. It could be narrower than it's tracked by
 // slip, but no narrower than its sensor's range.

@@ -32,8 +32,8 @@ fn width_lost(estimate: Estimate, layout: Layout, aisle: Int) -> Int {
   require 0 <= aisle <= estimate.positions.size and layout.carriages.size == estimate.positions.size
 
   if estimate.is_measured(aisle) { return 0 }
-  left = estimate.gauges[..aisle].find_last_where(gauge => gauge.nudge() is none)
-  right = estimate.gauges[aisle + 1..].find_where(gauge => gauge.nudge() is none)
+  left = estimate.gauges[..aisle].find_last_where(gauge => not gauge.is_measured())
+  right = estimate.gauges[aisle + 1..].find_where(gauge => not gauge.is_measured())
   var lost = 0
   if left is some(other) { lost += untracked_width(estimate, layout, other) }
   if right is some(skipped) {
