@@ -592,10 +592,11 @@ fn Driver.settle(edit self, readings: Readings) {
     if (old self).leaves_alone(carriage) { @leaves_alone(carriage) }
   }
 
+  claim @tracker.estimate.keeps_doubts(old @tracker.estimate)
   claim @status == old @status or not @status.is_moving()
   claim if old @still_ticks == 0 { @status == old @status }
   claim if old @status == :parking and not @status.is_moving() { @reports_blind_sensors(readings) }
-  claim if @status == :parked and old @status != :parked { @seems_parked() }
+  claim if @status == :parked { old @status == :parking and @seems_parked() }
   claim if old @status == :opening { not @calls_roomy_aisle_short() }
   claim if old @request is :open(opening) and (old self).bears_with_doubt(opening.target) {
     @bears_with_doubt(opening.target)
