@@ -74,5 +74,5 @@ README.md explains the terms.
 - Once a park has rolled further than the opening beside an aisle, that aisle's allowance grows in proportion, by at most a third of the further rolling. Later moves allow as much for what's still unseen of it.
 - A doubt brakes everything if a carriage beside it is moving, unless that aisle was asked for with the doubt. Confirming the aisle clear doesn't make the driver believe its sensor, so the doubt comes back on the next tick if that still disagrees.
 - A gap sensor that disagrees with the wheels while one beside it is silent isn't put in doubt yet, unless its beam is broken or silent. It's ignored until that wheel is back, and doubted if it still disagrees then. Meanwhile, opening its aisle ends as stopped, naming the wheel.
-- A blocked gap sensor has cleared once it no longer reads narrower than its earlier readings and the wheels allow. All that it did to the tracked positions is then undone, even in mid-move. The doubts that it raised stand until they're confirmed clear, and don't make later moves stricter.
+- A blocked gap sensor is believed while it's within its allowance. It has cleared once it no longer reads narrower than its earlier readings and the wheels allow. All that it did to the tracked positions is then undone, even in mid-move. The doubts that it raised stand until they're confirmed clear, and don't make later moves stricter.
 - A reading that falls with no wheel to explain it is believed for good if any wheel then rolls while its aisle isn't occupied. So is a new driver's first reading, even in an occupied aisle.
