@@ -75,7 +75,8 @@ pub spec fn Driver.seeming_width(self, aisle: Int) -> Int {
 
 // Whether an aisle was asked for in doubt, and its status is still one that such a move may have.
 pub spec fn Driver.bears_with_doubt(self, aisle: Int) -> Bool {
-  @request.expects_doubt(aisle) and match @status {
+  :open(opening) = @request else return false
+  opening.target == aisle and opening.is_doubt_expected and match @status {
     :slowing(cause) | :braking(cause) =>
       cause != :protected(:gap_in_doubt(aisle)) and cause is not :fell_short(_)
     :opened | :stopped(:fell_short(_)) => false

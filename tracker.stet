@@ -1,5 +1,4 @@
-// Keeps the estimate of where the carriages are, and undoes what a misleading gap reading did to
-// it.
+// Keeps the estimate of where the carriages are, and undoes what misleading readings did to it.
 //
 // The estimate believes a sensor that's blocked or beside a silent wheel, and moves the carriages
 // to suit. No later reading need put them back, since `far` corrects nothing. So for as long as a
