@@ -1,12 +1,11 @@
-// A new driver, which may start from saved positions though a carriage was moved with the power
-// off.
+// A new driver, whose saved positions are stale if a carriage was moved with the power off.
 
 import ./fixtures { all_five, jars, parked_apart, roomy_jar_row }
 import ./layout { Carriage, Layout, millimeter }
 import ./rig { Rig }
 import ./shelving { Driver }
 import ./simulator { Simulator }
-import ./sites { Cranks, Requests, Site, crank_all, listed }
+import ./sites { Crank, Cranks, Drawn, Requests, Site, crank_all, listed }
 
 const all_nine = [0, 1, 2, 3, 4, 5, 6, 7, 8]
 
@@ -95,7 +94,8 @@ test "the shelves work after any cranking by hand, and after a restart" (
   expect not rig.has_braked and rig.least_slack >= 0
 }
 
-test "a new driver narrows no aisle that someone fits in, however stale its positions" (
+// Parks, cranks with the power off, and then gives a new driver the saved positions and a request.
+fn restart_stale(
   site: Site,
   pattern: u8,
   cranks: Cranks,
@@ -103,7 +103,6 @@ test "a new driver narrows no aisle that someone fits in, however stale its posi
   request: u8,
   is_park: Bool,
 ) {
-  set_time_limit(120s)
   var rig = Site { ..site, noise: 0 }.rig()
   expect rig.park(listed(rig, pattern), 0) == :parked
   saved = copy rig.driver.tracked_positions()
@@ -121,7 +120,12 @@ test "a new driver narrows no aisle that someone fits in, however stale its posi
   }
 
   if is_park {
-    rig.driver.park(listed(rig, request), 0)
+    // Cranking or a stale position can make an aisle seem narrower than its 3 mm margin. A plan may
+    // round each of its sides by a tolerance.
+    aisles = listed(rig, request)
+    rig.driver.park(aisles, 0) catch :protected(_) {
+      expect aisles.any(aisle => rig.gap(rig.driver.tracked_positions(), aisle) < 5 * millimeter)
+    }
   } else {
     rig.driver.open(request % (site.count + 1)) catch :protected(_) {}
   }
@@ -130,4 +134,38 @@ test "a new driver narrows no aisle that someone fits in, however stale its posi
   for aisle, width in widths {
     expect width < 150 * millimeter or rig.room.gap(aisle) >= width
   }
+}
+
+test "a new driver narrows no aisle that someone fits in, however stale its positions" (
+  site: Site,
+  pattern: u8,
+  cranks: Cranks,
+  silent_ticks: u8,
+  request: u8,
+  is_park: Bool,
+) {
+  set_time_limit(120s)
+  restart_stale(site, pattern, cranks, silent_ticks, request, is_park)
+}
+
+test "a new driver narrows nothing though a park is refused for an aisle that seems squeezed" {
+  slow = Drawn { speed: 50, acceleration: 10, jerk: 4, min_gap: 10, slip: 0, lag_ticks: 0 }
+  site = Site {
+    kinds: [Drawn { ..slow, slip: 10 }, slow],
+    count: 8,
+    noise: 0,
+    has_coarse_pulses: false,
+    stagger_ticks: 0,
+    open_aisles: 2,
+  }
+
+  cranks: Cranks = [Crank { place: 3, is_leftward: false, distance: 105 }]
+  restart_stale(site, 144, cranks, silent_ticks: 0, request: 0, is_park: true)
+
+  misplacing: Cranks = [
+    Crank { place: 2, is_leftward: true, distance: 11 },
+    Crank { place: 1, is_leftward: true, distance: 172 },
+  ]
+  short = Site { ..site, kinds: [slow], count: 4, open_aisles: 1 }
+  restart_stale(short, 28, misplacing, silent_ticks: 0, request: 0, is_park: true)
 }
